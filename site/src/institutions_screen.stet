@@ -1,0 +1,98 @@
+// The list of institutions, and the dialog that adds or edits one.
+import editing { Draft }
+import icons { Icon }
+import extra/data_table { DataTable }
+import widgets/dialog
+import ../../share/directory { Institution }
+import ../../src/institutions
+import ./layout { Field, LongField, Shell }
+
+view InstitutionsScreen() at "/" in Shell {
+  live listed = await Server.institutions.list()
+  live columns = [
+    data_table.column("details.name", "Institution", cell_class: "wrap"),
+    data_table.column("details.place", "Place"),
+    data_table.actions_column("Edit", width: 80),
+  ]
+  live table = data_table.table(@listed, it => "{it.id}", @columns, default_sort: "details.name")
+  var is_adding = false
+  var edited_id: Int? = none
+
+  <title>"Institutions"</title>
+  <header>
+    <hgroup>
+      <h1>"Institutions"</h1>
+      <p>"Everyone the office has written to, or heard of along a trail."</p>
+    </hgroup>
+    <button class="primary" on.click={@is_adding = true}>
+      <Icon name={icons.plus}/>
+      "Add an institution"
+    </button>
+  </header>
+  <DataTable table={@table} label="Institutions" empty="There are no institutions in the book yet.">
+    view cell(row, field) {
+      if field == "actions" {
+        <button class="small" aria-label="Edit {row.details.name}" on.click={@edited_id = row.id}>
+          "Edit"
+        </button>
+      } else {
+        "{@table.cell_text(row, field)}"
+      }
+    }
+  </DataTable>
+  if @is_adding { <NewInstitution on.close={@is_adding = false}/> }
+  if @listed.first_where(it => it.id == @edited_id) is some(edited) {
+    <InstitutionEditor id={edited.id} saved={edited.details} on.close={@edited_id = none}/>
+  }
+}
+
+view NewInstitution(on.close) {
+  var draft = Draft<Institution>.blank()
+
+  <dialog.Dialog aria-label="New institution" on.close={on.close()}>
+    <form
+      edits={edit @draft}
+      key={0}
+      on.submit={
+        _ = await Server.institutions.add(form)
+        on.close()
+      }
+    >
+      <h2>"New institution"</h2>
+      <InstitutionFields draft={edit @draft} on.cancel={on.close()}/>
+    </form>
+  </dialog.Dialog>
+}
+
+view InstitutionEditor(id: Int, saved: Institution, on.close) {
+  var draft = Draft.of(saved)
+
+  <dialog.Dialog aria-label="Edit institution" on.close={on.close()}>
+    <form
+      edits={edit @draft}
+      key={id}
+      on.submit={
+        await Server.institutions.update(id, form)
+        on.close()
+      }
+    >
+      <h2>"Edit institution"</h2>
+      <InstitutionFields draft={edit @draft} on.cancel={on.close()}/>
+    </form>
+  </dialog.Dialog>
+}
+
+view InstitutionFields(edit draft: Draft<Institution>, on.cancel) {
+  <Field label="Name" value={edit @draft.name} required/>
+  <Field label="Place" value={edit @draft.place} placeholder="City, state or country"/>
+  <LongField
+    label="Address"
+    hint="Who to write to, and where."
+    value={edit @draft.address}
+    rows="3"
+  />
+  <footer>
+    <button class="primary">"Save"</button>
+    <button type="button" on.click={on.cancel()}>"Cancel"</button>
+  </footer>
+}
