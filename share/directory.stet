@@ -1,4 +1,5 @@
 // How the book describes an institution. A form shows the message that follows each `where`.
+import unicode
 
 pub type InstitutionName = Text
   where not it.is_blank() and it.char_count() <= 150, "Enter a name of up to 150 characters."
@@ -7,3 +8,16 @@ pub type Place = Text where it.char_count() <= 150, "Keep the place to 150 chara
 pub type Address = Text where it.char_count() <= 1_000, "Keep the address to 1,000 characters."
 
 pub data Institution { name: InstitutionName, place: Place = "", address: Address = "" }
+
+// Every institution's name, by its id.
+pub data Names { by_id: Map<Int, InstitutionName> }
+
+pub fn Names.of(self, id: Int) -> InstitutionName {
+  @by_id.get(id) else panic("an institution is never removed")
+}
+
+// Finds an institution as the server would, by a name that someone has typed.
+pub fn Names.find(self, typed: Str) -> Int? {
+  wanted = unicode.name_key(typed)
+  @by_id.keys().first_where(id => unicode.name_key(@of(id)) == wanted)
+}

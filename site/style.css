@@ -6,12 +6,92 @@
 :root {
   --font-heading: "Iowan Old Style", Charter, Georgia, "Liberation Serif", serif;
   --radius: 0.5rem;
+  --returned: light-dark(#3d7a52, #6fbb88);
+  --held: light-dark(#35688a, #78b0d6);
+  --unexplained: light-dark(#ac4a1a, #f0985f);
 }
 
 h1 { font-size: 2rem; overflow-wrap: anywhere }
 h2 { font-size: 1.35rem }
 .brand { font-family: var(--font-heading); font-size: 1.15rem }
 .narrow-card { max-width: 32rem }
+.form-card { max-width: 44rem }
+.pair { display: grid; grid-template-columns: repeat(auto-fit, minmax(10rem, 1fr)); gap: 1rem }
+.prose { max-width: 46rem; white-space: pre-wrap; overflow-wrap: anywhere }
+
+.source {
+  padding-inline-start: 1rem;
+  border-inline-start: 3px solid var(--border);
+  font: italic 1.05rem/1.5 var(--font-heading);
+}
+
+/* Each kind of item has one color throughout. The unexplained are hatched too. */
+
+.returned { --kind: var(--returned) }
+.held { --kind: var(--held) }
+.unexplained { --kind: var(--unexplained) }
+
+.bar { display: flex; gap: 2px; height: 0.7rem; overflow: hidden; border-radius: 0.35rem }
+.bar > span { min-width: 4px; background: var(--kind); print-color-adjust: exact }
+
+.bar > .unexplained {
+  background: repeating-linear-gradient(
+    135deg, var(--kind) 0 3px, color-mix(in srgb, var(--kind) 35%, var(--card)) 3px 6px
+  );
+}
+
+.legend { display: flex; flex-wrap: wrap; gap: 0.25rem 1rem; font-size: 0.875rem }
+
+.legend > span::before {
+  content: "";
+  display: inline-block;
+  width: 0.6rem;
+  height: 0.6rem;
+  margin-inline-end: 0.35rem;
+  border-radius: 2px;
+  background: var(--kind);
+  print-color-adjust: exact;
+}
+
+/* The balance reads as a sum. */
+
+.balance { display: grid; gap: 1rem }
+.balance dl { display: grid; grid-template-columns: repeat(4, 1fr); gap: 0.75rem; margin: 0 }
+.balance dl > div { position: relative; text-align: center }
+.balance dt { color: var(--muted-foreground); font-size: 0.875rem }
+.balance dd { margin: 0; color: var(--kind, inherit); font: 600 2.25rem/1.2 var(--font-heading) }
+
+.balance dl > div + div::before {
+  content: "+";
+  position: absolute;
+  inset: auto auto 0.4rem -0.8rem;
+  color: var(--muted-foreground);
+  font-size: 1.4rem;
+}
+
+.balance dl > .total::before { content: "=" }
+
+@media (width < 40rem) {
+  .balance dl { align-items: end }
+  .balance dt { font-size: 0.75rem }
+  .balance dd { font-size: 1.4rem }
+  .balance dl > div + div::before { inset: auto auto 0.1rem -0.7rem; font-size: 1rem }
+}
+
+/* The list of collections */
+
+.collections {
+  display: grid;
+  grid-template-columns: repeat(auto-fill, minmax(min(24rem, 100%), 1fr));
+  gap: 1rem;
+  padding: 0;
+  list-style: none;
+}
+
+.collections > li { position: relative; margin: 0; --gap: 0.75rem }
+.collections > li:hover { border-color: var(--primary-text) }
+.collections h2 a { color: inherit; text-decoration: none; overflow-wrap: anywhere }
+.collections h2 a::after { content: ""; position: absolute; inset: 0 }
 
 /* Signing in */
 

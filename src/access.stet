@@ -3,6 +3,7 @@
 import calls
 import server/backend { User }
 import ../share/directory { Institution }
+import ./records { Collection, SavedInstitution }
 import ./roles { officer_rank }
 import ./state { State }
 
@@ -12,6 +13,14 @@ pub fn institution(db: State, _user: User, id: Int) -> Institution {
   db.institutions.get(id)?.details else fail calls.not_found("That institution isn't in the book.")
 }
 
-pub fn institutions(db: State, _user: User) -> Map<Int, Institution> {
-  Map.of(db.institutions.all().to_list(), ((id, saved)) => (id, saved.details))
+pub fn institutions(db: State, _user: User) -> List<(Int, SavedInstitution)> {
+  db.institutions.all().to_list()
+}
+
+pub fn collection(db: State, _user: User, id: Int) -> Collection {
+  db.collections.get(id) else fail calls.not_found("That collection isn't in the book.")
+}
+
+pub fn collections(db: State, _user: User) -> List<(Int, Collection)> {
+  db.collections.all().to_list()
 }

@@ -2,6 +2,7 @@ import server/access_test { Customer }
 import server/scenarios { anonymous }
 import server/two_worlds
 import ./account { joined, signed_in }
+import ./collections { add_baskets }
 import ./main { play }
 import ./people { invited }
 
@@ -33,7 +34,7 @@ const open_to_visitors = """
   """
 
 const open_to_researchers = """
-  /_calls/account/* /_calls/institutions/*
+  /_calls/account/* /_calls/institutions/* /_calls/collections/list /_calls/collections/open
   """
 
 // This is called for each of two researchers, on one server.
@@ -42,10 +43,11 @@ fn set_up_users(name: Str) -> Customer {
   expect signed_out.post("/_calls/sign_out", "").status() == 204
   (leaver, leaver_id) = invited("left-{name}", :officer)
   officer.send(Server.people.set_disabled(leaver_id, true))
+  _ = add_baskets(officer)
   Customer {
     people: [copy researcher],
     staff: [officer],
-    staff_only: ["/_calls/people/*"],
+    staff_only: ["/_calls/people/*", "/_calls/collections/add", "/_calls/collections/correct"],
     refused: [
       (researcher, "/_calls/* except {open_to_visitors} {open_to_researchers}"),
       (signed_out, "/_calls/* except {open_to_visitors}"),

@@ -4,21 +4,25 @@ import calls { Edit }
 import fields
 import unicode
 import server/backend { User }
-import ../share/directory { Institution, InstitutionName }
+import ../share/directory { Institution, InstitutionName, Names }
 import ./access
-import ./state { SavedInstitution, State }
+import ./records { SavedInstitution }
+import ./state { State }
 
 pub data ListedInstitution { key id: Int, details: Institution }
 pub ListedInstitution is fields.Fields
 
 export query list(user: User, db: State) -> List<ListedInstitution> {
-  access.institutions(db, user).map((id, details) => ListedInstitution { id, details })
+  access.institutions(db, user)
+    .map(((id, saved)) => ListedInstitution { id, details: saved.details })
+}
+
+export query names(user: User, db: State) -> Names {
+  Names { by_id: Map.of(access.institutions(db, user), ((id, saved)) => (id, saved.details.name)) }
 }
 
 export mutation add(_user: User, edit db: State, details: Institution) -> Int {
-  id = next_id(db)
-  _ = save(edit db, id, details)
-  id
+  add_new(edit db, details)
 }
 
 export mutation update(
@@ -30,8 +34,16 @@ export mutation update(
   save(edit db, id, change.over(access.institution(db, user, id)))
 }
 
-// Institutions are numbered from 1, and none is ever removed.
-fn next_id(db: State) -> Int { db.institutions.size() + 1 }
+// A reply often names an institution that nobody has heard of yet, which is then added.
+pub fn find_or_add(edit db: State, name: InstitutionName) -> Int {
+  id_named(db, name) else add_new(edit db, Institution { name })
+}
+
+fn add_new(edit db: State, details: Institution) -> Int {
+  id = db.institutions.size() + 1  // None is ever removed.
+  _ = save(edit db, id, details)
+  id
+}
 
 fn id_named(db: State, name: Str) -> Int? {
   db.institutions.find(it => it.name, unicode.name_key(name))?.0

@@ -20,7 +20,7 @@ test "two institutions can't share a name, however it's typed" {
 
 test "a researcher adds an institution, and corrects it" with test_tabs {
   play(() => {
-    tab = joined("ann").open_tab("/")
+    tab = joined("ann").open_tab("/institutions")
     tab.click("Add an institution")
     tab.type("Name", "Harlow museum")
     tab.click("Save")

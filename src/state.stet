@@ -4,14 +4,13 @@ import unicode
 import server/members
 import server/saved_state
 import server/store
-import ../share/directory { Institution }
+import ./records { Collection, SavedInstitution }
 import ./roles { officer_rank }
 
 // A form shows the message that follows each `where`.
 pub type UserName = Text
   where not it.is_blank() and it.char_count() <= 100, "Enter a name of up to 100 characters."
 
-pub data SavedInstitution { details: Institution }
 pub data InstitutionIndexes { name: store.Index<Text> }
 
 pub InstitutionIndexes is store.Indexes<Int, SavedInstitution> {
@@ -25,6 +24,8 @@ pub type State {
   pub names: store.Table<Text, UserName> = store.Table(),
   pub institutions: store.Table<Int, SavedInstitution, store.InMemory, InstitutionIndexes> =
     store.Table(),
+  pub collections: store.Table<Int, Collection> = store.Table(),
+  pub last_collection: Int = 0,
 }
 
 pub State is store.Tables
@@ -49,7 +50,7 @@ pub State is saved_state.Stored {
   // This runs after every change, whichever mutation, job or sign-up made it. If a rule is broken,
   // nothing is saved.
   fn rules(before: State, after: State, edit tx: saved_state.Tx) {
-    State { names, institutions } = after
+    State { names, institutions, collections, last_collection: _ } = after
     is_officer = tx.role >= officer_rank
 
     only_own_name = names.all_changes(before.names, (member_id, _, _) => member_id == tx.user_id)
@@ -58,5 +59,12 @@ pub State is saved_state.Stored {
     none_removed = institutions.all_changes(before.institutions, (_, _, now) => now is not none)
     kept_institutions = tx.keeps_rule("an institution is never removed", none_removed)
     proved require kept_institutions
+
+    same_origins = collections.all_changes(before.collections, (_, was, now) => was == now)
+    kept_origins = tx.keeps_rule(
+      "only an officer enters, corrects or removes a collection",
+      same_origins or is_officer,
+    )
+    proved require kept_origins
   }
 }

@@ -1,5 +1,6 @@
 // These tests break each rule in `State.rules` on purpose. The mutations never do, so nothing else
 // would notice if a rule were weakened or removed.
+import ../share/directory { Institution }
 
 // Returns whether the rules let `user_id` make this edit. Only "officer" is one.
 fn is_allowed(user_id: Str, make_edit: fn(edit State)) -> Bool {
@@ -16,7 +17,12 @@ fn named(name: Str) -> SavedInstitution { SavedInstitution { details: Institutio
 fn sample_state() -> State {
   var sample = State {}
   sample.institutions.insert(1, named("Harlow Museum"))
+  sample.collections.insert(1, baskets(40))
   sample
+}
+
+fn baskets(count: Int) -> Collection {
+  Collection { title: "Baskets", count, first: 1, year: none, source: "" }
 }
 
 test "only an officer can set someone else's name" {
@@ -27,4 +33,10 @@ test "only an officer can set someone else's name" {
 test "an institution is never removed" {
   expect is_allowed("ann", db => db.institutions.put(1, named("Harlow Gallery")))
   expect not is_allowed("officer", db => db.institutions.remove(1))
+}
+
+test "only an officer enters, corrects or removes a collection" {
+  user = each("officer", "ann", "")
+  expect is_allowed(user, db => db.collections.put(each(1, 2), baskets(50))) == (user == "officer")
+  expect is_allowed(user, db => db.collections.remove(1)) == (user == "officer")
 }

@@ -4,6 +4,9 @@ import calls { CallError }
 import site
 import ./layout { Layout }
 import ./account_screen
+import ./collection_forms
+import ./collection_screen
+import ./home_screen
 import ./institutions_screen
 import ./people_screen
 import ./reset_screens

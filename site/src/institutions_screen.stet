@@ -7,7 +7,7 @@ import ../../share/directory { Institution }
 import ../../src/institutions
 import ./layout { Field, LongField, Shell }
 
-view InstitutionsScreen() at "/" in Shell {
+view InstitutionsScreen() at "/institutions" in Shell {
   live listed = await Server.institutions.list()
   live columns = [
     data_table.column("details.name", "Institution", cell_class: "wrap"),

@@ -34,9 +34,11 @@ pub view Shell(children: view()) in Layout {
     <header>
       <a class="brand" href="/"><Icon name={icons.route}/>"Correspondence Book"</a>
       <nav>
-        <a href="/" aria-current={current("")}>
-          <Icon name={icons.landmark}/>
-          "Institutions"
+        <a href="/" aria-current={current("collections")}>
+          <Icon name={icons.book_open}/>"Collections"
+        </a>
+        <a href="/institutions" aria-current={current("institutions")}>
+          <Icon name={icons.landmark}/>"Institutions"
         </a>
         if @me.is_officer {
           <a href="/people" aria-current={current("people")}><Icon name={icons.users}/>"People"</a>
@@ -54,9 +56,20 @@ pub view Shell(children: view()) in Layout {
   </div>
 }
 
+// Spares a researcher from filling in a form that the server would refuse.
+pub view OfficersOnly(children: view()) in Shell {
+  live me = await Server.account.me()
+
+  if @me.is_officer {
+    children()
+  } else {
+    <h1>"Only the preservation officer can do this."</h1>
+  }
+}
+
 // Gives a link's `aria-current`, from the first part of the addresses that it leads to.
 fn current(section: Str) -> Literal? {
-  if (router.segments().first() else "") == section { "page" } else { none }
+  if (router.segments().first() else "collections") == section { "page" } else { none }
 }
 
 // An input and its label. If what's typed is refused, Stet puts the reason after the label, inside

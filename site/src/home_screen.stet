@@ -1,0 +1,75 @@
+// The first screen, which shows how far each collection has been traced.
+import icons { Icon }
+import ../../share/book { Origin }
+import ../../share/trail { Totals }
+import ../../src/account
+import ../../src/collections { Summary }
+import ./balance { Balance, Bar, items }
+import ./layout { Shell }
+
+view HomeScreen() at "/" in Shell {
+  live me = await Server.account.me()
+  live summaries = await Server.collections.list()
+  live overall = Totals {
+    held: @summaries.sum(it => it.totals.held),
+    returned: @summaries.sum(it => it.totals.returned),
+    unexplained: @summaries.sum(it => it.totals.unexplained),
+  }
+
+  <title>"Collections"</title>
+  <header>
+    <hgroup>
+      <h1>"Collections"</h1>
+      <p>"Belongings known from old records, and how far they have been traced."</p>
+    </hgroup>
+    if @me.is_officer {
+      <a class="button primary" href="/collections/new">
+        <Icon name={icons.plus}/>"Enter a collection"
+      </a>
+    }
+  </header>
+  if @summaries.is_empty() {
+    <p class="empty">
+      if @me.is_officer {
+        "The book is empty. Begin with a collection that you know from old records."
+      } else {
+        "The book is empty until the preservation officer enters a collection."
+      }
+    </p>
+  } else {
+    <Balance totals={@overall} total_label="In all collections"/>
+    <ul class="collections">
+      // Those that are finished go last.
+      for summary in @summaries.sorted_by(it => it.totals.unexplained == 0) {
+        <CollectionCard summary={summary}/>
+      }
+    </ul>
+  }
+}
+
+pub fn first_receipt(origin: Origin) -> Text {
+  when: Text = if origin.year is some(year) { " in {year}" } else { "" }
+  "{items(origin.count)}, first received by {origin.first_institution}{when}"
+}
+
+view CollectionCard(summary: Summary) {
+  live totals = summary.totals
+
+  <li class="card stack">
+    <hgroup>
+      <h2><a href="/collections/{summary.id}">{summary.origin.title}</a></h2>
+      <p>{first_receipt(summary.origin)}</p>
+    </hgroup>
+    <Bar totals={@totals}/>
+    <p class="legend">
+      <span class="returned">"{@totals.returned.with_commas()} returned"</span>
+      <span class="held">"{@totals.held.with_commas()} held"</span>
+      <span class="unexplained">"{@totals.unexplained.with_commas()} unexplained"</span>
+    </p>
+    <p class="row">
+      if @totals.unexplained == 0 {
+        <span class="badge success">"Every item accounted for"</span>
+      }
+    </p>
+  </li>
+}

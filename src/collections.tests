@@ -1,0 +1,66 @@
+import test_tabs { BrowserTab, css }
+import server/scenarios { TestClient, anonymous }
+import ./account { joined, signed_in }
+import ./main { play }
+
+with scenarios
+
+pub const baskets = Origin { title: "Baskets", count: 40, first_institution: "Harlow Museum" }
+
+// Enters a collection of 40 items, and returns its id.
+pub fn add_baskets(officer: TestClient) -> Int { officer.send(Server.collections.add(baskets)) }
+
+// What's returned, held and unexplained, and their total.
+pub fn balance(tab: BrowserTab) -> List<Text> { tab.texts(css(".balance dd")) }
+
+test "an officer enters a collection, and all of it starts out unexplained" with test_tabs {
+  play(() => {
+    tab = signed_in("officer").open_tab("/")
+    expect tab.has_text(css("main"), "The book is empty.")
+    tab.click("Enter a collection")
+    tab.type("Title", "Lake baskets")
+    tab.type("First received by", "Harlow Museum")
+    expect tab.is_visible("This will be added as a new institution.")
+    tab.type("Number of items", "0")
+    tab.type("Year, if known", "1904")
+    tab.click("Enter it in the book")
+    expect tab.is_visible("Enter a count of at least 1.")
+    tab.type("Number of items", "1200")
+    tab.click("Enter it in the book")
+    expect tab.is_visible("1,200 items, first received by Harlow Museum in 1904")
+    expect balance(tab) == ["0", "0", "1,200", "1,200"]
+
+    tab.click("Edit")
+    tab.type("Number of items", "120")
+    tab.click("Save")
+    expect balance(tab) == ["0", "0", "120", "120"]
+  })
+}
+
+test "a name that's in the book means that institution, however it's typed" {
+  play(() => {
+    officer = signed_in("officer")
+    _ = add_baskets(officer)
+    again = Origin { ..baskets, first_institution: " harlow MUSEUM" }
+    id = officer.send(Server.collections.add(again))
+    expect officer.send(Server.collections.open(id)).origin.first_institution == "Harlow Museum"
+    expect officer.send(Server.institutions.list()).size == 1
+  })
+}
+
+test "a researcher reads a collection but can't enter or correct one" with test_tabs {
+  play(() => {
+    (ann, id) = (joined("ann"), add_baskets(signed_in("officer")))
+    tab = ann.open_tab("/")
+    expect not tab.is_visible("Enter a collection")
+    tab.click("Baskets")
+    expect balance(tab) == ["0", "0", "40", "40"] and not tab.is_visible("Edit")
+    tab.visit("/collections/new")
+    expect tab.is_visible("Only the preservation officer can do this.")
+
+    expect ann.send(Server.collections.add(baskets)) fails e and e.kind is :forbidden
+    change = Edit.of(baskets, Origin { ..baskets, count: 4 })
+    expect ann.send(Server.collections.correct(id, change)) fails e and e.kind is :forbidden
+    expect anonymous().send(Server.collections.open(id)) fails e and e.kind is :signed_out
+  })
+}
