@@ -1,6 +1,7 @@
-// A collection's part of the correspondence book, as the server sends it to the page. Everyone who
-// is signed in gets the same, so nothing private belongs here.
+// A collection's part of the correspondence book, as the server sends it to the page. Researchers
+// get this too, so nothing private belongs here.
 import ./directory { InstitutionName, Names }
+import ./reply { Entry, Standing }
 import ./trail { PositiveCount, Trail, Year }
 
 pub type Title = Text
@@ -17,6 +18,15 @@ pub data Origin {
   source: Prose = "",
 }
 
-pub data Book { id: Int, origin: Origin, first: Int, names: Names }
+// Who did something, by their name, and when.
+pub data Signature { name: Text, at: Moment }
 
-pub fn Book.trail(self) -> Trail { trail.trace(@origin.count, @first, []).trail }
+pub data LoggedReply { key number: Int, entry: Entry, standing: Standing, logged: Signature }
+
+pub data Book { id: Int, origin: Origin, first: Int, names: Names, replies: List<LoggedReply> }
+
+pub fn Book.trail(self) -> Trail {
+  standing = @replies.filter(reply => reply.standing is :stands)
+  statements = standing.filter_map(reply => reply.entry.statement(reply.number))
+  trail.trace(@origin.count, @first, statements).trail
+}

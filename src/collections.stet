@@ -1,12 +1,14 @@
 // The collections that are being traced. An officer enters them, and everyone reads them.
 import calls { Edit }
 import server/backend { Staff, User }
-import ../share/book { Book, Origin }
+import ../share/book { Book, LoggedReply, Origin, Signature }
 import ../share/directory { Names }
-import ../share/trail { Totals }
+import ../share/reply { describe_excess }
+import ../share/trail { Totals, Tracing }
 import ./access
+import ./account
 import ./institutions
-import ./records { Collection }
+import ./records { Collection, Record, Stamp }
 import ./state { State }
 
 pub data Summary { key id: Int, origin: Origin, totals: Totals }
@@ -15,42 +17,81 @@ export query list(user: User, db: State) -> List<Summary> {
   names = institutions.names(user, db)
   access.collections(db, user).map(((id, collection)) => Summary {
     id,
-    origin: origin_of(collection, names),
-    totals: collection.trail().totals(),
+    origin: origin_of(collection.record, names),
+    totals: collection.tracing().trail.totals(),
   })
 }
 
 export query open(user: User, db: State, id: Int) -> Book {
-  collection = access.collection(db, user, id)
+  Collection { record, replies } = access.collection(db, user, id)
   names = institutions.names(user, db)
-  Book { id, origin: origin_of(collection, names), first: collection.first, names }
+  var book = Book { id, origin: origin_of(record, names), first: record.first, names, replies: [] }
+  for i, reply in replies {
+    book.replies.push(LoggedReply {
+      number: i + 1,
+      entry: reply.entry,
+      standing: reply.standing,
+      logged: signature(db, reply.logged),
+    })
+  }
+
+  book
 }
 
-export mutation add(_officer: Staff, edit db: State, origin: Origin) -> Int {
-  Origin { title, count, first_institution, year, source } = origin
-  first = institutions.find_or_add(edit db, first_institution)
+fn signature(db: State, stamp: Stamp) -> Signature {
+  Signature { name: account.name_of(db, stamp.by), at: stamp.at }
+}
+
+export mutation add(officer: Staff, edit db: State, origin: Origin) -> Int {
   db.last_collection += 1
-  db.collections.put(db.last_collection, Collection { title, count, first, year, source })
-  db.last_collection
+  id = db.last_collection
+  collection = Collection { record: record_from(edit db, origin) }
+  save(edit db, User.of_staff(officer), id, collection)
+  id
 }
 
 export mutation correct(officer: Staff, edit db: State, id: Int, change: Edit<Origin>) -> Origin {
   user = User.of_staff(officer)
-  saved = access.collection(db, user, id)
-  Origin { title, count, first_institution, year, source } =
-    change.over(origin_of(saved, institutions.names(user, db)))
-  first = institutions.find_or_add(edit db, first_institution)
-  corrected = Collection { title, count, first, year, source }
-  db.collections.put(id, corrected)
-  origin_of(corrected, institutions.names(user, db))
+  var collection = access.collection(db, user, id)
+  origin = change.over(origin_of(collection.record, institutions.names(user, db)))
+  collection.record = record_from(edit db, origin)
+  save(edit db, user, id, collection)
+  origin_of(collection.record, institutions.names(user, db))
 }
 
-fn origin_of(collection: Collection, names: Names) -> Origin {
-  Origin {
-    title: collection.title,
-    count: collection.count,
-    first_institution: names.of(collection.first),
-    year: collection.year,
-    source: collection.source,
+// Saves a collection if its replies add up, and otherwise says which one doesn't.
+pub fn save(
+  edit db: State,
+  user: User,
+  id: Int,
+  collection: Collection,
+  changed_reply: Int? = none,
+) {
+  if not collection.adds_up() {
+    fail calls.invalid(why_not(collection, changed_reply, institutions.names(user, db)))
   }
+
+  db.collections.put(id, collection)
+}
+
+fn why_not(collection: Collection, changed_reply: Int?, names: Names) -> Text {
+  Tracing { trail, left_over } = collection.tracing()
+  misfit = left_over.first_where(it => it.reply == changed_reply) else left_over[0]
+  claimed = trail.account(misfit.institution).with_figures(misfit.dated, misfit.figures)
+  excess = describe_excess(names.of(misfit.institution), claimed)
+  if misfit.reply == changed_reply {
+    "This doesn't add up. {excess}"
+  } else {
+    "Reply no. {misfit.reply} would no longer add up. {excess} Correct it or set it aside first."
+  }
+}
+
+fn origin_of(record: Record, names: Names) -> Origin {
+  Record { title, count, first, year, source } = record
+  Origin { title, count, first_institution: names.of(first), year, source }
+}
+
+fn record_from(edit db: State, origin: Origin) -> Record {
+  Origin { title, count, first_institution, year, source } = origin
+  Record { title, count, first: institutions.find_or_add(edit db, first_institution), year, source }
 }

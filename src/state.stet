@@ -60,11 +60,21 @@ pub State is saved_state.Stored {
     kept_institutions = tx.keeps_rule("an institution is never removed", none_removed)
     proved require kept_institutions
 
-    same_origins = collections.all_changes(before.collections, (_, was, now) => was == now)
+    same_origins =
+      collections.all_changes(before.collections, (_, was, now) => was?.record == now?.record)
     kept_origins = tx.keeps_rule(
       "only an officer enters, corrects or removes a collection",
       same_origins or is_officer,
     )
     proved require kept_origins
+  }
+
+  // These are tested after every change too, and on all the rows when a new release starts.
+  fn invariants(before: State, after: State, edit checks: saved_state.Checks) {
+    all_add_up =
+      after.collections.all_changes(before.collections, (_, _, now) => now?.adds_up() != false)
+    kept_sums =
+      checks.keeps_rule("no reply that's counted claims more than was received", all_add_up)
+    proved require kept_sums
   }
 }

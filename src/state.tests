@@ -1,6 +1,10 @@
 // These tests break each rule in `State.rules` on purpose. The mutations never do, so nothing else
 // would notice if a rule were weakened or removed.
+import time
 import ../share/directory { Institution }
+import ../share/reply { Entry }
+import ../share/trail { Figures, Transfer }
+import ./records { Record, Reply, Stamp }
 
 // Returns whether the rules let `user_id` make this edit. Only "officer" is one.
 fn is_allowed(user_id: Str, make_edit: fn(edit State)) -> Bool {
@@ -21,8 +25,19 @@ fn sample_state() -> State {
   sample
 }
 
+// Ann has logged that the museum holds 30 of these.
 fn baskets(count: Int) -> Collection {
-  Collection { title: "Baskets", count, first: 1, year: none, source: "" }
+  record = Record { title: "Baskets", count, first: 1, year: none, source: "" }
+  Collection { record, replies: [reply_by("ann", Figures { held: 30 })] }
+}
+
+fn reply_by(user_id: Str, figures: Figures) -> Reply {
+  entry = Entry { institution: 1, dated: time.date(Moment.epoch()), gist: "Found.", figures }
+  Reply { entry, standing: :stands, logged: Stamp { by: user_id, at: Moment.epoch() } }
+}
+
+fn may_log(user_id: Str, reply: Reply) -> Bool {
+  is_allowed(user_id, db => { _ = db.collections.update(1, it => it.replies.push(reply)) })
 }
 
 test "only an officer can set someone else's name" {
@@ -39,4 +54,12 @@ test "only an officer enters, corrects or removes a collection" {
   user = each("officer", "ann", "")
   expect is_allowed(user, db => db.collections.put(each(1, 2), baskets(50))) == (user == "officer")
   expect is_allowed(user, db => db.collections.remove(1)) == (user == "officer")
+}
+
+test "no reply that's counted claims more than was received" {
+  count = each(40, 41)
+  passing = reply_by("ann", Figures { transfers: [Transfer { to: 1, count }] })
+  expect may_log("ann", passing) == (count == 40)
+  expect may_log("ann", Reply { ..passing, standing: :set_aside })
+  expect not is_allowed("officer", db => db.collections.put(1, baskets(29)))
 }

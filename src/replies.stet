@@ -1,0 +1,78 @@
+// Logging what an institution has replied.
+import calls
+import server/backend { Tx, User }
+import ../share/reply { Entry, FiguresForm, ReplyForm }
+import ../share/trail { Figures, Transfer }
+import ./access
+import ./collections
+import ./dates
+import ./institutions
+import ./records { Collection, Reply, Stamp }
+import ./state { State }
+
+// Returns the reply's number. One that's set aside needn't add up.
+export mutation log(
+  user: User,
+  edit db: State,
+  edit tx: Tx,
+  id: Int,
+  reply: ReplyForm,
+  is_set_aside: Bool = false,
+) -> Int {
+  var collection = access.collection(db, user, id)
+  dates.check_not_future(reply.dated, tx.now)
+  collection.replies.push(Reply {
+    entry: entry_from(edit db, reply),
+    standing: if is_set_aside and reply.figures is not none { :set_aside } else { :stands },
+    logged: Stamp { by: tx.user_id, at: tx.now },
+  })
+
+  number = collection.replies.size
+  check_not_repeated(collection, number)
+  collections.save(edit db, user, id, collection, changed_reply: number)
+  number
+}
+
+fn entry_from(edit db: State, form: ReplyForm) -> Entry {
+  institution = institutions.find_or_add(edit db, form.from)
+  var entry = Entry { institution, dated: form.dated, gist: form.gist, figures: none }
+  if form.figures is some(typed) { entry.figures = figures_from(edit db, institution, typed) }
+  entry
+}
+
+fn figures_from(edit db: State, sender: Int, form: FiguresForm) -> Figures {
+  var figures = Figures { held: form.held, returned: form.returned }
+  for typed in form.transfers {
+    to = institutions.find_or_add(edit db, typed.to)
+    if to == sender {
+      fail calls.invalid("An institution can't pass items to itself.")
+    }
+
+    figures.transfers.push(Transfer { to, count: typed.count, year: typed.year })
+  }
+
+  figures
+}
+
+// If two researchers logged the same letter, its returns and transfers would count twice.
+fn check_not_repeated(collection: Collection, number: Int) {
+  reply = collection.replies[number - 1]
+  for i, other in collection.replies {
+    if i + 1 != number
+        and other.standing is not :struck
+        and is_same_letter(reply.entry, other.entry) {
+      fail calls.invalid("That reply is in the book already, as no. {i + 1}.")
+    }
+  }
+}
+
+// Two people would word the gist differently, and might list the transfers in another order.
+fn is_same_letter(a: Entry, b: Entry) -> Bool {
+  (some(ours), some(theirs)) = (a.figures, b.figures) else return false
+  a.institution == b.institution
+    and a.dated == b.dated
+    and ours.held == theirs.held
+    and ours.returned == theirs.returned
+    and ours.transfers.map(it => (it.to, it.count)).sorted()
+      == theirs.transfers.map(it => (it.to, it.count)).sorted()
+}

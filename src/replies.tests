@@ -1,0 +1,137 @@
+import calls { Edit }
+import tasks
+import time
+import server/scenarios { TestClient, kill, start }
+import ../share/book { Origin }
+import ../share/reply { TransferForm }
+import ./account { joined, signed_in }
+import ./collections { add_baskets, baskets }
+import ./main { play }
+
+with scenarios
+
+pub fn day(text: Str) -> time.Date { time.Date.parse(text) else panic("not a date") }
+
+pub fn reply_from(
+  from: Str,
+  held: Int = 0,
+  returned: Int = 0,
+  passed: [(Text, Int)] = [],
+  dated: Str = "2027-02-01",
+) -> ReplyForm {
+  transfers = passed.map(((to, count)) => TransferForm { to, count })
+  figures = FiguresForm { held, returned, transfers }
+  ReplyForm { from, dated: day(dated), gist: "They checked their records.", figures }
+}
+
+pub fn log_reply(researcher: TestClient, id: Int, reply: ReplyForm) {
+  _ = researcher.send(Server.replies.log(id, reply))
+}
+
+// What's returned, held and unexplained. The list and the book each work that out.
+pub fn totals(reader: TestClient, id: Int) -> (Int, Int, Int) {
+  listed = reader.send(Server.collections.list()).first_where(it => it.id == id) else never
+  expect listed.totals == reader.send(Server.collections.open(id)).trail().totals()
+  (listed.totals.returned, listed.totals.held, listed.totals.unexplained)
+}
+
+test "replies explain a collection's items, one institution after another" {
+  play(() => {
+    (ann, id) = (joined("ann"), add_baskets(signed_in("officer")))
+    log_reply(ann, id, reply_from("Harlow Museum", held: 10, returned: 3, passed: [("Kell", 25)]))
+    expect totals(ann, id) == (3, 10, 27)
+    log_reply(ann, id, reply_from("Kell", held: 20, returned: 1))
+    expect totals(ann, id) == (4, 30, 6)
+    log_reply(ann, id, ReplyForm { ..reply_from("Kell", dated: "2027-02-09"), figures: none })
+    expect totals(ann, id) == (4, 30, 6)
+  })
+}
+
+test "a reply that claims too much is refused whole, unless it's set aside" {
+  play(() => {
+    (ann, id) = (joined("ann"), add_baskets(signed_in("officer")))
+    too_many = reply_from("Harlow Museum", held: 1, passed: [("Kell", 25), ("Orrin", 15)])
+    expect ann.send(Server.replies.log(id, too_many)) fails e
+      and e.message
+        == "This doesn't add up. Harlow Museum would have 41 held, returned or passed on, out of 40 known to have reached it."
+    expect ann.send(Server.replies.log(id, reply_from("Kell", held: 1))) fails e
+      and e.message.contains("Kell would have 1 held, returned or passed on, out of 0")
+    expect ann.send(Server.institutions.list()).size == 1
+
+    expect ann.send(Server.replies.log(id, too_many, is_set_aside: true)) == 1
+    expect totals(ann, id) == (0, 0, 40)
+  })
+}
+
+test "a reply can't pass items to its own writer, or come from the future" {
+  play(() => {
+    (ann, id) = (joined("ann"), add_baskets(signed_in("officer")))
+    to_itself = reply_from("Harlow Museum", passed: [("harlow museum", 5)])
+    expect ann.send(Server.replies.log(id, to_itself)) fails e
+      and e.message == "An institution can't pass items to itself."
+    expect ann.send(
+      Server.replies.log(id, reply_from("Harlow Museum", dated: "2027-03-02"))
+    ) fails e and e.message == "That date hasn't come yet."
+    log_reply(ann, id, reply_from("Harlow Museum", dated: "2027-03-01"))
+  })
+}
+
+test "a letter that two researchers log is counted once" {
+  play(() => {
+    (ann, bo, id) = (joined("ann"), joined("bo"), add_baskets(signed_in("officer")))
+    log_reply(ann, id, reply_from("Harlow Museum", returned: 2, passed: [
+      ("Kell", 5), ("Orrin", 6),
+    ]))
+    again = reply_from("Harlow Museum", returned: 2, passed: [("Orrin", 6), ("Kell", 5)])
+    expect bo.send(Server.replies.log(id, ReplyForm { ..again, gist: "In other words." })) fails e
+      and e.message == "That reply is in the book already, as no. 1."
+    log_reply(bo, id, ReplyForm { ..again, dated: day("2027-02-02") })
+    expect totals(ann, id) == (4, 0, 36)
+  })
+}
+
+test "an officer can't correct the old record out from under the replies" {
+  play(() => {
+    officer = signed_in("officer")
+    id = add_baskets(officer)
+    log_reply(officer, id, reply_from("Harlow Museum", held: 30))
+    wrong = each(Origin { ..baskets, count: 29 }, Origin { ..baskets, first_institution: "Kell" })
+    expect officer.send(Server.collections.correct(id, Edit.of(baskets, wrong))) fails e
+      and e.message.starts_with("Reply no. 1 would no longer add up.")
+    _ = officer.send(Server.collections.correct(id, Edit.of(baskets, Origin {
+      ..baskets,
+      count: 30,
+    })))
+
+    expect totals(officer, id) == (0, 30, 0)
+  })
+}
+
+test "four researchers each log a transfer of 15 out of 40 at once, and two succeed" {
+  play(() => {
+    id = add_baskets(signed_in("officer"))
+    researchers = ["ann", "bo", "cy", "di"].map(name => joined(name))
+    simulate(only: [], () => {
+      answers = tasks.map_index(researchers.size, i => {
+        passing = reply_from("Harlow Museum", passed: [("Museum {i}", 15)])
+        researchers[i].post_call(Server.replies.log(id, passing))
+      })
+
+      expect answers.count(answer => answer.status() == 200) == 2
+      expect researchers[0].send(Server.collections.open(id)).trail().account(1).passed == 30
+    })
+  })
+}
+
+test "a reply is saved once, even if the server crashes or its disk fails" {
+  play(() => {
+    (ann, id) = (joined("ann"), add_baskets(signed_in("officer")))
+    same_call = ann.with_header("idempotency-key", "first-reply")
+    logging = Server.replies.log(id, reply_from("Harlow Museum", returned: 7))
+    _ = simulate(() => same_call.post_call(logging))
+    expect same_call.send(logging) == 1
+    kill()
+    start([])
+    expect totals(ann, id) == (7, 0, 33)
+  })
+}
