@@ -2,7 +2,7 @@
 // get this too, so nothing private belongs here.
 import ./directory { InstitutionName, Names }
 import ./reply { Entry, Standing }
-import ./trail { PositiveCount, Trail, Year }
+import ./trail { Account, PositiveCount, Statement, Trail, Year }
 
 pub type Title = Text
   where not it.is_blank() and it.char_count() <= 150, "Enter a title of up to 150 characters."
@@ -25,8 +25,17 @@ pub data LoggedReply { key number: Int, entry: Entry, standing: Standing, logged
 
 pub data Book { id: Int, origin: Origin, first: Int, names: Names, replies: List<LoggedReply> }
 
-pub fn Book.trail(self) -> Trail {
+fn Book.statements(self) -> List<Statement> {
   standing = @replies.filter(reply => reply.standing is :stands)
-  statements = standing.filter_map(reply => reply.entry.statement(reply.number))
-  trail.trace(@origin.count, @first, statements).trail
+  standing.filter_map(reply => reply.entry.statement(reply.number))
+}
+
+pub fn Book.trail(self) -> Trail { trail.trace(@origin.count, @first, @statements()).trail }
+
+// The writer's account if this were counted, in place of any reply that has the same number. If it
+// doesn't fit, the account's unexplained is below zero.
+pub fn Book.account_with(self, statement: Statement) -> Account {
+  others = @statements().filter(it => it.reply != statement.reply)
+  in_order = (others + [statement]).sorted_by(it => it.reply)
+  trail.trace(@origin.count, @first, in_order).account_with(statement)
 }

@@ -152,6 +152,16 @@ fn Trail.pass_on(edit self, from: Int, transfer: Transfer) {
 // `left_over` has the statements that claim more than reached their writers.
 pub data Tracing { trail: Trail, left_over: List<Statement> }
 
+// The account of a statement's writer, with that statement's figures even if it was left over.
+pub fn Tracing.account_with(self, statement: Statement) -> Account {
+  account = @trail.account(statement.institution)
+  if @left_over.has(statement) {
+    account.with_figures(statement.dated, statement.figures)
+  } else {
+    account
+  }
+}
+
 // Counts the statements in order, except that one which doesn't fit yet waits for a later one to
 // bring its items.
 pub fn trace(original: PositiveCount, first: Int, statements: [Statement]) -> Tracing {

@@ -8,6 +8,7 @@
   --radius: 0.5rem;
   --returned: light-dark(#3d7a52, #6fbb88);
   --held: light-dark(#35688a, #78b0d6);
+  --passed: light-dark(#b5ab9c, #70685d);
   --unexplained: light-dark(#ac4a1a, #f0985f);
 }
 
@@ -17,6 +18,7 @@ h2 { font-size: 1.35rem }
 .narrow-card { max-width: 32rem }
 .form-card { max-width: 44rem }
 .pair { display: grid; grid-template-columns: repeat(auto-fit, minmax(10rem, 1fr)); gap: 1rem }
+.back { display: inline-flex; gap: 0.35rem; align-items: center; text-decoration: none }
 .prose { max-width: 46rem; white-space: pre-wrap; overflow-wrap: anywhere }
 
 .source {
@@ -30,6 +32,8 @@ h2 { font-size: 1.35rem }
 .returned { --kind: var(--returned) }
 .held { --kind: var(--held) }
 .unexplained { --kind: var(--unexplained) }
+.passed { --kind: var(--passed) }
+.shortfall { color: var(--unexplained) }
 
 .bar { display: flex; gap: 2px; height: 0.7rem; overflow: hidden; border-radius: 0.35rem }
 .bar > span { min-width: 4px; background: var(--kind); print-color-adjust: exact }
@@ -117,3 +121,43 @@ h2 { font-size: 1.35rem }
 .sign-in-again > .row { order: -1 }
 .sign-in-again::backdrop { background: var(--background) }
 fieldset[name=code] { display: contents }
+
+/* A collection's page */
+
+.parts { --gap: 2rem }
+.parts > * { --gap: 0.75rem }
+.correspondence { display: grid; max-width: 54rem; gap: 0.75rem; padding: 0; list-style: none }
+.correspondence > li { margin: 0; --gap: 0.6rem }
+.correspondence h3 { font-size: 1.1rem; overflow-wrap: anywhere }
+.struck > :is(.prose, .legend) { color: var(--muted-foreground); text-decoration: line-through }
+
+/* Logging a reply */
+
+.with-aside { display: grid; gap: 1.5rem; align-items: start }
+
+@media (width >= 56rem) {
+  .with-aside { grid-template-columns: minmax(0, 1fr) 20rem }
+  .with-aside > aside { position: sticky; top: 5rem }
+}
+
+.transfer {
+  display: grid;
+  grid-template-columns: minmax(0, 1fr) 6.5rem 6.5rem auto;
+  gap: 0.75rem;
+  align-items: start;
+  padding: 0.75rem;
+  border-radius: var(--radius);
+  background: var(--muted);
+}
+
+.transfer > button { margin-top: 1.6rem }
+
+@media (width < 40rem) {
+  .transfer { grid-template-columns: 1fr 1fr auto }
+  .transfer > :first-child { grid-column: 1 / -1 }
+}
+
+.tally dl { display: grid; gap: 0.4rem; margin: 0 }
+.tally dl > div { display: flex; justify-content: space-between; align-items: baseline }
+.tally dl > div:first-child { padding-bottom: 0.4rem; border-bottom: 1px solid var(--border) }
+.tally dd { margin: 0; font-weight: 600; font-variant-numeric: tabular-nums }

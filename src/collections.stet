@@ -4,7 +4,7 @@ import server/backend { Staff, User }
 import ../share/book { Book, LoggedReply, Origin, Signature }
 import ../share/directory { Names }
 import ../share/reply { describe_excess }
-import ../share/trail { Totals, Tracing }
+import ../share/trail { Totals }
 import ./access
 import ./account
 import ./institutions
@@ -75,10 +75,9 @@ pub fn save(
 }
 
 fn why_not(collection: Collection, changed_reply: Int?, names: Names) -> Text {
-  Tracing { trail, left_over } = collection.tracing()
-  misfit = left_over.first_where(it => it.reply == changed_reply) else left_over[0]
-  claimed = trail.account(misfit.institution).with_figures(misfit.dated, misfit.figures)
-  excess = describe_excess(names.of(misfit.institution), claimed)
+  tracing = collection.tracing()
+  misfit = tracing.left_over.first_where(it => it.reply == changed_reply) else tracing.left_over[0]
+  excess = describe_excess(names.of(misfit.institution), tracing.account_with(misfit))
   if misfit.reply == changed_reply {
     "This doesn't add up. {excess}"
   } else {

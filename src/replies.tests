@@ -1,11 +1,12 @@
 import calls { Edit }
 import tasks
+import test_tabs { BrowserTab, css }
 import time
-import server/scenarios { TestClient, kill, start }
+import server/scenarios { TestClient, becomes_true, kill, start, wait }
 import ../share/book { Origin }
 import ../share/reply { TransferForm }
 import ./account { joined, signed_in }
-import ./collections { add_baskets, baskets }
+import ./collections { add_baskets, balance, baskets }
 import ./main { play }
 
 with scenarios
@@ -133,5 +134,93 @@ test "a reply is saved once, even if the server crashes or its disk fails" {
     kill()
     start([])
     expect totals(ann, id) == (7, 0, 33)
+  })
+}
+
+// ## Through the page
+
+// Each row of a table, as one text.
+pub fn rows(tab: BrowserTab) -> List<Text> {
+  columns = tab.count(css("thead th"))
+  tab.texts(css("tbody td")).chunks(columns).map(cells => cells.join(" | "))
+}
+
+fn begin_reply(tab: BrowserTab, from: Str, held: Str) {
+  tab.click("Log a reply")
+  tab.type("From", from)
+  tab.type("What it says", "They checked the ledger.")
+  tab.type("Held there now", held)
+}
+
+test "the sum follows a reply as it's typed, and the book shows it afterward" with test_tabs {
+  play(() => {
+    _ = add_baskets(signed_in("officer"))
+    tab = joined("ann").open_tab("/collections/1")
+    begin_reply(tab, "harlow museum", "10")
+    tab.type("Returned to the tribe", "3")
+    tab.click("Add items passed elsewhere")
+    tab.type("Passed to", "Kell College")
+    tab.type("How many", "25")
+    tab.type("Year", "1931")
+    expect tab.texts(css(".tally dd")) == ["40", "10", "3", "25"]
+    expect tab.is_visible("That leaves 2 items to explain.")
+    tab.click("Log the reply")
+
+    expect balance(tab) == ["3", "10", "27", "40"]
+    expect rows(tab)
+      == ["Harlow Museum | 40 | 25 | 3 | 10 | 2", "Kell College | 25 | 0 | 0 | 0 | 25"]
+    tab.click("Correspondence")
+    expect tab.texts(css(".correspondence .legend > span"))
+      == ["Holds 10", "Returned 3", "Passed 25 to Kell College in 1931"]
+    expect tab.is_visible("Logged by ann on Mar 1, 2027")
+  })
+}
+
+test "a reply that claims too much is explained, and can be set aside" with test_tabs {
+  play(() => {
+    _ = add_baskets(signed_in("officer"))
+    tab = joined("ann").open_tab("/collections/1")
+    begin_reply(tab, "Harlow Museum", "43")
+    expect tab.is_visible("That's 3 items more than it's known to have received.")
+    tab.click("Log the reply")
+    expect tab.has_text(css("form"), "This doesn't add up.") and tab.value("Held there now") == "43"
+    tab.click("Set it aside")
+    tab.click("Log the reply")
+    expect balance(tab) == ["0", "0", "40", "40"]
+    tab.click("Correspondence")
+    expect tab.is_visible("Set aside")
+  })
+}
+
+test "a reply with no figures is kept, and the correspondence is in date order" with test_tabs {
+  play(() => {
+    (ann, id) = (joined("ann"), add_baskets(signed_in("officer")))
+    log_reply(ann, id, reply_from("Harlow Museum", held: 9))
+    tab = ann.open_tab("/collections/1")
+    begin_reply(tab, "Harlow Museum", "")
+    tab.type("Date on the reply", "2026-12-24")
+    expect tab.has_text(css(".tally"), "A reply with a later date says what's held there now")
+    tab.click("It gives figures")
+    tab.click("Log the reply")
+    expect balance(tab) == ["0", "9", "31", "40"]
+    tab.click("Correspondence")
+    expect tab.texts(css("h3"))
+      == ["Reply no. 1, from Harlow Museum", "Reply no. 2, from Harlow Museum"]
+  })
+}
+
+test "an open form follows a colleague's reply, and a lost answer logs nothing twice"
+    with test_tabs {
+  play(() => {
+    (ann, bo, id) = (joined("ann"), joined("bo"), add_baskets(signed_in("officer")))
+    tab = ann.open_tab("/collections/1")
+    begin_reply(tab, "Harlow Museum", "10")
+    log_reply(bo, id, reply_from("Harlow Museum", returned: 29))
+    expect becomes_true(15s, () => tab.is_visible("That leaves 1 item to explain."))
+    tab.set_network(:lost_reply(1))
+    tab.click("Log the reply")
+    wait(45s)
+    expect balance(tab) == ["29", "10", "1", "40"]
+    expect ann.send(Server.collections.open(id)).replies.size == 2
   })
 }

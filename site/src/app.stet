@@ -9,6 +9,7 @@ import ./collection_screen
 import ./home_screen
 import ./institutions_screen
 import ./people_screen
+import ./reply_screens
 import ./reset_screens
 import ./sign_in { Welcome }
 

@@ -1,8 +1,11 @@
 // The frames that go around the screens.
 import icons { Icon }
+import locale
 import router
+import time
 import widgets/dialog
 import widgets/toasts
+import ../../share/book { Book }
 import ../../src/account
 import ./sign_in { SignInAgain }
 
@@ -70,6 +73,17 @@ pub view OfficersOnly(children: view()) in Shell {
 // Gives a link's `aria-current`, from the first part of the addresses that it leads to.
 fn current(section: Str) -> Literal? {
   if (router.segments().first() else "collections") == section { "page" } else { none }
+}
+
+pub view BackToCollection(book: Book) {
+  <a class="back" href="/collections/{book.id}">
+    <Icon name={icons.arrow_left}/>{book.origin.title}
+  </a>
+}
+
+pub fn today() -> time.Date {
+  now = Clock.now()
+  locale.local_date(now) else time.date(now)
 }
 
 // An input and its label. If what's typed is refused, Stet puts the reason after the label, inside

@@ -1,0 +1,128 @@
+// The fields of a reply, and the sum that's worked out beside them as they're typed.
+import editing { Draft }
+import icons { Icon }
+import ../../share/book { Book }
+import ../../share/directory { Names }
+import ../../share/reply { ReplyForm, TransferForm }
+import ../../share/trail { Account, Figures, Statement, Transfer }
+import ./balance { items }
+import ./institution_field { InstitutionField }
+import ./layout { Field, LongField }
+
+pub view ReplyFields(edit draft: Draft<ReplyForm>, names: Names) {
+  <InstitutionField label="From" names={names} name={edit @draft.from}/>
+  <Field label="Date on the reply" type="date" value={edit @draft.dated} required/>
+  <LongField
+    label="What it says"
+    hint="The gist, with any catalog numbers. Every researcher can read this."
+    value={edit @draft.gist}
+    rows="3"
+    required
+  />
+  <label><input type="checkbox" checked={edit @draft.figures}/> "It gives figures"</label>
+  if @draft.figures.is_on() {
+    <div class="pair">
+      <Field label="Held there now" inputmode="numeric" value={edit @draft.figures.held} required/>
+      <Field
+        label="Returned to the tribe"
+        inputmode="numeric"
+        value={edit @draft.figures.returned}
+      />
+    </div>
+    for i, _ in @draft.figures.transfers key i {
+      <TransferFields
+        number={i + 1}
+        transfer={edit @draft.figures.transfers[i]}
+        names={names}
+        on.remove={_ = @draft.figures.transfers.remove(i)}
+      />
+    }
+    <div>
+      <button type="button" on.click={_ = @draft.figures.transfers.add()}>
+        <Icon name={icons.plus}/>
+        "Add items passed elsewhere"
+      </button>
+    </div>
+    <small class="muted">
+      "Give all that's held now, but leave out returns and transfers that an earlier reply reported."
+    </small>
+  }
+}
+
+view TransferFields(number: Int, edit transfer: Draft<TransferForm>, names: Names, on.remove) {
+  <div class="transfer" role="group" aria-label="Transfer {number}">
+    <InstitutionField label="Passed to" names={names} name={edit @transfer.to}/>
+    <Field label="How many" inputmode="numeric" value={edit @transfer.count} required/>
+    <Field label="Year" inputmode="numeric" value={edit @transfer.year}/>
+    <button
+      type="button"
+      class="ghost icon"
+      aria-label="Remove transfer {number}"
+      on.click={on.remove()}
+    >
+      <Icon name={icons.x}/>
+    </button>
+  </div>
+}
+
+// Stands for any institution that isn't in the book yet, since ids start at 1.
+const unknown_writer = 0
+const unknown_receiver = -1
+
+// Reads what has been typed so far as reply `number`, taking a blank figure for 0.
+pub fn typed_statement(draft: Draft<ReplyForm>, number: Int, names: Names) -> Statement? {
+  if not draft.figures.is_on() { return none }
+  transfers = draft.figures.transfers.filter_map(it => Transfer {
+    to: names.find(it.to.text()) else unknown_receiver,
+    count: try it.count.value(),
+  })
+
+  Statement {
+    reply: number,
+    institution: names.find(try draft.from.value()) else unknown_writer,
+    dated: try draft.dated.value(),
+    figures: Figures {
+      held: draft.figures.held.value() else 0,
+      returned: draft.figures.returned.value() else 0,
+      transfers,
+    },
+  }
+}
+
+// Shows the writer's account as the statement would leave it.
+pub view Tally(book: Book, statement: Statement?) {
+  <aside class="card stack tally" aria-label="Does it add up?">
+    <h2>"Does it add up?"</h2>
+    if statement is some(typed) {
+      after = book.account_with(typed)
+      <Sum account={after}/>
+      if after.has_later_word(typed.dated) {
+        <p class="muted">
+          "A reply with a later date says what's held there now, so that figure stands."
+        </p>
+      }
+    } else {
+      <p class="muted">"Once there's an institution, a date and figures, the sum is shown here."</p>
+    }
+  </aside>
+}
+
+view Sum(account: Account) {
+  live left = account.unexplained()
+
+  <dl>
+    <div><dt>"Received"</dt><dd>{account.received.with_commas()}</dd></div>
+    <div><dt>"Held"</dt><dd>{account.held.with_commas()}</dd></div>
+    <div><dt>"Returned, in all"</dt><dd>{account.returned.with_commas()}</dd></div>
+    <div><dt>"Passed on, in all"</dt><dd>{account.passed.with_commas()}</dd></div>
+  </dl>
+  <div role="status">
+    if @left < 0 {
+      <p class="alert danger">"That's {items(-@left)} more than it's known to have received."</p>
+    } else if @left > 0 {
+      <p class="alert warning">"That leaves {items(@left)} to explain."</p>
+    } else {
+      <p class="alert success">"That leaves nothing to explain."</p>
+    }
+  </div>
+}

@@ -1,0 +1,53 @@
+// The screen where a researcher logs a reply.
+import editing { Draft }
+import router
+import widgets/toasts
+import ../../share/reply { ReplyForm }
+import ../../src/collections
+import ../../src/replies
+import ./layout { BackToCollection, Shell, today }
+import ./reply_fields { ReplyFields, Tally, typed_statement }
+
+view LogReply(id: Int, from: Int? = none) at "/collections/{id}/reply" in Shell {
+  live book = await Server.collections.open(id)
+  var opened_on = today()
+  var draft = Draft<ReplyForm>.blank().preset((edit new) => {
+    if @book.names.by_id.get(from else 0) is some(name) { new.from.set(name) }
+    new.dated.set(@opened_on)
+    new.figures.switch(true)
+  })
+
+  live typed = typed_statement(@draft, @book.replies.size + 1, @book.names)
+  live is_too_many = @typed is some(statement) and @book.account_with(statement).unexplained() < 0
+
+  <title>"Log a reply"</title>
+  <hgroup><BackToCollection book={@book}/><h1>"Log a reply"</h1></hgroup>
+  <div class="with-aside">
+    <form
+      class="card"
+      edits={edit @draft}
+      key={id}
+      on.submit={
+        number = await Server.replies.log(id, form)
+        toasts.show("The reply is in the book, as no. {number}.", kind: :success)
+        router.push("/collections/{id}")
+      }
+    >
+      <ReplyFields draft={edit @draft} names={@book.names}/>
+      if @is_too_many {
+        <label>
+          <input type="checkbox" name="is_set_aside" aria-label="Set it aside"/>
+          "Set it aside"
+          <small>
+            "If the letter really claims more than was received, the book keeps it and flags it, but doesn't count it."
+          </small>
+        </label>
+      }
+      <footer>
+        <button class="primary">"Log the reply"</button>
+        <button type="button" on.click={router.push("/collections/{id}")}>"Cancel"</button>
+      </footer>
+    </form>
+    <Tally book={@book} statement={@typed}/>
+  </div>
+}
