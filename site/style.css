@@ -5,6 +5,7 @@
 
 :root {
   --font-heading: "Iowan Old Style", Charter, Georgia, "Liberation Serif", serif;
+  --font-size: 0.9375rem;
   --radius: 0.5rem;
   --returned: light-dark(#3d7a52, #6fbb88);
   --held: light-dark(#35688a, #78b0d6);
@@ -14,6 +15,7 @@
 
 h1 { font-size: 2rem; overflow-wrap: anywhere }
 h2 { font-size: 1.35rem }
+h2, h3 { font-family: var(--font-heading) }
 .brand { font-family: var(--font-heading); font-size: 1.15rem }
 .narrow-card { max-width: 32rem }
 .form-card { max-width: 44rem }

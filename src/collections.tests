@@ -2,6 +2,7 @@ import test_tabs { BrowserTab, css }
 import server/scenarios { TestClient, anonymous }
 import ./account { joined, signed_in }
 import ./main { play }
+import ./office { busy_office }
 
 with scenarios
 
@@ -62,5 +63,39 @@ test "a researcher reads a collection but can't enter or correct one" with test_
     change = Edit.of(baskets, Origin { ..baskets, count: 4 })
     expect ann.send(Server.collections.correct(id, change)) fails e and e.kind is :forbidden
     expect anonymous().send(Server.collections.open(id)) fails e and e.kind is :signed_out
+  })
+}
+
+test "the first screen adds up every collection, and lists finished ones last" with test_tabs {
+  play(() => {
+    tab = busy_office().1.open_tab("/")
+    expect balance(tab) == ["51", "114", "130", "295"]
+    expect tab.texts(css(".collections h2"))
+      == ["The Whitcomb expedition", "Agency doctor’s collection", "Mission school beadwork"]
+    expect tab.texts(css(".collections .legend > span")).chunks(3).map(it => it.join(", ")) == [
+      "37 returned, 110 held, 67 unexplained",
+      "0 returned, 0 held, 63 unexplained",
+      "14 returned, 4 held, 0 unexplained",
+    ]
+    expect tab.count(css(".collections .success")) == 1
+  })
+}
+
+test "the drawing has each institution and transfer, and marks where the numbers stop"
+    with test_tabs {
+  play(() => {
+    tab = busy_office().1.open_tab("/collections/1")
+    expect tab.texts(css(".stop text")).join(" / ")
+      == [
+        "Harlow Museum of Natural / History / Received 214 / 20 returned, 62 held / 12 unexplained",
+        "Kell College / Received 70 / 17 returned, 8 held / All accounted for",
+        "Bremer Völkerkundemuseum / Received 30 / No figures from them yet / 30 unexplained",
+        "Orrin County Historical / Society / Received 25 / 0 returned, 16 held / 9 unexplained",
+        "Ashby & Tate, dealers / Received 40 / 0 returned, 0 held / 16 unexplained",
+        "Lakeside Art Institute / Received 24 / 0 returned, 24 held / All accounted for",
+      ].join(" / ")
+    expect tab.texts(css(".is-short .verdict"))
+      == ["12 unexplained", "30 unexplained", "9 unexplained", "16 unexplained"]
+    expect tab.texts(css(".trail .count")) == ["70 ›", "30 ›", "20 ›", "40 ›", "5 ›", "24 ›"]
   })
 }

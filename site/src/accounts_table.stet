@@ -32,7 +32,7 @@ fn stop_at(id: Int, book: Book, trail: Trail) -> Stop {
 pub view AccountsTable(book: Book, trail: Trail) {
   live stops = trail.stops().map(id => stop_at(id, book, trail))
   live columns = [
-    data_table.column("name", "Institution", cell_class: "wrap"),
+    data_table.column("name", "Institution", width: 340, cell_class: "wrap"),
     data_table.column("received", "Received"),
     data_table.column("passed", "Passed on"),
     data_table.column("returned", "Returned"),

@@ -8,6 +8,7 @@ import ./balance { Balance }
 import ./correspondence { Correspondence }
 import ./home_screen { first_receipt }
 import ./layout { Shell }
+import ./trail_drawing { TrailDrawing }
 
 table Tab        | label: Str {
   trail          | "Trail"
@@ -44,7 +45,10 @@ view CollectionScreen(id: Int, edit tab: Tab = :trail) at "/collections/{id}" in
   </tabs.Tabs>
   <tabs.Panel id="parts" class="stack parts">
     match @tab {
-      :trail => <AccountsTable book={@book} trail={@trail}/>
+      :trail => {
+        <TrailDrawing book={@book} trail={@trail}/>
+        <AccountsTable book={@book} trail={@trail}/>
+      }
       :correspondence => <Correspondence book={@book}/>
     }
   </tabs.Panel>

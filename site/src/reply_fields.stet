@@ -21,6 +21,9 @@ pub view ReplyFields(edit draft: Draft<ReplyForm>, names: Names) {
   />
   <label><input type="checkbox" checked={edit @draft.figures}/> "It gives figures"</label>
   if @draft.figures.is_on() {
+    <p class="muted">
+      "Give all that's held there now, but leave out any returns and transfers that an earlier reply reported."
+    </p>
     <div class="pair">
       <Field label="Held there now" inputmode="numeric" value={edit @draft.figures.held} required/>
       <Field
@@ -43,9 +46,6 @@ pub view ReplyFields(edit draft: Draft<ReplyForm>, names: Names) {
         "Add items passed elsewhere"
       </button>
     </div>
-    <small class="muted">
-      "Give all that's held now, but leave out returns and transfers that an earlier reply reported."
-    </small>
   }
 }
 

@@ -1,0 +1,161 @@
+// The drawing of a trail. A card is marked wherever the numbers stop adding up.
+import extra/zoomable { Zoomable }
+import ../../share/book { Book }
+import ../../share/directory { Names }
+import ../../share/trail { Account, Trail }
+import ./balance { items }
+import ./trail_layout { Card, Point, Ribbon, card_width }
+
+pub view TrailDrawing(book: Book, trail: Trail) {
+  live drawing = trail_layout.draw(trail)
+
+  <figure class="trail stack">
+    <Zoomable label="The trail">
+      <svg
+        viewBox="0 0 {@drawing.width} {@drawing.height}"
+        width={@drawing.width}
+        role="img"
+        aria-label="Where the items went. The table of accounts has the same figures."
+      >
+        for ribbon in @drawing.ribbons key (ribbon.link.from, ribbon.link.to) {
+          <RibbonBand ribbon={ribbon} names={book.names}/>
+        }
+        for ribbon in @drawing.ribbons key (ribbon.link.from, ribbon.link.to) {
+          <RibbonCount ribbon={ribbon}/>
+        }
+        for card in @drawing.cards {
+          <StopCard
+            card={card}
+            name={book.names.of(card.institution)}
+            account={trail.account(card.institution)}
+          />
+        }
+      </svg>
+    </Zoomable>
+    <figcaption class="legend">
+      <span class="returned">"Returned to the tribe"</span>
+      <span class="held">"Held there"</span>
+      <span class="passed">"Passed on"</span>
+      <span class="unexplained">"Unexplained: the numbers stop adding up here"</span>
+    </figcaption>
+  </figure>
+}
+
+view RibbonBand(ribbon: Ribbon, names: Names) {
+  live link = ribbon.link
+
+  <path
+    class="ribbon"
+    class.goes-back={@link.goes_back}
+    d={curve(ribbon.points)}
+    stroke-width={ribbon.thickness}
+  >
+    <title>"{names.of(@link.from)} passed {items(@link.count)} to {names.of(@link.to)}"</title>
+  </path>
+}
+
+// A smooth line that's level at each of the points.
+fn curve(points: [Point]) -> Text {
+  var path = "M {points[0].x} {points[0].y}"
+  for i in 1..points.size {
+    (from, to) = (points[i - 1], points[i])
+    bend = (from.x + to.x) / 2
+    path.add(" C {bend} {from.y} {bend} {to.y} {to.x} {to.y}")
+  }
+
+  path
+}
+
+// The count is at the receiver's end, and points to it.
+view RibbonCount(ribbon: Ribbon) {
+  live end = ribbon.points[ribbon.points.size - 1]
+  live count = ribbon.link.count.with_commas()
+
+  if ribbon.link.goes_back {
+    <text class="count" x={@end.x + 4} y={@end.y + 5}>"‹ {@count}"</text>
+  } else {
+    <text class="count" x={@end.x - 4} y={@end.y + 5} text-anchor="end">"{@count} ›"</text>
+  }
+}
+
+const padding = 12
+
+view StopCard(card: Card, name: Str, account: Account) {
+  live unexplained = account.unexplained()
+
+  // Being an svg of its own, it clips a name that's too wide.
+  <svg
+    class="stop"
+    class.is-short={@unexplained > 0}
+    x={card.corner.x}
+    y={card.corner.y}
+    width={card_width}
+    height={card.height}
+  >
+    <title>{name}</title>
+    <rect class="paper" x="1" y="1" width={card_width - 2} height={card.height - 2} rx="8"/>
+    for i, line in name_lines(name) key i {
+      <text class="name" x={padding} y={25 + 18 * i}>{line}</text>
+    }
+    <text x={padding} y="65">"Received {account.received.with_commas()}"</text>
+    for part in bar_parts(account) key part.kind {
+      <rect class="part {part.kind}" x={part.x} y="73" width={part.width} height="8"/>
+    }
+    <text class="fates" x={padding} y="98">{fates(account)}</text>
+    <text class="verdict" x={padding} y="116">
+      if @unexplained > 0 {
+        "{@unexplained.with_commas()} unexplained"
+      } else {
+        "All accounted for"
+      }
+    </text>
+  </svg>
+}
+
+// The ribbons already say what was passed on.
+fn fates(account: Account) -> Text {
+  if account.held_as_of is none { return "No figures from them yet" }
+  "{account.returned.with_commas()} returned, {account.held.with_commas()} held"
+}
+
+data BarPart { kind: Literal, x: F64, width: F64 }
+
+fn bar_parts(account: Account) -> List<BarPart> {
+  counts: List<(Literal, Int)> = [
+    ("returned", account.returned),
+    ("held", account.held),
+    ("passed", account.passed),
+    ("unexplained", account.unexplained()),
+  ]
+
+  var parts = List<BarPart>(), x = F64(padding)
+  for (kind, count) in counts {
+    width = F64(card_width - 2 * padding) * F64(count) / F64(account.received)
+    parts.push(BarPart { kind, x, width })
+    x += width
+  }
+
+  parts
+}
+
+const line_length = 26
+
+// SVG doesn't wrap text, so this breaks a name into at most two lines.
+fn name_lines(name: Str) -> List<Text> {
+  var first = "", second = ""
+  for word in name.words() {
+    fits = second.is_empty() and first.char_count() + word.char_count() <= line_length
+    if first.is_empty() or fits { first.add("{word} ") } else { second.add("{word} ") }
+  }
+
+  [shortened(first.trim()), shortened(second.trim())].filter(line => not line.is_empty())
+}
+
+fn shortened(line: Str) -> Text {
+  if line.char_count() <= line_length { line } else { "{line.first_bytes(line_length - 1)}…" }
+}
+
+expect name_lines("Kell College") == ["Kell College"]
+
+expect name_lines("Harlow Museum of Natural History and the Decorative Arts")
+  == ["Harlow Museum of Natural", "History and the Decorativ…"]
