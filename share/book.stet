@@ -21,7 +21,23 @@ pub data Origin {
 // Who did something, by their name, and when.
 pub data Signature { name: Text, at: Moment }
 
-pub data LoggedReply { key number: Int, entry: Entry, standing: Standing, logged: Signature }
+pub data EarlierVersion { entry: Entry, standing: Standing, replaced: Signature }
+
+pub data LoggedReply {
+  key number: Int,
+  entry: Entry,
+  standing: Standing,
+  logged: Signature,
+  history: List<EarlierVersion>,
+  may_change: Bool,
+}
+
+// Names a reply as someone saw it. Each change to a reply raises its `revision`.
+pub data ReplyVersion { number: Int, revision: Int }
+
+pub fn LoggedReply.version(self) -> ReplyVersion {
+  ReplyVersion { number: @number, revision: @history.size }
+}
 
 pub data Book { id: Int, origin: Origin, first: Int, names: Names, replies: List<LoggedReply> }
 

@@ -131,6 +131,8 @@ fieldset[name=code] { display: contents }
 .correspondence { display: grid; max-width: 54rem; gap: 0.75rem; padding: 0; list-style: none }
 .correspondence > li { margin: 0; --gap: 0.6rem }
 .correspondence h3 { font-size: 1.1rem; overflow-wrap: anywhere }
+.history { font-size: 0.875rem }
+.history > :not(summary) { margin-block: 0.5rem 0 }
 .struck > :is(.prose, .legend) { color: var(--muted-foreground); text-decoration: line-through }
 
 /* Logging a reply */

@@ -1,9 +1,9 @@
 // Who may see and do what. Queries and mutations get their rows from these functions, and don't
 // test the user themselves. Everyone who can sign in was invited to work on the whole book.
 import calls
-import server/backend { User }
+import server/backend { Tx, User }
 import ../share/directory { Institution }
-import ./records { Collection, SavedInstitution }
+import ./records { Collection, Reply, SavedInstitution, Stamp }
 import ./roles { officer_rank }
 import ./state { State }
 
@@ -23,4 +23,25 @@ pub fn collection(db: State, _user: User, id: Int) -> Collection {
 
 pub fn collections(db: State, _user: User) -> List<(Int, Collection)> {
   db.collections.all().to_list()
+}
+
+// The page is sent this answer too, so it offers only what the server would allow.
+pub fn may_change(user_id: Str, rank: Int, logged: Stamp) -> Bool {
+  logged.by == user_id or rank >= officer_rank
+}
+
+fn check_may_change(tx: Tx, logged: Stamp) {
+  if not may_change(tx.user_id, tx.role, logged) {
+    fail calls.forbidden("Only the person who logged that, or the officer, can change it.")
+  }
+}
+
+pub fn reply_to_change(from: Collection, tx: Tx, number: Int) -> Reply {
+  if not (1 <= number <= from.replies.size) {
+    fail calls.not_found("That reply isn't in the book.")
+  }
+
+  reply = from.replies[number - 1]
+  check_may_change(tx, reply.logged)
+  reply
 }

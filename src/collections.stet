@@ -1,14 +1,14 @@
 // The collections that are being traced. An officer enters them, and everyone reads them.
 import calls { Edit }
 import server/backend { Staff, User }
-import ../share/book { Book, LoggedReply, Origin, Signature }
+import ../share/book { Book, EarlierVersion, LoggedReply, Origin, Signature }
 import ../share/directory { Names }
 import ../share/reply { describe_excess }
 import ../share/trail { Totals }
 import ./access
 import ./account
 import ./institutions
-import ./records { Collection, Record, Stamp }
+import ./records { Collection, Record, Reply, Stamp }
 import ./state { State }
 
 pub data Summary { key id: Int, origin: Origin, totals: Totals }
@@ -26,16 +26,23 @@ export query open(user: User, db: State, id: Int) -> Book {
   Collection { record, replies } = access.collection(db, user, id)
   names = institutions.names(user, db)
   var book = Book { id, origin: origin_of(record, names), first: record.first, names, replies: [] }
-  for i, reply in replies {
-    book.replies.push(LoggedReply {
-      number: i + 1,
-      entry: reply.entry,
-      standing: reply.standing,
-      logged: signature(db, reply.logged),
-    })
-  }
-
+  for i, reply in replies { book.replies.push(shown_reply(db, user, i + 1, reply)) }
   book
+}
+
+fn shown_reply(db: State, user: User, number: Int, reply: Reply) -> LoggedReply {
+  LoggedReply {
+    number,
+    entry: reply.entry,
+    standing: reply.standing,
+    logged: signature(db, reply.logged),
+    history: reply.history.map(it => EarlierVersion {
+      entry: it.entry,
+      standing: it.standing,
+      replaced: signature(db, it.replaced),
+    }),
+    may_change: access.may_change(user.id, user.role, reply.logged),
+  }
 }
 
 fn signature(db: State, stamp: Stamp) -> Signature {

@@ -9,7 +9,17 @@ pub data SavedInstitution { details: Institution }
 // Who did something, by their user id, and when.
 pub data Stamp { by: Text, at: Moment }
 
-pub data Reply { entry: Entry, standing: Standing, logged: Stamp }
+// A reply as it was before someone changed it.
+pub data Version { entry: Entry, standing: Standing, replaced: Stamp }
+
+pub data Reply { entry: Entry, standing: Standing, logged: Stamp, history: List<Version> = [] }
+
+pub fn Reply.revise(edit self, entry: Entry, standing: Standing, stamp: Stamp) {
+  if entry == @entry and standing == @standing { return }
+  @history.push(Version { entry: @entry, standing: @standing, replaced: stamp })
+  @entry = entry
+  @standing = standing
+}
 
 // What the old records say, which is the officer's to change.
 pub data Record { title: Title, count: PositiveCount, first: Int, year: Year?, source: Prose }

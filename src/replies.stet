@@ -1,7 +1,8 @@
-// Logging what an institution has replied.
-import calls
+// Logging what an institution has replied, and putting mistakes right.
+import calls { Edit, Seen }
 import server/backend { Tx, User }
-import ../share/reply { Entry, FiguresForm, ReplyForm }
+import ../share/book { ReplyVersion }
+import ../share/reply { Entry, FiguresForm, ReplyForm, Standing }
 import ../share/trail { Figures, Transfer }
 import ./access
 import ./collections
@@ -31,6 +32,61 @@ export mutation log(
   check_not_repeated(collection, number)
   collections.save(edit db, user, id, collection, changed_reply: number)
   number
+}
+
+export mutation correct(
+  user: User,
+  edit db: State,
+  edit tx: Tx,
+  id: Int,
+  number: Int,
+  change: Edit<ReplyForm>,
+) -> ReplyForm {
+  collection = access.collection(db, user, id)
+  saved = access.reply_to_change(collection, tx, number)
+  if saved.standing is :struck {
+    fail calls.invalid("That reply is struck out. Restore it first.")
+  }
+
+  form = change.over(ReplyForm.of(saved.entry, institutions.names(user, db)))
+  dates.check_not_future(form.dated, tx.now)
+  entry = entry_from(edit db, form)
+  standing: Standing = if entry.figures is none { :stands } else { saved.standing }
+  revise(edit db, user, tx, id, collection, number, entry, standing)
+  ReplyForm.of(entry, institutions.names(user, db))
+}
+
+export mutation set_standing(
+  user: User,
+  edit db: State,
+  edit tx: Tx,
+  id: Int,
+  seen: Seen<ReplyVersion>,
+  standing: Standing,
+) {
+  (collection, number) = (access.collection(db, user, id), seen.value.number)
+  saved = access.reply_to_change(collection, tx, number)
+  seen.check_unchanged(ReplyVersion { number, revision: saved.history.size })
+  if standing is :set_aside and saved.entry.figures is none {
+    fail calls.invalid("That reply has no figures to set aside.")
+  }
+
+  revise(edit db, user, tx, id, collection, number, saved.entry, standing)
+}
+
+fn revise(
+  edit db: State,
+  user: User,
+  tx: Tx,
+  id: Int,
+  take collection: Collection,
+  number: Int,
+  entry: Entry,
+  standing: Standing,
+) {
+  collection.replies[number - 1].revise(entry, standing, Stamp { by: tx.user_id, at: tx.now })
+  if standing is not :struck { check_not_repeated(collection, number) }
+  collections.save(edit db, user, id, collection, changed_reply: number)
 }
 
 fn entry_from(edit db: State, form: ReplyForm) -> Entry {

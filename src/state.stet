@@ -4,6 +4,7 @@ import unicode
 import server/members
 import server/saved_state
 import server/store
+import ./record_keeping { changes_only_own, erases_nothing, is_signed_by }
 import ./records { Collection, SavedInstitution }
 import ./roles { officer_rank }
 
@@ -67,6 +68,29 @@ pub State is saved_state.Stored {
       same_origins or is_officer,
     )
     proved require kept_origins
+
+    nothing_erased = collections.all_changes(before.collections, (_, was, now) => {
+      erases_nothing(was?.replies else [], now?.replies else [])
+    })
+
+    kept_replies = tx.keeps_rule("no reply is erased, nor what it said before", nothing_erased)
+    proved require kept_replies
+
+    all_signed = collections.all_changes(before.collections, (_, was, now) => {
+      is_signed_by(tx.user_id, was?.replies else [], now?.replies else [])
+    })
+
+    kept_signatures =
+      tx.keeps_rule("nobody logs or changes a reply in someone else's name", all_signed)
+    proved require kept_signatures
+
+    only_own_replies = collections.all_changes(before.collections, (_, was, now) => {
+      changes_only_own(tx.user_id, was?.replies else [], now?.replies else [])
+    })
+
+    kept_own_replies =
+      tx.keeps_rule("only an officer changes someone else's reply", only_own_replies or is_officer)
+    proved require kept_own_replies
   }
 
   // These are tested after every change too, and on all the rows when a new release starts.

@@ -22,6 +22,7 @@ fn sample_state() -> State {
   var sample = State {}
   sample.institutions.insert(1, named("Harlow Museum"))
   sample.collections.insert(1, baskets(40))
+  sample.collections.insert(2, Collection { record: baskets(5).record })
   sample
 }
 
@@ -52,8 +53,10 @@ test "an institution is never removed" {
 
 test "only an officer enters, corrects or removes a collection" {
   user = each("officer", "ann", "")
-  expect is_allowed(user, db => db.collections.put(each(1, 2), baskets(50))) == (user == "officer")
-  expect is_allowed(user, db => db.collections.remove(1)) == (user == "officer")
+  untraced = Collection { record: baskets(50).record }
+  expect is_allowed(user, db => db.collections.put(1, baskets(50))) == (user == "officer")
+  expect is_allowed(user, db => db.collections.put(3, untraced)) == (user == "officer")
+  expect is_allowed(user, db => db.collections.remove(2)) == (user == "officer")
 }
 
 test "no reply that's counted claims more than was received" {
@@ -62,4 +65,34 @@ test "no reply that's counted claims more than was received" {
   expect may_log("ann", passing) == (count == 40)
   expect may_log("ann", Reply { ..passing, standing: :set_aside })
   expect not is_allowed("officer", db => db.collections.put(1, baskets(29)))
+}
+
+// Whether the user may put this in place of Ann's reply.
+fn may_replace(user_id: Str, reply: Reply) -> Bool {
+  is_allowed(user_id, db => db.collections.put(1, Collection { ..baskets(40), replies: [reply] }))
+}
+
+fn struck_by(user_id: Str) -> Reply {
+  var reply = copy baskets(40).replies[0]
+  reply.revise(copy reply.entry, :struck, Stamp { by: user_id, at: Moment.epoch() })
+  reply
+}
+
+test "no reply is erased, nor what it said before" {
+  expect not is_allowed("officer", db => db.collections.remove(1))
+  expect not may_replace("ann", reply_by("ann", Figures { held: 29 }))
+  var forgetful = struck_by("ann")
+  forgetful.history[0].entry.gist = "Something else."
+  expect not may_replace("ann", forgetful)
+}
+
+test "nobody logs or changes a reply in someone else's name" {
+  expect may_log("bo", reply_by("bo", Figures {}))
+  expect not may_log(each("bo", "officer"), reply_by("ann", Figures {}))
+  expect not may_replace("officer", struck_by("ann"))
+}
+
+test "only an officer changes someone else's reply" {
+  user = each("ann", "bo", "officer")
+  expect may_replace(user, struck_by(user)) == (user != "bo")
 }

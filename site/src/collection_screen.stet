@@ -1,6 +1,8 @@
 // One collection's page in the book.
 import icons { Icon }
 import widgets/tabs
+import ../../share/book { Book }
+import ../../share/reply { describe_excess }
 import ../../src/account
 import ../../src/collections
 import ./accounts_table { AccountsTable }
@@ -46,10 +48,32 @@ view CollectionScreen(id: Int, edit tab: Tab = :trail) at "/collections/{id}" in
   <tabs.Panel id="parts" class="stack parts">
     match @tab {
       :trail => {
+        <SetAside book={@book} on.open={@tab = :correspondence}/>
         <TrailDrawing book={@book} trail={@trail}/>
         <AccountsTable book={@book} trail={@trail}/>
       }
       :correspondence => <Correspondence book={@book}/>
     }
   </tabs.Panel>
+}
+
+// The replies whose figures aren't in the trail, and whether each would fit by now.
+view SetAside(book: Book, on.open) {
+  for reply in book.replies if reply.standing is :set_aside {
+    statement = reply.entry.statement(reply.number) else continue
+    (name, claimed) = (book.names.of(statement.institution), book.account_with(statement))
+    <div class="alert row" class.danger={claimed.unexplained() < 0}>
+      <p class="set-aside">
+        <strong>"Reply no. {reply.number} is set aside. "</strong>
+        if claimed.unexplained() < 0 {
+          {describe_excess(name, claimed)}
+        } else {
+          "Enough items are now known to have reached {name}."
+        }
+      </p>
+      <button class="small end" aria-label="Read no. {reply.number}" on.click={on.open()}>
+        "Read it"
+      </button>
+    </div>
+  }
 }

@@ -1,7 +1,8 @@
-// The screen where a researcher logs a reply.
+// The screens where a researcher logs a reply, and corrects one.
 import editing { Draft }
 import router
 import widgets/toasts
+import ../../share/book { Book, LoggedReply }
 import ../../share/reply { ReplyForm }
 import ../../src/collections
 import ../../src/replies
@@ -49,5 +50,48 @@ view LogReply(id: Int, from: Int? = none) at "/collections/{id}/reply" in Shell 
       </footer>
     </form>
     <Tally book={@book} statement={@typed}/>
+  </div>
+}
+
+view CorrectReply(id: Int, number: Int) at "/collections/{id}/replies/{number}" in Shell {
+  live book = await Server.collections.open(id)
+
+  <title>"Correct a reply"</title>
+  <hgroup>
+    <BackToCollection book={@book}/>
+    <h1>"Correct reply no. {number}"</h1>
+    <p>
+      "This is for a slip in logging it. If the institution has written again, log a new reply."
+    </p>
+  </hgroup>
+  match @book.replies.first_where(it => it.number == number) {
+    some(reply) if reply.may_change => <CorrectionForm book={@book} reply={reply}/>
+    some(reply) => <p class="alert">"Only {reply.logged.name} or the officer can correct this."</p>
+    none => <p class="alert">"That reply isn't in the book."</p>
+  }
+}
+
+view CorrectionForm(book: Book, reply: LoggedReply) {
+  var draft = Draft.of(ReplyForm.of(reply.entry, book.names))
+
+  fn go_back() { router.push("/collections/{book.id}?tab=correspondence") }
+
+  <div class="with-aside">
+    <form
+      class="card"
+      edits={edit @draft}
+      key={reply.number}
+      on.submit={
+        await Server.replies.correct(book.id, reply.number, form)
+        go_back()
+      }
+    >
+      <ReplyFields draft={edit @draft} names={book.names}/>
+      <footer>
+        <button class="primary">"Save"</button>
+        <button type="button" on.click={go_back()}>"Cancel"</button>
+      </footer>
+    </form>
+    <Tally book={book} statement={typed_statement(@draft, reply.number, book.names)}/>
   </div>
 }

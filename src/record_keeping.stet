@@ -1,0 +1,31 @@
+// How a collection's replies may change, for `State.rules`. These don't call the code that makes
+// the changes, so that a slip there is caught here.
+import ./records { Reply }
+
+// Every reply is still there, and any that has changed remembers what it was.
+pub fn erases_nothing(was: [Reply], now: [Reply]) -> Bool {
+  was.size <= now.size and every i in 0..was.size { was[i] == now[i] or remembers(now[i], was[i]) }
+}
+
+fn remembers(now: Reply, was: Reply) -> Bool {
+  latest = now.history.last() else return false
+  now.logged == was.logged
+    and now.history[..now.history.size - 1] == was.history
+    and latest.entry == was.entry
+    and latest.standing == was.standing
+}
+
+// Each new reply is in this user's name, and so is each change to an old one.
+pub fn is_signed_by(user_id: Str, was: [Reply], now: [Reply]) -> Bool {
+  every i in 0..now.size {
+    if i >= was.size {
+      now[i].logged.by == user_id and now[i].history.is_empty()
+    } else {
+      was[i] == now[i] or now[i].history.last()?.replaced.by == user_id
+    }
+  }
+}
+
+pub fn changes_only_own(user_id: Str, was: [Reply], now: [Reply]) -> Bool {
+  every i in 0..was.size { was[i].logged.by == user_id or now.get(i) == was[i] }
+}
