@@ -1,5 +1,6 @@
 // A collection's part of the correspondence book, as the server sends it to the page. Researchers
 // get this too, so nothing private belongs here.
+import time
 import ./directory { InstitutionName, Names }
 import ./reply { Entry, Standing }
 import ./trail { Account, PositiveCount, Statement, Trail, Year }
@@ -8,6 +9,10 @@ pub type Title = Text
   where not it.is_blank() and it.char_count() <= 150, "Enter a title of up to 150 characters."
 
 pub type Prose = Text where it.char_count() <= 5_000, "Keep this to 5,000 characters."
+
+pub type LetterText = Text
+  where not it.is_blank() and it.char_count() <= 10_000,
+    "Write a letter of up to 10,000 characters."
 
 // What the old records say. A form gives an institution by its name, which may be new to the book.
 pub data Origin {
@@ -39,7 +44,24 @@ pub fn LoggedReply.version(self) -> ReplyVersion {
   ReplyVersion { number: @number, revision: @history.size }
 }
 
-pub data Book { id: Int, origin: Origin, first: Int, names: Names, replies: List<LoggedReply> }
+pub data LoggedLetter {
+  key number: Int,
+  institution: Int,
+  dated: time.Date,
+  text: Text,
+  is_struck: Bool,
+  logged: Signature,
+  may_change: Bool,
+}
+
+pub data Book {
+  id: Int,
+  origin: Origin,
+  first: Int,
+  names: Names,
+  letters: List<LoggedLetter>,
+  replies: List<LoggedReply>,
+}
 
 fn Book.statements(self) -> List<Statement> {
   standing = @replies.filter(reply => reply.standing is :stands)

@@ -131,6 +131,7 @@ fieldset[name=code] { display: contents }
 .correspondence { display: grid; max-width: 54rem; gap: 0.75rem; padding: 0; list-style: none }
 .correspondence > li { margin: 0; --gap: 0.6rem }
 .correspondence h3 { font-size: 1.1rem; overflow-wrap: anywhere }
+.outgoing { background: none; border-style: dashed }
 .history { font-size: 0.875rem }
 .history > :not(summary) { margin-block: 0.5rem 0 }
 .struck > :is(.prose, .legend) { color: var(--muted-foreground); text-decoration: line-through }
@@ -165,3 +166,14 @@ fieldset[name=code] { display: contents }
 .tally dl > div { display: flex; justify-content: space-between; align-items: baseline }
 .tally dl > div:first-child { padding-bottom: 0.4rem; border-bottom: 1px solid var(--border) }
 .tally dd { margin: 0; font-weight: 600; font-variant-numeric: tabular-nums }
+
+/* A letter is printed by itself. */
+
+.letter, .printed-letter { font: 1.05rem/1.5 var(--font-heading) }
+.printed-letter { display: none }
+.printed-letter > p { margin-block: 1.5rem }
+
+@media print {
+  .printed-letter { display: block }
+  .screen-only, .actions, .shell:has(.printed-letter) > header { display: none }
+}

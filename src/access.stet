@@ -3,7 +3,7 @@
 import calls
 import server/backend { Tx, User }
 import ../share/directory { Institution }
-import ./records { Collection, Reply, SavedInstitution, Stamp }
+import ./records { Collection, Letter, Reply, SavedInstitution, Stamp }
 import ./roles { officer_rank }
 import ./state { State }
 
@@ -25,6 +25,11 @@ pub fn collections(db: State, _user: User) -> List<(Int, Collection)> {
   db.collections.all().to_list()
 }
 
+// A collection's letters, with their numbers.
+pub fn letters(db: State, _user: User, id: Int) -> List<(Int, Letter)> {
+  db.letters.all().under(id).to_list().map(((key, letter)) => (key.1, letter))
+}
+
 // The page is sent this answer too, so it offers only what the server would allow.
 pub fn may_change(user_id: Str, rank: Int, logged: Stamp) -> Bool {
   logged.by == user_id or rank >= officer_rank
@@ -44,4 +49,10 @@ pub fn reply_to_change(from: Collection, tx: Tx, number: Int) -> Reply {
   reply = from.replies[number - 1]
   check_may_change(tx, reply.logged)
   reply
+}
+
+pub fn letter_to_change(db: State, tx: Tx, id: Int, number: Int) -> Letter {
+  letter = db.letters.get((id, number)) else fail calls.not_found("That letter isn't in the book.")
+  check_may_change(tx, letter.logged)
+  letter
 }

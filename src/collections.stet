@@ -1,14 +1,14 @@
 // The collections that are being traced. An officer enters them, and everyone reads them.
 import calls { Edit }
 import server/backend { Staff, User }
-import ../share/book { Book, EarlierVersion, LoggedReply, Origin, Signature }
+import ../share/book { Book, EarlierVersion, LoggedLetter, LoggedReply, Origin, Signature }
 import ../share/directory { Names }
 import ../share/reply { describe_excess }
 import ../share/trail { Totals }
 import ./access
 import ./account
 import ./institutions
-import ./records { Collection, Record, Reply, Stamp }
+import ./records { Collection, Letter, Record, Reply, Stamp }
 import ./state { State }
 
 pub data Summary { key id: Int, origin: Origin, totals: Totals }
@@ -25,9 +25,27 @@ export query list(user: User, db: State) -> List<Summary> {
 export query open(user: User, db: State, id: Int) -> Book {
   Collection { record, replies } = access.collection(db, user, id)
   names = institutions.names(user, db)
-  var book = Book { id, origin: origin_of(record, names), first: record.first, names, replies: [] }
-  for i, reply in replies { book.replies.push(shown_reply(db, user, i + 1, reply)) }
-  book
+  Book {
+    id,
+    origin: origin_of(record, names),
+    first: record.first,
+    names,
+    letters: access.letters(db, user, id)
+      .map(((number, letter)) => shown_letter(db, user, number, letter)),
+    replies: List.filled_by(replies.size, i => shown_reply(db, user, i + 1, replies[i])),
+  }
+}
+
+fn shown_letter(db: State, user: User, number: Int, letter: Letter) -> LoggedLetter {
+  LoggedLetter {
+    number,
+    institution: letter.institution,
+    dated: letter.dated,
+    text: letter.text,
+    is_struck: letter.is_struck,
+    logged: signature(db, letter.logged),
+    may_change: access.may_change(user.id, user.role, letter.logged),
+  }
 }
 
 fn shown_reply(db: State, user: User, number: Int, reply: Reply) -> LoggedReply {

@@ -1,5 +1,6 @@
 // The rows that the server saves. They refer to an institution by its id, so it can be renamed.
-import ../share/book { Prose, Title }
+import time
+import ../share/book { LetterText, Prose, Title }
 import ../share/directory { Institution }
 import ../share/reply { Entry, Standing }
 import ../share/trail { PositiveCount, Statement, Tracing, Year }
@@ -8,6 +9,14 @@ pub data SavedInstitution { details: Institution }
 
 // Who did something, by their user id, and when.
 pub data Stamp { by: Text, at: Moment }
+
+pub data Letter {
+  institution: Int,
+  dated: time.Date,
+  text: LetterText,
+  logged: Stamp,
+  is_struck: Bool = false,
+}
 
 // A reply as it was before someone changed it.
 pub data Version { entry: Entry, standing: Standing, replaced: Stamp }

@@ -5,7 +5,7 @@ import server/members
 import server/saved_state
 import server/store
 import ./record_keeping { changes_only_own, erases_nothing, is_signed_by }
-import ./records { Collection, SavedInstitution }
+import ./records { Collection, Letter, SavedInstitution }
 import ./roles { officer_rank }
 
 // A form shows the message that follows each `where`.
@@ -27,6 +27,7 @@ pub type State {
     store.Table(),
   pub collections: store.Table<Int, Collection> = store.Table(),
   pub last_collection: Int = 0,
+  pub letters: store.Table<(Int, Int), Letter> = store.Table(),  // by collection and number
 }
 
 pub State is store.Tables
@@ -51,7 +52,7 @@ pub State is saved_state.Stored {
   // This runs after every change, whichever mutation, job or sign-up made it. If a rule is broken,
   // nothing is saved.
   fn rules(before: State, after: State, edit tx: saved_state.Tx) {
-    State { names, institutions, collections, last_collection: _ } = after
+    State { names, institutions, collections, last_collection: _, letters } = after
     is_officer = tx.role >= officer_rank
 
     only_own_name = names.all_changes(before.names, (member_id, _, _) => member_id == tx.user_id)
@@ -91,6 +92,24 @@ pub State is saved_state.Stored {
     kept_own_replies =
       tx.keeps_rule("only an officer changes someone else's reply", only_own_replies or is_officer)
     proved require kept_own_replies
+
+    only_struck = letters.all_changes(before.letters, (_, was, now) => {
+      letter = was else return true
+      now is some(it) and Letter { ..it, is_struck: letter.is_struck } == letter
+    })
+
+    kept_letters = tx.keeps_rule("a letter is only ever struck out or restored", only_struck)
+    proved require kept_letters
+
+    only_own_letters = letters.all_changes(before.letters, (_, was, now) => {
+      now?.logged.by == tx.user_id or (is_officer and was is not none)
+    })
+
+    kept_own_letters = tx.keeps_rule(
+      "a letter is logged by its writer, and changed by them or an officer",
+      only_own_letters,
+    )
+    proved require kept_own_letters
   }
 
   // These are tested after every change too, and on all the rows when a new release starts.

@@ -23,7 +23,13 @@ fn sample_state() -> State {
   sample.institutions.insert(1, named("Harlow Museum"))
   sample.collections.insert(1, baskets(40))
   sample.collections.insert(2, Collection { record: baskets(5).record })
+  sample.letters.insert((1, 1), anns_letter())
   sample
+}
+
+fn anns_letter() -> Letter {
+  logged = Stamp { by: "ann", at: Moment.epoch() }
+  Letter { institution: 1, dated: time.date(logged.at), text: "Dear colleagues", logged }
 }
 
 // Ann has logged that the museum holds 30 of these.
@@ -95,4 +101,15 @@ test "nobody logs or changes a reply in someone else's name" {
 test "only an officer changes someone else's reply" {
   user = each("ann", "bo", "officer")
   expect may_replace(user, struck_by(user)) == (user != "bo")
+}
+
+test "a letter is only ever struck out or restored" {
+  expect not is_allowed("officer", db => db.letters.remove((1, 1)))
+  expect not is_allowed("ann", db => db.letters.put((1, 1), Letter { ..anns_letter(), text: "Hi" }))
+}
+
+test "a letter is logged by its writer, and changed by them or an officer" {
+  (user, struck) = (each("ann", "bo", "officer"), Letter { ..anns_letter(), is_struck: true })
+  expect is_allowed(user, db => db.letters.put((1, 2), anns_letter())) == (user == "ann")
+  expect is_allowed(user, db => db.letters.put((1, 1), struck)) == (user != "bo")
 }

@@ -1,10 +1,6 @@
 // The three kinds that every item falls into, as figures and as a bar.
 import ../../share/trail { Totals }
 
-pub fn items(count: Int) -> Text {
-  if count == 1 { "1 item" } else { "{count.with_commas()} items" }
-}
-
 // `total_label` says what the three add up to.
 pub view Balance(totals: Totals, total_label: Str) {
   live total = totals.returned + totals.held + totals.unexplained

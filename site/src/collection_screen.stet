@@ -8,9 +8,9 @@ import ../../src/collections
 import ./accounts_table { AccountsTable }
 import ./balance { Balance }
 import ./correspondence { Correspondence }
-import ./home_screen { first_receipt }
 import ./layout { Shell }
 import ./trail_drawing { TrailDrawing }
+import ./wording { first_receipt }
 
 table Tab        | label: Str {
   trail          | "Trail"
@@ -29,6 +29,9 @@ view CollectionScreen(id: Int, edit tab: Tab = :trail) at "/collections/{id}" in
       if @me.is_officer {
         <a class="button ghost" href="/collections/{id}/edit"><Icon name={icons.pencil}/>"Edit"</a>
       }
+      <a class="button" href="/collections/{id}/letter">
+        <Icon name={icons.send}/>"Write a letter"
+      </a>
       <a class="button primary" href="/collections/{id}/reply">
         <Icon name={icons.mail_open}/>"Log a reply"
       </a>

@@ -1,11 +1,11 @@
 // The first screen, which shows how far each collection has been traced.
 import icons { Icon }
-import ../../share/book { Origin }
 import ../../share/trail { Totals }
 import ../../src/account
 import ../../src/collections { Summary }
-import ./balance { Balance, Bar, items }
+import ./balance { Balance, Bar }
 import ./layout { Shell }
+import ./wording { first_receipt }
 
 view HomeScreen() at "/" in Shell {
   live me = await Server.account.me()
@@ -45,11 +45,6 @@ view HomeScreen() at "/" in Shell {
       }
     </ul>
   }
-}
-
-pub fn first_receipt(origin: Origin) -> Text {
-  when: Text = if origin.year is some(year) { " in {year}" } else { "" }
-  "{items(origin.count)}, first received by {origin.first_institution}{when}"
 }
 
 view CollectionCard(summary: Summary) {

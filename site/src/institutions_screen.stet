@@ -64,7 +64,7 @@ view NewInstitution(on.close) {
   </dialog.Dialog>
 }
 
-view InstitutionEditor(id: Int, saved: Institution, on.close) {
+pub view InstitutionEditor(id: Int, saved: Institution, on.close) {
   var draft = Draft.of(saved)
 
   <dialog.Dialog aria-label="Edit institution" on.close={on.close()}>

@@ -5,9 +5,9 @@ import ../../share/book { Book }
 import ../../share/directory { Names }
 import ../../share/reply { ReplyForm, TransferForm }
 import ../../share/trail { Account, Figures, Statement, Transfer }
-import ./balance { items }
 import ./institution_field { InstitutionField }
 import ./layout { Field, LongField }
+import ./wording { items }
 
 pub view ReplyFields(edit draft: Draft<ReplyForm>, names: Names) {
   <InstitutionField label="From" names={names} name={edit @draft.from}/>

@@ -3,8 +3,8 @@ import extra/zoomable { Zoomable }
 import ../../share/book { Book }
 import ../../share/directory { Names }
 import ../../share/trail { Account, Trail }
-import ./balance { items }
 import ./trail_layout { Card, Point, Ribbon, card_width }
+import ./wording { items }
 
 pub view TrailDrawing(book: Book, trail: Trail) {
   live drawing = trail_layout.draw(trail)

@@ -1,0 +1,104 @@
+// The screen where a researcher drafts a letter, and logs it once it's sent.
+import editing { Draft }
+import icons { Icon }
+import locale
+import router
+import widgets/toasts
+import ../../share/book { LetterText }
+import ../../share/directory { Institution }
+import ../../src/account
+import ../../src/collections
+import ../../src/institutions
+import ../../src/letters { LetterForm }
+import ./institution_field { InstitutionField }
+import ./institutions_screen { InstitutionEditor }
+import ./layout { BackToCollection, Field, LongField, Shell, today }
+import ./letter_text { draft_letter }
+
+view WriteLetter(id: Int, to: Int? = none) at "/collections/{id}/letter" in Shell {
+  live me = await Server.account.me()
+  live book = await Server.collections.open(id)
+  live listed = await Server.institutions.list()
+  live addressee = @listed.first_where(it => it.id == to)
+  var opened_on = today()
+  var draft = Draft<LetterForm>.blank().preset((edit new) => {
+    if @addressee is some(known) { new.to.set(known.details.name) }
+    new.dated.set(@opened_on)
+    new.text.set(LetterText.of(draft_letter(@book, to, @me.name)) else return)
+  })
+
+  live recipient = @listed.first_where(it => it.id == @book.names.find(@draft.to.text()))
+
+  <title>"Write a letter"</title>
+  <hgroup class="screen-only">
+    <BackToCollection book={@book}/>
+    <h1>"Write to {@addressee?.details.name else "an institution"}"</h1>
+    <p>"Copy or print the letter, send it, and then log it so that nobody writes twice."</p>
+  </hgroup>
+  <div class="with-aside screen-only">
+    <form
+      class="card"
+      edits={edit @draft}
+      key={to else 0}
+      on.submit={
+        await Server.letters.log(id, form)
+        toasts.show("The letter is in the book.", kind: :success)
+        router.push("/collections/{id}")
+      }
+    >
+      if @addressee is none {
+        <InstitutionField label="To" names={@book.names} name={edit @draft.to}/>
+      }
+      <Field label="Date on the letter" type="date" value={edit @draft.dated} required/>
+      <LongField
+        label="Letter"
+        hint="Every researcher can read this once it's logged."
+        class="letter"
+        value={edit @draft.text}
+        rows="12"
+        required
+      />
+      <footer>
+        <button type="button" on.click={await copy_letter(@draft.text.text())}>
+          <Icon name={icons.clipboard}/>"Copy"
+        </button>
+        <button type="button" on.click={Window.print()}><Icon name={icons.printer}/>"Print"</button>
+        <button class="primary">"Log it as sent"</button>
+      </footer>
+    </form>
+    if @recipient is some(known) { <AddressCard id={known.id} details={known.details}/> }
+  </div>
+  <div class="printed-letter prose">
+    if @draft.dated.value() is some(dated) { <p>{locale.date(dated, :long)}</p> }
+    <p>"{@draft.to.text()}\n{@recipient?.details.address else ""}"</p>
+    <p>{@draft.text.text()}</p>
+  </div>
+}
+
+fn copy_letter(text: Str) {
+  if await Clipboard.write(text) {
+    toasts.show("The letter has been copied.", kind: :success)
+  } else {
+    toasts.show(
+      "This browser wouldn't copy it. Select the text and copy it yourself.",
+      kind: :error,
+    )
+  }
+}
+
+view AddressCard(id: Int, details: Institution) {
+  var is_editing = false
+
+  <aside class="card stack" aria-label="Address">
+    <h2>"Address"</h2>
+    if details.address.is_blank() {
+      <p class="muted">"The book has no address for them yet."</p>
+    } else {
+      <p class="prose">{details.address}</p>
+    }
+    <div><button class="small" on.click={@is_editing = true}>"Edit the address"</button></div>
+  </aside>
+  if @is_editing {
+    <InstitutionEditor id={id} saved={details} on.close={@is_editing = false}/>
+  }
+}

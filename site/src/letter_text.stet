@@ -1,0 +1,47 @@
+// The first draft of a letter of inquiry. It's made from the Book alone, which has no cultural
+// notes.
+import locale
+import ../../share/book { Book }
+import ../../share/trail { Account, Trail }
+import ./wording { in_year, items }
+
+// `to` is none for an institution that's only a hunch.
+pub fn draft_letter(book: Book, to: Int?, signed: Str) -> Text {
+  trail = book.trail()
+  paragraphs = [
+    "Dear colleagues,",
+    "Our office is tracing belongings from a collection that we know as “{book.origin.title}”. "
+      + if to is some(id) and trail.account(id).received > 0 {
+        "{how_they_came(book, trail, id)} {what_is_known(trail.account(id))}".trim()
+      } else {
+        "It had {items(book.origin.count)} when it reached {book.origin.first_institution}, and we believe that some may have come to you."
+      },
+    "Please tell us how many you hold today, how many you have returned to the tribe, and how many went elsewhere, with where and when.",
+    "With thanks,\n{signed}\nTribal Historic Preservation Office",
+  ]
+
+  paragraphs.join("\n\n")
+}
+
+fn how_they_came(book: Book, trail: Trail, id: Int) -> Text {
+  var arrivals = List<Text>()
+  if id == book.first {
+    arrivals.push("{items(book.origin.count)}{in_year(book.origin.year)}")
+  }
+
+  for move in trail.moves {
+    if move.transfer.to == id {
+      arrivals.push(
+        "{items(move.transfer.count)} from {book.names.of(move.from)}{in_year(move.transfer.year)}"
+      )
+    }
+  }
+
+  "Our records show that you received {locale.list(arrivals)}."
+}
+
+fn what_is_known(account: Account) -> Text {
+  if account.unexplained() == account.received { return "" }
+  "You have told us of {account.held.with_commas()} held, {account.returned.with_commas()} returned and {account.passed.with_commas()} passed on, "
+    + "which leaves {items(account.unexplained())} to account for."
+}

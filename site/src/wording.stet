@@ -1,0 +1,19 @@
+// Phrases that several screens use.
+import locale
+import ../../share/book { Origin, Signature }
+
+pub fn items(count: Int) -> Text {
+  if count == 1 { "1 item" } else { "{count.with_commas()} items" }
+}
+
+pub fn in_year(year: Int?) -> Text {
+  if year is some(known) { " in {known}" } else { "" }
+}
+
+pub fn first_receipt(origin: Origin) -> Text {
+  "{items(origin.count)}, first received by {origin.first_institution}{in_year(origin.year)}"
+}
+
+pub fn signed(signature: Signature) -> Text {
+  "by {signature.name} on {locale.moment_date(signature.at)}"
+}

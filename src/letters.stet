@@ -1,0 +1,32 @@
+// The letters that the office has sent. The app drafts and records them, and people post them.
+import time
+import server/backend { Tx, User }
+import ../share/book { LetterText }
+import ../share/directory { InstitutionName }
+import ./access
+import ./dates
+import ./institutions
+import ./records { Letter, Stamp }
+import ./state { State }
+
+pub data LetterForm { to: InstitutionName, dated: time.Date, text: LetterText }
+
+export mutation log(user: User, edit db: State, edit tx: Tx, id: Int, letter: LetterForm) {
+  _ = access.collection(db, user, id)
+  dates.check_not_future(letter.dated, tx.now)
+  institution = institutions.find_or_add(edit db, letter.to)
+  logged = Stamp { by: tx.user_id, at: tx.now }
+  number = db.letters.count_under(id) + 1
+  db.letters.insert((id, number), Letter {
+    institution,
+    dated: letter.dated,
+    text: letter.text,
+    logged,
+  })
+}
+
+// A letter's words never change, so there's nothing that an old screen could have missed.
+export mutation set_struck(edit db: State, edit tx: Tx, id: Int, number: Int, is_struck: Bool) {
+  letter = access.letter_to_change(db, tx, id, number)
+  db.letters.put((id, number), Letter { ..letter, is_struck })
+}

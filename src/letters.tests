@@ -1,0 +1,66 @@
+import test_tabs { css }
+import server/scenarios { TestClient }
+import ./account { joined, signed_in }
+import ./collections { add_baskets }
+import ./main { play }
+import ./office { busy_office }
+import ./replies { day }
+
+with scenarios
+
+pub fn log_letter(researcher: TestClient, id: Int, to: Str, dated: Str) {
+  letter = LetterForm { to, dated: day(dated), text: "Dear colleagues, please check your records." }
+  researcher.send(Server.letters.log(id, letter))
+}
+
+test "a letter is drafted from the trail, and logged as it was edited" with test_tabs {
+  play(() => {
+    tab = busy_office().1.open_tab("/collections/1/letter?to=4")
+    expect tab.is_visible("Write to Orrin County Historical Society")
+    drafted = tab.value("Letter")
+    expect drafted.contains(
+      "you received 20 items from Harlow Museum of Natural History and 5 items from Kell College."
+    )
+    expect drafted.contains("16 held, 0 returned and 0 passed on, which leaves 9 items")
+    expect drafted.contains("Ann Redfern")
+    tab.click("Copy")
+    expect tab.copied() == drafted
+
+    tab.type("Letter", "Have you looked in the attic?")
+    tab.click("Log it as sent")
+    tab.click("Correspondence")
+    expect tab.texts(css("h3"))[..2] == [
+      "Letter to Orrin County Historical Society",
+      "Reply no. 5, from Orrin County Historical Society",
+    ]
+    expect signed_in("officer").send(Server.collections.open(1)).letters.last()?.text
+      == "Have you looked in the attic?"
+  })
+}
+
+test "a researcher writes on a hunch, and strikes the letter out" with test_tabs {
+  play(() => {
+    _ = add_baskets(signed_in("officer"))
+    tab = joined("ann").open_tab("/collections/1")
+    tab.click("Write a letter")
+    expect tab.value("Letter").contains("It had 40 items when it reached Harlow Museum")
+    tab.type("To", "Kell College")
+    tab.click("Log it as sent")
+    tab.click("Correspondence")
+    tab.click("Strike out letter 1")
+    expect tab.is_visible("Letter to Kell College") and tab.is_visible("Struck out")
+  })
+}
+
+test "a letter needs a collection and a date that has come, and isn't a colleague's to strike" {
+  play(() => {
+    (ann, bo, officer) = (joined("ann"), joined("bo"), signed_in("officer"))
+    id = add_baskets(officer)
+    expect log_letter(ann, id + 1, "Kell", "2027-03-01") fails e and e.kind is :not_found
+    expect log_letter(ann, id, "Kell", "2027-03-02") fails e and e.kind is :invalid
+    log_letter(ann, id, "Kell", "2027-03-01")
+    expect not bo.send(Server.collections.open(id)).letters[0].may_change
+    expect bo.send(Server.letters.set_struck(id, 1, true)) fails e and e.kind is :forbidden
+    officer.send(Server.letters.set_struck(id, 1, true))
+  })
+}
