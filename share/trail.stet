@@ -106,6 +106,25 @@ pub fn Trail.totals(self) -> Totals {
 // The institutions that any items have reached.
 pub fn Trail.stops(self) -> List<Int> { @accounts.keys().filter(id => @account(id).received > 0) }
 
+// The institutions that have items to explain, each with how many.
+pub fn Trail.shortfalls(self) -> List<(Int, Int)> {
+  claim every id, it in @accounts {
+    if it.held + it.returned + it.passed < it.received {
+      result.has((id, it.received - it.held - it.returned - it.passed))
+    }
+  }
+
+  claim every found in result { found.1 > 0 and found.1 == @account(found.0).unexplained() }
+  claim result.sum(found => found.1) == @totals().unexplained
+
+  var shortfalls = List<(Int, Int)>()
+  for id, account in @accounts {
+    if account.unexplained() > 0 { shortfalls.push((id, account.unexplained())) }
+  }
+
+  shortfalls
+}
+
 // A reply can only speak of items that have reached its writer already. So a loop of transfers
 // can't supply itself.
 pub fn Trail.fits(self, statement: Statement) -> Bool {

@@ -77,7 +77,12 @@ test "the first screen adds up every collection, and lists finished ones last" w
       "0 returned, 0 held, 63 unexplained",
       "14 returned, 4 held, 0 unexplained",
     ]
-    expect tab.count(css(".collections .success")) == 1
+    expect tab.texts(css(".collections .badge")) == [
+      "3 letters to write",
+      "Waiting for 1 reply",
+      "1 letter to write",
+      "Every item accounted for",
+    ]
   })
 }
 

@@ -29,8 +29,9 @@ test "a letter is drafted from the trail, and logged as it was edited" with test
     tab.type("Letter", "Have you looked in the attic?")
     tab.click("Log it as sent")
     tab.click("Correspondence")
-    expect tab.texts(css("h3"))[..2] == [
+    expect tab.texts(css("h3"))[..3] == [
       "Letter to Orrin County Historical Society",
+      "Letter to Ashby & Tate, dealers",
       "Reply no. 5, from Orrin County Historical Society",
     ]
     expect signed_in("officer").send(Server.collections.open(1)).letters.last()?.text

@@ -4,6 +4,7 @@ import server/scenarios { TestClient }
 import ../share/book { Origin }
 import ../share/reply { ReplyForm }
 import ./account { joined, signed_in }
+import ./letters { log_letter }
 import ./replies { log_reply, reply_from }
 import ./collections
 
@@ -79,4 +80,6 @@ fn trace_whitcomb(officer: TestClient, ann: TestClient) {
   ]
 
   for (gist, reply) in replies { log_reply(ann, id, ReplyForm { ..reply, gist }) }
+  log_letter(ann, id, bremer, "2026-10-01")
+  log_letter(ann, id, tate, "2027-02-15")
 }

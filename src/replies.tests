@@ -140,9 +140,9 @@ test "a reply is saved once, even if the server crashes or its disk fails" {
 // ## Through the page
 
 // Each row of a table, as one text.
-pub fn rows(tab: BrowserTab) -> List<Text> {
-  columns = tab.count(css("thead th"))
-  tab.texts(css("tbody td")).chunks(columns).map(cells => cells.join(" | "))
+pub fn rows(tab: BrowserTab, table: Str = ".accounts") -> List<Text> {
+  columns = tab.count(css("{table} thead th"))
+  tab.texts(css("{table} tbody td")).chunks(columns).map(cells => cells.join(" | "))
 }
 
 fn begin_reply(tab: BrowserTab, from: Str, held: Str) {

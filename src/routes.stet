@@ -5,6 +5,7 @@ import ./account
 import ./account_mail
 import ./collections
 import ./institutions
+import ./leads
 import ./letters
 import ./people
 import ./replies
@@ -23,6 +24,7 @@ pub fn add(edit router: backend.Router) {
   account.add_routes(edit router)
   collections.add_routes(edit router)
   institutions.add_routes(edit router)
+  leads.add_routes(edit router)
   letters.add_routes(edit router)
   people.add_routes(edit router)
   replies.add_routes(edit router)

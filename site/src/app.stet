@@ -8,6 +8,7 @@ import ./collection_forms
 import ./collection_screen
 import ./home_screen
 import ./institutions_screen
+import ./leads_table
 import ./letter_screen
 import ./people_screen
 import ./reply_screens

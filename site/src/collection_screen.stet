@@ -5,10 +5,12 @@ import ../../share/book { Book }
 import ../../share/reply { describe_excess }
 import ../../src/account
 import ../../src/collections
+import ../../src/leads
 import ./accounts_table { AccountsTable }
 import ./balance { Balance }
 import ./correspondence { Correspondence }
 import ./layout { Shell }
+import ./leads_table { LeadsTable }
 import ./trail_drawing { TrailDrawing }
 import ./wording { first_receipt }
 
@@ -20,6 +22,7 @@ table Tab        | label: Str {
 view CollectionScreen(id: Int, edit tab: Tab = :trail) at "/collections/{id}" in Shell {
   live me = await Server.account.me()
   live book = await Server.collections.open(id)
+  live to_write = await Server.leads.in_collection(id)
   live trail = @book.trail()
 
   <title>{@book.origin.title}</title>
@@ -53,7 +56,17 @@ view CollectionScreen(id: Int, edit tab: Tab = :trail) at "/collections/{id}" in
       :trail => {
         <SetAside book={@book} on.open={@tab = :correspondence}/>
         <TrailDrawing book={@book} trail={@trail}/>
-        <AccountsTable book={@book} trail={@trail}/>
+        <section class="stack">
+          <h2>"Write next"</h2>
+          if @to_write.is_empty() {
+            <p class="alert success">"Every item in this collection is accounted for."</p>
+          } else {
+            <LeadsTable found={@to_write}/>
+          }
+        </section>
+        <section class="stack">
+          <h2>"Accounts"</h2><AccountsTable book={@book} trail={@trail}/>
+        </section>
       }
       :correspondence => <Correspondence book={@book}/>
     }

@@ -3,6 +3,7 @@ import icons { Icon }
 import ../../share/trail { Totals }
 import ../../src/account
 import ../../src/collections { Summary }
+import ../../src/leads { Lead }
 import ./balance { Balance, Bar }
 import ./layout { Shell }
 import ./wording { first_receipt }
@@ -10,6 +11,7 @@ import ./wording { first_receipt }
 view HomeScreen() at "/" in Shell {
   live me = await Server.account.me()
   live summaries = await Server.collections.list()
+  live all_leads = await Server.leads.in_all()
   live overall = Totals {
     held: @summaries.sum(it => it.totals.held),
     returned: @summaries.sum(it => it.totals.returned),
@@ -41,13 +43,18 @@ view HomeScreen() at "/" in Shell {
     <ul class="collections">
       // Those that are finished go last.
       for summary in @summaries.sorted_by(it => it.totals.unexplained == 0) {
-        <CollectionCard summary={summary}/>
+        <CollectionCard
+          summary={summary}
+          to_write={@all_leads.filter(it => it.collection == summary.id)}
+        />
       }
     </ul>
   }
 }
 
-view CollectionCard(summary: Summary) {
+view CollectionCard(summary: Summary, to_write: List<Lead>) {
+  live waiting = to_write.count(lead => lead.progress is :waiting(_))
+  live due = to_write.size - @waiting
   live totals = summary.totals
 
   <li class="card stack">
@@ -62,6 +69,12 @@ view CollectionCard(summary: Summary) {
       <span class="unexplained">"{@totals.unexplained.with_commas()} unexplained"</span>
     </p>
     <p class="row">
+      if @due > 0 {
+        <span class="badge warning">"{@due.with_noun("letter", "letters")} to write"</span>
+      }
+      if @waiting > 0 {
+        <span class="badge">"Waiting for {@waiting.with_noun("reply", "replies")}"</span>
+      }
       if @totals.unexplained == 0 {
         <span class="badge success">"Every item accounted for"</span>
       }

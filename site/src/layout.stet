@@ -40,6 +40,7 @@ pub view Shell(children: view()) in Layout {
         <a href="/" aria-current={current("collections")}>
           <Icon name={icons.book_open}/>"Collections"
         </a>
+        <a href="/next" aria-current={current("next")}><Icon name={icons.send}/>"Write next"</a>
         <a href="/institutions" aria-current={current("institutions")}>
           <Icon name={icons.landmark}/>"Institutions"
         </a>
