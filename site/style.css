@@ -128,6 +128,7 @@ fieldset[name=code] { display: contents }
 
 .parts { --gap: 2rem }
 .parts > * { --gap: 0.75rem }
+.notes { max-width: 54rem }
 .correspondence { display: grid; max-width: 54rem; gap: 0.75rem; padding: 0; list-style: none }
 .correspondence > li { margin: 0; --gap: 0.6rem }
 .correspondence h3 { font-size: 1.1rem; overflow-wrap: anywhere }

@@ -2,8 +2,9 @@
 // test the user themselves. Everyone who can sign in was invited to work on the whole book.
 import calls
 import server/backend { Tx, User }
+import server/private_rows { Private }
 import ../share/directory { Institution }
-import ./records { Collection, Letter, Reply, SavedInstitution, Stamp }
+import ./records { Collection, Letter, Note, Reply, SavedInstitution, Stamp }
 import ./roles { officer_rank }
 import ./state { State }
 
@@ -55,4 +56,19 @@ pub fn letter_to_change(db: State, tx: Tx, id: Int, number: Int) -> Letter {
   letter = db.letters.get((id, number)) else fail calls.not_found("That letter isn't in the book.")
   check_may_change(tx, letter.logged)
   letter
+}
+
+// The notes belong to whoever holds the office, so they pass to a successor.
+pub fn for_officers(take secret: Note) -> Private<Note> { Private("officers", secret) }
+
+// This is the only way to look inside a note, as a claim in main.stet says.
+pub fn note(db: State, user: User, id: Int, number: Int) -> Note {
+  claim if succeeds { user.role >= officer_rank }
+
+  if not is_officer(user) {
+    fail calls.forbidden("Only the officer can read cultural notes.")
+  }
+
+  stored = db.notes.get((id, number)) else fail calls.not_found("That note has been deleted.")
+  stored.read(private_rows.read_as(stored.owner)) else panic("it's read as its owner")
 }

@@ -1,10 +1,15 @@
+import calls { Edit }
 import server/access_test { Customer }
 import server/scenarios { anonymous }
 import server/two_worlds
+import ../share/book { Origin }
 import ./account { joined, signed_in }
-import ./collections { add_baskets }
+import ./collections { baskets }
 import ./main { play }
+import ./office { busy_office }
 import ./people { invited }
+import ./replies { log_reply, reply_from }
+import ./notes
 
 // This finds each export by itself, and fails if a researcher can use one that isn't listed for
 // them below, or if someone who has left can use any. Everyone works on the same book, so all of it
@@ -29,6 +34,20 @@ test "only an officer can tell what someone's email address is" with scenarios {
   })
 }
 
+test "nothing that a researcher reads or does tells them that there's a cultural note"
+    with scenarios {
+  set_time_limit(5m)
+  two_worlds.run(play, worlds => {
+    (officer, ann) = busy_office()
+    _ = worlds.secretly(owner: officer, outsiders: [ann, anonymous()], () => {
+      officer.post_call(Server.notes.add(1, "These are only handled in winter."))
+    })
+
+    // A later row's number would show it, if notes were counted with the rest.
+    log_reply(ann, officer.send(Server.collections.add(baskets)), reply_from("Harlow Museum"))
+  })
+}
+
 const open_to_visitors = """
   /_calls/account/join /_calls/account/sign_in /_calls/reset/* /_calls/session /_calls/sign_out
   """
@@ -44,11 +63,18 @@ fn set_up_users(name: Str) -> Customer {
   expect signed_out.post("/_calls/sign_out", "").status() == 204
   (leaver, leaver_id) = invited("left-{name}", :officer)
   officer.send(Server.people.set_disabled(leaver_id, true))
-  _ = add_baskets(officer)
+  origin = Origin { ..baskets, year: 1904 }
+  id = officer.send(Server.collections.add(origin))
+  _ = officer.send(Server.collections.correct(id, Edit.of(origin, Origin { ..origin, year: 1905 })))
+  officer.send(Server.notes.add(id, "A note for {name}"))
+  log_reply(researcher, id, reply_from(baskets.first_institution, passed: [("Kell", 1)]))
   Customer {
     people: [copy researcher],
     staff: [officer],
-    staff_only: ["/_calls/people/*", "/_calls/collections/add", "/_calls/collections/correct"],
+    staff_only: [
+      "/_calls/people/*", "/_calls/notes/*", "/_calls/collections/add",
+      "/_calls/collections/correct",
+    ],
     refused: [
       (researcher, "/_calls/* except {open_to_visitors} {open_to_researchers}"),
       (signed_out, "/_calls/* except {open_to_visitors}"),

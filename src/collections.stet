@@ -63,7 +63,7 @@ fn shown_reply(db: State, user: User, number: Int, reply: Reply) -> LoggedReply 
   }
 }
 
-fn signature(db: State, stamp: Stamp) -> Signature {
+pub fn signature(db: State, stamp: Stamp) -> Signature {
   Signature { name: account.name_of(db, stamp.by), at: stamp.at }
 }
 

@@ -49,3 +49,9 @@ pub fn Collection.tracing(self) -> Tracing {
 }
 
 pub fn Collection.adds_up(self) -> Bool { @tracing().left_over.is_empty() }
+
+pub type NoteText = Text
+  where not it.is_blank() and it.char_count() <= 20_000, "Write a note of up to 20,000 characters."
+
+// A cultural note, with who last wrote in it.
+pub data Note { text: NoteText, written: Stamp }

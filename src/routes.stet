@@ -7,6 +7,7 @@ import ./collections
 import ./institutions
 import ./leads
 import ./letters
+import ./notes
 import ./people
 import ./replies
 import ./reset
@@ -26,6 +27,7 @@ pub fn add(edit router: backend.Router) {
   institutions.add_routes(edit router)
   leads.add_routes(edit router)
   letters.add_routes(edit router)
+  notes.add_routes(edit router)
   people.add_routes(edit router)
   replies.add_routes(edit router)
   reset.add_routes(edit router)

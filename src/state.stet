@@ -2,10 +2,11 @@
 // synced to a log on disk before the reply is sent.
 import unicode
 import server/members
+import server/private_rows { Private }
 import server/saved_state
 import server/store
 import ./record_keeping { changes_only_own, erases_nothing, is_signed_by }
-import ./records { Collection, Letter, SavedInstitution }
+import ./records { Collection, Letter, Note, SavedInstitution }
 import ./roles { officer_rank }
 
 // A form shows the message that follows each `where`.
@@ -27,7 +28,8 @@ pub type State {
     store.Table(),
   pub collections: store.Table<Int, Collection> = store.Table(),
   pub last_collection: Int = 0,
-  pub letters: store.Table<(Int, Int), Letter> = store.Table(),  // by collection and number
+  pub letters: store.Table<(Int, Int), Letter> = store.Table(),       // by collection and number
+  pub notes: store.Table<(Int, Int), Private<Note>> = store.Table(),  // the same
 }
 
 pub State is store.Tables
@@ -52,7 +54,7 @@ pub State is saved_state.Stored {
   // This runs after every change, whichever mutation, job or sign-up made it. If a rule is broken,
   // nothing is saved.
   fn rules(before: State, after: State, edit tx: saved_state.Tx) {
-    State { names, institutions, collections, last_collection: _, letters } = after
+    State { names, institutions, collections, last_collection: _, letters, notes } = after
     is_officer = tx.role >= officer_rank
 
     only_own_name = names.all_changes(before.names, (member_id, _, _) => member_id == tx.user_id)
@@ -110,6 +112,11 @@ pub State is saved_state.Stored {
       only_own_letters,
     )
     proved require kept_own_letters
+
+    same_notes = notes.all_changes(before.notes, (_, _, _) => false)
+    kept_notes =
+      tx.keeps_rule("only an officer writes or deletes a cultural note", same_notes or is_officer)
+    proved require kept_notes
   }
 
   // These are tested after every change too, and on all the rows when a new release starts.

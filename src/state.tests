@@ -24,7 +24,12 @@ fn sample_state() -> State {
   sample.collections.insert(1, baskets(40))
   sample.collections.insert(2, Collection { record: baskets(5).record })
   sample.letters.insert((1, 1), anns_letter())
+  sample.notes.insert((1, 1), a_note("For the elders."))
   sample
+}
+
+fn a_note(text: Str) -> Private<Note> {
+  Private("officers", Note { text, written: Stamp { by: "officer", at: Moment.epoch() } })
 }
 
 fn anns_letter() -> Letter {
@@ -112,4 +117,11 @@ test "a letter is logged by its writer, and changed by them or an officer" {
   (user, struck) = (each("ann", "bo", "officer"), Letter { ..anns_letter(), is_struck: true })
   expect is_allowed(user, db => db.letters.put((1, 2), anns_letter())) == (user == "ann")
   expect is_allowed(user, db => db.letters.put((1, 1), struck)) == (user != "bo")
+}
+
+test "only an officer writes or deletes a cultural note" {
+  user = each("officer", "ann", "")
+  expect is_allowed(user, db => db.notes.put((1, each(1, 2)), a_note("New.")))
+    == (user == "officer")
+  expect is_allowed(user, db => db.notes.remove((1, 1))) == (user == "officer")
 }

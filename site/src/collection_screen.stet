@@ -9,6 +9,7 @@ import ../../src/leads
 import ./accounts_table { AccountsTable }
 import ./balance { Balance }
 import ./correspondence { Correspondence }
+import ./cultural_notes { CulturalNotes }
 import ./layout { Shell }
 import ./leads_table { LeadsTable }
 import ./trail_drawing { TrailDrawing }
@@ -17,6 +18,7 @@ import ./wording { first_receipt }
 table Tab        | label: Str {
   trail          | "Trail"
   correspondence | "Correspondence"
+  notes          | "Cultural notes"
 }
 
 view CollectionScreen(id: Int, edit tab: Tab = :trail) at "/collections/{id}" in Shell {
@@ -24,6 +26,8 @@ view CollectionScreen(id: Int, edit tab: Tab = :trail) at "/collections/{id}" in
   live book = await Server.collections.open(id)
   live to_write = await Server.leads.in_collection(id)
   live trail = @book.trail()
+  live offered = Tab.all.filter(it => @me.is_officer or it is not :notes)
+  live open_tab = if @offered.has(@tab) { @tab } else { Tab.trail }
 
   <title>{@book.origin.title}</title>
   <header>
@@ -45,14 +49,14 @@ view CollectionScreen(id: Int, edit tab: Tab = :trail) at "/collections/{id}" in
   <tabs.Tabs
     id="parts"
     aria-label="Parts of the book"
-    items={Tab.all}
-    selected={@tab}
+    items={@offered}
+    selected={@open_tab}
     on.select={@tab = value}
   >
     view label(it) { {it.label} }
   </tabs.Tabs>
   <tabs.Panel id="parts" class="stack parts">
-    match @tab {
+    match @open_tab {
       :trail => {
         <SetAside book={@book} on.open={@tab = :correspondence}/>
         <TrailDrawing book={@book} trail={@trail}/>
@@ -69,6 +73,7 @@ view CollectionScreen(id: Int, edit tab: Tab = :trail) at "/collections/{id}" in
         </section>
       }
       :correspondence => <Correspondence book={@book}/>
+      :notes => <CulturalNotes id={id}/>
     }
   </tabs.Panel>
 }
