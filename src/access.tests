@@ -73,7 +73,7 @@ fn set_up_users(name: Str) -> Customer {
     staff: [officer],
     staff_only: [
       "/_calls/people/*", "/_calls/notes/*", "/_calls/collections/add",
-      "/_calls/collections/correct",
+      "/_calls/collections/correct", "/_calls/collections/remove",
     ],
     refused: [
       (researcher, "/_calls/* except {open_to_visitors} {open_to_researchers}"),

@@ -1,5 +1,5 @@
 // The collections that are being traced. An officer enters them, and everyone reads them.
-import calls { Edit }
+import calls { Edit, Seen }
 import server/backend { Staff, User }
 import ../share/book { Book, EarlierVersion, LoggedLetter, LoggedReply, Origin, Signature }
 import ../share/directory { Names }
@@ -82,6 +82,22 @@ export mutation correct(officer: Staff, edit db: State, id: Int, change: Edit<Or
   collection.record = record_from(edit db, origin)
   save(edit db, user, id, collection)
   origin_of(collection.record, institutions.names(user, db))
+}
+
+// This is for a collection that was entered by mistake, so it takes nobody's work with it.
+export mutation remove(officer: Staff, edit db: State, id: Int, seen: Seen<Origin>) {
+  user = User.of_staff(officer)
+  collection = access.collection(db, user, id)
+  seen.check_unchanged(origin_of(collection.record, institutions.names(user, db)))
+  if not collection.replies.is_empty() or db.letters.count_under(id) > 0 {
+    fail calls.invalid("This collection has correspondence, so it stays in the book.")
+  }
+
+  if db.notes.count_under(id) > 0 {
+    fail calls.invalid("This collection has cultural notes. Delete those first.")
+  }
+
+  db.collections.remove(id)
 }
 
 // Saves a collection if its replies add up, and otherwise says which one doesn't.

@@ -1,8 +1,11 @@
 import test_tabs { BrowserTab, css }
 import server/scenarios { TestClient, anonymous }
 import ./account { joined, signed_in }
+import ./letters { log_letter }
 import ./main { play }
 import ./office { busy_office }
+import ./replies { log_reply, reply_from }
+import ./notes
 
 with scenarios
 
@@ -102,5 +105,32 @@ test "the drawing has each institution and transfer, and marks where the numbers
     expect tab.texts(css(".is-short .verdict"))
       == ["12 unexplained", "30 unexplained", "9 unexplained", "16 unexplained"]
     expect tab.texts(css(".trail .count")) == ["70 ›", "30 ›", "20 ›", "40 ›", "5 ›", "24 ›"]
+  })
+}
+
+test "an officer removes a collection that was entered by mistake" with test_tabs {
+  play(() => {
+    officer = signed_in("officer")
+    tab = officer.open_tab("/collections/{add_baskets(officer)}/edit")
+    tab.click("Remove this collection")
+    tab.click("Remove")
+    expect tab.has_text(css("main"), "The book is empty.")
+    expect add_baskets(officer) == 2  // An old link can't lead to another collection.
+  })
+}
+
+test "a collection isn't removed by a researcher, or once it has a letter, a reply or a note" {
+  play(() => {
+    (officer, ann) = (signed_in("officer"), joined("ann"))
+    id = add_baskets(officer)
+    removing = Server.collections.remove(id, Seen.of(baskets))
+    expect ann.send(removing) fails e and e.kind is :forbidden
+    match each("letter", "reply", "note") {
+      "letter" => log_letter(ann, id, "Kell", "2027-02-01")
+      "reply" => log_reply(ann, id, reply_from("Kell"))
+      else => officer.send(Server.notes.add(id, "For the elders."))
+    }
+
+    expect officer.send(removing) fails e and e.message.starts_with("This collection has")
   })
 }

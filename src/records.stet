@@ -50,6 +50,17 @@ pub fn Collection.tracing(self) -> Tracing {
 
 pub fn Collection.adds_up(self) -> Bool { @tracing().left_over.is_empty() }
 
+// The ids of those that it mentions.
+pub fn Collection.institutions(self) -> List<Int> {
+  var ids: List<Int> = [@record.first]
+  for reply in @replies {
+    ids.push(reply.entry.institution)
+    for transfer in reply.entry.figures?.transfers else [] { ids.push(transfer.to) }
+  }
+
+  ids
+}
+
 pub type NoteText = Text
   where not it.is_blank() and it.char_count() <= 20_000, "Write a note of up to 20,000 characters."
 

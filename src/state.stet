@@ -126,5 +126,20 @@ pub State is saved_state.Stored {
     kept_sums =
       checks.keeps_rule("no reply that's counted claims more than was received", all_add_up)
     proved require kept_sums
+
+    State { institutions, collections, letters, notes, .. } = after
+    all_known = collections.all_changes(before.collections, (_, _, now) => {
+      (now?.institutions() else []).all(id => institutions.has(id))
+    }) and letters.all_new_values(before.letters, it => it.institution, id => institutions.has(id))
+
+    checks.guard_rule("every institution that's mentioned is in the book", all_known)
+
+    all_filed = letters.all_changes(before.letters, (key, _, _) => collections.has(key.0))
+      and notes.all_changes(before.notes, (key, _, _) => collections.has(key.0))
+      and collections.all_changes(before.collections, (id, _, now) => {
+        now is not none or letters.count_under(id) + notes.count_under(id) == 0
+      })
+
+    checks.guard_rule("every letter and note belongs to a collection", all_filed)
   }
 }

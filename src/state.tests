@@ -21,6 +21,7 @@ fn named(name: Str) -> SavedInstitution { SavedInstitution { details: Institutio
 fn sample_state() -> State {
   var sample = State {}
   sample.institutions.insert(1, named("Harlow Museum"))
+  sample.institutions.insert(2, named("Kell College"))
   sample.collections.insert(1, baskets(40))
   sample.collections.insert(2, Collection { record: baskets(5).record })
   sample.letters.insert((1, 1), anns_letter())
@@ -59,7 +60,7 @@ test "only an officer can set someone else's name" {
 
 test "an institution is never removed" {
   expect is_allowed("ann", db => db.institutions.put(1, named("Harlow Gallery")))
-  expect not is_allowed("officer", db => db.institutions.remove(1))
+  expect not is_allowed("officer", db => db.institutions.remove(2))
 }
 
 test "only an officer enters, corrects or removes a collection" {
@@ -72,7 +73,7 @@ test "only an officer enters, corrects or removes a collection" {
 
 test "no reply that's counted claims more than was received" {
   count = each(40, 41)
-  passing = reply_by("ann", Figures { transfers: [Transfer { to: 1, count }] })
+  passing = reply_by("ann", Figures { transfers: [Transfer { to: 2, count }] })
   expect may_log("ann", passing) == (count == 40)
   expect may_log("ann", Reply { ..passing, standing: :set_aside })
   expect not is_allowed("officer", db => db.collections.put(1, baskets(29)))
@@ -124,4 +125,21 @@ test "only an officer writes or deletes a cultural note" {
   expect is_allowed(user, db => db.notes.put((1, each(1, 2)), a_note("New.")))
     == (user == "officer")
   expect is_allowed(user, db => db.notes.remove((1, 1))) == (user == "officer")
+}
+
+test "every institution that's mentioned is in the book" {
+  expect not may_log("ann", reply_by("ann", Figures { transfers: [Transfer { to: 9, count: 1 }] }))
+  expect not is_allowed("ann", db => db.letters.put((1, 2), Letter {
+    ..anns_letter(),
+    institution: 9,
+  }))
+}
+
+test "every letter and note belongs to a collection" {
+  expect not is_allowed("ann", db => db.letters.put((9, 1), anns_letter()))
+  expect not is_allowed("officer", db => db.notes.put((9, 1), a_note("New.")))
+  expect not is_allowed("officer", db => {
+    db.notes.put((2, 1), a_note("New."))
+    db.collections.remove(2)
+  })
 }

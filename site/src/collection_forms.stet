@@ -1,6 +1,8 @@
 // The officer's forms, which enter a collection and correct one.
+import calls
 import editing { Draft }
 import router
+import widgets/dialog
 import ../../share/book { Origin }
 import ../../share/directory { Names }
 import ../../src/collections
@@ -33,7 +35,16 @@ view NewCollection() at "/collections/new" in OfficersOnly {
 
 view CorrectCollection(id: Int) at "/collections/{id}/edit" in OfficersOnly {
   live book = await Server.collections.open(id)
+  live decision = calls.deciding_on(@book.origin)
   var draft = Draft.of(@book.origin)
+
+  fn remove() {
+    question = "Remove “{@book.origin.title}” from the book?"
+    if await dialog.confirm(question, accept: "Remove", is_destructive: true) {
+      await Server.collections.remove(id, @decision.seen)
+      router.push("/")
+    }
+  }
 
   <title>"Correct a collection"</title>
   <h1>"Correct a collection"</h1>
@@ -52,6 +63,9 @@ view CorrectCollection(id: Int) at "/collections/{id}/edit" in OfficersOnly {
       <button type="button" on.click={router.push("/collections/{id}")}>"Cancel"</button>
     </footer>
   </form>
+  if @book.letters.is_empty() and @book.replies.is_empty() {
+    <p><button class="link danger" on.click={await remove()}>"Remove this collection"</button></p>
+  }
 }
 
 view OriginFields(edit draft: Draft<Origin>, names: Names) {
