@@ -5,16 +5,36 @@ import fields
 import unicode
 import server/backend { User }
 import ../share/directory { Institution, InstitutionName, Names }
+import ../share/trail { Trail }
 import ./access
 import ./records { SavedInstitution }
 import ./state { State }
 
-pub data ListedInstitution { key id: Int, details: Institution }
+// The counts are over all the collections.
+pub data ListedInstitution {
+  key id: Int,
+  details: Institution,
+  returned: Int,
+  held: Int,
+  unexplained: Int,
+}
+
 pub ListedInstitution is fields.Fields
 
 export query list(user: User, db: State) -> List<ListedInstitution> {
-  access.institutions(db, user)
-    .map(((id, saved)) => ListedInstitution { id, details: saved.details })
+  trails = access.collections(db, user).map(((_, collection)) => collection.tracing().trail)
+  access.institutions(db, user).map(((id, saved)) => listed(id, saved.details, trails))
+}
+
+fn listed(id: Int, details: Institution, trails: [Trail]) -> ListedInstitution {
+  accounts = trails.map(trail => trail.account(id))
+  ListedInstitution {
+    id,
+    details,
+    returned: accounts.sum(it => it.returned),
+    held: accounts.sum(it => it.held),
+    unexplained: accounts.sum(it => it.unexplained()),
+  }
 }
 
 export query names(user: User, db: State) -> Names {

@@ -2,6 +2,8 @@ import test_tabs { css }
 import server/scenarios
 import ./account { joined }
 import ./main { play }
+import ./office { busy_office, kell }
+import ./replies { rows }
 
 with scenarios
 
@@ -28,6 +30,28 @@ test "a researcher adds an institution, and corrects it" with test_tabs {
     tab.type("Name", "Harlow Museum")
     tab.type("Place", "Chicago")
     tab.click("Save")
-    expect tab.texts(css("tbody td")) == ["Harlow Museum", "Chicago", "Edit"]
+    expect tab.texts(css("tbody td")) == ["Harlow Museum", "Chicago", "0", "0", "0", "Edit"]
+  })
+}
+
+test "each institution's items are added up over all the collections" with test_tabs {
+  play(() => {
+    expect rows(busy_office().1.open_tab("/institutions"), "table") == [
+      "Ashby & Tate, dealers |  | 0 | 0 | 16 | Edit",
+      "Bremer Völkerkundemuseum |  | 0 | 0 | 30 | Edit",
+      "Harlow Museum of Natural History |  | 20 | 62 | 12 | Edit",
+      "Kell College |  | 31 | 12 | 0 | Edit",
+      "Lakeside Art Institute |  | 0 | 24 | 0 | Edit",
+      "Orrin County Historical Society |  | 0 | 16 | 72 | Edit",
+    ]
+  })
+}
+
+test "an institution that's renamed keeps its place in every trail" with test_tabs {
+  play(() => {
+    (_, ann) = busy_office()
+    renaming = Edit.of(Institution { name: kell }, Institution { name: "Kell University" })
+    _ = ann.send(Server.institutions.update(2, renaming))
+    expect rows(ann.open_tab("/collections/2")) == ["Kell University | 18 | 0 | 14 | 4 | 0"]
   })
 }

@@ -10,8 +10,11 @@ import ./layout { Field, LongField, Shell }
 view InstitutionsScreen() at "/institutions" in Shell {
   live listed = await Server.institutions.list()
   live columns = [
-    data_table.column("details.name", "Institution", cell_class: "wrap"),
-    data_table.column("details.place", "Place"),
+    data_table.column("details.name", "Institution", width: 340, cell_class: "wrap"),
+    data_table.column("details.place", "Place", width: 240, cell_class: "wrap"),
+    data_table.column("returned", "Returned"),
+    data_table.column("held", "Held"),
+    data_table.column("unexplained", "Unexplained"),
     data_table.actions_column("Edit", width: 80),
   ]
   live table = data_table.table(@listed, it => "{it.id}", @columns, default_sort: "details.name")
@@ -22,7 +25,9 @@ view InstitutionsScreen() at "/institutions" in Shell {
   <header>
     <hgroup>
       <h1>"Institutions"</h1>
-      <p>"Everyone the office has written to, or heard of along a trail."</p>
+      <p>
+        "Everyone the office has written to, or heard of along a trail, with its items from all the collections."
+      </p>
     </hgroup>
     <button class="primary" on.click={@is_adding = true}>
       <Icon name={icons.plus}/>
