@@ -81,6 +81,9 @@ spec fn moved_from(moves: [Move], id: Int) -> Int {
   moves.sum(move => if move.from == id { move.transfer.count } else { 0 })
 }
 
+spec fn returns(statements: [Statement]) -> Int { statements.sum(it => it.figures.returned) }
+spec fn Trail.returned(self) -> Int { @accounts.values().sum(it => it.returned) }
+
 fn Trail.new(original: PositiveCount, first: Int) -> Trail {
   var accounts = Map<Int, Account>()
   accounts[first] = Account { received: original }
@@ -92,6 +95,7 @@ pub fn Trail.account(self, institution: Int) -> Account {
 }
 
 pub fn Trail.totals(self) -> Totals {
+  claim result.returned == @returned()
   claim result.held + result.returned + result.unexplained == @original
   claim result.held >= 0 and result.returned >= 0 and result.unexplained >= 0
 
@@ -117,12 +121,8 @@ pub fn Trail.shortfalls(self) -> List<(Int, Int)> {
   claim every found in result { found.1 > 0 and found.1 == @account(found.0).unexplained() }
   claim result.sum(found => found.1) == @totals().unexplained
 
-  var shortfalls = List<(Int, Int)>()
-  for id, account in @accounts {
-    if account.unexplained() > 0 { shortfalls.push((id, account.unexplained())) }
-  }
-
-  shortfalls
+  all = @accounts.map((id, it) => (id, it.unexplained()))
+  all.filter(found => found.1 > 0)
 }
 
 // A reply can only speak of items that have reached its writer already. So a loop of transfers
@@ -145,6 +145,7 @@ pub fn Trail.fits(self, statement: Statement) -> Bool {
 
 fn Trail.count(edit self, statement: Statement) {
   proved require @fits(statement)
+  claim @returned() == (old self).returned() + statement.figures.returned
   claim @original == old @original and @first == old @first
 
   Statement { institution: from, dated, figures, .. } = statement
@@ -160,6 +161,7 @@ fn Trail.count(edit self, statement: Statement) {
 
 fn Trail.pass_on(edit self, from: Int, transfer: Transfer) {
   proved require transfer.count <= @account(from).unexplained()
+  claim @returned() == (old self).returned()
   claim @original == old @original and @first == old @first
   claim @account(from).unexplained() >= (old self).account(from).unexplained() - transfer.count
 
@@ -187,8 +189,13 @@ pub fn trace(original: PositiveCount, first: Int, statements: [Statement]) -> Tr
   claim result.trail.original == original and result.trail.first == first
   claim every statement in result.left_over { not result.trail.fits(statement) }
 
+  // Each statement's returns are counted once, unless it's left over.
+  claim result.trail.returned() == returns(statements) - returns(result.left_over)
+
   var trail = Trail(original, first), waiting: List<Statement> = statements
   loop {
+    invariant trail.returned() == returns(statements) - returns(waiting)
+
     next = waiting.find_where(statement => trail.fits(statement))
       else return Tracing { trail, left_over: waiting }
     trail.count(waiting.remove(next))

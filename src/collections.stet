@@ -70,6 +70,7 @@ pub fn signature(db: State, stamp: Stamp) -> Signature {
 export mutation add(officer: Staff, edit db: State, origin: Origin) -> Int {
   db.last_collection += 1
   id = db.last_collection
+  if db.collections.has(id) { panic("no id is given out twice") }
   collection = Collection { record: record_from(edit db, origin) }
   save(edit db, User.of_staff(officer), id, collection)
   id
@@ -108,6 +109,8 @@ pub fn save(
   collection: Collection,
   changed_reply: Int? = none,
 ) {
+  claim succeeds == collection.adds_up()
+
   if not collection.adds_up() {
     fail calls.invalid(why_not(collection, changed_reply, institutions.names(user, db)))
   }

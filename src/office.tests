@@ -1,5 +1,6 @@
 // An office partway through its work, for tests of whole screens and for screenshots. Every name in
 // it is made up.
+import calls { Edit }
 import server/scenarios { TestClient }
 import ../share/book { Origin }
 import ../share/reply { ReplyForm }
@@ -18,8 +19,8 @@ pub const lakeside = "Lakeside Art Institute"
 // Returns the officer and a researcher.
 pub fn busy_office() -> (TestClient, TestClient) {
   (officer, ann) = (signed_in("officer"), joined("ann"))
-  officer.send(Server.account.rename("Marie Tallis"))
-  ann.send(Server.account.rename("Ann Redfern"))
+  _ = officer.send(Server.account.rename(Edit.of("Preservation Officer", "Marie Tallis")))
+  _ = ann.send(Server.account.rename(Edit.of("ann", "Ann Redfern")))
   trace_whitcomb(officer, ann)
 
   mission = Origin {

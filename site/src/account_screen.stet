@@ -1,22 +1,26 @@
 // A user's own account.
+import editing { Draft }
 import widgets/toasts
 import ../../src/account
 import ./layout { Field, Shell }
 
 view AccountScreen() at "/account" in Shell {
   live me = await Server.account.me()
+  var name = Draft.of(@me.name)
   var is_changed = false
 
   <title>"Your account"</title>
   <h1>"Your account"</h1>
   <form
     class="card narrow-card"
+    edits={edit @name}
+    key={0}
     on.submit={
       await Server.account.rename(form)
       toasts.show("Your name has been changed.", kind: :success)
     }
   >
-    <Field label="Your name" name="name" value={@me.name} required autocomplete="name"/>
+    <Field label="Your name" value={edit @name} required autocomplete="name"/>
     <footer><button>"Change name"</button></footer>
   </form>
   <form

@@ -2,7 +2,7 @@
 import calls
 import icons { Icon }
 import locale
-import ../../share/book { Book, LoggedReply }
+import ../../share/book { Book, EarlierVersion, LoggedReply }
 import ../../share/directory { Names }
 import ../../share/reply { Entry, Standing }
 import ../../src/replies
@@ -78,7 +78,7 @@ view History(reply: LoggedReply, names: Names) {
   <details class="history">
     <summary>{reply.history.size.with_noun("change", "changes")}</summary>
     for i, was in reply.history key i {
-      next = reply.history.get(i + 1)
+      next: read EarlierVersion? = reply.history.get(i + 1)
       if was.entry == (next?.entry else reply.entry) {
         <p>
           "{past_tense(was.standing, next?.standing else reply.standing)} {signed(was.replaced)}."
