@@ -16,7 +16,7 @@
 h1 { font-size: 2rem; overflow-wrap: anywhere }
 h2 { font-size: 1.35rem }
 h2, h3 { font-family: var(--font-heading) }
-.brand { font-family: var(--font-heading); font-size: 1.15rem }
+.brand { font-family: var(--font-heading); font-size: clamp(1rem, 4vw, 1.15rem); line-height: 1.1 }
 .narrow-card { max-width: 32rem }
 .form-card { max-width: 44rem }
 .pair { display: grid; grid-template-columns: repeat(auto-fit, minmax(10rem, 1fr)); gap: 1rem }
@@ -131,8 +131,10 @@ fieldset[name=code] { display: contents }
 .notes { max-width: 54rem }
 .correspondence { display: grid; max-width: 54rem; gap: 0.75rem; padding: 0; list-style: none }
 .correspondence > li { margin: 0; --gap: 0.6rem }
-.correspondence h3 { font-size: 1.1rem; overflow-wrap: anywhere }
+.correspondence h3 { flex: 1 1 14rem; font-size: 1.1rem; overflow-wrap: anywhere }
 .outgoing { background: none; border-style: dashed }
+.correspondence .legend { max-width: none }
+.history blockquote { --gap: 0.3rem }
 .history { font-size: 0.875rem }
 .history > :not(summary) { margin-block: 0.5rem 0 }
 .struck > :is(.prose, .legend) { color: var(--muted-foreground); text-decoration: line-through }
@@ -163,6 +165,7 @@ fieldset[name=code] { display: contents }
   .transfer > :first-child { grid-column: 1 / -1 }
 }
 
+.tally h3 { font-size: 1rem }
 .tally dl { display: grid; gap: 0.4rem; margin: 0 }
 .tally dl > div { display: flex; justify-content: space-between; align-items: baseline }
 .tally dl > div:first-child { padding-bottom: 0.4rem; border-bottom: 1px solid var(--border) }

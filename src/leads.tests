@@ -70,9 +70,9 @@ test "the lists put those that are due first, and then go by the count" with tes
   play(() => {
     tab = busy_office().1.open_tab("/collections/1")
     expect shown_leads(tab) == [
-      "Bremer Völkerkundemuseum | 30 | No answer since Oct 1, 2026: follow up",
-      "Harlow Museum of Natural History | 12 | Replied Sep 14, 2026: ask about the rest",
-      "Orrin County Historical Society | 9 | Replied Feb 10, 2027: ask about the rest",
+      "Bremer Völkerkundemuseum | 30 | No answer since Oct 1, 2026",
+      "Harlow Museum of Natural History | 12 | Replied in part on Sep 14, 2026",
+      "Orrin County Historical Society | 9 | Replied in part on Feb 10, 2027",
       "Ashby & Tate, dealers | 16 | Waiting since Feb 15, 2027",
     ]
 

@@ -122,3 +122,14 @@ test "a reply that was set aside is flagged, and counts once its items are trace
     expect tab.count(css(".set-aside")) == 0
   })
 }
+
+test "the drawing doesn't call an institution settled while its reply is set aside" with test_tabs {
+  play(() => {
+    (ann, id) = (joined("ann"), add_baskets(signed_in("officer")))
+    log_reply(ann, id, reply_from(harlow, held: 40))
+    _ = ann.send(Server.replies.log(id, reply_from(harlow, held: 44), is_set_aside: true))
+    tab = ann.open_tab("/collections/1")
+    tab.resize(each(1280, 390), 800)
+    expect tab.texts(css(".is-short .verdict")) == ["A reply is set aside"]
+  })
+}

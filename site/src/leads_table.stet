@@ -33,8 +33,8 @@ Row is fields.Fields
 
 table describe(progress: Progress) -> (Text, Tone) {
   :not_written      => ("Not written to yet", :primary)
-  :answered(on_day) => ("Replied {locale.date(on_day)}: ask about the rest", :warning)
-  :overdue(since)   => ("No answer since {locale.date(since)}: follow up", :danger)
+  :answered(on_day) => ("Replied in part on {locale.date(on_day)}", :warning)
+  :overdue(since)   => ("No answer since {locale.date(since)}", :danger)
   :waiting(since)   => ("Waiting since {locale.date(since)}", :muted)
 }
 
@@ -50,7 +50,7 @@ pub view LeadsTable(found: List<Lead>, shows_collections: Bool = false) {
     data_table.column("name", "Institution", cell_class: "wrap"),
     data_table.column("title", "Collection", hidden: not shows_collections, cell_class: "wrap"),
     data_table.column("unexplained", "Yet to explain", width: 130),
-    data_table.column("status", "Where it stands", width: 330, cell_class: "wrap"),
+    data_table.column("status", "Where it stands", width: 320, cell_class: "wrap"),
     data_table.actions_column("What to do", width: 190),
   ]
   live table =

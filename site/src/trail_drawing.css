@@ -1,6 +1,8 @@
 .trail { margin: 0 }
-.trail :global(.zoomable-frame) { border-radius: var(--radius); background: var(--muted) }
+.sideways, .trail :global(.zoomable-frame) { border-radius: var(--radius); background: var(--muted) }
 svg[role=img] { display: block; max-width: 100%; height: auto; margin: 1rem auto 3rem }
+.sideways { overflow-x: auto }
+.sideways > svg[role=img] { max-width: none; margin-block: 0 }
 text { fill: var(--muted-foreground); font-size: 13px }
 
 .ribbon { fill: none; stroke: var(--passed); stroke-opacity: 0.65 }

@@ -1,4 +1,5 @@
 // The drawing of a trail. A card is marked wherever the numbers stop adding up.
+import viewport
 import extra/zoomable { Zoomable }
 import ../../share/book { Book }
 import ../../share/directory { Names }
@@ -7,31 +8,15 @@ import ./trail_layout { Card, Point, Ribbon, card_width }
 import ./wording { items }
 
 pub view TrailDrawing(book: Book, trail: Trail) {
-  live drawing = trail_layout.draw(trail)
-
   <figure class="trail stack">
-    <Zoomable label="The trail">
-      <svg
-        viewBox="0 0 {@drawing.width} {@drawing.height}"
-        width={@drawing.width}
-        role="img"
-        aria-label="Where the items went. The table of accounts has the same figures."
-      >
-        for ribbon in @drawing.ribbons key (ribbon.link.from, ribbon.link.to) {
-          <RibbonBand ribbon={ribbon} names={book.names}/>
-        }
-        for ribbon in @drawing.ribbons key (ribbon.link.from, ribbon.link.to) {
-          <RibbonCount ribbon={ribbon}/>
-        }
-        for card in @drawing.cards {
-          <StopCard
-            card={card}
-            name={book.names.of(card.institution)}
-            account={trail.account(card.institution)}
-          />
-        }
-      </svg>
-    </Zoomable>
+    // Shrunk to fit a phone, a trail couldn't be read, so there it scrolls sideways.
+    if viewport.width < 640 {
+      <div class="sideways" role="region" aria-label="The trail" tabindex="0">
+        <Picture book={book} trail={trail}/>
+      </div>
+    } else {
+      <Zoomable label="The trail"><Picture book={book} trail={trail}/></Zoomable>
+    }
     <figcaption class="legend">
       <span class="returned">"Returned to the tribe"</span>
       <span class="held">"Held there"</span>
@@ -39,6 +24,33 @@ pub view TrailDrawing(book: Book, trail: Trail) {
       <span class="unexplained">"Unexplained: the numbers stop adding up here"</span>
     </figcaption>
   </figure>
+}
+
+view Picture(book: Book, trail: Trail) {
+  live drawing = trail_layout.draw(trail)
+  live set_aside = book.replies.filter(reply => reply.standing is :set_aside)
+
+  <svg
+    viewBox="0 0 {@drawing.width} {@drawing.height}"
+    width={@drawing.width}
+    role="img"
+    aria-label="Where the items went. The table of accounts has the same figures."
+  >
+    for ribbon in @drawing.ribbons key (ribbon.link.from, ribbon.link.to) {
+      <RibbonBand ribbon={ribbon} names={book.names}/>
+    }
+    for ribbon in @drawing.ribbons key (ribbon.link.from, ribbon.link.to) {
+      <RibbonCount ribbon={ribbon}/>
+    }
+    for card in @drawing.cards {
+      <StopCard
+        card={card}
+        name={book.names.of(card.institution)}
+        account={trail.account(card.institution)}
+        is_disputed={@set_aside.any(reply => reply.entry.institution == card.institution)}
+      />
+    }
+  </svg>
 }
 
 view RibbonBand(ribbon: Ribbon, names: Names) {
@@ -80,13 +92,14 @@ view RibbonCount(ribbon: Ribbon) {
 
 const padding = 12
 
-view StopCard(card: Card, name: Str, account: Account) {
+// `is_disputed` says that a reply from this institution is set aside.
+view StopCard(card: Card, name: Str, account: Account, is_disputed: Bool) {
   live unexplained = account.unexplained()
 
   // Being an svg of its own, it clips a name that's too wide.
   <svg
     class="stop"
-    class.is-short={@unexplained > 0}
+    class.is-short={@unexplained > 0 or is_disputed}
     x={card.corner.x}
     y={card.corner.y}
     width={card_width}
@@ -102,14 +115,13 @@ view StopCard(card: Card, name: Str, account: Account) {
       <rect class="part {part.kind}" x={part.x} y="73" width={part.width} height="8"/>
     }
     <text class="fates" x={padding} y="98">{fates(account)}</text>
-    <text class="verdict" x={padding} y="116">
-      if @unexplained > 0 {
-        "{@unexplained.with_commas()} unexplained"
-      } else {
-        "All accounted for"
-      }
-    </text>
+    <text class="verdict" x={padding} y="116">{verdict(@unexplained, is_disputed)}</text>
   </svg>
+}
+
+fn verdict(unexplained: Int, is_disputed: Bool) -> Text {
+  if unexplained > 0 { return "{unexplained.with_commas()} unexplained" }
+  if is_disputed { "A reply is set aside" } else { "All accounted for" }
 }
 
 // The ribbons already say what was passed on.
