@@ -63,7 +63,7 @@ pub data Book {
   replies: List<LoggedReply>,
 }
 
-fn Book.statements(self) -> List<Statement> {
+pub fn Book.statements(self) -> List<Statement> {
   standing = @replies.filter(reply => reply.standing is :stands)
   standing.filter_map(reply => reply.entry.statement(reply.number))
 }

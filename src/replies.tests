@@ -224,3 +224,13 @@ test "an open form follows a colleague's reply, and a lost answer logs nothing t
     expect ann.send(Server.collections.open(id)).replies.size == 2
   })
 }
+
+test "the form shows the returns and transfers that are counted already" with test_tabs {
+  play(() => {
+    (ann, id) = (joined("ann"), add_baskets(signed_in("officer")))
+    log_reply(ann, id, reply_from("Harlow Museum", returned: 3, passed: [("Kell", 25)]))
+    log_reply(ann, id, reply_from("Kell", returned: 8))
+    tab = ann.open_tab("/collections/1/reply?from=1")
+    expect tab.texts(css(".tally .legend > span")) == ["Returned 3", "Passed 25 to Kell"]
+  })
+}

@@ -7,7 +7,7 @@ import ../../share/reply { ReplyForm, TransferForm }
 import ../../share/trail { Account, Figures, Statement, Transfer }
 import ./institution_field { InstitutionField }
 import ./layout { Field, LongField }
-import ./wording { items }
+import ./wording { items, passed_to }
 
 pub view ReplyFields(edit draft: Draft<ReplyForm>, names: Names) {
   <InstitutionField label="From" names={names} name={edit @draft.from}/>
@@ -96,6 +96,7 @@ pub view Tally(book: Book, statement: Statement?) {
     if statement is some(typed) {
       after = book.account_with(typed)
       <Sum account={after}/>
+      <AlreadyCounted book={book} typed={typed}/>
       if after.has_later_word(typed.dated) {
         <p class="muted">
           "A reply with a later date says what's held there now, so that figure stands."
@@ -105,6 +106,26 @@ pub view Tally(book: Book, statement: Statement?) {
       <p class="muted">"Once there's an institution, a date and figures, the sum is shown here."</p>
     }
   </aside>
+}
+
+// A second letter often repeats the first, so this shows what mustn't be entered again.
+view AlreadyCounted(book: Book, typed: Statement) {
+  live others =
+    book.statements().filter(it => it.institution == typed.institution and it.reply != typed.reply)
+  live returned = @others.sum(it => it.figures.returned)
+  live transfers = @others.flat_map(it => it.figures.transfers)
+
+  if @returned > 0 or not @transfers.is_empty() {
+    <h3>"Counted from other replies"</h3>
+    <p class="legend">
+      if @returned > 0 {
+        <span class="returned">"Returned {@returned.with_commas()}"</span>
+      }
+      for i, transfer in @transfers key i {
+        <span class="passed">{passed_to(transfer, book.names)}</span>
+      }
+    </p>
+  }
 }
 
 view Sum(account: Account) {

@@ -6,7 +6,7 @@ import ../../share/book { Book, EarlierVersion, LoggedReply }
 import ../../share/directory { Names }
 import ../../share/reply { Entry, Standing }
 import ../../src/replies
-import ./wording { in_year, signed }
+import ./wording { passed_to, signed }
 
 pub view ReplyItem(book: Book, reply: LoggedReply) {
   <li class="card stack" class.struck={reply.standing is :struck}>
@@ -103,9 +103,7 @@ view EntryText(entry: Entry, names: Names) {
         <span class="returned">"Returned {figures.returned.with_commas()}"</span>
       }
       for i, transfer in figures.transfers key i {
-        <span class="passed">
-          "Passed {transfer.count.with_commas()} to {names.of(transfer.to)}{in_year(transfer.year)}"
-        </span>
+        <span class="passed">{passed_to(transfer, names)}</span>
       }
     </p>
   }

@@ -1,6 +1,8 @@
 // Phrases that several screens use.
 import locale
 import ../../share/book { Origin, Signature }
+import ../../share/directory { Names }
+import ../../share/trail { Transfer }
 
 pub fn items(count: Int) -> Text {
   if count == 1 { "1 item" } else { "{count.with_commas()} items" }
@@ -12,6 +14,10 @@ pub fn in_year(year: Int?) -> Text {
 
 pub fn first_receipt(origin: Origin) -> Text {
   "{items(origin.count)}, first received by {origin.first_institution}{in_year(origin.year)}"
+}
+
+pub fn passed_to(transfer: Transfer, names: Names) -> Text {
+  "Passed {transfer.count.with_commas()} to {names.of(transfer.to)}{in_year(transfer.year)}"
 }
 
 pub fn signed(signature: Signature) -> Text {
