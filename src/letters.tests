@@ -65,3 +65,17 @@ test "a letter needs a collection and a date that has come, and isn't a colleagu
     officer.send(Server.letters.set_struck(id, 1, true))
   })
 }
+
+test "a letter follows its addressee, if that's renamed while it's being written" with test_tabs {
+  play(() => {
+    (ann, id) = (joined("ann"), add_baskets(signed_in("officer")))
+    tab = ann.open_tab("/collections/1/letter?to=1")
+    tab.type("Letter", "Have you looked in the attic?")
+    tab.click("Edit the address")
+    tab.type("Name", "Harlow Gallery")
+    tab.type(css("dialog textarea"), "4 Mill Road")
+    tab.click("Save")
+    tab.click("Log it as sent")
+    expect ann.send(Server.collections.open(id)).letters[0].institution == 1
+  })
+}

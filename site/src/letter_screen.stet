@@ -29,6 +29,14 @@ view WriteLetter(id: Int, to: Int? = none) at "/collections/{id}/letter" in Shel
 
   live recipient = @listed.first_where(it => it.id == @book.names.find(@draft.to.text()))
 
+  // The addressee has no field, so its old name would otherwise be saved as a new institution.
+  task follow_renaming {
+    restart on @addressee
+
+    name = @addressee?.details.name else return
+    if @draft.to.text() != name { @draft.to.set(name) }
+  }
+
   <title>"Write a letter"</title>
   <hgroup class="screen-only">
     <BackToCollection book={@book}/>
