@@ -73,6 +73,7 @@ test "the first screen adds up every collection, and lists finished ones last" w
   play(() => {
     tab = busy_office().1.open_tab("/")
     expect balance(tab) == ["51", "114", "130", "295"]
+    expect tab.attribute(css(".balance .bar .held"), "style")?.contains("114") == true
     expect tab.texts(css(".collections h2"))
       == ["The Whitcomb expedition", "Agency doctor’s collection", "Mission school beadwork"]
     expect tab.texts(css(".collections .legend > span")).chunks(3).map(it => it.join(", ")) == [
@@ -104,6 +105,10 @@ test "the drawing has each institution and transfer, and marks where the numbers
       ].join(" / ")
     expect tab.texts(css(".is-short .verdict"))
       == ["12 unexplained", "30 unexplained", "9 unexplained", "16 unexplained"]
+
+    // Harlow holds 62 of 214, on a bar that's 186 wide.
+    expect tab.attribute(css(".stop:first-of-type .part.held"), "width")?.starts_with("53.88")
+      == true
     expect tab.texts(css(".trail .count")) == ["70 ›", "30 ›", "20 ›", "40 ›", "5 ›", "24 ›"]
   })
 }

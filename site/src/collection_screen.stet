@@ -3,9 +3,10 @@ import icons { Icon }
 import widgets/tabs
 import ../../share/book { Book }
 import ../../share/reply { describe_excess }
+import ../../share/trail { Trail }
 import ../../src/account
 import ../../src/collections
-import ../../src/leads
+import ../../src/leads { Lead }
 import ./accounts_table { AccountsTable }
 import ./balance { Balance }
 import ./correspondence { Correspondence }
@@ -59,23 +60,28 @@ view CollectionScreen(id: Int, edit tab: Tab = :trail) at "/collections/{id}" in
     match @open_tab {
       :trail => {
         <SetAside book={@book} on.open={@tab = :correspondence}/>
-        <TrailDrawing book={@book} trail={@trail}/>
-        <section class="stack">
-          <h2>"Write next"</h2>
-          if @to_write.is_empty() {
-            <p class="alert success">"Every item in this collection is accounted for."</p>
-          } else {
-            <LeadsTable found={@to_write}/>
-          }
-        </section>
-        <section class="stack">
-          <h2>"Accounts"</h2><AccountsTable book={@book} trail={@trail}/>
-        </section>
+        <TrailAndLists book={@book} trail={@trail} to_write={@to_write}/>
       }
       :correspondence => <Correspondence book={@book}/>
       :notes => <CulturalNotes id={id}/>
     }
   </tabs.Panel>
+}
+
+view TrailAndLists(book: Book, trail: Trail, to_write: List<Lead>) {
+  <TrailDrawing book={book} trail={trail}/>
+  <section class="stack">
+    <h2>"Write next"</h2>
+    if to_write.is_empty() {
+      <p class="alert success">"Every item in this collection is accounted for."</p>
+    } else {
+      <LeadsTable found={to_write}/>
+    }
+  </section>
+  <section class="stack">
+    <h2>"Accounts"</h2>
+    <AccountsTable book={book} trail={trail}/>
+  </section>
 }
 
 // The replies whose figures aren't in the trail, and whether each would fit by now.

@@ -7,20 +7,27 @@ import ./wording { in_year, items }
 
 // `to` is none for an institution that's only a hunch.
 pub fn draft_letter(book: Book, to: Int?, signed: Str) -> Text {
-  trail = book.trail()
-  paragraphs = [
+  opening =
+    "Our office is tracing belongings from a collection that we know as “{book.origin.title}”."
+  paragraphs: List<Text> = [
     "Dear colleagues,",
-    "Our office is tracing belongings from a collection that we know as “{book.origin.title}”. "
-      + if to is some(id) and trail.account(id).received > 0 {
-        "{how_they_came(book, trail, id)} {what_is_known(trail.account(id))}".trim()
-      } else {
-        "It had {items(book.origin.count)} when it reached {book.origin.first_institution}, and we believe that some may have come to you."
-      },
-    "Please tell us how many you hold today, how many you have returned to the tribe, and how many went elsewhere, with where and when.",
+    "{opening} {why_we_write(book, to)}",
+    "Please tell us how many you hold today, how many you have returned to the tribe, "
+      + "and how many went elsewhere, with where and when.",
     "With thanks,\n{signed}\nTribal Historic Preservation Office",
   ]
 
   paragraphs.join("\n\n")
+}
+
+fn why_we_write(book: Book, to: Int?) -> Text {
+  trail = book.trail()
+  if to is some(id) and trail.stops().has(id) {
+    return how_they_came(book, trail, id) + what_is_known(trail.account(id))
+  }
+
+  "It had {items(book.origin.count)} when it reached {book.origin.first_institution}, "
+    + "and we believe that some may have come to you."
 }
 
 fn how_they_came(book: Book, trail: Trail, id: Int) -> Text {
@@ -42,6 +49,7 @@ fn how_they_came(book: Book, trail: Trail, id: Int) -> Text {
 
 fn what_is_known(account: Account) -> Text {
   if account.unexplained() == account.received { return "" }
-  "You have told us of {account.held.with_commas()} held, {account.returned.with_commas()} returned and {account.passed.with_commas()} passed on, "
+  " You have told us of {account.held.with_commas()} held, "
+    + "{account.returned.with_commas()} returned and {account.passed.with_commas()} passed on, "
     + "which leaves {items(account.unexplained())} to account for."
 }
