@@ -79,3 +79,12 @@ test "a letter follows its addressee, if that's renamed while it's being written
     expect ann.send(Server.collections.open(id)).letters[0].institution == 1
   })
 }
+
+test "a letter to the first institution gives the old record's count and year" with test_tabs {
+  play(() => {
+    drafted = busy_office().1.open_tab("/collections/1/letter?to=1").value("Letter")
+    expect drafted.contains(
+      "Our records show that you received 214 items in 1904. You have told us of 62 held, 20 returned and 120 passed on, which leaves 12 items"
+    )
+  })
+}

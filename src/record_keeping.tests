@@ -133,3 +133,17 @@ test "the drawing doesn't call an institution settled while its reply is set asi
     expect tab.texts(css(".is-short .verdict")) == ["A reply is set aside"]
   })
 }
+
+test "a reply that's set aside stays uncounted when it's corrected, even if it would fit" {
+  play(() => {
+    (ann, id) = (joined("ann"), add_baskets(signed_in("officer")))
+    doubted = reply_from(harlow, held: 50)
+    _ = ann.send(Server.replies.log(id, doubted, is_set_aside: true))
+    expect ann.send(correcting(1, doubted, reply_from(harlow, dated: "2028-01-01"))) fails e
+      and e.message == "That date hasn't come yet."
+    _ = ann.send(correcting(1, doubted, reply_from(harlow, held: 5)))
+    expect totals(ann, id) == (0, 0, 40)
+    ann.send(making(:stands, 1, revision: 1))
+    expect totals(ann, id) == (0, 5, 35)
+  })
+}
