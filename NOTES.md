@@ -22,3 +22,17 @@ Who may see and do what
 The record
 - No letter or reply is ever erased. A mistake is corrected or struck out, and a reply keeps what it said before.
 - No two institutions have the same name, whatever its capitals.
+
+## Other rules that a user would notice
+- A reply gives all that's held now, but only the returns and transfers that are new. The reply with the latest date says what's held, whichever was logged first.
+- A reply may have no figures, and may come from an institution that isn't on the trail.
+- A reply with the same writer, date and figures as another is refused as a repeat, unless that one is struck out.
+- A change is refused if it would stop another reply from adding up, and the refusal names that reply.
+- Items may go back to an earlier institution, which then counts them as received again. None passes items to itself.
+- A letter or a reply can't have a date that hasn't begun anywhere in the world.
+- After a letter, or a reply with no figures, an institution has 60 days before it's due another letter. One whose figures leave items unexplained is due at once. Those that are due are listed first, and then by their counts.
+- The app drafts and records letters, but doesn't send them. A logged letter can be struck out, but not edited.
+- Typing a name that's new adds that institution. An institution can be renamed, but never removed.
+- A collection can be removed only while it has no letters, replies or notes.
+- A count is at most 99,999,999, and a year is 1492 or later.
+- A note that's being typed isn't kept on the device, and notes are left out of printouts.

@@ -1,5 +1,5 @@
 // Proves that nothing a researcher can read depends on the cultural notes. Nothing calls this code.
-// A new query needs a function here, and access.tests tries it meanwhile.
+// A new query needs a function here. Until it has one, only access.tests covers it.
 import server/backend { Now, User }
 import server/private_rows { Private }
 import server/store
