@@ -13,11 +13,11 @@ with scenarios
 
 const harlow = "Harlow Museum"
 
-fn making(standing: Standing, number: Int, revision: Int = 0) -> ExportCall<()> {
+pub fn making(standing: Standing, number: Int, revision: Int = 0) -> ExportCall<()> {
   Server.replies.set_standing(1, Seen.of(ReplyVersion { number, revision }), standing)
 }
 
-fn correcting(number: Int, was: ReplyForm, now: ReplyForm) -> ExportCall<ReplyForm> {
+pub fn correcting(number: Int, was: ReplyForm, now: ReplyForm) -> ExportCall<ReplyForm> {
   Server.replies.correct(1, number, Edit.of(was, now))
 }
 
