@@ -1,22 +1,23 @@
 # Notes
 
 ## Open questions about the spec
-- **What about items that an institution says were lost or destroyed?** The brief has three kinds: held, returned and unexplained. So these stay unexplained, and the institution stays on the list to write to.
-- **What about a reply that claims more than reached the institution?** Counting it would break the brief's rules, but it's evidence. It's refused, unless the researcher chooses to set it aside. It's then kept and flagged, and counts for nothing until it fits and someone counts it.
-- **Is there only one officer?** An officer can appoint another, such as a deputy or a successor. Every officer reads every cultural note.
+- **Should a loop's order also allow for what a sender has passed on already?** The third rule below compares each transfer with all that had reached its sender, as the ticket words it, and not with what was left. So if only 1 item reached Kell, and Kell reports nine transfers of 1 to Orrin, which reports sending 9 back, that adds up. The totals are still right.
 
 ## Rules that always hold
 The numbers
 - Items held, returned and unexplained add up to the collection's original count, and none of the three is below zero.
 - No institution passes on more than it received. What it holds, has returned and has passed on don't come to more than that either.
-- Items that go round a loop of institutions had to reach that loop first.
+- Counted replies add up exactly when all three of these are so, whatever order they were logged in. Replies that add up together can all be counted, and replies that don't never are.
+  1. What each institution holds, has returned and has passed on comes to no more than all that reached it, including what came back. The latest reply says what's held. Of two with one date, the one logged last does.
+  2. No earlier reply says that its writer held more than all that reached it.
+  3. A loop doesn't supply itself: the transfers can be put in an order in which none is larger than all that had reached its sender before it.
 - An institution is on the list to write to exactly when it has items to explain.
 
 Who may see and do what
 - A visitor sees nothing but the sign-in form. Nobody joins without an officer's invitation.
 - A researcher sees every collection, trail, letter and reply. They log letters and replies, and keep the list of institutions.
 - Only an officer enters, corrects or removes a collection, and manages people.
-- Only an officer reads or writes cultural notes. Nothing that a researcher is shown depends on one.
+- There may be several officers. Each reads every cultural note, and nobody else reads or writes one. Nothing that a researcher is shown depends on a note.
 - Only the person who logged a letter or a reply, or an officer, can change it. Nobody logs one in someone else's name.
 
 The record
@@ -24,7 +25,9 @@ The record
 - No two institutions have the same name, whatever its capitals.
 
 ## Other rules that a user would notice
-- A reply gives all that's held now, but only the returns and transfers that are new. The reply with the latest date says what's held, whichever was logged first.
+- A reply gives all that's held now, but only the returns and transfers that are new.
+- Items that were lost or destroyed stay unexplained, so the institution stays on the list to write to.
+- A reply that claims too much is refused, unless it's set aside. It's then kept and flagged, and counts for nothing until someone counts it.
 - A reply may have no figures, and may come from an institution that isn't on the trail.
 - A reply with the same writer, date and figures as another is refused as a repeat, unless that one is struck out.
 - A change is refused if it would stop another reply from adding up, and the refusal names that reply.
