@@ -61,9 +61,8 @@ fn by_the_rules(original: Int, statements: [Statement]) -> List<(Int, Int)>? {
 
 // The same, as the book has it.
 fn by_the_book(original: Int, statements: [Statement]) -> List<(Int, Int)>? {
-  tracing = trail.trace(original, 1, statements)
-  if not tracing.left_over.is_empty() { return none }
-  [1, 2, 3].map(id => tracing.trail.account(id)).map(it => (it.held, it.unexplained()))
+  traced = trail.trace(original, 1, statements) catch _ { return none }
+  [1, 2, 3].map(id => traced.account(id)).map(it => (it.held, it.unexplained()))
 }
 
 test "any choice of replies adds up just when it keeps the three rules" (claims: Claims) {

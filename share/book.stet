@@ -68,12 +68,13 @@ pub fn Book.statements(self) -> List<Statement> {
   standing.filter_map(reply => reply.entry.statement(reply.number))
 }
 
-pub fn Book.trail(self) -> Trail { trail.trace(@origin.count, @first, @statements()).trail }
+pub fn Book.trail(self) -> Trail {
+  trail.trace(@origin.count, @first, @statements()) catch _ { panic("what's saved adds up") }
+}
 
-// The writer's account if this were counted, in place of any reply that has the same number. If it
-// doesn't fit, the account's unexplained is below zero.
+// The writer's account if this were counted, in place of any reply that has the same number.
 pub fn Book.account_with(self, statement: Statement) -> Account {
   others = @statements().filter(it => it.reply != statement.reply)
   in_order = (others + [statement]).sorted_by(it => it.reply)
-  trail.trace(@origin.count, @first, in_order).account_with(statement)
+  trail.claimed_account(@origin.count, @first, in_order, statement.institution)
 }

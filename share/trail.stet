@@ -1,7 +1,9 @@
 // The arithmetic of a trail. All of a collection's items start at one institution, unexplained, and
-// each reply that's counted explains some of them or moves them on. The server uses this to accept
-// or refuse a reply, and the page uses it for every figure that it shows.
+// the replies that are counted explain them or move them on. The server uses this to accept or
+// refuse a change, and the page uses it for every figure that it shows.
 import time
+import ./adding_up { moved_from, moved_to }
+import ./supply { Supply }
 
 // The upper limit is far beyond any real collection, and keeps sums from overflowing.
 pub type Count = Int where 0 <= it <= 99_999_999, "Enter a whole number from 0 to 99,999,999."
@@ -18,6 +20,12 @@ pub fn Figures.passed(self) -> Int { @transfers.sum(transfer => transfer.count) 
 
 // One reply's figures, with who gave them and when.
 pub data Statement { reply: Int, institution: Int, dated: time.Date, figures: Figures }
+
+pub data Move { reply: Int, from: Int, transfer: Transfer }
+
+pub fn Statement.moves(self) -> List<Move> {
+  @figures.transfers.map(transfer => Move { reply: @reply, from: @institution, transfer })
+}
 
 // What has become of the items that reached one institution.
 pub data Account {
@@ -36,7 +44,7 @@ pub fn Account.has_later_word(self, dated: time.Date) -> Bool {
 }
 
 // The account as it would be with these figures. If they don't fit, its unexplained is below zero.
-pub fn Account.with_figures(self, dated: time.Date, figures: Figures) -> Account {
+fn Account.with_figures(self, dated: time.Date, figures: Figures) -> Account {
   is_outdated = @has_later_word(dated)
   Account {
     received: @received,
@@ -47,7 +55,6 @@ pub fn Account.with_figures(self, dated: time.Date, figures: Figures) -> Account
   }
 }
 
-pub data Move { from: Int, transfer: Transfer }
 pub data Totals { held: Int, returned: Int, unexplained: Int }
 
 // Only this module can make or change a Trail, so its claims hold for every one that's shown.
@@ -55,7 +62,7 @@ pub type Trail {
   pub readonly original: PositiveCount,
   pub readonly first: Int,
   pub readonly accounts: Map<Int, Account>,  // by institution
-  pub readonly moves: List<Move> = [],
+  pub readonly moves: List<Move>,
 }
   // No institution passes on, holds or returns more than it received.
   claim every _, it in @accounts {
@@ -73,26 +80,10 @@ pub type Trail {
       and (@accounts.get(id)?.passed else 0) == moved_from(@moves, id)
   }
 
-spec fn moved_to(moves: [Move], id: Int) -> Int {
-  moves.sum(move => if move.transfer.to == id { move.transfer.count } else { 0 })
-}
-
-spec fn moved_from(moves: [Move], id: Int) -> Int {
-  moves.sum(move => if move.from == id { move.transfer.count } else { 0 })
-}
-
 spec fn returns(statements: [Statement]) -> Int { statements.sum(it => it.figures.returned) }
 spec fn Trail.returned(self) -> Int { @accounts.values().sum(it => it.returned) }
 
-fn Trail.new(original: PositiveCount, first: Int) -> Trail {
-  var accounts = Map<Int, Account>()
-  accounts[first] = Account { received: original }
-  Trail { original, first, accounts }
-}
-
-pub fn Trail.account(self, institution: Int) -> Account {
-  @accounts.get(institution) else Account {}
-}
+pub fn Trail.account(self, institution: Int) -> Account { account_in(@accounts, institution) }
 
 pub fn Trail.totals(self) -> Totals {
   claim result.returned == @returned()
@@ -125,79 +116,73 @@ pub fn Trail.shortfalls(self) -> List<(Int, Int)> {
   all.filter(found => found.1 > 0)
 }
 
-// A reply can only speak of items that have reached its writer already. So a loop of transfers
-// can't supply itself.
-pub fn Trail.fits(self, statement: Statement) -> Bool {
-  spec so_far = @accounts.get(statement.institution) else Account {}
-  spec figures = statement.figures
-  spec is_newest = not (so_far.held_as_of is some(latest) and statement.dated < latest)
-  claim result
-    == ((if is_newest { figures.held } else { so_far.held })
-        + so_far.returned
-        + figures.returned
-        + so_far.passed
-        + figures.transfers.sum(it => it.count)
-      <= so_far.received)
+// How a reply breaks each of the three rules in NOTES.md.
+pub type Fault =
+  | claims_too_many(Account)
+  | held_too_many(held: Count, received: Int)
+  | passes_too_soon(transfer: Transfer, received: Int)
 
-  @account(statement.institution).with_figures(statement.dated, statement.figures).unexplained()
-    >= 0
-}
+pub data Misfit { reply: Int, institution: Int, fault: Fault }
+pub data DoesNotAddUp { misfits: List<Misfit> } where not misfits.is_empty()
 
-fn Trail.count(edit self, statement: Statement) {
-  proved require @fits(statement)
-  claim @returned() == (old self).returned() + statement.figures.returned
-  claim @original == old @original and @first == old @first
+// The statements are in the order that they were logged. They're judged all together, since what
+// one says may rest on another that rests on it, as with a loan that came back.
+pub fn trace(original: PositiveCount, first: Int, statements: [Statement]) -> Trail {
+  claim if succeeds { result.original == original and result.first == first }
+  claim if succeeds { result.returned() == returns(statements) }
 
-  Statement { institution: from, dated, figures, .. } = statement
-  before = @account(from)
-  @accounts[from] = Account { ..before.with_figures(dated, figures), passed: before.passed }
-  for done, transfer in figures.transfers {
-    invariant @account(from).unexplained()
-      >= figures.passed() - figures.transfers[..done].sum(it => it.count)
+  supply = Supply.of(original, first, statements)
+  (accounts, overdrawn) = add_figures(supply.receipts(), statements)
+  var misfits = overdrawn.map(it => Misfit {
+    reply: it.reply,
+    institution: it.institution,
+    fault: :claims_too_many(account_in(accounts, it.institution)),
+  })
 
-    @pass_on(from, transfer)
+  for statement in statements {
+    Statement { reply, institution, figures, .. } = statement
+    received = account_in(accounts, institution).received
+    if figures.held > received {
+      misfits.push(Misfit { reply, institution, fault: :held_too_many(figures.held, received) })
+    }
   }
-}
 
-fn Trail.pass_on(edit self, from: Int, transfer: Transfer) {
-  proved require transfer.count <= @account(from).unexplained()
-  claim @returned() == (old self).returned()
-  claim @original == old @original and @first == old @first
-  claim @account(from).unexplained() >= (old self).account(from).unexplained() - transfer.count
-
-  @accounts.get_or_insert(from, Account {}).passed += transfer.count
-  @accounts.get_or_insert(transfer.to, Account {}).received += transfer.count
-  @moves.push(Move { from, transfer })
-}
-
-// `left_over` has the statements that claim more than reached their writers.
-pub data Tracing { trail: Trail, left_over: List<Statement> }
-
-// The account of a statement's writer, with that statement's figures even if it was left over.
-pub fn Tracing.account_with(self, statement: Statement) -> Account {
-  account = @trail.account(statement.institution)
-  if @left_over.has(statement) {
-    account.with_figures(statement.dated, statement.figures)
-  } else {
-    account
+  for move in supply.waiting {
+    fault = Fault.passes_too_soon(move.transfer, supply.received(move.from))
+    misfits.push(Misfit { reply: move.reply, institution: move.from, fault })
   }
+
+  if not misfits.is_empty() { fail DoesNotAddUp { misfits } }
+  Trail { original, first, accounts, moves: supply.made }
 }
 
-// Counts the statements in order, except that one which doesn't fit yet waits for a later one to
-// bring its items.
-pub fn trace(original: PositiveCount, first: Int, statements: [Statement]) -> Tracing {
-  claim result.trail.original == original and result.trail.first == first
-  claim every statement in result.left_over { not result.trail.fits(statement) }
+// One institution's account as the statements give it, whether or not they add up.
+pub fn claimed_account(
+  original: PositiveCount,
+  first: Int,
+  statements: [Statement],
+  institution: Int,
+) -> Account {
+  (accounts, _) = add_figures(Supply.of(original, first, statements).receipts(), statements)
+  account_in(accounts, institution)
+}
 
-  // Each statement's returns are counted once, unless it's left over.
-  claim result.trail.returned() == returns(statements) - returns(result.left_over)
+fn account_in(accounts: Map<Int, Account>, id: Int) -> Account { accounts.get(id) else Account {} }
 
-  var trail = Trail(original, first), waiting: List<Statement> = statements
-  loop {
-    invariant trail.returned() == returns(statements) - returns(waiting)
-
-    next = waiting.find_where(statement => trail.fits(statement))
-      else return Tracing { trail, left_over: waiting }
-    trail.count(waiting.remove(next))
+// Adds each statement to its writer's account. Also returns those that left an account overdrawn,
+// unless the later ones put that right.
+fn add_figures(
+  take accounts: Map<Int, Account>,
+  statements: [Statement],
+) -> (Map<Int, Account>, List<Statement>) {
+  var overdrawn = List<Statement>()
+  for statement in statements {
+    id = statement.institution
+    account = account_in(accounts, id).with_figures(statement.dated, statement.figures)
+    if account.unexplained() < 0 { overdrawn.push(statement) }
+    accounts[id] = account
   }
+
+  still_overdrawn = overdrawn.filter(it => account_in(accounts, it.institution).unexplained() < 0)
+  (accounts, still_overdrawn)
 }

@@ -14,10 +14,17 @@ pub fn said(
 }
 
 fn totals_of(original: PositiveCount, statements: [Statement]) -> (Int, Int, Int) {
-  Tracing { trail, left_over } = trace(original, 1, statements)
-  expect left_over.is_empty()
-  Totals { held, returned, unexplained } = trail.totals()
+  Totals { held, returned, unexplained } = trace(original, 1, statements).totals()
   (held, returned, unexplained)
+}
+
+// The writers of the statements that are at fault.
+pub fn at_fault(original: PositiveCount, statements: [Statement]) -> List<Int> {
+  _ = trace(original, 1, statements) catch e {
+    return Set.of(e.misfits.map(it => it.institution)).keys()
+  }
+
+  []
 }
 
 test "every item is unexplained until someone replies" { expect totals_of(40, []) == (0, 0, 40) }
@@ -25,7 +32,7 @@ test "every item is unexplained until someone replies" { expect totals_of(40, []
 test "items that are passed on are for their receiver to explain" {
   statements = [said(1, held: 10, returned: 3, passed: [(2, 20), (3, 5)]), said(2, held: 12)]
   expect totals_of(40, statements) == (22, 3, 15)
-  trail = trace(40, 1, statements).trail
+  trail = trace(40, 1, statements)
   expect trail.stops().map(id => (id, trail.account(id).unexplained())) == [(1, 2), (2, 8), (3, 5)]
 }
 
@@ -46,7 +53,7 @@ test "of two replies with one date, the one that's logged last says what's held"
 test "a reply may explain all that was received, and not one more" {
   expect totals_of(10, [said(1, held: 3, returned: 3, passed: [(2, 4)])]) == (3, 3, 4)
   too_many = each(said(1, held: 11), said(1, returned: 11), said(1, passed: [(2, 6), (3, 5)]))
-  expect trace(10, 1, [too_many]).left_over == [too_many]
+  expect at_fault(10, [too_many]) == [1]
 }
 
 test "a reply waits for the one that brings its items" {
@@ -56,16 +63,16 @@ test "a reply waits for the one that brings its items" {
 test "items may come back, and be passed on again" {
   lent = [said(1, passed: [(2, 10)]), said(2, passed: [(1, 10)]), said(1, passed: [(3, 10)])]
   expect totals_of(10, lent) == (0, 0, 10)
-  expect trace(10, 1, lent).trail.account(3).unexplained() == 10
+  expect trace(10, 1, lent).account(3).unexplained() == 10
 }
 
 test "two institutions can't supply each other with items that never reached them" {
   statements = [said(1, passed: [(2, 1)]), said(2, passed: [(3, 9)]), said(3, passed: [(2, 9)])]
-  expect trace(10, 1, statements).left_over.size == 2
+  expect at_fault(10, statements) == [2, 3]
 }
 
 test "an institution that says it has nothing isn't a stop on the trail" {
-  expect trace(10, 1, [said(5)]).trail.stops() == [1]
+  expect trace(10, 1, [said(5)]).stops() == [1]
 }
 
 // ## Against a model that moves each item by itself
@@ -90,23 +97,24 @@ test "the accounts match a model that follows each item" (steps: List<Step>) {
   var items = List.filled(12, Whereabouts.unexplained(1)), statements = List<Statement>()
   for step in steps {
     here = Whereabouts.unexplained(step.from)
+    count = if step.to == step.from { 0 } else { step.passed }  // None may pass items to itself.
     var moved = items.map(item => if item == :held(step.from) { here } else { item })
     is_possible = move_items(edit moved, step.held, here, :held(step.from))
       and move_items(edit moved, step.returned, here, :home)
-      and move_items(edit moved, step.passed, here, :unexplained(0))
-    _ = move_items(edit moved, step.passed, :unexplained(0), :unexplained(step.to))
+      and move_items(edit moved, count, here, :unexplained(0))
+    _ = move_items(edit moved, count, :unexplained(0), :unexplained(step.to))
 
     var passed = List<(Int, PositiveCount)>()
-    if step.passed > 0 { passed.push((step.to, step.passed)) }
+    if count > 0 { passed.push((step.to, count)) }
     statement = said(step.from, held: step.held, returned: step.returned, passed: passed)
-    expect trace(12, 1, statements + [statement]).left_over.is_empty() == is_possible
+    expect at_fault(12, statements + [statement]).is_empty() == is_possible
     if is_possible {
       items = moved
       statements.push(statement)
     }
   }
 
-  trail = trace(12, 1, statements).trail
+  trail = trace(12, 1, statements)
   expect trail.totals().returned == items.count(item => item == :home)
   for id in 1..=4 {
     expect trail.account(id).held == items.count(item => item == :held(id))

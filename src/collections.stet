@@ -3,7 +3,7 @@ import calls { Edit, Seen }
 import server/backend { Staff, User }
 import ../share/book { Book, EarlierVersion, LoggedLetter, LoggedReply, Origin, Signature }
 import ../share/directory { Names }
-import ../share/reply { describe_excess }
+import ../share/reply { why_not }
 import ../share/trail { Totals }
 import ./access
 import ./account
@@ -18,7 +18,7 @@ export query list(user: User, db: State) -> List<Summary> {
   access.collections(db, user).map(((id, collection)) => Summary {
     id,
     origin: origin_of(collection.record, names),
-    totals: collection.tracing().trail.totals(),
+    totals: collection.trail().totals(),
   })
 }
 
@@ -111,22 +111,11 @@ pub fn save(
 ) {
   claim succeeds == collection.adds_up()
 
-  if not collection.adds_up() {
-    fail calls.invalid(why_not(collection, changed_reply, institutions.names(user, db)))
+  _ = collection.trace() catch refusal {
+    fail calls.invalid(why_not(refusal, changed_reply, institutions.names(user, db)))
   }
 
   db.collections.put(id, collection)
-}
-
-fn why_not(collection: Collection, changed_reply: Int?, names: Names) -> Text {
-  tracing = collection.tracing()
-  misfit = tracing.left_over.first_where(it => it.reply == changed_reply) else tracing.left_over[0]
-  excess = describe_excess(names.of(misfit.institution), tracing.account_with(misfit))
-  if misfit.reply == changed_reply {
-    "This doesn't add up. {excess}"
-  } else {
-    "Reply no. {misfit.reply} would no longer add up. {excess} Correct it or set it aside first."
-  }
 }
 
 fn origin_of(record: Record, names: Names) -> Origin {

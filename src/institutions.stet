@@ -22,7 +22,7 @@ pub data ListedInstitution {
 pub ListedInstitution is fields.Fields
 
 export query list(user: User, db: State) -> List<ListedInstitution> {
-  trails = access.collections(db, user).map(((_, collection)) => collection.tracing().trail)
+  trails = access.collections(db, user).map(((_, collection)) => collection.trail())
   access.institutions(db, user).map(((id, saved)) => listed(id, saved.details, trails))
 }
 

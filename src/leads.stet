@@ -50,7 +50,7 @@ fn leads_of(
   names: Names,
   today: time.Date,
 ) -> List<Lead> {
-  trail = collection.tracing().trail
+  trail = collection.trail()
   contacts = letters.filter_map(((_, letter)) => letter_contact(letter))
     + collection.replies.filter_map(reply => reply_contact(reply))
   trail.shortfalls().map(((institution, unexplained)) => Lead {

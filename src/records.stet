@@ -3,7 +3,7 @@ import time
 import ../share/book { LetterText, Prose, Title }
 import ../share/directory { Institution }
 import ../share/reply { Entry, Standing }
-import ../share/trail { PositiveCount, Statement, Tracing, Year }
+import ../share/trail { PositiveCount, Statement, Trail, Year }
 
 pub data SavedInstitution { details: Institution }
 
@@ -37,7 +37,8 @@ pub data Record { title: Title, count: PositiveCount, first: Int, year: Year?, s
 // number is its position, counting from 1.
 pub data Collection { record: Record, replies: List<Reply> = [] }
 
-pub fn Collection.tracing(self) -> Tracing {
+// Fails if the replies that are counted don't add up.
+pub fn Collection.trace(self) -> Trail {
   var statements = List<Statement>()
   for i, reply in @replies {
     if reply.standing is :stands and reply.entry.statement(i + 1) is some(statement) {
@@ -48,7 +49,15 @@ pub fn Collection.tracing(self) -> Tracing {
   trail.trace(@record.count, @record.first, statements)
 }
 
-pub fn Collection.adds_up(self) -> Bool { @tracing().left_over.is_empty() }
+pub fn Collection.adds_up(self) -> Bool {
+  _ = @trace() catch _ { return false }
+  true
+}
+
+// The trail of a collection that has been saved.
+pub fn Collection.trail(self) -> Trail {
+  @trace() catch _ { panic("what's saved adds up") }
+}
 
 // The ids of those that it mentions.
 pub fn Collection.institutions(self) -> List<Int> {
