@@ -145,7 +145,7 @@ pub fn rows(tab: BrowserTab, table: Str = ".accounts") -> List<Text> {
   tab.texts(css("{table} tbody td")).chunks(columns).map(cells => cells.join(" | "))
 }
 
-fn begin_reply(tab: BrowserTab, from: Str, held: Str) {
+pub fn begin_reply(tab: BrowserTab, from: Str, held: Str) {
   tab.click("Log a reply")
   tab.type("From", from)
   tab.type("What it says", "They checked the ledger.")
