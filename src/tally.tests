@@ -1,10 +1,12 @@
 // What the page says of a reply before it's saved or counted has to be what the server then does.
 import test_tabs { BrowserTab, css }
-import server/scenarios
+import server/scenarios { TestClient }
+import ../share/reply { ReplyForm }
 import ./account { joined, signed_in }
 import ./collections { add_baskets }
 import ./loans { log_loan }
 import ./main { play }
+import ./record_keeping { correcting }
 import ./replies { begin_reply, log_reply, reply_from, totals }
 
 with scenarios
@@ -52,5 +54,65 @@ test "the sum says that a reply which is set aside is saved whatever it claims" 
     _ = ann.send(Server.replies.log(id, reply_from(harlow, held: 50), is_set_aside: true))
     tab = ann.open_tab("/collections/1/replies/1")
     expect tab.has_text(css(".tally"), "It's saved either way, and stays set aside.")
+  })
+}
+
+// ## Any reply, on either form
+
+type Site = Int where 0 <= it <= 2
+type Tens = Int where 0 <= it <= 5
+type Month = Int where 1 <= it <= 9
+type Number = Int where 1 <= it <= 2
+data Typing { corrects: Number?, from: Site, month: Month, held: Tens, to: Site, passed: Tens }
+type Typings = List<Typing> where it.size <= 6
+
+const sites: List<Text> = [harlow, "Kell", "Orrin"]
+
+fn fill_in(tab: BrowserTab, reply: ReplyForm) {
+  figures = reply.figures else never
+  tab.type("From", reply.from)
+  tab.type("Date on the reply", "{reply.dated}")
+  tab.type("Held there now", "{figures.held}")
+  if tab.is_visible("Remove transfer 1") { tab.click("Remove transfer 1") }
+  for transfer in figures.transfers {
+    tab.click("Add items passed elsewhere")
+    tab.type("Passed to", transfer.to)
+    tab.type("How many", "{transfer.count}")
+  }
+}
+
+// Sends what the form would, and returns whether it was saved.
+fn is_saved(ann: TestClient, corrects: Int?, reply: ReplyForm) -> Bool {
+  number = corrects else return ann.post_call(Server.replies.log(1, reply)).status() == 200
+  book = ann.send(Server.collections.open(1))
+  was = ReplyForm.of(book.replies[number - 1].entry, book.names)
+  ann.post_call(correcting(number, was, reply)).status() == 200
+}
+
+test "the sum warns just when saving is refused, and otherwise is what's saved" (typings: Typings)
+    with test_tabs {
+  set_time_limit(2m)
+  play(() => {
+    ann = log_loan()
+    for i, typing in typings {
+      // Each has its own day, so none is refused as a repeat.
+      reply = reply_from(
+        sites[typing.from],
+        held: 10 * typing.held,
+        passed: if typing.passed > 0 { [(sites[typing.to], 10 * typing.passed)] } else { [] },
+        dated: "2026-0{typing.month}-1{i}",
+      )
+      form = if typing.corrects is some(number) { "replies/{number}" } else { "reply" }
+      tab = ann.open_tab("/collections/1/{form}", browser: "browser {i}")
+      fill_in(tab, reply)
+      (warns, sum) = (tab.count(css(".tally .danger")) > 0, tab.texts(css(".tally dd")))
+      tab.close()
+
+      expect is_saved(ann, typing.corrects, reply) == not warns
+      if warns { continue }
+      book = ann.send(Server.collections.open(1))
+      saved = book.trail().account(book.names.find(reply.from) else never)
+      expect sum == [saved.received, saved.held, saved.returned, saved.passed].map(it => "{it}")
+    }
   })
 }
