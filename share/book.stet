@@ -3,7 +3,7 @@
 import time
 import ./directory { InstitutionName, Names }
 import ./reply { Entry, Standing }
-import ./trail { Account, PositiveCount, Statement, Trail, Year }
+import ./trail { Account, DoesNotAddUp, PositiveCount, Statement, Trail, Year }
 
 pub type Title = Text
   where not it.is_blank() and it.char_count() <= 150, "Enter a title of up to 150 characters."
@@ -72,9 +72,24 @@ pub fn Book.trail(self) -> Trail {
   trail.trace(@origin.count, @first, @statements()) catch _ { panic("what's saved adds up") }
 }
 
+// What would be counted if reply `number` said this, or had no figures.
+fn Book.statements_with(self, number: Int, statement: Statement?) -> List<Statement> {
+  var statements = @statements().filter(it => it.reply != number)
+  if statement is some(said) { statements.push(said) }
+  statements.sorted_by(it => it.reply)
+}
+
 // The writer's account if this were counted, in place of any reply that has the same number.
 pub fn Book.account_with(self, statement: Statement) -> Account {
-  others = @statements().filter(it => it.reply != statement.reply)
-  in_order = (others + [statement]).sorted_by(it => it.reply)
-  trail.claimed_account(@origin.count, @first, in_order, statement.institution)
+  statements = @statements_with(statement.reply, statement)
+  trail.claimed_account(@origin.count, @first, statements, statement.institution)
+}
+
+// Why the server would refuse to count this as reply `number`, or none if it would all add up.
+pub fn Book.refusal_with(self, number: Int, statement: Statement?) -> DoesNotAddUp? {
+  _ = trail.trace(@origin.count, @first, @statements_with(number, statement)) catch refusal {
+    return refusal
+  }
+
+  none
 }

@@ -1,7 +1,7 @@
 // An institution's reply, as the book keeps it and as a form sends it.
 import time
 import ./directory { InstitutionName, Names }
-import ./trail { Account, Count, DoesNotAddUp, Figures, Misfit, PositiveCount, Statement, Year }
+import ./trail { Count, DoesNotAddUp, Figures, Misfit, PositiveCount, Statement, Year }
 
 pub type Gist = Text
   where not it.is_blank() and it.char_count() <= 5_000,
@@ -17,33 +17,37 @@ pub fn Entry.statement(self, number: Int) -> Statement? {
   Statement { reply: number, institution: @institution, dated: @dated, figures: try @figures }
 }
 
-// Says why an account can't be as a reply would leave it.
-pub fn describe_excess(name: Str, account: Account) -> Text {
-  claimed = account.held + account.returned + account.passed
-  "{name} would have {claimed.with_commas()} held, returned or passed on, out of "
-    + "{account.received.with_commas()} known to have reached it."
+pub const self_transfer_refusal = "An institution can't pass items to itself."
+
+fn describe(misfit: Misfit, names: Names) -> Text {
+  start = "{names.of(misfit.institution)} would have"
+  match misfit.fault {
+    :claims_too_many(account) => {
+      claimed = account.held + account.returned + account.passed
+      "{start} {claimed.with_commas()} held, returned or passed on, {out_of(account.received)}."
+    }
+    :held_too_many(held, received) => "{start} held {held.with_commas()}, {out_of(received)}."
+    :passes_too_soon(passed, received) => {
+      "{start} passed on {passed.with_commas()} at once, {out_of(received)} before that."
+    }
+  }
 }
 
-fn describe_misfit(misfit: Misfit, names: Names) -> Text {
-  name = names.of(misfit.institution)
-  match misfit.fault {
-    :claims_too_many(account) => describe_excess(name, account)
-    :held_too_many(held, received) => "{name} would have held {held.with_commas()}, out of "
-      + "{received.with_commas()} known to have reached it."
-    :passes_too_soon(transfer, received) => "{name} would have passed "
-      + "{transfer.count.with_commas()} to {names.of(transfer.to)}, out of "
-      + "{received.with_commas()} known to have reached it before that."
-  }
+fn out_of(received: Int) -> Text { "out of {received.with_commas()} known to have reached it" }
+
+// Says what's wrong with the figures, without saying which reply gave them.
+pub fn what_is_wrong(refusal: DoesNotAddUp, names: Names) -> Text {
+  describe(refusal.misfits[0], names)
 }
 
 // Says why a change is refused, and names the reply that it would break if that's another one.
 pub fn why_not(refusal: DoesNotAddUp, changed_reply: Int?, names: Names) -> Text {
   if refusal.misfits.first_where(it => it.reply == changed_reply) is some(own) {
-    return "This doesn't add up. {describe_misfit(own, names)}"
+    return "This doesn't add up. {describe(own, names)}"
   }
 
   other = refusal.misfits[0]
-  "Reply no. {other.reply} would no longer add up. {describe_misfit(other, names)} "
+  "Reply no. {other.reply} would no longer add up. {describe(other, names)} "
     + "Correct it or set it aside first."
 }
 

@@ -21,6 +21,8 @@ pub fn Figures.passed(self) -> Int { @transfers.sum(transfer => transfer.count) 
 // One reply's figures, with who gave them and when.
 pub data Statement { reply: Int, institution: Int, dated: time.Date, figures: Figures }
 
+pub fn Statement.passes_to_itself(self) -> Bool { @figures.transfers.any(it => it.to == @institution) }
+
 pub data Move { reply: Int, from: Int, transfer: Transfer }
 
 pub fn Statement.moves(self) -> List<Move> {
@@ -120,7 +122,7 @@ pub fn Trail.shortfalls(self) -> List<(Int, Int)> {
 pub type Fault =
   | claims_too_many(Account)
   | held_too_many(held: Count, received: Int)
-  | passes_too_soon(transfer: Transfer, received: Int)
+  | passes_too_soon(passed: Count, received: Int)
 
 pub data Misfit { reply: Int, institution: Int, fault: Fault }
 pub data DoesNotAddUp { misfits: List<Misfit> } where not misfits.is_empty()
@@ -148,7 +150,7 @@ pub fn trace(original: PositiveCount, first: Int, statements: [Statement]) -> Tr
   }
 
   for move in supply.waiting {
-    fault = Fault.passes_too_soon(move.transfer, supply.received(move.from))
+    fault = Fault.passes_too_soon(move.transfer.count, supply.received(move.from))
     misfits.push(Misfit { reply: move.reply, institution: move.from, fault })
   }
 

@@ -2,7 +2,7 @@
 import calls { Edit, Seen }
 import server/backend { Tx, User }
 import ../share/book { ReplyVersion }
-import ../share/reply { Entry, FiguresForm, ReplyForm, Standing }
+import ../share/reply { Entry, FiguresForm, ReplyForm, Standing, self_transfer_refusal }
 import ../share/trail { Figures, Transfer }
 import ./access
 import ./collections
@@ -100,10 +100,7 @@ fn figures_from(edit db: State, sender: Int, form: FiguresForm) -> Figures {
   var figures = Figures { held: form.held, returned: form.returned }
   for typed in form.transfers {
     to = institutions.find_or_add(edit db, typed.to)
-    if to == sender {
-      fail calls.invalid("An institution can't pass items to itself.")
-    }
-
+    if to == sender { fail calls.invalid(self_transfer_refusal) }
     figures.transfers.push(Transfer { to, count: typed.count, year: typed.year })
   }
 

@@ -1,4 +1,5 @@
 // What the page says of a reply before it's saved or counted has to be what the server then does.
+import random { Rng }
 import test_tabs { BrowserTab, css }
 import server/scenarios { TestClient }
 import ../share/reply { ReplyForm }
@@ -59,14 +60,18 @@ test "the sum says that a reply which is set aside is saved whatever it claims" 
 
 // ## Any reply, on either form
 
-type Site = Int where 0 <= it <= 2
-type Tens = Int where 0 <= it <= 5
-type Month = Int where 1 <= it <= 9
-type Number = Int where 1 <= it <= 2
-data Typing { corrects: Number?, from: Site, month: Month, held: Tens, to: Site, passed: Tens }
-type Typings = List<Typing> where it.size <= 6
-
 const sites: List<Text> = [harlow, "Kell", "Orrin"]
+
+// Each step has its own day, so that none is refused as a repeat.
+fn drawn_reply(edit rng: Rng, step: Int) -> ReplyForm {
+  (from, to, passed) = (rng.below(3), rng.below(3), 10 * rng.below(3))
+  reply_from(
+    sites[from],
+    held: 10 * rng.below(if from == 0 { 7 } else { 2 }),
+    passed: if passed > 0 { [(sites[to], passed)] } else { [] },
+    dated: "2026-0{1 + rng.below(9)}-{10 + step}",
+  )
+}
 
 fn fill_in(tab: BrowserTab, reply: ReplyForm) {
   figures = reply.figures else never
@@ -89,30 +94,33 @@ fn is_saved(ann: TestClient, corrects: Int?, reply: ReplyForm) -> Bool {
   ann.post_call(correcting(number, was, reply)).status() == 200
 }
 
-test "the sum warns just when saving is refused, and otherwise is what's saved" (typings: Typings)
-    with test_tabs {
-  set_time_limit(2m)
+// This needs Chromium, so it draws from a few seeds in place of hundreds of generated runs.
+test "the sum warns just when saving is refused, and otherwise is what's saved" with test_tabs {
+  set_time_limit(3m)
+  seed = each(1, 2, 3, 4)
   play(() => {
     ann = log_loan()
-    for i, typing in typings {
-      // Each has its own day, so none is refused as a repeat.
-      reply = reply_from(
-        sites[typing.from],
-        held: 10 * typing.held,
-        passed: if typing.passed > 0 { [(sites[typing.to], 10 * typing.passed)] } else { [] },
-        dated: "2026-0{typing.month}-1{i}",
+    tab = ann.open_tab("/collections/1/reply")
+    var rng = random.new(seed), warnings = List<Bool>()
+    for step in 0..15 {
+      (corrects, reply) = ([none, some(1), some(2)][rng.below(3)], drawn_reply(edit rng, step))
+      tab.visit(
+        if corrects is some(number) {
+          "/collections/1/replies/{number}"
+        } else {
+          "/collections/1/reply"
+        }
       )
-      form = if typing.corrects is some(number) { "replies/{number}" } else { "reply" }
-      tab = ann.open_tab("/collections/1/{form}", browser: "browser {i}")
       fill_in(tab, reply)
       (warns, sum) = (tab.count(css(".tally .danger")) > 0, tab.texts(css(".tally dd")))
-      tab.close()
-
-      expect is_saved(ann, typing.corrects, reply) == not warns
+      expect is_saved(ann, corrects, reply) == not warns
+      warnings.push(warns)
       if warns { continue }
       book = ann.send(Server.collections.open(1))
       saved = book.trail().account(book.names.find(reply.from) else never)
       expect sum == [saved.received, saved.held, saved.returned, saved.passed].map(it => "{it}")
     }
+
+    expect warnings.has(true) and warnings.has(false)
   })
 }

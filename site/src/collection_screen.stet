@@ -2,7 +2,7 @@
 import icons { Icon }
 import widgets/tabs
 import ../../share/book { Book }
-import ../../share/reply { describe_excess }
+import ../../share/reply { what_is_wrong }
 import ../../share/trail { Trail }
 import ../../src/account
 import ../../src/collections
@@ -88,14 +88,14 @@ view TrailAndLists(book: Book, trail: Trail, to_write: List<Lead>) {
 view SetAside(book: Book, on.open) {
   for reply in book.replies if reply.standing is :set_aside {
     statement = reply.entry.statement(reply.number) else continue
-    (name, claimed) = (book.names.of(statement.institution), book.account_with(statement))
-    <div class="alert row" class.danger={claimed.unexplained() < 0}>
+    refusal = book.refusal_with(reply.number, statement)
+    <div class="alert row" class.danger={refusal is not none}>
       <p class="set-aside">
         <strong>"Reply no. {reply.number} is set aside. "</strong>
-        if claimed.unexplained() < 0 {
-          {describe_excess(name, claimed)}
+        if refusal is some(found) {
+          {what_is_wrong(found, book.names)}
         } else {
-          "Enough items are now known to have reached {name}."
+          "Enough items are now known to have reached {book.names.of(statement.institution)}."
         }
       </p>
       <button class="small end" aria-label="Read no. {reply.number}" on.click={on.open()}>

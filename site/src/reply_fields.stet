@@ -3,8 +3,8 @@ import editing { Draft }
 import icons { Icon }
 import ../../share/book { Book }
 import ../../share/directory { Names }
-import ../../share/reply { ReplyForm, TransferForm }
-import ../../share/trail { Account, Figures, Statement, Transfer }
+import ../../share/reply { ReplyForm, TransferForm, self_transfer_refusal, why_not }
+import ../../share/trail { Account, DoesNotAddUp, Figures, Statement, Transfer }
 import ./institution_field { InstitutionField }
 import ./layout { Field, LongField }
 import ./wording { items, passed_to }
@@ -89,19 +89,31 @@ pub fn typed_statement(draft: Draft<ReplyForm>, number: Int, names: Names) -> St
   }
 }
 
-// Shows the writer's account as the statement would leave it.
-pub view Tally(book: Book, statement: Statement?) {
+// Shows the writer's account as the draft of reply `number` would leave it, and whether the whole
+// collection would then add up.
+pub view Tally(book: Book, number: Int, draft: Draft<ReplyForm>, is_set_aside: Bool = false) {
+  live statement = typed_statement(draft, number, book.names)
+  live refusal = book.refusal_with(number, @statement)
+
   <aside class="card stack tally" aria-label="Does it add up?">
     <h2>"Does it add up?"</h2>
-    if statement is some(typed) {
+    if @statement?.passes_to_itself() == true {
+      <p class="alert danger" role="status">{self_transfer_refusal}</p>
+    } else if @statement is some(typed) {
       after = book.account_with(typed)
       <Sum account={after}/>
+      <Verdict left={after.unexplained()} refusal={@refusal} number={number} names={book.names}/>
+      if is_set_aside {
+        <p class="muted">"That's if it were counted. It's saved either way, and stays set aside."</p>
+      }
       <AlreadyCounted book={book} typed={typed}/>
       if after.has_later_word(typed.dated) {
         <p class="muted">
           "A reply with a later date says what's held there now, so that figure stands."
         </p>
       }
+    } else if not draft.figures.is_on() and @refusal is some(found) {
+      <p class="alert danger" role="status">{why_not(found, number, book.names)}</p>
     } else {
       <p class="muted">"Once there's an institution, a date and figures, the sum is shown here."</p>
     }
@@ -129,19 +141,23 @@ view AlreadyCounted(book: Book, typed: Statement) {
 }
 
 view Sum(account: Account) {
-  live left = account.unexplained()
-
   <dl>
     <div><dt>"Received"</dt><dd>{account.received.with_commas()}</dd></div>
     <div><dt>"Held"</dt><dd>{account.held.with_commas()}</dd></div>
     <div><dt>"Returned, in all"</dt><dd>{account.returned.with_commas()}</dd></div>
     <div><dt>"Passed on, in all"</dt><dd>{account.passed.with_commas()}</dd></div>
   </dl>
+}
+
+view Verdict(left: Int, refusal: DoesNotAddUp?, number: Int, names: Names) {
   <div role="status">
-    if @left < 0 {
-      <p class="alert danger">"That's {items(-@left)} more than it's known to have received."</p>
-    } else if @left > 0 {
-      <p class="alert warning">"That leaves {items(@left)} to explain."</p>
+    // A writer that isn't in `names` yet has received nothing, so any fault of its own ends here.
+    if left < 0 {
+      <p class="alert danger">"That's {items(-left)} more than it's known to have received."</p>
+    } else if refusal is some(found) {
+      <p class="alert danger">{why_not(found, number, names)}</p>
+    } else if left > 0 {
+      <p class="alert warning">"That leaves {items(left)} to explain."</p>
     } else {
       <p class="alert success">"That leaves nothing to explain."</p>
     }

@@ -18,8 +18,9 @@ view LogReply(id: Int, from: Int? = none) at "/collections/{id}/reply" in Shell 
     new.figures.switch(true)
   })
 
-  live typed = typed_statement(@draft, @book.replies.size + 1, @book.names)
-  live is_too_many = @typed is some(statement) and @book.account_with(statement).unexplained() < 0
+  live next_number = @book.replies.size + 1
+  live typed = typed_statement(@draft, @next_number, @book.names)
+  live is_too_many = @book.refusal_with(@next_number, @typed) is not none
 
   <title>"Log a reply"</title>
   <hgroup><BackToCollection book={@book}/><h1>"Log a reply"</h1></hgroup>
@@ -49,7 +50,7 @@ view LogReply(id: Int, from: Int? = none) at "/collections/{id}/reply" in Shell 
         <button type="button" on.click={router.push("/collections/{id}")}>"Cancel"</button>
       </footer>
     </form>
-    <Tally book={@book} statement={@typed}/>
+    <Tally book={@book} number={@next_number} draft={@draft}/>
   </div>
 }
 
@@ -92,6 +93,6 @@ view CorrectionForm(book: Book, reply: LoggedReply) {
         <button type="button" on.click={go_back()}>"Cancel"</button>
       </footer>
     </form>
-    <Tally book={book} statement={typed_statement(@draft, reply.number, book.names)}/>
+    <Tally book={book} number={reply.number} draft={@draft} is_set_aside={reply.standing is :set_aside}/>
   </div>
 }
