@@ -2,6 +2,7 @@ import test_tabs { css }
 import server/scenarios { TestClient }
 import ./account { joined, signed_in }
 import ./collections { add_baskets }
+import ./loans { log_loan }
 import ./main { play }
 import ./office { busy_office }
 import ./replies { day }
@@ -85,6 +86,15 @@ test "a letter to the first institution gives the old record's count and year" w
     drafted = busy_office().1.open_tab("/collections/1/letter?to=1").value("Letter")
     expect drafted.contains(
       "Our records show that you received 214 items in 1904. You have told us of 62 held, 20 returned and 120 passed on, which leaves 12 items"
+    )
+  })
+}
+
+test "a letter tells the original items apart from a loan that came back" with test_tabs {
+  play(() => {
+    drafted = log_loan().open_tab("/collections/1/letter?to=1").value("Letter")
+    expect drafted.contains(
+      "Our records show that you received the original 40 items. After that, you received 10 items from Kell. You have told us"
     )
   })
 }
