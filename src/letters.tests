@@ -1,11 +1,12 @@
 import test_tabs { css }
 import server/scenarios { TestClient }
+import ../share/book { Origin }
 import ./account { joined, signed_in }
-import ./collections { add_baskets }
+import ./collections { add_baskets, baskets }
 import ./loans { log_loan }
 import ./main { play }
 import ./office { busy_office }
-import ./replies { day }
+import ./replies { day, log_reply, reply_from }
 
 with scenarios
 
@@ -96,5 +97,43 @@ test "a letter tells the original items apart from a loan that came back" with t
     expect drafted.contains(
       "Our records show that you received the original 40 items. After that, you received 10 items from Kell. You have told us"
     )
+  })
+}
+
+// What a reader would take each sender to have sent. A count with no sender of its own goes to the
+// next one that its sentence names.
+fn credited(letter: Str) -> List<(Text, Int)> {
+  var credits = List<(Text, Int)>()
+  for sentence in letter.split('.') {
+    words = sentence.replace(",", "").words().list()
+    var count = 0
+    for i in 1..words.size {
+      if words[i] == "items" { count += words[i - 1].to_int() else 0 }
+      if words[i - 1] == "from" and count > 0 {
+        credits.push((Text(words[i]), count))
+        count = 0
+      }
+    }
+  }
+
+  credits
+}
+
+test "a letter credits each sender with just what it sent" with test_tabs {
+  (year, senders) = (each(none, some(1904)), each(0, 1, 2))
+  play(() => {
+    ann = joined("ann")
+    origin = Origin { ..baskets, first_institution: "Harlow", year }
+    id = signed_in("officer").send(Server.collections.add(origin))
+    log_reply(ann, id, reply_from("Harlow", passed: [("Kell", 10), ("Orrin", 7)]))
+    sent_back: List<(Text, Int)> = [("Kell", 4), ("Orrin", 5)]
+    for (sender, count) in sent_back[..senders] {
+      log_reply(ann, id, reply_from(sender, passed: [("Harlow", count)]))
+    }
+
+    tab = ann.open_tab("/collections/1/letter?to=1")
+    expect credited(tab.value("Letter")) == sent_back[..senders]
+    tab.visit("/collections/1/letter?to=2")
+    expect credited(tab.value("Letter")) == [("Harlow", 10)]
   })
 }
