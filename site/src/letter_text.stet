@@ -32,10 +32,6 @@ fn why_we_write(book: Book, to: Int?) -> Text {
 
 fn how_they_came(book: Book, trail: Trail, id: Int) -> Text {
   var arrivals = List<Text>()
-  if id == book.first {
-    arrivals.push("{items(book.origin.count)}{in_year(book.origin.year)}")
-  }
-
   for move in trail.moves {
     if move.transfer.to == id {
       arrivals.push(
@@ -44,7 +40,13 @@ fn how_they_came(book: Book, trail: Trail, id: Int) -> Text {
     }
   }
 
-  "Our records show that you received {locale.list(arrivals)}."
+  received = "Our records show that you received"
+  if id != book.first { return "{received} {locale.list(arrivals)}." }
+  original = "{items(book.origin.count)}{in_year(book.origin.year)}"
+  if arrivals.is_empty() { return "{received} {original}." }
+
+  // In one list, the original items would seem to come from the first sender too.
+  "{received} the original {original}. After that, you received {locale.list(arrivals)}."
 }
 
 fn what_is_known(account: Account) -> Text {
