@@ -41,14 +41,16 @@ pub fn what_is_wrong(refusal: DoesNotAddUp, names: Names) -> Text {
 }
 
 // Says why a change is refused, and names the reply that it would break if that's another one.
-pub fn why_not(refusal: DoesNotAddUp, changed_reply: Int?, names: Names) -> Text {
-  if refusal.misfits.first_where(it => it.reply == changed_reply) is some(own) {
-    return "This doesn't add up. {describe(own, names)}"
+pub fn why_not(refusal: DoesNotAddUp, changed: [Int], names: Names) -> Text {
+  numbers = Set.of(changed)
+  if refusal.misfits.first_where(it => numbers.has(it.reply)) is some(own) {
+    subject = if numbers.size == 1 { "This" } else { "Reply no. {own.reply}" }
+    return "{subject} doesn't add up. {describe(own, names)}"
   }
 
   other = refusal.misfits[0]
   "Reply no. {other.reply} would no longer add up. {describe(other, names)} "
-    + "Correct it or set it aside first."
+    + "Correct it or set it aside first, together with any replies that depend on it."
 }
 
 // A form gives institutions by their names, which may be new to the book.

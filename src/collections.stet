@@ -101,18 +101,19 @@ export mutation remove(officer: Staff, edit db: State, id: Int, seen: Seen<Origi
   db.collections.remove(id)
 }
 
-// Saves a collection if its replies add up, and otherwise says which one doesn't.
+// Saves a collection if its replies add up, and otherwise says which one doesn't. `changed` has the
+// numbers of the replies that were just changed.
 pub fn save(
   edit db: State,
   user: User,
   id: Int,
   collection: Collection,
-  changed_reply: Int? = none,
+  changed: [Int] = [],
 ) {
   claim succeeds == collection.adds_up()
 
   _ = collection.trace() catch refusal {
-    fail calls.invalid(why_not(refusal, changed_reply, institutions.names(user, db)))
+    fail calls.invalid(why_not(refusal, changed, institutions.names(user, db)))
   }
 
   db.collections.put(id, collection)

@@ -1,11 +1,14 @@
 // Replies that have to be judged together: loans that came back, and letters logged out of order.
-import calls { Edit }
+import calls { Edit, ExportCall, Seen }
+import tasks
 import test_tabs { css }
-import server/scenarios { TestClient }
-import ../share/book { Origin }
+import server/scenarios { TestClient, kill, start }
+import ../share/book { Origin, ReplyVersion }
+import ../share/reply { ReplyForm, Standing }
 import ./account { joined, signed_in }
 import ./collections { add_baskets, balance, baskets }
 import ./main { play }
+import ./people { invited }
 import ./record_keeping { correcting, making }
 import ./replies { log_reply, reply_from, rows, totals }
 import ./leads
@@ -100,5 +103,124 @@ test "of two replies with one date, the one logged last says what's held, though
     log_reply(ann, id, reply_from(harlow, passed: [("Kell", 4)]))
     ann.send(making(:stands, 2))
     expect totals(ann, id) == (0, 5, 35)
+  })
+}
+
+// ## Several replies in one step
+
+fn making_all(standing: Standing, numbers: [Int], revision: Int = 0) -> ExportCall<()> {
+  seen = Seen.of(numbers.map(number => ReplyVersion { number, revision }))
+  Server.replies.set_standings(1, seen, standing)
+}
+
+fn set_aside(researcher: TestClient, reply: ReplyForm) {
+  _ = researcher.send(Server.replies.log(1, reply, is_set_aside: true))
+}
+
+fn lenders_reply() -> ReplyForm { reply_from(harlow, held: 40, passed: [("Kell", 10)]) }
+
+// Logs two true replies that only add up together.
+fn set_loan_aside(logs_lender: TestClient, logs_borrower: TestClient) {
+  _ = add_baskets(signed_in("officer"))
+  set_aside(logs_lender, lenders_reply())
+  set_aside(logs_borrower, reply_from("Kell", passed: [(harlow, 10)]))
+}
+
+// Each reply's standing, and who has changed it.
+fn standings(reader: TestClient) -> List<(Standing, List<Text>)> {
+  replies = reader.send(Server.collections.open(1)).replies
+  replies.map(reply => (reply.standing, reply.history.map(it => it.replaced.name)))
+}
+
+test "a loan and its return are counted together, and set aside together" {
+  play(() => {
+    ann = joined("ann")
+    set_loan_aside(ann, ann)
+    for number in 1..=2 {
+      expect ann.send(making(:stands, number)) fails e
+        and e.message.starts_with("This doesn't add up.")
+    }
+
+    ann.send(making_all(:stands, each([1, 2], [2, 1])))
+    kill()
+    start([])
+    expect totals(ann, 1) == (0, 40, 0)
+    for number in 1..=2 {
+      expect ann.send(making(:set_aside, number, revision: 1)) fails e
+        and e.message.starts_with("Reply no. {3 - number} would no longer add up.")
+    }
+
+    ann.send(making_all(:set_aside, [1, 2], revision: 1))
+    expect to_write(ann) == [(harlow, 40)]
+  })
+}
+
+test "only someone who may change each of the replies can count them together" {
+  play(() => {
+    (ann, bo, officer) = (joined("ann"), joined("bo"), signed_in("officer"))
+    set_loan_aside(ann, bo)
+    expect ann.send(making_all(:stands, [1, 2])) fails e and e.kind is :forbidden
+    expect officer.send(making_all(:stands, [1, 2, 3])) fails e and e.kind is :not_found
+    expect standings(ann) == [(:set_aside, []), (:set_aside, [])]
+    officer.send(making_all(:stands, [1, 2]))
+    by_officer: List<Text> = ["Preservation Officer"]
+    expect standings(ann) == [(:stands, by_officer), (:stands, by_officer)]
+  })
+}
+
+test "a loop is counted only once enough has reached it" {
+  play(() => {
+    (ann, id) = (joined("ann"), add_baskets(signed_in("officer")))
+    one = reply_from(harlow, passed: [("Kell", 1)])
+    log_reply(ann, id, one)
+    set_aside(ann, reply_from("Kell", passed: [("Orrin", 9)]))
+    set_aside(ann, reply_from("Orrin", passed: [("Kell", 9)]))
+    expect ann.send(making_all(:stands, [2, 3])) fails e
+      and e.message
+        == "Reply no. 2 doesn't add up. Kell would have passed on 9 at once, out of 1 known to have reached it before that."
+    expect standings(ann) == [(:stands, []), (:set_aside, []), (:set_aside, [])]
+
+    _ = ann.send(correcting(1, one, reply_from(harlow, passed: [("Kell", 9)])))
+    ann.send(making_all(:stands, [2, 3]))
+    expect to_write(ann) == [(harlow, 31), ("Kell", 9)]
+  })
+}
+
+test "nothing is counted if one of the replies has changed since it was shown" {
+  play(() => {
+    ann = joined("ann")
+    set_loan_aside(ann, ann)
+    _ = ann.send(correcting(1, lenders_reply(), ReplyForm { ..lenders_reply(), gist: "Found." }))
+    expect ann.send(making_all(:stands, [2, 1])) fails e and e.code == "changed_elsewhere"
+    expect standings(ann) == [(:set_aside, ["ann"]), (:set_aside, [])]
+  })
+}
+
+test "a reply that's named twice changes once, and one that's counted already doesn't change" {
+  play(() => {
+    ann = log_loan()
+    set_aside(ann, reply_from(harlow, held: 40, dated: "2027-02-20"))
+    ann.send(making_all(:stands, [3, 1, 3]))
+    expect standings(ann) == [(:stands, []), (:stands, []), (:stands, ["ann"])]
+  })
+}
+
+test "two people count a loan while a third strikes half of it out, and one of them succeeds" {
+  play(() => {
+    (ann, officer) = (joined("ann"), signed_in("officer"))
+    set_loan_aside(ann, ann)
+    deputy = invited("di", :officer).0
+    simulate(only: [], () => {
+      answers = tasks.map_index(3, i => match i {
+        0 => ann.post_call(making_all(:stands, [1, 2]))
+        1 => officer.post_call(making_all(:stands, [2, 1]))
+        else => deputy.post_call(making(:struck, 2))
+      })
+
+      expect answers.count(answer => answer.status() < 300) == 1
+      is_struck = answers[2].status() < 300
+      expect standings(ann).map(it => (it.0, it.1.size))
+        == if is_struck { [(:set_aside, 0), (:struck, 1)] } else { [(:stands, 1), (:stands, 1)] }
+    })
   })
 }

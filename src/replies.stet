@@ -30,7 +30,7 @@ export mutation log(
 
   number = collection.replies.size
   check_not_repeated(collection, number)
-  collections.save(edit db, user, id, collection, changed_reply: number)
+  collections.save(edit db, user, id, collection, changed: [number])
   number
 }
 
@@ -42,7 +42,7 @@ export mutation correct(
   number: Int,
   change: Edit<ReplyForm>,
 ) -> ReplyForm {
-  collection = access.collection(db, user, id)
+  var collection = access.collection(db, user, id)
   saved = access.reply_to_change(collection, tx, number)
   if saved.standing is :struck {
     fail calls.invalid("That reply is struck out. Restore it first.")
@@ -52,7 +52,9 @@ export mutation correct(
   dates.check_not_future(form.dated, tx.now)
   entry = entry_from(edit db, form)
   standing: Standing = if entry.figures is none { :stands } else { saved.standing }
-  revise(edit db, user, tx, id, collection, number, entry, standing)
+  collection.replies[number - 1].revise(entry, standing, Stamp { by: tx.user_id, at: tx.now })
+  check_not_repeated(collection, number)
+  collections.save(edit db, user, id, collection, changed: [number])
   ReplyForm.of(entry, institutions.names(user, db))
 }
 
@@ -64,29 +66,49 @@ export mutation set_standing(
   seen: Seen<ReplyVersion>,
   standing: Standing,
 ) {
-  (collection, number) = (access.collection(db, user, id), seen.value.number)
-  saved = access.reply_to_change(collection, tx, number)
-  seen.check_unchanged(ReplyVersion { number, revision: saved.history.size })
-  if standing is :set_aside and saved.entry.figures is none {
-    fail calls.invalid("That reply has no figures to set aside.")
-  }
-
-  revise(edit db, user, tx, id, collection, number, saved.entry, standing)
+  collection = access.collection(db, user, id)
+  seen.check_unchanged(version_to_change(collection, tx, seen.value.number))
+  save_standings(edit db, user, tx, id, collection, [seen.value.number], standing)
 }
 
-fn revise(
+// Changes all of them or none. A loan and its return may only add up together.
+export mutation set_standings(
+  user: User,
+  edit db: State,
+  edit tx: Tx,
+  id: Int,
+  seen: Seen<List<ReplyVersion>>,
+  standing: Standing,
+) {
+  (collection, numbers) = (access.collection(db, user, id), seen.value.map(it => it.number))
+  seen.check_unchanged(numbers.map(number => version_to_change(collection, tx, number)))
+  save_standings(edit db, user, tx, id, collection, numbers, standing)
+}
+
+fn version_to_change(collection: Collection, tx: Tx, number: Int) -> ReplyVersion {
+  ReplyVersion { number, revision: access.reply_to_change(collection, tx, number).history.size }
+}
+
+fn save_standings(
   edit db: State,
   user: User,
   tx: Tx,
   id: Int,
   take collection: Collection,
-  number: Int,
-  entry: Entry,
+  numbers: [Int],
   standing: Standing,
 ) {
-  collection.replies[number - 1].revise(entry, standing, Stamp { by: tx.user_id, at: tx.now })
-  if standing is not :struck { check_not_repeated(collection, number) }
-  collections.save(edit db, user, id, collection, changed_reply: number)
+  for number in numbers {
+    entry = access.reply_to_change(collection, tx, number).entry
+    if standing is :set_aside and entry.figures is none {
+      fail calls.invalid("That reply has no figures to set aside.")
+    }
+
+    collection.replies[number - 1].revise(entry, standing, Stamp { by: tx.user_id, at: tx.now })
+    if standing is not :struck { check_not_repeated(collection, number) }
+  }
+
+  collections.save(edit db, user, id, collection, changed: numbers)
 }
 
 fn entry_from(edit db: State, form: ReplyForm) -> Entry {

@@ -113,7 +113,7 @@ pub view Tally(book: Book, number: Int, draft: Draft<ReplyForm>, is_set_aside: B
         </p>
       }
     } else if not draft.figures.is_on() and @refusal is some(found) {
-      <p class="alert danger" role="status">{why_not(found, number, book.names)}</p>
+      <p class="alert danger" role="status">{why_not(found, [number], book.names)}</p>
     } else {
       <p class="muted">"Once there's an institution, a date and figures, the sum is shown here."</p>
     }
@@ -155,7 +155,7 @@ view Verdict(left: Int, refusal: DoesNotAddUp?, number: Int, names: Names) {
     if left < 0 {
       <p class="alert danger">"That's {items(-left)} more than it's known to have received."</p>
     } else if refusal is some(found) {
-      <p class="alert danger">{why_not(found, number, names)}</p>
+      <p class="alert danger">{why_not(found, [number], names)}</p>
     } else if left > 0 {
       <p class="alert warning">"That leaves {items(left)} to explain."</p>
     } else {
