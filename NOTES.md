@@ -32,7 +32,7 @@ The record
 - A reply with the same writer, date and figures as another is refused as a repeat, unless that one is struck out.
 - A change is refused if it would stop another reply from adding up, and the refusal names that reply.
 - The sum beside a reply's form warns exactly when counting those figures would be refused. It doesn't warn of a repeat or a date that hasn't come.
-- Several of a collection's replies can be counted in one step, or set aside in one step, by someone who may change each of them. Either all change or none does, and each records who changed it. One that's that way already is left as it is.
+- Several of a collection's replies can be counted in one step, or set aside in one step, by someone who may change each of them. Either all change or none does, and each records who changed it. One that's that way already is left as it is. The step is refused if one of them isn't as the screen shows it, or has changed since it was selected.
 - Items may go back to an earlier institution, which then counts them as received again. None passes items to itself.
 - A letter or a reply can't have a date that hasn't begun anywhere in the world.
 - After a letter, or a reply with no figures, an institution has 60 days before it's due another letter. One whose figures leave items unexplained is due at once. Those that are due are listed first, and then by their counts.

@@ -73,7 +73,7 @@ pub fn Book.trail(self) -> Trail {
 }
 
 // What would be counted if reply `number` said this, or had no figures.
-fn Book.statements_with(self, number: Int, statement: Statement?) -> List<Statement> {
+fn Book.statements_with(self, number: Int, statement: read Statement?) -> List<Statement> {
   var statements = @statements().filter(it => it.reply != number)
   if statement is some(said) { statements.push(said) }
   statements.sorted_by(it => it.reply)
@@ -86,7 +86,7 @@ pub fn Book.account_with(self, statement: Statement) -> Account {
 }
 
 // Why the server would refuse to count this as reply `number`, or none if it would all add up.
-pub fn Book.refusal_with(self, number: Int, statement: Statement?) -> DoesNotAddUp? {
+pub fn Book.refusal_with(self, number: Int, statement: read Statement?) -> DoesNotAddUp? {
   _ = trail.trace(@origin.count, @first, @statements_with(number, statement)) catch refusal {
     return refusal
   }

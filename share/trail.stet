@@ -21,7 +21,9 @@ pub fn Figures.passed(self) -> Int { @transfers.sum(transfer => transfer.count) 
 // One reply's figures, with who gave them and when.
 pub data Statement { reply: Int, institution: Int, dated: time.Date, figures: Figures }
 
-pub fn Statement.passes_to_itself(self) -> Bool { @figures.transfers.any(it => it.to == @institution) }
+pub fn Statement.passes_to_itself(self) -> Bool {
+  @figures.transfers.any(it => it.to == @institution)
+}
 
 pub data Move { reply: Int, from: Int, transfer: Transfer }
 

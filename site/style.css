@@ -134,6 +134,8 @@ fieldset[name=code] { display: contents }
 .correspondence h3 { flex: 1 1 14rem; font-size: 1.1rem; overflow-wrap: anywhere }
 .outgoing { background: none; border-style: dashed }
 .correspondence .legend { max-width: none }
+.selection { max-width: 54rem; margin-bottom: -1.25rem; padding-block: 0.6rem; background: var(--muted) }
+.selection.in-use { position: sticky; top: 3.75rem; z-index: 1 }
 .history blockquote { --gap: 0.3rem }
 .history { font-size: 0.875rem }
 .history > :not(summary) { margin-block: 0.5rem 0 }

@@ -103,13 +103,7 @@ export mutation remove(officer: Staff, edit db: State, id: Int, seen: Seen<Origi
 
 // Saves a collection if its replies add up, and otherwise says which one doesn't. `changed` has the
 // numbers of the replies that were just changed.
-pub fn save(
-  edit db: State,
-  user: User,
-  id: Int,
-  collection: Collection,
-  changed: [Int] = [],
-) {
+pub fn save(edit db: State, user: User, id: Int, collection: Collection, changed: [Int] = []) {
   claim succeeds == collection.adds_up()
 
   _ = collection.trace() catch refusal {

@@ -1,8 +1,8 @@
 // Replies that have to be judged together: loans that came back, and letters logged out of order.
 import calls { Edit, ExportCall, Seen }
 import tasks
-import test_tabs { css }
-import server/scenarios { TestClient, kill, start }
+import test_tabs { BrowserTab, css }
+import server/scenarios { TestClient, kill, start, wait }
 import ../share/book { Origin, ReplyVersion }
 import ../share/reply { ReplyForm, Standing }
 import ./account { joined, signed_in }
@@ -222,5 +222,89 @@ test "two people count a loan while a third strikes half of it out, and one of t
       expect standings(ann).map(it => (it.0, it.1.size))
         == if is_struck { [(:set_aside, 0), (:struck, 1)] } else { [(:stands, 1), (:stands, 1)] }
     })
+  })
+}
+
+// ## The same, through the page
+
+fn select_loan(tab: BrowserTab) {
+  tab.click("Select no. 1")
+  tab.click("Select no. 2")
+}
+
+test "a researcher selects a loan and its return, counts them and sets them aside" with test_tabs {
+  play(() => {
+    ann = joined("ann")
+    set_loan_aside(ann, ann)
+    tab = ann.open_tab("/collections/1?tab=correspondence")
+    expect tab.is_disabled("Count selected") and tab.is_disabled("Set aside selected")
+    tab.click("Select no. 1")
+    tab.click("Count selected")
+    expect tab.screen().contains("50 held, returned or passed on, out of 40")
+    tab.click("Select no. 2")
+    expect tab.is_visible("2 replies selected") and tab.is_disabled("Set aside selected")
+    tab.click("Count selected")
+    expect balance(tab) == ["0", "40", "0", "40"] and not tab.is_checked("Select no. 1")
+
+    tab.click("Set aside no. 1")
+    expect tab.screen().contains("Reply no. 2 would no longer add up.")
+    select_loan(tab)
+    tab.click("Set aside selected")
+    expect balance(tab) == ["0", "0", "40", "40"]
+    expect standings(ann) == [(:set_aside, ["ann", "ann"]), (:set_aside, ["ann", "ann"])]
+  })
+}
+
+test "someone can select just the replies with figures that they may change" with test_tabs {
+  play(() => {
+    (ann, bo) = (joined("ann"), joined("bo"))
+    set_loan_aside(ann, bo)
+    log_reply(ann, 1, ReplyForm { ..reply_from("Orrin"), figures: none })
+    log_reply(ann, 1, reply_from("Orrin"))
+    ann.send(making(:struck, 4))
+    anns = ann.open_tab("/collections/1?tab=correspondence")
+    expect anns.count(css("[type=checkbox]")) == 1 and anns.is_visible("Select no. 1")
+
+    tab = signed_in("officer").open_tab("/collections/1?tab=correspondence")
+    select_loan(tab)
+    tab.click("Count selected")
+    tab.click(css(".correspondence > li:nth-child(3) summary"))
+    tab.click(css(".correspondence > li:nth-child(4) summary"))
+    counted = "Counted by Preservation Officer on Mar 1, 2027."
+    expect tab.texts(css(".history > p")).count(it => it == counted) == 2
+  })
+}
+
+test "a colleague's change to a selected reply stops the next press" with test_tabs {
+  // The screen is out of date when they select, or when they press, or it changes in between.
+  (is_selected_first, has_arrived) = each((false, false), (true, false), (true, true))
+  play(() => {
+    ann = joined("ann")
+    set_loan_aside(ann, ann)
+    tab = signed_in("officer").open_tab("/collections/1?tab=correspondence")
+    if is_selected_first { select_loan(tab) }
+    _ = ann.send(
+      correcting(1, lenders_reply(), reply_from(harlow, held: 4, passed: [("Kell", 10)]))
+    )
+    if has_arrived { wait(15s) }
+    if not is_selected_first { select_loan(tab) }
+    tab.click("Count selected")
+    expect totals(ann, 1) == (0, 0, 40)
+    tab.click("Count selected")
+    expect balance(tab) == ["0", "4", "36", "40"]
+  })
+}
+
+test "a colleague's change to another reply doesn't stop a selection" with test_tabs {
+  play(() => {
+    ann = joined("ann")
+    set_loan_aside(ann, ann)
+    log_reply(ann, 1, reply_from("Orrin"))
+    tab = signed_in("officer").open_tab("/collections/1?tab=correspondence")
+    select_loan(tab)
+    ann.send(making(:struck, 3))
+    wait(15s)
+    tab.click("Count selected")
+    expect balance(tab) == ["0", "40", "0", "40"]
   })
 }

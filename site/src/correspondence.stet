@@ -1,10 +1,13 @@
 // A collection's letters and replies, with the newest first.
+import calls
 import icons { Icon }
 import locale
 import time
 import ../../share/book { Book, LoggedLetter, LoggedReply }
+import ../../share/reply { Standing }
 import ../../src/letters
-import ./reply_item { ReplyItem }
+import ../../src/replies
+import ./reply_item { ReplyItem, can_be_selected }
 import ./wording { signed }
 
 type Paper = letter(LoggedLetter) | reply(LoggedReply)
@@ -21,16 +24,60 @@ table Paper.id(self) -> Text {
 
 pub view Correspondence(book: Book) {
   live papers = book.letters.map(it => Paper.letter(it)) + book.replies.map(it => Paper.reply(it))
+  var selected = Set<Int>()
 
   if @papers.is_empty() { <p class="empty">"Nothing has been logged yet."</p> }
+  if book.replies.any(can_be_selected) { <Selection book={book} numbers={edit @selected}/> }
   <ol class="correspondence">
     for paper in @papers.sorted_by(it => it.when()).reversed() key paper.id() {
       match paper {
         :letter(letter) => <LetterItem book={book} letter={letter}/>
-        :reply(reply) => <ReplyItem book={book} reply={reply}/>
+        :reply(reply) => <ReplyItem
+          book={book}
+          reply={reply}
+          is_selected={@selected.has(reply.number)}
+          on.select={
+            if value { @selected.add(reply.number) } else { @selected.swap_remove(reply.number) }
+          }
+        />
       }
     }
   </ol>
+}
+
+// Counts the selected replies in one step, or sets them aside.
+view Selection(book: Book, edit numbers: Set<Int>) {
+  live chosen = book.replies.filter(it => @numbers.has(it.number) and can_be_selected(it))
+  live decision = calls.deciding_on(@chosen.map(it => it.version()))
+
+  fn make_all(standing: Standing) {
+    await Server.replies.set_standings(book.id, @decision.seen, standing)
+    @numbers = Set()
+  }
+
+  <div class="card row actions selection" class.in-use={not @chosen.is_empty()}>
+    <p class="muted" role="status">
+      if @chosen.is_empty() {
+        "Select replies that only add up together, such as a loan and its return."
+      } else {
+        "{@chosen.size.with_noun("reply", "replies")} selected"
+      }
+    </p>
+    <div class="row end">
+      <button
+        disabled={@chosen.all(it => it.standing is :stands)}
+        on.click={await make_all(:stands)}
+      >
+        "Count selected"
+      </button>
+      <button
+        disabled={@chosen.all(it => it.standing is :set_aside)}
+        on.click={await make_all(:set_aside)}
+      >
+        "Set aside selected"
+      </button>
+    </div>
+  </div>
 }
 
 view LetterItem(book: Book, letter: LoggedLetter) {

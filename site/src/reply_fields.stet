@@ -104,7 +104,9 @@ pub view Tally(book: Book, number: Int, draft: Draft<ReplyForm>, is_set_aside: B
       <Sum account={after}/>
       <Verdict left={after.unexplained()} refusal={@refusal} number={number} names={book.names}/>
       if is_set_aside {
-        <p class="muted">"That's if it were counted. It's saved either way, and stays set aside."</p>
+        <p class="muted">
+          "That's if it were counted. It's saved either way, and stays set aside."
+        </p>
       }
       <AlreadyCounted book={book} typed={typed}/>
       if after.has_later_word(typed.dated) {

@@ -8,9 +8,22 @@ import ../../share/reply { Entry, Standing }
 import ../../src/replies
 import ./wording { passed_to, signed }
 
-pub view ReplyItem(book: Book, reply: LoggedReply) {
+pub fn can_be_selected(reply: LoggedReply) -> Bool {
+  reply.may_change and reply.standing is not :struck and reply.entry.figures is not none
+}
+
+pub view ReplyItem(book: Book, reply: LoggedReply, is_selected: Bool, on.select: Bool) {
   <li class="card stack" class.struck={reply.standing is :struck}>
     <div class="row">
+      if can_be_selected(reply) {
+        <input
+          type="checkbox"
+          class="actions"
+          aria-label="Select no. {reply.number}"
+          checked={is_selected}
+          on.change={on.select(checked)}
+        />
+      }
       <Icon name={icons.mail_open}/>
       <h3>"Reply no. {reply.number}, from {book.names.of(reply.entry.institution)}"</h3>
       match reply.standing {

@@ -93,6 +93,11 @@ view CorrectionForm(book: Book, reply: LoggedReply) {
         <button type="button" on.click={go_back()}>"Cancel"</button>
       </footer>
     </form>
-    <Tally book={book} number={reply.number} draft={@draft} is_set_aside={reply.standing is :set_aside}/>
+    <Tally
+      book={book}
+      number={reply.number}
+      draft={@draft}
+      is_set_aside={reply.standing is :set_aside}
+    />
   </div>
 }
