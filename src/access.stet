@@ -42,7 +42,7 @@ fn check_may_change(tx: Tx, logged: Stamp) {
   }
 }
 
-pub fn reply_to_change(from: Collection, tx: Tx, number: Int) -> Reply {
+pub fn reply_to_change(from: Collection, tx: Tx, number: Int) -> read Reply {
   if not (1 <= number <= from.replies.size) {
     fail calls.not_found("That reply isn't in the book.")
   }

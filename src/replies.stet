@@ -99,7 +99,9 @@ fn save_standings(
   standing: Standing,
 ) {
   for number in numbers {
-    entry = access.reply_to_change(collection, tx, number).entry
+    saved = access.reply_to_change(collection, tx, number)
+    if saved.standing == standing { continue }
+    entry = saved.entry
     if standing is :set_aside and entry.figures is none {
       fail calls.invalid("That reply has no figures to set aside.")
     }
