@@ -1,5 +1,44 @@
-// What it means for replies to add up. These are only for claims, and are never run.
-import ./trail { Move }
+// What it means for replies to add up, in the words of NOTES.md. Only claims use this, and it's
+// never run.
+import ./trail { Move, Statement }
+
+// The statements are in the order that they were logged.
+pub spec fn add_up(original: Int, first: Int, statements: [Statement]) -> Bool {
+  moves = moves_in(statements)
+  none_claims_too_many = every id: Int {
+    held_by(statements, id) + returned_by(statements, id) + moved_from(moves, id)
+      <= reached(original, first, moves, id)
+  }
+
+  none_held_too_many = every it in statements {
+    it.figures.held <= reached(original, first, moves, it.institution)
+  }
+
+  none_claims_too_many and none_held_too_many and has_an_order(original, first, moves)
+}
+
+pub spec fn has_an_order(original: Int, first: Int, moves: [Move]) -> Bool {
+  any order: List<Move> {
+    is_permutation(order, moves) and is_supplied(original, first, order)
+  }
+}
+
+// No move is larger than all that had reached its sender before it.
+pub spec fn is_supplied(original: Int, first: Int, order: [Move]) -> Bool {
+  every i in 0..order.size {
+    order[i].transfer.count <= reached(original, first, order[..i], order[i].from)
+  }
+}
+
+pub spec fn moves_in(statements: [Statement]) -> [Move] { statements.flat_map(it => moves_of(it)) }
+
+pub spec fn moves_of(it: Statement) -> [Move] {
+  it.figures.transfers.map(transfer => Move { reply: it.reply, from: it.institution, transfer })
+}
+
+pub spec fn reached(original: Int, first: Int, moves: [Move], id: Int) -> Int {
+  (if id == first { original } else { 0 }) + moved_to(moves, id)
+}
 
 pub spec fn moved_to(moves: [Move], id: Int) -> Int {
   moves.sum(move => if move.transfer.to == id { move.transfer.count } else { 0 })
@@ -7,4 +46,23 @@ pub spec fn moved_to(moves: [Move], id: Int) -> Int {
 
 pub spec fn moved_from(moves: [Move], id: Int) -> Int {
   moves.sum(move => if move.from == id { move.transfer.count } else { 0 })
+}
+
+pub spec fn returned_by(statements: [Statement], id: Int) -> Int {
+  statements.sum(it => if it.institution == id { it.figures.returned } else { 0 })
+}
+
+pub spec fn held_by(statements: [Statement], id: Int) -> Int {
+  latest_from(statements, id)?.figures.held else 0
+}
+
+// Of two with one date, this is the one that was logged last.
+pub spec fn latest_from(statements: [Statement], id: Int) -> Statement? {
+  last = try statements.last()
+  earlier = latest_from(statements[..statements.size - 1], id)
+  if last.institution != id or (earlier is some(it) and it.dated > last.dated) {
+    earlier
+  } else {
+    last
+  }
 }

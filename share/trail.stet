@@ -2,7 +2,9 @@
 // the replies that are counted explain them or move them on. The server uses this to accept or
 // refuse a change, and the page uses it for every figure that it shows.
 import time
-import ./adding_up { moved_from, moved_to }
+import ./adding_up {
+  add_up, held_by, latest_from, moved_from, moved_to, moves_in, moves_of, returned_by,
+}
 import ./supply { Supply }
 
 // The upper limit is far beyond any real collection, and keeps sums from overflowing.
@@ -28,6 +30,8 @@ pub fn Statement.passes_to_itself(self) -> Bool {
 pub data Move { reply: Int, from: Int, transfer: Transfer }
 
 pub fn Statement.moves(self) -> List<Move> {
+  claim result == moves_of(self)
+
   @figures.transfers.map(transfer => Move { reply: @reply, from: @institution, transfer })
 }
 
@@ -120,7 +124,7 @@ pub fn Trail.shortfalls(self) -> List<(Int, Int)> {
   all.filter(found => found.1 > 0)
 }
 
-// How a reply breaks each of the three rules in NOTES.md.
+// How a reply breaks each of the three rules in adding_up.stet.
 pub type Fault =
   | claims_too_many(Account)
   | held_too_many(held: Count, received: Int)
@@ -132,32 +136,47 @@ pub data DoesNotAddUp { misfits: List<Misfit> } where not misfits.is_empty()
 // The statements are in the order that they were logged. They're judged all together, since what
 // one says may rest on another that rests on it, as with a loan that came back.
 pub fn trace(original: PositiveCount, first: Int, statements: [Statement]) -> Trail {
+  claim succeeds == add_up(original, first, statements)
   claim if succeeds { result.original == original and result.first == first }
   claim if succeeds { result.returned() == returns(statements) }
-
-  supply = Supply.of(original, first, statements)
-  (accounts, overdrawn) = add_figures(supply.receipts(), statements)
-  var misfits = overdrawn.map(it => Misfit {
-    reply: it.reply,
-    institution: it.institution,
-    fault: :claims_too_many(account_in(accounts, it.institution)),
-  })
-
-  for statement in statements {
-    Statement { reply, institution, figures, .. } = statement
-    received = account_in(accounts, institution).received
-    if figures.held > received {
-      misfits.push(Misfit { reply, institution, fault: :held_too_many(figures.held, received) })
+  claim if succeeds { is_permutation(result.moves, moves_in(statements)) }
+  claim if succeeds {
+    every id: Int {
+      result.account(id).held == held_by(statements, id)
+        and result.account(id).returned == returned_by(statements, id)
     }
   }
 
-  for move in supply.waiting {
-    fault = Fault.passes_too_soon(move.transfer.count, supply.received(move.from))
-    misfits.push(Misfit { reply: move.reply, institution: move.from, fault })
-  }
+  supply = Supply.of(original, first, statements)
+  (accounts, overdrawn) = add_figures(supply.receipts(), statements)
+  misfits = overdrawn.map(it => it.misfit(:claims_too_many(account_in(accounts, it.institution))))
+    + overstated_holdings(accounts, statements)
+    + supply.waiting.map(move => Misfit {
+      reply: move.reply,
+      institution: move.from,
+      fault: :passes_too_soon(move.transfer.count, supply.received(move.from)),
+    })
 
   if not misfits.is_empty() { fail DoesNotAddUp { misfits } }
+  prove every id, it in accounts { it == account_in(accounts, id) and it.unexplained() >= 0 }
+  prove is_permutation(supply.made, moves_in(statements))
   Trail { original, first, accounts, moves: supply.made }
+}
+
+fn Statement.misfit(self, take fault: Fault) -> Misfit {
+  Misfit { reply: @reply, institution: @institution, fault }
+}
+
+fn overstated_holdings(accounts: Map<Int, Account>, statements: [Statement]) -> List<Misfit> {
+  claim result.is_empty() == every it in statements {
+    it.figures.held <= account_in(accounts, it.institution).received
+  }
+
+  statements.filter_map(it => {
+    received = account_in(accounts, it.institution).received
+    if it.figures.held <= received { return none }
+    it.misfit(:held_too_many(it.figures.held, received))
+  })
 }
 
 // One institution's account as the statements give it, whether or not they add up.
@@ -179,8 +198,21 @@ fn add_figures(
   take accounts: Map<Int, Account>,
   statements: [Statement],
 ) -> (Map<Int, Account>, List<Statement>) {
+  proved require every _, it in accounts {
+    it == Account { received: it.received } and it.received >= 0
+  }
+
+  claim has_figures(result.0, old accounts, statements)
+  claim every _, it in result.0 { it.held >= 0 and it.returned >= 0 and it.passed >= 0 }
+  claim result.1.is_empty() == every id: Int { account_in(result.0, id).unexplained() >= 0 }
+
   var overdrawn = List<Statement>()
-  for statement in statements {
+  for done, statement in statements {
+    invariant has_figures(accounts, old accounts, statements[..done])
+    invariant every id: Int {
+      account_in(accounts, id).unexplained() >= 0 or overdrawn.any(it => it.institution == id)
+    }
+
     id = statement.institution
     account = account_in(accounts, id).with_figures(statement.dated, statement.figures)
     if account.unexplained() < 0 { overdrawn.push(statement) }
@@ -189,4 +221,26 @@ fn add_figures(
 
   still_overdrawn = overdrawn.filter(it => account_in(accounts, it.institution).unexplained() < 0)
   (accounts, still_overdrawn)
+}
+
+// The accounts are the receipts, with just these statements' figures added.
+spec fn has_figures(
+  accounts: Map<Int, Account>,
+  receipts: Map<Int, Account>,
+  statements: [Statement],
+) -> Bool {
+  each_is_right = every id: Int {
+    it = account_in(accounts, id)
+    it.received == account_in(receipts, id).received
+      and it.held == held_by(statements, id)
+      and it.held_as_of == latest_from(statements, id)?.dated
+      and it.returned == returned_by(statements, id)
+      and it.passed == moved_from(moves_in(statements), id)
+  }
+
+  each_is_right
+    and accounts.values().sum(it => it.returned) == returns(statements)
+    and accounts.values().sum(it => it.received - it.passed)
+      == receipts.values().sum(it => it.received)
+        - moves_in(statements).sum(it => it.transfer.count)
 }

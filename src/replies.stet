@@ -8,7 +8,7 @@ import ./access
 import ./collections
 import ./dates
 import ./institutions
-import ./records { Collection, Reply, Stamp }
+import ./records { Collection, Reply, Stamp, Version }
 import ./state { State }
 
 // Returns the reply's number. One that's set aside needn't add up.
@@ -98,7 +98,13 @@ fn save_standings(
   numbers: [Int],
   standing: Standing,
 ) {
+  spec before = collection
   for number in numbers {
+    invariant collection.record == before.record and collection.replies.size == before.replies.size
+    invariant every i, was in before.replies {
+      collection.replies[i] == was or is_changed_once(was, collection.replies[i], standing, tx)
+    }
+
     saved = access.reply_to_change(collection, tx, number)
     if saved.standing == standing { continue }
     entry = saved.entry
@@ -111,6 +117,17 @@ fn save_standings(
   }
 
   collections.save(edit db, user, id, collection, changed: numbers)
+}
+
+// It has just its standing changed, by this user, who may do that.
+spec fn is_changed_once(was: Reply, now: Reply, standing: Standing, tx: Tx) -> Bool {
+  replaced = Stamp { by: tx.user_id, at: tx.now }
+  access.may_change(tx.user_id, tx.role, was.logged)
+    and now.entry == was.entry
+    and now.standing == standing
+    and now.logged == was.logged
+    and now.history
+      == was.history + [Version { entry: was.entry, standing: was.standing, replaced }]
 }
 
 fn entry_from(edit db: State, form: ReplyForm) -> Entry {
