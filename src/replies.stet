@@ -8,6 +8,7 @@ import ./access
 import ./collections
 import ./dates
 import ./institutions
+import ./record_keeping { erases_nothing, is_signed_by }
 import ./records { Collection, Reply, Stamp, Version }
 import ./state { State }
 
@@ -52,8 +53,7 @@ export mutation correct(
   dates.check_not_future(form.dated, tx.now)
   entry = entry_from(edit db, form)
   standing: Standing = if entry.figures is none { :stands } else { saved.standing }
-  collection.replies[number - 1].revise(entry, standing, Stamp { by: tx.user_id, at: tx.now })
-  check_not_repeated(collection, number)
+  revise(edit collection, tx, number, entry, standing)
   collections.save(edit db, user, id, collection, changed: [number])
   ReplyForm.of(entry, institutions.names(user, db))
 }
@@ -112,8 +112,7 @@ fn save_standings(
       fail calls.invalid("That reply has no figures to set aside.")
     }
 
-    collection.replies[number - 1].revise(entry, standing, Stamp { by: tx.user_id, at: tx.now })
-    if standing is not :struck { check_not_repeated(collection, number) }
+    revise(edit collection, tx, number, entry, standing)
   }
 
   collections.save(edit db, user, id, collection, changed: numbers)
@@ -128,6 +127,14 @@ spec fn is_changed_once(was: Reply, now: Reply, standing: Standing, tx: Tx) -> B
     and now.logged == was.logged
     and now.history
       == was.history + [Version { entry: was.entry, standing: was.standing, replaced }]
+}
+
+fn revise(edit collection: Collection, tx: Tx, number: Int, entry: Entry, standing: Standing) {
+  claim erases_nothing(old collection.replies, collection.replies)
+  claim is_signed_by(tx.user_id, old collection.replies, collection.replies)
+
+  collection.replies[number - 1].revise(entry, standing, Stamp { by: tx.user_id, at: tx.now })
+  if standing is not :struck { check_not_repeated(collection, number) }
 }
 
 fn entry_from(edit db: State, form: ReplyForm) -> Entry {
