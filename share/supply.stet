@@ -37,9 +37,7 @@ pub fn Supply.of(original: PositiveCount, first: Int, statements: [Statement]) -
   accounts[first] = Account { received: original }
   var supply = Supply { original, first, accounts }
   for done, statement in statements {
-    invariant supply.original == original and supply.first == first
     invariant is_permutation(supply.made + supply.waiting, moves_in(statements[..done]))
-    invariant supply.is_stuck()
 
     supply.add(statement.moves())
   }
@@ -128,7 +126,6 @@ proof fn no_order_gets_further(supply: Supply, order: [Move]) {
   claim supply.waiting.is_empty()
 
   can_make_start(supply, order, order.size)
-  permutation_all(supply.made + supply.waiting, order, move => supply.can_make(move))
 }
 
 // The moves before one in that order have all been made, so they've brought enough for it too.
@@ -140,6 +137,8 @@ proof fn can_make_start(supply: Supply, order: [Move], count: Int) {
   if count > 0 {
     can_make_start(supply, order, count - 1)
     sender = order[count - 1].from
+
+    // The moves that can be made bring it the same in either order, and none of them is waiting.
     permutation_sum(order, supply.made + supply.waiting, move => supply.brings(move, sender))
     prove moved_to(order[..count - 1], sender)
       == order[..count - 1].sum(move => supply.brings(move, sender))

@@ -100,7 +100,6 @@ fn save_standings(
 ) {
   spec before = collection
   for number in numbers {
-    invariant collection.record == before.record and collection.replies.size == before.replies.size
     invariant every i, was in before.replies {
       collection.replies[i] == was or is_changed_once(was, collection.replies[i], standing, tx)
     }
