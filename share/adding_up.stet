@@ -1,6 +1,6 @@
 // What it means for replies to add up, in the words of NOTES.md. Only claims use this, and it's
 // never run.
-import ./trail { Move, Statement }
+import ./trail { Move, Statement, Trail }
 
 // The statements are in the order that they were logged.
 pub spec fn add_up(original: Int, first: Int, statements: [Statement]) -> Bool {
@@ -15,6 +15,23 @@ pub spec fn add_up(original: Int, first: Int, statements: [Statement]) -> Bool {
   }
 
   none_claims_too_many and none_held_too_many and has_an_order(original, first, moves)
+}
+
+// Each institution's account is just what these statements make it.
+pub spec fn is_trail_of(trail: Trail, original: Int, first: Int, statements: [Statement]) -> Bool {
+  moves = moves_in(statements)
+  each_is_right = every id: Int {
+    it = trail.account(id)
+    it.received == reached(original, first, moves, id)
+      and it.held == held_by(statements, id)
+      and it.returned == returned_by(statements, id)
+      and it.passed == moved_from(moves, id)
+  }
+
+  trail.original == original
+    and trail.first == first
+    and is_permutation(trail.moves, moves)
+    and each_is_right
 }
 
 pub spec fn has_an_order(original: Int, first: Int, moves: [Move]) -> Bool {

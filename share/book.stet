@@ -1,6 +1,8 @@
 // A collection's part of the correspondence book, as the server sends it to the page. Researchers
 // get this too, so nothing private belongs here.
 import time
+import ./adding_up { add_up, is_trail_of }
+import ./counting { Said, counted, counted_with_reply, counts_as, is_place_in, with_reply }
 import ./directory { InstitutionName, Names }
 import ./reply { Entry, Standing }
 import ./trail { Account, DoesNotAddUp, PositiveCount, Statement, Trail, Year }
@@ -63,20 +65,55 @@ pub data Book {
   replies: List<LoggedReply>,
 }
 
+pub spec fn Book.said(self) -> [Said] {
+  @replies.map(it => Said { entry: it.entry, standing: it.standing })
+}
+
+// The server claims this of every Book that it sends.
+pub spec fn Book.is_numbered(self) -> Bool {
+  every i, reply in @replies { reply.number == i + 1 }
+}
+
 pub fn Book.statements(self) -> List<Statement> {
-  standing = @replies.filter(reply => reply.standing is :stands)
-  standing.filter_map(reply => reply.entry.statement(reply.number))
+  claim if @is_numbered() { result == counted(@said()) }
+
+  var statements = List<Statement>()
+  for done, reply in @replies {
+    invariant if @is_numbered() { statements == counted(@said()[..done]) }
+
+    if reply.standing is :stands and reply.entry.statement(reply.number) is some(statement) {
+      statements.push(statement)
+    }
+  }
+
+  statements
 }
 
 pub fn Book.trail(self) -> Trail {
+  claim if @is_numbered() { is_trail_of(result, @origin.count, @first, counted(@said())) }
+
   trail.trace(@origin.count, @first, @statements()) catch _ { panic("what's saved adds up") }
+}
+
+// Whether this is what the page should try, to see how it would be with `reply` as reply `number`.
+pub spec fn Book.is_trying(self, number: Int, reply: Said, statement: Statement?) -> Bool {
+  @is_numbered() and is_place_in(@said(), number) and statement == counts_as(reply, number)
 }
 
 // What would be counted if reply `number` said this, or had no figures.
 fn Book.statements_with(self, number: Int, statement: read Statement?) -> List<Statement> {
-  var statements = @statements().filter(it => it.reply != number)
+  claim every reply: Said {
+    if @is_trying(number, reply, statement) {
+      result == counted(with_reply(@said(), number, reply))
+    }
+  } by {
+    counted_with_reply(@said(), number, reply)
+  }
+
+  others = @statements()
+  var statements = others.filter(it => it.reply < number)
   if statement is some(said) { statements.push(said) }
-  statements.sorted_by(it => it.reply)
+  statements + others.filter(it => it.reply > number)
 }
 
 // The writer's account if this were counted, in place of any reply that has the same number.
@@ -87,6 +124,12 @@ pub fn Book.account_with(self, statement: Statement) -> Account {
 
 // Why the server would refuse to count this as reply `number`, or none if it would all add up.
 pub fn Book.refusal_with(self, number: Int, statement: read Statement?) -> DoesNotAddUp? {
+  claim every reply: Said {
+    if @is_trying(number, reply, statement) {
+      (result is none) == add_up(@origin.count, @first, counted(with_reply(@said(), number, reply)))
+    }
+  }
+
   _ = trail.trace(@origin.count, @first, @statements_with(number, statement)) catch refusal {
     return refusal
   }

@@ -3,7 +3,7 @@
 // refuse a change, and the page uses it for every figure that it shows.
 import time
 import ./adding_up {
-  add_up, held_by, latest_from, moved_from, moved_to, moves_in, moves_of, returned_by,
+  add_up, held_by, is_trail_of, latest_from, moved_from, moved_to, moves_in, moves_of, returned_by,
 }
 import ./supply { Supply }
 
@@ -137,15 +137,8 @@ pub data DoesNotAddUp { misfits: List<Misfit> } where not misfits.is_empty()
 // one says may rest on another that rests on it, as with a loan that came back.
 pub fn trace(original: PositiveCount, first: Int, statements: [Statement]) -> Trail {
   claim succeeds == add_up(original, first, statements)
-  claim if succeeds { result.original == original and result.first == first }
+  claim if succeeds { is_trail_of(result, original, first, statements) }
   claim if succeeds { result.returned() == returns(statements) }
-  claim if succeeds { is_permutation(result.moves, moves_in(statements)) }
-  claim if succeeds {
-    every id: Int {
-      result.account(id).held == held_by(statements, id)
-        and result.account(id).returned == returned_by(statements, id)
-    }
-  }
 
   supply = Supply.of(original, first, statements)
   (accounts, overdrawn) = add_figures(supply.receipts(), statements)

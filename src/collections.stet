@@ -23,6 +23,16 @@ export query list(user: User, db: State) -> List<Summary> {
 }
 
 export query open(user: User, db: State, id: Int) -> Book {
+  claim succeeds == db.collections.has(id)
+
+  // The page gets just what the server counts from, so the two work out the same trail.
+  claim if succeeds and db.collections.row(id) is some(saved) {
+    result.origin.count == saved.record.count
+      and result.first == saved.record.first
+      and result.said() == saved.said()
+      and result.is_numbered()
+  }
+
   Collection { record, replies } = access.collection(db, user, id)
   names = institutions.names(user, db)
   Book {

@@ -1,6 +1,8 @@
 // The rows that the server saves. They refer to an institution by its id, so it can be renamed.
 import time
+import ../share/adding_up { add_up, is_trail_of }
 import ../share/book { LetterText, Prose, Title }
+import ../share/counting { Said, counted }
 import ../share/directory { Institution }
 import ../share/reply { Entry, Standing }
 import ../share/trail { PositiveCount, Statement, Trail, Year }
@@ -37,25 +39,50 @@ pub data Record { title: Title, count: PositiveCount, first: Int, year: Year?, s
 // number is its position, counting from 1.
 pub data Collection { record: Record, replies: List<Reply> = [] }
 
-// Fails if the replies that are counted don't add up.
-pub fn Collection.trace(self) -> Trail {
+pub spec fn Collection.said(self) -> [Said] {
+  @replies.map(it => Said { entry: it.entry, standing: it.standing })
+}
+
+pub spec fn Collection.keeps_the_rules(self) -> Bool {
+  add_up(@record.count, @record.first, counted(@said()))
+}
+
+fn Collection.statements(self) -> List<Statement> {
+  claim result == counted(@said())
+
   var statements = List<Statement>()
   for i, reply in @replies {
+    invariant statements == counted(@said()[..i])
+
     if reply.standing is :stands and reply.entry.statement(i + 1) is some(statement) {
       statements.push(statement)
     }
   }
 
-  trail.trace(@record.count, @record.first, statements)
+  statements
+}
+
+// Fails if the replies that are counted don't add up.
+pub fn Collection.trace(self) -> Trail {
+  claim succeeds == @keeps_the_rules()
+  claim if succeeds {
+    is_trail_of(result, @record.count, @record.first, counted(@said()))
+  }
+
+  trail.trace(@record.count, @record.first, @statements())
 }
 
 pub fn Collection.adds_up(self) -> Bool {
+  claim result == @keeps_the_rules()
+
   _ = @trace() catch _ { return false }
   true
 }
 
 // The trail of a collection that has been saved.
 pub fn Collection.trail(self) -> Trail {
+  claim is_trail_of(result, @record.count, @record.first, counted(@said()))
+
   @trace() catch _ { panic("what's saved adds up") }
 }
 
