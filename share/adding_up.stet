@@ -34,6 +34,14 @@ pub spec fn is_trail_of(trail: Trail, original: Int, first: Int, statements: [St
     and each_is_right
 }
 
+pub spec fn left_to_explain(original: Int, first: Int, statements: [Statement], id: Int) -> Int {
+  moves = moves_in(statements)
+  reached(original, first, moves, id)
+    - held_by(statements, id)
+    - returned_by(statements, id)
+    - moved_from(moves, id)
+}
+
 pub spec fn has_an_order(original: Int, first: Int, moves: [Move]) -> Bool {
   any order: List<Move> {
     is_permutation(order, moves) and is_supplied(original, first, order)

@@ -95,6 +95,8 @@ pub fn Trail.account(self, institution: Int) -> Account { account_in(@accounts, 
 
 pub fn Trail.totals(self) -> Totals {
   claim result.returned == @returned()
+  claim result.held == @accounts.values().sum(it => it.held)
+  claim result.unexplained == @accounts.values().sum(it => it.unexplained())
   claim result.held + result.returned + result.unexplained == @original
   claim result.held >= 0 and result.returned >= 0 and result.unexplained >= 0
 
@@ -118,9 +120,15 @@ pub fn Trail.shortfalls(self) -> List<(Int, Int)> {
   }
 
   claim every found in result { found.1 > 0 and found.1 == @account(found.0).unexplained() }
+  claim every id: Int {
+    result.count(found => found.0 == id) == Int(@account(id).unexplained() > 0)
+  }
+
   claim result.sum(found => found.1) == @totals().unexplained
 
   all = @accounts.map((id, it) => (id, it.unexplained()))
+  prove all.map(found => found.1) == @accounts.values().map(it => it.unexplained())
+  prove all.filter(found => found.1 > 0).sum(found => found.1) == all.sum(found => found.1)
   all.filter(found => found.1 > 0)
 }
 

@@ -14,6 +14,12 @@ import ./state { State }
 pub data Summary { key id: Int, origin: Origin, totals: Totals }
 
 export query list(user: User, db: State) -> List<Summary> {
+  claim succeeds and result.map(it => it.id) == db.collections.entries().map(it => it.0)
+  claim succeeds and every it in result {
+    it.totals.held + it.totals.returned + it.totals.unexplained == it.origin.count
+      and db.collections.row(it.id)?.record.count == it.origin.count
+  }
+
   names = institutions.names(user, db)
   access.collections(db, user).map(((id, collection)) => Summary {
     id,

@@ -38,6 +38,10 @@ fn listed(id: Int, details: Institution, trails: [Trail]) -> ListedInstitution {
 }
 
 export query names(user: User, db: State) -> Names {
+  claim succeeds and every id: Int {
+    result.by_id.get(id) == db.institutions.row(id)?.details.name
+  }
+
   Names { by_id: Map.of(access.institutions(db, user), ((id, saved)) => (id, saved.details.name)) }
 }
 

@@ -27,19 +27,81 @@ pub data Lead {
 }
 
 export query in_all(user: User, db: State, now: Now) -> List<Lead> {
+  claim succeeds and every id: Int, institution: Int {
+    times_listed(result, id, institution) == Int(left_to_explain(db, id, institution) > 0)
+  }
+
+  claim succeeds and every lead in result { is_true_of(db, lead) }
+  claim succeeds and is_in_order(result)
+
   names = institutions.names(user, db)
-  in_order(access.collections(db, user).flat_map(((id, collection)) => {
-    leads_of(id, collection, access.letters(db, user, id), names, time.date(now))
-  }))
+  collections = access.collections(db, user)
+  var leads = List<Lead>()
+  for done, (id, collection) in collections {
+    invariant every other: Int, institution: Int {
+      times_listed(leads, other, institution) == Int(
+        collections[..done].any(it => it.0 == other) and left_to_explain(db, other, institution) > 0
+      )
+    }
+
+    invariant every lead in leads { is_true_of(db, lead) }
+
+    leads.append(leads_of(id, collection, access.letters(db, user, id), names, time.date(now)))
+  }
+
+  in_order(leads)
 }
 
 export query in_collection(user: User, db: State, now: Now, id: Int) -> List<Lead> {
+  claim succeeds == db.collections.has(id)
+  claim if succeeds {
+    every institution: Int {
+      times_listed(result, id, institution) == Int(left_to_explain(db, id, institution) > 0)
+    }
+  }
+
+  claim if succeeds {
+    every lead in result { lead.collection == id and is_true_of(db, lead) }
+  }
+
+  claim if succeeds { is_in_order(result) }
+
   (collection, letters) = (access.collection(db, user, id), access.letters(db, user, id))
   in_order(leads_of(id, collection, letters, institutions.names(user, db), time.date(now)))
 }
 
+spec fn left_to_explain(db: State, id: Int, institution: Int) -> Int {
+  db.collections.row(id)?.left_to_explain(institution) else 0
+}
+
+spec fn times_listed(leads: [Lead], id: Int, institution: Int) -> Int {
+  leads.count(it => it.collection == id and it.institution == institution)
+}
+
+// It has the right count, beside the right title and name.
+spec fn is_true_of(db: State, lead: Lead) -> Bool {
+  lead.unexplained == left_to_explain(db, lead.collection, lead.institution)
+    and db.collections.row(lead.collection)?.record.title == lead.title
+    and db.institutions.row(lead.institution)?.details.name == lead.name
+}
+
 // Those that are due a letter come first, and then those with the most to explain.
+spec fn is_in_order(leads: [Lead]) -> Bool {
+  every i in 1..leads.size {
+    (above, below) = (leads[i - 1], leads[i])
+    if above.is_due() == below.is_due() {
+      above.unexplained >= below.unexplained
+    } else {
+      above.is_due()
+    }
+  }
+}
+
+spec fn Lead.is_due(self) -> Bool { @progress is :not_written | :answered(_) | :overdue(_) }
+
 fn in_order(leads: [Lead]) -> List<Lead> {
+  claim is_permutation(result, leads) and is_in_order(result)
+
   leads.sorted_by(lead => (lead.progress is :waiting(_), -lead.unexplained))
 }
 
@@ -50,17 +112,39 @@ fn leads_of(
   names: Names,
   today: time.Date,
 ) -> List<Lead> {
-  trail = collection.trail()
+  claim every other: Int, institution: Int {
+    times_listed(result, other, institution)
+      == Int(other == id and collection.left_to_explain(institution) > 0)
+  }
+
+  claim every lead in result {
+    lead.collection == id
+      and lead.title == collection.record.title
+      and names.by_id.get(lead.institution) == lead.name
+      and lead.unexplained == collection.left_to_explain(lead.institution)
+  }
+
+  shortfalls = collection.shortfalls()
   contacts = letters.filter_map(((_, letter)) => letter_contact(letter))
     + collection.replies.filter_map(reply => reply_contact(reply))
-  trail.shortfalls().map(((institution, unexplained)) => Lead {
-    collection: id,
-    title: collection.record.title,
-    institution,
-    name: names.of(institution),
-    unexplained,
-    progress: progress_of(contacts.filter(it => it.institution == institution), today),
-  })
+  var leads = List<Lead>()
+  for done, (institution, unexplained) in shortfalls {
+    invariant every other: Int, listed: Int {
+      times_listed(leads, other, listed)
+        == if other == id { shortfalls[..done].count(it => it.0 == listed) } else { 0 }
+    }
+
+    leads.push(Lead {
+      collection: id,
+      title: collection.record.title,
+      institution,
+      name: names.of(institution),
+      unexplained,
+      progress: progress_of(contacts.filter(it => it.institution == institution), today),
+    })
+  }
+
+  leads
 }
 
 // A letter or a reply that isn't struck out.

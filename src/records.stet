@@ -1,6 +1,6 @@
 // The rows that the server saves. They refer to an institution by its id, so it can be renamed.
 import time
-import ../share/adding_up { add_up, is_trail_of }
+import ../share/adding_up { add_up, is_trail_of, left_to_explain }
 import ../share/book { LetterText, Prose, Title }
 import ../share/counting { Said, counted }
 import ../share/directory { Institution }
@@ -47,6 +47,10 @@ pub spec fn Collection.keeps_the_rules(self) -> Bool {
   add_up(@record.count, @record.first, counted(@said()))
 }
 
+pub spec fn Collection.left_to_explain(self, institution: Int) -> Int {
+  left_to_explain(@record.count, @record.first, counted(@said()), institution)
+}
+
 fn Collection.statements(self) -> List<Statement> {
   claim result == counted(@said())
 
@@ -84,6 +88,17 @@ pub fn Collection.trail(self) -> Trail {
   claim is_trail_of(result, @record.count, @record.first, counted(@said()))
 
   @trace() catch _ { panic("what's saved adds up") }
+}
+
+// The institutions that have items to explain, each with how many.
+pub fn Collection.shortfalls(self) -> List<(Int, Int)> {
+  claim every id: Int {
+    result.count(it => it.0 == id) == Int(@left_to_explain(id) > 0)
+  }
+
+  claim every it in result { it.1 == @left_to_explain(it.0) }
+
+  @trail().shortfalls()
 }
 
 // The ids of those that it mentions.
