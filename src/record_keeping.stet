@@ -1,6 +1,9 @@
 // How a collection's replies may change, for `State.rules`. These don't call the code that makes
 // the changes, so that a slip there is caught here.
+import time
+import ../share/reply { Entry }
 import ./records { Reply }
+import ./repeats { find_repeated }
 
 // Every reply is still there, and any that has changed remembers what it was.
 pub fn erases_nothing(was: [Reply], now: [Reply]) -> Bool {
@@ -29,3 +32,28 @@ pub fn is_signed_by(user_id: Str, was: [Reply], now: [Reply]) -> Bool {
 pub fn changes_only_own(user_id: Str, was: [Reply], now: [Reply]) -> Bool {
   every i in 0..was.size { was[i].logged.by == user_id or now.get(i) == was[i] }
 }
+
+// The rest look only at the replies that are new or have changed, which at a start is all of them.
+
+pub fn adds_no_repeat(was: [Reply], now: [Reply]) -> Bool {
+  every i in 0..now.size { was.get(i) == now[i] or find_repeated(now, i + 1) is none }
+}
+
+pub fn adds_no_self_transfer(was: [Reply], now: [Reply]) -> Bool {
+  every i in 0..now.size {
+    was.get(i)?.entry == now[i].entry or not passes_to_itself(now[i].entry)
+  }
+}
+
+pub fn passes_to_itself(entry: Entry) -> Bool {
+  entry.figures is some(figures) and figures.transfers.any(it => it.to == entry.institution)
+}
+
+pub fn adds_no_future_date(time_now: Moment, was: [Reply], now: [Reply]) -> Bool {
+  every i in 0..now.size {
+    was.get(i)?.entry.dated == now[i].entry.dated or has_begun(now[i].entry.dated, time_now)
+  }
+}
+
+// The earliest time zone is 14 hours ahead of UTC.
+pub fn has_begun(dated: time.Date, now: Moment) -> Bool { dated <= time.date(now + 14h) }

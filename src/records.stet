@@ -39,8 +39,10 @@ pub data Record { title: Title, count: PositiveCount, first: Int, year: Year?, s
 // number is its position, counting from 1.
 pub data Collection { record: Record, replies: List<Reply> = [] }
 
-pub spec fn Collection.said(self) -> [Said] {
-  @replies.map(it => Said { entry: it.entry, standing: it.standing })
+pub spec fn Collection.said(self) -> [Said] { said_in(@replies) }
+
+pub spec fn said_in(replies: [Reply]) -> [Said] {
+  replies.map(it => Said { entry: it.entry, standing: it.standing })
 }
 
 pub spec fn Collection.keeps_the_rules(self) -> Bool {

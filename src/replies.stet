@@ -10,6 +10,7 @@ import ./dates
 import ./institutions
 import ./record_keeping { erases_nothing, is_signed_by }
 import ./records { Collection, Reply, Stamp, Version }
+import ./repeats { find_repeated }
 import ./state { State }
 
 // Returns the reply's number. One that's set aside needn't add up.
@@ -133,7 +134,7 @@ fn revise(edit collection: Collection, tx: Tx, number: Int, entry: Entry, standi
   claim is_signed_by(tx.user_id, old collection.replies, collection.replies)
 
   collection.replies[number - 1].revise(entry, standing, Stamp { by: tx.user_id, at: tx.now })
-  if standing is not :struck { check_not_repeated(collection, number) }
+  check_not_repeated(collection, number)
 }
 
 fn entry_from(edit db: State, form: ReplyForm) -> Entry {
@@ -154,25 +155,8 @@ fn figures_from(edit db: State, sender: Int, form: FiguresForm) -> Figures {
   figures
 }
 
-// If two researchers logged the same letter, its returns and transfers would count twice.
 fn check_not_repeated(collection: Collection, number: Int) {
-  reply = collection.replies[number - 1]
-  for i, other in collection.replies {
-    if i + 1 != number
-        and other.standing is not :struck
-        and is_same_letter(reply.entry, other.entry) {
-      fail calls.invalid("That reply is in the book already, as no. {i + 1}.")
-    }
+  if find_repeated(collection.replies, number) is some(other) {
+    fail calls.invalid("That reply is in the book already, as no. {other}.")
   }
-}
-
-// Two people would word the gist differently, and might list the transfers in another order.
-fn is_same_letter(a: Entry, b: Entry) -> Bool {
-  (some(ours), some(theirs)) = (a.figures, b.figures) else return false
-  a.institution == b.institution
-    and a.dated == b.dated
-    and ours.held == theirs.held
-    and ours.returned == theirs.returned
-    and ours.transfers.map(it => (it.to, it.count)).sorted()
-      == theirs.transfers.map(it => (it.to, it.count)).sorted()
 }

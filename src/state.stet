@@ -5,7 +5,10 @@ import server/members
 import server/private_rows { Private }
 import server/saved_state
 import server/store
-import ./record_keeping { changes_only_own, erases_nothing, is_signed_by }
+import ./record_keeping {
+  adds_no_future_date, adds_no_repeat, adds_no_self_transfer, changes_only_own, erases_nothing,
+  has_begun, is_signed_by,
+}
 import ./records { Collection, Letter, Note, SavedInstitution }
 import ./roles { officer_rank }
 
@@ -113,6 +116,12 @@ pub State is saved_state.Stored {
     )
     proved require kept_own_letters
 
+    none_early = collections.all_changes(before.collections, (_, was, now) => {
+      adds_no_future_date(tx.now, was?.replies else [], now?.replies else [])
+    }) and letters.all_new_values(before.letters, it => it.dated, dated => has_begun(dated, tx.now))
+
+    tx.guard_rule("nothing is given a date that hasn't begun anywhere", none_early)
+
     same_notes = notes.all_changes(before.notes, (_, _, _) => false)
     kept_notes =
       tx.keeps_rule("only an officer writes or deletes a cultural note", same_notes or is_officer)
@@ -128,6 +137,18 @@ pub State is saved_state.Stored {
     proved require kept_sums
 
     State { institutions, collections, letters, notes, .. } = after
+    none_to_itself = collections.all_changes(before.collections, (_, was, now) => {
+      adds_no_self_transfer(was?.replies else [], now?.replies else [])
+    })
+
+    checks.guard_rule("no reply passes items to its own writer", none_to_itself)
+
+    no_repeats = collections.all_changes(before.collections, (_, was, now) => {
+      adds_no_repeat(was?.replies else [], now?.replies else [])
+    })
+
+    checks.guard_rule("no reply repeats another, unless one of them is struck out", no_repeats)
+
     all_known = collections.all_changes(before.collections, (_, _, now) => {
       (now?.institutions() else []).all(id => institutions.has(id))
     }) and letters.all_new_values(before.letters, it => it.institution, id => institutions.has(id))

@@ -2,15 +2,19 @@
 // would notice if a rule were weakened or removed.
 import time
 import ../share/directory { Institution }
-import ../share/reply { Entry }
+import ../share/reply { Entry, Standing }
 import ../share/trail { Figures, Transfer }
 import ./records { Record, Reply, Stamp }
 
 // Returns whether the rules let `user_id` make this edit. Only "officer" is one.
-fn is_allowed(user_id: Str, make_edit: fn(edit State)) -> Bool {
-  before = sample_state()
+fn is_allowed(
+  user_id: Str,
+  before: State = sample_state(),
+  now: Moment = Moment.epoch(),
+  make_edit: fn(edit State),
+) -> Bool {
   role = if user_id == "officer" { officer_rank } else { 0 }
-  var after = copy before, tx = saved_state.fake_tx(user_id, Moment.epoch(), role)
+  var after = copy before, tx = saved_state.fake_tx(user_id, now, role)
   make_edit(edit after)
   saved_state.run_rules(before, after, edit tx)
   tx.broken_rule is none
@@ -22,6 +26,7 @@ fn sample_state() -> State {
   var sample = State {}
   sample.institutions.insert(1, named("Harlow Museum"))
   sample.institutions.insert(2, named("Kell College"))
+  sample.institutions.insert(3, named("Orrin Society"))
   sample.collections.insert(1, baskets(40))
   sample.collections.insert(2, Collection { record: baskets(5).record })
   sample.letters.insert((1, 1), anns_letter())
@@ -107,6 +112,84 @@ test "nobody logs or changes a reply in someone else's name" {
 test "only an officer changes someone else's reply" {
   user = each("ann", "bo", "officer")
   expect may_replace(user, struck_by(user)) == (user != "bo")
+}
+
+// Whether Ann may change her reply to this.
+fn may_revise(entry: Entry, standing: Standing) -> Bool {
+  var reply = copy baskets(40).replies[0]
+  reply.revise(entry, standing, Stamp { by: "ann", at: Moment.epoch() })
+  may_replace("ann", reply)
+}
+
+test "no reply passes items to its own writer, whether or not it's counted" {
+  (to, standing) = (each(1, 2), each(Standing.stands, :set_aside, :struck))
+  transfers = [Transfer { to: 2, count: 1 }, Transfer { to, count: 5 }]
+  passing = reply_by("ann", Figures { transfers })
+  expect may_log("ann", Reply { ..passing, standing }) == (to != 1)
+  expect may_revise(passing.entry, standing) == (to != 1)
+}
+
+// Whether Ann may log both of these in one change.
+fn may_log_both(one: Reply, other: Reply) -> Bool {
+  is_allowed("ann", db => {
+    _ = db.collections.update(2, it => it.replies.append([one, other]))
+  })
+}
+
+test "no reply repeats another, unless one of them is struck out" {
+  (small, large) = (Transfer { to: 2, count: 1 }, Transfer { to: 2, count: 2 })
+  standing = each(Standing.stands, :set_aside, :struck)
+  one = Reply { ..reply_by("ann", Figures { transfers: [small, large] }), standing: :set_aside }
+  var again = reply_by("ann", Figures { transfers: [Transfer { ..large, year: 1931 }, small] })
+  (again.standing, again.entry.gist) = (standing, "In other words.")
+  expect may_log_both(one, again) == (standing is :struck)
+  expect may_log_both(again, one) == (standing is :struck)
+  expect may_log("ann", Reply { ..baskets(40).replies[0], standing }) == (standing is :struck)
+}
+
+test "replies that differ in their writer, date or any figure aren't repeats, nor those with none" {
+  transfer = Transfer { to: 2, count: 1 }
+  figures = Figures { transfers: [transfer] }
+  one = Reply { ..reply_by("ann", figures), standing: :set_aside }
+  entry = each(
+    Entry { ..one.entry, institution: 3 },
+    Entry { ..one.entry, dated: time.date(Moment.epoch() - 24h) },
+    Entry { ..one.entry, figures: Figures { ..figures, held: 1 } },
+    Entry { ..one.entry, figures: Figures { ..figures, returned: 1 } },
+    Entry { ..one.entry, figures: Figures { transfers: [Transfer { to: 3, count: 1 }] } },
+    Entry { ..one.entry, figures: Figures { transfers: [Transfer { to: 2, count: 2 }] } },
+    Entry { ..one.entry, figures: Figures { transfers: [transfer, transfer] } },
+  )
+
+  expect may_log_both(one, Reply { ..one, entry })
+  no_figures = Reply { ..one, entry: Entry { ..one.entry, figures: none }, standing: :stands }
+  expect may_log_both(no_figures, no_figures)
+}
+
+test "a struck reply can't be restored beside its repeat" {
+  var before = sample_state()
+  afresh = reply_by("ann", Figures { held: 30 })
+  before.collections.put(1, Collection { ..baskets(40), replies: [struck_by("ann"), afresh] })
+  expect not is_allowed("ann", before: before, db => {
+    _ = db.collections.update(1, it => it.replies[0].revise(afresh.entry, :stands, afresh.logged))
+  })
+}
+
+test "nothing is given a date that hasn't begun anywhere" {
+  // The second day begins at 10:00 UTC, on the far side of the date line.
+  (now, dated) = (Moment.epoch() + each(10h - 1ms, 10h), time.date(Moment.epoch() + 24h))
+  has_begun = now == Moment.epoch() + 10h
+  var reply = copy baskets(40).replies[0]
+  reply.entry.dated = dated
+  expect has_begun == is_allowed("ann", now: now, db => {
+    db.letters.put((1, 2), Letter { ..anns_letter(), dated })
+  })
+
+  expect has_begun == is_allowed("ann", now: now, db => {
+    _ = db.collections.update(1, it => it.replies.push(reply))
+  })
+
+  expect not may_revise(reply.entry, :stands)
 }
 
 test "a letter is only ever struck out or restored" {
