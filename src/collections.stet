@@ -121,6 +121,8 @@ export mutation remove(officer: Staff, edit db: State, id: Int, seen: Seen<Origi
 // numbers of the replies that were just changed.
 pub fn save(edit db: State, user: User, id: Int, collection: Collection, changed: [Int] = []) {
   claim succeeds == collection.adds_up()
+  claim if succeeds { db.collections.row(id) == collection } else { identical(db, old db) }
+  claim db.only_changes_collection(old db, id) and identical(db.institutions, old db.institutions)
 
   _ = collection.trace() catch refusal {
     fail calls.invalid(why_not(refusal, changed, institutions.names(user, db)))

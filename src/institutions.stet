@@ -55,17 +55,33 @@ export mutation update(
   id: Int,
   change: Edit<Institution>,
 ) -> Institution {
-  save(edit db, id, change.over(access.institution(db, user, id)))
+  details = checked(db, id, change.over(access.institution(db, user, id)))
+  db.institutions.put(id, SavedInstitution { details })
+  details
+}
+
+// What's the same in any two spellings of one name.
+pub spec fn key_of(typed: Str) -> Text { unicode.name_key(unicode.trim(typed)) }
+
+// Trimming leaves a name. A blank one doesn't fit its type, but no proof connects the two.
+pub spec fn can_be_name(typed: Str) -> Bool { InstitutionName.of(unicode.trim(typed)) is not none }
+
+pub spec fn is_named(db: State, id: Int, typed: Str) -> Bool {
+  db.institutions.row(id) is some(it) and unicode.name_key(it.details.name) == key_of(typed)
 }
 
 // A reply often names an institution that nobody has heard of yet, which is then added.
 pub fn find_or_add(edit db: State, name: InstitutionName) -> Int {
-  id_named(db, name) else add_new(edit db, Institution { name })
+  claim if can_be_name(name) { succeeds }
+  claim if succeeds { is_named(db, result, name) }
+  claim db.only_adds_institutions(old db)
+
+  id_named(db, unicode.trim(name)) else add_new(edit db, Institution { name })
 }
 
 fn add_new(edit db: State, details: Institution) -> Int {
   id = db.institutions.size() + 1  // None is ever removed.
-  _ = save(edit db, id, details)
+  db.institutions.insert(id, SavedInstitution { details: checked(db, id, details) })
   id
 }
 
@@ -73,15 +89,13 @@ fn id_named(db: State, name: Str) -> Int? {
   db.institutions.find(it => it.name, unicode.name_key(name))?.0
 }
 
-// Returns the institution as it was saved.
-fn save(edit db: State, id: Int, details: Institution) -> Institution {
+// Returns the institution as it's to be saved.
+fn checked(db: State, id: Int, details: Institution) -> Institution {
   name = InstitutionName.of(unicode.trim(details.name))
     else fail calls.invalid("Enter the institution's name.")
   if id_named(db, name) is some(other) and other != id {
     fail calls.invalid("The book already has an institution with that name.", field: "name")
   }
 
-  saved = Institution { ..details, name }
-  db.institutions.put(id, SavedInstitution { details: saved })
-  saved
+  Institution { ..details, name }
 }

@@ -21,7 +21,9 @@ pub spec fn is_repeat(a: Said, b: Said) -> Bool {
 pub spec fn repeats_another(replies: [Said], number: Int) -> Bool {
   require 1 <= number <= replies.size
 
-  any i in 0..replies.size { i + 1 != number and is_repeat(replies[number - 1], replies[i]) }
+  any i in 0..replies.size {
+    i + 1 != number and is_repeat(replies[number - 1], replies[i])
+  }
 }
 
 // The number of the first other reply that this one repeats.
@@ -43,7 +45,8 @@ pub fn find_repeated(replies: [Reply], number: Int) -> Int? {
 }
 
 fn is_same_letter(a: Entry, b: Entry) -> Bool {
-  claim result == is_repeat(Said { entry: a, standing: :stands }, Said { entry: b, standing: :stands })
+  claim result
+    == is_repeat(Said { entry: a, standing: :stands }, Said { entry: b, standing: :stands })
 
   (some(ours), some(theirs)) = (a.figures, b.figures) else return false
   a.institution == b.institution

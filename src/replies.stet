@@ -2,15 +2,19 @@
 import calls { Edit, Seen }
 import server/backend { Tx, User }
 import ../share/book { ReplyVersion }
-import ../share/reply { Entry, FiguresForm, ReplyForm, Standing, self_transfer_refusal }
+import ../share/counting { Said }
+import ../share/reply { Entry, ReplyForm, Standing, self_transfer_refusal }
 import ../share/trail { Figures, Transfer }
 import ./access
 import ./collections
 import ./dates
-import ./institutions
-import ./record_keeping { erases_nothing, is_signed_by }
+import ./institutions { is_named }
+import ./record_keeping { erases_nothing, is_signed_by, passes_to_itself }
 import ./records { Collection, Reply, Stamp, Version }
 import ./repeats { find_repeated }
+import ./reply_promises {
+  are_as_sent, has_good_names, is_as_sent, is_well_formed, is_logged, standing_of_new, would_fit,
+}
 import ./state { State }
 
 // Returns the reply's number. One that's set aside needn't add up.
@@ -22,6 +26,24 @@ export mutation log(
   reply: ReplyForm,
   is_set_aside: Bool = false,
 ) -> Int {
+  claim db.only_changes_collection(old db, id)
+  claim if succeeds {
+    (old db).collections.row(id) is some(was)
+      and db.collections.row(id) is some(now)
+      and is_logged(db, tx, was, now, reply, is_set_aside)
+      and result == now.replies.size
+  }
+
+  // A well-formed reply is refused only if it's a repeat or doesn't add up.
+  claim if fails and (old db).collections.row(id) is some(was) and is_well_formed(reply, tx.now) {
+    any entry: Entry {
+      is_as_sent(db, entry, reply) and not would_fit(was, was.replies.size + 1, Said {
+        entry,
+        standing: standing_of_new(reply, is_set_aside),
+      })
+    }
+  }
+
   var collection = access.collection(db, user, id)
   dates.check_not_future(reply.dated, tx.now)
   collection.replies.push(Reply {
@@ -138,21 +160,28 @@ fn revise(edit collection: Collection, tx: Tx, number: Int, entry: Entry, standi
 }
 
 fn entry_from(edit db: State, form: ReplyForm) -> Entry {
-  institution = institutions.find_or_add(edit db, form.from)
-  var entry = Entry { institution, dated: form.dated, gist: form.gist, figures: none }
-  if form.figures is some(typed) { entry.figures = figures_from(edit db, institution, typed) }
-  entry
-}
-
-fn figures_from(edit db: State, sender: Int, form: FiguresForm) -> Figures {
-  var figures = Figures { held: form.held, returned: form.returned }
-  for typed in form.transfers {
-    to = institutions.find_or_add(edit db, typed.to)
-    if to == sender { fail calls.invalid(self_transfer_refusal) }
-    figures.transfers.push(Transfer { to, count: typed.count, year: typed.year })
+  claim db.only_adds_institutions(old db)
+  claim if has_good_names(form) { succeeds }
+  claim if succeeds {
+    is_as_sent(db, result, form) and not passes_to_itself(result)
   }
 
-  figures
+  institution = institutions.find_or_add(edit db, form.from)
+  var entry = Entry { institution, dated: form.dated, gist: form.gist, figures: none }
+  typed = form.figures else return entry
+  var transfers = List<Transfer>()
+  for done, it in typed.transfers {
+    invariant db.only_adds_institutions(old db) and is_named(db, institution, form.from)
+    invariant are_as_sent(db, transfers, typed.transfers[..done])
+    invariant transfers.all(made => made.to != institution)
+
+    to = institutions.find_or_add(edit db, it.to)
+    if to == institution { fail calls.invalid(self_transfer_refusal) }
+    transfers.push(Transfer { to, count: it.count, year: it.year })
+  }
+
+  entry.figures = Figures { held: typed.held, returned: typed.returned, transfers }
+  entry
 }
 
 fn check_not_repeated(collection: Collection, number: Int) {

@@ -4,7 +4,7 @@ import test_tabs { BrowserTab, css }
 import time
 import server/scenarios { TestClient, becomes_true, kill, start, wait }
 import ../share/book { Origin }
-import ../share/reply { TransferForm }
+import ../share/reply { FiguresForm, TransferForm }
 import ./account { joined, signed_in }
 import ./collections { add_baskets, balance, baskets }
 import ./main { play }
@@ -61,6 +61,25 @@ test "a reply that claims too much is refused whole, unless it's set aside" {
 
     expect ann.send(Server.replies.log(id, too_many, is_set_aside: true)) == 1
     expect totals(ann, id) == (0, 0, 40)
+  })
+}
+
+test "a reply is read back as it was sent, with each name spelled as the book has it" {
+  play(() => {
+    (ann, id) = (joined("ann"), add_baskets(signed_in("officer")))
+    transfers: List<TransferForm> = [
+      TransferForm { to: "Kell", count: 5, year: 1931 },
+      TransferForm { to: "Orrin", count: 7 },
+      TransferForm { to: "Kell", count: 2, year: 1958 },
+    ]
+
+    figures = FiguresForm { held: 11, returned: 3, transfers }
+    reply = ReplyForm { ..reply_from("Harlow Museum"), figures }
+    var typed = ReplyForm { ..reply, from: "\u{feff} HARLOW museum " }
+    if edit typed.figures is some(it) { it.transfers[2].to = "kell\u{a0}" }
+    log_reply(ann, id, typed)
+    book = ann.send(Server.collections.open(id))
+    expect book.replies.map(it => ReplyForm.of(it.entry, book.names)) == [reply]
   })
 }
 

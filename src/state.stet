@@ -37,6 +37,24 @@ pub type State {
 
 pub State is store.Tables
 
+// Nothing has changed, except that institutions may have been added.
+pub spec fn State.only_adds_institutions(self, was: State) -> Bool {
+  none_changed = every id: Int {
+    was.institutions.row(id) is none or @institutions.row(id) == was.institutions.row(id)
+  }
+
+  none_changed and identical(self, State { ..was, institutions: @institutions })
+}
+
+// The same, but this one collection may have changed too.
+pub spec fn State.only_changes_collection(self, was: State, id: Int) -> Bool {
+  others_same = every other: Int {
+    other == id or @collections.row(other) == was.collections.row(other)
+  }
+
+  others_same and @only_adds_institutions(State { ..was, collections: @collections })
+}
+
 pub const database = saved_state.Database<State>.new()
 
 // Users sign in with an email address that they've shown is theirs. Their session is in a cookie.
