@@ -2,7 +2,7 @@
 import calls { Edit, Seen }
 import server/backend { Tx, User }
 import ../share/book { ReplyVersion }
-import ../share/counting { Said }
+import ../share/counting { Said, with_reply }
 import ../share/reply { Entry, ReplyForm, Standing, self_transfer_refusal }
 import ../share/trail { Figures, Transfer }
 import ./access
@@ -10,10 +10,12 @@ import ./collections
 import ./dates
 import ./institutions { is_named }
 import ./record_keeping { erases_nothing, is_signed_by, passes_to_itself }
-import ./records { Collection, Reply, Stamp, Version }
-import ./repeats { find_repeated }
+import ./records { Collection, Reply, Stamp }
+import ./repeats { find_repeated, repeats_another }
 import ./reply_promises {
   are_as_sent, has_good_names, is_as_sent, is_well_formed, is_logged, standing_of_new, would_fit,
+  can_step, has_stepped, is_corrected, is_current, is_step, may_correct, may_step, sent_over,
+  standing_of_corrected,
 }
 import ./state { State }
 
@@ -66,6 +68,29 @@ export mutation correct(
   number: Int,
   change: Edit<ReplyForm>,
 ) -> ReplyForm {
+  claim db.only_changes_collection(old db, id)
+  claim if succeeds {
+    (old db).collections.row(id) is some(was)
+      and db.collections.row(id) is some(now)
+      and may_correct(was, tx, number)
+      and sent_over(old db, user, was.replies[number - 1], change) is some(form)
+      and is_corrected(db, tx, was, now, number, form)
+  }
+
+  // From a screen that's up to date, it's refused only for the reasons that a new reply would be.
+  claim if fails
+      and (old db).collections.row(id) is some(was)
+      and may_correct(was, tx, number)
+      and sent_over(old db, user, was.replies[number - 1], change) is some(form)
+      and is_well_formed(form, tx.now) {
+    any entry: Entry {
+      is_as_sent(db, entry, form) and not would_fit(was, number, Said {
+        entry,
+        standing: standing_of_corrected(was.replies[number - 1], form),
+      })
+    }
+  }
+
   var collection = access.collection(db, user, id)
   saved = access.reply_to_change(collection, tx, number)
   if saved.standing is :struck {
@@ -73,11 +98,14 @@ export mutation correct(
   }
 
   form = change.over(ReplyForm.of(saved.entry, institutions.names(user, db)))
+  prove sent_over(db, user, saved, change) == form
   dates.check_not_future(form.dated, tx.now)
   entry = entry_from(edit db, form)
   standing: Standing = if entry.figures is none { :stands } else { saved.standing }
+  prove standing == standing_of_corrected(saved, form)
   revise(edit collection, tx, number, entry, standing)
   collections.save(edit db, user, id, collection, changed: [number])
+  prove is_as_sent(db, entry, form)
   ReplyForm.of(entry, institutions.names(user, db))
 }
 
@@ -89,6 +117,17 @@ export mutation set_standing(
   seen: Seen<ReplyVersion>,
   standing: Standing,
 ) {
+  claim if succeeds {
+    is_step(old db, db, tx, id, [seen.value.number], standing)
+  } else {
+    identical(db, old db)
+  }
+
+  claim succeeds
+    == ((old db).collections.row(id) is some(was)
+      and is_current(was, seen.value)
+      and can_step(was, tx, [seen.value.number], standing))
+
   collection = access.collection(db, user, id)
   seen.check_unchanged(version_to_change(collection, tx, seen.value.number))
   save_standings(edit db, user, tx, id, collection, [seen.value.number], standing)
@@ -103,6 +142,17 @@ export mutation set_standings(
   seen: Seen<List<ReplyVersion>>,
   standing: Standing,
 ) {
+  claim if succeeds {
+    is_step(old db, db, tx, id, seen.value.map(it => it.number), standing)
+  } else {
+    identical(db, old db)
+  }
+
+  claim succeeds
+    == ((old db).collections.row(id) is some(was)
+      and seen.value.all(it => is_current(was, it))
+      and can_step(was, tx, seen.value.map(it => it.number), standing))
+
   (collection, numbers) = (access.collection(db, user, id), seen.value.map(it => it.number))
   seen.check_unchanged(numbers.map(number => version_to_change(collection, tx, number)))
   save_standings(edit db, user, tx, id, collection, numbers, standing)
@@ -121,10 +171,21 @@ fn save_standings(
   numbers: [Int],
   standing: Standing,
 ) {
+  proved require db.collections.row(id) == collection
+  claim if succeeds {
+    is_step(old db, db, tx, id, numbers, standing)
+  } else {
+    identical(db, old db)
+  }
+
+  claim succeeds == can_step(old collection, tx, numbers, standing)
+
   spec before = collection
-  for number in numbers {
+  for done, number in numbers {
+    invariant has_stepped(before, collection, tx, numbers[..done], standing)
+    invariant every earlier in numbers[..done] { may_step(before, tx, earlier, standing) }
     invariant every i, was in before.replies {
-      collection.replies[i] == was or is_changed_once(was, collection.replies[i], standing, tx)
+      collection.replies[i] == was or not repeats_another(collection.said(), i + 1)
     }
 
     saved = access.reply_to_change(collection, tx, number)
@@ -140,20 +201,11 @@ fn save_standings(
   collections.save(edit db, user, id, collection, changed: numbers)
 }
 
-// It has just its standing changed, by this user, who may do that.
-spec fn is_changed_once(was: Reply, now: Reply, standing: Standing, tx: Tx) -> Bool {
-  replaced = Stamp { by: tx.user_id, at: tx.now }
-  access.may_change(tx.user_id, tx.role, was.logged)
-    and now.entry == was.entry
-    and now.standing == standing
-    and now.logged == was.logged
-    and now.history
-      == was.history + [Version { entry: was.entry, standing: was.standing, replaced }]
-}
-
 fn revise(edit collection: Collection, tx: Tx, number: Int, entry: Entry, standing: Standing) {
   claim erases_nothing(old collection.replies, collection.replies)
   claim is_signed_by(tx.user_id, old collection.replies, collection.replies)
+  claim collection.said() == with_reply((old collection).said(), number, Said { entry, standing })
+  claim fails == repeats_another(collection.said(), number)
 
   collection.replies[number - 1].revise(entry, standing, Stamp { by: tx.user_id, at: tx.now })
   check_not_repeated(collection, number)

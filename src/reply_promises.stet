@@ -1,14 +1,17 @@
 // What the mutations in replies.stet promise to accept, and to save. Only their claims use this,
 // and it's never run.
-import server/backend { Tx }
+import calls { Edit }
+import server/backend { Tx, User }
 import ../share/adding_up { add_up }
+import ../share/book { ReplyVersion }
 import ../share/counting { Said, counted, is_place_in, with_reply }
 import ../share/reply { Entry, ReplyForm, Standing, TransferForm }
 import ../share/trail { Transfer }
 import ./institutions { can_be_name, is_named, key_of }
 import ./record_keeping { has_begun }
-import ./records { Collection, Reply, Stamp }
+import ./records { Collection, Reply, Stamp, Version }
 import ./repeats { repeats_another }
+import ./roles { officer_rank }
 import ./state { State }
 
 // The entry says just what the form does, with each name as that institution's id.
@@ -75,4 +78,106 @@ pub spec fn is_logged(
     and reply.standing == standing_of_new(form, is_set_aside)
     and reply.logged == Stamp { by: tx.user_id, at: tx.now }
     and reply.history.is_empty()
+}
+
+// ## Correcting a reply
+
+spec fn may_change(collection: Collection, tx: Tx, number: Int) -> Bool {
+  1 <= number <= collection.replies.size
+    and (collection.replies[number - 1].logged.by == tx.user_id or tx.role >= officer_rank)
+}
+
+pub spec fn may_correct(collection: Collection, tx: Tx, number: Int) -> Bool {
+  may_change(collection, tx, number) and collection.replies[number - 1].standing is not :struck
+}
+
+// What was typed, or none if the reply is no longer as it was when the form began.
+pub fn sent_over(db: State, user: User, saved: Reply, change: Edit<ReplyForm>) -> ReplyForm? {
+  change.over(ReplyForm.of(saved.entry, institutions.names(user, db))) catch _ { return none }
+}
+
+pub spec fn standing_of_corrected(was: Reply, form: ReplyForm) -> Standing {
+  if form.figures is none { :stands } else { was.standing }
+}
+
+// This one reply says what the form does, and the collection is otherwise as it was.
+pub spec fn is_corrected(
+  db: State,
+  tx: Tx,
+  was: Collection,
+  now: Collection,
+  number: Int,
+  form: ReplyForm,
+) -> Bool {
+  (some(before), some(after)) =
+    (was.replies.get(number - 1), now.replies.get(number - 1)) else return false
+  now.record == was.record
+    and now.replies == was.replies.with_item_at(number - 1, after)
+    and is_as_sent(db, after.entry, form)
+    and is_revised(before, after, tx, after.entry, standing_of_corrected(before, form))
+}
+
+// If that's a change, it has recorded what it said before, and who changed it.
+spec fn is_revised(was: Reply, now: Reply, tx: Tx, entry: Entry, standing: Standing) -> Bool {
+  if was.entry == entry and was.standing == standing { return now == was }
+  replaced = Stamp { by: tx.user_id, at: tx.now }
+  now.entry == entry
+    and now.standing == standing
+    and now.logged == was.logged
+    and now.history
+      == was.history + [Version { entry: was.entry, standing: was.standing, replaced }]
+}
+
+// ## A step, which gives one or several replies a standing
+
+pub spec fn is_current(collection: Collection, seen: ReplyVersion) -> Bool {
+  collection.replies.get(seen.number - 1)?.history.size == seen.revision
+}
+
+// Every one of these replies has the standing, and nothing else in the book has changed.
+pub spec fn is_step(
+  was: State,
+  now: State,
+  tx: Tx,
+  id: Int,
+  numbers: [Int],
+  standing: Standing,
+) -> Bool {
+  was.collections.row(id) is some(before)
+    and now.collections.row(id) is some(after)
+    and has_stepped(before, after, tx, numbers, standing)
+    and now.only_changes_collection(was, id)
+    and identical(now.institutions, was.institutions)
+}
+
+pub spec fn has_stepped(
+  was: Collection,
+  now: Collection,
+  tx: Tx,
+  numbers: [Int],
+  standing: Standing,
+) -> Bool {
+  now.record == was.record and now.replies.size == was.replies.size and every i, it in was.replies {
+    if numbers.has(i + 1) {
+      is_revised(it, now.replies[i], tx, it.entry, standing)
+    } else {
+      now.replies[i] == it
+    }
+  }
+}
+
+// The user may change each of them, none becomes a repeat, and the collection then adds up.
+pub spec fn can_step(collection: Collection, tx: Tx, numbers: [Int], standing: Standing) -> Bool {
+  was = collection.said()
+  now = range_list(0, was.size)
+    .map(i => if numbers.has(i + 1) { Said { ..was[i], standing } } else { was[i] })
+  numbers.all(number => may_step(collection, tx, number, standing))
+    and (every i in 0..was.size { now[i] == was[i] or not repeats_another(now, i + 1) })
+    and add_up(collection.record.count, collection.record.first, counted(now))
+}
+
+pub spec fn may_step(collection: Collection, tx: Tx, number: Int, standing: Standing) -> Bool {
+  if not may_change(collection, tx, number) { return false }
+  reply = collection.replies[number - 1]
+  standing is not :set_aside or reply.standing is :set_aside or reply.entry.figures is not none
 }
