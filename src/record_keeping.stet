@@ -2,8 +2,8 @@
 // the changes, so that a slip there is caught here.
 import time
 import ../share/reply { Entry }
-import ./records { Reply }
-import ./repeats { find_repeated }
+import ./records { Reply, said_in }
+import ./repeats { find_repeated, repeats_another }
 
 // Every reply is still there, and any that has changed remembers what it was.
 pub fn erases_nothing(was: [Reply], now: [Reply]) -> Bool {
@@ -43,6 +43,18 @@ pub fn adds_no_self_transfer(was: [Reply], now: [Reply]) -> Bool {
   every i in 0..now.size {
     was.get(i)?.entry == now[i].entry or not passes_to_itself(now[i].entry)
   }
+}
+
+spec fn are_sound(replies: [Reply]) -> Bool {
+  every i, it in replies {
+    not passes_to_itself(it.entry) and not repeats_another(said_in(replies), i + 1)
+  }
+}
+
+// So no saved reply is a repeat or passes items to its writer, even one that's left alone.
+pub proof fn checking_changes_is_enough(was: [Reply], now: [Reply]) {
+  require are_sound(was) and adds_no_repeat(was, now) and adds_no_self_transfer(was, now)
+  claim are_sound(now)
 }
 
 pub fn passes_to_itself(entry: Entry) -> Bool {

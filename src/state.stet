@@ -79,7 +79,9 @@ pub State is saved_state.Stored {
     is_officer = tx.role >= officer_rank
 
     only_own_name = names.all_changes(before.names, (member_id, _, _) => member_id == tx.user_id)
-    tx.guard_rule("only an officer can set someone else's name", only_own_name or is_officer)
+    kept_names =
+      tx.keeps_rule("only an officer can set someone else's name", only_own_name or is_officer)
+    proved require kept_names
 
     none_removed = institutions.all_changes(before.institutions, (_, _, now) => now is not none)
     kept_institutions = tx.keeps_rule("an institution is never removed", none_removed)
@@ -138,7 +140,8 @@ pub State is saved_state.Stored {
       adds_no_future_date(tx.now, was?.replies else [], now?.replies else [])
     }) and letters.all_new_values(before.letters, it => it.dated, dated => has_begun(dated, tx.now))
 
-    tx.guard_rule("nothing is given a date that hasn't begun anywhere", none_early)
+    kept_dates = tx.keeps_rule("nothing is given a date that hasn't begun anywhere", none_early)
+    proved require kept_dates
 
     same_notes = notes.all_changes(before.notes, (_, _, _) => false)
     kept_notes =
@@ -159,13 +162,16 @@ pub State is saved_state.Stored {
       adds_no_self_transfer(was?.replies else [], now?.replies else [])
     })
 
-    checks.guard_rule("no reply passes items to its own writer", none_to_itself)
+    kept_transfers = checks.keeps_rule("no reply passes items to its own writer", none_to_itself)
+    proved require kept_transfers
 
     no_repeats = collections.all_changes(before.collections, (_, was, now) => {
       adds_no_repeat(was?.replies else [], now?.replies else [])
     })
 
-    checks.guard_rule("no reply repeats another, unless one of them is struck out", no_repeats)
+    kept_repeats =
+      checks.keeps_rule("no reply repeats another, unless one of them is struck out", no_repeats)
+    proved require kept_repeats
 
     all_known = collections.all_changes(before.collections, (_, _, now) => {
       (now?.institutions() else []).all(id => institutions.has(id))

@@ -97,6 +97,7 @@ fn struck_by(user_id: Str) -> Reply {
 
 test "no reply is erased, nor what it said before" {
   expect not is_allowed("officer", db => db.collections.remove(1))
+  expect not is_allowed("officer", db => { _ = db.collections.update(1, it => it.replies.clear()) })
   expect not may_replace("ann", reply_by("ann", Figures { held: 29 }))
   var forgetful = struck_by("ann")
   forgetful.history[0].entry.gist = "Something else."
@@ -211,6 +212,13 @@ test "only an officer writes or deletes a cultural note" {
 }
 
 test "every institution that's mentioned is in the book" {
+  var from_stranger = reply_by("ann", Figures {})
+  from_stranger.entry.institution = 9
+  expect not may_log("ann", from_stranger)
+  expect not is_allowed("officer", db => {
+    _ = db.collections.update(2, it => { it.record.first = 9 })
+  })
+
   expect not may_log("ann", reply_by("ann", Figures { transfers: [Transfer { to: 9, count: 1 }] }))
   expect not is_allowed("ann", db => db.letters.put((1, 2), Letter {
     ..anns_letter(),
