@@ -1,7 +1,7 @@
 // Who may see and do what. Queries and mutations get their rows from these functions, and don't
 // test the user themselves. Everyone who can sign in was invited to work on the whole book.
 import calls
-import server/backend { Tx, User }
+import server/backend { Staff, Tx, User }
 import server/private_rows { Private }
 import ../share/directory { Institution }
 import ./records { Collection, Letter, Note, Reply, SavedInstitution, Stamp }
@@ -62,13 +62,14 @@ pub fn letter_to_change(db: State, tx: Tx, id: Int, number: Int) -> Letter {
 pub fn for_officers(take secret: Note) -> Private<Note> { Private("officers", secret) }
 
 // This is the only way to look inside a note, as a claim in main.stet says.
-pub fn note(db: State, user: User, id: Int, number: Int) -> Note {
-  claim if succeeds { user.role >= officer_rank }
+pub fn note(db: State, officer: Staff, id: Int, number: Int) -> Note {
+  claim if succeeds { User.of_staff(officer).role >= officer_rank }
 
-  if not is_officer(user) {
+  if not is_officer(User.of_staff(officer)) {
     fail calls.forbidden("Only the officer can read cultural notes.")
   }
 
-  stored = db.notes.get((id, number)) else fail calls.not_found("That note has been deleted.")
+  stored =
+    db.notes_for(officer).get((id, number)) else fail calls.not_found("That note has been deleted.")
   stored.read(private_rows.read_as(stored.owner)) else panic("it's read as its owner")
 }

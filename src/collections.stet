@@ -110,7 +110,7 @@ export mutation remove(officer: Staff, edit db: State, id: Int, seen: Seen<Origi
     fail calls.invalid("This collection has correspondence, so it stays in the book.")
   }
 
-  if db.notes.count_under(id) > 0 {
+  if db.notes_for(officer).count_under(id) > 0 {
     fail calls.invalid("This collection has cultural notes. Delete those first.")
   }
 

@@ -1,5 +1,6 @@
 // The officer's cultural notes. They have a table of their own and are numbered apart from
-// everything else, so that not even a gap in some numbering tells a researcher of one.
+// everything else, so that not even a gap in some numbering tells a researcher of one. Each
+// mutation claims to change nothing else, so no note is copied to where a researcher could read it.
 import calls { Edit, Seen }
 import server/backend { Staff, Tx, User }
 import ../share/book { Signature }
@@ -12,18 +13,20 @@ pub type NoteText = records.NoteText
 pub data CulturalNote { key number: Int, text: NoteText, written: Signature }
 
 export query list(officer: Staff, db: State, id: Int) -> List<CulturalNote> {
-  user = User.of_staff(officer)
-  _ = access.collection(db, user, id)
-  db.notes.all()
+  _ = access.collection(db, User.of_staff(officer), id)
+  db.notes_for(officer)
+    .all()
     .under(id)
     .keys()
-    .map(((_, number)) => { shown(db, number, access.note(db, user, id, number)) })
+    .map(((_, number)) => { shown(db, number, access.note(db, officer, id, number)) })
 }
 
 export mutation add(officer: Staff, edit db: State, edit tx: Tx, id: Int, text: NoteText) {
+  claim db.differs_only_in_notes(old db)
+
   _ = access.collection(db, User.of_staff(officer), id)
-  number = (db.notes.all().under(id).keys().last()?.1 else 0) + 1
-  save(edit db, tx, id, number, text)
+  number = (db.notes_for(officer).all().under(id).keys().last()?.1 else 0) + 1
+  save(edit db, officer, tx, id, number, text)
 }
 
 export mutation update(
@@ -34,21 +37,25 @@ export mutation update(
   number: Int,
   change: Edit<NoteText>,
 ) -> NoteText {
-  saved = access.note(db, User.of_staff(officer), id, number)
+  claim db.differs_only_in_notes(old db)
+
+  saved = access.note(db, officer, id, number)
   text = change.over(saved.text)
-  if text != saved.text { save(edit db, tx, id, number, text) }
+  if text != saved.text { save(edit db, officer, tx, id, number, text) }
   text
 }
 
 export mutation delete(officer: Staff, edit db: State, id: Int, seen: Seen<CulturalNote>) {
+  claim db.differs_only_in_notes(old db)
+
   number = seen.value.number
-  seen.check_unchanged(shown(db, number, access.note(db, User.of_staff(officer), id, number)))
-  db.notes.remove((id, number))
+  seen.check_unchanged(shown(db, number, access.note(db, officer, id, number)))
+  db.notes_for(officer).remove((id, number))
 }
 
-fn save(edit db: State, tx: Tx, id: Int, number: Int, text: NoteText) {
+fn save(edit db: State, officer: Staff, tx: Tx, id: Int, number: Int, text: NoteText) {
   written = Stamp { by: tx.user_id, at: tx.now }
-  db.notes.put((id, number), access.for_officers(Note { text, written }))
+  db.notes_for(officer).put((id, number), access.for_officers(Note { text, written }))
 }
 
 fn shown(db: State, number: Int, note: Note) -> CulturalNote {

@@ -1,16 +1,11 @@
 // Proves that nothing a researcher can read depends on the cultural notes. Nothing calls this code.
-// A new query needs a function here. Until it has one, only access.tests covers it.
+// A new query can't reach the notes without a Staff (`State.notes_for`), whether or not it's here.
 import server/backend { Now, User }
-import server/private_rows { Private }
-import server/store
 import ./account
 import ./collections
 import ./institutions
 import ./leads
-import ./records { Note }
-import ./state { State }
-
-pub type Notes = store.Table<(Int, Int), Private<Note>>
+import ./state { Notes, State }
 
 type Outcome<T, E> = replied(T) | refused(E)
 
@@ -25,7 +20,7 @@ fn ignores_notes<T: Owned, E: Owned>(
   query: fn(State) -> T fails E,
 ) -> ProofOnly<Bool> {
   before = outcome(() => query(db))
-  db.notes = other
+  db.replace_notes(other)
   after = outcome(() => query(db))
   proof_only(identical(before, after))
 }

@@ -1,6 +1,7 @@
 // What the server saves, and the rules that it follows. Rows are held in memory, and each change is
 // synced to a log on disk before the reply is sent.
 import unicode
+import server/backend { Staff }
 import server/members
 import server/private_rows { Private }
 import server/saved_state
@@ -24,6 +25,8 @@ pub InstitutionIndexes is store.Indexes<Int, SavedInstitution> {
   }
 }
 
+pub type Notes = store.Table<(Int, Int), Private<Note>>  // by collection and number
+
 pub type State {
   // By user id. Show these to others, and not email addresses.
   pub names: store.Table<Text, UserName> = store.Table(),
@@ -31,11 +34,24 @@ pub type State {
     store.Table(),
   pub collections: store.Table<Int, Collection> = store.Table(),
   pub last_collection: Int = 0,
-  pub letters: store.Table<(Int, Int), Letter> = store.Table(),       // by collection and number
-  pub notes: store.Table<(Int, Int), Private<Note>> = store.Table(),  // the same
+  pub letters: store.Table<(Int, Int), Letter> = store.Table(),  // by collection and number
+  // This is private, so that other modules have to go through `notes_for`. Keep queries and
+  // mutations out of this one.
+  notes: Notes = store.Table(),
 }
 
 pub State is store.Tables
+
+// Only an officer's call comes with a Staff. So no code that runs for anyone else can read a note,
+// count the notes or ask whether there's one.
+pub fn State.notes_for(self, _officer: Staff) -> edit Notes { @notes }
+
+// This is for the proofs in privacy.stet, and package.stet keeps other modules from calling it.
+pub fn State.replace_notes(edit self, take other: Notes) { @notes = other }
+
+pub spec fn State.differs_only_in_notes(self, other: State) -> Bool {
+  identical(self, State { ..other, notes: @notes })
+}
 
 // Nothing has changed, except that institutions may have been added.
 pub spec fn State.only_adds_institutions(self, was: State) -> Bool {
