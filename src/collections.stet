@@ -138,5 +138,11 @@ fn origin_of(record: Record, names: Names) -> Origin {
 
 fn record_from(edit db: State, origin: Origin) -> Record {
   Origin { title, count, first_institution, year, source } = origin
-  Record { title, count, first: institutions.find_or_add(edit db, first_institution), year, source }
+  Record {
+    title,
+    count,
+    first: institutions.find_or_add(edit db.institutions, first_institution),
+    year,
+    source,
+  }
 }

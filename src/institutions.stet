@@ -8,7 +8,7 @@ import ../share/directory { Institution, InstitutionName, Names }
 import ../share/trail { Trail }
 import ./access
 import ./records { SavedInstitution }
-import ./state { State }
+import ./state { Institutions, State, only_gains }
 
 // The counts are over all the collections.
 pub data ListedInstitution {
@@ -46,7 +46,7 @@ export query names(user: User, db: State) -> Names {
 }
 
 export mutation add(_user: User, edit db: State, details: Institution) -> Int {
-  add_new(edit db, details)
+  add_new(edit db.institutions, details)
 }
 
 export mutation update(
@@ -55,7 +55,7 @@ export mutation update(
   id: Int,
   change: Edit<Institution>,
 ) -> Institution {
-  details = checked(db, id, change.over(access.institution(db, user, id)))
+  details = checked(db.institutions, id, change.over(access.institution(db, user, id)))
   db.institutions.put(id, SavedInstitution { details })
   details
 }
@@ -66,34 +66,34 @@ pub spec fn key_of(typed: Str) -> Text { unicode.name_key(unicode.trim(typed)) }
 // Trimming leaves a name. A blank one doesn't fit its type, but no proof connects the two.
 pub spec fn can_be_name(typed: Str) -> Bool { InstitutionName.of(unicode.trim(typed)) is not none }
 
-pub spec fn is_named(db: State, id: Int, typed: Str) -> Bool {
-  db.institutions.row(id) is some(it) and unicode.name_key(it.details.name) == key_of(typed)
+pub spec fn is_named(known: Institutions, id: Int, typed: Str) -> Bool {
+  known.row(id) is some(it) and unicode.name_key(it.details.name) == key_of(typed)
 }
 
 // A reply often names an institution that nobody has heard of yet, which is then added.
-pub fn find_or_add(edit db: State, name: InstitutionName) -> Int {
+pub fn find_or_add(edit known: Institutions, name: InstitutionName) -> Int {
   claim if can_be_name(name) { succeeds }
-  claim if succeeds { is_named(db, result, name) }
-  claim db.only_adds_institutions(old db)
+  claim if succeeds { is_named(known, result, name) }
+  claim only_gains(known, old known)
 
-  id_named(db, unicode.trim(name)) else add_new(edit db, Institution { name })
+  id_named(known, unicode.trim(name)) else add_new(edit known, Institution { name })
 }
 
-fn add_new(edit db: State, details: Institution) -> Int {
-  id = db.institutions.size() + 1  // None is ever removed.
-  db.institutions.insert(id, SavedInstitution { details: checked(db, id, details) })
+fn add_new(edit known: Institutions, details: Institution) -> Int {
+  id = known.size() + 1  // None is ever removed.
+  known.insert(id, SavedInstitution { details: checked(known, id, details) })
   id
 }
 
-fn id_named(db: State, name: Str) -> Int? {
-  db.institutions.find(it => it.name, unicode.name_key(name))?.0
+fn id_named(known: Institutions, name: Str) -> Int? {
+  known.find(it => it.name, unicode.name_key(name))?.0
 }
 
 // Returns the institution as it's to be saved.
-fn checked(db: State, id: Int, details: Institution) -> Institution {
+fn checked(known: Institutions, id: Int, details: Institution) -> Institution {
   name = InstitutionName.of(unicode.trim(details.name))
     else fail calls.invalid("Enter the institution's name.")
-  if id_named(db, name) is some(other) and other != id {
+  if id_named(known, name) is some(other) and other != id {
     fail calls.invalid("The book already has an institution with that name.", field: "name")
   }
 

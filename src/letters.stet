@@ -14,7 +14,7 @@ pub data LetterForm { to: InstitutionName, dated: time.Date, text: LetterText }
 export mutation log(user: User, edit db: State, edit tx: Tx, id: Int, letter: LetterForm) {
   _ = access.collection(db, user, id)
   dates.check_not_future(letter.dated, tx.now)
-  institution = institutions.find_or_add(edit db, letter.to)
+  institution = institutions.find_or_add(edit db.institutions, letter.to)
   logged = Stamp { by: tx.user_id, at: tx.now }
   number = db.letters.count_under(id) + 1
   db.letters.insert((id, number), Letter {

@@ -1,11 +1,17 @@
 // Proves that nothing a researcher can read depends on the cultural notes. Nothing calls this code.
 // A new query can't reach the notes without a Staff (`State.notes_for`), whether or not it's here.
-import server/backend { Now, User }
+import calls { Edit, Seen }
+import server/backend { Now, Tx, User }
+import ../share/book { ReplyVersion }
+import ../share/directory { Institution }
+import ../share/reply { ReplyForm, Standing }
 import ./account
 import ./collections
 import ./institutions
 import ./leads
-import ./state { Notes, State }
+import ./letters { LetterForm }
+import ./replies
+import ./state { Notes, State, UserName }
 
 type Outcome<T, E> = replied(T) | refused(E)
 
@@ -74,4 +80,192 @@ pub fn leads_ignore_notes(
   claim result
 
   ignores_notes(edit db, other, it => leads.in_collection(user, it, now, id))
+}
+
+// ## What a researcher may write
+
+// Whether a mutation gives the same answer or refusal, and leaves the rest of the book the same,
+// when all the notes are replaced.
+fn write_ignores_notes<T: Owned, E: Owned>(
+  db: State,
+  tx: Tx,
+  take other: Notes,
+  mutation: fn(edit State, edit Tx) -> T fails E,
+) -> ProofOnly<Bool> {
+  var other_book = copy db
+  other_book.replace_notes(other)
+  ours = dry_run(copy db, copy tx, mutation)
+  theirs = dry_run(take other_book, copy tx, mutation)
+  proof_only(
+    identical(ours.answer, theirs.answer)
+      and identical(ours.tx, theirs.tx)
+      and ours.db.differs_only_in_notes(theirs.db)
+  )
+}
+
+data DryRun<T, E> { answer: Outcome<T, E>, db: State, tx: Tx }
+
+fn dry_run<T: Owned, E: Owned>(
+  take db: State,
+  take tx: Tx,
+  mutation: fn(edit State, edit Tx) -> T fails E,
+) -> DryRun<T, E> {
+  answer = outcome(() => mutation(edit db, edit tx))
+  DryRun { answer, db, tx }
+}
+
+pub fn renaming_ignores_notes(
+  db: State,
+  tx: Tx,
+  take other: Notes,
+  user: User,
+  change: Edit<UserName>,
+) -> ProofOnly<Bool> fails nothing {
+  claim result
+
+  write_ignores_notes(db, tx, other, (edit it, _) => account.rename(user, edit it, change))
+}
+
+pub fn adding_institution_ignores_notes(
+  db: State,
+  tx: Tx,
+  take other: Notes,
+  user: User,
+  details: Institution,
+) -> ProofOnly<Bool> fails nothing {
+  claim result
+
+  write_ignores_notes(db, tx, other, (edit it, _) => institutions.add(user, edit it, details))
+}
+
+pub fn editing_institution_ignores_notes(
+  db: State,
+  tx: Tx,
+  take other: Notes,
+  user: User,
+  id: Int,
+  change: Edit<Institution>,
+) -> ProofOnly<Bool> fails nothing {
+  claim result
+
+  write_ignores_notes(db, tx, other, (edit it, _) => institutions.update(user, edit it, id, change))
+}
+
+pub fn logging_letter_ignores_notes(
+  db: State,
+  tx: Tx,
+  take other: Notes,
+  user: User,
+  id: Int,
+  letter: LetterForm,
+) -> ProofOnly<Bool> fails nothing {
+  claim result
+
+  write_ignores_notes(
+    db,
+    tx,
+    other,
+    (edit it, edit its_tx) => letters.log(user, edit it, edit its_tx, id, letter),
+  )
+}
+
+pub fn striking_letter_ignores_notes(
+  db: State,
+  tx: Tx,
+  take other: Notes,
+  id: Int,
+  number: Int,
+  is_struck: Bool,
+) -> ProofOnly<Bool> fails nothing {
+  claim result
+
+  write_ignores_notes(
+    db,
+    tx,
+    other,
+    (edit it, edit its_tx) => letters.set_struck(edit it, edit its_tx, id, number, is_struck),
+  )
+}
+
+pub fn logging_reply_ignores_notes(
+  db: State,
+  tx: Tx,
+  take other: Notes,
+  user: User,
+  id: Int,
+  reply: ReplyForm,
+  is_set_aside: Bool,
+) -> ProofOnly<Bool> fails nothing {
+  claim result
+
+  write_ignores_notes(
+    db,
+    tx,
+    other,
+    (edit it, edit its_tx) => replies.log(
+      user,
+      edit it,
+      edit its_tx,
+      id,
+      reply,
+      is_set_aside: is_set_aside,
+    ),
+  )
+}
+
+pub fn correcting_reply_ignores_notes(
+  db: State,
+  tx: Tx,
+  take other: Notes,
+  user: User,
+  id: Int,
+  number: Int,
+  change: Edit<ReplyForm>,
+) -> ProofOnly<Bool> fails nothing {
+  claim result
+
+  write_ignores_notes(
+    db,
+    tx,
+    other,
+    (edit it, edit its_tx) => replies.correct(user, edit it, edit its_tx, id, number, change),
+  )
+}
+
+pub fn one_standing_ignores_notes(
+  db: State,
+  tx: Tx,
+  take other: Notes,
+  user: User,
+  id: Int,
+  seen: Seen<ReplyVersion>,
+  standing: Standing,
+) -> ProofOnly<Bool> fails nothing {
+  claim result
+
+  write_ignores_notes(
+    db,
+    tx,
+    other,
+    (edit it, edit its_tx) => replies.set_standing(user, edit it, edit its_tx, id, seen, standing),
+  )
+}
+
+pub fn several_standings_ignores_notes(
+  db: State,
+  tx: Tx,
+  take other: Notes,
+  user: User,
+  id: Int,
+  seen: Seen<List<ReplyVersion>>,
+  standing: Standing,
+) -> ProofOnly<Bool> fails nothing {
+  claim result
+
+  write_ignores_notes(
+    db,
+    tx,
+    other,
+    (edit it, edit its_tx) => replies.set_standings(user, edit it, edit its_tx, id, seen, standing),
+  )
 }

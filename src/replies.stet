@@ -2,7 +2,7 @@
 import calls { Edit, Seen }
 import server/backend { Tx, User }
 import ../share/book { ReplyVersion }
-import ../share/counting { Said, with_reply }
+import ../share/counting { Said, is_place_in, with_reply }
 import ../share/reply { Entry, ReplyForm, Standing, self_transfer_refusal }
 import ../share/trail { Figures, Transfer }
 import ./access
@@ -14,10 +14,10 @@ import ./records { Collection, Reply, Stamp }
 import ./repeats { find_repeated, repeats_another }
 import ./reply_promises {
   are_as_sent, has_good_names, is_as_sent, is_well_formed, is_logged, standing_of_new, would_fit,
-  can_step, has_stepped, is_corrected, is_current, is_step, may_correct, may_step, sent_over,
-  standing_of_corrected,
+  can_step, has_stepped, is_corrected, is_current, is_step, may_correct, may_step, may_step_all,
+  stepped, sent_over, standing_of_corrected,
 }
-import ./state { State }
+import ./state { Institutions, State, only_gains }
 
 // Returns the reply's number. One that's set aside needn't add up.
 export mutation log(
@@ -39,7 +39,7 @@ export mutation log(
   // A well-formed reply is refused only if it's a repeat or doesn't add up.
   claim if fails and (old db).collections.row(id) is some(was) and is_well_formed(reply, tx.now) {
     any entry: Entry {
-      is_as_sent(db, entry, reply) and not would_fit(was, was.replies.size + 1, Said {
+      is_as_sent(db.institutions, entry, reply) and not would_fit(was, was.replies.size + 1, Said {
         entry,
         standing: standing_of_new(reply, is_set_aside),
       })
@@ -49,12 +49,14 @@ export mutation log(
   var collection = access.collection(db, user, id)
   dates.check_not_future(reply.dated, tx.now)
   collection.replies.push(Reply {
-    entry: entry_from(edit db, reply),
+    entry: entry_from(edit db.institutions, reply),
     standing: if is_set_aside and reply.figures is not none { :set_aside } else { :stands },
     logged: Stamp { by: tx.user_id, at: tx.now },
   })
 
   number = collection.replies.size
+  prove (old db).collections.row(id) is some(was)
+    and collection.said() == with_reply(was.said(), number, collection.said()[number - 1])
   check_not_repeated(collection, number)
   collections.save(edit db, user, id, collection, changed: [number])
   number
@@ -84,7 +86,7 @@ export mutation correct(
       and sent_over(old db, user, was.replies[number - 1], change) is some(form)
       and is_well_formed(form, tx.now) {
     any entry: Entry {
-      is_as_sent(db, entry, form) and not would_fit(was, number, Said {
+      is_as_sent(db.institutions, entry, form) and not would_fit(was, number, Said {
         entry,
         standing: standing_of_corrected(was.replies[number - 1], form),
       })
@@ -100,12 +102,12 @@ export mutation correct(
   form = change.over(ReplyForm.of(saved.entry, institutions.names(user, db)))
   prove sent_over(db, user, saved, change) == form
   dates.check_not_future(form.dated, tx.now)
-  entry = entry_from(edit db, form)
+  entry = entry_from(edit db.institutions, form)
   standing: Standing = if entry.figures is none { :stands } else { saved.standing }
-  prove standing == standing_of_corrected(saved, form)
+  prove standing == standing_of_corrected(saved, form) and is_as_sent(db.institutions, entry, form)
+  prove (old db).collections.row(id) == collection and is_place_in(collection.said(), number)
   revise(edit collection, tx, number, entry, standing)
   collections.save(edit db, user, id, collection, changed: [number])
-  prove is_as_sent(db, entry, form)
   ReplyForm.of(entry, institutions.names(user, db))
 }
 
@@ -180,11 +182,21 @@ fn save_standings(
 
   claim succeeds == can_step(old collection, tx, numbers, standing)
 
-  spec before = collection
+  set_each(edit collection, tx, numbers, standing)
+  collections.save(edit db, user, id, collection, changed: numbers)
+}
+
+fn set_each(edit collection: Collection, tx: Tx, numbers: [Int], standing: Standing) {
+  claim succeeds == may_step_all(old collection, tx, numbers, standing)
+  claim if succeeds {
+    has_stepped(old collection, collection, tx, numbers, standing)
+      and collection.said() == stepped((old collection).said(), numbers, standing)
+  }
+
   for done, number in numbers {
-    invariant has_stepped(before, collection, tx, numbers[..done], standing)
-    invariant every earlier in numbers[..done] { may_step(before, tx, earlier, standing) }
-    invariant every i, was in before.replies {
+    invariant has_stepped(old collection, collection, tx, numbers[..done], standing)
+    invariant every earlier in numbers[..done] { may_step(old collection, tx, earlier, standing) }
+    invariant every i, was in old collection.replies {
       collection.replies[i] == was or not repeats_another(collection.said(), i + 1)
     }
 
@@ -197,8 +209,6 @@ fn save_standings(
 
     revise(edit collection, tx, number, entry, standing)
   }
-
-  collections.save(edit db, user, id, collection, changed: numbers)
 }
 
 fn revise(edit collection: Collection, tx: Tx, number: Int, entry: Entry, standing: Standing) {
@@ -211,23 +221,23 @@ fn revise(edit collection: Collection, tx: Tx, number: Int, entry: Entry, standi
   check_not_repeated(collection, number)
 }
 
-fn entry_from(edit db: State, form: ReplyForm) -> Entry {
-  claim db.only_adds_institutions(old db)
+fn entry_from(edit known: Institutions, form: ReplyForm) -> Entry {
+  claim only_gains(known, old known)
   claim if has_good_names(form) { succeeds }
   claim if succeeds {
-    is_as_sent(db, result, form) and not passes_to_itself(result)
+    is_as_sent(known, result, form) and not passes_to_itself(result)
   }
 
-  institution = institutions.find_or_add(edit db, form.from)
+  institution = institutions.find_or_add(edit known, form.from)
   var entry = Entry { institution, dated: form.dated, gist: form.gist, figures: none }
   typed = form.figures else return entry
   var transfers = List<Transfer>()
   for done, it in typed.transfers {
-    invariant db.only_adds_institutions(old db) and is_named(db, institution, form.from)
-    invariant are_as_sent(db, transfers, typed.transfers[..done])
+    invariant only_gains(known, old known) and is_named(known, institution, form.from)
+    invariant are_as_sent(known, transfers, typed.transfers[..done])
     invariant transfers.all(made => made.to != institution)
 
-    to = institutions.find_or_add(edit db, it.to)
+    to = institutions.find_or_add(edit known, it.to)
     if to == institution { fail calls.invalid(self_transfer_refusal) }
     transfers.push(Transfer { to, count: it.count, year: it.year })
   }

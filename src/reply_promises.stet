@@ -12,29 +12,29 @@ import ./record_keeping { has_begun }
 import ./records { Collection, Reply, Stamp, Version }
 import ./repeats { repeats_another }
 import ./roles { officer_rank }
-import ./state { State }
+import ./state { Institutions, State }
 
 // The entry says just what the form does, with each name as that institution's id.
-pub spec fn is_as_sent(db: State, entry: Entry, form: ReplyForm) -> Bool {
+pub spec fn is_as_sent(known: Institutions, entry: Entry, form: ReplyForm) -> Bool {
   has_same_figures = match (entry.figures, form.figures) {
     (some(saved), some(sent)) => {
       saved.held == sent.held
         and saved.returned == sent.returned
-        and are_as_sent(db, saved.transfers, sent.transfers)
+        and are_as_sent(known, saved.transfers, sent.transfers)
     }
     (none, none) => true
     else => false
   }
 
-  is_named(db, entry.institution, form.from)
+  is_named(known, entry.institution, form.from)
     and entry.dated == form.dated
     and entry.gist == form.gist
     and has_same_figures
 }
 
-pub spec fn are_as_sent(db: State, saved: [Transfer], sent: [TransferForm]) -> Bool {
+pub spec fn are_as_sent(known: Institutions, saved: [Transfer], sent: [TransferForm]) -> Bool {
   saved.size == sent.size and every i, it in saved {
-    is_named(db, it.to, sent[i].to) and it.count == sent[i].count and it.year == sent[i].year
+    is_named(known, it.to, sent[i].to) and it.count == sent[i].count and it.year == sent[i].year
   }
 }
 
@@ -74,7 +74,7 @@ pub spec fn is_logged(
   reply = now.replies.last() else return false
   now.record == was.record
     and now.replies == was.replies + [reply]
-    and is_as_sent(db, reply.entry, form)
+    and is_as_sent(db.institutions, reply.entry, form)
     and reply.standing == standing_of_new(form, is_set_aside)
     and reply.logged == Stamp { by: tx.user_id, at: tx.now }
     and reply.history.is_empty()
@@ -113,7 +113,7 @@ pub spec fn is_corrected(
     (was.replies.get(number - 1), now.replies.get(number - 1)) else return false
   now.record == was.record
     and now.replies == was.replies.with_item_at(number - 1, after)
-    and is_as_sent(db, after.entry, form)
+    and is_as_sent(db.institutions, after.entry, form)
     and is_revised(before, after, tx, after.entry, standing_of_corrected(before, form))
 }
 
@@ -166,14 +166,27 @@ pub spec fn has_stepped(
   }
 }
 
-// The user may change each of them, none becomes a repeat, and the collection then adds up.
 pub spec fn can_step(collection: Collection, tx: Tx, numbers: [Int], standing: Standing) -> Bool {
-  was = collection.said()
-  now = range_list(0, was.size)
+  statements = counted(stepped(collection.said(), numbers, standing))
+  may_step_all(collection, tx, numbers, standing)
+    and add_up(collection.record.count, collection.record.first, statements)
+}
+
+pub spec fn stepped(was: [Said], numbers: [Int], standing: Standing) -> [Said] {
+  range_list(0, was.size)
     .map(i => if numbers.has(i + 1) { Said { ..was[i], standing } } else { was[i] })
+}
+
+// The user may change each of them, and none becomes a repeat.
+pub spec fn may_step_all(
+  collection: Collection,
+  tx: Tx,
+  numbers: [Int],
+  standing: Standing,
+) -> Bool {
+  (was, now) = (collection.said(), stepped(collection.said(), numbers, standing))
   numbers.all(number => may_step(collection, tx, number, standing))
-    and (every i in 0..was.size { now[i] == was[i] or not repeats_another(now, i + 1) })
-    and add_up(collection.record.count, collection.record.first, counted(now))
+    and every i in 0..was.size { now[i] == was[i] or not repeats_another(now, i + 1) }
 }
 
 pub spec fn may_step(collection: Collection, tx: Tx, number: Int, standing: Standing) -> Bool {

@@ -25,13 +25,13 @@ pub InstitutionIndexes is store.Indexes<Int, SavedInstitution> {
   }
 }
 
+pub type Institutions = store.Table<Int, SavedInstitution, store.InMemory, InstitutionIndexes>
 pub type Notes = store.Table<(Int, Int), Private<Note>>  // by collection and number
 
 pub type State {
   // By user id. Show these to others, and not email addresses.
   pub names: store.Table<Text, UserName> = store.Table(),
-  pub institutions: store.Table<Int, SavedInstitution, store.InMemory, InstitutionIndexes> =
-    store.Table(),
+  pub institutions: Institutions = store.Table(),
   pub collections: store.Table<Int, Collection> = store.Table(),
   pub last_collection: Int = 0,
   pub letters: store.Table<(Int, Int), Letter> = store.Table(),  // by collection and number
@@ -53,22 +53,19 @@ pub spec fn State.differs_only_in_notes(self, other: State) -> Bool {
   identical(self, State { ..other, notes: @notes })
 }
 
-// Nothing has changed, except that institutions may have been added.
-pub spec fn State.only_adds_institutions(self, was: State) -> Bool {
-  none_changed = every id: Int {
-    was.institutions.row(id) is none or @institutions.row(id) == was.institutions.row(id)
-  }
-
-  none_changed and identical(self, State { ..was, institutions: @institutions })
-}
-
-// The same, but this one collection may have changed too.
+// Nothing has changed but this one collection, except that institutions may have been added.
 pub spec fn State.only_changes_collection(self, was: State, id: Int) -> Bool {
   others_same = every other: Int {
     other == id or @collections.row(other) == was.collections.row(other)
   }
 
-  others_same and @only_adds_institutions(State { ..was, collections: @collections })
+  others_same
+    and only_gains(@institutions, was.institutions)
+    and identical(self, State { ..was, collections: @collections, institutions: @institutions })
+}
+
+pub spec fn only_gains(now: Institutions, was: Institutions) -> Bool {
+  every id: Int { was.row(id) is none or now.row(id) == was.row(id) }
 }
 
 pub const database = saved_state.Database<State>.new()
