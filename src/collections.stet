@@ -7,7 +7,7 @@ import ../share/reply { why_not }
 import ../share/trail { Totals }
 import ./access
 import ./account
-import ./institutions
+import ./institutions { can_be_name, is_named }
 import ./records { Collection, Letter, Record, Reply, Stamp }
 import ./state { State }
 
@@ -84,6 +84,14 @@ pub fn signature(db: State, stamp: Stamp) -> Signature {
 }
 
 export mutation add(officer: Staff, edit db: State, origin: Origin) -> Int {
+  claim if can_be_name(origin.first_institution) { succeeds }
+  claim if succeeds {
+    not (old db).collections.has(result)
+      and db.collections.row(result) is some(saved)
+      and saved.replies.is_empty()
+      and is_record_of(db, saved.record, origin)
+  }
+
   db.last_collection += 1
   id = db.last_collection
   if db.collections.has(id) { panic("no id is given out twice") }
@@ -129,6 +137,12 @@ pub fn save(edit db: State, user: User, id: Int, collection: Collection, changed
   }
 
   db.collections.put(id, collection)
+}
+
+spec fn is_record_of(db: State, record: Record, origin: Origin) -> Bool {
+  Origin { title, count, first_institution, year, source } = origin
+  record == Record { title, count, first: record.first, year, source }
+    and is_named(db.institutions, record.first, first_institution)
 }
 
 fn origin_of(record: Record, names: Names) -> Origin {

@@ -143,6 +143,24 @@ test "four researchers each log a transfer of 15 out of 40 at once, and two succ
   })
 }
 
+test "two researchers log one letter at once, and it's saved once, with one new institution" {
+  play(() => {
+    id = add_baskets(signed_in("officer"))
+    researchers = [joined("ann"), joined("bo")]
+    simulate(only: [], () => {
+      answers = tasks.map_index(2, i => {
+        passing = reply_from("Harlow Museum", returned: 2, passed: [(["Kell", "KELL"][i], 5)])
+        researchers[i].post_call(Server.replies.log(id, passing))
+      })
+
+      expect answers.count(answer => answer.status() == 200) == 1
+      expect answers.count(answer => answer.contains("in the book already, as no. 1.")) == 1
+      book = researchers[0].send(Server.collections.open(id))
+      expect book.replies.size == 1 and book.names.by_id.size == 2
+    })
+  })
+}
+
 test "a reply is saved once, even if the server crashes or its disk fails" {
   play(() => {
     (ann, id) = (joined("ann"), add_baskets(signed_in("officer")))
