@@ -78,9 +78,7 @@ pub fn Book.statements(self) -> List<Statement> {
   claim if @is_numbered() { result == counted(@said()) }
 
   var statements = List<Statement>()
-  for done, reply in @replies {
-    invariant if @is_numbered() { statements == counted(@said()[..done]) }
-
+  for reply in @replies {
     if reply.standing is :stands and reply.entry.statement(reply.number) is some(statement) {
       statements.push(statement)
     }

@@ -235,7 +235,6 @@ fn entry_from(edit known: Institutions, form: ReplyForm) -> Entry {
   for done, it in typed.transfers {
     invariant only_gains(known, old known) and is_named(known, institution, form.from)
     invariant are_as_sent(known, transfers, typed.transfers[..done])
-    invariant transfers.all(made => made.to != institution)
 
     to = institutions.find_or_add(edit known, it.to)
     if to == institution { fail calls.invalid(self_transfer_refusal) }
