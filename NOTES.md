@@ -7,6 +7,7 @@
 The numbers
 - Items held, returned and unexplained add up to the collection's original count, and none of the three is below zero.
 - No institution passes on more than it received. What it holds, has returned and has passed on don't come to more than that either.
+- The replies that count are those that stand and give figures. The server and the page count the same ones.
 - Counted replies add up exactly when all three of these are so, whatever order they were logged in. Replies that add up together can all be counted, and replies that don't never are.
   1. What each institution holds, has returned and has passed on comes to no more than all that reached it, including what came back. The latest reply says what's held. Of two with one date, the one logged last does.
   2. No earlier reply says that its writer held more than all that reached it.
@@ -22,6 +23,10 @@ Who may see and do what
 
 The record
 - No letter or reply is ever erased. A mistake is corrected or struck out, and a reply keeps what it said before.
+- A reply is saved as it was sent. Logging or changing one leaves the others alone.
+- No reply passes items to its own writer, even if it's set aside or struck out.
+- No two replies in a collection have the same writer, date and figures, unless one is struck out. The order and years of their transfers don't tell them apart.
+- No letter or reply is given a date that hasn't begun anywhere in the world.
 - No two institutions have the same name, whatever its capitals.
 
 ## Other rules that a user would notice
@@ -29,12 +34,11 @@ The record
 - Items that were lost or destroyed stay unexplained, so the institution stays on the list to write to.
 - A reply that claims too much is refused, unless it's set aside. It's then kept and flagged, and counts for nothing until someone counts it.
 - A reply may have no figures, and may come from an institution that isn't on the trail.
-- A reply with the same writer, date and figures as another is refused as a repeat, unless that one is struck out.
+- A reply that repeats another is refused, and the refusal gives the other's number.
 - A change is refused if it would stop another reply from adding up, and the refusal names that reply.
 - The sum beside a reply's form warns exactly when counting those figures would be refused. It doesn't warn of a repeat or a date that hasn't come.
 - Several of a collection's replies can be counted in one step, or set aside in one step, by someone who may change each of them. Either all change or none does, and each records who changed it. One that's that way already is left as it is. The step is refused if one of them isn't as the screen shows it, or has changed since it was selected.
-- Items may go back to an earlier institution, which then counts them as received again. None passes items to itself.
-- A letter or a reply can't have a date that hasn't begun anywhere in the world.
+- Items may go back to an earlier institution, which then counts them as received again.
 - After a letter, or a reply with no figures, an institution has 60 days before it's due another letter. One whose figures leave items unexplained is due at once. Those that are due are listed first, and then by their counts.
 - The app drafts and records letters, but doesn't send them. A logged letter can be struck out, but not edited.
 - Typing a name that's new adds that institution. An institution can be renamed, but never removed.

@@ -9,24 +9,42 @@ Open the address that it prints, and sign in as that first officer. Set your nam
 NOTES.md has the rules and the open questions. To read the code, start with share/adding_up.stet for what it means to add up, share/trail.stet for the arithmetic, src/state.stet for what's saved and its rules, and src/access.stet for who may do what. The screens are in site/src/.
 
 ## What's proved
-`stet prove` shows these for every input, taking Stet's store and sign-in on trust.
-- In any trail, the items held, returned and unexplained add up to the original count, and none is below zero. No institution passes on, holds or returns more than it received.
-- Replies make a trail exactly when they keep the three rules in NOTES.md. So if any order of their transfers would do, it's found. Every save checks that they make one, and refuses otherwise.
-- In that trail, each institution holds what its latest reply says, and each reply's returns and transfers are counted once, for the institutions that it names.
-- A trail's shortfalls are just the institutions that have items to explain, each with its count, and they add up to the unexplained total.
-- Only an officer enters, corrects or removes a collection, or writes or deletes a cultural note.
+`stet prove` shows these for every input, taking Stet's store, sign-in and JSON on trust. A proof covers the calls that return, so it doesn't rule out a panic, or the store's refusing a change when it's full.
+
+The numbers
+- The replies that count are just those that stand and give figures, each once, in the order logged. The server and the page pick the same ones, and get the same accounts from them (share/counting.stet).
+- Those make a trail exactly when they keep the three rules in NOTES.md. So if any order of their transfers would do, it's found. Every save checks that they make one, and refuses otherwise.
+- In that trail, each institution holds what its latest reply says, and each reply's returns and transfers are counted once, for the institutions that it names. None passes on, holds or returns more than it received.
+- The items held, returned and unexplained add up to the original count, and none is below zero.
+- Both lists to write to, as the server sends them, have an institution once for each collection in which it has items to explain, and never otherwise. Each row has the right count, title and name. Those marked as due come first, and then the larger counts. Working out which are due is only tested.
+- The page's check of a reply that isn't counted yet passes exactly when the collection would add up with it. Reading that reply from the form is only tested.
+
+What's saved (src/reply_promises.stet)
+- A reply is saved as it was sent, in its sender's name, and nothing else changes but that new institutions are added. One with real names, a date that has come and no transfer to its own writer is refused only if it's a repeat or doesn't add up. The same goes for a correction, by someone who may make it, from a screen that's up to date. What its form starts with is only tested.
+- A step on one or several replies gives every one of them the new standing, records who did that, and changes nothing else. If it's refused, nothing changes. It's accepted exactly when each is as it was shown and is theirs to change, none that's being set aside lacks figures, none becomes a repeat, and the collection then adds up.
+- A valid letter or new collection is accepted, and saved as it was sent.
+
+For every route, including any that's added later (src/state.stet, where each is also checked at every change)
+- No reply passes items to its own writer, or repeats another unless one is struck out. No letter or reply is given a date that hasn't begun anywhere.
 - No letter or reply is erased, and a reply keeps what it said before. Each is logged in its author's name, and changed only by them or an officer.
-- One function can look inside a cultural note, and it refuses anyone but an officer. The seven queries that a researcher may call give the same answers whatever the notes are (src/privacy.stet).
+- Only an officer enters, corrects or removes a collection, writes or deletes a cultural note, or sets someone else's name. No institution is removed.
+
+Who gets in, and the cultural notes
+- The sign-up call always refuses. That an invitation comes only from an officer, and lets in only its addressee, is left to Stet and to tests.
+- Outside src/state.stet, code can't read, count or look for a note unless it's running for an officer. The compiler checks that, so it covers a new query or mutation too.
+- Today's seven queries and nine writes to the book that are open to a researcher give the same answers and refusals, and save the same, whatever the notes are (src/privacy.stet). That list is kept by hand.
+- Only src/notes.stet can get at a note's words, and its three mutations change nothing but notes. An officer's other calls may count the notes, as removing a collection does.
 
 ## What's only tested
-- That what someone types is what's saved, and that the right replies go into a trail.
+- Everything that's drawn on the page or read from its forms, including the drawing, the drafted letters and the figures in the sum beside a form.
+- When an institution is due another letter.
+- Each institution's totals over all the collections, and the rest of what's sent for display, such as letters, signatures and a reply's history.
+- What's saved when a collection is corrected, or an institution or a note is edited.
 - Which reply a refusal names, and the figures that it gives.
-- That several replies change together or not at all.
-- Everything on the page, including the drawing, the drafted letters, that the sum beside the form agrees with saving, and how shortfalls become the ordered list to write to.
-- That a researcher's writes tell them nothing about the notes, and that visitors and people who have left are refused.
-- Several people acting at once, screens that are out of date, lost answers and crashes.
+- That visitors and people who have left are refused, and that only an officer manages people.
+- Several people acting at once, lost answers and crashes, and that a form from a screen that's out of date is refused.
 
-Two rules are checked at every change, and tested: only an officer sets someone else's name, and nothing refers to a collection or an institution that isn't in the book.
+Two rules are checked at every change, and tested: nothing refers to a collection or an institution that isn't in the book, and no two institutions have one name.
 
 Nothing checks timing. Open pages refresh after a change, so a researcher who watched the network might tell that something was saved, though not what. Notes aren't encrypted, so whoever can read the server's disk or its backups can read them.
 
@@ -40,6 +58,6 @@ For a hosting service, run `stet release --verify --target x86_64-linux-gnu` and
 - HOST=0.0.0.0 serves other machines, and PORT is 8080 by default. HOSTS lists the names that people call it by, separated by commas, such as notes.example.com or a router's nas.lan or nas.fritz.box. The server refuses any other, apart from an address or a local name such as localhost.
 - STET_BEHIND_PROXY=https says that a proxy in front of it handles TLS. With no proxy, as on a local network, set it to `none`. Passwords and cookies then travel unencrypted.
 - DATA is the folder that it saves in, which has to be on a disk that lasts. After the first start, set DATA_THERE=1, so that it won't start empty if that disk is missing. Back it up with `out/backup --from FOLDER --to NEW_FOLDER`, and never with cp.
-- The server won't start on a book whose counted replies break the three rules, and its log gives the collection's number. A release from before the second rule could save one. Correct or set aside the reply in that release, and then upgrade. Don't skip the check as the log offers, since the lists would then fail for everyone.
+- The server won't start on a book whose counted replies break the three rules, and its log gives the collection's number. A release from before the second rule could save one. Correct or set aside the reply in that release, and then upgrade. Don't skip the check as the log offers, since the lists would then fail for everyone. Nor will it start on a book with a repeated reply or a transfer to oneself, though every release has refused those.
 - ADMIN_EMAIL and ADMIN_PASSWORD add the first officer. Use an address that only the officer reads, since its mail can reset the password. If no officer can sign in, a new address adds another. Officers can demote or disable each other.
 - SMTP is the mail relay's HOST:PORT, and SMTP_LOGIN is user:password@HOST if it needs a login. MAIL_FROM is the sender's address, and SITE_URL is where a mail's links lead.

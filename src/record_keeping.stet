@@ -1,5 +1,5 @@
 // How a collection's replies may change, for `State.rules`. These don't call the code that makes
-// the changes, so that a slip there is caught here.
+// the changes, so that a slip there is caught here. They do share `find_repeated`, which is proved.
 import time
 import ../share/reply { Entry }
 import ./records { Reply, said_in }

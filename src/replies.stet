@@ -13,9 +13,9 @@ import ./record_keeping { erases_nothing, is_signed_by, passes_to_itself }
 import ./records { Collection, Reply, Stamp }
 import ./repeats { find_repeated, repeats_another }
 import ./reply_promises {
-  are_as_sent, has_good_names, is_as_sent, is_well_formed, is_logged, standing_of_new, would_fit,
-  can_step, has_stepped, is_corrected, is_current, is_step, may_correct, may_step, may_step_all,
-  stepped, sent_over, standing_of_corrected,
+  are_as_sent, can_step, has_good_names, has_stepped, is_as_sent, is_corrected, is_current,
+  is_logged, is_step, is_well_formed, may_correct, may_step, may_step_all, sent_over,
+  standing_of_corrected, standing_of_new, stepped, would_fit,
 }
 import ./state { Institutions, State, only_gains }
 
