@@ -14,7 +14,7 @@ import ./records { Collection, Reply, Stamp }
 import ./repeats { find_repeated, repeats_another }
 import ./reply_promises {
   are_as_sent, can_step, has_good_names, has_stepped, is_as_sent, is_corrected, is_current,
-  is_logged, is_step, is_well_formed, may_correct, may_step, may_step_all, sent_over,
+  is_logged, is_misfit, is_step, is_well_formed, may_correct, may_step, may_step_all, sent_over,
   standing_of_corrected, standing_of_new, stepped, would_fit,
 }
 import ./state { Institutions, State, only_gains }
@@ -38,12 +38,13 @@ export mutation log(
 
   // A well-formed reply is refused only if it's a repeat or doesn't add up.
   claim if fails and (old db).collections.row(id) is some(was) and is_well_formed(reply, tx.now) {
-    any entry: Entry {
-      is_as_sent(db.institutions, entry, reply) and not would_fit(was, was.replies.size + 1, Said {
-        entry,
-        standing: standing_of_new(reply, is_set_aside),
-      })
-    }
+    is_misfit(
+      db.institutions,
+      was,
+      was.replies.size + 1,
+      reply,
+      standing_of_new(reply, is_set_aside),
+    )
   }
 
   var collection = access.collection(db, user, id)
@@ -85,12 +86,13 @@ export mutation correct(
       and may_correct(was, tx, number)
       and sent_over(old db, user, was.replies[number - 1], change) is some(form)
       and is_well_formed(form, tx.now) {
-    any entry: Entry {
-      is_as_sent(db.institutions, entry, form) and not would_fit(was, number, Said {
-        entry,
-        standing: standing_of_corrected(was.replies[number - 1], form),
-      })
-    }
+    is_misfit(
+      db.institutions,
+      was,
+      number,
+      form,
+      standing_of_corrected(was.replies[number - 1], form),
+    )
   }
 
   var collection = access.collection(db, user, id)
@@ -106,6 +108,8 @@ export mutation correct(
   standing: Standing = if entry.figures is none { :stands } else { saved.standing }
   prove standing == standing_of_corrected(saved, form) and is_as_sent(db.institutions, entry, form)
   prove (old db).collections.row(id) == collection and is_place_in(collection.said(), number)
+  prove would_fit(collection, number, Said { entry, standing })
+    or is_misfit(db.institutions, collection, number, form, standing)
   revise(edit collection, tx, number, entry, standing)
   collections.save(edit db, user, id, collection, changed: [number])
   ReplyForm.of(entry, institutions.names(user, db))

@@ -57,6 +57,19 @@ pub spec fn would_fit(collection: Collection, number: Int, reply: Said) -> Bool 
     and add_up(collection.record.count, collection.record.first, counted(replies))
 }
 
+// Saved as it was sent, the form wouldn't fit.
+pub spec fn is_misfit(
+  known: Institutions,
+  collection: Collection,
+  number: Int,
+  form: ReplyForm,
+  standing: Standing,
+) -> Bool {
+  any entry: Entry {
+    is_as_sent(known, entry, form) and not would_fit(collection, number, Said { entry, standing })
+  }
+}
+
 // There's nothing to set aside in a reply with no figures.
 pub spec fn standing_of_new(form: ReplyForm, is_set_aside: Bool) -> Standing {
   if is_set_aside and form.figures is not none { :set_aside } else { :stands }
