@@ -1,0 +1,56 @@
+#!/usr/bin/env node
+// A request may use 256 MiB. This grows the book past that, with no large collection in it, and
+// checks that it can still be read. A scene can't show this, since it has no memory limit.
+import assert from "node:assert/strict";
+import { spawn } from "node:child_process";
+import { randomUUID } from "node:crypto";
+
+const { PROGRAM, URL: site } = process.env;
+const officer = { email: "officer@example.com", password: "a-long-password" };
+const collections = 30, changes = 6, transfers = 60_000;
+let cookie = "";
+
+async function call(name, args = {}) {
+  const reply = await fetch(`${site}/_calls/${name}`, {
+    method: "POST",
+    headers: { "content-type": "application/json", "idempotency-key": randomUUID(), cookie },
+    body: JSON.stringify(args),
+  });
+
+  cookie ||= reply.headers.getSetCookie().map(line => line.split(";")[0]).join("; ");
+  const text = await reply.text();
+  assert.ok(reply.ok, `${name} got ${reply.status}: ${text.slice(0, 200)}`);
+  return JSON.parse(text);
+}
+
+// Each change to a reply keeps a copy of what it said before.
+async function add_collection() {
+  const origin = { title: "Baskets", count: 40, first_institution: "Harlow", source: "" };
+  const id = await call("collections/add", { origin });
+  const figures = { held: 0, returned: 0, transfers: Array(transfers).fill({ to: "K", count: 1 }) };
+  const reply = { from: "Harlow", dated: "2020-01-01", gist: "A long list.", figures };
+  const number = await call("replies/log", { id, reply, is_set_aside: true });
+  for (let revision = 0; revision < changes; revision++) {
+    const standing = revision % 2 ? "set_aside" : "struck";
+    await call("replies/set_standing", { id, seen: { number, revision }, standing });
+  }
+}
+
+const server = spawn(PROGRAM, {
+  env: { ...process.env, ADMIN_EMAIL: officer.email, ADMIN_PASSWORD: officer.password },
+  stdio: ["ignore", "pipe", "ignore"],
+  timeout: 120_000,
+});
+
+try {
+  await new Promise((resolve, reject) => {
+    server.stdout.once("data", resolve);  // It prints a line when it's ready.
+    server.once("exit", () => reject(new Error("the server didn't start")));
+  });
+
+  await call("account/sign_in", officer);
+  for (let i = 0; i < collections; i++) await add_collection();
+  assert.equal((await call("collections/list")).length, collections);
+} finally {
+  server.kill();
+}
