@@ -36,6 +36,17 @@ async function add_collection() {
   }
 }
 
+// Every query that reads the book, with its arguments and a test of its answer.
+const reads = [
+  ["collections/list", {}, all => all.length === collections],
+  ["collections/open", { id: 1 }, book => book.replies[0].history.length === changes],
+  ["institutions/list", {}, ([harlow]) => harlow.unexplained === 40 * collections],
+  ["institutions/names", {}, names => names.by_id.length === 2],
+  ["leads/in_all", {}, leads => leads.length === collections],
+  ["leads/in_collection", { id: 1 }, leads => leads.length === 1],
+  ["notes/list", { id: 1 }, notes => notes.length === 0],
+];
+
 const server = spawn(PROGRAM, {
   env: { ...process.env, ADMIN_EMAIL: officer.email, ADMIN_PASSWORD: officer.password },
   stdio: ["ignore", "pipe", "ignore"],
@@ -50,7 +61,10 @@ try {
 
   await call("account/sign_in", officer);
   for (let i = 0; i < collections; i++) await add_collection();
-  assert.equal((await call("collections/list")).length, collections);
+
+  const answers = await Promise.allSettled(reads.map(([name, args]) => call(name, args)));
+  assert.deepEqual(answers.flatMap(answer => answer.reason?.message ?? []), []);
+  reads.forEach(([name, , is_right], i) => assert.ok(is_right(answers[i].value), name));
 } finally {
   server.kill();
 }
