@@ -22,9 +22,8 @@ pub fn collection(db: State, _user: User, id: Int) -> Collection {
   db.collections.get(id) else fail calls.not_found("That collection isn't in the book.")
 }
 
-pub fn collections(db: State, _user: User) -> List<(Int, Collection)> {
-  db.collections.all().to_list()
-}
+// Get the collections one at a time, since a copy of them all may not fit in a request's memory.
+pub fn collection_ids(db: State, _user: User) -> List<Int> { db.collections.all().keys() }
 
 // A collection's letters, with their numbers.
 pub fn letters(db: State, _user: User, id: Int) -> List<(Int, Letter)> {

@@ -21,11 +21,11 @@ export query list(user: User, db: State) -> List<Summary> {
   }
 
   names = institutions.names(user, db)
-  access.collections(db, user).map(((id, collection)) => Summary {
-    id,
-    origin: origin_of(collection.record, names),
-    totals: collection.trail().totals(),
-  })
+  access.collection_ids(db, user).map(id => summary_of(id, access.collection(db, user, id), names))
+}
+
+fn summary_of(id: Int, collection: Collection, names: Names) -> Summary {
+  Summary { id, origin: origin_of(collection.record, names), totals: collection.trail().totals() }
 }
 
 export query open(user: User, db: State, id: Int) -> Book {

@@ -22,7 +22,7 @@ pub data ListedInstitution {
 pub ListedInstitution is fields.Fields
 
 export query list(user: User, db: State) -> List<ListedInstitution> {
-  trails = access.collections(db, user).map(((_, collection)) => collection.trail())
+  trails = access.collection_ids(db, user).map(id => access.collection(db, user, id).trail())
   access.institutions(db, user).map(((id, saved)) => listed(id, saved.details, trails))
 }
 

@@ -35,18 +35,18 @@ export query in_all(user: User, db: State, now: Now) -> List<Lead> {
   claim succeeds and is_in_order(result)
 
   names = institutions.names(user, db)
-  collections = access.collections(db, user)
+  ids = access.collection_ids(db, user)
   var leads = List<Lead>()
-  for done, (id, collection) in collections {
+  for done, id in ids {
     invariant every other: Int, institution: Int {
-      times_listed(leads, other, institution) == Int(
-        collections[..done].any(it => it.0 == other) and left_to_explain(db, other, institution) > 0
-      )
+      times_listed(leads, other, institution)
+        == Int(ids[..done].has(other) and left_to_explain(db, other, institution) > 0)
     }
 
     invariant every lead in leads { is_true_of(db, lead) }
 
-    leads.append(leads_of(id, collection, access.letters(db, user, id), names, time.date(now)))
+    (collection, letters) = (access.collection(db, user, id), access.letters(db, user, id))
+    leads.append(leads_of(id, collection, letters, names, time.date(now)))
   }
 
   in_order(leads)
