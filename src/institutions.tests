@@ -1,9 +1,11 @@
 import test_tabs { css }
 import server/scenarios
-import ./account { joined }
+import ./account { joined, signed_in }
+import ./collections { add_baskets }
 import ./main { play }
 import ./office { busy_office, kell }
-import ./replies { rows }
+import ./replies { log_reply, reply_from, rows }
+import ./leads
 
 with scenarios
 
@@ -53,5 +55,14 @@ test "an institution that's renamed keeps its place in every trail" with test_ta
     renaming = Edit.of(Institution { name: kell }, Institution { name: "Kell University" })
     _ = ann.send(Server.institutions.update(2, renaming))
     expect rows(ann.open_tab("/collections/2")) == ["Kell University | 18 | 0 | 14 | 4 | 0"]
+  })
+}
+
+test "a name with a stray space doesn't split an institution's trail in two" {
+  play(() => {
+    (ann, id) = (joined("ann"), add_baskets(signed_in("officer")))
+    log_reply(ann, id, reply_from("Harlow Museum", held: 30, passed: [("Kell  College", 10)]))
+    log_reply(ann, id, reply_from("Kell College", held: 10))
+    expect ann.send(Server.leads.in_all()).is_empty()
   })
 }
