@@ -1,7 +1,9 @@
 import test_tabs { css }
 import server/scenarios
+import ../share/book { Origin }
 import ./account { joined, signed_in }
-import ./collections { add_baskets }
+import ./collections { add_baskets, baskets }
+import ./letters { log_letter }
 import ./main { play }
 import ./office { busy_office, kell }
 import ./replies { log_reply, reply_from, rows }
@@ -64,5 +66,25 @@ test "a name with a stray space doesn't split an institution's trail in two" {
     log_reply(ann, id, reply_from("Harlow Museum", held: 30, passed: [("Kell  College", 10)]))
     log_reply(ann, id, reply_from("Kell College", held: 10))
     expect ann.send(Server.leads.in_all()).is_empty()
+  })
+}
+
+test "wherever it's typed, a name that reads like one in the book means that institution" {
+  typed = each("Kell  College", "kell\u{a0}college", "Kell Col\u{ad}lege\u{200b}")
+  play(() => {
+    officer = signed_in("officer")
+    id = add_baskets(officer)
+    log_reply(officer, id, reply_from("Harlow Museum", passed: [(kell, 1)]))
+    log_reply(officer, id, reply_from("Harlow Museum", passed: [(typed, 2)]))
+    log_reply(officer, id, reply_from(typed, held: 3))
+    log_letter(officer, id, typed, "2027-02-01")
+    _ = officer.send(Server.collections.add(Origin { ..baskets, first_institution: typed }))
+
+    twin = Institution { name: typed }
+    renaming = Edit.of(Institution { name: "Harlow Museum" }, twin)
+    expect officer.send(Server.institutions.add(twin)) fails e and e.field == "name"
+    expect officer.send(Server.institutions.update(1, renaming)) fails e and e.field == "name"
+    listed = officer.send(Server.institutions.names())
+    expect listed.by_id.values() == ["Harlow Museum", kell] and listed.find(typed) == 2
   })
 }

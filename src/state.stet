@@ -6,6 +6,7 @@ import server/members
 import server/private_rows { Private }
 import server/saved_state
 import server/store
+import ../share/names { reading_of }
 import ./record_keeping {
   adds_no_future_date, adds_no_repeat, adds_no_self_transfer, changes_only_own, erases_nothing,
   has_begun, is_signed_by,
@@ -17,11 +18,13 @@ import ./roles { officer_rank }
 pub type UserName = Text
   where not it.is_blank() and it.char_count() <= 100, "Enter a name of up to 100 characters."
 
-pub data InstitutionIndexes { name: store.Index<Text> }
+// `reading` isn't unique, since an older book may have two names that read the same.
+pub data InstitutionIndexes { name: store.Index<Text>, reading: store.Index<Text> }
 
 pub InstitutionIndexes is store.Indexes<Int, SavedInstitution> {
   fn add_keys(edit self, _id: Int, institution: SavedInstitution) {
     @name.add_unique(unicode.name_key(institution.details.name))
+    @reading.add(reading_of(institution.details.name))
   }
 }
 
@@ -99,6 +102,14 @@ pub State is saved_state.Stored {
     none_removed = institutions.all_changes(before.institutions, (_, _, now) => now is not none)
     kept_institutions = tx.keeps_rule("an institution is never removed", none_removed)
     proved require kept_institutions
+
+    none_alike = institutions.all_new_values(
+      before.institutions,
+      it => reading_of(it.details.name),
+      reading => institutions.count_by(it => it.reading, reading) == 1,
+    )
+
+    tx.guard_rule("no institution is given a name that reads like another's", none_alike)
 
     same_origins =
       collections.all_changes(before.collections, (_, was, now) => was?.record == now?.record)

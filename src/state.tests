@@ -68,6 +68,20 @@ test "an institution is never removed" {
   expect not is_allowed("officer", db => db.institutions.remove(2))
 }
 
+test "no institution is given a name that reads like another's" {
+  (id, name) = (each(1, 4), each("Kell  College", "Kell\u{a0}College", "Kell Colleges"))
+  expect is_allowed("ann", db => db.institutions.put(id, named(name))) == (name == "Kell Colleges")
+}
+
+test "two that already read alike can be edited, and told apart" {
+  var before = sample_state()
+  before.institutions.put(4, named("Kell  College"))
+  details = Institution { name: each("Kell  College", "Kell Annex"), place: "Kell" }
+  expect is_allowed("ann", before: before, db => db.institutions.put(4, SavedInstitution {
+    details,
+  }))
+}
+
 test "only an officer enters, corrects or removes a collection" {
   user = each("officer", "ann", "")
   untraced = Collection { record: baskets(50).record }

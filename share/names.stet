@@ -1,0 +1,17 @@
+// When two names are the same to someone who reads them.
+import unicode
+
+// The same for names that differ only in capitals, spacing, invisible characters or the curl of an
+// apostrophe, as names that are pasted or typed on a phone do.
+pub fn reading_of(name: Str) -> Text { reading_of_key(unicode.name_key(name)) }
+
+fn reading_of_key(key: Str) -> Text {
+  var visible = ""
+  for c in key.chars {
+    if not unicode.is_default_ignorable(c) {
+      visible.push_char(if c is '‘' | '’' { '\'' } else { c })
+    }
+  }
+
+  unicode.words(visible).join(" ")
+}
