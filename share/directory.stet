@@ -1,5 +1,6 @@
 // How the book describes an institution. A form shows the message that follows each `where`.
 import unicode
+import ./names { reading_of }
 
 pub type InstitutionName = Text
   where not it.is_blank() and it.char_count() <= 150, "Enter a name of up to 150 characters."
@@ -18,6 +19,7 @@ pub fn Names.of(self, id: Int) -> InstitutionName {
 
 // Finds an institution as the server would, by a name that someone has typed.
 pub fn Names.find(self, typed: Str) -> Int? {
-  wanted = unicode.name_key(typed)
-  @by_id.keys().first_where(id => unicode.name_key(@of(id)) == wanted)
+  (spelling, reading) = (unicode.name_key(typed), reading_of(typed))
+  alike = @by_id.keys().filter(id => reading_of(@of(id)) == reading)
+  alike.first_where(id => unicode.name_key(@of(id)) == spelling) else alike.first()
 }

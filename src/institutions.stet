@@ -5,6 +5,7 @@ import fields
 import unicode
 import server/backend { User }
 import ../share/directory { Institution, InstitutionName, Names }
+import ../share/names { reading_of }
 import ../share/trail { Trail }
 import ./access
 import ./records { SavedInstitution }
@@ -61,13 +62,13 @@ export mutation update(
 }
 
 // What's the same in any two spellings of one name.
-pub spec fn key_of(typed: Str) -> Text { unicode.name_key(unicode.trim(typed)) }
+pub spec fn key_of(typed: Str) -> Text { reading_of(unicode.trim(typed)) }
 
 // Trimming leaves a name. A blank one doesn't fit its type, but no proof connects the two.
 pub spec fn can_be_name(typed: Str) -> Bool { InstitutionName.of(unicode.trim(typed)) is not none }
 
 pub spec fn is_named(known: Institutions, id: Int, typed: Str) -> Bool {
-  known.row(id) is some(it) and unicode.name_key(it.details.name) == key_of(typed)
+  known.row(id) is some(it) and reading_of(it.details.name) == key_of(typed)
 }
 
 // A reply often names an institution that nobody has heard of yet, which is then added.
@@ -85,8 +86,11 @@ fn add_new(edit known: Institutions, details: Institution) -> Int {
   id
 }
 
+// An older book may have two names that read the same, so the one that's spelled this way comes
+// first. Correcting a reply would otherwise move its items to the other.
 fn id_named(known: Institutions, name: Str) -> Int? {
-  known.find(it => it.name, unicode.name_key(name))?.0
+  if known.find(it => it.name, unicode.name_key(name)) is some((id, _)) { return id }
+  known.all_with_key(it => it.reading, reading_of(name)).keys().first()
 }
 
 // Returns the institution as it's to be saved.

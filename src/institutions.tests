@@ -88,3 +88,16 @@ test "wherever it's typed, a name that reads like one in the book means that ins
     expect listed.by_id.values() == ["Harlow Museum", kell] and listed.find(typed) == 2
   })
 }
+
+test "in an older book with names that read the same, each still means its own institution" {
+  spellings: List<Text> = ["Kell College", "Kell  College"]
+  var known = Institutions(), by_id = Map<Int, InstitutionName>()
+  for i, name in spellings {
+    known.insert(i + 1, SavedInstitution { details: Institution { name } })
+    by_id[i + 1] = name
+  }
+
+  (typed, id) = each(("KELL College", 1), ("KELL  College", 2), ("Kell\u{a0}College", 1))
+  expect find_or_add(edit known, typed) == id and Names { by_id }.find(typed) == id
+  expect checked(known, 2, Institution { name: spellings[1], place: "Kell" }).place == "Kell"
+}
