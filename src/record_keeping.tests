@@ -7,6 +7,7 @@ import ../share/reply { ReplyForm, Standing }
 import ./account { joined, signed_in }
 import ./collections { add_baskets, balance }
 import ./main { play }
+import ./office { busy_office }
 import ./replies { log_reply, reply_from, rows, totals }
 
 with scenarios
@@ -145,5 +146,13 @@ test "a reply that's set aside stays uncounted when it's corrected, even if it w
     expect totals(ann, id) == (0, 0, 40)
     ann.send(making(:stands, 1, revision: 1))
     expect totals(ann, id) == (0, 5, 35)
+  })
+}
+
+test "a researcher can't have the book say that the officer logged their replies" {
+  play(() => {
+    (officer, ann) = busy_office()
+    _ = ann.post_call(Server.account.rename(Edit.of("Ann Redfern", "Marie Tallis")))
+    expect officer.send(Server.collections.open(1)).replies[0].logged.name == "Ann Redfern"
   })
 }
