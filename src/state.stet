@@ -99,6 +99,15 @@ pub State is saved_state.Stored {
       tx.keeps_rule("only an officer can set someone else's name", only_own_name or is_officer)
     proved require kept_names
 
+    // A signature shows just the name, so that has to say who it was.
+    none_shared = names.all_new_values(
+      before.names,
+      name => reading_of(name),
+      reading => names.all().values().count(name => reading_of(name) == reading) == 1,
+    )
+
+    tx.guard_rule("nobody is given a name that reads like someone else's", none_shared)
+
     none_removed = institutions.all_changes(before.institutions, (_, _, now) => now is not none)
     kept_institutions = tx.keeps_rule("an institution is never removed", none_removed)
     proved require kept_institutions

@@ -63,6 +63,13 @@ test "only an officer can set someone else's name" {
   expect not is_allowed("bo", db => db.names.put("ann", "Ann"))
 }
 
+test "nobody is given a name that reads like someone else's" {
+  var before = sample_state()
+  before.names.put("officer", "Marie Tallis")
+  (user, name) = (each("ann", "officer"), each("Marie Tallis", "marie  TALLIS\u{200b}", "Marie"))
+  expect is_allowed(user, before: before, db => db.names.put("ann", name)) == (name == "Marie")
+}
+
 test "an institution is never removed" {
   expect is_allowed("ann", db => db.institutions.put(1, named("Harlow Gallery")))
   expect not is_allowed("officer", db => db.institutions.remove(2))
