@@ -2,6 +2,7 @@
 import calls { Edit }
 import server/backend { Password, Session, User }
 import ../share/joining { anyone_may_join }
+import ../share/names { reading_of }
 import ./access
 import ./account_mail
 import ./state { database, State }
@@ -19,8 +20,23 @@ export query me(user: User, db: State) -> Me {
 
 export mutation rename(user: User, edit db: State, change: Edit<UserName>) -> UserName {
   name = change.over(me(user, db).name)
-  db.names.put(user.id, name)
+  set_name(edit db, user.id, name)
   name
+}
+
+pub fn is_taken(db: State, name: Str) -> Bool {
+  db.names.all().values().any(other => reading_of(other) == reading_of(name))
+}
+
+pub fn set_name(edit db: State, user_id: Text, name: UserName) {
+  is_own = db.names.get(user_id) is some(was) and reading_of(was) == reading_of(name)
+  if not is_own and is_taken(db, name) {
+    fail calls.invalid(
+      "Someone else has that name. Add an initial, or something else to tell the two apart."
+    )
+  }
+
+  db.names.put(user_id, name)
 }
 
 // The page calls this twice: the first call mails a code, and the second brings it. Without that, a

@@ -22,8 +22,20 @@ pub fn add_first_officer() {
     "ADMIN_PASSWORD",
     database,
     Role.officer.rank(),
-    (draft, officer) => { draft.state.names.insert(officer.id, "Preservation Officer") },
+    (draft, officer) => {
+      draft.state.names.insert(officer.id, unused_title(draft.state))
+    },
   )
+}
+
+fn unused_title(db: State) -> UserName {
+  var title: UserName = "Preservation Officer", number = 1
+  while account.is_taken(db, title) {
+    number += 1
+    title = "Preservation Officer {number}"
+  }
+
+  title
 }
 
 pub data Person {
@@ -64,7 +76,7 @@ Invitation is backend.Change {
   fn save(self, staff: Staff, edit db: State, edit tx: Tx) {
     member = password_reset.invite(edit tx, @email, members.as_staff(staff), database)
     members.set_role(edit tx, member.id, @role.rank(), members.as_staff(staff), database)
-    db.names.put(member.id, @name)
+    account.set_name(edit db, member.id, @name)
   }
 }
 
