@@ -7,7 +7,9 @@ import ../share/book { Origin }
 import ../share/reply { FiguresForm, TransferForm }
 import ./account { joined, signed_in }
 import ./collections { add_baskets, balance, baskets }
+import ./letters { log_letter }
 import ./main { play }
+import ./record_keeping { correcting }
 
 with scenarios
 
@@ -93,6 +95,19 @@ test "a reply can't pass items to its own writer, or come from the future" {
       Server.replies.log(id, reply_from("Harlow Museum", dated: "2027-03-02"))
     ) fails e and e.message == "That date hasn't come yet."
     log_reply(ann, id, reply_from("Harlow Museum", dated: "2027-03-01"))
+  })
+}
+
+test "a reply or a letter can't be dated before 1492, as by typing 1027 for 2027" {
+  (early, refusal) = (each("1027-02-20", "1491-12-31"), "That date is too early. Check its year.")
+  play(() => {
+    (ann, id) = (joined("ann"), add_baskets(signed_in("officer")))
+    first = reply_from("Harlow Museum", held: 40, dated: "1492-01-01")
+    log_reply(ann, id, first)
+    mistyped = reply_from("Harlow Museum", held: 30, dated: early)
+    expect log_reply(ann, id, mistyped) fails e and e.message == refusal
+    expect ann.send(correcting(1, first, mistyped)) fails e and e.message == refusal
+    expect log_letter(ann, id, "Harlow Museum", early) fails e and e.message == refusal
   })
 }
 
