@@ -6,7 +6,7 @@ import ../share/directory { InstitutionName }
 import ./access
 import ./dates
 import ./institutions { can_be_name, is_named }
-import ./record_keeping { has_begun }
+import ./record_keeping { is_possible_date }
 import ./records { Letter, Stamp }
 import ./roles { officer_rank }
 import ./state { State }
@@ -15,7 +15,7 @@ pub data LetterForm { to: InstitutionName, dated: time.Date, text: LetterText }
 
 export mutation log(user: User, edit db: State, edit tx: Tx, id: Int, letter: LetterForm) {
   claim if (old db).collections.has(id)
-      and has_begun(letter.dated, tx.now)
+      and is_possible_date(letter.dated, tx.now)
       and can_be_name(letter.to) {
     succeeds
   }

@@ -61,11 +61,13 @@ pub fn passes_to_itself(entry: Entry) -> Bool {
   entry.figures is some(figures) and figures.transfers.any(it => it.to == entry.institution)
 }
 
-pub fn adds_no_future_date(time_now: Moment, was: [Reply], now: [Reply]) -> Bool {
+pub fn adds_only_possible_dates(time_now: Moment, was: [Reply], now: [Reply]) -> Bool {
   every i in 0..now.size {
-    was.get(i)?.entry.dated == now[i].entry.dated or has_begun(now[i].entry.dated, time_now)
+    was.get(i)?.entry.dated == now[i].entry.dated or is_possible_date(now[i].entry.dated, time_now)
   }
 }
 
-// The earliest time zone is 14 hours ahead of UTC.
-pub fn has_begun(dated: time.Date, now: Moment) -> Bool { dated <= time.date(now + 14h) }
+// It's in 1492 or later, and has begun somewhere. The earliest time zone is 14 hours ahead of UTC.
+pub fn is_possible_date(dated: time.Date, now: Moment) -> Bool {
+  dated.year >= 1492 and dated <= time.date(now + 14h)
+}

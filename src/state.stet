@@ -8,8 +8,8 @@ import server/saved_state
 import server/store
 import ../share/names { reading_of }
 import ./record_keeping {
-  adds_no_future_date, adds_no_repeat, adds_no_self_transfer, changes_only_own, erases_nothing,
-  has_begun, is_signed_by,
+  adds_only_possible_dates, adds_no_repeat, adds_no_self_transfer, changes_only_own, erases_nothing,
+  is_possible_date, is_signed_by,
 }
 import ./records { Collection, Letter, Note, SavedInstitution }
 import ./roles { officer_rank }
@@ -169,11 +169,19 @@ pub State is saved_state.Stored {
     )
     proved require kept_own_letters
 
-    none_early = collections.all_changes(before.collections, (_, was, now) => {
-      adds_no_future_date(tx.now, was?.replies else [], now?.replies else [])
-    }) and letters.all_new_values(before.letters, it => it.dated, dated => has_begun(dated, tx.now))
+    all_possible = collections.all_changes(before.collections, (_, was, now) => {
+      adds_only_possible_dates(tx.now, was?.replies else [], now?.replies else [])
+    })
+      and letters.all_new_values(
+        before.letters,
+        it => it.dated,
+        dated => is_possible_date(dated, tx.now),
+      )
 
-    kept_dates = tx.keeps_rule("nothing is given a date that hasn't begun anywhere", none_early)
+    kept_dates = tx.keeps_rule(
+      "nothing is given a date before 1492, or one that hasn't begun anywhere",
+      all_possible,
+    )
     proved require kept_dates
 
     same_notes = notes.all_changes(before.notes, (_, _, _) => false)

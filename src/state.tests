@@ -214,6 +214,14 @@ test "nothing is given a date that hasn't begun anywhere" {
   expect not may_revise(reply.entry, :stands)
 }
 
+test "nothing is given a date before 1492" {
+  dated = time.Date.parse(each("1491-12-31", "1492-01-01")) else never
+  letter = Letter { ..anns_letter(), dated }
+  expect is_allowed("ann", db => db.letters.put((1, 2), letter)) == (dated.year == 1492)
+  expect may_revise(Entry { ..baskets(40).replies[0].entry, dated }, :stands)
+    == (dated.year == 1492)
+}
+
 test "a letter is only ever struck out or restored" {
   expect not is_allowed("officer", db => db.letters.remove((1, 1)))
   expect not is_allowed("ann", db => db.letters.put((1, 1), Letter { ..anns_letter(), text: "Hi" }))
