@@ -29,7 +29,7 @@ export mutation log(user: User, edit db: State, edit tx: Tx, id: Int, letter: Le
   }
 
   _ = access.collection(db, user, id)
-  dates.check_not_future(letter.dated, tx.now)
+  dates.check_possible(letter.dated, tx.now)
   institution = institutions.find_or_add(edit db.institutions, letter.to)
   logged = Stamp { by: tx.user_id, at: tx.now }
   number = db.letters.count_under(id) + 1

@@ -48,7 +48,7 @@ export mutation log(
   }
 
   var collection = access.collection(db, user, id)
-  dates.check_not_future(reply.dated, tx.now)
+  dates.check_possible(reply.dated, tx.now)
   collection.replies.push(Reply {
     entry: entry_from(edit db.institutions, reply),
     standing: if is_set_aside and reply.figures is not none { :set_aside } else { :stands },
@@ -103,7 +103,7 @@ export mutation correct(
 
   form = change.over(ReplyForm.of(saved.entry, institutions.names(user, db)))
   prove sent_over(db, user, saved, change) == form
-  dates.check_not_future(form.dated, tx.now)
+  dates.check_possible(form.dated, tx.now)
   entry = entry_from(edit db.institutions, form)
   standing: Standing = if entry.figures is none { :stands } else { saved.standing }
   prove standing == standing_of_corrected(saved, form) and is_as_sent(db.institutions, entry, form)
