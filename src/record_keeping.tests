@@ -156,3 +156,15 @@ test "a researcher can't have the book say that the officer logged their replies
     expect officer.send(Server.collections.open(1)).replies[0].logged.name == "Ann Redfern"
   })
 }
+
+test "a double click on a transfer's Remove takes just that transfer" with test_tabs {
+  play(() => {
+    (ann, id) = (joined("ann"), add_baskets(signed_in("officer")))
+    log_reply(ann, id, reply_from(harlow, passed: [("Kell", 5), ("Orrin", 6), ("Tate", 7)]))
+    tab = ann.open_tab("/collections/1/replies/1")
+    tab.double_click("Remove transfer 1")
+    tab.click("Save")
+    expect tab.texts(css(".correspondence > li > .legend > .passed"))
+      == ["Passed 6 to Orrin", "Passed 7 to Tate"]
+  })
+}
