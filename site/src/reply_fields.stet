@@ -32,7 +32,8 @@ pub view ReplyFields(edit draft: Draft<ReplyForm>, names: Names) {
         value={edit @draft.figures.returned}
       />
     </div>
-    for i, _ in @draft.figures.transfers key i {
+    // With the size in its key, a row that moves up has a new Remove, which a double click skips.
+    for i, _ in @draft.figures.transfers key (i, @draft.figures.transfers.size) {
       <TransferFields
         number={i + 1}
         transfer={edit @draft.figures.transfers[i]}
