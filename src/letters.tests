@@ -1,11 +1,11 @@
 import test_tabs { css }
-import server/scenarios { TestClient }
+import server/scenarios { TestClient, wait }
 import ../share/book { Origin }
 import ./account { joined, signed_in }
 import ./collections { add_baskets, baskets }
 import ./loans { log_loan }
 import ./main { play }
-import ./office { busy_office }
+import ./office { bremer, busy_office, harlow }
 import ./replies { day, log_reply, reply_from }
 
 with scenarios
@@ -135,5 +135,26 @@ test "a letter credits each sender with just what it sent" with test_tabs {
     expect credited(tab.value("Letter")) == sent_back[..senders]
     tab.visit("/collections/1/letter?to=2")
     expect credited(tab.value("Letter")) == [("Harlow", 10)]
+  })
+}
+
+test "a letter to a name that's typed says what that institution has to explain" with test_tabs {
+  play(() => {
+    tab = busy_office().1.open_tab("/collections/1/letter")
+    tab.type("To", harlow)
+    expect tab.value("Letter").contains("which leaves 12 items to account for")
+  })
+}
+
+test "the letter that's logged is the one that was copied, though a reply came in between"
+    with test_tabs {
+  play(() => {
+    (officer, ann) = busy_office()
+    tab = ann.open_tab("/collections/1/letter?to=3")
+    tab.click("Copy")
+    log_reply(officer, 1, reply_from(bremer, held: 20))
+    wait(15s)
+    tab.click("Log it as sent")
+    expect ann.send(Server.collections.open(1)).letters.last()?.text == tab.copied()
   })
 }
