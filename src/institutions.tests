@@ -1,5 +1,5 @@
 import test_tabs { css }
-import server/scenarios
+import server/scenarios { TestClient }
 import ../share/book { Origin }
 import ./account { joined, signed_in }
 import ./collections { add_baskets, baskets }
@@ -10,6 +10,11 @@ import ./replies { log_reply, reply_from, rows }
 import ./leads
 
 with scenarios
+
+pub fn rename(researcher: TestClient, id: Int, was: Str, now: Str) {
+  renaming = Edit.of(Institution { name: was }, Institution { name: now })
+  _ = researcher.send(Server.institutions.update(id, renaming))
+}
 
 test "two institutions can't share a name, however it's typed" {
   play(() => {
@@ -54,8 +59,7 @@ test "each institution's items are added up over all the collections" with test_
 test "an institution that's renamed keeps its place in every trail" with test_tabs {
   play(() => {
     (_, ann) = busy_office()
-    renaming = Edit.of(Institution { name: kell }, Institution { name: "Kell University" })
-    _ = ann.send(Server.institutions.update(2, renaming))
+    rename(ann, 2, kell, "Kell University")
     expect rows(ann.open_tab("/collections/2")) == ["Kell University | 18 | 0 | 14 | 4 | 0"]
   })
 }

@@ -1,11 +1,15 @@
+import calls { Edit }
 import test_tabs { css }
 import server/scenarios { TestClient, wait }
 import ../share/book { Origin }
+import ../share/directory { Institution }
 import ./account { joined, signed_in }
 import ./collections { add_baskets, baskets }
+import ./institutions { rename }
 import ./loans { log_loan }
 import ./main { play }
-import ./office { bremer, busy_office, harlow }
+import ./office { bremer, busy_office, harlow, orrin }
+import ./record_keeping { making }
 import ./replies { day, log_reply, reply_from }
 
 with scenarios
@@ -156,5 +160,43 @@ test "the letter that's logged is the one that was copied, though a reply came i
     wait(15s)
     tab.click("Log it as sent")
     expect ann.send(Server.collections.open(1)).letters.last()?.text == tab.copied()
+  })
+}
+
+test "a letter is drafted for whoever it's to, until its words are edited" with test_tabs {
+  play(() => {
+    ann = busy_office().1
+    _ = ann.send(Server.institutions.add(Institution { name: "A hunch" }))
+    (typed, linked) = (ann.open_tab("/collections/1/letter"), ann.open_tab("/"))
+    for id, name in ann.send(Server.institutions.names()).by_id {
+      typed.type("To", name)
+      linked.visit("/collections/1/letter?to={id}")
+      expect typed.value("Letter") == linked.value("Letter")
+    }
+
+    typed.type("Letter", "Have you looked in the attic?")
+    typed.type("To", harlow)
+    expect typed.value("Letter") == "Have you looked in the attic?"
+  })
+}
+
+test "nothing that's saved elsewhere changes the words of an open letter" with test_tabs {
+  (is_typed, change) = (each(false, true), each("reply", "strike", "sender", "signer"))
+  play(() => {
+    (officer, ann) = busy_office()
+    tab = ann.open_tab(
+      if is_typed { "/collections/1/letter" } else { "/collections/1/letter?to=4" }
+    )
+    if is_typed { tab.type("To", orrin) }
+    sent = tab.value("Letter")
+    match change {
+      "reply" => log_reply(officer, 1, reply_from(orrin, held: 20, dated: "2027-02-20"))
+      "strike" => officer.send(making(:struck, 5))
+      "sender" => rename(officer, 1, harlow, "Harlow Gallery")
+      else => _ = ann.send(Server.account.rename(Edit.of("Ann Redfern", "Ann Tallis")))
+    }
+
+    wait(15s)
+    expect tab.value("Letter") == sent
   })
 }
