@@ -13,7 +13,7 @@ import ../../src/letters { LetterForm }
 import ./institution_field { InstitutionField }
 import ./institutions_screen { InstitutionEditor }
 import ./layout { BackToCollection, Field, LongField, Shell, today }
-import ./letter_text { draft_letter }
+import ./letter_text { draft_letter, is_a_draft }
 
 view WriteLetter(id: Int, to: Int? = none) at "/collections/{id}/letter" in Shell {
   live me = await Server.account.me()
@@ -21,13 +21,25 @@ view WriteLetter(id: Int, to: Int? = none) at "/collections/{id}/letter" in Shel
   live listed = await Server.institutions.list()
   live addressee = @listed.first_where(it => it.id == to)
   var opened_on = today()
+
+  // The letter may have been printed by the time that these change, and has to be logged as it was.
+  var book_at_start = @book
+  var signer = @me.name
   var draft = Draft<LetterForm>.blank().preset((edit new) => {
     if @addressee is some(known) { new.to.set(known.details.name) }
     new.dated.set(@opened_on)
-    new.text.set(LetterText.of(draft_letter(@book, to, @me.name)) else return)
+    new.text.set(LetterText.of(draft_letter(@book_at_start, to, @signer)) else return)
   })
 
   live recipient = @listed.first_where(it => it.id == @book.names.find(@draft.to.text()))
+
+  task follow_recipient {
+    restart on @recipient?.id
+
+    if @addressee is not none or not is_a_draft(@draft.text.text(), @book_at_start, @signer) { return }
+    text = LetterText.of(draft_letter(@book_at_start, @recipient?.id, @signer)) else return
+    if @draft.text.text() != text { @draft.text.set(text) }
+  }
 
   // The addressee has no field, so its old name would otherwise be saved as a new institution.
   task follow_renaming {

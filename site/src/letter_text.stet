@@ -20,6 +20,12 @@ pub fn draft_letter(book: Book, to: Int?, signed: Str) -> Text {
   paragraphs.join("\n\n")
 }
 
+// Whether these words are still as they were drafted, for any addressee.
+pub fn is_a_draft(text: Str, book: Book, signed: Str) -> Bool {
+  text == draft_letter(book, none, signed)
+    or book.trail().stops().any(id => text == draft_letter(book, id, signed))
+}
+
 fn why_we_write(book: Book, to: Int?) -> Text {
   trail = book.trail()
   if to is some(id) and trail.stops().has(id) {
