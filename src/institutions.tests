@@ -1,12 +1,12 @@
 import test_tabs { css }
-import server/scenarios { TestClient }
+import server/scenarios { TestClient, wait }
 import ../share/book { Origin }
 import ./account { joined, signed_in }
 import ./collections { add_baskets, baskets }
 import ./letters { log_letter }
 import ./main { play }
-import ./office { busy_office, kell }
-import ./replies { log_reply, reply_from, rows }
+import ./office { busy_office, kell, orrin }
+import ./replies { begin_reply, log_reply, reply_from, rows }
 import ./leads
 
 with scenarios
@@ -104,4 +104,20 @@ test "in an older book with names that read the same, each still means its own i
   (typed, id) = each(("KELL College", 1), ("KELL  College", 2), ("Kell\u{a0}College", 1))
   expect find_or_add(edit known, typed) == id and Names { by_id }.find(typed) == id
   expect checked(known, 2, Institution { name: spellings[1], place: "Kell" }).place == "Kell"
+}
+
+test "a transfer follows its receiver, if that's renamed while the reply is being typed"
+    with test_tabs {
+  play(() => {
+    (officer, ann) = busy_office()
+    tab = ann.open_tab("/collections/3")
+    begin_reply(tab, orrin, "60")
+    tab.click("Add items passed elsewhere")
+    tab.type("Passed to", kell)
+    tab.type("How many", "3")
+    rename(officer, 2, kell, "Kell University")
+    wait(15s)
+    tab.click("Log the reply")
+    expect rows(tab)[1] == "Kell University | 3 | 0 | 0 | 0 | 3"
+  })
 }
