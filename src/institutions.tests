@@ -1,4 +1,4 @@
-import test_tabs { css }
+import test_tabs { BrowserTab, css }
 import server/scenarios { TestClient, wait }
 import ../share/book { Origin }
 import ./account { joined, signed_in }
@@ -119,5 +119,53 @@ test "a transfer follows its receiver, if that's renamed while the reply is bein
     wait(15s)
     tab.click("Log the reply")
     expect rows(tab)[1] == "Kell University | 3 | 0 | 0 | 0 | 3"
+  })
+}
+
+// Fills in a form that names Kell College, and returns the label of the button that saves it.
+fn begin_form(tab: BrowserTab, form: Str) -> Text {
+  match form {
+    "reply" | "reply by link" => {
+      tab.visit(
+        if form == "reply" { "/collections/1/reply" } else { "/collections/1/reply?from=2" }
+      )
+      if form == "reply" { tab.type("From", "kell college") }
+      tab.type("What it says", "No change.")
+      tab.type("Held there now", "8")
+      "Log the reply"
+    }
+    "correction" => {
+      tab.visit("/collections/1/replies/3")
+      tab.type("How many", "25")
+      tab.click("Add items passed elsewhere")
+      tab.type(css("[aria-label='Transfer 2'] [role=combobox]"), kell)
+      tab.type(css("[aria-label='Transfer 2'] > :nth-child(2) input"), "1")
+      "Save"
+    }
+    "letter" => {
+      tab.visit("/collections/1/letter")
+      tab.type("To", kell)
+      "Log it as sent"
+    }
+    else => {
+      tab.visit("/collections/new")
+      tab.type("Title", "Baskets")
+      tab.type("First received by", kell)
+      tab.type("Number of items", "4")
+      "Enter it in the book"
+    }
+  }
+}
+
+test "no open form adds an institution because another was renamed" with test_tabs {
+  form = each("reply", "reply by link", "correction", "letter", "collection")
+  play(() => {
+    (officer, ann) = busy_office()
+    tab = officer.open_tab("/")
+    button = begin_form(tab, form)
+    rename(ann, 2, kell, "Kell University")
+    wait(15s)
+    tab.click(button)
+    expect not tab.is_visible(button) and ann.send(Server.institutions.list()).size == 6
   })
 }

@@ -181,7 +181,7 @@ test "a letter is drafted for whoever it's to, until its words are edited" with 
 }
 
 test "nothing that's saved elsewhere changes the words of an open letter" with test_tabs {
-  (is_typed, change) = (each(false, true), each("reply", "strike", "sender", "signer"))
+  (is_typed, change) = (each(false, true), each("reply", "strike", "sender", "addressee", "signer"))
   play(() => {
     (officer, ann) = busy_office()
     tab = ann.open_tab(
@@ -193,6 +193,7 @@ test "nothing that's saved elsewhere changes the words of an open letter" with t
       "reply" => log_reply(officer, 1, reply_from(orrin, held: 20, dated: "2027-02-20"))
       "strike" => officer.send(making(:struck, 5))
       "sender" => rename(officer, 1, harlow, "Harlow Gallery")
+      "addressee" => rename(officer, 4, orrin, "Orrin Museum")
       else => _ = ann.send(Server.account.rename(Edit.of("Ann Redfern", "Ann Tallis")))
     }
 
