@@ -9,6 +9,16 @@ const most_suggestions = 8
 pub view InstitutionField(label: Str, names: Names, edit name: Draft<InstitutionName>) {
   live typed = Text(@name.text())
   live matches = names.by_id.values().filter(it => text_search.contains(it, @typed)).sorted()
+  var earlier_names = names
+
+  // An institution's old name would otherwise be saved as a new institution.
+  task follow_renaming {
+    restart on names
+
+    meant = @earlier_names.find(@typed)
+    @earlier_names = names
+    if meant is some(id) and names.find(@typed) != id { @name.set(names.of(id)) }
+  }
 
   <div>
     <label>
