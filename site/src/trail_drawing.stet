@@ -171,3 +171,6 @@ expect name_lines("Kell College") == ["Kell College"]
 
 expect name_lines("Harlow Museum of Natural History and the Decorative Arts")
   == ["Harlow Museum of Natural", "History and the Decorativ…"]
+
+expect name_lines("Музей антропологии и этнографии имени Петра Великого")
+  == ["Музей антропологии и", "этнографии имени Петра Ве…"]
