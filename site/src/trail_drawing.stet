@@ -1,4 +1,5 @@
 // The drawing of a trail. A card is marked wherever the numbers stop adding up.
+import unicode
 import viewport
 import extra/zoomable { Zoomable }
 import ../../share/book { Book }
@@ -160,11 +161,9 @@ fn name_lines(name: Str) -> List<Text> {
     if first.is_empty() or fits { first.add("{word} ") } else { second.add("{word} ") }
   }
 
-  [shortened(first.trim()), shortened(second.trim())].filter(line => not line.is_empty())
-}
-
-fn shortened(line: Str) -> Text {
-  if line.char_count() <= line_length { line } else { "{line.first_bytes(line_length - 1)}…" }
+  [first, second]
+    .filter(line => not line.is_empty())
+    .map(line => unicode.truncate(line.trim(), line_length))
 }
 
 expect name_lines("Kell College") == ["Kell College"]
