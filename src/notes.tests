@@ -95,3 +95,20 @@ test "a note isn't deleted by someone who hasn't seen its latest words" {
     expect officer.send(Server.notes.delete(1, seen)) fails e and e.code == "changed_elsewhere"
   })
 }
+
+test "no note is printed, even one that's half written and follows the officer to a letter"
+    with test_tabs {
+  play(() => {
+    officer = signed_in("officer")
+    officer.send(Server.notes.add(add_baskets(officer), secret))
+    tab = officer.open_tab("/collections/1?tab=notes")
+    tab.type("New note", secret)
+    for link in ["Trail", "Write to Harlow Museum about Baskets"][..each(0, 1, 2)] {
+      tab.click(link)
+    }
+
+    expect tab.screen().contains(secret)
+    tab.set_printing(true)
+    expect tab.screen().contains("Baskets") and not tab.screen().contains(secret)
+  })
+}
