@@ -34,6 +34,7 @@ pub view ReplyFields(edit draft: Draft<ReplyForm>, names: Names) {
     </div>
     // With the size in its key, a row that moves up has a new Remove, which a double click skips.
     for i, _ in @draft.figures.transfers key (i, @draft.figures.transfers.size) {
+      // allow(old-index): a field follows a renaming with no wait, so its row can't move first.
       <TransferFields
         number={i + 1}
         transfer={edit @draft.figures.transfers[i]}
