@@ -14,19 +14,19 @@ NOTES.md has the rules and the open questions. To read the code, start with shar
 The numbers
 - The replies that count are just those that stand and give figures, each once, in the order logged. The server and the page pick the same ones, and get the same accounts from them (share/counting.stet).
 - Those make a trail exactly when they keep the three rules in NOTES.md. So if any order of their transfers would do, it's found. Every save checks that they make one, and refuses otherwise.
-- In that trail, each institution holds what its latest reply says, and each reply's returns and transfers are counted once, for the institutions that it names. None passes on, holds or returns more than it received.
+- In that trail, each institution holds what its latest reply says, and each reply's returns and transfers are counted once, for the institutions that it names. None passes on, holds or returns more than it received, where items that come back count as received again.
 - The items held, returned and unexplained add up to the original count, and none is below zero.
 - Both lists to write to, as the server sends them, have an institution once for each collection in which it has items to explain, and never otherwise. Each row has the right count, title and name. Those marked as due come first, and then the larger counts. Working out which are due is only tested.
 - The page's check of a reply that isn't counted yet passes exactly when the collection would add up with it. Reading that reply from the form is only tested.
 
 What's saved (src/reply_promises.stet)
-- A reply is saved as it was sent, in its sender's name, and nothing else changes but that new institutions are added. One with real names, a date that has come and no transfer to its own writer is refused only if it's a repeat or doesn't add up. The same goes for a correction, by someone who may make it, from a screen that's up to date. What its form starts with is only tested.
+- A reply is saved as it was sent, under its sender's account, and nothing else changes but that new institutions are added. One with real names, a possible date and no transfer to its own writer is refused only if it's a repeat or doesn't add up. The same goes for a correction, by someone who may make it, from a screen that's up to date. What its form starts with is only tested.
 - A step on one or several replies gives every one of them the new standing, records who did that, and changes nothing else. If it's refused, nothing changes. It's accepted exactly when each is as it was shown and is theirs to change, none that's being set aside lacks figures, none becomes a repeat, and the collection then adds up.
 - A valid letter or new collection is accepted, and saved as it was sent.
 
 For every route, including any that's added later (src/state.stet, where each is also checked at every change)
-- No reply passes items to its own writer, or repeats another unless one is struck out. No letter or reply is given a date that hasn't begun anywhere.
-- No letter or reply is erased, and a reply keeps what it said before. Each is logged in its author's name, and changed only by them or an officer.
+- No reply passes items to its own writer, or repeats another unless one is struck out. No letter or reply is given a date before 1492, or one that hasn't begun anywhere.
+- No letter or reply is erased, and a reply keeps what it said before. Each is logged under its author's account, and changed only by them or an officer. That doesn't cover the names that are shown on it, since people and institutions can be renamed.
 - Only an officer enters, corrects or removes a collection, writes or deletes a cultural note, or sets someone else's name. No institution is removed.
 
 Who gets in, and the cultural notes
@@ -40,19 +40,21 @@ Who gets in, and the cultural notes
 - When an institution is due another letter.
 - Each institution's totals over all the collections, and the rest of what's sent for display, such as letters, signatures and a reply's history.
 - What's saved when a collection is corrected, or an institution or a note is edited.
+- Which names read the same, and telling apart two such institutions in an older book.
+- That a book can still be read when it's larger than one request's memory (test/large_book.mjs).
 - Which reply a refusal names, and the figures that it gives.
 - That visitors and people who have left are refused, and that only an officer manages people.
 - Several people acting at once, lost answers and crashes, and that a form from a screen that's out of date is refused.
 
-Two rules are checked at every change, and tested: nothing refers to a collection or an institution that isn't in the book, and no two institutions have one name.
+Two rules are checked at every change, and tested: nothing refers to a collection or an institution that isn't in the book, and no person or institution is given a name that reads the same as another's. A name that's only close to another, as with a full stop or a Cyrillic а, is allowed.
 
-Nothing checks timing. Open pages refresh after a change, so a researcher who watched the network might tell that something was saved, though not what. Notes aren't encrypted, so whoever can read the server's disk or its backups can read them.
+Nothing checks timing. Open pages refresh after a change, so a researcher who watched the network might tell that something was saved, though not what. Notes aren't encrypted, so whoever can read the server's disk or its backups can read them. A deleted note can stay on that disk for a day.
 
 ## Stet's parts
 The page uses the starter's look, extra/data_table, extra/zoomable, icons, and the dialog, toasts, tabs and combobox widgets. It leaves extra/tree_view, because a trail isn't a tree: items reach an institution from several others, and sometimes go back. On a phone the drawing scrolls in place of extra/zoomable, which would start it too small to read. It leaves menus, since no row has more than three buttons.
 
 ## Putting it online
-Stet's pages are experimental, and `stet doc KNOWN.pages` lists their known bugs.
+Stet's pages are experimental.
 
 For a hosting service, run `stet release --verify --target x86_64-linux-gnu` and then `stet deploy docker`, which adds a Dockerfile and out/backup. Ship everything in out/, and give it these settings. `stet doc DEPLOY BACKUPS` has the rest.
 - HOST=0.0.0.0 serves other machines, and PORT is 8080 by default. HOSTS lists the names that people call it by, separated by commas, such as notes.example.com or a router's nas.lan or nas.fritz.box. The server refuses any other, apart from an address or a local name such as localhost.
