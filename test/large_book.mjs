@@ -7,7 +7,7 @@ import { randomUUID } from "node:crypto";
 
 const { PROGRAM, URL: site } = process.env;
 const officer = { email: "officer@example.com", password: "a-long-password" };
-const collections = 30, changes = 6, transfers = 60_000;
+const collections = 120, changes = 2, transfers = 60_000;
 let cookie = "";
 
 async function call(name, args = {}) {
@@ -23,15 +23,15 @@ async function call(name, args = {}) {
   return JSON.parse(text);
 }
 
-// Each change to a reply keeps a copy of what it said before.
+// The reply ends up counted, so its trail is large too. Each change keeps what it said before.
 async function add_collection() {
-  const origin = { title: "Baskets", count: 40, first_institution: "Harlow", source: "" };
+  const origin = { title: "Baskets", count: 2 * transfers, first_institution: "Harlow", source: "" };
   const id = await call("collections/add", { origin });
   const figures = { held: 0, returned: 0, transfers: Array(transfers).fill({ to: "K", count: 1 }) };
   const reply = { from: "Harlow", dated: "2020-01-01", gist: "A long list.", figures };
-  const number = await call("replies/log", { id, reply, is_set_aside: true });
+  const number = await call("replies/log", { id, reply, is_set_aside: false });
   for (let revision = 0; revision < changes; revision++) {
-    const standing = revision % 2 ? "set_aside" : "struck";
+    const standing = revision % 2 ? "stands" : "struck";
     await call("replies/set_standing", { id, seen: { number, revision }, standing });
   }
 }
@@ -40,17 +40,17 @@ async function add_collection() {
 const reads = [
   ["collections/list", {}, all => all.length === collections],
   ["collections/open", { id: 1 }, book => book.replies[0].history.length === changes],
-  ["institutions/list", {}, ([harlow]) => harlow.unexplained === 40 * collections],
+  ["institutions/list", {}, ([harlow]) => harlow.unexplained === transfers * collections],
   ["institutions/names", {}, names => names.by_id.length === 2],
-  ["leads/in_all", {}, leads => leads.length === collections],
-  ["leads/in_collection", { id: 1 }, leads => leads.length === 1],
+  ["leads/in_all", {}, leads => leads.length === 2 * collections],
+  ["leads/in_collection", { id: 1 }, leads => leads.length === 2],
   ["notes/list", { id: 1 }, notes => notes.length === 0],
 ];
 
 const server = spawn(PROGRAM, {
   env: { ...process.env, ADMIN_EMAIL: officer.email, ADMIN_PASSWORD: officer.password },
   stdio: ["ignore", "pipe", "ignore"],
-  timeout: 120_000,
+  timeout: 300_000,
 });
 
 try {
