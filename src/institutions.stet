@@ -6,7 +6,7 @@ import unicode
 import server/backend { User }
 import ../share/directory { Institution, InstitutionName, Names }
 import ../share/names { reading_of }
-import ../share/trail { Trail }
+import ../share/trail { Account }
 import ./access
 import ./records { SavedInstitution }
 import ./state { Institutions, State, only_gains }
@@ -23,12 +23,14 @@ pub data ListedInstitution {
 pub ListedInstitution is fields.Fields
 
 export query list(user: User, db: State) -> List<ListedInstitution> {
-  trails = access.collection_ids(db, user).map(id => access.collection(db, user, id).trail())
-  access.institutions(db, user).map(((id, saved)) => listed(id, saved.details, trails))
+  // Keeps just each trail's accounts, since all their moves may not fit in a request's memory.
+  ids = access.collection_ids(db, user)
+  ledgers = ids.map(id => copy access.collection(db, user, id).trail().accounts)
+  access.institutions(db, user).map(((id, saved)) => listed(id, saved.details, ledgers))
 }
 
-fn listed(id: Int, details: Institution, trails: [Trail]) -> ListedInstitution {
-  accounts = trails.map(trail => trail.account(id))
+fn listed(id: Int, details: Institution, ledgers: [Map<Int, Account>]) -> ListedInstitution {
+  accounts = ledgers.map(ledger => ledger.get(id) else Account {})
   ListedInstitution {
     id,
     details,
