@@ -3,11 +3,9 @@ import unicode
 
 // The same for names that differ only in capitals, spacing, invisible characters or the curl of an
 // apostrophe, as names that are pasted or typed on a phone do.
-pub fn reading_of(name: Str) -> Text { reading_of_key(unicode.name_key(name)) }
-
-fn reading_of_key(key: Str) -> Text {
+pub fn reading_of(name: Str) -> Text {
   var visible = ""
-  for c in key.chars {
+  for c in unicode.name_key(name).chars {
     if not unicode.is_default_ignorable(c) {
       visible.push_char(if c is '‘' | '’' { '\'' } else { c })
     }

@@ -36,7 +36,10 @@ view WriteLetter(id: Int, to: Int? = none) at "/collections/{id}/letter" in Shel
   task follow_recipient {
     restart on @recipient?.id
 
-    if @addressee is not none or not is_a_draft(@draft.text.text(), @book_at_start, @signer) { return }
+    if @addressee is not none or not is_a_draft(@draft.text.text(), @book_at_start, @signer) {
+      return
+    }
+
     text = LetterText.of(draft_letter(@book_at_start, @recipient?.id, @signer)) else return
     if @draft.text.text() != text { @draft.text.set(text) }
   }
