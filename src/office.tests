@@ -1,13 +1,13 @@
 // An office partway through its work, for tests of whole screens and for screenshots. Every name in
 // it is made up.
 import calls { Edit }
-import server/scenarios { TestClient }
+import server/scenarios { TestClient, move_clock }
 import ../share/book { Origin }
 import ../share/reply { ReplyForm }
 import ./account { joined, signed_in }
 import ./letters { log_letter }
 import ./replies { log_reply, reply_from }
-import ./collections
+import ./collections { add_baskets }
 
 pub const harlow = "Harlow Museum of Natural History"
 pub const kell = "Kell College"
@@ -83,4 +83,14 @@ fn trace_whitcomb(officer: TestClient, ann: TestClient) {
   for (gist, reply) in replies { log_reply(ann, id, ReplyForm { ..reply, gist }) }
   log_letter(ann, id, bremer, "2026-10-01")
   log_letter(ann, id, tate, "2027-02-15")
+}
+
+// An office on 8 January 2027, with one collection: Baskets. Ben has logged that Harlow Museum holds
+// 30 of the 40, and passed 10 to Kell College. Returns the officer, Ann and Ben.
+pub fn new_office() -> (TestClient, TestClient, TestClient) {
+  move_clock(-(24h * 52))
+  (officer, ann, ben) = (signed_in("officer"), joined("ann"), joined("ben"))
+  reply = reply_from("Harlow Museum", held: 30, passed: [(kell, 10)], dated: "2026-03-01")
+  log_reply(ben, add_baskets(officer), reply)
+  (officer, ann, ben)
 }
