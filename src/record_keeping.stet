@@ -1,9 +1,15 @@
-// How a collection's replies may change, for `State.rules`. These don't call the code that makes
-// the changes, so that a slip there is caught here. They do share `find_repeated`, which is proved.
+// How the book's rows may change, for `State.rules`. These don't call the code that makes the
+// changes, so that a slip there is caught here. They do share `find_repeated`, which is proved.
 import time
 import ../share/reply { Entry }
-import ./records { Reply, said_in }
+import ./records { Renaming, Reply, SavedInstitution, Stamp, said_in }
 import ./repeats { find_repeated, repeats_another }
+
+// What has to be recorded if an institution's row changes in this way.
+pub fn renaming_between(was: SavedInstitution?, now: SavedInstitution?, made: Stamp) -> Renaming? {
+  (from, to) = (try was?.details.name, try now?.details.name)
+  if from == to { none } else { Renaming { from, to, made } }
+}
 
 // Every reply is still there, and any that has changed remembers what it was.
 pub fn erases_nothing(was: [Reply], now: [Reply]) -> Bool {

@@ -3,7 +3,7 @@ import time
 import ../share/adding_up { add_up, is_trail_of, left_to_explain }
 import ../share/book { LetterText, Prose, Title }
 import ../share/counting { Said, counted }
-import ../share/directory { Institution }
+import ../share/directory { Institution, InstitutionName }
 import ../share/reply { Entry, Standing }
 import ../share/trail { PositiveCount, Statement, Trail, Year }
 
@@ -11,6 +11,8 @@ pub data SavedInstitution { details: Institution }
 
 // Who did something, by their user id, and when.
 pub data Stamp { by: Text, at: Moment }
+
+pub data Renaming { from: InstitutionName, to: InstitutionName, made: Stamp }
 
 pub data Letter {
   institution: Int,

@@ -9,9 +9,9 @@ import server/store
 import ../share/names { reading_of }
 import ./record_keeping {
   adds_only_possible_dates, adds_no_repeat, adds_no_self_transfer, changes_only_own, erases_nothing,
-  is_possible_date, is_signed_by,
+  is_possible_date, is_signed_by, renaming_between,
 }
-import ./records { Collection, Letter, Note, SavedInstitution }
+import ./records { Collection, Letter, Note, Renaming, SavedInstitution, Stamp }
 import ./roles { officer_rank }
 
 // A form shows the message that follows each `where`.
@@ -35,6 +35,8 @@ pub type State {
   // By user id. Show these to others, and not email addresses.
   pub names: store.Table<Text, UserName> = store.Table(),
   pub institutions: Institutions = store.Table(),
+  // By institution and number. The numbers run through the whole book, so they give the order.
+  pub renamings: store.Table<(Int, Int), Renaming> = store.Table(),
   pub collections: store.Table<Int, Collection> = store.Table(),
   pub last_collection: Int = 0,
   pub letters: store.Table<(Int, Int), Letter> = store.Table(),  // by collection and number
@@ -91,7 +93,8 @@ pub State is saved_state.Stored {
   // This runs after every change, whichever mutation, job or sign-up made it. If a rule is broken,
   // nothing is saved.
   fn rules(before: State, after: State, edit tx: saved_state.Tx) {
-    State { names, institutions, collections, last_collection: _, letters, notes } = after
+    State { names, institutions, renamings, collections, last_collection: _, letters, notes } =
+      after
     is_officer = tx.role >= officer_rank
 
     only_own_name = names.all_changes(before.names, (member_id, _, _) => member_id == tx.user_id)
@@ -119,6 +122,26 @@ pub State is saved_state.Stored {
     )
 
     tx.guard_rule("no institution is given a name that reads like another's", none_alike)
+
+    next_renaming = before.renamings.size() + 1
+    stamp = Stamp { by: tx.user_id, at: tx.now }
+    all_recorded = institutions.all_changes(before.institutions, (id, was, now) => {
+      renaming = renaming_between(was, now, stamp) else return true
+      renamings.get((id, next_renaming)) == renaming
+    })
+
+    kept_record = tx.keeps_rule("each renaming is recorded, with who did it and when", all_recorded)
+    proved require kept_record
+
+    all_true = renamings.all_changes(before.renamings, ((id, number), was, now) => {
+      was is none
+        and number == next_renaming
+        and now == renaming_between(before.institutions.get(id), institutions.get(id), stamp)
+    })
+
+    kept_renamings =
+      tx.keeps_rule("no record of a renaming is made up, changed or removed", all_true)
+    proved require kept_renamings
 
     same_origins =
       collections.all_changes(before.collections, (_, was, now) => was?.record == now?.record)

@@ -4,7 +4,7 @@ import time
 import ../share/directory { Institution }
 import ../share/reply { Entry, Standing }
 import ../share/trail { Figures, Transfer }
-import ./records { Record, Reply, Stamp }
+import ./records { Record, Reply }
 
 // Returns whether the rules let `user_id` make this edit. Only "officer" is one.
 fn is_allowed(
@@ -70,23 +70,69 @@ test "nobody is given a name that reads like someone else's" {
   expect is_allowed(user, before: before, db => db.names.put("ann", name)) == (name == "Marie")
 }
 
+fn anns_renaming(from: Str, to: Str) -> Renaming {
+  Renaming { from, to, made: Stamp { by: "ann", at: Moment.epoch() } }
+}
+
+// Ann saves an institution, with a record of the renaming if it is one.
+fn save_institution(edit db: State, id: Int, details: Institution) {
+  if db.institutions.get(id)?.details.name is some(was) and was != details.name {
+    db.renamings.put((id, db.renamings.size() + 1), anns_renaming(was, details.name))
+  }
+
+  db.institutions.put(id, SavedInstitution { details })
+}
+
 test "an institution is never removed" {
-  expect is_allowed("ann", db => db.institutions.put(1, named("Harlow Gallery")))
+  expect is_allowed("ann", db => save_institution(edit db, 1, Institution {
+    name: "Harlow Gallery",
+  }))
+
   expect not is_allowed("officer", db => db.institutions.remove(2))
 }
 
 test "no institution is given a name that reads like another's" {
   (id, name) = (each(1, 4), each("Kell  College", "Kell\u{a0}College", "Kell Colleges"))
-  expect is_allowed("ann", db => db.institutions.put(id, named(name))) == (name == "Kell Colleges")
+  expect is_allowed("ann", db => save_institution(edit db, id, Institution { name }))
+    == (name == "Kell Colleges")
 }
 
 test "two that already read alike can be edited, and told apart" {
   var before = sample_state()
   before.institutions.put(4, named("Kell  College"))
   details = Institution { name: each("Kell  College", "Kell Annex"), place: "Kell" }
-  expect is_allowed("ann", before: before, db => db.institutions.put(4, SavedInstitution {
-    details,
-  }))
+  expect is_allowed("ann", before: before, db => save_institution(edit db, 4, details))
+}
+
+test "each renaming is recorded, with who did it and when" {
+  name = each("Kell University", "KELL College")
+  expect not is_allowed(each("ann", "officer"), db => db.institutions.put(2, named(name)))
+
+  right = anns_renaming("Kell College", name)
+  (key, recorded) = each(
+    ((2, 1), right),
+    ((1, 1), right),
+    ((2, 2), right),
+    ((2, 1), Renaming { ..right, from: "Kell School" }),
+    ((2, 1), Renaming { ..right, to: "Kell School" }),
+    ((2, 1), Renaming { ..right, made: Stamp { ..right.made, by: "bo" } }),
+    ((2, 1), Renaming { ..right, made: Stamp { ..right.made, at: Moment.epoch() - 1ms } }),
+  )
+
+  is_saved = is_allowed("ann", db => {
+    db.institutions.put(2, named(name))
+    db.renamings.put(key, recorded)
+  })
+
+  expect is_saved == (key == (2, 1) and recorded == right)
+}
+
+test "no record of a renaming is made up, changed or removed" {
+  var before = sample_state()
+  save_institution(edit before, 2, Institution { name: "Kell University" })
+  (user, other) = (each("ann", "officer"), anns_renaming("Kell School", "Kell University"))
+  expect not is_allowed(user, before: before, db => db.renamings.put((2, each(1, 2)), other))
+  expect not is_allowed(user, before: before, db => db.renamings.remove((2, 1)))
 }
 
 test "only an officer enters, corrects or removes a collection" {
