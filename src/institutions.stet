@@ -3,12 +3,12 @@
 import calls { Edit }
 import fields
 import unicode
-import server/backend { User }
+import server/backend { Tx, User }
 import ../share/directory { Institution, InstitutionName, Names }
 import ../share/names { reading_of }
 import ../share/trail { Account }
 import ./access
-import ./records { SavedInstitution }
+import ./records { Renaming, SavedInstitution, Stamp }
 import ./state { Institutions, State, only_gains }
 
 // The counts are over all the collections.
@@ -55,10 +55,21 @@ export mutation add(_user: User, edit db: State, details: Institution) -> Int {
 export mutation update(
   user: User,
   edit db: State,
+  edit tx: Tx,
   id: Int,
   change: Edit<Institution>,
 ) -> Institution {
-  details = checked(db.institutions, id, change.over(access.institution(db, user, id)))
+  // So a renaming changes no figure, since those come from the collections alone.
+  claim db.only_changes_institution(old db, id)
+
+  saved = access.institution(db, user, id)
+  details = checked(db.institutions, id, change.over(saved))
+  if details.name != saved.name {
+    made = Stamp { by: tx.user_id, at: tx.now }
+    number = db.renamings.size() + 1  // None is ever removed.
+    db.renamings.insert((id, number), Renaming { from: saved.name, to: details.name, made })
+  }
+
   db.institutions.put(id, SavedInstitution { details })
   details
 }

@@ -69,6 +69,12 @@ pub spec fn State.only_changes_collection(self, was: State, id: Int) -> Bool {
     and identical(self, State { ..was, collections: @collections, institutions: @institutions })
 }
 
+// Nothing has changed but this one institution, and the record of renamings.
+pub spec fn State.only_changes_institution(self, was: State, id: Int) -> Bool {
+  @institutions.differs_only_at(was.institutions, id)
+    and identical(self, State { ..was, institutions: @institutions, renamings: @renamings })
+}
+
 pub spec fn only_gains(now: Institutions, was: Institutions) -> Bool {
   every id: Int { was.row(id) is none or now.row(id) == was.row(id) }
 }
