@@ -56,6 +56,8 @@ pub data LoggedLetter {
   may_change: Bool,
 }
 
+pub data LoggedRenaming { key number: Int, from: Text, to: Text, made: Signature }
+
 pub data Book {
   id: Int,
   origin: Origin,
@@ -63,6 +65,7 @@ pub data Book {
   names: Names,
   letters: List<LoggedLetter>,
   replies: List<LoggedReply>,
+  renamings: List<LoggedRenaming>,  // of the institutions that it mentions, oldest first
 }
 
 pub spec fn Book.said(self) -> [Said] {

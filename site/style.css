@@ -140,6 +140,9 @@ fieldset[name=code] { display: contents }
 .history { font-size: 0.875rem }
 .history > :not(summary) { margin-block: 0.5rem 0 }
 .struck > :is(.prose, .legend) { color: var(--muted-foreground); text-decoration: line-through }
+.renamings { max-width: 54rem; --gap: 0.4rem }
+.renamings h3 { font-size: 1.1rem }
+.renamings ol { margin: 0; font-size: 0.875rem; overflow-wrap: anywhere }
 
 /* Logging a reply */
 

@@ -4,7 +4,7 @@ import calls
 import server/backend { Staff, Tx, User }
 import server/private_rows { Private }
 import ../share/directory { Institution }
-import ./records { Collection, Letter, Note, Reply, SavedInstitution, Stamp }
+import ./records { Collection, Letter, Note, Renaming, Reply, SavedInstitution, Stamp }
 import ./roles { officer_rank }
 import ./state { State }
 
@@ -16,6 +16,11 @@ pub fn institution(db: State, _user: User, id: Int) -> Institution {
 
 pub fn institutions(db: State, _user: User) -> List<(Int, SavedInstitution)> {
   db.institutions.all().to_list()
+}
+
+// An institution's renamings, with their numbers, oldest first.
+pub fn renamings(db: State, _user: User, id: Int) -> List<(Int, Renaming)> {
+  db.renamings.all().under(id).to_list().map(((key, renaming)) => (key.1, renaming))
 }
 
 pub fn collection(db: State, _user: User, id: Int) -> Collection {

@@ -4,10 +4,12 @@ import calls { Edit }
 import fields
 import unicode
 import server/backend { Tx, User }
+import ../share/book { LoggedRenaming }
 import ../share/directory { Institution, InstitutionName, Names }
 import ../share/names { reading_of }
 import ../share/trail { Account }
 import ./access
+import ./collections { signature }
 import ./records { Renaming, SavedInstitution, Stamp }
 import ./state { Institutions, State, only_gains }
 
@@ -38,6 +40,16 @@ fn listed(id: Int, details: Institution, ledgers: [Map<Int, Account>]) -> Listed
     held: accounts.sum(it => it.held),
     unexplained: accounts.sum(it => it.unexplained()),
   }
+}
+
+// Oldest first.
+pub fn renamings_of(user: User, db: State, id: Int) -> List<LoggedRenaming> {
+  access.renamings(db, user, id).map(((number, it)) => LoggedRenaming {
+    number,
+    from: it.from,
+    to: it.to,
+    made: signature(db, it.made),
+  })
 }
 
 export query names(user: User, db: State) -> Names {

@@ -1,4 +1,4 @@
-// A collection's letters and replies, with the newest first.
+// A collection's letters and replies, with the newest first, and the renamings that bear on them.
 import calls
 import icons { Icon }
 import locale
@@ -7,6 +7,7 @@ import ../../share/book { Book, LoggedLetter, LoggedReply }
 import ../../share/reply { Standing }
 import ../../src/letters
 import ../../src/replies
+import ./renamings { Renamings }
 import ./reply_item { ReplyItem, can_be_selected }
 import ./wording { signed }
 
@@ -26,6 +27,7 @@ pub view Correspondence(book: Book) {
   live papers = book.letters.map(it => Paper.letter(it)) + book.replies.map(it => Paper.reply(it))
   var selected = Set<Int>()
 
+  <Renamings renamings={book.renamings}/>
   if @papers.is_empty() { <p class="empty">"Nothing has been logged yet."</p> }
   if book.replies.any(can_be_selected) { <Selection book={book} numbers={edit @selected}/> }
   <ol class="correspondence">
