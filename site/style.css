@@ -140,9 +140,15 @@ fieldset[name=code] { display: contents }
 .history { font-size: 0.875rem }
 .history > :not(summary) { margin-block: 0.5rem 0 }
 .struck > :is(.prose, .legend) { color: var(--muted-foreground); text-decoration: line-through }
+
+/* Renamings */
+
+.former { display: block }
+dialog .renamings { margin-top: 1.25rem; padding-top: 1rem; border-top: 1px solid var(--border) }
 .renamings { max-width: 54rem; --gap: 0.4rem }
 .renamings h3 { font-size: 1.1rem }
 .renamings ol { margin: 0; font-size: 0.875rem; overflow-wrap: anywhere }
+.renamings li, .former { white-space: pre-wrap } /* A renaming may only mend the spacing. */
 
 /* Logging a reply */
 

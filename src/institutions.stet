@@ -17,6 +17,8 @@ import ./state { Institutions, State, only_gains }
 pub data ListedInstitution {
   key id: Int,
   details: Institution,
+  former_names: List<Text>,  // each once, and without the present one
+  renamings: List<LoggedRenaming>,
   returned: Int,
   held: Int,
   unexplained: Int,
@@ -28,14 +30,22 @@ export query list(user: User, db: State) -> List<ListedInstitution> {
   // Keeps just each trail's accounts, since all their moves may not fit in a request's memory.
   ids = access.collection_ids(db, user)
   ledgers = ids.map(id => copy access.collection(db, user, id).trail().accounts)
-  access.institutions(db, user).map(((id, saved)) => listed(id, saved.details, ledgers))
+  access.institutions(db, user)
+    .map(((id, saved)) => listed(id, saved.details, renamings_of(user, db, id), ledgers))
 }
 
-fn listed(id: Int, details: Institution, ledgers: [Map<Int, Account>]) -> ListedInstitution {
+fn listed(
+  id: Int,
+  details: Institution,
+  take renamings: List<LoggedRenaming>,
+  ledgers: [Map<Int, Account>],
+) -> ListedInstitution {
   accounts = ledgers.map(ledger => ledger.get(id) else Account {})
   ListedInstitution {
     id,
     details,
+    former_names: Set.of(renamings.map(it => it.from)).keys().filter(it => it != details.name),
+    renamings,
     returned: accounts.sum(it => it.returned),
     held: accounts.sum(it => it.held),
     unexplained: accounts.sum(it => it.unexplained()),

@@ -39,7 +39,8 @@ test "a researcher adds an institution, and corrects it" with test_tabs {
     tab.type("Name", "Harlow Museum")
     tab.type("Place", "Chicago")
     tab.click("Save")
-    expect tab.texts(css("tbody td")) == ["Harlow Museum", "Chicago", "0", "0", "0", "Edit"]
+    expect tab.texts(css("tbody td"))
+      == ["Harlow Museum Formerly “Harlow museum”", "Chicago", "0", "0", "0", "Edit"]
   })
 }
 

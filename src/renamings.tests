@@ -12,7 +12,7 @@ import ./letters { log_letter }
 import ./main { play }
 import ./office { kell, new_office }
 import ./record_keeping { correcting, making }
-import ./replies { log_reply, reply_from }
+import ./replies { log_reply, reply_from, rows }
 
 with scenarios
 
@@ -34,6 +34,10 @@ test "everyone sees who renamed an institution and when, even after a restart" w
     }
 
     expect balance(ben.open_tab("/collections/1")) == ["0", "30", "10", "40"]
+    expect rows(ben.open_tab("/institutions"), "table") == [
+      "Kell College |  | 0 | 0 | 10 | Edit",
+      "Orrin Gallery Formerly “Harlow Museum” |  | 0 | 30 | 0 | Edit",
+    ]
     for reader in [officer, ben] {
       expect listed_in(reader, 1)
         == ["“Harlow Museum” was renamed “Orrin Gallery” by ann on Jan 8, 2027."]
@@ -179,5 +183,68 @@ test "a renaming is recorded once, even if the server crashes or its disk fails"
     kill()
     start([])
     expect names_in(ann, 1) == ["Kell College > Kell University"]
+  })
+}
+
+test "an institution shows each former name once, and its dialog has every renaming"
+    with test_tabs {
+  play(() => {
+    (_, ann, ben) = new_office()
+    rename(ann, 1, harlow, "Orrin Gallery")
+    rename(ben, 1, "Orrin Gallery", harlow)
+    rename(ann, 1, harlow, "Pell, Inc.")
+    rename(ben, 1, "Pell, Inc.", "Orrin Gallery")
+    tab = ann.open_tab("/institutions")
+    expect tab.texts(css(".former")) == ["Formerly “Harlow Museum” and “Pell, Inc.”"]
+    tab.click("Edit Kell College")
+    expect tab.count(css(".renamings")) == 0
+    tab.click("Cancel")
+
+    renamings: List<Text> = [
+      "“Harlow Museum” was renamed “Orrin Gallery” by ann on Jan 8, 2027.",
+      "“Orrin Gallery” was renamed “Harlow Museum” by ben on Jan 8, 2027.",
+      "“Harlow Museum” was renamed “Pell, Inc.” by ann on Jan 8, 2027.",
+      "“Pell, Inc.” was renamed “Orrin Gallery” by ben on Jan 8, 2027.",
+    ]
+
+    tab.type("Search", "pell")
+    wait(1s)
+    expect rows(tab, "table").size == 1
+    tab.click("Edit Orrin Gallery")
+    expect tab.texts(css("dialog .renamings li")) == renamings
+    tab.visit("/collections/1/letter?to=1")
+    tab.click("Edit the address")
+    expect tab.texts(css("dialog .renamings li")) == renamings
+  })
+}
+
+test "a former name that's typed again is a new institution, with no renamings" {
+  play(() => {
+    (officer, ann, _) = new_office()
+    rename(ann, 1, harlow, "Orrin Gallery")
+    expect names_in(ann, add_baskets(officer)).is_empty()
+    expect ann.send(Server.institutions.list()).map(it => (it.details.name, it.renamings.size))
+      == [("Orrin Gallery", 1), (kell, 0), (harlow, 0)]
+  })
+}
+
+test "a renaming from a dialog that's out of date leaves no gap in the record" with test_tabs {
+  play(() => {
+    (_, ann, ben) = new_office()
+    (anns, bens) = (ann.open_tab("/institutions"), ben.open_tab("/institutions"))
+    anns.click("Edit Kell College")
+    bens.click("Edit Kell College")
+    anns.type("Name", "Kell University")
+    bens.type("Name", "Kell Institute")
+    anns.click("Save")
+    bens.click("Save")
+    expect names_in(ann, 1) == ["Kell College > Kell University"]
+    bens.click("Keep mine")
+    bens.click("Save")
+    expect listed_in(ann, 1) == [
+      "“Kell College” was renamed “Kell University” by ann on Jan 8, 2027.",
+      "“Kell University” was renamed “Kell Institute” by ben on Jan 8, 2027.",
+    ]
+    expect ann.send(Server.institutions.names()).of(2) == "Kell Institute"
   })
 }

@@ -1,16 +1,18 @@
 // The list of institutions, and the dialog that adds or edits one.
 import editing { Draft }
 import icons { Icon }
+import locale
 import extra/data_table { DataTable }
 import widgets/dialog
 import ../../share/directory { Institution }
-import ../../src/institutions
+import ../../src/institutions { ListedInstitution }
 import ./layout { Field, LongField, Shell }
+import ./renamings { Renamings }
 
 view InstitutionsScreen() at "/institutions" in Shell {
   live listed = await Server.institutions.list()
   live columns = [
-    data_table.column("details.name", "Institution", width: 340, cell_class: "wrap"),
+    data_table.column("details.name", "Institution", width: 340, cell_class: "wrap", also_shows: ["former_names"]),
     data_table.column("details.place", "Place", width: 240, cell_class: "wrap"),
     data_table.column("returned", "Returned"),
     data_table.column("held", "Held"),
@@ -40,6 +42,8 @@ view InstitutionsScreen() at "/institutions" in Shell {
         <button class="small" aria-label="Edit {row.details.name}" on.click={@edited_id = row.id}>
           "Edit"
         </button>
+      } else if field == "details.name" {
+        <Name institution={row}/>
       } else {
         "{@table.cell_text(row, field)}"
       }
@@ -47,8 +51,19 @@ view InstitutionsScreen() at "/institutions" in Shell {
   </DataTable>
   if @is_adding { <NewInstitution on.close={@is_adding = false}/> }
   if @listed.first_where(it => it.id == @edited_id) is some(edited) {
-    <InstitutionEditor id={edited.id} saved={edited.details} on.close={@edited_id = none}/>
+    <InstitutionEditor saved={edited} on.close={@edited_id = none}/>
   }
+}
+
+view Name(institution: ListedInstitution) {
+  live former = institution.former_names.map(it => "“{it}”")
+
+  <div>
+    {institution.details.name}
+    if not @former.is_empty() {
+      <small class="muted former">"Formerly {locale.list(@former)}"</small>
+    }
+  </div>
 }
 
 view NewInstitution(on.close) {
@@ -69,21 +84,22 @@ view NewInstitution(on.close) {
   </dialog.Dialog>
 }
 
-pub view InstitutionEditor(id: Int, saved: Institution, on.close) {
-  var draft = Draft.of(saved)
+pub view InstitutionEditor(saved: ListedInstitution, on.close) {
+  var draft = Draft.of(saved.details)
 
   <dialog.Dialog aria-label="Edit institution" on.close={on.close()}>
     <form
       edits={edit @draft}
-      key={id}
+      key={saved.id}
       on.submit={
-        await Server.institutions.update(id, form)
+        await Server.institutions.update(saved.id, form)
         on.close()
       }
     >
       <h2>"Edit institution"</h2>
       <InstitutionFields draft={edit @draft} on.cancel={on.close()}/>
     </form>
+    <Renamings renamings={saved.renamings}/>
   </dialog.Dialog>
 }
 

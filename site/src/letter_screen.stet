@@ -5,10 +5,9 @@ import locale
 import router
 import widgets/toasts
 import ../../share/book { LetterText }
-import ../../share/directory { Institution }
 import ../../src/account
 import ../../src/collections
-import ../../src/institutions
+import ../../src/institutions { ListedInstitution }
 import ../../src/letters { LetterForm }
 import ./institution_field { InstitutionField }
 import ./institutions_screen { InstitutionEditor }
@@ -89,7 +88,7 @@ view WriteLetter(id: Int, to: Int? = none) at "/collections/{id}/letter" in Shel
         <button class="primary">"Log it as sent"</button>
       </footer>
     </form>
-    if @recipient is some(known) { <AddressCard id={known.id} details={known.details}/> }
+    if @recipient is some(known) { <AddressCard institution={known}/> }
   </div>
   <div class="printed-letter prose">
     if @draft.dated.value() is some(dated) { <p>{locale.date(dated, :long)}</p> }
@@ -109,19 +108,19 @@ fn copy_letter(text: Str) {
   }
 }
 
-view AddressCard(id: Int, details: Institution) {
+view AddressCard(institution: ListedInstitution) {
   var is_editing = false
 
   <aside class="card stack" aria-label="Address">
     <h2>"Address"</h2>
-    if details.address.is_blank() {
+    if institution.details.address.is_blank() {
       <p class="muted">"The book has no address for them yet."</p>
     } else {
-      <p class="prose">{details.address}</p>
+      <p class="prose">{institution.details.address}</p>
     }
     <div><button class="small" on.click={@is_editing = true}>"Edit the address"</button></div>
   </aside>
   if @is_editing {
-    <InstitutionEditor id={id} saved={details} on.close={@is_editing = false}/>
+    <InstitutionEditor saved={institution} on.close={@is_editing = false}/>
   }
 }
