@@ -2,6 +2,7 @@
 // changes, so that a slip there is caught here. They do share `find_repeated`, which is proved.
 import time
 import ../share/reply { Entry }
+import ../share/trail { Transfer }
 import ./records { Renaming, Reply, SavedInstitution, Stamp, said_in }
 import ./repeats { find_repeated, repeats_another }
 
@@ -76,4 +77,18 @@ pub fn adds_only_possible_dates(time_now: Moment, was: [Reply], now: [Reply]) ->
 // It's in 1492 or later, and has begun somewhere. The earliest time zone is 14 hours ahead of UTC.
 pub fn is_possible_date(dated: time.Date, now: Moment) -> Bool {
   dated.year >= 1492 and dated <= time.date(now + 14h)
+}
+
+pub fn has_begun(year: Int?, now: Moment) -> Bool { is_by(year, time.date(now + 14h).year) }
+
+// A year that's left blank is never too late.
+pub fn is_by(year: Int?, latest: Int) -> Bool { year is not some(known) or known <= latest }
+
+// Whether each transfer passes, in the replies that are new or corrected. An older book may have any
+// year, so a reply whose standing alone changes is left out.
+pub fn all_new_transfers(was: [Reply], now: [Reply], passes: fn(Entry, Transfer) -> Bool) -> Bool {
+  every i in 0..now.size {
+    entry = now[i].entry
+    was.get(i)?.entry == entry or (entry.figures?.transfers else []).all(it => passes(entry, it))
+  }
 }

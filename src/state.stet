@@ -8,8 +8,9 @@ import server/saved_state
 import server/store
 import ../share/names { reading_of }
 import ./record_keeping {
-  adds_only_possible_dates, adds_no_repeat, adds_no_self_transfer, changes_only_own, erases_nothing,
-  is_possible_date, is_signed_by, renaming_between,
+  adds_only_possible_dates, adds_no_repeat, adds_no_self_transfer, all_new_transfers,
+  changes_only_own, erases_nothing, has_begun, is_by, is_possible_date, is_signed_by,
+  renaming_between,
 }
 import ./records { Collection, Letter, Note, Renaming, SavedInstitution, Stamp }
 import ./roles { officer_rank }
@@ -212,6 +213,36 @@ pub State is saved_state.Stored {
       all_possible,
     )
     proved require kept_dates
+
+    // These two aren't invariants, since a book that breaks them has to open.
+    all_begun = collections.all_changes(before.collections, (_, was, now) => {
+      (was?.record == now?.record or has_begun(now?.record.year, tx.now))
+        and all_new_transfers(
+          was?.replies else [],
+          now?.replies else [],
+          (_, it) => has_begun(it.year, tx.now),
+        )
+    })
+
+    kept_years = tx.keeps_rule(
+      "nothing is entered or corrected with a year that hasn't begun anywhere",
+      all_begun,
+    )
+    proved require kept_years
+
+    none_late = collections.all_changes(before.collections, (_, was, now) => {
+      all_new_transfers(
+        was?.replies else [],
+        now?.replies else [],
+        (entry, it) => is_by(it.year, entry.dated.year),
+      )
+    })
+
+    kept_order = tx.keeps_rule(
+      "no reply is logged or corrected with a transfer in a later year than its own",
+      none_late,
+    )
+    proved require kept_order
 
     same_notes = notes.all_changes(before.notes, (_, _, _) => false)
     kept_notes =

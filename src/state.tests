@@ -268,6 +268,48 @@ test "nothing is given a date before 1492" {
     == (dated.year == 1492)
 }
 
+test "no collection is given a year that hasn't begun anywhere" {
+  // 1971 begins at 10:00 UTC on the last day of 1970, on the far side of the date line.
+  new_year = Moment.epoch() + 24h * 364 + 10h
+  (now, id, year) =
+    (new_year - each(1ms, 0ms), each(2, 3), each(none, some(1970), some(1971), some(1972)))
+  record = Record { ..baskets(5).record, year }
+  expect is_allowed("officer", now: now, db => db.collections.put(id, Collection { record }))
+    == (year != 1972 and (year != 1971 or now == new_year))
+}
+
+// Ann's reply of 1970, whose second transfer has this year.
+fn passing_in(year: Int?) -> Reply {
+  reply_by("ann", Figures {
+    transfers: [Transfer { to: 2, count: 1 }, Transfer { to: 3, count: 1, year }],
+  })
+}
+
+test "no transfer is given a later year than its reply's, whether or not that's counted" {
+  (year, standing) =
+    (each(none, some(1969), some(1970)), each(Standing.stands, :set_aside, :struck))
+  var reply = Reply { ..passing_in(year), standing }
+  reply.entry.dated = time.date(Moment.epoch() - 24h)
+  expect may_log("ann", reply) == (year != 1970)
+  expect may_revise(reply.entry, standing) == (year != 1970)
+}
+
+test "in an older book, a year that hasn't come stops only a correction that keeps it" {
+  var before = sample_state()
+  (record, reply) = (Record { ..baskets(40).record, year: 2904 }, passing_in(2904))
+  before.collections.put(1, Collection { record, replies: [reply] })
+  (change, is_right) = each(("standing", true), ("reply", true), ("gist", false), ("title", false))
+  expect is_right == is_allowed("officer", before: before, db => {
+    stamp = Stamp { by: "officer", at: Moment.epoch() }
+    _ = db.collections.update(1, it => match change {
+      "standing" => it.replies[0].revise(reply.entry, :struck, stamp)
+      "reply" => it.replies.push(reply_by("officer", Figures { held: 1 }))
+      "gist" => it.replies[0].revise(Entry { ..reply.entry, gist: "Lost." }, :stands, stamp)
+      else => it.record.title = "Mats"
+    })
+  })
+}
+
 test "a letter is only ever struck out or restored" {
   expect not is_allowed("officer", db => db.letters.remove((1, 1)))
   expect not is_allowed("ann", db => db.letters.put((1, 1), Letter { ..anns_letter(), text: "Hi" }))
