@@ -1,13 +1,15 @@
 // The collections that are being traced. An officer enters them, and everyone reads them.
 import calls { Edit, Seen }
-import server/backend { Staff, User }
+import server/backend { Staff, Tx, User }
 import ../share/book { Book, EarlierVersion, LoggedLetter, LoggedReply, Origin, Signature }
 import ../share/directory { Names }
 import ../share/reply { Entry, why_not }
 import ../share/trail { Totals }
 import ./access
 import ./account
+import ./dates
 import ./institutions { can_be_name, is_named }
+import ./record_keeping { has_begun }
 import ./records { Collection, Letter, Record, Reply, Stamp }
 import ./state { State }
 
@@ -104,8 +106,8 @@ pub fn signature(db: State, stamp: Stamp) -> Signature {
   Signature { name: account.name_of(db, stamp.by), at: stamp.at }
 }
 
-export mutation add(officer: Staff, edit db: State, origin: Origin) -> Int {
-  claim if can_be_name(origin.first_institution) { succeeds }
+export mutation add(officer: Staff, edit db: State, edit tx: Tx, origin: Origin) -> Int {
+  claim if can_be_name(origin.first_institution) and has_begun(origin.year, tx.now) { succeeds }
   claim if succeeds {
     not (old db).collections.has(result)
       and db.collections.row(result) is some(saved)
@@ -116,16 +118,24 @@ export mutation add(officer: Staff, edit db: State, origin: Origin) -> Int {
   db.last_collection += 1
   id = db.last_collection
   if db.collections.has(id) { panic("no id is given out twice") }
-  collection = Collection { record: record_from(edit db, origin) }
+  collection = Collection { record: record_from(edit db, origin, tx.now) }
   save(edit db, User.of_staff(officer), id, collection)
   id
 }
 
-export mutation correct(officer: Staff, edit db: State, id: Int, change: Edit<Origin>) -> Origin {
+export mutation correct(
+  officer: Staff,
+  edit db: State,
+  edit tx: Tx,
+  id: Int,
+  change: Edit<Origin>,
+) -> Origin {
+  claim if succeeds { has_begun(db.collections.row(id)?.record.year, tx.now) }
+
   user = User.of_staff(officer)
   var collection = access.collection(db, user, id)
   origin = change.over(origin_of(collection.record, institutions.names(user, db)))
-  collection.record = record_from(edit db, origin)
+  collection.record = record_from(edit db, origin, tx.now)
   save(edit db, user, id, collection)
   origin_of(collection.record, institutions.names(user, db))
 }
@@ -171,8 +181,9 @@ fn origin_of(record: Record, names: Names) -> Origin {
   Origin { title, count, first_institution: names.of(first), year, source }
 }
 
-fn record_from(edit db: State, origin: Origin) -> Record {
+fn record_from(edit db: State, origin: Origin, now: Moment) -> Record {
   Origin { title, count, first_institution, year, source } = origin
+  dates.check_year(year, now)
   Record {
     title,
     count,

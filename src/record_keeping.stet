@@ -84,8 +84,8 @@ pub fn has_begun(year: Int?, now: Moment) -> Bool { is_by(year, time.date(now + 
 // A year that's left blank is never too late.
 pub fn is_by(year: Int?, latest: Int) -> Bool { year is not some(known) or known <= latest }
 
-// Whether each transfer passes, in the replies that are new or corrected. An older book may have any
-// year, so a reply whose standing alone changes is left out.
+// Whether each transfer passes, in the replies that are new or corrected. An older book may have
+// any year, so a reply whose standing alone changes is left out.
 pub fn all_new_transfers(was: [Reply], now: [Reply], passes: fn(Entry, Transfer) -> Bool) -> Bool {
   every i in 0..now.size {
     entry = now[i].entry

@@ -13,9 +13,9 @@ import ./record_keeping { erases_nothing, is_signed_by, passes_to_itself }
 import ./records { Collection, Reply, Stamp }
 import ./repeats { find_repeated, repeats_another }
 import ./reply_promises {
-  are_as_sent, can_step, has_good_names, has_stepped, is_as_sent, is_corrected, is_current,
-  is_logged, is_misfit, is_step, is_well_formed, may_correct, may_step, may_step_all, sent_over,
-  standing_of_corrected, standing_of_new, stepped, would_fit,
+  are_as_sent, can_step, has_good_names, has_good_years, has_stepped, is_as_sent, is_corrected,
+  is_current, is_logged, is_misfit, is_step, is_well_formed, may_correct, may_step, may_step_all,
+  sent_over, standing_of_corrected, standing_of_new, stepped, would_fit,
 }
 import ./state { Institutions, State, only_gains }
 
@@ -48,7 +48,7 @@ export mutation log(
   }
 
   var collection = access.collection(db, user, id)
-  dates.check_possible(reply.dated, tx.now)
+  dates.check_reply(reply, tx.now)
   collection.replies.push(Reply {
     entry: entry_from(edit db.institutions, reply),
     standing: if is_set_aside and reply.figures is not none { :set_aside } else { :stands },
@@ -78,6 +78,7 @@ export mutation correct(
       and may_correct(was, tx, number)
       and sent_over(old db, user, was.replies[number - 1], change) is some(form)
       and is_corrected(db, tx, was, now, number, form)
+      and has_good_years(form)
   }
 
   // From a screen that's up to date, it's refused only for the reasons that a new reply would be.
@@ -103,7 +104,7 @@ export mutation correct(
 
   form = change.over(ReplyForm.of(saved.entry, institutions.names(user, db)))
   prove sent_over(db, user, saved, change) == form
-  dates.check_possible(form.dated, tx.now)
+  dates.check_reply(form, tx.now)
   entry = entry_from(edit db.institutions, form)
   standing: Standing = if entry.figures is none { :stands } else { saved.standing }
   prove standing == standing_of_corrected(saved, form) and is_as_sent(db.institutions, entry, form)

@@ -8,7 +8,7 @@ import ../share/counting { Said, counted, is_place_in, with_reply }
 import ../share/reply { Entry, ReplyForm, Standing, TransferForm }
 import ../share/trail { Transfer }
 import ./institutions { can_be_name, is_named, key_of }
-import ./record_keeping { is_possible_date }
+import ./record_keeping { is_by, is_possible_date }
 import ./records { Collection, Reply, Stamp, Version }
 import ./repeats { repeats_another }
 import ./roles { officer_rank }
@@ -40,7 +40,11 @@ pub spec fn are_as_sent(known: Institutions, saved: [Transfer], sent: [TransferF
 
 // Nothing is wrong with the form itself, whatever the other replies say.
 pub spec fn is_well_formed(form: ReplyForm, now: Moment) -> Bool {
-  is_possible_date(form.dated, now) and has_good_names(form)
+  is_possible_date(form.dated, now) and has_good_years(form) and has_good_names(form)
+}
+
+pub spec fn has_good_years(form: ReplyForm) -> Bool {
+  every it in form.figures?.transfers else [] { is_by(it.year, form.dated.year) }
 }
 
 pub spec fn has_good_names(form: ReplyForm) -> Bool {

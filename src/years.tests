@@ -1,13 +1,15 @@
 // A collection's year, and a transfer's.
 import calls { Edit }
-import server/scenarios
+import test_tabs { css }
+import server/scenarios { move_clock }
 import ../share/book { Origin }
 import ../share/reply { ReplyForm }
+import ./account { signed_in }
 import ./collections { baskets }
 import ./main { play }
 import ./office { kell, new_office }
 import ./record_keeping { correcting }
-import ./replies { day, reply_from }
+import ./replies { begin_reply, day, reply_from }
 import ./institutions
 import ./leads
 
@@ -53,5 +55,67 @@ test "a transfer's year can't be later than its reply's, even if that's set asid
     expect ann.send(correcting(2, reply, ReplyForm { ..reply, dated: day("2025-12-01") })) fails e
       and e.message == "2026 is later than the reply's year, 2025."
     expect ann.send(Server.collections.open(1)).replies[1].history.is_empty()
+  })
+}
+
+test "a collection may have a year as soon as that has begun anywhere" {
+  play(() => {
+    // From about 09:00 UTC on 1 March 2027 to then on 31 December 2026. The new year begins at
+    // 10:00.
+    move_clock(-(24h * 60))
+    (officer, adding) =
+      (signed_in("officer"), Server.collections.add(Origin { ..baskets, year: 2027 }))
+    expect officer.send(adding) fails e and e.field == "year"
+    move_clock(1h)
+    expect officer.send(adding) == 1
+  })
+}
+
+test "a collection's form says that its year is wrong, and keeps what was typed" with test_tabs {
+  play(() => {
+    tab = new_office().0.open_tab("/collections/1/edit")
+    tab.type("Title", "Lake baskets")
+    tab.type("Year, if known", "2904")
+    tab.click("Save")
+    expect tab.texts(css(".pair .field-error")) == ["The year 2904 hasn't come yet."]
+    expect tab.value("Title") == "Lake baskets" and tab.value("Year, if known") == "2904"
+    tab.type("Year, if known", "1904")
+    tab.click("Save")
+    expect tab.is_visible("40 items, first received by Harlow Museum in 1904")
+  })
+}
+
+test "a reply's form says which transfer's year is wrong, and keeps what was typed" with test_tabs {
+  is_date_mended = each(false, true)
+  play(() => {
+    tab = new_office().1.open_tab("/collections/1")
+    begin_reply(tab, kell, "0")
+    tab.type("Date on the reply", "2026-12-01")
+    years: List<Text> = ["1931", "2027"]
+    for i, year in years {
+      tab.click("Add items passed elsewhere")
+      tab.type(css("[aria-label='Transfer {i + 1}'] [role=combobox]"), pell)
+      tab.type(css("[aria-label='Transfer {i + 1}'] > :nth-child(2) input"), "2")
+      tab.type(css("[aria-label='Transfer {i + 1}'] > :nth-child(3) input"), year)
+    }
+
+    tab.click("Log the reply")
+    second_year = css("[aria-label='Transfer 2'] > :nth-child(3) input")
+    expect tab.texts(css("[aria-label='Transfer 2'] .field-error"))
+      == ["2027 is later than the reply's year, 2026."]
+    expect tab.value(second_year) == "2027" and tab.is_focused(second_year)
+
+    if is_date_mended {
+      tab.type("Date on the reply", "2027-01-04")
+    } else {
+      tab.type(second_year, "")
+    }
+
+    tab.click("Log the reply")
+    tab.click("Correspondence")
+    expect tab.texts(css(".correspondence > li:first-child .passed")) == [
+      "Passed 2 to Pell Library in 1931",
+      if is_date_mended { "Passed 2 to Pell Library in 2027" } else { "Passed 2 to Pell Library" },
+    ]
   })
 }
