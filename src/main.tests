@@ -2,8 +2,8 @@
 import server/scenarios
 import ./office { busy_office }  // so that stet eval has it
 
-// Starts the server and runs a scene.
-pub fn play(scene: fn()) {
+// Starts the server, on a disk that has these files, and runs a scene.
+pub fn play(files: [(Str, [u8])] = [], scene: fn()) {
   settings: [Str] = [
     "ADMIN_EMAIL=officer@example.com",
     "ADMIN_PASSWORD=a-password",
@@ -12,5 +12,5 @@ pub fn play(scene: fn()) {
     "SITE_URL=https://app.example",
   ]
 
-  scenarios.run(main, settings: settings, scene)
+  scenarios.run(main, settings: settings, files: files, scene)
 }

@@ -1,0 +1,77 @@
+// older_book/ is a data folder that was written by the build from before renamings were recorded
+// and years were checked. In it, Harlow Museum first received 40 Baskets in 2904. Its reply of 1
+// March 2026 holds 30, and passed 10 in 2904 to "Kell Colege", which was then renamed Kell College.
+import calls { Edit }
+import test_tabs { css }
+import server/scenarios { TestClient, kill, start }
+import ../share/book { Origin }
+import ./account { signed_in }
+import ./collections { balance, baskets }
+import ./institutions { rename }
+import ./main { play }
+import ./office { kell }
+import ./replies { log_reply, reply_from, totals }
+
+with scenarios
+
+const snapshot: [u8] = embed "older_book/state.0"
+const journal: [u8] = embed "older_book/state.1"
+const journal_end: [u8] = embed "older_book/state.end"
+
+// Runs a scene on that book, and gives it an officer.
+fn play_older(scene: fn(TestClient)) {
+  files: [(Str, [u8])] = [
+    ("data/state.0", snapshot),
+    ("data/state.1", journal),
+    ("data/state.end", journal_end),
+  ]
+  play(files: files, () => {
+    // In a scene, no password matches a real hash, so this adds another officer.
+    kill()
+    start(["ADMIN_EMAIL=successor@example.com"])
+    scene(signed_in("successor"))
+  })
+}
+
+test "an older book opens with the same figures and no renamings, and records the next" {
+  play_older(officer => {
+    expect totals(officer, 1) == (0, 30, 10)
+    expect officer.send(Server.collections.open(1)).renamings.is_empty()
+    rename(officer, 2, kell, "Kell University")
+    expect officer.send(Server.institutions.list()).map(it => it.former_names) == [[], [kell]]
+  })
+}
+
+test "an older reply with a transfer in 2904 can change its standing, but a correction mends the year"
+    with test_tabs {
+  play_older(officer => {
+    tab = officer.open_tab("/collections/1?tab=correspondence")
+    for (leave_out, count) in [("Strike out", "Restore"), ("Set aside", "Count")] {
+      tab.click("{leave_out} no. 1")
+      expect balance(tab) == ["0", "0", "40", "40"]
+      tab.click("{count} no. 1")
+      expect balance(tab) == ["0", "30", "10", "40"]
+    }
+
+    tab.click("Correct no. 1")
+    if each(false, true) { tab.type("What it says", "They checked again.") }
+    tab.click("Save")
+    expect tab.texts(css(".transfer .field-error"))
+      == ["2904 is later than the reply's year, 2026."]
+    tab.type("Year", "1904")
+    tab.click("Save")
+    expect tab.texts(css(".correspondence > li > .legend > .passed"))
+      == ["Passed 10 to Kell College in 1904"]
+  })
+}
+
+test "an older collection of 2904 still takes replies, but a correction mends the year" {
+  play_older(officer => {
+    log_reply(officer, 1, reply_from(kell, held: 10))
+    saved = Origin { ..baskets, year: 2904 }
+    kept = Edit.of(saved, Origin { ..saved, title: each("Baskets", "Lake baskets") })
+    expect officer.send(Server.collections.correct(1, kept)) fails e and e.field == "year"
+    mended = Origin { ..saved, year: 1904 }
+    expect officer.send(Server.collections.correct(1, Edit.of(saved, mended))) == mended
+  })
+}

@@ -1,0 +1,2 @@
+
+4111195094 7541 10 2 5071
