@@ -20,7 +20,12 @@ pub fn institutions(db: State, _user: User) -> List<(Int, SavedInstitution)> {
 
 // An institution's renamings, with their numbers, oldest first.
 pub fn renamings(db: State, _user: User, id: Int) -> List<(Int, Renaming)> {
-  db.renamings.all().under(id).to_list().map(((key, renaming)) => (key.1, renaming))
+  claim every i in 1..result.size { result[i - 1].0 <= result[i].0 }
+
+  rows = db.renamings.all().under(id).to_list()
+  prove every it in rows { it.0.0 == id }
+  prove every i in 1..rows.size { rows[i - 1].0 < rows[i].0 }
+  rows.map(((key, renaming)) => (key.1, renaming))
 }
 
 pub fn collection(db: State, _user: User, id: Int) -> Collection {
@@ -32,6 +37,8 @@ pub fn collection_ids(db: State, _user: User) -> List<Int> { db.collections.all(
 
 // A collection's letters, with their numbers.
 pub fn letters(db: State, _user: User, id: Int) -> List<(Int, Letter)> {
+  claim every it in result { db.letters.row((id, it.0)) == it.1 }
+
   db.letters.all().under(id).to_list().map(((key, letter)) => (key.1, letter))
 }
 

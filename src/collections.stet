@@ -3,7 +3,7 @@ import calls { Edit, Seen }
 import server/backend { Staff, Tx, User }
 import ../share/book { Book, EarlierVersion, LoggedLetter, LoggedReply, Origin, Signature }
 import ../share/directory { Names }
-import ../share/reply { Entry, why_not }
+import ../share/reply { why_not }
 import ../share/trail { Totals }
 import ./access
 import ./account
@@ -11,6 +11,7 @@ import ./dates
 import ./institutions { can_be_name, is_named }
 import ./record_keeping { has_begun }
 import ./records { Collection, Letter, Record, Reply, Stamp }
+import ./renamings
 import ./state { State }
 
 pub data Summary { key id: Int, origin: Origin, totals: Totals }
@@ -41,38 +42,23 @@ export query open(user: User, db: State, id: Int) -> Book {
       and result.is_numbered()
   }
 
-  Collection { record, replies } = access.collection(db, user, id)
-  letters = access.letters(db, user, id)
+  claim if succeeds and db.collections.row(id) is some(saved) {
+    renamings.are_those_in(db, id, saved, result.renamings)
+  }
+
+  collection = access.collection(db, user, id)
+  Collection { record, replies } = collection
   names = institutions.names(user, db)
   Book {
     id,
     origin: origin_of(record, names),
     first: record.first,
     names,
-    letters: letters.map(((number, letter)) => shown_letter(db, user, number, letter)),
+    letters: access.letters(db, user, id)
+      .map(((number, letter)) => shown_letter(db, user, number, letter)),
     replies: List.filled_by(replies.size, i => shown_reply(db, user, i + 1, replies[i])),
-    renamings: mentioned_in(record, letters, replies)
-      .flat_map(it => institutions.renamings_of(user, db, it))
-      .sorted_by(it => it.number),
+    renamings: renamings.in_collection(user, db, id, collection),
   }
-}
-
-// The id of each institution whose name is shown with a collection, once. That includes what's
-// struck out, and what a reply said before it was corrected.
-fn mentioned_in(record: Record, letters: [(Int, Letter)], replies: [Reply]) -> List<Int> {
-  var ids = Set.of([record.first])
-  for (_, letter) in letters { ids.add(letter.institution) }
-  for reply in replies {
-    add_mentions(edit ids, reply.entry)
-    for was in reply.history { add_mentions(edit ids, was.entry) }
-  }
-
-  ids.keys()
-}
-
-fn add_mentions(edit ids: Set<Int>, entry: Entry) {
-  ids.add(entry.institution)
-  for transfer in entry.figures?.transfers else [] { ids.add(transfer.to) }
 }
 
 fn shown_letter(db: State, user: User, number: Int, letter: Letter) -> LoggedLetter {

@@ -9,8 +9,8 @@ import ../share/directory { Institution, InstitutionName, Names }
 import ../share/names { reading_of }
 import ../share/trail { Account }
 import ./access
-import ./collections { signature }
 import ./records { Renaming, SavedInstitution, Stamp }
+import ./renamings { of_institution }
 import ./state { Institutions, State, only_gains }
 
 // The counts are over all the collections.
@@ -31,7 +31,7 @@ export query list(user: User, db: State) -> List<ListedInstitution> {
   ids = access.collection_ids(db, user)
   ledgers = ids.map(id => copy access.collection(db, user, id).trail().accounts)
   access.institutions(db, user)
-    .map(((id, saved)) => listed(id, saved.details, renamings_of(user, db, id), ledgers))
+    .map(((id, saved)) => listed(id, saved.details, of_institution(user, db, id), ledgers))
 }
 
 fn listed(
@@ -50,16 +50,6 @@ fn listed(
     held: accounts.sum(it => it.held),
     unexplained: accounts.sum(it => it.unexplained()),
   }
-}
-
-// Oldest first.
-pub fn renamings_of(user: User, db: State, id: Int) -> List<LoggedRenaming> {
-  access.renamings(db, user, id).map(((number, it)) => LoggedRenaming {
-    number,
-    from: it.from,
-    to: it.to,
-    made: signature(db, it.made),
-  })
 }
 
 export query names(user: User, db: State) -> Names {

@@ -85,8 +85,8 @@ fn trace_whitcomb(officer: TestClient, ann: TestClient) {
   log_letter(ann, id, tate, "2027-02-15")
 }
 
-// An office on 8 January 2027, with one collection: Baskets. Ben has logged that Harlow Museum holds
-// 30 of the 40, and passed 10 to Kell College. Returns the officer, Ann and Ben.
+// An office on 8 January 2027, with one collection: Baskets. Ben has logged that Harlow Museum
+// holds 30 of the 40, and passed 10 to Kell College. Returns the officer, Ann and Ben.
 pub fn new_office() -> (TestClient, TestClient, TestClient) {
   move_clock(-(24h * 52))
   (officer, ann, ben) = (signed_in("officer"), joined("ann"), joined("ben"))

@@ -148,7 +148,12 @@ pub fn editing_institution_ignores_notes(
 ) -> ProofOnly<Bool> fails nothing {
   claim result
 
-  write_ignores_notes(db, tx, other, (edit it, edit its_tx) => institutions.update(user, edit it, edit its_tx, id, change))
+  write_ignores_notes(
+    db,
+    tx,
+    other,
+    (edit it, edit its_tx) => institutions.update(user, edit it, edit its_tx, id, change),
+  )
 }
 
 pub fn logging_letter_ignores_notes(

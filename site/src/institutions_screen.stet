@@ -12,7 +12,9 @@ import ./renamings { Renamings }
 view InstitutionsScreen() at "/institutions" in Shell {
   live listed = await Server.institutions.list()
   live columns = [
-    data_table.column("details.name", "Institution", width: 340, cell_class: "wrap", also_shows: ["former_names"]),
+    data_table.column("details.name", "Institution", width: 340, cell_class: "wrap", also_shows: [
+      "former_names",
+    ]),
     data_table.column("details.place", "Place", width: 240, cell_class: "wrap"),
     data_table.column("returned", "Returned"),
     data_table.column("held", "Held"),
