@@ -2,8 +2,11 @@
 import server/scenarios
 import ./office { busy_office }  // so that stet eval has it
 
-// Starts the server, on a disk that has these files, and runs a scene.
-pub fn play(files: [(Str, [u8])] = [], scene: fn()) {
+// Starts the server and runs a scene.
+pub fn play(scene: fn()) { play_on([], scene) }
+
+// The same, on a disk that has these files.
+pub fn play_on(files: [(Str, [u8])], scene: fn()) {
   settings: [Str] = [
     "ADMIN_EMAIL=officer@example.com",
     "ADMIN_PASSWORD=a-password",

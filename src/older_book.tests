@@ -8,7 +8,7 @@ import ../share/book { Origin }
 import ./account { signed_in }
 import ./collections { balance, baskets }
 import ./institutions { rename }
-import ./main { play }
+import ./main { play_on }
 import ./office { kell }
 import ./replies { log_reply, reply_from, totals }
 
@@ -25,7 +25,7 @@ fn play_older(scene: fn(TestClient)) {
     ("data/state.1", journal),
     ("data/state.end", journal_end),
   ]
-  play(files: files, () => {
+  play_on(files, () => {
     // In a scene, no password matches a real hash, so this adds another officer.
     kill()
     start(["ADMIN_EMAIL=successor@example.com"])
