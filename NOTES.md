@@ -1,12 +1,7 @@
 # Notes
 
 ## Open questions about the spec
-- **Should a loop's order also allow for what a sender has passed on already?** The third rule below compares each transfer with all that had reached its sender, as the ticket words it, and not with what was left. So if only 1 item reached Kell, and Kell reports nine transfers of 1 to Orrin, which reports sending 9 back, that adds up. The totals are still right, but the trail and a letter to Orrin say that it received 9.
-- **Should an earlier reply have to add up by itself?** The second rule looks only at what it held. Of 40 items, a reply that holds 40 and has returned 40 is refused alone, but is counted if a later one that holds none is in the book.
-- **Should there be a limit on what one person can add?** There's none, and nothing can be erased. A researcher with a script can make a collection too large to change in about 60 calls, and only a backup would undo that. They could fill the server too. A limit on a reply's transfers and changes, and on each person's writes in a day, would stop it.
-- **Should renaming an institution be for officers, or be recorded?** Any researcher can do it, and it leaves no trace. It changes the name on every reply and letter, including other people's, and on the officer's old record.
-- **Should a transfer's or a collection's year have to be past?** 2904 is accepted, and goes into the drafted letter.
-- **Should a half-typed reply be kept on the device?** Once it has a transfer, Back or a reload only quotes its text in a notice. Keeping it whole would leave it there after a sign-out.
+None.
 
 ## Rules that always hold
 The numbers
@@ -33,6 +28,8 @@ The record
 - No reply passes items to its own writer, even if it's set aside or struck out.
 - No two replies in a collection have the same writer, date and figures, unless one is struck out. The order and years of their transfers don't tell them apart.
 - No letter or reply is given a date before 1492, or one that hasn't begun anywhere in the world.
+- Nothing is entered or corrected with a year that hasn't begun anywhere in the world, and no reply with a transfer in a later year than its own, even if it's set aside.
+- No institution's name changes, by any route, without a record of the name before, the name after, who did it and when. Nobody can change or remove that record, and a renaming changes no figure.
 - No two institutions have the same name, whatever its capitals, and none is given a name that reads the same as another's.
 
 ## Other rules that a user would notice
@@ -42,15 +39,22 @@ The record
 - A reply may have no figures, and may come from an institution that isn't on the trail.
 - A reply that repeats another is refused, and the refusal gives the other's number.
 - A change is refused if it would stop another reply from adding up, and the refusal names that reply.
-- The sum beside a reply's form warns exactly when counting those figures would be refused. It doesn't warn of a repeat or an impossible date.
+- The sum beside a reply's form warns exactly when counting those figures would be refused. It doesn't warn of a repeat, or of an impossible date or year.
 - Several of a collection's replies can be counted in one step, or set aside in one step, by someone who may change each of them. Either all change or none does, and each records who changed it. One that's that way already is left as it is. The step is refused if one of them isn't as the screen shows it, or has changed since it was selected.
 - Items may go back to an earlier institution, which then counts them as received again.
 - After a letter, or a reply with no figures, an institution has 60 days before it's due another letter. One whose figures leave items unexplained is due at once. Those that are due are listed first, and then by their counts.
 - The app drafts and records letters, but doesn't send them. A logged letter can be struck out, but not edited.
 - A letter is drafted from the book as it was when its screen opened. It's redrafted for a name that's typed, until its words have been edited.
-- Typing a name that's new adds that institution. An institution can be renamed, but never removed, and an open form follows the new name.
+- Typing a name that's new adds that institution. Anyone can rename an institution, but none is removed, and an open form follows the new name.
+- Any change to the saved name is a renaming, even of capitals alone, or back to an earlier name. A former name is free to be used again. Renamings from before they were recorded aren't known.
+- Institutions shows each former name once, unless it's the present one, and its search finds them. An institution's dialog lists its renamings, oldest first. The drawing, the lists to write to and drafted letters use only the present name.
+- A collection's Correspondence lists the renamings, oldest first, of every institution that its old record, letters or replies mention. That includes what's struck out, and what a reply said before it was corrected.
+- A renaming is kept under its maker's account, and is shown with their present name, as a reply is.
 - Two names read the same if they differ only in capitals, spacing, invisible characters or a curly apostrophe. Any that an older book already has are kept.
 - An officer who is added by ADMIN_EMAIL is called Preservation Officer, with a number if that's taken.
 - A collection can be removed only while it has no letters, replies or notes.
-- A count is at most 99,999,999, and a year is 1492 or later.
+- A count is at most 99,999,999, and a year is 1492 or later, or blank. A year that's too late is refused at its own field.
+- A year that's too late in an older book stays until it's corrected, and a drafted letter quotes it. Its reply can be counted, set aside or struck out, and its collection takes new replies. Any correction of that reply or old record has to mend it.
+- There's no limit on what one person adds.
+- A half-typed reply isn't saved as a draft, since the office's computers are shared. The browser does hold the typed text until its writer signs out, and puts it back or quotes it after Back or a reload.
 - A note that's being typed isn't kept on the device, and notes are left out of printouts.

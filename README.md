@@ -1,6 +1,6 @@
 # Correspondence Book
 
-A tribal preservation office's book for tracing a scattered collection. The officer enters a collection from old records. Researchers log each institution's replies: what it holds, has returned and has passed on. Replies that only add up together, such as a loan and its return, are selected under Correspondence and counted in one step. The app draws the trail, marks where the numbers stop adding up, lists whom to write to next, and drafts the letter. The officer also keeps cultural notes, which researchers never see.
+A tribal preservation office's book for tracing a scattered collection. The officer enters a collection from old records. Researchers log each institution's replies: what it holds, has returned and has passed on. Replies that only add up together, such as a loan and its return, are selected under Correspondence and counted in one step. The app draws the trail, marks where the numbers stop adding up, lists whom to write to next, and drafts the letter. Anyone can rename an institution, and each renaming stays on record. The officer also keeps cultural notes, which researchers never see.
 
     ADMIN_EMAIL=you@example.com ADMIN_PASSWORD=a-long-password stet run
 
@@ -20,13 +20,20 @@ The numbers
 - The page's check of a reply that isn't counted yet passes exactly when the collection would add up with it. Reading that reply from the form is only tested.
 
 What's saved (src/reply_promises.stet)
-- A reply is saved as it was sent, under its sender's account, and nothing else changes but that new institutions are added. One with real names, a possible date and no transfer to its own writer is refused only if it's a repeat or doesn't add up. The same goes for a correction, by someone who may make it, from a screen that's up to date. What its form starts with is only tested.
+- A reply is saved as it was sent, under its sender's account, and nothing else changes but that new institutions are added. One with real names, a possible date, and no transfer to its own writer or in a later year is refused only if it's a repeat or doesn't add up. The same goes for a correction, by someone who may make it, from a screen that's up to date. What its form starts with is only tested.
 - A step on one or several replies gives every one of them the new standing, records who did that, and changes nothing else. If it's refused, nothing changes. It's accepted exactly when each is as it was shown and is theirs to change, none that's being set aside lacks figures, none becomes a repeat, and the collection then adds up.
 - A valid letter or new collection is accepted, and saved as it was sent.
+- A correction is never accepted with a year that's too late, even one that an older book already had.
+
+Renamings (src/renamings.stet)
+- Editing an institution changes nothing but that institution and the record of renamings, so it changes no figure.
+- The server sends a collection with every renaming of the institutions that it mentions and no others, in the order recorded, each with the recorded names, person and time.
 
 For every route, including any that's added later (src/state.stet, where each is also checked at every change)
 - No reply passes items to its own writer, or repeats another unless one is struck out. No letter or reply is given a date before 1492, or one that hasn't begun anywhere.
-- No letter or reply is erased, and a reply keeps what it said before. Each is logged under its author's account, and changed only by them or an officer. That doesn't cover the names that are shown on it, since people and institutions can be renamed.
+- No collection or reply is entered or changed to have a year that hasn't begun anywhere, and no reply to have a transfer in a later year than its own. A change of standing alone isn't held to that.
+- Each change to an institution's name adds a record of both names, the account that made it and the time. No such record is added otherwise, and none is changed or removed.
+- No letter or reply is erased, and a reply keeps what it said before. Each is logged under its author's account, and changed only by them or an officer. That doesn't cover the names that are shown on it, since people and institutions can be renamed. A person's change of name isn't recorded.
 - Only an officer enters, corrects or removes a collection, writes or deletes a cultural note, or sets someone else's name. No institution is removed.
 
 Who gets in, and the cultural notes
@@ -38,15 +45,18 @@ Who gets in, and the cultural notes
 ## What's only tested
 - Everything that's drawn on the page or read from its forms, including the drawing, the drafted letters and the figures in the sum beside a form.
 - When an institution is due another letter.
-- Each institution's totals over all the collections, and the rest of what's sent for display, such as letters, signatures and a reply's history.
+- Each institution's totals over all the collections, and the rest of what's sent for display, such as letters, signatures, a reply's history, and the former names and renamings on the Institutions screen.
 - What's saved when a collection is corrected, or an institution or a note is edited.
 - Which names read the same, and telling apart two such institutions in an older book.
 - That a book can still be read when it's larger than one request's memory (test/large_book.mjs).
-- Which reply a refusal names, and the figures that it gives.
+- Which reply or year a refusal names, and the figures that it gives.
+- That a book from before renamings and years were checked still opens (src/older_book.tests).
 - That visitors and people who have left are refused, and that only an officer manages people.
 - Several people acting at once, lost answers and crashes, and that a form from a screen that's out of date is refused.
 
 Two rules are checked at every change, and tested: nothing refers to a collection or an institution that isn't in the book, and no person or institution is given a name that reads the same as another's. A name that's only close to another, as with a full stop or a Cyrillic а, is allowed.
+
+There's no limit on what one person adds, since everyone is invited and an officer can shut them out. A flood of entries can leave a collection too large to change, and only a backup undoes it. The same goes for a flood of renamings, which the Institutions screen, the letter form and each collection that mentions that institution have to load.
 
 Nothing checks timing. Open pages refresh after a change, so a researcher who watched the network might tell that something was saved, though not what. Notes aren't encrypted, so whoever can read the server's disk or its backups can read them. A deleted note can stay on that disk for a day.
 
@@ -61,5 +71,6 @@ For a hosting service, run `stet release --verify --target x86_64-linux-gnu` and
 - STET_BEHIND_PROXY=https says that a proxy in front of it handles TLS. With no proxy, as on a local network, set it to `none`. Passwords and cookies then travel unencrypted.
 - DATA is the folder that it saves in, which has to be on a disk that lasts. After the first start, set DATA_THERE=1, so that it won't start empty if that disk is missing. Back it up with `out/backup --from FOLDER --to NEW_FOLDER`, and never with cp.
 - The server won't start on a book whose counted replies break the three rules, and its log gives the collection's number. A release from before the second rule could save one. Correct or set aside the reply in that release, and then upgrade. Don't skip the check as the log offers, since the lists would then fail for everyone. Nor will it start on a book with a repeated reply or a transfer to oneself, though every release has refused those.
+- Once a renaming has been recorded, a release from before that record won't start on the book.
 - ADMIN_EMAIL and ADMIN_PASSWORD add the first officer. Use an address that only the officer reads, since its mail can reset the password. If no officer can sign in, a new address adds another. Officers can demote or disable each other.
 - SMTP is the mail relay's HOST:PORT, and SMTP_LOGIN is user:password@HOST if it needs a login. MAIL_FROM is the sender's address, and SITE_URL is where a mail's links lead.
