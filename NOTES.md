@@ -7,17 +7,23 @@ None.
 The numbers
 - Items held, returned and unexplained add up to the collection's original count, and none of the three is below zero.
 - No institution passes on more than it received. What it holds, has returned and has passed on don't come to more than that either.
-- The replies that count are those that stand and give figures. The server and the page count the same ones.
-- Counted replies add up exactly when all three of these are so, whatever order they were logged in. Replies that add up together can all be counted, and replies that don't never are.
-  1. What each institution holds, has returned and has passed on comes to no more than all that reached it, including what came back. The latest reply says what's held. Of two with one date, the one logged last does.
+- The replies that count are those that stand and give figures. The handovers that count are those that aren't struck out. The server and the page count the same ones.
+- An institution holds what its latest counted reply says, less its handovers dated after that reply. Of two replies with one date, the one logged last is the latest.
+- A handover counts as returned, once. Taking counted replies by date, a reply's returns first confirm its writer's unconfirmed handovers of that day or earlier, and only the rest are new. The order of entry makes no difference.
+- Counted replies and handovers add up exactly when all three of these are so, whatever order they were logged in. Replies that add up together can all be counted, and replies that don't never are.
+  1. What each institution holds, has returned and has passed on comes to no more than all that reached it, including what came back. None holds fewer than none.
   2. No earlier reply says that its writer held more than all that reached it.
   3. A loop doesn't supply itself: the transfers can be put in an order in which none is larger than all that had reached its sender before it.
 - An institution is on the list to write to exactly when it has items to explain.
+- It's in Bring home exactly when it has items held or outstanding.
+- A request is for no more than the institution then holds, less what's outstanding there. Its handovers never come to more than it asked for.
+- Requests and their outcomes change no figure, block no reply, and don't affect when a letter is due.
 
 Who may see and do what
 - A visitor sees nothing but the sign-in form. Nobody joins without an officer's invitation.
-- A researcher sees every collection, trail, letter and reply. They log letters and replies, and keep the list of institutions.
+- A researcher sees every collection, trail, letter, reply, request, outcome and handover. They log letters and replies, and keep the list of institutions.
 - Only an officer enters, corrects or removes a collection, and manages people.
+- Only an officer enters or strikes out a request, an outcome or a handover, and does so in their own name.
 - There may be several officers. Each reads every cultural note, and nobody else reads or writes one. Nothing that a researcher is shown depends on a note.
 - Only the person who logged a letter or a reply, or an officer, can change it. Nobody logs one in someone else's name.
 - Nobody is given a name that reads the same as someone else's.
@@ -27,7 +33,8 @@ The record
 - A reply is saved as it was sent. Logging or changing one leaves the others alone.
 - No reply passes items to its own writer, even if it's set aside or struck out.
 - No two replies in a collection have the same writer, date and figures, unless one is struck out. The order and years of their transfers don't tell them apart.
-- No letter or reply is given a date before 1492, or one that hasn't begun anywhere in the world.
+- No request, outcome or handover is edited or erased. One that's struck out stays so, and counts for nothing. A request isn't struck out while it has a handover that stands.
+- No letter, reply, request, outcome or handover is given a date before 1492, or one that hasn't begun anywhere in the world. No outcome or handover is dated before its request.
 - Nothing is entered or corrected with a year that hasn't begun anywhere in the world, and no reply with a transfer in a later year than its own, even if it's set aside.
 - No institution's name changes, by any route, without a record of the name before, the name after, who did it and when. Nobody can change or remove that record, and a renaming changes no figure.
 - No two institutions have the same name, whatever its capitals, and none is given a name that reads the same as another's.
@@ -35,16 +42,23 @@ The record
 ## Other rules that a user would notice
 - A reply gives all that's held now, but only the returns and transfers that are new.
 - Items that were lost or destroyed stay unexplained, so the institution stays on the list to write to.
-- A reply that claims too much is refused, unless it's set aside. It's then kept and flagged, and counts for nothing until someone counts it.
+- A reply that claims too much, or doesn't fit with a handover, is refused, unless it's set aside. It's then kept and flagged, and counts for nothing until someone counts it.
 - A reply may have no figures, and may come from an institution that isn't on the trail.
 - A reply that repeats another is refused, and the refusal gives the other's number.
 - A change is refused if it would stop another reply from adding up, and the refusal names that reply.
+- A refusal also names the handovers that cause it, by count, date and request: those after the latest reply if too few would be held, and otherwise those that no reply has confirmed. Beyond the latest three, it says how many more there are.
 - The sum beside a reply's form warns exactly when counting those figures would be refused. It doesn't warn of a repeat, or of an impossible date or year.
 - Several of a collection's replies can be counted in one step, or set aside in one step, by someone who may change each of them. Either all change or none does, and each records who changed it. One that's that way already is left as it is. The step is refused if one of them isn't as the screen shows it, or has changed since it was selected.
 - Items may go back to an earlier institution, which then counts them as received again.
 - After a letter, or a reply with no figures, an institution has 60 days before it's due another letter. One whose figures leave items unexplained is due at once. Those that are due are listed first, and then by their counts.
 - The app drafts and records letters, but doesn't send them. A logged letter can be struck out, but not edited.
 - A letter is drafted from the book as it was when its screen opened. It's redrafted for a name that's typed, until its words have been edited.
+- A request starts from its row in Bring home, with all that's not yet asked for. Its letter is redrafted for the count that's typed, until its words have been edited.
+- A request's 90 days, like a letter's 60, are counted to today's date in UTC. A collection's card gives the number of its overdue requests.
+- A request may be agreed more than once. Declining or withdrawing it leaves its handovers counted.
+- Striking out a handover, or the outcome that closed a request, opens the request again unless something else closes it. That's allowed even if more is then outstanding than held, which is flagged.
+- Any officer may strike out another's entry. Striking it out again changes nothing. A struck request's outcomes stay visible, and count for nothing.
+- An outcome or a handover is refused if its request has changed since the screen showed it, and can then be sent again. Two handovers may have the same date and count.
 - Typing a name that's new adds that institution. Anyone can rename an institution, but none is removed, and an open form follows the new name.
 - Any change to the saved name is a renaming, even of capitals alone, or back to an earlier name. A former name is free to be used again. Renamings from before they were recorded aren't known.
 - Institutions shows each former name once, unless it's the present one, and its search finds them. An institution's dialog lists its renamings, oldest first. The drawing, the lists to write to and drafted letters use only the present name.
