@@ -1,30 +1,49 @@
-// What it means for replies to add up, in the words of NOTES.md. Only claims use this, and it's
-// never run.
+// What it means for replies and handovers to add up, in the words of NOTES.md. Only claims use
+// this, and it's never run.
+import time
+import ./handovers { Handover }
 import ./trail { Move, Statement, Trail }
 
 // The statements are in the order that they were logged.
-pub spec fn add_up(original: Int, first: Int, statements: [Statement]) -> Bool {
+pub spec fn add_up(
+  original: Int,
+  first: Int,
+  statements: [Statement],
+  handovers: [Handover],
+) -> Bool {
   moves = moves_in(statements)
   none_claims_too_many = every id: Int {
-    held_by(statements, id) + returned_by(statements, id) + moved_from(moves, id)
+    held_by(statements, handovers, id)
+        + returned_by(statements, handovers, id)
+        + moved_from(moves, id)
       <= reached(original, first, moves, id)
   }
 
+  none_holds_too_few = every id: Int { held_by(statements, handovers, id) >= 0 }
   none_held_too_many = every it in statements {
     it.figures.held <= reached(original, first, moves, it.institution)
   }
 
-  none_claims_too_many and none_held_too_many and has_an_order(original, first, moves)
+  none_claims_too_many
+    and none_holds_too_few
+    and none_held_too_many
+    and has_an_order(original, first, moves)
 }
 
 // Each institution's account is just what these statements make it.
-pub spec fn is_trail_of(trail: Trail, original: Int, first: Int, statements: [Statement]) -> Bool {
+pub spec fn is_trail_of(
+  trail: Trail,
+  original: Int,
+  first: Int,
+  statements: [Statement],
+  handovers: [Handover],
+) -> Bool {
   moves = moves_in(statements)
   each_is_right = every id: Int {
     it = trail.account(id)
     it.received == reached(original, first, moves, id)
-      and it.held == held_by(statements, id)
-      and it.returned == returned_by(statements, id)
+      and it.held == held_by(statements, handovers, id)
+      and it.returned == returned_by(statements, handovers, id)
       and it.passed == moved_from(moves, id)
   }
 
@@ -34,11 +53,17 @@ pub spec fn is_trail_of(trail: Trail, original: Int, first: Int, statements: [St
     and each_is_right
 }
 
-pub spec fn left_to_explain(original: Int, first: Int, statements: [Statement], id: Int) -> Int {
+pub spec fn left_to_explain(
+  original: Int,
+  first: Int,
+  statements: [Statement],
+  handovers: [Handover],
+  id: Int,
+) -> Int {
   moves = moves_in(statements)
   reached(original, first, moves, id)
-    - held_by(statements, id)
-    - returned_by(statements, id)
+    - held_by(statements, handovers, id)
+    - returned_by(statements, handovers, id)
     - moved_from(moves, id)
 }
 
@@ -73,11 +98,46 @@ pub spec fn moved_from(moves: [Move], id: Int) -> Int {
   moves.sum(move => if move.from == id { move.transfer.count } else { 0 })
 }
 
-pub spec fn returned_by(statements: [Statement], id: Int) -> Int {
+pub spec fn held_by(statements: [Statement], handovers: [Handover], id: Int) -> Int {
+  own = handovers_from(handovers, id)
+  latest = latest_from(statements, id) else return -own.sum(it => it.count)
+  latest.figures.held - handed_after(own, latest.dated)
+}
+
+pub spec fn returned_by(statements: [Statement], handovers: [Handover], id: Int) -> Int {
+  fewest_returned(statements.filter(it => it.institution == id), handovers_from(handovers, id))
+}
+
+pub spec fn handovers_from(handovers: [Handover], id: Int) -> [Handover] {
+  handovers.filter(it => it.institution == id)
+}
+
+// The fewest items that one institution can have returned, if all its statements and handovers are
+// true. So none is left out, and none is counted twice. The code follows NOTES.md instead, and has
+// each reply confirm what it can.
+pub spec fn fewest_returned(statements: [Statement], handovers: [Handover]) -> Int {
+  shown = statements.map(it => surely_returned(statements, handovers, it.dated))
+  max(handovers.sum(it => it.count), shown.max() else 0)
+}
+
+// What was reported by some day can't include what was handed over after it.
+pub spec fn surely_returned(statements: [Statement], handovers: [Handover], day: time.Date) -> Int {
+  reported_through(statements, day) + handed_after(handovers, day)
+}
+
+pub spec fn reported_through(statements: [Statement], day: time.Date) -> Int {
+  statements.sum(it => if it.dated <= day { it.figures.returned } else { 0 })
+}
+
+pub spec fn handed_after(handovers: [Handover], day: time.Date) -> Int {
+  handovers.sum(it => if it.dated > day { it.count } else { 0 })
+}
+
+pub spec fn said_returned_by(statements: [Statement], id: Int) -> Int {
   statements.sum(it => if it.institution == id { it.figures.returned } else { 0 })
 }
 
-pub spec fn held_by(statements: [Statement], id: Int) -> Int {
+pub spec fn said_held_by(statements: [Statement], id: Int) -> Int {
   latest_from(statements, id)?.figures.held else 0
 }
 

@@ -61,7 +61,7 @@ fn by_the_rules(original: Int, statements: [Statement]) -> List<(Int, Int)>? {
 
 // The same, as the book has it.
 fn by_the_book(original: Int, statements: [Statement]) -> List<(Int, Int)>? {
-  traced = trail.trace(original, 1, statements) catch _ { return none }
+  traced = trail.trace(original, 1, statements, []) catch _ { return none }
   [1, 2, 3].map(id => traced.account(id)).map(it => (it.held, it.unexplained()))
 }
 

@@ -91,9 +91,9 @@ pub fn Book.statements(self) -> List<Statement> {
 }
 
 pub fn Book.trail(self) -> Trail {
-  claim if @is_numbered() { is_trail_of(result, @origin.count, @first, counted(@said())) }
+  claim if @is_numbered() { is_trail_of(result, @origin.count, @first, counted(@said()), []) }
 
-  trail.trace(@origin.count, @first, @statements()) catch _ { panic("what's saved adds up") }
+  trail.trace(@origin.count, @first, @statements(), []) catch _ { panic("what's saved adds up") }
 }
 
 // Whether this is what the page should try, to see how it would be with `reply` as reply `number`.
@@ -120,18 +120,18 @@ fn Book.statements_with(self, number: Int, statement: read Statement?) -> List<S
 // The writer's account if this were counted, in place of any reply that has the same number.
 pub fn Book.account_with(self, statement: Statement) -> Account {
   statements = @statements_with(statement.reply, statement)
-  trail.claimed_account(@origin.count, @first, statements, statement.institution)
+  trail.claimed_account(@origin.count, @first, statements, [], statement.institution)
 }
 
 // Why the server would refuse to count this as reply `number`, or none if it would all add up.
 pub fn Book.refusal_with(self, number: Int, statement: read Statement?) -> DoesNotAddUp? {
   claim every reply: Said {
     if @is_trying(number, reply, statement) {
-      (result is none) == add_up(@origin.count, @first, counted(with_reply(@said(), number, reply)))
+      (result is none) == add_up(@origin.count, @first, counted(with_reply(@said(), number, reply)), [])
     }
   }
 
-  _ = trail.trace(@origin.count, @first, @statements_with(number, statement)) catch refusal {
+  _ = trail.trace(@origin.count, @first, @statements_with(number, statement), []) catch refusal {
     return refusal
   }
 

@@ -1,10 +1,12 @@
 // The arithmetic of a trail. All of a collection's items start at one institution, unexplained, and
-// the replies that are counted explain them or move them on. The server uses this to accept or
-// refuse a change, and the page uses it for every figure that it shows.
+// the replies and handovers that are counted explain them or move them on. The server uses this to
+// accept or refuse a change, and the page uses it for every figure that it shows.
 import time
 import ./adding_up {
-  add_up, held_by, is_trail_of, latest_from, moved_from, moved_to, moves_in, moves_of, returned_by,
+  add_up, is_trail_of, latest_from, moved_from, moved_to, moves_in, moves_of, said_held_by,
+  said_returned_by,
 }
+import ./handovers { Handover, bringing_last, returned_in_all }
 import ./supply { Supply }
 
 // The upper limit is far beyond any real collection, and keeps sums from overflowing.
@@ -60,6 +62,15 @@ fn Account.with_figures(self, dated: time.Date, figures: Figures) -> Account {
     returned: @returned + figures.returned,
     passed: @passed + figures.passed(),
     held_as_of: if is_outdated { @held_as_of } else { dated },
+  }
+}
+
+// The account of an institution's own statements, as it is with its own handovers too.
+fn Account.with_handovers(self, statements: [Statement], handovers: [Handover]) -> Account {
+  Account {
+    ..self,
+    held: @held - handovers.sum(it => if it.is_after(@held_as_of) { it.count } else { 0 }),
+    returned: returned_in_all(statements, handovers),
   }
 }
 
@@ -132,31 +143,40 @@ pub fn Trail.shortfalls(self) -> List<(Int, Int)> {
   all.filter(found => found.1 > 0)
 }
 
-// How a reply breaks each of the three rules in adding_up.stet.
+// How a reply or a handover breaks each of the three rules in adding_up.stet.
 pub type Fault =
   | claims_too_many(Account)
+  | hands_over_too_many(handed_over: Int, held: Int)
   | held_too_many(held: Count, received: Int)
   | passes_too_soon(passed: Count, received: Int)
 
-pub data Misfit { reply: Int, institution: Int, fault: Fault }
+pub type Cause = reply(Int) | handovers(List<Handover>)
+pub data Misfit { cause: Cause, institution: Int, fault: Fault }
 pub data DoesNotAddUp { misfits: List<Misfit> } where not misfits.is_empty()
 
 // The statements are in the order that they were logged. They're judged all together, since what
 // one says may rest on another that rests on it, as with a loan that came back.
-pub fn trace(original: PositiveCount, first: Int, statements: [Statement]) -> Trail {
-  claim succeeds == add_up(original, first, statements)
-  claim if succeeds { is_trail_of(result, original, first, statements) }
-  claim if succeeds { result.returned() == returns(statements) }
+pub fn trace(
+  original: PositiveCount,
+  first: Int,
+  statements: [Statement],
+  handovers: [Handover],
+) -> Trail {
+  claim succeeds == add_up(original, first, statements, handovers)
+  claim if succeeds { is_trail_of(result, original, first, statements, handovers) }
+  claim if succeeds and handovers.is_empty() { result.returned() == returns(statements) }
 
   supply = Supply.of(original, first, statements)
-  (accounts, overdrawn) = add_figures(supply.receipts(), statements)
-  misfits = overdrawn.map(it => it.misfit(:claims_too_many(account_in(accounts, it.institution))))
-    + overstated_holdings(accounts, statements)
+  (as_said, overdrawn) = add_figures(supply.receipts(), statements)
+  (accounts, handover_misfits) = add_handovers(as_said, statements, handovers)
+  misfits = overdrawn.map(it => it.misfit(:claims_too_many(account_in(as_said, it.institution))))
+    + overstated_holdings(as_said, statements)
     + supply.waiting.map(move => Misfit {
-      reply: move.reply,
+      cause: :reply(move.reply),
       institution: move.from,
       fault: :passes_too_soon(move.transfer.count, supply.received(move.from)),
     })
+    + handover_misfits
 
   if not misfits.is_empty() { fail DoesNotAddUp { misfits } }
   prove every id, it in accounts { it == account_in(accounts, id) and it.unexplained() >= 0 }
@@ -165,7 +185,7 @@ pub fn trace(original: PositiveCount, first: Int, statements: [Statement]) -> Tr
 }
 
 fn Statement.misfit(self, take fault: Fault) -> Misfit {
-  Misfit { reply: @reply, institution: @institution, fault }
+  Misfit { cause: :reply(@reply), institution: @institution, fault }
 }
 
 fn overstated_holdings(accounts: Map<Int, Account>, statements: [Statement]) -> List<Misfit> {
@@ -180,14 +200,16 @@ fn overstated_holdings(accounts: Map<Int, Account>, statements: [Statement]) -> 
   })
 }
 
-// One institution's account as the statements give it, whether or not they add up.
+// One institution's account as these give it, whether or not they add up.
 pub fn claimed_account(
   original: PositiveCount,
   first: Int,
   statements: [Statement],
+  handovers: [Handover],
   institution: Int,
 ) -> Account {
-  (accounts, _) = add_figures(Supply.of(original, first, statements).receipts(), statements)
+  (as_said, _) = add_figures(Supply.of(original, first, statements).receipts(), statements)
+  (accounts, _) = add_handovers(as_said, statements, handovers)
   account_in(accounts, institution)
 }
 
@@ -233,9 +255,9 @@ spec fn has_figures(
   each_is_right = every id: Int {
     it = account_in(accounts, id)
     it.received == account_in(receipts, id).received
-      and it.held == held_by(statements, id)
+      and it.held == said_held_by(statements, id)
       and it.held_as_of == latest_from(statements, id)?.dated
-      and it.returned == returned_by(statements, id)
+      and it.returned == said_returned_by(statements, id)
       and it.passed == moved_from(moves_in(statements), id)
   }
 
@@ -244,4 +266,49 @@ spec fn has_figures(
     and accounts.values().sum(it => it.received - it.passed)
       == receipts.values().sum(it => it.received)
         - moves_in(statements).sum(it => it.transfer.count)
+}
+
+// Adds the handovers to accounts that have the statements' figures, and says which don't fit.
+fn add_handovers(
+  as_said: Map<Int, Account>,
+  statements: [Statement],
+  handovers: [Handover],
+) -> (Map<Int, Account>, List<Misfit>) {
+  var accounts = as_said, misfits = List<Misfit>()
+  for id in Set.of(handovers.map(it => it.institution)) {
+    (said, own) = (account_in(as_said, id), handovers.filter(it => it.institution == id))
+    account = said.with_handovers(statements.filter(it => it.institution == id), own)
+    if handover_misfit(id, said, account, own) is some(misfit) { misfits.push(misfit) }
+    accounts[id] = account
+  }
+
+  (accounts, misfits)
+}
+
+// What's wrong, if anything, now that these handovers have turned the account `said` into
+// `account`.
+fn handover_misfit(
+  institution: Int,
+  said: Account,
+  account: Account,
+  handovers: [Handover],
+) -> Misfit? {
+  if account.held < 0 {
+    handed_over = said.held - account.held
+    return Misfit {
+      cause: :handovers(bringing_last(handed_over, handovers)),
+      institution,
+      fault: :hands_over_too_many(handed_over, said.held),
+    }
+  }
+
+  // Those after the latest reply only move items from held to returned, so they aren't among these.
+  unconfirmed = said.unexplained() - account.unexplained()
+  if account.unexplained() >= 0 or unconfirmed == 0 { return none }
+  earlier = handovers.filter(it => not it.is_after(said.held_as_of))
+  Misfit {
+    cause: :handovers(bringing_last(unconfirmed, earlier)),
+    institution,
+    fault: :claims_too_many(account),
+  }
 }

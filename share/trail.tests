@@ -14,13 +14,13 @@ pub fn said(
 }
 
 fn totals_of(original: PositiveCount, statements: [Statement]) -> (Int, Int, Int) {
-  Totals { held, returned, unexplained } = trace(original, 1, statements).totals()
+  Totals { held, returned, unexplained } = trace(original, 1, statements, []).totals()
   (held, returned, unexplained)
 }
 
 // The writers of the statements that are at fault.
 pub fn at_fault(original: PositiveCount, statements: [Statement]) -> List<Int> {
-  _ = trace(original, 1, statements) catch e {
+  _ = trace(original, 1, statements, []) catch e {
     return Set.of(e.misfits.map(it => it.institution)).keys()
   }
 
@@ -32,7 +32,7 @@ test "every item is unexplained until someone replies" { expect totals_of(40, []
 test "items that are passed on are for their receiver to explain" {
   statements = [said(1, held: 10, returned: 3, passed: [(2, 20), (3, 5)]), said(2, held: 12)]
   expect totals_of(40, statements) == (22, 3, 15)
-  trail = trace(40, 1, statements)
+  trail = trace(40, 1, statements, [])
   expect trail.stops().map(id => (id, trail.account(id).unexplained())) == [(1, 2), (2, 8), (3, 5)]
 }
 
@@ -63,7 +63,7 @@ test "a reply waits for the one that brings its items" {
 test "items may come back, and be passed on again" {
   lent = [said(1, passed: [(2, 10)]), said(2, passed: [(1, 10)]), said(1, passed: [(3, 10)])]
   expect totals_of(10, lent) == (0, 0, 10)
-  expect trace(10, 1, lent).account(3).unexplained() == 10
+  expect trace(10, 1, lent, []).account(3).unexplained() == 10
 }
 
 test "two institutions can't supply each other with items that never reached them" {
@@ -72,7 +72,7 @@ test "two institutions can't supply each other with items that never reached the
 }
 
 test "an institution that says it has nothing isn't a stop on the trail" {
-  expect trace(10, 1, [said(5)]).stops() == [1]
+  expect trace(10, 1, [said(5)], []).stops() == [1]
 }
 
 // ## Against a model that moves each item by itself
@@ -114,7 +114,7 @@ test "the accounts match a model that follows each item" (steps: List<Step>) {
     }
   }
 
-  trail = trace(12, 1, statements)
+  trail = trace(12, 1, statements, [])
   expect trail.totals().returned == items.count(item => item == :home)
   for id in 1..=4 {
     expect trail.account(id).held == items.count(item => item == :held(id))

@@ -48,11 +48,11 @@ pub spec fn said_in(replies: [Reply]) -> [Said] {
 }
 
 pub spec fn Collection.keeps_the_rules(self) -> Bool {
-  add_up(@record.count, @record.first, counted(@said()))
+  add_up(@record.count, @record.first, counted(@said()), [])
 }
 
 pub spec fn Collection.left_to_explain(self, institution: Int) -> Int {
-  left_to_explain(@record.count, @record.first, counted(@said()), institution)
+  left_to_explain(@record.count, @record.first, counted(@said()), [], institution)
 }
 
 fn Collection.statements(self) -> List<Statement> {
@@ -74,10 +74,10 @@ fn Collection.statements(self) -> List<Statement> {
 pub fn Collection.trace(self) -> Trail {
   claim succeeds == @keeps_the_rules()
   claim if succeeds {
-    is_trail_of(result, @record.count, @record.first, counted(@said()))
+    is_trail_of(result, @record.count, @record.first, counted(@said()), [])
   }
 
-  trail.trace(@record.count, @record.first, @statements())
+  trail.trace(@record.count, @record.first, @statements(), [])
 }
 
 pub fn Collection.adds_up(self) -> Bool {
@@ -89,7 +89,7 @@ pub fn Collection.adds_up(self) -> Bool {
 
 // The trail of a collection that has been saved.
 pub fn Collection.trail(self) -> Trail {
-  claim is_trail_of(result, @record.count, @record.first, counted(@said()))
+  claim is_trail_of(result, @record.count, @record.first, counted(@said()), [])
 
   @trace() catch _ { panic("what's saved adds up") }
 }

@@ -58,7 +58,7 @@ pub spec fn would_fit(collection: Collection, number: Int, reply: Said) -> Bool 
   if not is_place_in(collection.said(), number) { return false }
   replies = with_reply(collection.said(), number, reply)
   not repeats_another(replies, number)
-    and add_up(collection.record.count, collection.record.first, counted(replies))
+    and add_up(collection.record.count, collection.record.first, counted(replies), [])
 }
 
 // Saved as it was sent, the form wouldn't fit.
@@ -186,7 +186,7 @@ pub spec fn has_stepped(
 pub spec fn can_step(collection: Collection, tx: Tx, numbers: [Int], standing: Standing) -> Bool {
   statements = counted(stepped(collection.said(), numbers, standing))
   may_step_all(collection, tx, numbers, standing)
-    and add_up(collection.record.count, collection.record.first, statements)
+    and add_up(collection.record.count, collection.record.first, statements, [])
 }
 
 pub spec fn stepped(was: [Said], numbers: [Int], standing: Standing) -> [Said] {

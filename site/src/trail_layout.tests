@@ -2,7 +2,7 @@ import ../../share/trail { Statement, at_fault, said }
 
 test "a card is to the right of all its senders, and two transfers share a ribbon" {
   statements = [said(1, passed: [(2, 5), (3, 6), (2, 4)]), said(3, passed: [(2, 1)])]
-  drawing = draw(trail.trace(20, 1, statements))
+  drawing = draw(trail.trace(20, 1, statements, []))
   expect drawing.cards.map(card => (card.institution, card.corner.x))
     == [(1, 12), (2, 600), (3, 306)]
   expect drawing.ribbons.map(it => (it.link.from, it.link.to, it.link.count))
@@ -11,7 +11,7 @@ test "a card is to the right of all its senders, and two transfers share a ribbo
 
 test "only the transfer that closes a loop goes back" {
   statements = [said(1, passed: [(2, 5)]), said(2, passed: [(3, 5)]), said(3, passed: [(1, 2)])]
-  expect draw(trail.trace(5, 1, statements)).ribbons.map(it => it.link.goes_back)
+  expect draw(trail.trace(5, 1, statements, [])).ribbons.map(it => it.link.goes_back)
     == [false, false, true]
 }
 
@@ -33,7 +33,7 @@ test "in any trail, no cards overlap, and a ribbon touches just its own two" (
     counted.push(waiting.remove(next))
   }
 
-  traced = trail.trace(60, 1, counted)
+  traced = trail.trace(60, 1, counted, [])
   Drawing { width, height, cards, ribbons } = draw(traced)
   expect cards.map(card => card.institution) == traced.stops()
   for card in cards {

@@ -1,0 +1,39 @@
+// Items that have come home on a request, and how an institution's replies confirm them.
+import time
+import ./adding_up { fewest_returned }
+import ./trail { PositiveCount, Statement }
+
+// A handover that counts, with the number of its request.
+pub data Handover { request: Int, institution: Int, dated: time.Date, count: PositiveCount }
+
+// A reply of the same day or later already allows for it.
+pub fn Handover.is_after(self, reply: time.Date?) -> Bool {
+  reply is not some(dated) or @dated > dated
+}
+
+// All that one institution has returned, given its own statements and handovers.
+pub fn returned_in_all(statements: [Statement], handovers: [Handover]) -> Int {
+  claim result == fewest_returned(statements, handovers)
+
+  var confirmed = 0, new_returns = 0
+  for statement in statements.sorted_by(it => it.dated) {
+    handed_over = handovers.sum(it => if it.dated <= statement.dated { it.count } else { 0 })
+    confirms = min(statement.figures.returned, handed_over - confirmed)
+    confirmed += confirms
+    new_returns += statement.figures.returned - confirms
+  }
+
+  handovers.sum(it => it.count) + new_returns
+}
+
+// The handovers that brought the last `count` items, newest first.
+pub fn bringing_last(count: Int, handovers: [Handover]) -> List<Handover> {
+  var found = List<Handover>(), left = count
+  for handover in reverse handovers.sorted_by(it => it.dated) {
+    if left <= 0 { break }
+    found.push(handover)
+    left -= handover.count
+  }
+
+  found
+}
