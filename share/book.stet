@@ -5,6 +5,7 @@ import ./adding_up { add_up, is_trail_of }
 import ./counting { Said, counted, counted_with_reply, counts_as, is_place_in, with_reply }
 import ./directory { InstitutionName, Names }
 import ./reply { Entry, Standing }
+import ./request { Asking }
 import ./trail { Account, DoesNotAddUp, PositiveCount, Statement, Trail, Year }
 
 pub type Title = Text
@@ -56,6 +57,8 @@ pub data LoggedLetter {
   may_change: Bool,
 }
 
+pub data LoggedRequest { key number: Int, asking: Asking, logged: Signature }
+
 pub data LoggedRenaming { key number: Int, from: Text, to: Text, made: Signature }
 
 pub data Book {
@@ -65,6 +68,7 @@ pub data Book {
   names: Names,
   letters: List<LoggedLetter>,
   replies: List<LoggedReply>,
+  requests: List<LoggedRequest>,
   renamings: List<LoggedRenaming>,  // of the institutions that it mentions, oldest first
 }
 

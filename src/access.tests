@@ -9,6 +9,7 @@ import ./main { play }
 import ./office { busy_office }
 import ./people { invited }
 import ./replies { log_reply, reply_from }
+import ./requests { asking_for }
 import ./notes
 
 // This finds each export by itself, and fails if a researcher can use one that isn't listed for
@@ -67,13 +68,14 @@ fn set_up_users(name: Str) -> Customer {
   id = officer.send(Server.collections.add(origin))
   _ = officer.send(Server.collections.correct(id, Edit.of(origin, Origin { ..origin, year: 1905 })))
   officer.send(Server.notes.add(id, "A note for {name}"))
-  log_reply(researcher, id, reply_from(baskets.first_institution, passed: [("Kell", 1)]))
+  log_reply(researcher, id, reply_from(baskets.first_institution, held: 30, passed: [("Kell", 1)]))
+  _ = officer.send(asking_for(20, id: id))
   Customer {
     people: [copy researcher],
     staff: [officer],
     staff_only: [
       "/_calls/people/*", "/_calls/notes/*", "/_calls/collections/add",
-      "/_calls/collections/correct", "/_calls/collections/remove",
+      "/_calls/collections/correct", "/_calls/collections/remove", "/_calls/requests/*",
     ],
     refused: [
       (researcher, "/_calls/* except {open_to_visitors} {open_to_researchers}"),

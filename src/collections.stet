@@ -1,7 +1,7 @@
 // The collections that are being traced. An officer enters them, and everyone reads them.
 import calls { Edit, Seen }
 import server/backend { Staff, Tx, User }
-import ../share/book { Book, EarlierVersion, LoggedLetter, LoggedReply, Origin, Signature }
+import ../share/book { Book, EarlierVersion, LoggedLetter, LoggedReply, LoggedRequest, Origin, Signature }
 import ../share/directory { Names }
 import ../share/reply { why_not }
 import ../share/trail { Totals }
@@ -10,7 +10,7 @@ import ./account
 import ./dates
 import ./institutions { can_be_name, is_named }
 import ./record_keeping { has_begun }
-import ./records { Collection, Letter, Record, Reply, Stamp }
+import ./records { Collection, Letter, Record, Reply, Request, Stamp }
 import ./renamings
 import ./state { State }
 
@@ -47,7 +47,7 @@ export query open(user: User, db: State, id: Int) -> Book {
   }
 
   collection = access.collection(db, user, id)
-  Collection { record, replies } = collection
+  Collection { record, replies, requests } = collection
   names = institutions.names(user, db)
   Book {
     id,
@@ -57,6 +57,7 @@ export query open(user: User, db: State, id: Int) -> Book {
     letters: access.letters(db, user, id)
       .map(((number, letter)) => shown_letter(db, user, number, letter)),
     replies: List.filled_by(replies.size, i => shown_reply(db, user, i + 1, replies[i])),
+    requests: List.filled_by(requests.size, i => shown_request(db, i + 1, requests[i])),
     renamings: renamings.in_collection(user, db, id, collection),
   }
 }
@@ -88,6 +89,10 @@ fn shown_reply(db: State, user: User, number: Int, reply: Reply) -> LoggedReply 
   }
 }
 
+fn shown_request(db: State, number: Int, request: Request) -> LoggedRequest {
+  LoggedRequest { number, asking: request.asking, logged: signature(db, request.logged) }
+}
+
 pub fn signature(db: State, stamp: Stamp) -> Signature {
   Signature { name: account.name_of(db, stamp.by), at: stamp.at }
 }
@@ -98,6 +103,7 @@ export mutation add(officer: Staff, edit db: State, edit tx: Tx, origin: Origin)
     not (old db).collections.has(result)
       and db.collections.row(result) is some(saved)
       and saved.replies.is_empty()
+      and saved.requests.is_empty()
       and is_record_of(db, saved.record, origin)
   }
 
@@ -131,7 +137,7 @@ export mutation remove(officer: Staff, edit db: State, id: Int, seen: Seen<Origi
   user = User.of_staff(officer)
   collection = access.collection(db, user, id)
   seen.check_unchanged(origin_of(collection.record, institutions.names(user, db)))
-  if not collection.replies.is_empty() or db.letters.count_under(id) > 0 {
+  if not collection.replies.is_empty() or not collection.requests.is_empty() or db.letters.count_under(id) > 0 {
     fail calls.invalid("This collection has correspondence, so it stays in the book.")
   }
 

@@ -5,6 +5,7 @@ import ../share/book { LetterText, Prose, Title }
 import ../share/counting { Said, counted }
 import ../share/directory { Institution, InstitutionName }
 import ../share/reply { Entry, Standing }
+import ../share/request { Asking }
 import ../share/trail { PositiveCount, Statement, Trail, Year }
 
 pub data SavedInstitution { details: Institution }
@@ -34,12 +35,16 @@ pub fn Reply.revise(edit self, entry: Entry, standing: Standing, stamp: Stamp) {
   @standing = standing
 }
 
+pub data Request { asking: Asking, logged: Stamp }
+
+pub fn Request.outstanding(self) -> Int { @asking.count }
+
 // What the old records say, which is the officer's to change.
 pub data Record { title: Title, count: PositiveCount, first: Int, year: Year?, source: Prose }
 
-// The replies are in the collection's own row, so that one rule can test the whole trail. A reply's
-// number is its position, counting from 1.
-pub data Collection { record: Record, replies: List<Reply> = [] }
+// The replies and requests are in the collection's own row, so that one rule can test the whole
+// trail. Each one's number is its position, counting from 1.
+pub data Collection { record: Record, replies: List<Reply> = [], requests: List<Request> = [] }
 
 pub spec fn Collection.said(self) -> [Said] { said_in(@replies) }
 
@@ -105,6 +110,10 @@ pub fn Collection.shortfalls(self) -> List<(Int, Int)> {
   @trail().shortfalls()
 }
 
+pub fn Collection.outstanding_at(self, institution: Int) -> Int {
+  @requests.sum(it => if it.asking.institution == institution { it.outstanding() } else { 0 })
+}
+
 // The ids of those that it mentions.
 pub fn Collection.institutions(self) -> List<Int> {
   var ids: List<Int> = [@record.first]
@@ -113,7 +122,7 @@ pub fn Collection.institutions(self) -> List<Int> {
     for transfer in reply.entry.figures?.transfers else [] { ids.push(transfer.to) }
   }
 
-  ids
+  ids + @requests.map(it => it.asking.institution)
 }
 
 pub type NoteText = Text

@@ -89,7 +89,7 @@ pub spec fn is_logged(
   is_set_aside: Bool,
 ) -> Bool {
   reply = now.replies.last() else return false
-  now.record == was.record
+  now.record == was.record and now.requests == was.requests
     and now.replies == was.replies + [reply]
     and is_as_sent(db.institutions, reply.entry, form)
     and reply.standing == standing_of_new(form, is_set_aside)
@@ -128,7 +128,7 @@ pub spec fn is_corrected(
 ) -> Bool {
   (some(before), some(after)) =
     (was.replies.get(number - 1), now.replies.get(number - 1)) else return false
-  now.record == was.record
+  now.record == was.record and now.requests == was.requests
     and now.replies == was.replies.with_item_at(number - 1, after)
     and is_as_sent(db.institutions, after.entry, form)
     and is_revised(before, after, tx, after.entry, standing_of_corrected(before, form))
@@ -174,7 +174,7 @@ pub spec fn has_stepped(
   numbers: [Int],
   standing: Standing,
 ) -> Bool {
-  now.record == was.record and now.replies.size == was.replies.size and every i, it in was.replies {
+  now.record == was.record and now.requests == was.requests and now.replies.size == was.replies.size and every i, it in was.replies {
     if numbers.has(i + 1) {
       is_revised(it, now.replies[i], tx, it.entry, standing)
     } else {
