@@ -4,8 +4,9 @@ import time
 import ./adding_up { add_up, is_trail_of }
 import ./counting { Said, counted, counted_with_reply, counts_as, is_place_in, with_reply }
 import ./directory { InstitutionName, Names }
+import ./handovers { Handover }
 import ./reply { Entry, Standing }
-import ./request { Asking }
+import ./request { Asking, Event, RequestVersion, Status }
 import ./trail { Account, DoesNotAddUp, PositiveCount, Statement, Trail, Year }
 
 pub type Title = Text
@@ -57,7 +58,20 @@ pub data LoggedLetter {
   may_change: Bool,
 }
 
-pub data LoggedRequest { key number: Int, asking: Asking, logged: Signature }
+pub data LoggedEvent { key number: Int, event: Event, logged: Signature }
+
+pub data LoggedRequest {
+  key number: Int,
+  asking: Asking,
+  logged: Signature,
+  events: List<LoggedEvent>,
+  status: Status,
+  revision: Int,
+}
+
+pub fn LoggedRequest.version(self) -> RequestVersion {
+  RequestVersion { number: @number, revision: @revision }
+}
 
 pub data LoggedRenaming { key number: Int, from: Text, to: Text, made: Signature }
 
@@ -69,6 +83,7 @@ pub data Book {
   letters: List<LoggedLetter>,
   replies: List<LoggedReply>,
   requests: List<LoggedRequest>,
+  handovers: List<Handover>,        // those that count
   renamings: List<LoggedRenaming>,  // of the institutions that it mentions, oldest first
 }
 
@@ -95,9 +110,13 @@ pub fn Book.statements(self) -> List<Statement> {
 }
 
 pub fn Book.trail(self) -> Trail {
-  claim if @is_numbered() { is_trail_of(result, @origin.count, @first, counted(@said()), []) }
+  claim if @is_numbered() {
+    is_trail_of(result, @origin.count, @first, counted(@said()), @handovers)
+  }
 
-  trail.trace(@origin.count, @first, @statements(), []) catch _ { panic("what's saved adds up") }
+  trail.trace(@origin.count, @first, @statements(), @handovers) catch _ {
+    panic("what's saved adds up")
+  }
 }
 
 // Whether this is what the page should try, to see how it would be with `reply` as reply `number`.
@@ -124,18 +143,24 @@ fn Book.statements_with(self, number: Int, statement: read Statement?) -> List<S
 // The writer's account if this were counted, in place of any reply that has the same number.
 pub fn Book.account_with(self, statement: Statement) -> Account {
   statements = @statements_with(statement.reply, statement)
-  trail.claimed_account(@origin.count, @first, statements, [], statement.institution)
+  trail.claimed_account(@origin.count, @first, statements, @handovers, statement.institution)
 }
 
 // Why the server would refuse to count this as reply `number`, or none if it would all add up.
 pub fn Book.refusal_with(self, number: Int, statement: read Statement?) -> DoesNotAddUp? {
   claim every reply: Said {
     if @is_trying(number, reply, statement) {
-      (result is none) == add_up(@origin.count, @first, counted(with_reply(@said(), number, reply)), [])
+      (result is none)
+        == add_up(@origin.count, @first, counted(with_reply(@said(), number, reply)), @handovers)
     }
   }
 
-  _ = trail.trace(@origin.count, @first, @statements_with(number, statement), []) catch refusal {
+  _ = trail.trace(
+    @origin.count,
+    @first,
+    @statements_with(number, statement),
+    @handovers,
+  ) catch refusal {
     return refusal
   }
 

@@ -45,7 +45,10 @@ fn naming(handovers: [Handover]) -> Text {
     "the handover of {it.count.with_commas()} on {it.dated} (request no. {it.request})"
   })
 
-  if handovers.size > most_named { named.push("{(handovers.size - most_named).with_commas()} more") }
+  if handovers.size > most_named {
+    named.push("{(handovers.size - most_named).with_commas()} more")
+  }
+
   named.join(" and ")
 }
 

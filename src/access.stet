@@ -4,7 +4,7 @@ import calls
 import server/backend { Staff, Tx, User }
 import server/private_rows { Private }
 import ../share/directory { Institution }
-import ./records { Collection, Letter, Note, Renaming, Reply, SavedInstitution, Stamp }
+import ./records { Collection, Letter, Note, Renaming, Reply, Request, SavedInstitution, Stamp }
 import ./roles { officer_rank }
 import ./state { State }
 
@@ -61,6 +61,15 @@ pub fn reply_to_change(from: Collection, tx: Tx, number: Int) -> read Reply {
   reply = from.replies[number - 1]
   check_may_change(tx, reply.logged)
   reply
+}
+
+// Any officer may change any request.
+pub fn request_to_change(from: Collection, _officer: Staff, number: Int) -> Request {
+  if not (1 <= number <= from.requests.size) {
+    fail calls.not_found("That request isn't in the book.")
+  }
+
+  from.requests[number - 1]
 }
 
 pub fn letter_to_change(db: State, tx: Tx, id: Int, number: Int) -> Letter {

@@ -1,7 +1,9 @@
 // The collections that are being traced. An officer enters them, and everyone reads them.
 import calls { Edit, Seen }
 import server/backend { Staff, Tx, User }
-import ../share/book { Book, EarlierVersion, LoggedLetter, LoggedReply, LoggedRequest, Origin, Signature }
+import ../share/book {
+  Book, EarlierVersion, LoggedEvent, LoggedLetter, LoggedReply, LoggedRequest, Origin, Signature,
+}
 import ../share/directory { Names }
 import ../share/reply { why_not }
 import ../share/trail { Totals }
@@ -10,8 +12,9 @@ import ./account
 import ./dates
 import ./institutions { can_be_name, is_named }
 import ./record_keeping { has_begun }
-import ./records { Collection, Letter, Record, Reply, Request, Stamp }
+import ./records { Collection, Letter, Record, Reply, Request, SavedEvent, Stamp }
 import ./renamings
+import ./request_promises { handovers_in }
 import ./state { State }
 
 pub data Summary { key id: Int, origin: Origin, totals: Totals }
@@ -39,6 +42,7 @@ export query open(user: User, db: State, id: Int) -> Book {
     result.origin.count == saved.record.count
       and result.first == saved.record.first
       and result.said() == saved.said()
+      and result.handovers == handovers_in(saved.requests)
       and result.is_numbered()
   }
 
@@ -58,6 +62,7 @@ export query open(user: User, db: State, id: Int) -> Book {
       .map(((number, letter)) => shown_letter(db, user, number, letter)),
     replies: List.filled_by(replies.size, i => shown_reply(db, user, i + 1, replies[i])),
     requests: List.filled_by(requests.size, i => shown_request(db, i + 1, requests[i])),
+    handovers: collection.handovers(),
     renamings: renamings.in_collection(user, db, id, collection),
   }
 }
@@ -90,7 +95,18 @@ fn shown_reply(db: State, user: User, number: Int, reply: Reply) -> LoggedReply 
 }
 
 fn shown_request(db: State, number: Int, request: Request) -> LoggedRequest {
-  LoggedRequest { number, asking: request.asking, logged: signature(db, request.logged) }
+  LoggedRequest {
+    number,
+    asking: request.asking,
+    logged: signature(db, request.logged),
+    events: List.filled_by(request.events.size, i => shown_event(db, i + 1, request.events[i])),
+    status: request.status(),
+    revision: request.revision(),
+  }
+}
+
+fn shown_event(db: State, number: Int, saved: SavedEvent) -> LoggedEvent {
+  LoggedEvent { number, event: saved.event, logged: signature(db, saved.logged) }
 }
 
 pub fn signature(db: State, stamp: Stamp) -> Signature {
@@ -137,7 +153,9 @@ export mutation remove(officer: Staff, edit db: State, id: Int, seen: Seen<Origi
   user = User.of_staff(officer)
   collection = access.collection(db, user, id)
   seen.check_unchanged(origin_of(collection.record, institutions.names(user, db)))
-  if not collection.replies.is_empty() or not collection.requests.is_empty() or db.letters.count_under(id) > 0 {
+  if not collection.replies.is_empty()
+      or not collection.requests.is_empty()
+      or db.letters.count_under(id) > 0 {
     fail calls.invalid("This collection has correspondence, so it stays in the book.")
   }
 
@@ -148,8 +166,8 @@ export mutation remove(officer: Staff, edit db: State, id: Int, seen: Seen<Origi
   db.collections.remove(id)
 }
 
-// Saves a collection if its replies add up, and otherwise says which one doesn't. `changed` has the
-// numbers of the replies that were just changed.
+// Saves a collection if it adds up, and otherwise says which reply or handover doesn't. `changed`
+// has the numbers of the replies that were just changed.
 pub fn save(edit db: State, user: User, id: Int, collection: Collection, changed: [Int] = []) {
   claim succeeds == collection.adds_up()
   claim if succeeds { db.collections.row(id) == collection } else { identical(db, old db) }

@@ -4,9 +4,11 @@ import ../share/adding_up { add_up, is_trail_of, left_to_explain }
 import ../share/book { LetterText, Prose, Title }
 import ../share/counting { Said, counted }
 import ../share/directory { Institution, InstitutionName }
+import ../share/handovers { Handover }
 import ../share/reply { Entry, Standing }
-import ../share/request { Asking }
+import ../share/request { Asking, Event, Outcome, Stage, Status }
 import ../share/trail { PositiveCount, Statement, Trail, Year }
+import ./request_promises { handovers_in }
 
 pub data SavedInstitution { details: Institution }
 
@@ -35,9 +37,55 @@ pub fn Reply.revise(edit self, entry: Entry, standing: Standing, stamp: Stamp) {
   @standing = standing
 }
 
-pub data Request { asking: Asking, logged: Stamp }
+// An outcome or a handover. Its number is its position in its request, counting from 1.
+pub data SavedEvent { event: Event, logged: Stamp }
 
-pub fn Request.outstanding(self) -> Int { @asking.count }
+pub data Request { asking: Asking, logged: Stamp, events: List<SavedEvent> = [] }
+
+fn SavedEvent.handed_over(self) -> PositiveCount? {
+  if @event.kind is :handover(count) { count } else { none }
+}
+
+fn SavedEvent.says(self, outcome: Outcome) -> Bool { @event.kind == :outcome(outcome) }
+
+fn Request.handed_over(self) -> Int { @events.sum(it => it.handed_over() else 0) }
+
+pub fn Request.stage(self) -> Stage {
+  if @events.any(it => it.says(:declined)) { return :declined }
+  if @events.any(it => it.says(:withdrawn)) { return :withdrawn }
+  if @handed_over() < @asking.count { :open } else { :handed_over }
+}
+
+pub fn Request.outstanding(self) -> Int {
+  if @stage() is :open { @asking.count - @handed_over() } else { 0 }
+}
+
+pub fn Request.status(self) -> Status {
+  Status {
+    stage: @stage(),
+    handed_over: @handed_over(),
+    outstanding: @outstanding(),
+    agreed_on: @latest(it => it.says(:agreed)),
+    handed_over_on: @latest(it => it.handed_over() is not none),
+  }
+}
+
+fn Request.latest(self, is_wanted: fn(SavedEvent) -> Bool) -> time.Date? {
+  @events.filter(is_wanted).map(it => it.event.dated).max()
+}
+
+pub fn Request.revision(self) -> Int { @events.size }
+
+// Those that count, if this is request `number`.
+fn Request.handovers(self, number: Int) -> List<Handover> {
+  institution = @asking.institution
+  @events.filter_map(it => Handover {
+    request: number,
+    institution,
+    dated: it.event.dated,
+    count: try it.handed_over(),
+  })
+}
 
 // What the old records say, which is the officer's to change.
 pub data Record { title: Title, count: PositiveCount, first: Int, year: Year?, source: Prose }
@@ -53,11 +101,17 @@ pub spec fn said_in(replies: [Reply]) -> [Said] {
 }
 
 pub spec fn Collection.keeps_the_rules(self) -> Bool {
-  add_up(@record.count, @record.first, counted(@said()), [])
+  add_up(@record.count, @record.first, counted(@said()), handovers_in(@requests))
 }
 
 pub spec fn Collection.left_to_explain(self, institution: Int) -> Int {
-  left_to_explain(@record.count, @record.first, counted(@said()), [], institution)
+  left_to_explain(
+    @record.count,
+    @record.first,
+    counted(@said()),
+    handovers_in(@requests),
+    institution,
+  )
 }
 
 fn Collection.statements(self) -> List<Statement> {
@@ -75,14 +129,22 @@ fn Collection.statements(self) -> List<Statement> {
   statements
 }
 
-// Fails if the replies that are counted don't add up.
+pub fn Collection.handovers(self) -> List<Handover> {
+  claim result == handovers_in(@requests)
+
+  var found = List<Handover>()
+  for i, request in @requests { found.append(request.handovers(i + 1)) }
+  found
+}
+
+// Fails if the replies and handovers that are counted don't add up.
 pub fn Collection.trace(self) -> Trail {
   claim succeeds == @keeps_the_rules()
   claim if succeeds {
-    is_trail_of(result, @record.count, @record.first, counted(@said()), [])
+    is_trail_of(result, @record.count, @record.first, counted(@said()), handovers_in(@requests))
   }
 
-  trail.trace(@record.count, @record.first, @statements(), [])
+  trail.trace(@record.count, @record.first, @statements(), @handovers())
 }
 
 pub fn Collection.adds_up(self) -> Bool {
@@ -94,7 +156,7 @@ pub fn Collection.adds_up(self) -> Bool {
 
 // The trail of a collection that has been saved.
 pub fn Collection.trail(self) -> Trail {
-  claim is_trail_of(result, @record.count, @record.first, counted(@said()), [])
+  claim is_trail_of(result, @record.count, @record.first, counted(@said()), handovers_in(@requests))
 
   @trace() catch _ { panic("what's saved adds up") }
 }

@@ -11,6 +11,7 @@ import ./institutions { can_be_name, is_named, key_of }
 import ./record_keeping { is_by, is_possible_date }
 import ./records { Collection, Reply, Stamp, Version }
 import ./repeats { repeats_another }
+import ./request_promises { handovers_in }
 import ./roles { officer_rank }
 import ./state { Institutions, State }
 
@@ -58,7 +59,12 @@ pub spec fn would_fit(collection: Collection, number: Int, reply: Said) -> Bool 
   if not is_place_in(collection.said(), number) { return false }
   replies = with_reply(collection.said(), number, reply)
   not repeats_another(replies, number)
-    and add_up(collection.record.count, collection.record.first, counted(replies), [])
+    and add_up(
+      collection.record.count,
+      collection.record.first,
+      counted(replies),
+      handovers_in(collection.requests),
+    )
 }
 
 // Saved as it was sent, the form wouldn't fit.
@@ -89,7 +95,8 @@ pub spec fn is_logged(
   is_set_aside: Bool,
 ) -> Bool {
   reply = now.replies.last() else return false
-  now.record == was.record and now.requests == was.requests
+  now.record == was.record
+    and now.requests == was.requests
     and now.replies == was.replies + [reply]
     and is_as_sent(db.institutions, reply.entry, form)
     and reply.standing == standing_of_new(form, is_set_aside)
@@ -128,7 +135,8 @@ pub spec fn is_corrected(
 ) -> Bool {
   (some(before), some(after)) =
     (was.replies.get(number - 1), now.replies.get(number - 1)) else return false
-  now.record == was.record and now.requests == was.requests
+  now.record == was.record
+    and now.requests == was.requests
     and now.replies == was.replies.with_item_at(number - 1, after)
     and is_as_sent(db.institutions, after.entry, form)
     and is_revised(before, after, tx, after.entry, standing_of_corrected(before, form))
@@ -174,19 +182,27 @@ pub spec fn has_stepped(
   numbers: [Int],
   standing: Standing,
 ) -> Bool {
-  now.record == was.record and now.requests == was.requests and now.replies.size == was.replies.size and every i, it in was.replies {
-    if numbers.has(i + 1) {
-      is_revised(it, now.replies[i], tx, it.entry, standing)
-    } else {
-      now.replies[i] == it
+  now.record == was.record
+    and now.requests == was.requests
+    and now.replies.size == was.replies.size
+    and every i, it in was.replies {
+      if numbers.has(i + 1) {
+        is_revised(it, now.replies[i], tx, it.entry, standing)
+      } else {
+        now.replies[i] == it
+      }
     }
-  }
 }
 
 pub spec fn can_step(collection: Collection, tx: Tx, numbers: [Int], standing: Standing) -> Bool {
   statements = counted(stepped(collection.said(), numbers, standing))
   may_step_all(collection, tx, numbers, standing)
-    and add_up(collection.record.count, collection.record.first, statements, [])
+    and add_up(
+      collection.record.count,
+      collection.record.first,
+      statements,
+      handovers_in(collection.requests),
+    )
 }
 
 pub spec fn stepped(was: [Said], numbers: [Int], standing: Standing) -> [Said] {

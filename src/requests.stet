@@ -1,12 +1,14 @@
-// Asking an institution for the items that it holds. Only an officer does, and everyone can read
-// it.
-import calls
+// Asking an institution for the items that it holds, and recording what comes of it.
+import calls { Seen }
+import time
 import server/backend { Staff, Tx, User }
-import ../share/request { Asking }
+import ../share/book { Prose }
+import ../share/request { Asking, Event, Outcome, RequestVersion }
+import ../share/trail { PositiveCount }
 import ./access
 import ./collections
 import ./dates
-import ./records { Request, Stamp }
+import ./records { Request, SavedEvent, Stamp }
 import ./state { State }
 
 // Returns the request's number.
@@ -27,4 +29,66 @@ export mutation make(officer: Staff, edit db: State, edit tx: Tx, id: Int, askin
   collection.requests.push(Request { asking, logged: Stamp { by: tx.user_id, at: tx.now } })
   collections.save(edit db, user, id, collection)
   collection.requests.size
+}
+
+export mutation record_outcome(
+  officer: Staff,
+  edit db: State,
+  edit tx: Tx,
+  id: Int,
+  seen: Seen<RequestVersion>,
+  outcome: Outcome,
+  dated: time.Date,
+  words: Prose,
+) {
+  record(officer, edit db, tx, id, seen, Event { kind: :outcome(outcome), dated, words })
+}
+
+export mutation record_handover(
+  officer: Staff,
+  edit db: State,
+  edit tx: Tx,
+  id: Int,
+  seen: Seen<RequestVersion>,
+  count: PositiveCount,
+  dated: time.Date,
+  words: Prose,
+) {
+  record(officer, edit db, tx, id, seen, Event { kind: :handover(count), dated, words })
+}
+
+fn record(
+  officer: Staff,
+  edit db: State,
+  tx: Tx,
+  id: Int,
+  seen: Seen<RequestVersion>,
+  event: Event,
+) {
+  (user, number) = (User.of_staff(officer), seen.value.number)
+  var collection = access.collection(db, user, id)
+  var request = access.request_to_change(collection, officer, number)
+
+  // Otherwise two officers could each enter the same handover.
+  seen.check_unchanged(RequestVersion { number, revision: request.revision() })
+  check_follows(request, event, tx.now)
+  request.events.push(SavedEvent { event, logged: Stamp { by: tx.user_id, at: tx.now } })
+  collection.requests[number - 1] = request
+  collections.save(edit db, user, id, collection)
+}
+
+fn check_follows(request: Request, event: Event, now: Moment) {
+  if request.stage() is not :open { fail calls.invalid("That request is no longer open.") }
+  dates.check_possible(event.dated, now)
+  if event.dated < request.asking.dated {
+    fail calls.invalid("That's before the request's date, {request.asking.dated}.", field: "dated")
+  }
+
+  outstanding = request.outstanding()
+  if event.kind is :handover(count) and count > outstanding {
+    fail calls.invalid(
+      "That's more than the {outstanding.with_commas()} outstanding.",
+      field: "count",
+    )
+  }
 }

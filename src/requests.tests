@@ -1,13 +1,17 @@
 // Each scene starts on 8 January 2027. Harlow holds 30 of the 40 Baskets, and passed 10 to Kell.
-import calls { ExportCall }
+import calls { Edit, ExportCall }
 import tasks
-import server/scenarios { TestClient }
+import server/scenarios { TestClient, kill, start }
+import ../share/book { Origin }
+import ../share/request { Stage }
+import ./collections { baskets }
+import ./institutions
 import ./leads
 import ./main { play }
 import ./notes
 import ./office { new_office }
 import ./people { invited }
-import ./replies { day, totals }
+import ./replies { day, log_reply, reply_from, totals }
 import ./requests
 
 with scenarios
@@ -80,5 +84,187 @@ test "of two officers who ask for the same items at once, one does" {
       answers = tasks.map_index(2, i => officers[i].post_call(asking_for(20)))
       expect answers.map(it => it.status()).sorted() == [200, 400]
     })
+  })
+}
+
+// ## Outcomes and handovers
+
+fn as_it_is(reader: TestClient, id: Int, number: Int) -> Seen<RequestVersion> {
+  Seen.of(reader.send(Server.collections.open(id)).requests[number - 1].version())
+}
+
+pub fn hand_over(
+  sender: TestClient,
+  count: Int,
+  dated: Str = "2026-09-01",
+  number: Int = 1,
+  id: Int = 1,
+) {
+  sender.send(
+    Server.requests.record_handover(id, as_it_is(sender, id, number), count, day(dated), "")
+  )
+}
+
+pub fn answer(sender: TestClient, outcome: Outcome, dated: Str, number: Int = 1) {
+  sender.send(
+    Server.requests.record_outcome(1, as_it_is(sender, 1, number), outcome, day(dated), "")
+  )
+}
+
+// Harlow was asked for 20 on 1 June, and handed over 12 on 1 September. Returns the officer and
+// Ben.
+pub fn after_handover() -> (TestClient, TestClient) {
+  (officer, ben) = office_with_note()
+  _ = officer.send(asking_for(20))
+  hand_over(officer, 12)
+  (officer, ben)
+}
+
+// Each request's stage, and what's outstanding on it.
+fn stages(reader: TestClient) -> List<(Stage, Int)> {
+  reader.send(Server.collections.open(1)).requests
+    .map(it => (it.status.stage, it.status.outstanding))
+}
+
+test "handovers count as returned, up to what was asked for, and last through a restart" {
+  play(() => {
+    (officer, ben) = after_handover()
+    kill()
+    start([])
+    expect figures(ben) == "18 / 12 / 10" and stages(ben) == [(:open, 8)]
+    expect hand_over(officer, 9) fails e and e.message == "That's more than the 8 outstanding."
+    for dated in ["2026-05-31", "2027-01-09"] {
+      expect hand_over(officer, 1, dated: dated) fails e and e.field == "dated"
+      expect answer(officer, :agreed, dated) fails e and e.field == "dated"
+    }
+
+    expect hand_over(ben, 1) fails e and e.kind is :forbidden
+    expect answer(ben, :agreed, "2026-10-01") fails e and e.kind is :forbidden
+    hand_over(officer, 8, dated: each("2026-10-01", "2026-06-01"))
+    kill()
+    start([])
+    expect figures(ben) == "10 / 20 / 10" and stages(ben) == [(:handed_over, 0)]
+    expect answer(officer, :declined, "2026-11-01") fails e
+      and e.message == "That request is no longer open."
+  })
+}
+
+test "a request that's declined or withdrawn keeps its handovers, and takes nothing more" {
+  play(() => {
+    (officer, ben) = after_handover()
+    (outcome, stage) = each((Outcome.declined, Stage.declined), (:withdrawn, :withdrawn))
+    answer(officer, :agreed, "2026-07-01")
+    expect stages(ben) == [(:open, 8)]
+    answer(officer, outcome, "2026-10-01")
+    expect figures(ben) == "18 / 12 / 10" and stages(ben) == [(stage, 0)]
+    expect hand_over(officer, 1) fails e and e.message == "That request is no longer open."
+    expect officer.send(asking_for(18)) == 2
+  })
+}
+
+test "a later reply confirms a handover, whichever is entered first" {
+  play(() => {
+    (officer, ben) = office_with_note()
+    _ = officer.send(asking_for(20))
+    reply =
+      reply_from(harlow, held: 18, returned: each(12, 0), dated: each("2026-09-15", "2026-09-01"))
+    if each(true, false) {
+      hand_over(officer, 12)
+      log_reply(ben, 1, reply)
+    } else {
+      log_reply(ben, 1, reply)
+      hand_over(officer, 12)
+    }
+
+    expect figures(ben) == "18 / 12 / 10" and stages(ben) == [(:open, 8)]
+  })
+}
+
+test "a reply's further returns are new, and leave the request as it is" {
+  play(() => {
+    (_, ben) = after_handover()
+    log_reply(ben, 1, reply_from(harlow, held: 15, returned: 15, dated: "2026-09-15"))
+    expect figures(ben) == "15 / 15 / 10" and stages(ben) == [(:open, 8)]
+  })
+}
+
+pub const the_handover = "the handover of 12 on 2026-09-01 (request no. 1)"
+
+test "of a handover and a reply that ignores it, the one entered second is refused" {
+  play(() => {
+    (officer, ben) = office_with_note()
+    _ = officer.send(asking_for(20))
+    reply = reply_from(harlow, held: 30, dated: "2026-09-15")
+    refusal = "This doesn't add up. With {the_handover}, Harlow Museum would have 52 held, "
+      + "returned or passed on, out of 40 known to have reached it."
+    if each(true, false) {
+      hand_over(officer, 12)
+      expect log_reply(ben, 1, reply) fails e and e.message == refusal
+      expect ben.send(Server.replies.log(1, reply, is_set_aside: true)) == 2
+      expect figures(ben) == "18 / 12 / 10"
+    } else {
+      log_reply(ben, 1, reply)
+      expect hand_over(officer, 12) fails e and e.message == refusal
+      expect figures(ben) == "30 / 0 / 10"
+    }
+  })
+}
+
+test "replies confirm a handover bit by bit, but not one that was written before it" {
+  play(() => {
+    (officer, ben) = office_with_note()
+    masks = Origin { ..baskets, title: "Masks" }
+    id = officer.send(Server.collections.add(masks))
+    log_reply(ben, id, reply_from(harlow, held: 20, dated: "2026-03-01"))
+    _ = officer.send(asking_for(20, id: id))
+    hand_over(officer, 12, id: id)
+    expect figures(ben, id: id) == "8 / 12 / 20"
+    for (returned, dated) in [(5, "2026-09-15"), (7, "2026-10-01")] {
+      log_reply(ben, id, reply_from(harlow, held: 8, returned: returned, dated: dated))
+      expect figures(ben, id: id) == "8 / 12 / 20"
+    }
+
+    log_reply(ben, id, reply_from(harlow, held: 20, returned: 3, dated: "2026-08-01"))
+    expect figures(ben, id: id) == "8 / 15 / 17" and figures(ben) == "30 / 0 / 10"
+    expect ben.send(Server.institutions.list()).map(it => (it.held, it.returned))
+      == [(38, 15), (0, 0)]
+  })
+}
+
+test "an old record can't be corrected to fewer items than a handover needs" {
+  play(() => {
+    (officer, ben) = after_handover()
+    log_reply(ben, 1, reply_from(harlow, held: 18, dated: "2026-09-15"))
+    fewer = Edit.of(baskets, Origin { ..baskets, count: 39 })
+    expect officer.send(Server.collections.correct(1, fewer)) fails e
+      and e.message.contains(the_handover)
+  })
+}
+
+test "of two officers who record one handover at once, one does, even if two would fit" {
+  play(() => {
+    officers = [office_with_note().0, invited("cy", :officer).0]
+    _ = officers[0].send(asking_for(20))
+    (count, expected) = each((12, "18 / 12 / 10"), (4, "26 / 4 / 10"))
+    recording =
+      Server.requests.record_handover(1, as_it_is(officers[0], 1, 1), count, day("2026-09-01"), "")
+    simulate(only: [], () => {
+      answers = tasks.map_index(2, i => officers[i].post_call(recording))
+      expect answers.count(it => it.status() == 200) == 1 and figures(officers[0]) == expected
+    })
+  })
+}
+
+test "a handover is saved once, even if the server crashes or its disk fails" {
+  play(() => {
+    (officer, ben) = after_handover()
+    same_call = officer.with_header("idempotency-key", "second-handover")
+    recording =
+      Server.requests.record_handover(1, as_it_is(officer, 1, 1), 4, day("2026-10-01"), "")
+    _ = simulate(() => same_call.post_call(recording))
+    same_call.send(recording)
+    kill()
+    start([])
+    expect figures(ben) == "14 / 16 / 10"
   })
 }
