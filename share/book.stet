@@ -58,12 +58,13 @@ pub data LoggedLetter {
   may_change: Bool,
 }
 
-pub data LoggedEvent { key number: Int, event: Event, logged: Signature }
+pub data LoggedEvent { key number: Int, event: Event, logged: Signature, struck: Signature? }
 
 pub data LoggedRequest {
   key number: Int,
   asking: Asking,
   logged: Signature,
+  struck: Signature?,
   events: List<LoggedEvent>,
   status: Status,
   revision: Int,

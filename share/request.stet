@@ -9,7 +9,7 @@ pub type Outcome = agreed | declined | withdrawn
 pub type EventKind = outcome(Outcome) | handover(PositiveCount)
 pub data Event { kind: EventKind, dated: time.Date, words: Prose }
 
-pub type Stage = open | declined | withdrawn | handed_over
+pub type Stage = open | declined | withdrawn | handed_over | struck
 
 // Where a request stands. The dates are those of its latest agreement and its latest handover.
 pub data Status {

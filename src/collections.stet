@@ -99,6 +99,7 @@ fn shown_request(db: State, number: Int, request: Request) -> LoggedRequest {
     number,
     asking: request.asking,
     logged: signature(db, request.logged),
+    struck: request.struck.map(it => signature(db, it)),
     events: List.filled_by(request.events.size, i => shown_event(db, i + 1, request.events[i])),
     status: request.status(),
     revision: request.revision(),
@@ -106,7 +107,12 @@ fn shown_request(db: State, number: Int, request: Request) -> LoggedRequest {
 }
 
 fn shown_event(db: State, number: Int, saved: SavedEvent) -> LoggedEvent {
-  LoggedEvent { number, event: saved.event, logged: signature(db, saved.logged) }
+  LoggedEvent {
+    number,
+    event: saved.event,
+    logged: signature(db, saved.logged),
+    struck: saved.struck.map(it => signature(db, it)),
+  }
 }
 
 pub fn signature(db: State, stamp: Stamp) -> Signature {

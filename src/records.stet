@@ -38,19 +38,27 @@ pub fn Reply.revise(edit self, entry: Entry, standing: Standing, stamp: Stamp) {
 }
 
 // An outcome or a handover. Its number is its position in its request, counting from 1.
-pub data SavedEvent { event: Event, logged: Stamp }
+pub data SavedEvent { event: Event, logged: Stamp, struck: Stamp? = none }
 
-pub data Request { asking: Asking, logged: Stamp, events: List<SavedEvent> = [] }
-
-fn SavedEvent.handed_over(self) -> PositiveCount? {
-  if @event.kind is :handover(count) { count } else { none }
+pub data Request {
+  asking: Asking,
+  logged: Stamp,
+  struck: Stamp? = none,
+  events: List<SavedEvent> = [],
 }
 
-fn SavedEvent.says(self, outcome: Outcome) -> Bool { @event.kind == :outcome(outcome) }
+fn SavedEvent.handed_over(self) -> PositiveCount? {
+  if @struck is none and @event.kind is :handover(count) { count } else { none }
+}
 
-fn Request.handed_over(self) -> Int { @events.sum(it => it.handed_over() else 0) }
+fn SavedEvent.says(self, outcome: Outcome) -> Bool {
+  @struck is none and @event.kind == :outcome(outcome)
+}
+
+pub fn Request.handed_over(self) -> Int { @events.sum(it => it.handed_over() else 0) }
 
 pub fn Request.stage(self) -> Stage {
+  if @struck is not none { return :struck }
   if @events.any(it => it.says(:declined)) { return :declined }
   if @events.any(it => it.says(:withdrawn)) { return :withdrawn }
   if @handed_over() < @asking.count { :open } else { :handed_over }
@@ -74,9 +82,9 @@ fn Request.latest(self, is_wanted: fn(SavedEvent) -> Bool) -> time.Date? {
   @events.filter(is_wanted).map(it => it.event.dated).max()
 }
 
-pub fn Request.revision(self) -> Int { @events.size }
+pub fn Request.revision(self) -> Int { @events.size + @events.count(it => it.struck is not none) }
 
-// Those that count, if this is request `number`.
+// Those that count, if this is request `number`. One that's struck out has none.
 fn Request.handovers(self, number: Int) -> List<Handover> {
   institution = @asking.institution
   @events.filter_map(it => Handover {

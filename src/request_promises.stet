@@ -10,7 +10,7 @@ pub spec fn handovers_in(requests: [Request]) -> [Handover] {
 
 spec fn handovers_on(request: Request, number: Int) -> [Handover] {
   institution = request.asking.institution
-  request.events.filter_map(it => if it.event.kind is :handover(count) {
+  request.events.filter_map(it => if it.struck is none and it.event.kind is :handover(count) {
     some(Handover { request: number, institution, dated: it.event.dated, count })
   } else {
     none

@@ -92,3 +92,37 @@ fn check_follows(request: Request, event: Event, now: Moment) {
     )
   }
 }
+
+// Nothing is edited or restored, so an old screen can't strike out anything but what it showed.
+export mutation strike(officer: Staff, edit db: State, edit tx: Tx, id: Int, number: Int) {
+  user = User.of_staff(officer)
+  var collection = access.collection(db, user, id)
+  request = access.request_to_change(collection, officer, number)
+  if request.struck is not none { return }
+  if request.handed_over() > 0 {
+    fail calls.invalid("That request has a handover that stands. Strike that out first.")
+  }
+
+  collection.requests[number - 1].struck = Stamp { by: tx.user_id, at: tx.now }
+  collections.save(edit db, user, id, collection)
+}
+
+export mutation strike_event(
+  officer: Staff,
+  edit db: State,
+  edit tx: Tx,
+  id: Int,
+  number: Int,
+  event: Int,
+) {
+  user = User.of_staff(officer)
+  var collection = access.collection(db, user, id)
+  request = access.request_to_change(collection, officer, number)
+  if not (1 <= event <= request.events.size) {
+    fail calls.not_found("That entry isn't in the book.")
+  }
+
+  if request.events[event - 1].struck is not none { return }
+  collection.requests[number - 1].events[event - 1].struck = Stamp { by: tx.user_id, at: tx.now }
+  collections.save(edit db, user, id, collection)
+}

@@ -3,14 +3,16 @@ import calls { Edit, ExportCall }
 import tasks
 import server/scenarios { TestClient, kill, start }
 import ../share/book { Origin }
+import ../share/reply { Standing }
 import ../share/request { Stage }
 import ./collections { baskets }
 import ./institutions
 import ./leads
 import ./main { play }
 import ./notes
-import ./office { new_office }
+import ./office { kell, new_office }
 import ./people { invited }
+import ./record_keeping { correcting, making }
 import ./replies { day, log_reply, reply_from, totals }
 import ./requests
 
@@ -266,5 +268,68 @@ test "a handover is saved once, even if the server crashes or its disk fails" {
     kill()
     start([])
     expect figures(ben) == "14 / 16 / 10"
+  })
+}
+
+// ## Mistakes
+
+// Ben corrects how many reply no. 1 says are held.
+pub fn correct_held(ben: TestClient, held: Int) {
+  [was, now] = [30, held].map(
+    it => reply_from(harlow, held: it, passed: [(kell, 10)], dated: "2026-03-01")
+  ) else never
+  _ = ben.send(correcting(1, was, now))
+}
+
+test "a reply that a handover rests on stays, until the handover is struck out" {
+  play(() => {
+    (officer, ben) = after_handover()
+    for standing in [Standing.struck, :set_aside] {
+      expect ben.send(making(standing, 1)) fails e and e.message.contains(the_handover)
+    }
+
+    expect correct_held(ben, 11) fails e and e.message.contains(the_handover)
+    correct_held(ben, 12)
+    expect figures(ben) == "0 / 12 / 28" and stages(ben) == [(:open, 8)]
+    expect officer.send(Server.requests.strike(1, 1)) fails e
+      and e.message == "That request has a handover that stands. Strike that out first."
+    expect ben.send(Server.requests.strike_event(1, 1, 1)) fails e and e.kind is :forbidden
+    officer.send(Server.requests.strike_event(1, 1, 1))
+    expect figures(ben) == "12 / 0 / 28" and stages(ben) == [(:open, 20)]
+    expect ben.send(Server.requests.strike(1, 1)) fails e and e.kind is :forbidden
+    officer.send(Server.requests.strike(1, 1))
+    expect stages(ben) == [(:struck, 0)]
+    expect hand_over(officer, 1) fails e and e.message == "That request is no longer open."
+  })
+}
+
+test "striking out a refusal opens the request again, even if its items were asked for since" {
+  play(() => {
+    (officer, ben) = office_with_note()
+    _ = officer.send(asking_for(30))
+    answer(officer, :declined, "2026-07-01")
+    _ = officer.send(asking_for(30))
+    officer.send(Server.requests.strike_event(1, 1, 1))
+    expect stages(ben) == [(:open, 30), (:open, 30)]
+    hand_over(officer, 30)
+    expect hand_over(officer, 1, number: 2) fails e
+      and e.message.ends_with("would have handed over 31, out of 30 known to be held there.")
+  })
+}
+
+test "what's struck out twice keeps who struck it first, and what isn't there can't be" {
+  play(() => {
+    ((officer, ben), (cy, _)) = (after_handover(), invited("cy", :officer))
+    for striker in [cy, officer] {
+      striker.send(Server.requests.strike_event(1, 1, 1))
+      striker.send(Server.requests.strike(1, 1))
+    }
+
+    request = ben.send(Server.collections.open(1)).requests[0]
+    expect request.struck?.name == "cy" and request.events[0].struck?.name == "cy"
+    for number in [0, 2] {
+      expect cy.send(Server.requests.strike(1, number)) fails e and e.kind is :not_found
+      expect cy.send(Server.requests.strike_event(1, 1, number)) fails e and e.kind is :not_found
+    }
   })
 }
