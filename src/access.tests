@@ -32,6 +32,8 @@ test "only an officer can tell what someone's email address is" with scenarios {
       () => officer.post_call(Server.people.invite("Ann", "ann@example.com", :researcher)),
       () => officer.post_call(Server.people.invite("Ann", "amy@example.com", :researcher)),
     )
+
+    _ = bo.post_call(asking_for(1))  // The test can't make up this one's arguments.
   })
 }
 

@@ -13,6 +13,7 @@ import ./record_keeping {
   renaming_between,
 }
 import ./records { Collection, Letter, Note, Renaming, SavedInstitution, Stamp }
+import ./request_keeping { only_adds_or_strikes, stay_sound }
 import ./roles { officer_rank }
 
 // A form shows the message that follows each `where`.
@@ -244,6 +245,26 @@ pub State is saved_state.Stored {
     )
     proved require kept_order
 
+    same_requests = collections.all_changes(before.collections, (_, was, now) => {
+      (was?.requests else []) == (now?.requests else [])
+    })
+
+    kept_requests = tx.keeps_rule(
+      "only an officer enters or strikes out a request, an outcome or a handover",
+      same_requests or is_officer,
+    )
+    proved require kept_requests
+
+    all_on_record = collections.all_changes(before.collections, (_, was, now) => {
+      only_adds_or_strikes(stamp, was?.requests else [], now?.requests else [])
+    })
+
+    kept_on_record = tx.keeps_rule(
+      "a request, an outcome or a handover is signed, has a possible date, and is only ever struck out",
+      all_on_record,
+    )
+    proved require kept_on_record
+
     same_notes = notes.all_changes(before.notes, (_, _, _) => false)
     kept_notes =
       tx.keeps_rule("only an officer writes or deletes a cultural note", same_notes or is_officer)
@@ -254,8 +275,10 @@ pub State is saved_state.Stored {
   fn invariants(before: State, after: State, edit checks: saved_state.Checks) {
     all_add_up =
       after.collections.all_changes(before.collections, (_, _, now) => now?.adds_up() != false)
-    kept_sums =
-      checks.keeps_rule("no reply that's counted claims more than was received", all_add_up)
+    kept_sums = checks.keeps_rule(
+      "no reply or handover that's counted claims more than was received",
+      all_add_up,
+    )
     proved require kept_sums
 
     State { institutions, collections, letters, notes, .. } = after
@@ -273,6 +296,16 @@ pub State is saved_state.Stored {
     kept_repeats =
       checks.keeps_rule("no reply repeats another, unless one of them is struck out", no_repeats)
     proved require kept_repeats
+
+    all_sound = collections.all_changes(before.collections, (_, was, now) => {
+      stay_sound(was?.requests else [], now?.requests else [])
+    })
+
+    kept_handovers = checks.keeps_rule(
+      "no request has more handed over than it asks for, or anything dated before it",
+      all_sound,
+    )
+    proved require kept_handovers
 
     all_known = collections.all_changes(before.collections, (_, _, now) => {
       (now?.institutions() else []).all(id => institutions.has(id))

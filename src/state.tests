@@ -3,8 +3,9 @@
 import time
 import ../share/directory { Institution }
 import ../share/reply { Entry, Standing }
+import ../share/request { Asking, Event, EventKind }
 import ../share/trail { Figures, Transfer }
-import ./records { Record, Reply }
+import ./records { Record, Reply, Request, SavedEvent }
 
 // Returns whether the rules let `user_id` make this edit. Only "officer" is one.
 fn is_allowed(
@@ -350,4 +351,73 @@ test "every letter and note belongs to a collection" {
     db.notes.put((2, 1), a_note("New."))
     db.collections.remove(2)
   })
+}
+
+// ## Requests
+
+fn stamp_of(user_id: Str) -> Stamp { Stamp { by: user_id, at: Moment.epoch() } }
+fn days_ago(days: Int) -> time.Date { time.date(Moment.epoch()).plus_days(-days) else never }
+
+fn request_by(user_id: Str, days: Int = 5) -> Request {
+  asking = Asking { institution: 1, count: 20, dated: days_ago(days), text: "Dear colleagues" }
+  Request { asking, logged: stamp_of(user_id) }
+}
+
+fn event_by(user_id: Str, kind: EventKind, days: Int = 0) -> SavedEvent {
+  SavedEvent { event: Event { kind, dated: days_ago(days), words: "" }, logged: stamp_of(user_id) }
+}
+
+// There are two requests for 20. The first has a handover of 12, and one of 3 that's struck out.
+fn may_edit_requests(user_id: Str, make_edit: fn(edit List<Request>)) -> Bool {
+  mistake = SavedEvent { ..event_by("cy", :handover(3)), struck: stamp_of("cy") }
+  first = Request { ..request_by("cy"), events: [event_by("cy", :handover(12)), mistake] }
+  var collection = Collection { ..baskets(40), requests: [first, request_by("cy")] }
+  collection.replies[0].entry.dated = days_ago(10)
+  var before = sample_state()
+  before.collections.put(1, collection)
+  is_allowed(user_id, before: before, db => {
+    _ = db.collections.update(1, it => make_edit(edit it.requests))
+  })
+}
+
+test "only an officer enters or strikes out a request or an event, and in their own name" {
+  (user, signer) = (each("officer", "ann"), each("officer", "ann"))
+  (may, kind) =
+    (user == "officer" and signer == user, each(EventKind.handover(1), :outcome(:agreed)))
+  expect may_edit_requests(user, all => all.push(request_by(signer))) == may
+  expect may_edit_requests(user, all => all[0].events.push(event_by(signer, kind))) == may
+  expect may_edit_requests(user, all => { all[1].struck = stamp_of(signer) }) == may
+  expect may_edit_requests(user, all => { all[0].events[0].struck = stamp_of(signer) }) == may
+}
+
+test "no request or event is edited, erased or restored" {
+  expect not may_edit_requests("officer", all => all.truncate(1))
+  expect not may_edit_requests("officer", all => all[0].events.truncate(1))
+  expect not may_edit_requests("officer", all => { all[0].asking.count = 21 })
+  expect not may_edit_requests("officer", all => { all[0].logged = stamp_of("officer") })
+  expect not may_edit_requests("officer", all => { all[0].events[0].event.words = "By van." })
+  expect not may_edit_requests("officer", all => { all[0].events[0].logged = stamp_of("officer") })
+  expect not may_edit_requests("officer", all => { all[0].events[1].struck = none })
+  expect not may_edit_requests("officer", all => { all[0].events[1].struck = stamp_of("officer") })
+}
+
+test "handovers come to no more than was asked for or is held, and keep their request standing" {
+  extra = each(0, 1)
+  expect may_edit_requests(
+    "officer",
+    all => all[0].events.push(event_by("officer", :handover(8 + extra))),
+  ) == (extra == 0)
+  expect may_edit_requests(
+    "officer",
+    all => all[1].events.push(event_by("officer", :handover(18 + extra))),
+  ) == (extra == 0)
+  expect not may_edit_requests("officer", all => { all[0].struck = stamp_of("officer") })
+}
+
+test "a request's date is possible, and so is an event's, which isn't before it" {
+  days = each(-1, 0, 5, 6, 200_000)
+  expect may_edit_requests("officer", all => all.push(request_by("officer", days: days)))
+    == (0 <= days <= 6)
+  agreement = event_by("officer", :outcome(:agreed), days: days)
+  expect may_edit_requests("officer", all => all[0].events.push(agreement)) == (0 <= days <= 5)
 }
