@@ -1,6 +1,7 @@
 // The collections that are being traced. An officer enters them, and everyone reads them.
 import calls { Edit, Seen }
-import server/backend { Staff, Tx, User }
+import time
+import server/backend { Now, Staff, Tx, User }
 import ../share/book {
   Book, EarlierVersion, LoggedEvent, LoggedLetter, LoggedReply, LoggedRequest, Origin, Signature,
 }
@@ -17,9 +18,9 @@ import ./renamings
 import ./request_promises { handovers_in }
 import ./state { State }
 
-pub data Summary { key id: Int, origin: Origin, totals: Totals }
+pub data Summary { key id: Int, origin: Origin, totals: Totals, overdue_requests: Int }
 
-export query list(user: User, db: State) -> List<Summary> {
+export query list(user: User, db: State, now: Now) -> List<Summary> {
   claim succeeds and result.map(it => it.id) == db.collections.entries().map(it => it.0)
   claim succeeds and every it in result {
     it.totals.held + it.totals.returned + it.totals.unexplained == it.origin.count
@@ -27,11 +28,17 @@ export query list(user: User, db: State) -> List<Summary> {
   }
 
   names = institutions.names(user, db)
-  access.collection_ids(db, user).map(id => summary_of(id, access.collection(db, user, id), names))
+  access.collection_ids(db, user)
+    .map(id => summary_of(id, access.collection(db, user, id), names, time.date(now)))
 }
 
-fn summary_of(id: Int, collection: Collection, names: Names) -> Summary {
-  Summary { id, origin: origin_of(collection.record, names), totals: collection.trail().totals() }
+fn summary_of(id: Int, collection: Collection, names: Names, today: time.Date) -> Summary {
+  Summary {
+    id,
+    origin: origin_of(collection.record, names),
+    totals: collection.trail().totals(),
+    overdue_requests: collection.requests.count(it => it.is_overdue(today)),
+  }
 }
 
 export query open(user: User, db: State, id: Int) -> Book {

@@ -7,6 +7,7 @@ import ../share/directory { Institution }
 import ../share/reply { ReplyForm, Standing }
 import ./account
 import ./collections
+import ./holdings
 import ./institutions
 import ./leads
 import ./letters { LetterForm }
@@ -45,11 +46,15 @@ pub fn book_ignores_notes(edit db: State, take other: Notes, user: User, id: Int
   ignores_notes(edit db, other, it => collections.open(user, it, id))
 }
 
-pub fn collections_ignore_notes(edit db: State, take other: Notes, user: User) -> ProofOnly<Bool>
-    fails nothing {
+pub fn collections_ignore_notes(
+  edit db: State,
+  take other: Notes,
+  user: User,
+  now: Now,
+) -> ProofOnly<Bool> fails nothing {
   claim result
 
-  ignores_notes(edit db, other, it => collections.list(user, it))
+  ignores_notes(edit db, other, it => collections.list(user, it, now))
 }
 
 pub fn institutions_ignore_notes(edit db: State, take other: Notes, user: User) -> ProofOnly<Bool>
@@ -80,6 +85,29 @@ pub fn leads_ignore_notes(
   claim result
 
   ignores_notes(edit db, other, it => leads.in_collection(user, it, now, id))
+}
+
+pub fn all_holdings_ignore_notes(
+  edit db: State,
+  take other: Notes,
+  user: User,
+  now: Now,
+) -> ProofOnly<Bool> fails nothing {
+  claim result
+
+  ignores_notes(edit db, other, it => holdings.in_all(user, it, now))
+}
+
+pub fn holdings_ignore_notes(
+  edit db: State,
+  take other: Notes,
+  user: User,
+  now: Now,
+  id: Int,
+) -> ProofOnly<Bool> fails nothing {
+  claim result
+
+  ignores_notes(edit db, other, it => holdings.in_collection(user, it, now, id))
 }
 
 // ## What a researcher may write

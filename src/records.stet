@@ -82,6 +82,15 @@ fn Request.latest(self, is_wanted: fn(SavedEvent) -> Bool) -> time.Date? {
   @events.filter(is_wanted).map(it => it.event.dated).max()
 }
 
+const days_to_act = 90
+
+pub fn Request.is_overdue(self, today: time.Date) -> Bool {
+  Status { stage, agreed_on, handed_over_on, .. } = @status()
+  stage is :open and [some(@asking.dated), agreed_on, handed_over_on].all(day => {
+    day is not some(since) or Int(today.day_number()) - since.day_number() > days_to_act
+  })
+}
+
 pub fn Request.revision(self) -> Int { @events.size + @events.count(it => it.struck is not none) }
 
 // Those that count, if this is request `number`. One that's struck out has none.

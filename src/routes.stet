@@ -4,6 +4,7 @@ import server/http
 import ./account
 import ./account_mail
 import ./collections
+import ./holdings
 import ./institutions
 import ./leads
 import ./letters
@@ -25,6 +26,7 @@ pub fn config() -> http.Config {
 pub fn add(edit router: backend.Router) {
   account.add_routes(edit router)
   collections.add_routes(edit router)
+  holdings.add_routes(edit router)
   institutions.add_routes(edit router)
   leads.add_routes(edit router)
   letters.add_routes(edit router)

@@ -25,9 +25,10 @@ async function call(name, args = {}) {
 
 // The reply ends up counted, so its trail is large too. Each change keeps what it said before.
 async function add_collection() {
-  const origin = { title: "Baskets", count: 2 * transfers, first_institution: "Harlow", source: "" };
+  const origin = { title: "Baskets", count: 3 * transfers, first_institution: "Harlow", source: "" };
   const id = await call("collections/add", { origin });
-  const figures = { held: 0, returned: 0, transfers: Array(transfers).fill({ to: "K", count: 1 }) };
+  const passed = Array(transfers).fill({ to: "K", count: 1 });
+  const figures = { held: transfers, returned: 0, transfers: passed };
   const reply = { from: "Harlow", dated: "2020-01-01", gist: "A long list.", figures };
   const number = await call("replies/log", { id, reply, is_set_aside: false });
   for (let revision = 0; revision < changes; revision++) {
@@ -36,10 +37,18 @@ async function add_collection() {
   }
 }
 
+async function bring_two_home(id) {
+  const asking = { institution: 1, count: 5, dated: "2021-01-01", text: "Please send them home." };
+  const seen = { number: await call("requests/make", { id, asking }), revision: 0 };
+  await call("requests/record_handover", { id, seen, count: 2, dated: "2021-02-01", words: "" });
+}
+
 // Every query that reads the book, with its arguments and a test of its answer.
 const reads = [
   ["collections/list", {}, all => all.length === collections],
   ["collections/open", { id: 1 }, book => book.replies[0].history.length === changes],
+  ["holdings/in_all", {}, rows => rows.length === collections],
+  ["holdings/in_collection", { id: 1 }, ([harlow]) => harlow.held === transfers - 2],
   ["institutions/list", {}, ([harlow]) => harlow.unexplained === transfers * collections],
   ["institutions/names", {}, names => names.by_id.length === 2],
   ["leads/in_all", {}, leads => leads.length === 2 * collections],
@@ -61,6 +70,7 @@ try {
 
   await call("account/sign_in", officer);
   for (let i = 0; i < collections; i++) await add_collection();
+  await bring_two_home(1);
 
   const answers = await Promise.allSettled(reads.map(([name, args]) => call(name, args)));
   assert.deepEqual(answers.flatMap(answer => answer.reason?.message ?? []), []);

@@ -6,6 +6,7 @@ import ./layout { Layout }
 import ./account_screen
 import ./collection_forms
 import ./collection_screen
+import ./holdings_table
 import ./home_screen
 import ./institutions_screen
 import ./leads_table

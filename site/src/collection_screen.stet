@@ -6,11 +6,13 @@ import ../../share/reply { what_is_wrong }
 import ../../share/trail { Trail }
 import ../../src/account
 import ../../src/collections
+import ../../src/holdings { Holding }
 import ../../src/leads { Lead }
 import ./accounts_table { AccountsTable }
 import ./balance { Balance }
 import ./correspondence { Correspondence }
 import ./cultural_notes { CulturalNotes }
+import ./holdings_table { HoldingsTable }
 import ./layout { Shell }
 import ./leads_table { LeadsTable }
 import ./trail_drawing { TrailDrawing }
@@ -26,6 +28,7 @@ view CollectionScreen(id: Int, edit tab: Tab = :trail) at "/collections/{id}" in
   live me = await Server.account.me()
   live book = await Server.collections.open(id)
   live to_write = await Server.leads.in_collection(id)
+  live to_bring = await Server.holdings.in_collection(id)
   live trail = @book.trail()
   live offered = Tab.all.filter(it => @me.is_officer or it is not :notes)
   live open_tab = if @offered.has(@tab) { @tab } else { Tab.trail }
@@ -60,7 +63,7 @@ view CollectionScreen(id: Int, edit tab: Tab = :trail) at "/collections/{id}" in
     match @open_tab {
       :trail => {
         <SetAside book={@book} on.open={@tab = :correspondence}/>
-        <TrailAndLists book={@book} trail={@trail} to_write={@to_write}/>
+        <TrailAndLists book={@book} trail={@trail} to_write={@to_write} to_bring={@to_bring}/>
       }
       :correspondence => <Correspondence book={@book}/>
       :notes => <CulturalNotes id={id}/>
@@ -68,7 +71,7 @@ view CollectionScreen(id: Int, edit tab: Tab = :trail) at "/collections/{id}" in
   </tabs.Panel>
 }
 
-view TrailAndLists(book: Book, trail: Trail, to_write: List<Lead>) {
+view TrailAndLists(book: Book, trail: Trail, to_write: List<Lead>, to_bring: List<Holding>) {
   <TrailDrawing book={book} trail={trail}/>
   <section class="stack">
     <h2>"Write next"</h2>
@@ -77,6 +80,10 @@ view TrailAndLists(book: Book, trail: Trail, to_write: List<Lead>) {
     } else {
       <LeadsTable found={to_write}/>
     }
+  </section>
+  <section class="stack">
+    <h2>"Bring home"</h2>
+    <HoldingsTable found={to_bring}/>
   </section>
   <section class="stack">
     <h2>"Accounts"</h2>

@@ -69,6 +69,11 @@ view CollectionCard(summary: Summary, to_write: List<Lead>) {
       <span class="unexplained">"{@totals.unexplained.with_commas()} unexplained"</span>
     </p>
     <p class="row">
+      if summary.overdue_requests > 0 {
+        <span class="badge danger">
+          "{summary.overdue_requests.with_noun("request", "requests")} overdue"
+        </span>
+      }
       if @due > 0 {
         <span class="badge warning">"{@due.with_noun("letter", "letters")} to write"</span>
       }
@@ -77,6 +82,9 @@ view CollectionCard(summary: Summary, to_write: List<Lead>) {
       }
       if @totals.unexplained == 0 {
         <span class="badge success">"Every item accounted for"</span>
+      }
+      if @totals.returned == summary.origin.count {
+        <span class="badge success">"Every item home"</span>
       }
     </p>
   </li>

@@ -41,6 +41,9 @@ pub view Shell(children: view()) in Layout {
           <Icon name={icons.book_open}/>"Collections"
         </a>
         <a href="/next" aria-current={current("next")}><Icon name={icons.send}/>"Write next"</a>
+        <a href="/bring-home" aria-current={current("bring-home")}>
+          <Icon name={icons.house}/>"Bring home"
+        </a>
         <a href="/institutions" aria-current={current("institutions")}>
           <Icon name={icons.landmark}/>"Institutions"
         </a>

@@ -2,6 +2,7 @@
 import locale
 import ../../share/book { Origin, Signature }
 import ../../share/directory { Names }
+import ../../share/request { Status }
 import ../../share/trail { Transfer }
 
 pub fn items(count: Int) -> Text {
@@ -22,4 +23,19 @@ pub fn passed_to(transfer: Transfer, names: Names) -> Text {
 
 pub fn signed(signature: Signature) -> Text {
   "by {signature.name} on {locale.moment_date(signature.at)}"
+}
+
+// What has come of a request, in a few short sentences.
+pub fn progress_so_far(status: Status) -> Text {
+  var parts = List<Text>()
+  if status.agreed_on is some(day) { parts.push("Agreed on {locale.date(day)}.") }
+  if status.handed_over_on is some(day) {
+    parts.push("{status.handed_over.with_commas()} handed over by {locale.date(day)}.")
+  }
+
+  if status.stage is :open {
+    parts.push("{status.outstanding.with_commas()} outstanding.")
+  }
+
+  parts.join(" ")
 }

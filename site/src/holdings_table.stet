@@ -1,0 +1,66 @@
+// The list of items to bring home, for one collection or for all of them.
+import locale
+import extra/data_table
+import ../../src/holdings { Holding, OpenRequest }
+import ./layout { Shell }
+import ./wording { items, progress_so_far }
+
+view HoldingsScreen() at "/bring-home" in Shell {
+  live found = await Server.holdings.in_all()
+
+  <title>"Bring home"</title>
+  <hgroup>
+    <h1>"Bring home"</h1>
+    <p>
+      "Every institution with items held or outstanding. Those with an overdue request come first."
+    </p>
+  </hgroup>
+  <HoldingsTable found={@found} shows_collections/>
+}
+
+pub view HoldingsTable(found: List<Holding>, shows_collections: Bool = false) {
+  live columns = [
+    data_table.column("name", "Institution", cell_class: "wrap"),
+    data_table.column("title", "Collection", hidden: not shows_collections, cell_class: "wrap"),
+    data_table.column("held", "Held"),
+    data_table.column("outstanding", "Outstanding"),
+    data_table.column("not_asked_for", "Not yet asked for"),
+    data_table.column("standing", "Open requests", width: 340, cell_class: "wrap", has_data: false),
+  ]
+  live table =
+    data_table.table(found, row => "{row.collection} {row.institution}", @columns, is_paged: false)
+
+  if shows_collections and not found.is_empty() { <data_table.Search table={@table}/> }
+  <data_table.Table
+    table={@table}
+    label="Items to bring home"
+    class="holdings"
+    empty="No items are known to be held, and none are outstanding."
+  >
+    view cell(row, field) {
+      match field {
+        "title" => <a href="/collections/{row.collection}">{row.title}</a>
+        "standing" => <OpenRequests holding={row}/>
+        else => "{@table.cell_text(row, field)}"
+      }
+    }
+  </data_table.Table>
+}
+
+view OpenRequests(holding: Holding) {
+  <div class="stack open-requests">
+    if holding.outstanding > holding.held {
+      <strong class="shortfall">"More is outstanding than is held."</strong>
+    }
+    if holding.requests.is_empty() { <span class="muted">"None"</span> }
+    for request in holding.requests { <RequestLine request={request}/> }
+  </div>
+}
+
+view RequestLine(request: OpenRequest) {
+  <p>
+    if request.is_overdue { <span class="badge danger">"Overdue"</span> " " }
+    "No. {request.number}: {items(request.count)} asked for on {locale.date(request.dated)}. "
+    {progress_so_far(request.status)}
+  </p>
+}
