@@ -65,7 +65,7 @@ view CollectionScreen(id: Int, edit tab: Tab = :trail) at "/collections/{id}" in
         <SetAside book={@book} on.open={@tab = :correspondence}/>
         <TrailAndLists book={@book} trail={@trail} to_write={@to_write} to_bring={@to_bring}/>
       }
-      :correspondence => <Correspondence book={@book}/>
+      :correspondence => <Correspondence book={@book} is_officer={@me.is_officer}/>
       :notes => <CulturalNotes id={id}/>
     }
   </tabs.Panel>

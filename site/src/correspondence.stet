@@ -1,30 +1,42 @@
-// A collection's letters and replies, with the newest first, and the renamings that bear on them.
+// A collection's letters, replies and requests, newest first, and the renamings that bear on them.
 import calls
 import icons { Icon }
 import locale
 import time
-import ../../share/book { Book, LoggedLetter, LoggedReply }
+import ../../share/book { Book, LoggedEvent, LoggedLetter, LoggedReply, LoggedRequest }
 import ../../share/reply { Standing }
 import ../../src/letters
 import ../../src/replies
 import ./renamings { Renamings }
 import ./reply_item { ReplyItem, can_be_selected }
+import ./request_items { EventItem, RequestItem }
 import ./wording { signed }
 
-type Paper = letter(LoggedLetter) | reply(LoggedReply)
+type Paper =
+  | letter(LoggedLetter)
+  | reply(LoggedReply)
+  | request(LoggedRequest)
+  | event(request: Int, entry: LoggedEvent)
 
 table Paper.when(self) -> (time.Date, Moment) {
-  :letter(it) => (it.dated, it.logged.at)
-  :reply(it)  => (it.entry.dated, it.logged.at)
+  :letter(it)   => (it.dated, it.logged.at)
+  :reply(it)    => (it.entry.dated, it.logged.at)
+  :request(it)  => (it.asking.dated, it.logged.at)
+  :event(_, it) => (it.event.dated, it.logged.at)
 }
 
 table Paper.id(self) -> Text {
-  :letter(it) => "letter {it.number}"
-  :reply(it)  => "reply {it.number}"
+  :letter(it)         => "letter {it.number}"
+  :reply(it)          => "reply {it.number}"
+  :request(it)        => "request {it.number}"
+  :event(request, it) => "event {request} {it.number}"
 }
 
-pub view Correspondence(book: Book) {
-  live papers = book.letters.map(it => Paper.letter(it)) + book.replies.map(it => Paper.reply(it))
+pub view Correspondence(book: Book, is_officer: Bool) {
+  live papers = book.letters.map(it => Paper.letter(it))
+    + book.replies.map(it => Paper.reply(it))
+    + book.requests.map(it => Paper.request(it))
+    + book.requests.flat_map(it => it.events.map(entry => Paper.event(it.number, entry)))
   var selected = Set<Int>()
 
   <Renamings renamings={book.renamings}/>
@@ -34,6 +46,13 @@ pub view Correspondence(book: Book) {
     for paper in @papers.sorted_by(it => it.when()).reversed() key paper.id() {
       match paper {
         :letter(letter) => <LetterItem book={book} letter={letter}/>
+        :request(request) => <RequestItem book={book} request={request} is_officer={is_officer}/>
+        :event(number, entry) => <EventItem
+          book={book}
+          request={book.requests[number - 1]}
+          entry={entry}
+          is_officer={is_officer}
+        />
         :reply(reply) => <ReplyItem
           book={book}
           reply={reply}
