@@ -2,9 +2,10 @@
 import test_tabs { BrowserTab, css }
 import server/scenarios
 import ./collections { balance }
+import ./holdings { to_bring_home }
 import ./main { play }
 import ./people { invited }
-import ./requests { after_handover, answer, harlow }
+import ./requests { after_handover, answer, asking_for, harlow, office_with_note }
 
 with scenarios
 
@@ -43,5 +44,60 @@ test "an officer strikes out a handover and then its request, and both stay in v
       "{harlow} handed over 12 items, on request no. 1 Struck out Sep 1, 2026 {signed}",
       "Request no. 1, to {harlow} Struck out Jun 1, 2026 Asks for 20 items. Read the letter {signed}",
     ]
+  })
+}
+
+// ## Asking
+
+const ask_harlow = "Ask Harlow Museum for items from Baskets"
+
+test "a request is drafted for its count, without the note, and is copied, printed and logged"
+    with test_tabs {
+  play(() => {
+    (officer, ben) = office_with_note()
+    tab = officer.open_tab("/bring-home")
+    tab.click(ask_harlow)
+    expect tab.value("Letter").contains("return 30 items")
+    tab.type("How many items", "20")
+    tab.type("Date on the letter", "2026-06-01")
+    drafted = tab.value("Letter")
+    expect drafted.contains("“Baskets”. We ask that you return 20 items")
+    expect not drafted.contains("winter") and tab.count(css(".alert")) == 0
+    tab.click("Copy")
+    expect tab.copied() == drafted
+    tab.set_printing(true)
+    expect tab.screen().contains("return 20 items") and tab.screen().contains("June 1, 2026")
+    tab.set_printing(false)
+    tab.click("Log it as sent")
+    expect ben.send(Server.collections.open(1)).requests.map(it => it.asking.text) == [drafted]
+    expect to_bring_home(ben) == ["{harlow}: 30, 20, 10, overdue"]
+  })
+}
+
+test "an edited letter is kept when its count changes, or is refused" with test_tabs {
+  play(() => {
+    (officer, _) = office_with_note()
+    tab = officer.open_tab("/collections/1/ask/1")
+    tab.type("Letter", "Please send all thirty.")
+    tab.type("How many items", "25")
+    expect tab.is_visible("You've edited the letter, so check that it asks for 25 items.")
+    _ = officer.send(asking_for(30))
+    tab.click("Log it as sent")
+    expect tab.has_text(css(".field-error"), "holds 30, with 30 outstanding.")
+    expect tab.value("Letter") == "Please send all thirty."
+  })
+}
+
+test "no form is offered to a researcher, or where there's nothing to ask for" with test_tabs {
+  play(() => {
+    (officer, ben) = after_handover()
+    tab = ben.open_tab("/bring-home")
+    expect tab.count(css(".holdings .button")) == 0
+    tab.visit("/collections/1/ask/1")
+    expect tab.is_visible("Only the preservation officer can do this.")
+    for to in [2, 3] {
+      expect officer.open_tab("/collections/1/ask/{to}")
+        .is_visible("There's nothing left to ask for there.")
+    }
   })
 }

@@ -13,6 +13,7 @@ import ./leads_table
 import ./letter_screen
 import ./people_screen
 import ./reply_screens
+import ./request_screens
 import ./reset_screens
 import ./sign_in { Welcome }
 

@@ -63,7 +63,13 @@ view CollectionScreen(id: Int, edit tab: Tab = :trail) at "/collections/{id}" in
     match @open_tab {
       :trail => {
         <SetAside book={@book} on.open={@tab = :correspondence}/>
-        <TrailAndLists book={@book} trail={@trail} to_write={@to_write} to_bring={@to_bring}/>
+        <TrailAndLists
+          book={@book}
+          trail={@trail}
+          to_write={@to_write}
+          to_bring={@to_bring}
+          is_officer={@me.is_officer}
+        />
       }
       :correspondence => <Correspondence book={@book} is_officer={@me.is_officer}/>
       :notes => <CulturalNotes id={id}/>
@@ -71,7 +77,13 @@ view CollectionScreen(id: Int, edit tab: Tab = :trail) at "/collections/{id}" in
   </tabs.Panel>
 }
 
-view TrailAndLists(book: Book, trail: Trail, to_write: List<Lead>, to_bring: List<Holding>) {
+view TrailAndLists(
+  book: Book,
+  trail: Trail,
+  to_write: List<Lead>,
+  to_bring: List<Holding>,
+  is_officer: Bool,
+) {
   <TrailDrawing book={book} trail={trail}/>
   <section class="stack">
     <h2>"Write next"</h2>
@@ -83,7 +95,7 @@ view TrailAndLists(book: Book, trail: Trail, to_write: List<Lead>, to_bring: Lis
   </section>
   <section class="stack">
     <h2>"Bring home"</h2>
-    <HoldingsTable found={to_bring}/>
+    <HoldingsTable found={to_bring} is_officer={is_officer}/>
   </section>
   <section class="stack">
     <h2>"Accounts"</h2>

@@ -1,11 +1,13 @@
 // The list of items to bring home, for one collection or for all of them.
 import locale
 import extra/data_table
+import ../../src/account
 import ../../src/holdings { Holding, OpenRequest }
 import ./layout { Shell }
 import ./wording { items, progress_so_far }
 
 view HoldingsScreen() at "/bring-home" in Shell {
+  live me = await Server.account.me()
   live found = await Server.holdings.in_all()
 
   <title>"Bring home"</title>
@@ -15,10 +17,10 @@ view HoldingsScreen() at "/bring-home" in Shell {
       "Every institution with items held or outstanding. Those with an overdue request come first."
     </p>
   </hgroup>
-  <HoldingsTable found={@found} shows_collections/>
+  <HoldingsTable found={@found} is_officer={@me.is_officer} shows_collections/>
 }
 
-pub view HoldingsTable(found: List<Holding>, shows_collections: Bool = false) {
+pub view HoldingsTable(found: List<Holding>, is_officer: Bool, shows_collections: Bool = false) {
   live columns = [
     data_table.column("name", "Institution", cell_class: "wrap"),
     data_table.column("title", "Collection", hidden: not shows_collections, cell_class: "wrap"),
@@ -40,20 +42,31 @@ pub view HoldingsTable(found: List<Holding>, shows_collections: Bool = false) {
     view cell(row, field) {
       match field {
         "title" => <a href="/collections/{row.collection}">{row.title}</a>
-        "standing" => <OpenRequests holding={row}/>
+        "standing" => <OpenRequests holding={row} is_officer={is_officer}/>
         else => "{@table.cell_text(row, field)}"
       }
     }
   </data_table.Table>
 }
 
-view OpenRequests(holding: Holding) {
+view OpenRequests(holding: Holding, is_officer: Bool) {
   <div class="stack open-requests">
     if holding.outstanding > holding.held {
       <strong class="shortfall">"More is outstanding than is held."</strong>
     }
-    if holding.requests.is_empty() { <span class="muted">"None"</span> }
+    if holding.requests.is_empty() and not is_officer { <span class="muted">"None"</span> }
     for request in holding.requests { <RequestLine request={request}/> }
+    if is_officer and holding.not_asked_for > 0 {
+      <div class="actions">
+        <a
+          class="button small"
+          href="/collections/{holding.collection}/ask/{holding.institution}"
+          aria-label="Ask {holding.name} for items from {holding.title}"
+        >
+          "Ask for items"
+        </a>
+      </div>
+    }
   </div>
 }
 

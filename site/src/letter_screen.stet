@@ -3,6 +3,7 @@ import editing { Draft }
 import icons { Icon }
 import locale
 import router
+import time
 import widgets/toasts
 import ../../share/book { LetterText }
 import ../../src/account
@@ -81,20 +82,33 @@ view WriteLetter(id: Int, to: Int? = none) at "/collections/{id}/letter" in Shel
         required
       />
       <footer>
-        <button type="button" on.click={await copy_letter(@draft.text.text())}>
-          <Icon name={icons.clipboard}/>"Copy"
-        </button>
-        <button type="button" on.click={Window.print()}><Icon name={icons.printer}/>"Print"</button>
+        <CopyAndPrint text={@draft.text.text()}/>
         <button class="primary">"Log it as sent"</button>
       </footer>
     </form>
     if @recipient is some(known) { <AddressCard institution={known}/> }
   </div>
+  <PrintedLetter
+    dated={@draft.dated.value()}
+    to={@draft.to.text()}
+    address={@recipient?.details.address else ""}
+    text={@draft.text.text()}
+  />
+}
+
+pub view PrintedLetter(dated: time.Date?, to: Str, address: Str, text: Str) {
   <div class="printed-letter prose">
-    if @draft.dated.value() is some(dated) { <p>{locale.date(dated, :long)}</p> }
-    <p>"{@draft.to.text()}\n{@recipient?.details.address else ""}"</p>
-    <p>{@draft.text.text()}</p>
+    if dated is some(day) { <p>{locale.date(day, :long)}</p> }
+    <p>"{to}\n{address}"</p>
+    <p>{text}</p>
   </div>
+}
+
+pub view CopyAndPrint(text: Str) {
+  <button type="button" on.click={await copy_letter(text)}>
+    <Icon name={icons.clipboard}/>"Copy"
+  </button>
+  <button type="button" on.click={Window.print()}><Icon name={icons.printer}/>"Print"</button>
 }
 
 fn copy_letter(text: Str) {
@@ -108,7 +122,7 @@ fn copy_letter(text: Str) {
   }
 }
 
-view AddressCard(institution: ListedInstitution) {
+pub view AddressCard(institution: ListedInstitution) {
   var is_editing = false
 
   <aside class="card stack" aria-label="Address">

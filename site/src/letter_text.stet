@@ -1,5 +1,5 @@
-// The first draft of a letter of inquiry. It's made from the Book alone, which has no cultural
-// notes.
+// The first draft of a letter of inquiry, or of a request. It's made from the Book alone, which has
+// no cultural notes.
 import locale
 import ../../share/book { Book }
 import ../../share/trail { Account, Trail }
@@ -14,10 +14,26 @@ pub fn draft_letter(book: Book, to: Int?, signed: Str) -> Text {
     "{opening} {why_we_write(book, to)}",
     "Please tell us how many you hold today, how many you have returned to the tribe, "
       + "and how many went elsewhere, with where and when.",
-    "With thanks,\n{signed}\nTribal Historic Preservation Office",
+    closing(signed),
   ]
 
   paragraphs.join("\n\n")
+}
+
+pub fn draft_request(title: Str, count: Int, signed: Str) -> Text {
+  paragraphs: List<Text> = [
+    "Dear colleagues,",
+    "Our records show that you hold belongings from a collection that we know as “{title}”. "
+      + "We ask that you return {items(count)} from it to the tribe.",
+    "Please tell us whether you agree, and how we can arrange the handover.",
+    closing(signed),
+  ]
+
+  paragraphs.join("\n\n")
+}
+
+fn closing(signed: Str) -> Text {
+  "With thanks,\n{signed}\nTribal Historic Preservation Office"
 }
 
 // Whether these words are still as they were drafted, for any addressee.
