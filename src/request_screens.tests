@@ -1,11 +1,13 @@
 // Requests and handovers, as people see and enter them.
 import test_tabs { BrowserTab, css }
-import server/scenarios
+import server/scenarios { wait }
 import ./collections { balance }
 import ./holdings { to_bring_home }
 import ./main { play }
 import ./people { invited }
-import ./requests { after_handover, answer, asking_for, harlow, office_with_note }
+import ./requests {
+  after_handover, answer, asking_for, figures, hand_over, harlow, office_with_note,
+}
 
 with scenarios
 
@@ -99,5 +101,91 @@ test "no form is offered to a researcher, or where there's nothing to ask for" w
       expect officer.open_tab("/collections/1/ask/{to}")
         .is_visible("There's nothing left to ask for there.")
     }
+  })
+}
+
+// ## Recording what comes of it
+
+const record_handover = "Record handover on request no. 1 about Baskets"
+
+test "each outcome is recorded with its date and words" with test_tabs {
+  play(() => {
+    tab = after_handover().0.open_tab("/collections/1?tab=correspondence")
+    (choice, heading, stage) = each(
+      ("agreed", "{harlow} agreed to request no. 1", "Open"),
+      ("declined", "{harlow} declined request no. 1", "Declined"),
+      ("withdrawn", "Request no. 1, to {harlow}, was withdrawn", "Withdrawn"),
+    )
+
+    tab.click("Record outcome of request no. 1 about Baskets")
+    tab.type("Outcome", choice)
+    tab.type("Date", "2026-12-01")
+    tab.type("Words, if any", "By telephone.")
+    tab.click("Record it")
+    tab.click("Correspondence")
+    expect papers(tab)[0] == "{heading} Dec 1, 2026 By telephone. {entered} Strike out"
+    expect tab.texts(css(".correspondence .badge")) == [stage]
+    expect tab.is_visible(record_handover) == (stage == "Open")
+  })
+}
+
+test "a handover's count and date are refused at their own fields" with test_tabs {
+  play(() => {
+    tab = after_handover().0.open_tab("/collections/1")
+    tab.click(record_handover)
+    tab.type("Items handed over", "9")
+    tab.click("Record it")
+    expect tab.texts(css(".field-error")) == ["That's more than the 8 outstanding."]
+    tab.type("Items handed over", "8")
+    tab.type("Date", "2026-05-31")
+    tab.click("Record it")
+    expect tab.texts(css(".field-error")) == ["That's before the request's date, 2026-06-01."]
+    tab.type("Date", "2026-10-01")
+    tab.click("Record it")
+    expect balance(tab) == ["20", "10", "10", "40"]
+  })
+}
+
+type Mishap = double_click | lost_answer | long_outage
+
+test "a handover that's sent twice counts once" with test_tabs {
+  play(() => {
+    (officer, ben) = after_handover()
+    tab = officer.open_tab("/collections/1/requests/1/handover")
+    tab.type("Items handed over", "4")
+    mishap = each(Mishap.double_click, :lost_answer, :long_outage)
+    if mishap is :double_click {
+      tab.double_click("Record it")
+    } else {
+      tab.set_network(:lost_reply(if mishap is :lost_answer { 1 } else { 1000 }))
+      tab.click("Record it")
+    }
+
+    wait(45s)
+    if mishap is :long_outage {
+      tab.set_network(:ok)
+      wait(45s)
+      tab.click("Record it")
+      expect tab.has_text(css("form"), "Your earlier try was saved")
+    } else {
+      expect tab.address() == "/collections/1"
+    }
+
+    expect figures(ben) == "14 / 16 / 10"
+  })
+}
+
+test "an officer is stopped once if another handover was recorded while they typed" with test_tabs {
+  play(() => {
+    (officer, ben) = after_handover()
+    tab = invited("cy", :officer).0.open_tab("/collections/1/requests/1/handover")
+    tab.type("Items handed over", "4")
+    hand_over(officer, 4, dated: "2027-01-08")
+    wait(10s)
+    tab.click("Record it")
+    expect figures(ben) == "14 / 16 / 10" and tab.has_text(css("hgroup"), "4 outstanding.")
+    wait(2s)
+    tab.click("Record it")
+    expect figures(ben) == "10 / 20 / 10"
   })
 }

@@ -4,6 +4,7 @@ import extra/data_table
 import ../../src/account
 import ../../src/holdings { Holding, OpenRequest }
 import ./layout { Shell }
+import ./request_items { RecordLinks }
 import ./wording { items, progress_so_far }
 
 view HoldingsScreen() at "/bring-home" in Shell {
@@ -55,7 +56,12 @@ view OpenRequests(holding: Holding, is_officer: Bool) {
       <strong class="shortfall">"More is outstanding than is held."</strong>
     }
     if holding.requests.is_empty() and not is_officer { <span class="muted">"None"</span> }
-    for request in holding.requests { <RequestLine request={request}/> }
+    for request in holding.requests {
+      <RequestLine request={request}/>
+      if is_officer {
+        <RecordLinks id={holding.collection} title={holding.title} number={request.number}/>
+      }
+    }
     if is_officer and holding.not_asked_for > 0 {
       <div class="actions">
         <a

@@ -33,6 +33,9 @@ pub view RequestItem(book: Book, request: LoggedRequest, is_officer: Bool) {
     <details><summary>"Read the letter"</summary><p class="prose">{@asking.text}</p></details>
     <div class="row">
       <Signatures logged={request.logged} struck={request.struck}/>
+      if is_officer and request.status.stage is :open {
+        <RecordLinks id={book.id} title={book.origin.title} number={request.number}/>
+      }
       if is_officer and request.struck is none and request.status.handed_over == 0 {
         <button
           class="ghost small end actions"
@@ -44,6 +47,26 @@ pub view RequestItem(book: Book, request: LoggedRequest, is_officer: Bool) {
       }
     </div>
   </li>
+}
+
+// What an officer can do with an open request.
+pub view RecordLinks(id: Int, title: Str, number: Int) {
+  <span class="row actions">
+    <a
+      class="button small"
+      href="/collections/{id}/requests/{number}/handover"
+      aria-label="Record handover on request no. {number} about {title}"
+    >
+      "Record handover"
+    </a>
+    <a
+      class="button ghost small"
+      href="/collections/{id}/requests/{number}/outcome"
+      aria-label="Record outcome of request no. {number} about {title}"
+    >
+      "Record outcome"
+    </a>
+  </span>
 }
 
 table noun_for(kind: EventKind) -> Text {

@@ -1,8 +1,10 @@
-// The officer's screens for a request.
+// The screens where an officer makes a request, and records what comes of it.
+import calls
 import editing { Draft }
+import locale
 import router
 import widgets/toasts
-import ../../share/book { Book, LetterText }
+import ../../share/book { Book, LetterText, LoggedRequest }
 import ../../share/request { Asking }
 import ../../share/trail { PositiveCount }
 import ../../src/account
@@ -13,7 +15,7 @@ import ../../src/requests
 import ./layout { BackToCollection, Field, LongField, OfficersOnly, today }
 import ./letter_screen { AddressCard, CopyAndPrint, PrintedLetter }
 import ./letter_text { draft_request }
-import ./wording { items }
+import ./wording { items, progress_so_far }
 
 view MakeRequest(id: Int, to: Int) at "/collections/{id}/ask/{to}" in OfficersOnly {
   live me = await Server.account.me()
@@ -108,4 +110,79 @@ view RequestForm(book: Book, to: ListedInstitution, suggested: PositiveCount, si
     address={to.details.address}
     text={@draft.text.text()}
   />
+}
+
+table Entered | heading: Str {
+  outcome     | "Record an outcome"
+  handover    | "Record a handover"
+}
+
+view RecordEvent(
+  id: Int,
+  number: Int,
+  what: Entered,
+) at "/collections/{id}/requests/{number}/{what}" in OfficersOnly {
+  live book = await Server.collections.open(id)
+  live request = @book.requests.first_where(it => it.number == number)
+
+  <title>{what.heading}</title>
+  <hgroup>
+    <BackToCollection book={@book}/>
+    <h1>{what.heading}</h1>
+    if @request is some(it) {
+      <p>
+        "Request no. {number} asked {@book.names.of(it.asking.institution)} for {items(it.asking.count)} "
+        "on {locale.date(it.asking.dated)}. {progress_so_far(it.status)}"
+      </p>
+    }
+  </hgroup>
+  if @request is some(it) {
+    <EventForm id={id} request={it} what={what}/>
+  } else {
+    <p class="alert">"That request isn't in the book."</p>
+  }
+}
+
+view EventForm(id: Int, request: LoggedRequest, what: Entered) {
+  live decision = calls.deciding_on(request.version())
+  var opened_on = today()
+
+  if request.status.stage is not :open {
+    <p class="alert form-card">"This request is no longer open."</p>
+  }
+  <form
+    class="card form-card"
+    on.submit={
+      match what {
+        :outcome => await Server.requests.record_outcome(id, @decision.seen, form)
+        :handover => await Server.requests.record_handover(id, @decision.seen, form)
+      }
+      toasts.show("The {what.name} is in the book.", kind: :success)
+      router.push("/collections/{id}")
+    }
+  >
+    <div class="pair">
+      if what is :handover {
+        <Field label="Items handed over" name="count" inputmode="numeric" required/>
+      } else {
+        <div>
+          <label>
+            "Outcome"
+            <select name="outcome" aria-label="Outcome" required>
+              <option value="">"Choose one"</option>
+              <option value="agreed">"They agreed"</option>
+              <option value="declined">"They declined"</option>
+              <option value="withdrawn">"We withdrew it"</option>
+            </select>
+          </label>
+        </div>
+      }
+      <Field label="Date" name="dated" type="date" value={@opened_on} required/>
+    </div>
+    <LongField label="Words, if any" hint="Every researcher can read this." name="words" rows="3"/>
+    <footer>
+      <button class="primary">"Record it"</button>
+      <button type="button" on.click={router.push("/collections/{id}")}>"Cancel"</button>
+    </footer>
+  </form>
 }
