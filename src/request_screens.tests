@@ -5,6 +5,7 @@ import ./collections { balance }
 import ./holdings { to_bring_home }
 import ./main { play }
 import ./people { invited }
+import ./replies { log_reply, reply_from, rows }
 import ./requests {
   after_handover, answer, asking_for, figures, hand_over, harlow, office_with_note,
 }
@@ -46,6 +47,20 @@ test "an officer strikes out a handover and then its request, and both stay in v
       "{harlow} handed over 12 items, on request no. 1 Struck out Sep 1, 2026 {signed}",
       "Request no. 1, to {harlow} Struck out Jun 1, 2026 Asks for 20 items. Read the letter {signed}",
     ]
+  })
+}
+
+test "a handover counts in the drawing, the accounts and a letter of inquiry" with test_tabs {
+  play(() => {
+    (_, ben) = after_handover()
+    log_reply(ben, 1, reply_from(harlow, held: 25, dated: "2026-08-01"))
+    tab = ben.open_tab("/collections/1")
+    expect tab.texts(css(".fates"))[0] == "12 returned, 13 held"
+    expect rows(tab)[0] == "{harlow} | 40 | 10 | 12 | 13 | 5"
+    tab.click("Write to {harlow} about Baskets")
+    expect tab.value("Letter").contains(
+      "Your replies and handovers come to 13 held, 12 returned and 10 passed on, which leaves 5 items"
+    )
   })
 }
 

@@ -9,6 +9,7 @@ import ./loans { log_loan }
 import ./main { play }
 import ./record_keeping { correcting }
 import ./replies { begin_reply, log_reply, reply_from, totals }
+import ./requests { after_handover, figures, the_handover }
 
 with scenarios
 
@@ -55,6 +56,34 @@ test "the sum says that a reply which is set aside is saved whatever it claims" 
     _ = ann.send(Server.replies.log(id, reply_from(harlow, held: 50), is_set_aside: true))
     tab = ann.open_tab("/collections/1/replies/1")
     expect tab.has_text(css(".tally"), "It's saved either way, and stays set aside.")
+  })
+}
+
+test "the sum counts a handover once, and warns of a reply that doesn't fit with it"
+    with test_tabs {
+  play(() => {
+    (_, ben) = after_handover()
+    tab = ben.open_tab("/collections/1")
+    begin_reply(tab, harlow, "18")
+    expect tab.has_text(css("form"), "A reply's returns first confirm its writer's handovers")
+    tab.type("Date on the reply", "2026-09-15")
+    for returned in ["12", "0"] {
+      tab.type("Returned to the tribe", returned)
+      expect tab.texts(css(".tally dd")) == ["40", "18", "12", "10"]
+      expect verdict(tab) == "That leaves nothing to explain."
+    }
+
+    expect tab.is_visible("Handed over 12 on Sep 1, 2026")
+    (held, dated) = each(("30", "2026-09-15"), ("11", "2026-08-01"))
+    tab.type("Held there now", held)
+    tab.type("Date on the reply", dated)
+    expect tab.has_text(css(".tally .danger"), the_handover)
+    tab.click("Log the reply")
+    expect tab.has_text(css(".form-error"), the_handover)
+    tab.click("Set it aside")
+    tab.click("Log the reply")
+    expect tab.has_text(css(".danger .set-aside"), the_handover)
+    expect figures(ben) == "18 / 12 / 10"
   })
 }
 

@@ -45,7 +45,8 @@ pub fn is_a_draft(text: Str, book: Book, signed: Str) -> Bool {
 fn why_we_write(book: Book, to: Int?) -> Text {
   trail = book.trail()
   if to is some(id) and trail.stops().has(id) {
-    return how_they_came(book, trail, id) + what_is_known(trail.account(id))
+    return how_they_came(book, trail, id)
+      + what_is_known(trail.account(id), book.handovers.any(it => it.institution == id))
   }
 
   "It had {items(book.origin.count)} when it reached {book.origin.first_institution}, "
@@ -71,9 +72,15 @@ fn how_they_came(book: Book, trail: Trail, id: Int) -> Text {
   "{received} the original {original}. After that, you received {locale.list(arrivals)}."
 }
 
-fn what_is_known(account: Account) -> Text {
+fn what_is_known(account: Account, has_handed_over: Bool) -> Text {
   if account.unexplained() == account.received { return "" }
-  " You have told us of {account.held.with_commas()} held, "
+  source = if has_handed_over {
+    "Your replies and handovers come to"
+  } else {
+    "You have told us of"
+  }
+
+  " {source} {account.held.with_commas()} held, "
     + "{account.returned.with_commas()} returned and {account.passed.with_commas()} passed on, "
     + "which leaves {items(account.unexplained())} to account for."
 }

@@ -1,9 +1,12 @@
 // The fields of a reply, and the sum that's worked out beside them as they're typed.
 import editing { Draft }
 import icons { Icon }
+import locale
 import ../../share/book { Book }
 import ../../share/directory { Names }
-import ../../share/reply { ReplyForm, TransferForm, self_transfer_refusal, why_not }
+import ../../share/reply {
+  ReplyForm, TransferForm, about_handovers, self_transfer_refusal, why_not,
+}
 import ../../share/trail { Account, DoesNotAddUp, Figures, Statement, Transfer }
 import ./institution_field { InstitutionField }
 import ./layout { Field, LongField }
@@ -23,6 +26,10 @@ pub view ReplyFields(edit draft: Draft<ReplyForm>, names: Names) {
   if @draft.figures.is_on() {
     <p class="muted">
       "Give all that's held there now, but leave out any returns and transfers that an earlier reply reported."
+    </p>
+    <p class="muted">
+      "Do include returns that the officer has recorded as handovers. A reply's returns first confirm "
+      "its writer's handovers of that day or earlier that aren't confirmed yet, and only the rest count as new."
     </p>
     <div class="pair">
       <Field label="Held there now" inputmode="numeric" value={edit @draft.figures.held} required/>
@@ -111,6 +118,7 @@ pub view Tally(book: Book, number: Int, draft: Draft<ReplyForm>, is_set_aside: B
         </p>
       }
       <AlreadyCounted book={book} typed={typed}/>
+      <HandedOver book={book} typed={typed}/>
       if after.has_later_word(typed.dated) {
         <p class="muted">
           "A reply with a later date says what's held there now, so that figure stands."
@@ -144,6 +152,27 @@ view AlreadyCounted(book: Book, typed: Statement) {
   }
 }
 
+view HandedOver(book: Book, typed: Statement) {
+  live own =
+    book.handovers.filter(it => it.institution == typed.institution).sorted_by(it => it.dated)
+
+  if not @own.is_empty() {
+    <h3>"Counted from handovers"</h3>
+    <p class="legend">
+      for i, it in @own key i {
+        <span class="returned">
+          "Handed over {it.count.with_commas()} on {locale.date(it.dated)}"
+        </span>
+      }
+    </p>
+    if @own.any(it => it.is_after(typed.dated)) {
+      <p class="muted">
+        "Any that are dated after the latest reply are taken from what it says is held."
+      </p>
+    }
+  }
+}
+
 view Sum(account: Account) {
   <dl>
     <div><dt>"Received"</dt><dd>{account.received.with_commas()}</dd></div>
@@ -157,7 +186,10 @@ view Verdict(left: Int, refusal: DoesNotAddUp?, number: Int, names: Names) {
   <div role="status">
     // A writer that isn't in `names` yet has received nothing, so any fault of its own ends here.
     if left < 0 {
-      <p class="alert danger">"That's {items(-left)} more than it's known to have received."</p>
+      <p class="alert danger">
+        "That's {items(-left)} more than it's known to have received."
+        if refusal is some(found) { {about_handovers(found, names)} }
+      </p>
     } else if refusal is some(found) {
       <p class="alert danger">{why_not(found, [number], names)}</p>
     } else if left > 0 {

@@ -41,7 +41,7 @@ view LogReply(id: Int, from: Int? = none) at "/collections/{id}/reply" in Shell 
           <input type="checkbox" name="is_set_aside" aria-label="Set it aside"/>
           "Set it aside"
           <small>
-            "If the letter really claims more than was received, the book keeps it and flags it, but doesn't count it."
+            "If the letter really claims more than was received, or doesn't fit with a handover, the book keeps it and flags it, but doesn't count it."
           </small>
         </label>
       }
