@@ -29,6 +29,16 @@ h2, h3 { font-family: var(--font-heading) }
   font: italic 1.05rem/1.5 var(--font-heading);
 }
 
+/* Between a phone and a desk, the bar has room for just its links' words. */
+
+@media (48rem < width < 72rem) {
+  .shell > header :is(.wide-only, nav svg) { display: none }
+}
+
+@media (48rem < width < 58rem) {
+  .brand { display: none }
+}
+
 /* Each kind of item has one color throughout. The unexplained are hatched too. */
 
 .returned { --kind: var(--returned) }
@@ -140,6 +150,20 @@ fieldset[name=code] { display: contents }
 .history { font-size: 0.875rem }
 .history > :not(summary) { margin-block: 0.5rem 0 }
 .struck > :is(.prose, .legend) { color: var(--muted-foreground); text-decoration: line-through }
+
+/* Bring home */
+
+.holdings td { vertical-align: baseline }
+.open-requests { min-width: 0; padding-block: 0.4rem; --gap: 0.4rem }
+.open-requests > p { margin: 0 }
+.open-requests > .row { flex-wrap: wrap }
+.open-requests > .row + * { margin-top: 0.5rem }
+
+/* Where its columns wouldn't fit, the table is kept narrow enough to turn into cards. */
+@media screen and (width < 66rem) {
+  .holdings { max-width: 43rem }
+  .open-requests { padding-block: 0 }
+}
 
 /* Renamings */
 

@@ -25,10 +25,10 @@ pub view HoldingsTable(found: List<Holding>, is_officer: Bool, shows_collections
   live columns = [
     data_table.column("name", "Institution", cell_class: "wrap"),
     data_table.column("title", "Collection", hidden: not shows_collections, cell_class: "wrap"),
-    data_table.column("held", "Held"),
-    data_table.column("outstanding", "Outstanding"),
-    data_table.column("not_asked_for", "Not yet asked for"),
-    data_table.column("standing", "Open requests", width: 340, cell_class: "wrap", has_data: false),
+    data_table.column("held", "Held", width: 110),
+    data_table.column("outstanding", "Outstanding", width: 130),
+    data_table.column("not_asked_for", "Not yet asked for", width: 160),
+    data_table.column("standing", "Open requests", width: 330, cell_class: "wrap", has_data: false),
   ]
   live table =
     data_table.table(found, row => "{row.collection} {row.institution}", @columns, is_paged: false)
@@ -37,7 +37,7 @@ pub view HoldingsTable(found: List<Holding>, is_officer: Bool, shows_collections
   <data_table.Table
     table={@table}
     label="Items to bring home"
-    class="holdings"
+    class="holdings in-pane"
     empty="No items are known to be held, and none are outstanding."
   >
     view cell(row, field) {

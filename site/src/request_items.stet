@@ -33,17 +33,21 @@ pub view RequestItem(book: Book, request: LoggedRequest, is_officer: Bool) {
     <details><summary>"Read the letter"</summary><p class="prose">{@asking.text}</p></details>
     <div class="row">
       <Signatures logged={request.logged} struck={request.struck}/>
-      if is_officer and request.status.stage is :open {
-        <RecordLinks id={book.id} title={book.origin.title} number={request.number}/>
-      }
-      if is_officer and request.struck is none and request.status.handed_over == 0 {
-        <button
-          class="ghost small end actions"
-          aria-label="Strike out request no. {request.number}"
-          on.click={await strike()}
-        >
-          "Strike out"
-        </button>
+      if is_officer and request.struck is none {
+        <div class="row end actions">
+          if request.status.stage is :open {
+            <RecordLinks id={book.id} title={book.origin.title} number={request.number}/>
+          }
+          if request.status.handed_over == 0 {
+            <button
+              class="ghost small"
+              aria-label="Strike out request no. {request.number}"
+              on.click={await strike()}
+            >
+              "Strike out"
+            </button>
+          }
+        </div>
       }
     </div>
   </li>
