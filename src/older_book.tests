@@ -7,24 +7,24 @@ import server/scenarios { TestClient, kill, start }
 import ../share/book { Origin }
 import ./account { signed_in }
 import ./collections { balance, baskets }
+import ./holdings { to_bring_home }
 import ./institutions { rename }
 import ./main { play_on }
 import ./office { kell }
 import ./replies { log_reply, reply_from, totals }
+import ./requests { asking_for, figures, hand_over }
 
 with scenarios
 
-const snapshot: [u8] = embed "older_book/state.0"
-const journal: [u8] = embed "older_book/state.1"
-const journal_end: [u8] = embed "older_book/state.end"
+const older_book = embed "older_book/"
 
 // Runs a scene on that book, and gives it an officer.
-fn play_older(scene: fn(TestClient)) {
-  files: [(Str, [u8])] = [
-    ("data/state.0", snapshot),
-    ("data/state.1", journal),
-    ("data/state.end", journal_end),
-  ]
+fn play_older(scene: fn(TestClient)) { play_saved(older_book, scene) }
+
+fn play_saved(folder: [(Str, [u8])], scene: fn(TestClient)) {
+  paths = folder.map(((name, _)) => "data/{name}")
+  var files = List<(Str, [u8])>()
+  for i, (_, bytes) in folder { files.push((paths[i], bytes)) }
   play_on(files, () => {
     // In a scene, no password matches a real hash, so this adds another officer.
     kill()
@@ -73,5 +73,23 @@ test "an older collection of 2904 still takes replies, but a correction mends th
     expect officer.send(Server.collections.correct(1, kept)) fails e and e.field == "year"
     mended = Origin { ..saved, year: 1904 }
     expect officer.send(Server.collections.correct(1, Edit.of(saved, mended))) == mended
+  })
+}
+
+// The last build without requests wrote this one. Harlow Museum holds 22 of 40 Baskets, returned 5,
+// and passed 10 to Kell College and 2 to Orrin Gallery. Kell holds 7, and returned 1.
+const book_before_requests = embed "book_before_requests/"
+
+test "a book from before requests opens with the same figures, and nothing yet asked for" {
+  play_saved(book_before_requests, officer => {
+    expect figures(officer) == "29 / 6 / 5"
+    expect officer.send(Server.collections.open(1)).requests.is_empty()
+    expect to_bring_home(officer) == ["Harlow Museum: 22, 0, 22", "Kell College: 7, 0, 7"]
+
+    _ = officer.send(asking_for(20))
+    hand_over(officer, 12)
+    kill()
+    start([])
+    expect figures(officer) == "17 / 18 / 5"
   })
 }
