@@ -116,8 +116,27 @@ pub spec fn handovers_from(handovers: [Handover], id: Int) -> [Handover] {
 // true. So none is left out, and none is counted twice. The code follows NOTES.md instead, and has
 // each reply confirm what it can.
 pub spec fn fewest_returned(statements: [Statement], handovers: [Handover]) -> Int {
-  shown = statements.map(it => surely_returned(statements, handovers, it.dated))
-  max(handovers.sum(it => it.count), shown.max() else 0)
+  most_shown(statements, handovers, statements.size)
+}
+
+// The most that are surely returned, going by the handovers alone or by the day of one of the first
+// `count` statements.
+spec fn most_shown(statements: [Statement], handovers: [Handover], count: Int) -> Int {
+  require 0 <= count <= statements.size
+  claim result >= handovers.sum(it => it.count)
+  claim every i in 0..count {
+    result >= surely_returned(statements, handovers, statements[i].dated)
+  }
+
+  claim result == handovers.sum(it => it.count) or any i in 0..count {
+    result == surely_returned(statements, handovers, statements[i].dated)
+  }
+
+  if count == 0 { return handovers.sum(it => it.count) }
+  max(
+    most_shown(statements, handovers, count - 1),
+    surely_returned(statements, handovers, statements[count - 1].dated),
+  )
 }
 
 // What was reported by some day can't include what was handed over after it.
@@ -143,11 +162,37 @@ pub spec fn said_held_by(statements: [Statement], id: Int) -> Int {
 
 // Of two with one date, this is the one that was logged last.
 pub spec fn latest_from(statements: [Statement], id: Int) -> Statement? {
+  claim if result is some(latest) { latest.institution == id and statements.has(latest) }
+  claim every it in statements {
+    if it.institution == id { result is some(latest) and it.dated <= latest.dated }
+  }
+
   last = try statements.last()
   earlier = latest_from(statements[..statements.size - 1], id)
   if last.institution != id or (earlier is some(it) and it.dated > last.dated) {
     earlier
   } else {
     last
+  }
+}
+
+// No return or handover goes uncounted, and nothing else is counted. Handovers never leave more to
+// explain, and with none, the figures are just what the replies say.
+pub proof fn handovers_lose_nothing(statements: [Statement], handovers: [Handover], id: Int) {
+  spec held = held_by(statements, handovers, id)
+  spec returned = returned_by(statements, handovers, id)
+  spec reported = said_returned_by(statements, id)
+  spec handed_over = handovers_from(handovers, id).sum(it => it.count)
+  claim max(reported, handed_over) <= returned <= reported + handed_over
+  claim held + returned >= said_held_by(statements, id) + reported
+  claim if handovers.all(it => it.institution != id) {
+    held == said_held_by(statements, id) and returned == reported
+  }
+
+  own = statements.filter(it => it.institution == id)
+  if latest_from(statements, id) is some(latest) {
+    prove own.has(latest) and reported_through(own, latest.dated) == reported
+  } else {
+    prove own.is_empty() and reported == 0
   }
 }

@@ -15,7 +15,7 @@ import ./institutions { can_be_name, is_named }
 import ./record_keeping { has_begun }
 import ./records { Collection, Letter, Record, Reply, Request, SavedEvent, Stamp }
 import ./renamings
-import ./request_promises { handovers_in }
+import ./request_promises { handovers_in, is_overdue_on }
 import ./state { State }
 
 pub data Summary { key id: Int, origin: Origin, totals: Totals, overdue_requests: Int }
@@ -25,6 +25,8 @@ export query list(user: User, db: State, now: Now) -> List<Summary> {
   claim succeeds and every it in result {
     it.totals.held + it.totals.returned + it.totals.unexplained == it.origin.count
       and db.collections.row(it.id)?.record.count == it.origin.count
+      and db.collections.row(it.id) is some(saved)
+      and it.overdue_requests == saved.requests.count(asked => is_overdue_on(time.date(now), asked))
   }
 
   names = institutions.names(user, db)

@@ -8,7 +8,10 @@ import ../share/handovers { Handover }
 import ../share/reply { Entry, Standing }
 import ../share/request { Asking, Event, Outcome, Stage, Status }
 import ../share/trail { PositiveCount, Statement, Trail, Year }
-import ./request_promises { handovers_in }
+import ./request_promises {
+  handed_over_on, handovers_in, handovers_on, is_open, is_overdue_on, outstanding_at,
+  outstanding_on,
+}
 
 pub data SavedInstitution { details: Institution }
 
@@ -55,9 +58,15 @@ fn SavedEvent.says(self, outcome: Outcome) -> Bool {
   @struck is none and @event.kind == :outcome(outcome)
 }
 
-pub fn Request.handed_over(self) -> Int { @events.sum(it => it.handed_over() else 0) }
+pub fn Request.handed_over(self) -> Int {
+  claim result == handed_over_on(self)
+
+  @events.sum(it => it.handed_over() else 0)
+}
 
 pub fn Request.stage(self) -> Stage {
+  claim (result is :open) == is_open(self)
+
   if @struck is not none { return :struck }
   if @events.any(it => it.says(:declined)) { return :declined }
   if @events.any(it => it.says(:withdrawn)) { return :withdrawn }
@@ -65,6 +74,8 @@ pub fn Request.stage(self) -> Stage {
 }
 
 pub fn Request.outstanding(self) -> Int {
+  claim result == outstanding_on(self)
+
   if @stage() is :open { @asking.count - @handed_over() } else { 0 }
 }
 
@@ -85,6 +96,8 @@ fn Request.latest(self, is_wanted: fn(SavedEvent) -> Bool) -> time.Date? {
 const days_to_act = 90
 
 pub fn Request.is_overdue(self, today: time.Date) -> Bool {
+  claim result == is_overdue_on(today, self)
+
   Status { stage, agreed_on, handed_over_on, .. } = @status()
   stage is :open and [some(@asking.dated), agreed_on, handed_over_on].all(day => {
     day is not some(since) or Int(today.day_number()) - since.day_number() > days_to_act
@@ -95,6 +108,8 @@ pub fn Request.revision(self) -> Int { @events.size + @events.count(it => it.str
 
 // Those that count, if this is request `number`. One that's struck out has none.
 fn Request.handovers(self, number: Int) -> List<Handover> {
+  claim result == handovers_on(self, number)
+
   institution = @asking.institution
   @events.filter_map(it => Handover {
     request: number,
@@ -173,6 +188,7 @@ pub fn Collection.adds_up(self) -> Bool {
 
 // The trail of a collection that has been saved.
 pub fn Collection.trail(self) -> Trail {
+  claim @keeps_the_rules()
   claim is_trail_of(result, @record.count, @record.first, counted(@said()), handovers_in(@requests))
 
   @trace() catch _ { panic("what's saved adds up") }
@@ -190,6 +206,8 @@ pub fn Collection.shortfalls(self) -> List<(Int, Int)> {
 }
 
 pub fn Collection.outstanding_at(self, institution: Int) -> Int {
+  claim result == outstanding_at(self, institution) and result >= 0
+
   @requests.sum(it => if it.asking.institution == institution { it.outstanding() } else { 0 })
 }
 

@@ -2,6 +2,7 @@
 // call the code that makes the changes.
 import ./record_keeping { is_possible_date }
 import ./records { Request, SavedEvent, Stamp }
+import ./request_promises { handed_over_on }
 
 // Everything is still there as it was, except for what's added or struck out with this stamp.
 pub fn only_adds_or_strikes(stamp: Stamp, was: [Request], now: [Request]) -> Bool {
@@ -46,12 +47,18 @@ pub fn stay_sound(was: [Request], now: [Request]) -> Bool {
 
 // Its handovers come to no more than it asks for, or to none if it's struck out, and nothing on it
 // is dated before it.
-fn is_sound(request: Request) -> Bool {
+pub fn is_sound(request: Request) -> Bool {
   allowed = if request.struck is none { request.asking.count } else { 0 }
-  request.events.sum(brought_home) <= allowed
+  brought_home(request) <= allowed
     and request.events.all(it => it.event.dated >= request.asking.dated)
 }
 
-fn brought_home(saved: SavedEvent) -> Int {
-  if saved.struck is none and saved.event.kind is :handover(count) { count } else { 0 }
+fn brought_home(request: Request) -> Int {
+  claim result == handed_over_on(request)
+
+  request.events.sum(it => if it.struck is none and it.event.kind is :handover(count) {
+    count
+  } else {
+    0
+  })
 }
