@@ -2,19 +2,22 @@
 
 A tribal preservation office's book for tracing a scattered collection. The officer enters a collection from old records. Researchers log each institution's replies: what it holds, has returned and has passed on. Replies that only add up together, such as a loan and its return, are selected under Correspondence and counted in one step. The app draws the trail, marks where the numbers stop adding up, lists whom to write to next, and drafts the letter. Anyone can rename an institution, and each renaming stays on record. The officer also keeps cultural notes, which researchers never see.
 
+Bring home lists the institutions that hold items. From there an officer asks for them back, and records each request's outcome and handovers. A handover counts as returned at once. When the institution later writes that it returned items, those first confirm its handovers, and only the rest are new. The book has counts and not items, so **a separate return may be taken for a confirmation.** The items that it leaves out then show as unexplained, until a reply reports the handover too.
+
     ADMIN_EMAIL=you@example.com ADMIN_PASSWORD=a-long-password stet run
 
 Open the address that it prints, and sign in as that first officer. Set your name under your account, and invite researchers at People. `stet run` prints each invitation's link in place of mailing it. The tests (`stet test --scripts`) need Node 22.15 or later, and Chromium.
 
-NOTES.md has the rules and the open questions. To read the code, start with share/adding_up.stet for what it means to add up, share/trail.stet for the arithmetic, src/state.stet for what's saved and its rules, and src/access.stet for who may do what. The screens are in site/src/.
+NOTES.md has the rules and the open questions. To read the code, start with share/adding_up.stet for what it means to add up, share/trail.stet and share/handovers.stet for the arithmetic, src/state.stet for what's saved and its rules, and src/access.stet for who may do what. The screens are in site/src/.
 
 ## What's proved
 `stet prove` shows these for every input, taking Stet's store, sign-in and JSON on trust. A proof covers the calls that return, so it doesn't rule out a panic, or the store's refusing a change when it's full.
 
 The numbers
-- The replies that count are just those that stand and give figures, each once, in the order logged. The server and the page pick the same ones, and get the same accounts from them (share/counting.stet).
+- The replies that count are just those that stand and give figures, each once, in the order logged. The handovers that count are just those that aren't struck out. The server and the page pick the same ones, and get the same accounts from them (share/counting.stet).
 - Those make a trail exactly when they keep the three rules in NOTES.md. So if any order of their transfers would do, it's found. Every save checks that they make one, and refuses otherwise.
-- In that trail, each institution holds what its latest reply says, and each reply's returns and transfers are counted once, for the institutions that it names. None passes on, holds or returns more than it received, where items that come back count as received again.
+- In that trail, each institution holds what its latest reply says, less its later handovers, and each reply's transfers are counted once, for the institutions that it names. None passes on, holds or returns more than it received, where items that come back count as received again.
+- An institution has returned the fewest items that it can have, if all its replies and handovers are true. So no return or handover is left out, and a handover that a reply confirms is counted once. With no handovers, its figures are just what its replies say.
 - The items held, returned and unexplained add up to the original count, and none is below zero.
 - Both lists to write to, as the server sends them, have an institution once for each collection in which it has items to explain, and never otherwise. Each row has the right count, title and name. Those marked as due come first, and then the larger counts. Working out which are due is only tested.
 - The page's check of a reply that isn't counted yet passes exactly when the collection would add up with it. Reading that reply from the form is only tested.
@@ -25,6 +28,12 @@ What's saved (src/reply_promises.stet)
 - A valid letter or new collection is accepted, and saved as it was sent.
 - A correction is never accepted with a year that's too late, even one that an older book already had.
 
+Requests (src/request_promises.stet and src/holdings.stet)
+- A request is accepted exactly when its collection and institution are in the book, its date is possible, and it's for no more than is held there less what's outstanding. It's saved as it was sent.
+- An outcome or a handover is accepted only on an open request, and a handover only for what's outstanding or less. It's saved as it was sent. One with a proper date, from a screen that's up to date, is otherwise refused only if the collection wouldn't add up.
+- Entering a request or an outcome changes no figure.
+- Both Bring home lists, as the server sends them, have an institution once for each collection in which it has items held or outstanding, and never otherwise. Each row has the right counts, title and name, and just its open requests, with what's outstanding on each and whether it's overdue. Rows with an overdue request come first, and then the most held. Each collection is sent with the right number of overdue requests.
+
 Renamings (src/renamings.stet)
 - Editing an institution changes nothing but that institution and the record of renamings, so it changes no figure.
 - The server sends a collection with every renaming of the institutions that it mentions and no others, in the order recorded, each with the recorded names, person and time.
@@ -34,23 +43,26 @@ For every route, including any that's added later (src/state.stet, where each is
 - No collection or reply is entered or changed to have a year that hasn't begun anywhere, and no reply to have a transfer in a later year than its own. A change of standing alone isn't held to that.
 - Each change to an institution's name adds a record of both names, the account that made it and the time. No such record is added otherwise, and none is changed or removed.
 - No letter or reply is erased, and a reply keeps what it said before. Each is logged under its author's account, and changed only by them or an officer. That doesn't cover the names that are shown on it, since people and institutions can be renamed. A person's change of name isn't recorded.
+- Only an officer enters or strikes out a request, an outcome or a handover, and it's recorded under their account, with the time. None is edited, erased or restored. Their dates follow the rule for letters, and none is before its request's.
+- A request's handovers never come to more than it asked for, and one that's struck out has none that stands.
 - Only an officer enters, corrects or removes a collection, writes or deletes a cultural note, or sets someone else's name. No institution is removed.
 
 Who gets in, and the cultural notes
 - The sign-up call always refuses. That an invitation comes only from an officer, and lets in only its addressee, is left to Stet and to tests.
 - Outside src/state.stet, code can't read, count or look for a note unless it's running for an officer. The compiler checks that, so it covers a new query or mutation too.
-- Today's seven queries and nine writes to the book that are open to a researcher give the same answers and refusals, and save the same, whatever the notes are (src/privacy.stet). That list is kept by hand.
+- Today's nine queries and nine writes to the book that are open to a researcher give the same answers and refusals, and save the same, whatever the notes are (src/privacy.stet). That list is kept by hand.
 - Only src/notes.stet can get at a note's words, and its three mutations change nothing but notes. An officer's other calls may count the notes, as removing a collection does.
 
 ## What's only tested
 - Everything that's drawn on the page or read from its forms, including the drawing, the drafted letters and the figures in the sum beside a form.
 - When an institution is due another letter.
-- Each institution's totals over all the collections, and the rest of what's sent for display, such as letters, signatures, a reply's history, and the former names and renamings on the Institutions screen.
+- Each institution's totals over all the collections, and the rest of what's sent for display, such as letters, signatures, a reply's history, requests and their progress, and the former names and renamings on the Institutions screen.
 - What's saved when a collection is corrected, or an institution or a note is edited.
 - Which names read the same, and telling apart two such institutions in an older book.
 - That a book can still be read when it's larger than one request's memory (test/large_book.mjs).
-- Which reply or year a refusal names, and the figures that it gives.
-- That a book from before renamings and years were checked still opens (src/older_book.tests).
+- That an officer can always strike out an outcome or a handover.
+- Which reply, handover or year a refusal names, and the figures that it gives.
+- That books from before requests, and from before renamings and years were checked, still open (src/older_book.tests).
 - That visitors and people who have left are refused, and that only an officer manages people.
 - Several people acting at once, lost answers and crashes, and that a form from a screen that's out of date is refused.
 
@@ -61,7 +73,7 @@ There's no limit on what one person adds, since everyone is invited and an offic
 Nothing checks timing. Open pages refresh after a change, so a researcher who watched the network might tell that something was saved, though not what. Notes aren't encrypted, so whoever can read the server's disk or its backups can read them. A deleted note can stay on that disk for a day.
 
 ## Stet's parts
-The page uses the starter's look, extra/data_table, extra/zoomable, icons, and the dialog, toasts, tabs and combobox widgets. It leaves extra/tree_view, because a trail isn't a tree: items reach an institution from several others, and sometimes go back. On a phone the drawing scrolls in place of extra/zoomable, which would start it too small to read. It leaves menus, since no row has more than three buttons.
+The page uses the starter's look, extra/data_table, extra/zoomable, icons, and the dialog, toasts, tabs and combobox widgets. It leaves extra/tree_view, because a trail isn't a tree: items reach an institution from several others, and sometimes go back. On a phone the drawing scrolls in place of extra/zoomable, which would start it too small to read. It leaves menus, since no reply or request has more than three buttons.
 
 ## Putting it online
 Stet's pages are experimental, and `stet doc KNOWN.pages` lists their known bugs.
@@ -71,6 +83,6 @@ For a hosting service, run `stet release --verify --target x86_64-linux-gnu` and
 - STET_BEHIND_PROXY=https says that a proxy in front of it handles TLS. With no proxy, as on a local network, set it to `none`. Passwords and cookies then travel unencrypted.
 - DATA is the folder that it saves in, which has to be on a disk that lasts. After the first start, set DATA_THERE=1, so that it won't start empty if that disk is missing. Back it up with `out/backup --from FOLDER --to NEW_FOLDER`, and never with cp.
 - The server won't start on a book whose counted replies break the three rules, and its log gives the collection's number. A release from before the second rule could save one. Correct or set aside the reply in that release, and then upgrade. Don't skip the check as the log offers, since the lists would then fail for everyone. Nor will it start on a book with a repeated reply or a transfer to oneself, though every release has refused those.
-- Once a renaming has been recorded, a release from before that record won't start on the book.
+- Once a renaming has been recorded, a release from before that record won't start on the book. A release from before requests refuses what this one has saved, so back up before you upgrade.
 - ADMIN_EMAIL and ADMIN_PASSWORD add the first officer. Use an address that only the officer reads, since its mail can reset the password. If no officer can sign in, a new address adds another. Officers can demote or disable each other.
 - SMTP is the mail relay's HOST:PORT, and SMTP_LOGIN is user:password@HOST if it needs a login. MAIL_FROM is the sender's address, and SITE_URL is where a mail's links lead.
