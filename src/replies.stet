@@ -9,7 +9,7 @@ import ./access
 import ./collections
 import ./dates
 import ./institutions { is_named }
-import ./record_keeping { erases_nothing, is_signed_by, passes_to_itself }
+import ./record_keeping { erases_nothing, is_possible_date, is_signed_by, passes_to_itself }
 import ./records { Collection, Reply, Stamp }
 import ./repeats { find_repeated, repeats_another }
 import ./reply_promises {
@@ -78,6 +78,7 @@ export mutation correct(
       and may_correct(was, tx, number)
       and sent_over(old db, user, was.replies[number - 1], change) is some(form)
       and is_corrected(db, tx, was, now, number, form)
+      and is_possible_date(form.dated, tx.now)
       and has_good_years(form)
   }
 
