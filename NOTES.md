@@ -39,8 +39,14 @@ The record
 - No institution's name changes, by any route, without a record of the name before, the name after, who did it and when. Nobody can change or remove that record, and a renaming changes no figure.
 - No two institutions have the same name, whatever its capitals, and none is given a name that reads the same as another's.
 
+Searching
+- Every result contains what was typed, and no entry is listed or counted twice.
+- Searching changes nothing in the book.
+- Only an officer's search looks through the cultural notes. A researcher's neither lists nor counts them.
+
 ## Other rules that a user would notice
 - A reply gives all that's held now, but only the returns and transfers that are new.
+- A new reply's date starts blank, and is required. The sum beside the form waits for it.
 - Items that were lost or destroyed stay unexplained, so the institution stays on the list to write to.
 - A reply that claims too much, or doesn't fit with a handover, is refused, unless it's set aside. It's then kept and flagged, and counts for nothing until someone counts it.
 - A reply may have no figures, and may come from an institution that isn't on the trail.
@@ -54,7 +60,7 @@ The record
 - The app drafts and records letters, but doesn't send them. A logged letter can be struck out, but not edited.
 - A letter is drafted from the book as it was when its screen opened. It's redrafted for a name that's typed, until its words have been edited.
 - A request starts from its row in Bring home, with all that's not yet asked for. Its letter is redrafted for the count that's typed, until its words have been edited.
-- A request's 90 days, like a letter's 60, are counted to today's date in UTC. A collection's card gives the number of its overdue requests.
+- A request's 90 days, like a letter's 60, are counted to today's date in UTC. A collection's card gives the number of its overdue requests, and Correspondence marks each as Bring home does.
 - A request may be agreed more than once. Declining or withdrawing it leaves its handovers counted.
 - Striking out a handover, or the outcome that closed a request, opens the request again unless something else closes it. That's allowed even if more is then outstanding than held, which is flagged.
 - Any officer may strike out another's entry. Striking it out again changes nothing. A struck request's outcomes stay visible, and count for nothing.
@@ -72,3 +78,9 @@ The record
 - There's no limit on what one person adds.
 - A half-typed reply isn't saved as a draft, since the office's computers are shared. The browser does hold the typed text until its writer signs out, and puts it back or quotes it after Back or a reload.
 - A note that's being typed isn't kept on the device, and notes are left out of printouts.
+- The search on Collections looks through each old record's title and source, which are one entry, and the words of each letter, reply, request, outcome, handover and cultural note. It doesn't look at names, dates, figures or renamings, or at what an entry said before it was corrected.
+- An entry matches if its text contains the phrase, whatever the capitals, so STRASSE finds Straße. Spaces at the phrase's ends are ignored. Accents, punctuation and the spacing inside it have to match, and it can't run from a title into its source.
+- What's set aside or struck out is found, and marked so. So is an outcome whose request is struck out.
+- A search says how many entries match, and lists the first 50, each with the words around its first match and a link to its tab. A blank one shows the cards.
+- Results go by collection, in the order entered. Within one, the old record is first, and then the most recently added, whatever their dates. Correcting an entry doesn't move it. A note from before there was a search counts as added when it had last been written.
+- A phrase may quote a note, so it isn't put in the page's address or kept on the device. A printout of results leaves out the notes, the box and the count.
