@@ -131,6 +131,7 @@ fn begin_form(tab: BrowserTab, form: Str) -> Text {
         if form == "reply" { "/collections/1/reply" } else { "/collections/1/reply?from=2" }
       )
       if form == "reply" { tab.type("From", "kell college") }
+      tab.type("Date on the reply", "2027-03-01")
       tab.type("What it says", "No change.")
       tab.type("Held there now", "8")
       "Log the reply"

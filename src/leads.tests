@@ -90,6 +90,7 @@ test "a researcher works through a lead from the list" with test_tabs {
     tab.click("Log it as sent")
     expect shown_leads(tab)[2] == "{bremer} | 30 | Waiting since Mar 1, 2027"
     tab.click("Log a reply from {bremer} about The Whitcomb expedition")
+    tab.type("Date on the reply", "2027-03-01")
     tab.type("What it says", "All thirty are in the depot.")
     tab.type("Held there now", "30")
     tab.click("Log the reply")

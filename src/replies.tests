@@ -9,6 +9,7 @@ import ./account { joined, signed_in }
 import ./collections { add_baskets, balance, baskets }
 import ./letters { log_letter }
 import ./main { play }
+import ./office { new_office }
 import ./record_keeping { correcting }
 
 with scenarios
@@ -200,6 +201,7 @@ pub fn rows(tab: BrowserTab, table: Str = ".accounts") -> List<Text> {
 pub fn begin_reply(tab: BrowserTab, from: Str, held: Str) {
   tab.click("Log a reply")
   tab.type("From", from)
+  tab.type("Date on the reply", "2027-03-01")
   tab.type("What it says", "They checked the ledger.")
   tab.type("Held there now", held)
 }
@@ -283,6 +285,29 @@ test "the form shows the returns and transfers that are counted already" with te
     log_reply(ann, id, reply_from("Harlow Museum", returned: 3, passed: [("Kell", 25)]))
     log_reply(ann, id, reply_from("Kell", returned: 8))
     tab = ann.open_tab("/collections/1/reply?from=1")
+    tab.type("Date on the reply", "2027-03-01")
     expect tab.texts(css(".tally .legend > span")) == ["Returned 3", "Passed 25 to Kell"]
+  })
+}
+
+test "a new reply's date starts blank and is required, and a correction's starts as it's saved"
+    with test_tabs {
+  play(() => {
+    (_, _, ben) = new_office()
+    tab = ben.open_tab("/collections/1/reply?from=2")
+    expect tab.value("Date on the reply") == ""
+    tab.type("What it says", "All ten are here.")
+    tab.type("Held there now", "10")
+    if each(false, true) { tab.click("It gives figures") }
+    tab.click("Log the reply")
+    expect tab.is_focused("Date on the reply")
+    expect ben.send(Server.collections.open(1)).replies.size == 1
+
+    tab.type("Date on the reply", "2026-04-01")
+    tab.click("Log the reply")
+    expect ben.send(Server.collections.open(1)).replies.map(it => "{it.entry.dated}")
+      == ["2026-03-01", "2026-04-01"]
+    tab.visit("/collections/1/replies/1")
+    expect tab.value("Date on the reply") == "2026-03-01"
   })
 }

@@ -6,15 +6,13 @@ import ../../share/book { Book, LoggedReply }
 import ../../share/reply { ReplyForm }
 import ../../src/collections
 import ../../src/replies
-import ./layout { BackToCollection, Shell, today }
+import ./layout { BackToCollection, Shell }
 import ./reply_fields { ReplyFields, Tally, typed_statement }
 
 view LogReply(id: Int, from: Int? = none) at "/collections/{id}/reply" in Shell {
   live book = await Server.collections.open(id)
-  var opened_on = today()
   var draft = Draft<ReplyForm>.blank().preset((edit new) => {
     if @book.names.by_id.get(from else 0) is some(name) { new.from.set(name) }
-    new.dated.set(@opened_on)
     new.figures.switch(true)
   })
 
