@@ -25,9 +25,26 @@ test "a researcher reads requests, outcomes and handovers, but can't change them
     expect papers(tab)[..3] == [
       "{harlow} handed over 12 items, on request no. 1 Sep 1, 2026 {entered}",
       "{harlow} agreed to request no. 1 Jul 1, 2026 {entered}",
-      "Request no. 1, to {harlow} Open Jun 1, 2026 Asks for 20 items. Agreed on Jul 1, 2026. "
+      "Request no. 1, to {harlow} Open Overdue Jun 1, 2026 Asks for 20 items. Agreed on Jul 1, 2026. "
         + "12 handed over by Sep 1, 2026. 8 outstanding. Read the letter Please send them home. {entered}",
     ]
+  })
+}
+
+test "Correspondence marks just the requests that are overdue, until they're agreed"
+    with test_tabs {
+  play(() => {
+    (officer, ben) = after_handover()
+    _ = officer.send(asking_for(5, dated: "2026-10-10"))  // This was 90 days ago.
+    tab = ben.open_tab("/collections/1?tab=correspondence")
+    expect tab.texts(css(".correspondence .badge")) == ["Open", "Open", "Overdue"]
+    answer(officer, :agreed, "2026-12-01")
+    wait(10s)
+    expect tab.texts(css(".correspondence .badge")) == ["Open", "Open"]
+    tab.close()
+    wait(24h)
+    expect ben.open_tab("/collections/1?tab=correspondence").texts(css(".correspondence .badge"))
+      == ["Open", "Overdue", "Open"]
   })
 }
 

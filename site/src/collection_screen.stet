@@ -71,7 +71,11 @@ view CollectionScreen(id: Int, edit tab: Tab = :trail) at "/collections/{id}" in
           is_officer={@me.is_officer}
         />
       }
-      :correspondence => <Correspondence book={@book} is_officer={@me.is_officer}/>
+      :correspondence => <Correspondence
+        book={@book}
+        to_bring={@to_bring}
+        is_officer={@me.is_officer}
+      />
       :notes => <CulturalNotes id={id}/>
     }
   </tabs.Panel>

@@ -5,6 +5,7 @@ import locale
 import time
 import ../../share/book { Book, LoggedEvent, LoggedLetter, LoggedReply, LoggedRequest }
 import ../../share/reply { Standing }
+import ../../src/holdings { Holding }
 import ../../src/letters
 import ../../src/replies
 import ./renamings { Renamings }
@@ -32,11 +33,15 @@ table Paper.id(self) -> Text {
   :event(request, it) => "event {request} {it.number}"
 }
 
-pub view Correspondence(book: Book, is_officer: Bool) {
+pub view Correspondence(book: Book, to_bring: List<Holding>, is_officer: Bool) {
   live papers = book.letters.map(it => Paper.letter(it))
     + book.replies.map(it => Paper.reply(it))
     + book.requests.map(it => Paper.request(it))
     + book.requests.flat_map(it => it.events.map(entry => Paper.event(it.number, entry)))
+
+  // Bring home lists every open request, so the two can't disagree on which are overdue.
+  live overdue =
+    Set.of(to_bring.flat_map(it => it.requests).filter(it => it.is_overdue).map(it => it.number))
   var selected = Set<Int>()
 
   <Renamings renamings={book.renamings}/>
@@ -46,7 +51,12 @@ pub view Correspondence(book: Book, is_officer: Bool) {
     for paper in @papers.sorted_by(it => it.when()).reversed() key paper.id() {
       match paper {
         :letter(letter) => <LetterItem book={book} letter={letter}/>
-        :request(request) => <RequestItem book={book} request={request} is_officer={is_officer}/>
+        :request(request) => <RequestItem
+          book={book}
+          request={request}
+          is_overdue={@overdue.has(request.number)}
+          is_officer={is_officer}
+        />
         :event(number, entry) => <EventItem
           book={book}
           request={book.requests[number - 1]}

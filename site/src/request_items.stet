@@ -7,7 +7,7 @@ import ../../share/request { EventKind }
 import ../../src/requests
 import ./wording { items, progress_so_far, signed }
 
-pub view RequestItem(book: Book, request: LoggedRequest, is_officer: Bool) {
+pub view RequestItem(book: Book, request: LoggedRequest, is_overdue: Bool, is_officer: Bool) {
   live asking = request.asking
 
   fn strike() {
@@ -27,6 +27,7 @@ pub view RequestItem(book: Book, request: LoggedRequest, is_officer: Bool) {
         :handed_over => <span class="badge success">"All handed over"</span>
         :struck => <span class="badge">"Struck out"</span>
       }
+      if is_overdue { <span class="badge danger">"Overdue"</span> }
       <span class="end muted">{locale.date(@asking.dated)}</span>
     </div>
     <p class="prose">"Asks for {items(@asking.count)}. {progress_so_far(request.status)}"</p>
