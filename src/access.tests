@@ -57,7 +57,7 @@ const open_to_visitors = """
 
 const open_to_researchers = """
   /_calls/account/* /_calls/institutions/* /_calls/collections/list /_calls/collections/open
-  /_calls/holdings/* /_calls/leads/* /_calls/letters/* /_calls/replies/*
+  /_calls/holdings/* /_calls/leads/* /_calls/letters/* /_calls/replies/* /_calls/search/*
   """
 
 // This is called for each of two researchers, on one server.

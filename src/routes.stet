@@ -13,6 +13,7 @@ import ./people
 import ./replies
 import ./requests
 import ./reset
+import ./search
 import ./state { database }
 
 // To keep one user from filling the server, add `calls_per_tenant` (`stet doc OVERLOAD`).
@@ -35,6 +36,7 @@ pub fn add(edit router: backend.Router) {
   replies.add_routes(edit router)
   requests.add_routes(edit router)
   reset.add_routes(edit router)
+  search.add_routes(edit router)
   backend.add_sign_out(edit router, database)
   router.background(() => account_mail.send_codes(database))
   router.background(() => account_mail.send_links(database))

@@ -1,0 +1,138 @@
+import calls { Edit, Seen }
+import server/scenarios { TestClient, anonymous, kill, move_clock, start }
+import ../share/book { Origin }
+import ../share/reply { ReplyForm }
+import ../share/request { Asking, RequestVersion }
+import ./account { joined, signed_in }
+import ./collections { baskets }
+import ./institutions { rename }
+import ./letters { LetterForm }
+import ./main { play }
+import ./office { kell }
+import ./phrases { marked }
+import ./record_keeping { correcting, making }
+import ./replies { day, log_reply, reply_from }
+import ./requests { harlow, harlow_id }
+import ./search
+
+with scenarios
+
+pub fn write_letter(writer: TestClient, id: Int, to: Str, dated: Str, text: Str) {
+  writer.send(Server.letters.log(id, LetterForm { to, dated: day(dated), text }))
+}
+
+fn kells_reply(gist: Str) -> ReplyForm {
+  ReplyForm { from: kell, dated: day("2026-04-01"), gist, figures: none }
+}
+
+const on_the_shelf = "Our Völkerkunde shelf has a tag marked 1904.17."
+
+// A book with Baskets and Masks, on 9 January 2027. Returns the officer and Ben.
+pub fn baskets_and_masks() -> (TestClient, TestClient) {
+  move_clock(-(24h * 51))
+  (officer, ben) = (signed_in("officer"), joined("ben"))
+  for origin in [
+    Origin { ..baskets, source: "Whitcomb's ledger, lot 1904.17" },
+    Origin { title: "Masks", count: 10, first_institution: kell },
+  ] {
+    _ = officer.send(Server.collections.add(origin))
+  }
+
+  write_letter(ben, 1, harlow, "2026-02-01", "Do you hold lot 1904.17?")
+  log_reply(ben, 1, ReplyForm {
+    ..reply_from(harlow, held: 30, passed: [(kell, 10)], dated: "2026-03-01"),
+    gist: "Lot 1904.17 is in storage. Ten of 1904.17 went in exchange.",
+  })
+
+  text = "Please send twenty baskets home."
+  asking = Asking { institution: harlow_id, count: 20, dated: day("2026-06-01"), text }
+  seen =
+    Seen.of(RequestVersion { number: officer.send(Server.requests.make(1, asking)), revision: 0 })
+  officer.send(
+    Server.requests.record_handover(1, seen, 12, day("2026-09-01"), "Two crates, by courier.")
+  )
+  log_reply(ben, 2, kells_reply(on_the_shelf))
+  (officer, ben)
+}
+
+pub fn correct_kells_reply(ben: TestClient, gist: Str) {
+  _ = ben.send(Server.replies.correct(2, 1, Edit.of(kells_reply(on_the_shelf), kells_reply(gist))))
+}
+
+fn hits(reader: TestClient, typed: Str) -> List<Hit> {
+  found = reader.send(Server.search.find(typed))
+  expect found.count == found.hits.size
+  found.hits
+}
+
+fn places(reader: TestClient, typed: Str) -> List<(Int, Place)> {
+  hits(reader, typed).map(it => (it.collection, it.place))
+}
+
+test "each entry that has the phrase is found once, and the book stays as it was" {
+  play(() => {
+    (_, ben) = baskets_and_masks()
+    books = [1, 2].map(id => ben.send(Server.collections.open(id)))
+    expect places(ben, "1904.17")
+      == [(1, :old_record), (1, :reply(1)), (1, :letter(1)), (2, :reply(1))]
+    expect places(ben, " CRATES ") == [(1, :event(1, 1))]
+    expect places(ben, "VÖLKERKUNDE") == [(2, :reply(1))]
+    expect places(ben, "baskets") == [(1, :old_record), (1, :request(1))]
+    expect [1, 2].map(id => ben.send(Server.collections.open(id))) == books
+  })
+}
+
+test "names, dates, figures and renamings aren't searched, and a title doesn't run into its source" {
+  play(() => {
+    (_, ben) = baskets_and_masks()
+    rename(ben, 2, kell, "Kell University")
+    for typed in ["1904.*", "crates two", "Harlow", "Kell", "ben", "2026", "30", "", " "] {
+      expect places(ben, typed).is_empty()
+    }
+
+    for between in ["", " ", "\n"] { expect places(ben, "Baskets{between}Whitcomb").is_empty() }
+    expect hits(ben, "T").map(it => marked(it.excerpt))[0] == "Baske[t]s"
+    expect places(ben, "T").count(it => it == (1, :old_record)) == 1
+  })
+}
+
+test "what's struck out is marked, and a corrected reply is found only by its present words" {
+  play(() => {
+    (_, ben) = baskets_and_masks()
+    ben.send(Server.letters.set_struck(1, 1, true))
+    correct_kells_reply(ben, "The tag reads 1904.71.")
+    if each(false, true) {
+      kill()
+      start([])
+    }
+
+    expect hits(ben, "1904.17").map(it => (it.place, it.mark))
+      == [(:old_record, none), (:reply(1), none), (:letter(1), :struck)]
+    expect places(ben, "1904.71") == [(2, :reply(1))]
+  })
+}
+
+test "all the matches are counted, and the first 50 are listed" {
+  play(() => {
+    (_, ben) = baskets_and_masks()
+    for number in 1..=60 {
+      write_letter(ben, 2, kell, "2026-05-01", "Reminder {number}")
+    }
+
+    found = ben.send(Server.search.find("reminder"))
+    expect found.count == 60
+    expect found.hits.map(it => marked(it.excerpt))
+      == List.filled_by(50, i => "[Reminder] {60 - i}")
+
+    write_letter(ben, 1, kell, "2026-05-01", "Last reminder")
+    both = ben.send(Server.search.find("reminder"))
+    expect both.count == 61 and both.hits[0].collection == 1 and both.hits[1..] == found.hits[..49]
+  })
+}
+
+test "a visitor's search is refused" {
+  play(() => {
+    _ = baskets_and_masks()
+    expect anonymous().send(Server.search.find("1904.17")) fails e and e.kind is :signed_out
+  })
+}
