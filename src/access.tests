@@ -11,6 +11,7 @@ import ./people { invited }
 import ./replies { log_reply, reply_from }
 import ./requests { asking_for }
 import ./notes
+import ./search
 
 // This finds each export by itself, and fails if a researcher can use one that isn't listed for
 // them below, or if someone who has left can use any. Everyone works on the same book, so all of it
@@ -45,6 +46,8 @@ test "nothing that a researcher reads or does tells them that there's a cultural
     _ = worlds.secretly(owner: officer, outsiders: [ann, anonymous()], () => {
       officer.post_call(Server.notes.add(1, "These are only handled in winter."))
     })
+
+    _ = ann.post_call(Server.search.find("winter"))
 
     // A later row's number would show it, if notes were counted with the rest.
     log_reply(ann, officer.send(Server.collections.add(baskets)), reply_from("Harlow Museum"))

@@ -6,7 +6,9 @@ import server/backend { Staff, Tx, User }
 import ../share/book { Signature }
 import ./access
 import ./collections { signature }
+import ./phrases { Phrase }
 import ./records { Note, Stamp }
+import ./search { Found }
 import ./state { State }
 
 pub type NoteText = records.NoteText
@@ -14,11 +16,27 @@ pub data CulturalNote { key number: Int, text: NoteText, written: Signature }
 
 export query list(officer: Staff, db: State, id: Int) -> List<CulturalNote> {
   _ = access.collection(db, User.of_staff(officer), id)
+  notes_on(db, officer, id).map(((number, note)) => shown(db, number, note))
+}
+
+// An officer's search, which is like `search.find` but looks through the notes too.
+export query find(officer: Staff, db: State, typed: Text) -> Found {
+  (user, phrase) = (User.of_staff(officer), Phrase(typed))
+  var found = Found {}
+  for id in access.collection_ids(db, user) {
+    found.look_through(user, db, id, notes_on(db, officer, id), phrase)
+  }
+
+  found
+}
+
+// A collection's notes, with their numbers.
+fn notes_on(db: State, officer: Staff, id: Int) -> List<(Int, Note)> {
   db.notes_for(officer)
     .all()
     .under(id)
     .keys()
-    .map(((_, number)) => { shown(db, number, access.note(db, officer, id, number)) })
+    .map(((_, number)) => (number, access.note(db, officer, id, number)))
 }
 
 export mutation add(officer: Staff, edit db: State, edit tx: Tx, id: Int, text: NoteText) {
@@ -26,7 +44,7 @@ export mutation add(officer: Staff, edit db: State, edit tx: Tx, id: Int, text: 
 
   _ = access.collection(db, User.of_staff(officer), id)
   number = (db.notes_for(officer).all().under(id).keys().last()?.1 else 0) + 1
-  save(edit db, officer, tx, id, number, text)
+  save(edit db, officer, tx, id, number, text, none)
 }
 
 export mutation update(
@@ -41,7 +59,7 @@ export mutation update(
 
   saved = access.note(db, officer, id, number)
   text = change.over(saved.text)
-  if text != saved.text { save(edit db, officer, tx, id, number, text) }
+  if text != saved.text { save(edit db, officer, tx, id, number, text, saved.added()) }
   text
 }
 
@@ -53,9 +71,18 @@ export mutation delete(officer: Staff, edit db: State, id: Int, seen: Seen<Cultu
   db.notes_for(officer).remove((id, number))
 }
 
-fn save(edit db: State, officer: Staff, tx: Tx, id: Int, number: Int, text: NoteText) {
+fn save(
+  edit db: State,
+  officer: Staff,
+  tx: Tx,
+  id: Int,
+  number: Int,
+  text: NoteText,
+  first_written: Moment?,
+) {
   written = Stamp { by: tx.user_id, at: tx.now }
-  db.notes_for(officer).put((id, number), access.for_officers(Note { text, written }))
+  db.notes_for(officer)
+    .put((id, number), access.for_officers(Note { text, written, first_written }))
 }
 
 fn shown(db: State, number: Int, note: Note) -> CulturalNote {

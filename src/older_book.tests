@@ -10,6 +10,7 @@ import ./collections { balance, baskets }
 import ./holdings { to_bring_home }
 import ./institutions { rename }
 import ./main { play_on }
+import ./notes
 import ./office { kell }
 import ./replies { log_reply, reply_from, totals }
 import ./requests { asking_for, figures, hand_over }
@@ -91,5 +92,23 @@ test "a book from before requests opens with the same figures, and nothing yet a
     kill()
     start([])
     expect figures(officer) == "17 / 18 / 5"
+  })
+}
+
+// The last build without a search wrote this one. Baskets has a note, and then a letter.
+const book_before_search = embed "book_before_search/"
+
+test "a note from before the search is found, and keeps its place when it's edited" {
+  play_saved(book_before_search, officer => {
+    if each(false, true) {
+      _ = officer.send(
+        Server.notes.update(1, 1, Edit.of("These are only handled in winter.", "Winter only."))
+      )
+      kill()
+      start([])
+    }
+
+    expect officer.send(Server.notes.find("winter")).hits.map(it => it.place)
+      == [:letter(1), :note(1)]
   })
 }

@@ -225,5 +225,7 @@ pub fn Collection.institutions(self) -> List<Int> {
 pub type NoteText = Text
   where not it.is_blank() and it.char_count() <= 20_000, "Write a note of up to 20,000 characters."
 
-// A cultural note, with who last wrote in it.
-pub data Note { text: NoteText, written: Stamp }
+// A cultural note, with who last wrote in it. An edit keeps the time when it was first written.
+pub data Note { text: NoteText, written: Stamp, first_written: Moment? = none }
+
+pub fn Note.added(self) -> Moment { @first_written else @written.at }

@@ -1,11 +1,12 @@
-// Finding a phrase anywhere in the book.
+// Finding a phrase anywhere in the book. This can't reach the cultural notes, so an officer's
+// search starts in notes.stet, which passes them in.
 import time
 import server/backend { User }
 import ../share/reply { Standing }
 import ../share/request { EventKind }
 import ./access
 import ./phrases { Excerpt, Phrase }
-import ./records { Collection, Letter, Record, Reply, Request, SavedEvent }
+import ./records { Collection, Letter, Note, Reply, Request, SavedEvent }
 import ./state { State }
 
 // Which of a collection's entries it is.
@@ -15,6 +16,7 @@ pub type Place =
   | reply(Int)
   | request(Int)
   | event(request: Int, number: Int)
+  | note(Int)
 
 pub type Mark = set_aside | struck | request_struck
 
@@ -37,7 +39,7 @@ const most_listed = 50
 export query find(user: User, db: State, typed: Text) -> Found {
   phrase = Phrase(typed)
   var found = Found {}
-  for id in access.collection_ids(db, user) { found.look_through(user, db, id, phrase) }
+  for id in access.collection_ids(db, user) { found.look_through(user, db, id, [], phrase) }
   found
 }
 
@@ -53,9 +55,16 @@ data Match {
 }
 
 // Counts one collection's matches, and lists those that there's room for.
-fn Found.look_through(edit self, user: User, db: State, id: Int, phrase: Phrase) {
+pub fn Found.look_through(
+  edit self,
+  user: User,
+  db: State,
+  id: Int,
+  notes: [(Int, Note)],
+  phrase: Phrase,
+) {
   collection = access.collection(db, user, id)
-  matches = in_order(matches_in(collection, access.letters(db, user, id), phrase))
+  matches = in_order(matches_in(collection, access.letters(db, user, id), notes, phrase))
   @count += matches.size
   @hits.append(matches[..min(matches.size, most_listed - @hits.size)].map(it => Hit {
     collection: id,
@@ -77,7 +86,12 @@ fn in_order(take matches: List<Match>) -> List<Match> {
   matches
 }
 
-fn matches_in(collection: Collection, letters: [(Int, Letter)], phrase: Phrase) -> List<Match> {
+fn matches_in(
+  collection: Collection,
+  letters: [(Int, Letter)],
+  notes: [(Int, Note)],
+  phrase: Phrase,
+) -> List<Match> {
   Collection { record, replies, requests } = collection
   var matches = List<Match>()
   if [record.title, record.source].first_where(it => phrase.is_in(it)) is some(text) {
@@ -96,6 +110,12 @@ fn matches_in(collection: Collection, letters: [(Int, Letter)], phrase: Phrase) 
     if phrase.is_in(request.asking.text) { matches.push(request_match(i + 1, request)) }
     for j, it in request.events {
       if phrase.is_in(it.event.words) { matches.push(event_match(i + 1, request, j + 1, it)) }
+    }
+  }
+
+  for (number, it) in notes {
+    if phrase.is_in(it.text) {
+      matches.push(Match { place: :note(number), text: it.text, added: it.added() })
     }
   }
 

@@ -8,9 +8,9 @@ import ./collections { baskets }
 import ./institutions { rename }
 import ./letters { LetterForm }
 import ./main { play }
+import ./notes
 import ./office { kell }
 import ./phrases { marked }
-import ./record_keeping { correcting, making }
 import ./replies { day, log_reply, reply_from }
 import ./requests { harlow, harlow_id }
 import ./search
@@ -134,5 +134,38 @@ test "a visitor's search is refused" {
   play(() => {
     _ = baskets_and_masks()
     expect anonymous().send(Server.search.find("1904.17")) fails e and e.kind is :signed_out
+  })
+}
+
+// ## Cultural notes
+
+pub const secret = "Lot 1904.17 is only handled in winter."
+
+test "only an officer's search lists or counts a note" {
+  play(() => {
+    (officer, ben) = baskets_and_masks()
+    without = ["1904.17", "winter"].map(typed => ben.send(Server.search.find(typed)))
+    officer.send(Server.notes.add(1, secret))
+    expect ["1904.17", "winter"].map(typed => ben.send(Server.search.find(typed))) == without
+    expect ben.send(Server.notes.find("winter")) fails e and e.kind is :forbidden
+    expect anonymous().send(Server.notes.find("winter")) fails e and e.kind is :signed_out
+    found = officer.send(Server.notes.find("1904.17"))
+    expect found.count == 5 and found.hits[1].place == :note(1)
+    expect found.hits.filter(it => it.place != :note(1)) == without[0].hits
+  })
+}
+
+test "an edited note keeps its place and is found by its present words, and a deleted one isn't" {
+  play(() => {
+    (officer, ben) = baskets_and_masks()
+    officer.send(Server.notes.add(1, secret))
+    write_letter(ben, 1, harlow, "2026-01-01", "May we visit this spring?")
+    _ = officer.send(Server.notes.update(1, 1, Edit.of(secret, "Not in spring.")))
+    _ = officer.send(Server.notes.update(1, 1, Edit.of("Not in spring.", "Never in spring.")))
+    expect officer.send(Server.notes.find("winter")).count == 0
+    expect officer.send(Server.notes.find("spring")).hits.map(it => it.place)
+      == [:letter(2), :note(1)]
+    officer.send(Server.notes.delete(1, Seen.of(officer.send(Server.notes.list(1))[0])))
+    expect officer.send(Server.notes.find("spring")).hits.map(it => it.place) == [:letter(2)]
   })
 }

@@ -1,0 +1,2 @@
+
+3772696067 7818 10 2 5452
