@@ -109,6 +109,14 @@ h2, h3 { font-family: var(--font-heading) }
 .collections h2 a { color: inherit; text-decoration: none; overflow-wrap: anywhere }
 .collections h2 a::after { content: ""; position: absolute; inset: 0 }
 
+/* Searching */
+
+.book-search { width: 100%; max-width: 54rem }
+.results { display: grid; max-width: 54rem; gap: 0.75rem; padding: 0; list-style: none }
+.results > li { margin: 0; --gap: 0.4rem }
+.results h2 { flex: 1 1 24rem; font-size: 1.1rem; overflow-wrap: anywhere }
+.results mark { font-weight: 600 }
+
 /* Signing in */
 
 .welcome {

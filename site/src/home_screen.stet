@@ -6,6 +6,7 @@ import ../../src/collections { Summary }
 import ../../src/leads { Lead }
 import ./balance { Balance, Bar }
 import ./layout { Shell }
+import ./search_results { SearchResults }
 import ./wording { first_receipt }
 
 view HomeScreen() at "/" in Shell {
@@ -17,6 +18,9 @@ view HomeScreen() at "/" in Shell {
     returned: @summaries.sum(it => it.totals.returned),
     unexplained: @summaries.sum(it => it.totals.unexplained),
   }
+
+  // This may quote a cultural note, so it's kept out of the address, which a browser remembers.
+  var typed = ""
 
   <title>"Collections"</title>
   <header>
@@ -30,7 +34,21 @@ view HomeScreen() at "/" in Shell {
       </a>
     }
   </header>
-  if @summaries.is_empty() {
+
+  // With spellcheck off, a phone doesn't curl an apostrophe, which would then not match.
+  <input
+    type="search"
+    class="book-search screen-only"
+    aria-label="Search the book"
+    placeholder="Search the book for a phrase or a number"
+    autocomplete="off"
+    spellcheck="false"
+    data-never-store=""
+    value={edit @typed}
+  />
+  if not @typed.is_blank() {
+    <SearchResults typed={@typed} is_officer={@me.is_officer}/>
+  } else if @summaries.is_empty() {
     <p class="empty">
       if @me.is_officer {
         "The book is empty. Begin with a collection that you know from old records."

@@ -81,7 +81,7 @@ table noun_for(kind: EventKind) -> Text {
   :handover(count)     => "handover of {items(count)}"
 }
 
-fn heading(kind: EventKind, name: Str, number: Int) -> Text {
+pub fn event_heading(kind: EventKind, name: Str, number: Int) -> Text {
   match kind {
     :outcome(:agreed) => "{name} agreed to request no. {number}"
     :outcome(:declined) => "{name} declined request no. {number}"
@@ -104,7 +104,7 @@ pub view EventItem(book: Book, request: LoggedRequest, entry: LoggedEvent, is_of
   <li class="card stack" class.struck={entry.struck is not none}>
     <div class="row">
       <Icon name={if @kind is :handover(_) { icons.house } else { icons.reply }}/>
-      <h3>{heading(@kind, book.names.of(request.asking.institution), request.number)}</h3>
+      <h3>{event_heading(@kind, book.names.of(request.asking.institution), request.number)}</h3>
       if entry.struck is not none {
         <span class="badge">"Struck out"</span>
       } else if request.struck is not none {
