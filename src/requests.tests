@@ -91,7 +91,7 @@ test "of two officers who ask for the same items at once, one does" {
 
 // ## Outcomes and handovers
 
-fn as_it_is(reader: TestClient, id: Int, number: Int) -> Seen<RequestVersion> {
+pub fn as_it_is(reader: TestClient, id: Int, number: Int) -> Seen<RequestVersion> {
   Seen.of(reader.send(Server.collections.open(id)).requests[number - 1].version())
 }
 

@@ -46,7 +46,7 @@ export query find(user: User, db: State, typed: Text) -> Found {
 // An entry that matches. `text` is the part of it that does.
 data Match {
   place: Place,
-  text: Text,
+  text: Str,
   added: Moment?,  // An old record has none.
   institution: Int? = none,
   event: EventKind? = none,
@@ -63,8 +63,8 @@ pub fn Found.look_through(
   notes: [(Int, Note)],
   phrase: Phrase,
 ) {
-  collection = access.collection(db, user, id)
-  matches = in_order(matches_in(collection, access.letters(db, user, id), notes, phrase))
+  (collection, letters) = (access.collection(db, user, id), access.letters(db, user, id))
+  matches = in_order(matches_in(collection, letters, notes, phrase))
   @count += matches.size
   @hits.append(matches[..min(matches.size, most_listed - @hits.size)].map(it => Hit {
     collection: id,
@@ -94,7 +94,8 @@ fn matches_in(
 ) -> List<Match> {
   Collection { record, replies, requests } = collection
   var matches = List<Match>()
-  if [record.title, record.source].first_where(it => phrase.is_in(it)) is some(text) {
+  text: Str = if phrase.is_in(record.title) { record.title } else { record.source }
+  if phrase.is_in(text) {
     matches.push(Match { place: :old_record, text, added: none })
   }
 

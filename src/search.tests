@@ -1,4 +1,5 @@
 import calls { Edit, Seen }
+import random
 import server/scenarios { TestClient, anonymous, kill, move_clock, start }
 import ../share/book { Origin }
 import ../share/reply { ReplyForm }
@@ -12,7 +13,7 @@ import ./notes
 import ./office { kell }
 import ./phrases { marked }
 import ./replies { day, log_reply, reply_from }
-import ./requests { harlow, harlow_id }
+import ./requests { as_it_is, harlow, harlow_id }
 import ./search
 
 with scenarios
@@ -167,5 +168,89 @@ test "an edited note keeps its place and is found by its present words, and a de
       == [:letter(2), :note(1)]
     officer.send(Server.notes.delete(1, Seen.of(officer.send(Server.notes.list(1))[0])))
     expect officer.send(Server.notes.find("spring")).hits.map(it => it.place) == [:letter(2)]
+  })
+}
+
+// ## Any mix of entries
+
+data Added { collection: Int, place: Place, text: Text }
+
+// Adds an entry of any kind. `earlier` is what its collection has already.
+fn add_any(
+  officer: TestClient,
+  edit rng: random.Rng,
+  id: Int,
+  text: Str,
+  earlier: [Place],
+) -> Place {
+  dated = day("2026-0{2 + rng.below(8)}-01")
+  requests_made = earlier.count(it => it is :request(_))
+  match rng.below(if requests_made == 0 { 4 } else { 6 }) {
+    0 => {
+      write_letter(officer, id, harlow, "{dated}", text)
+      :letter(earlier.count(it => it is :letter(_)) + 1)
+    }
+    1 => {
+      reply = ReplyForm { from: "Museum {earlier.size}", dated, gist: text, figures: none }
+      :reply(officer.send(Server.replies.log(id, reply)))
+    }
+    2 => {
+      officer.send(Server.notes.add(id, text))
+      :note(earlier.count(it => it is :note(_)) + 1)
+    }
+    3 => {
+      asking = Asking { institution: harlow_id, count: 1, dated: day("2026-01-01"), text }
+      :request(officer.send(Server.requests.make(id, asking)))
+    }
+    else => {
+      number = 1 + rng.below(requests_made)
+      seen = as_it_is(officer, id, number)
+      officer.send(Server.requests.record_outcome(id, seen, :agreed, dated, text))
+      :event(number, seen.value.revision + 1)
+    }
+  }
+}
+
+test "results are the entries that have the phrase, by collection and then latest added first" {
+  set_time_limit(2m)
+  seed = each(1, 2, 3)
+  play(() => {
+    (officer, ben) = (signed_in("officer"), joined("ben"))
+    var rng = random.new(seed), added = List<Added>()
+    for title in ["Red masks", "Baskets", "Blue beads"] {
+      id = officer.send(Server.collections.add(Origin { ..baskets, title }))
+      log_reply(ben, id, ReplyForm { ..reply_from(harlow, held: 40), gist: "All." })
+      added.push(Added { collection: id, place: :reply(1), text: "All." })
+    }
+
+    colors = ["Red", "RED", "blue", "green"]
+    for _ in 0..70 {
+      (id, text) = (1 + rng.below(3), "{colors[rng.below(4)]} {colors[rng.below(4)]}")
+      earlier = added.filter(it => it.collection == id).map(it => it.place)
+      added.push(Added {
+        collection: id,
+        place: add_any(officer, edit rng, id, text, earlier),
+        text,
+      })
+    }
+
+    // As if they were added last, which puts them first.
+    for i, text in ["Red masks", "Baskets", "Blue beads"] {
+      added.push(Added { collection: i + 1, place: :old_record, text })
+    }
+
+    for typed in ["e", "red", "blue", "red blue"] {
+      all = added.reversed()
+        .filter(it => it.text.lower_ascii().contains(typed))
+        .sorted_by(it => it.collection)
+      for (found, expected) in [
+        (officer.send(Server.notes.find(typed)), all),
+        (ben.send(Server.search.find(typed)), all.filter(it => it.place is not :note(_))),
+      ] {
+        expect found.count == expected.size
+        expect found.hits.map(it => (it.collection, it.place))
+          == expected[..min(expected.size, 50)].map(it => (it.collection, it.place))
+      }
+    }
   })
 }

@@ -53,7 +53,9 @@ const reads = [
   ["institutions/names", {}, names => names.by_id.length === 2],
   ["leads/in_all", {}, leads => leads.length === 2 * collections],
   ["leads/in_collection", { id: 1 }, leads => leads.length === 2],
+  ["notes/find", { typed: "long list" }, found => found.count === collections],
   ["notes/list", { id: 1 }, notes => notes.length === 0],
+  ["search/find", { typed: "long list" }, found => found.count === collections],
 ];
 
 const server = spawn(PROGRAM, {
