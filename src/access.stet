@@ -6,6 +6,7 @@ import server/private_rows { Private }
 import ../share/directory { Institution }
 import ./records { Collection, Letter, Note, Renaming, Reply, Request, SavedInstitution, Stamp }
 import ./roles { officer_rank }
+import ./search_promises { is_by_number, letters_in }
 import ./state { State }
 
 pub fn is_officer(user: User) -> Bool { user.role >= officer_rank }
@@ -38,8 +39,28 @@ pub fn collection_ids(db: State, _user: User) -> List<Int> { db.collections.all(
 // A collection's letters, with their numbers.
 pub fn letters(db: State, _user: User, id: Int) -> List<(Int, Letter)> {
   claim every it in result { db.letters.row((id, it.0)) == it.1 }
+  claim every number: Int {
+    db.letters.row((id, number)) is none or result.any(it => it.0 == number)
+  }
 
-  db.letters.all().under(id).to_list().map(((key, letter)) => (key.1, letter))
+  claim is_by_number(result) and result == letters_in(db, id)
+
+  rows = db.letters.all().under(id).to_list()
+  prove every it in rows { it.0.0 == id }
+  prove every i, row in rows {
+    every earlier in rows[..i] { earlier.0 < row.0 }
+  }
+
+  prove every number: Int {
+    db.letters.row((id, number)) is none or rows.any(it => it.0 == (id, number))
+  }
+
+  proof same_members_sorted(
+    rows,
+    db.letters.entries().filter(it => it.0.0 == id),
+    (a, b) => a.0 < b.0,
+  )
+  rows.map(((key, letter)) => (key.1, letter))
 }
 
 // The page is sent this answer too, so it offers only what the server would allow.

@@ -8,7 +8,8 @@ import ./access
 import ./collections { signature }
 import ./phrases { Phrase }
 import ./records { Note, Stamp }
-import ./search { Found }
+import ./search { Found, Place }
+import ./search_promises { has_phrase, is_by_number, matching, times_listed }
 import ./state { State }
 
 pub type NoteText = records.NoteText
@@ -21,22 +22,60 @@ export query list(officer: Staff, db: State, id: Int) -> List<CulturalNote> {
 
 // An officer's search, which is like `search.find` but looks through the notes too.
 export query find(officer: Staff, db: State, typed: Text) -> Found {
+  claim if succeeds {
+    result.count
+        == db.collections.entries().sum(it => matching_for(db, officer, it.0, Phrase(typed)))
+      and result.hits.size == min(result.count, 50)
+  }
+
+  claim if succeeds {
+    every it in result.hits {
+      has_phrase(db, it.collection, readable(db, officer, it.collection), it.place, Phrase(typed))
+    }
+  }
+
+  claim if succeeds {
+    every id: Int, place: Place { times_listed(result, id, place) <= 1 }
+  }
+
   (user, phrase) = (User.of_staff(officer), Phrase(typed))
+  ids = access.collection_ids(db, user)
   var found = Found {}
-  for id in access.collection_ids(db, user) {
+  for done, id in ids {
+    invariant found.count == ids[..done].sum(it => matching_for(db, officer, it, phrase))
+    invariant found.hits.size == min(found.count, 50)
+    invariant every other: Int, place: Place {
+      times_listed(found, other, place) <= Int(
+        ids[..done].has(other)
+          and has_phrase(db, other, readable(db, officer, other), place, phrase)
+      )
+    }
+
     found.look_through(user, db, id, notes_on(db, officer, id), phrase)
   }
 
   found
 }
 
+spec fn readable(db: State, officer: Staff, id: Int) -> [(Int, Note)] {
+  notes_on(db, officer, id) catch _ { [] }
+}
+
+spec fn matching_for(db: State, officer: Staff, id: Int, phrase: Phrase) -> Int {
+  matching(db, id, phrase) + readable(db, officer, id).count(it => phrase.is_in(it.1.text))
+}
+
 // A collection's notes, with their numbers.
 fn notes_on(db: State, officer: Staff, id: Int) -> List<(Int, Note)> {
-  db.notes_for(officer)
-    .all()
-    .under(id)
-    .keys()
-    .map(((_, number)) => (number, access.note(db, officer, id, number)))
+  claim if succeeds { is_by_number(result) }
+
+  keys = db.notes_for(officer).all().under(id).keys()
+  prove every it in keys { it.0 == id }
+  prove every i, key in keys {
+    every earlier in keys[..i] { earlier < key }
+  }
+
+  keys.map(((_, number)) => (number, access.note(db, officer, id, number)))
 }
 
 export mutation add(officer: Staff, edit db: State, edit tx: Tx, id: Int, text: NoteText) {

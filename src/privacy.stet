@@ -12,6 +12,7 @@ import ./institutions
 import ./leads
 import ./letters { LetterForm }
 import ./replies
+import ./search
 import ./state { Notes, State, UserName }
 
 type Outcome<T, E> = replied(T) | refused(E)
@@ -108,6 +109,17 @@ pub fn holdings_ignore_notes(
   claim result
 
   ignores_notes(edit db, other, it => holdings.in_collection(user, it, now, id))
+}
+
+pub fn search_ignores_notes(
+  edit db: State,
+  take other: Notes,
+  user: User,
+  typed: Text,
+) -> ProofOnly<Bool> fails nothing {
+  claim result
+
+  ignores_notes(edit db, other, it => search.find(user, it, typed))
 }
 
 // ## What a researcher may write
