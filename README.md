@@ -4,6 +4,8 @@ A tribal preservation office's book for tracing a scattered collection. The offi
 
 Bring home lists the institutions that hold items. From there an officer asks for them back, and records each request's outcome and handovers. A handover counts as returned at once. When the institution later writes that it returned items, those first confirm its handovers, and only the rest are new. The book has counts and not items, so **a separate return may be taken for a confirmation.** The items that it leaves out then show as unexplained, until a reply reports the handover too.
 
+The box on Collections finds a phrase in any old record or correspondence, and for an officer in the cultural notes too.
+
     ADMIN_EMAIL=you@example.com ADMIN_PASSWORD=a-long-password stet run
 
 Open the address that it prints, and sign in as that first officer. Set your name under your account, and invite researchers at People. `stet run` prints each invitation's link in place of mailing it. The tests (`stet test --scripts`) need Node 22.15 or later, and Chromium.
@@ -38,6 +40,10 @@ Renamings (src/renamings.stet)
 - Editing an institution changes nothing but that institution and the record of renamings, so it changes no figure.
 - The server sends a collection with every renaming of the institutions that it mentions and no others, in the order recorded, each with the recorded names, person and time.
 
+Searching (src/search_promises.stet)
+- Each result that the server sends names an entry whose present words have the phrase, and none is listed twice. The count is the number of such entries, and that many are listed, up to 50. That goes for an officer's search too, with the notes. Deciding whether one text has a phrase is only tested, and so is the excerpt that's shown.
+- A search can't change the book, since the compiler lets a query only read it.
+
 For every route, including any that's added later (src/state.stet, where each is also checked at every change)
 - No reply passes items to its own writer, or repeats another unless one is struck out. No letter or reply is given a date before 1492, or one that hasn't begun anywhere.
 - No collection or reply is entered or changed to have a year that hasn't begun anywhere, and no reply to have a transfer in a later year than its own. A change of standing alone isn't held to that.
@@ -50,11 +56,12 @@ For every route, including any that's added later (src/state.stet, where each is
 Who gets in, and the cultural notes
 - The sign-up call always refuses. That an invitation comes only from an officer, and lets in only its addressee, is left to Stet and to tests.
 - Outside src/state.stet, code can't read, count or look for a note unless it's running for an officer. The compiler checks that, so it covers a new query or mutation too.
-- Today's nine queries and nine writes to the book that are open to a researcher give the same answers and refusals, and save the same, whatever the notes are (src/privacy.stet). That list is kept by hand.
-- Only src/notes.stet can get at a note's words, and its three mutations change nothing but notes. An officer's other calls may count the notes, as removing a collection does.
+- Today's ten queries and nine writes to the book that are open to a researcher give the same answers and refusals, and save the same, whatever the notes are (src/privacy.stet). That list is kept by hand.
+- Only src/notes.stet can open a note, and its three mutations change nothing but notes. It hands their words to src/search.stet for an officer's search. An officer's other calls may count the notes, as removing a collection does.
 
 ## What's only tested
 - Everything that's drawn on the page or read from its forms, including the drawing, the drafted letters and the figures in the sum beside a form.
+- The order of a search's results, and so which are the first 50, and their marks, names and dates. src/search.tests compares the order with a plain model's.
 - When an institution is due another letter.
 - Each institution's totals over all the collections, and the rest of what's sent for display, such as letters, signatures, a reply's history, requests and their progress, and the former names and renamings on the Institutions screen.
 - What's saved when a collection is corrected, or an institution or a note is edited.
@@ -62,7 +69,7 @@ Who gets in, and the cultural notes
 - That a book can still be read when it's larger than one request's memory (test/large_book.mjs).
 - That an officer can always strike out an outcome or a handover.
 - Which reply, handover or year a refusal names, and the figures that it gives.
-- That books from before requests, and from before renamings and years were checked, still open (src/older_book.tests).
+- That books from before the search, from before requests, and from before renamings and years were checked, still open (src/older_book.tests).
 - That visitors and people who have left are refused, and that only an officer manages people.
 - Several people acting at once, lost answers and crashes, and that a form from a screen that's out of date is refused.
 
@@ -70,10 +77,10 @@ Two rules are checked at every change, and tested: nothing refers to a collectio
 
 There's no limit on what one person adds, since everyone is invited and an officer can shut them out. A flood of entries can leave a collection too large to change, and only a backup undoes it. The same goes for a flood of renamings, which the Institutions screen, the letter form and each collection that mentions that institution have to load.
 
-Nothing checks timing. Open pages refresh after a change, so a researcher who watched the network might tell that something was saved, though not what. Notes aren't encrypted, so whoever can read the server's disk or its backups can read them. A deleted note can stay on that disk for a day.
+Nothing checks timing. Open pages refresh after a change, so a researcher who watched the network might tell that something was saved, though not what. An officer's search results are compressed, and may have a note's words beside a researcher's, so one who watched their sizes over many changes might guess at the note. Notes aren't encrypted, so whoever can read the server's disk or its backups can read them. A deleted note can stay on that disk for a day.
 
 ## Stet's parts
-The page uses the starter's look, extra/data_table, extra/zoomable, icons, and the dialog, toasts, tabs and combobox widgets. It leaves extra/tree_view, because a trail isn't a tree: items reach an institution from several others, and sometimes go back. On a phone the drawing scrolls in place of extra/zoomable, which would start it too small to read. It leaves menus, since no reply or request has more than three buttons.
+The page uses the starter's look, extra/data_table, extra/zoomable, icons, and the dialog, toasts, tabs and combobox widgets. It leaves extra/tree_view, because a trail isn't a tree: items reach an institution from several others, and sometimes go back. On a phone the drawing scrolls in place of extra/zoomable, which would start it too small to read. It leaves menus, since no reply or request has more than three buttons. The search leaves combobox and extra/data_table, since its results are passages to read in a fixed order, and not choices or columns.
 
 ## Putting it online
 Stet's pages are experimental, and `stet doc KNOWN.pages` lists their known bugs.
@@ -83,6 +90,6 @@ For a hosting service, run `stet release --verify --target x86_64-linux-gnu` and
 - STET_BEHIND_PROXY=https says that a proxy in front of it handles TLS. With no proxy, as on a local network, set it to `none`. Passwords and cookies then travel unencrypted.
 - DATA is the folder that it saves in, which has to be on a disk that lasts. After the first start, set DATA_THERE=1, so that it won't start empty if that disk is missing. Back it up with `out/backup --from FOLDER --to NEW_FOLDER`, and never with cp.
 - The server won't start on a book whose counted replies break the three rules, and its log gives the collection's number. A release from before the second rule could save one. Correct or set aside the reply in that release, and then upgrade. Don't skip the check as the log offers, since the lists would then fail for everyone. Nor will it start on a book with a repeated reply or a transfer to oneself, though every release has refused those.
-- Once a renaming has been recorded, a release from before that record won't start on the book. A release from before requests refuses what this one has saved, so back up before you upgrade.
+- Once a renaming has been recorded, a release from before that record won't start on the book. A release from before requests refuses what this one has saved, and one from before the search refuses its cultural notes, so back up before you upgrade.
 - ADMIN_EMAIL and ADMIN_PASSWORD add the first officer. Use an address that only the officer reads, since its mail can reset the password. If no officer can sign in, a new address adds another. Officers can demote or disable each other.
 - SMTP is the mail relay's HOST:PORT, and SMTP_LOGIN is user:password@HOST if it needs a login. MAIL_FROM is the sender's address, and SITE_URL is where a mail's links lead.
