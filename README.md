@@ -13,27 +13,30 @@ Open the address that it prints, and sign in as that first officer. Set your nam
 NOTES.md has the rules and the open questions. To read the code, start with share/adding_up.stet for what it means to add up, share/trail.stet and share/handovers.stet for the arithmetic, src/state.stet for what's saved and its rules, and src/access.stet for who may do what. The screens are in site/src/.
 
 ## What's proved
-`stet prove` shows these for every input, taking Stet's store, sign-in and JSON on trust. A proof covers the calls that return, so it doesn't rule out a panic, or the store's refusing a change when it's full.
+`stet prove` shows these for every input, taking Stet's store, sign-in and JSON on trust. A proof covers the calls that return, so it doesn't rule out a panic, or the store's refusing a change when it's full. Forms name institutions, and which spellings count as the same name is only tested.
 
 The numbers
 - The replies that count are just those that stand and give figures, each once, in the order logged. The handovers that count are just those that aren't struck out. The server and the page pick the same ones, and get the same accounts from them (share/counting.stet).
-- Those make a trail exactly when they keep the three rules in NOTES.md. So if any order of their transfers would do, it's found. Every save checks that they make one, and refuses otherwise.
-- In that trail, each institution holds what its latest reply says, less its later handovers, and each reply's transfers are counted once, for the institutions that it names. None passes on, holds or returns more than it received, where items that come back count as received again.
-- An institution has returned the fewest items that it can have, if all its replies and handovers are true. So no return or handover is left out, and a handover that a reply confirms is counted once. With no handovers, its figures are just what its replies say.
+- They add up exactly when they keep the three rules in NOTES.md, whatever order their transfers were entered in. Every save checks that they add up, and is refused otherwise.
+- Each institution holds what its latest counted reply says, less its later handovers. Each transfer is counted once, for the institutions that it names.
+- No institution passes on, holds or returns more than it received. Items that come back count as received again. So once a loan has come back, a transfer can be larger than the whole collection, and so can what an earlier reply says was held.
+- An institution's count of returned items is the smallest that fits its replies, its handovers and their dates. So a handover that a reply confirms is counted once. The count is too low if a separate return is taken for a confirmation, and too high if a handover is dated after the reply that reported it. With no handovers, it's just what the replies say.
 - The items held, returned and unexplained add up to the original count, and none is below zero.
 - Both lists to write to, as the server sends them, have an institution once for each collection in which it has items to explain, and never otherwise. Each row has the right count, title and name. Those marked as due come first, and then the larger counts. Working out which are due is only tested.
 - The page's check of a reply that isn't counted yet passes exactly when the collection would add up with it. Reading that reply from the form is only tested.
 
 What's saved (src/reply_promises.stet)
-- A reply is saved as it was sent, under its sender's account, and nothing else changes but that new institutions are added. One with real names, a possible date, and no transfer to its own writer or in a later year is refused only if it's a repeat or doesn't add up. The same goes for a correction, by someone who may make it, from a screen that's up to date. What its form starts with is only tested.
-- A step on one or several replies gives every one of them the new standing, records who did that, and changes nothing else. If it's refused, nothing changes. It's accepted exactly when each is as it was shown and is theirs to change, none that's being set aside lacks figures, none becomes a repeat, and the collection then adds up.
+- A reply is saved as it was sent, under its sender's account. Nothing else changes, except that new institutions are added.
+- A reply is refused only for a blank name, an impossible date or year, a transfer to its own writer, repeating another, or not adding up.
+- Both of those hold for a correction too, by someone who may make it, from a screen that's up to date. What the correction's form starts with is only tested.
+- Counting, setting aside or striking out several replies changes all of them or none, records who did it, and changes nothing else. It's accepted exactly when each is as the screen showed it and is that person's to change, any that's being set aside has figures, none becomes a repeat, and the collection then adds up.
 - A valid letter or new collection is accepted, and saved as it was sent.
 - A correction is never accepted with a year that's too late, even one that an older book already had.
 
 Requests (src/request_promises.stet and src/holdings.stet)
 - A request is accepted exactly when its collection and institution are in the book, its date is possible, and it's for no more than is held there less what's outstanding. It's saved as it was sent.
 - An outcome or a handover is accepted only on an open request, and a handover only for what's outstanding or less. It's saved as it was sent. One with a proper date, from a screen that's up to date, is otherwise refused only if the collection wouldn't add up.
-- Entering a request or an outcome changes no figure.
+- Entering a request or an outcome doesn't change what's held, returned or unexplained.
 - Both Bring home lists, as the server sends them, have an institution once for each collection in which it has items held or outstanding, and never otherwise. Each row has the right counts, title and name, and just its open requests, with what's outstanding on each and whether it's overdue. Rows with an overdue request come first, and then the most held. Each collection is sent with the right number of overdue requests.
 
 Renamings (src/renamings.stet)
@@ -41,12 +44,13 @@ Renamings (src/renamings.stet)
 - The server sends a collection with every renaming of the institutions that it mentions and no others, in the order recorded, each with the recorded names, person and time.
 
 Searching (src/search_promises.stet)
-- Each result that the server sends names an entry whose present words have the phrase, and none is listed twice. The count is the number of such entries, and that many are listed, up to 50. That goes for an officer's search too, with the notes. Deciding whether one text has a phrase is only tested, and so is the excerpt that's shown.
+- Each result that the server sends is an entry whose present words have the phrase, and none is listed twice. The count is the number of such entries, and that many are listed, up to 50. Deciding whether a text has the phrase is only tested, and so are the words shown around it.
+- An officer's search keeps the same rules for the cultural notes that it has fetched. That it fetches all of them, each under the right collection, is only tested.
 - A search can't change the book, since the compiler lets a query only read it.
 
 For every route, including any that's added later (src/state.stet, where each is also checked at every change)
 - No reply passes items to its own writer, or repeats another unless one is struck out. No letter or reply is given a date before 1492, or one that hasn't begun anywhere.
-- No collection or reply is entered or changed to have a year that hasn't begun anywhere, and no reply to have a transfer in a later year than its own. A change of standing alone isn't held to that.
+- No collection or reply is entered or changed to have a year that hasn't begun anywhere, and no reply to have a transfer in a later year than its own. An older reply with such a year can still be counted, set aside or struck out.
 - Each change to an institution's name adds a record of both names, the account that made it and the time. No such record is added otherwise, and none is changed or removed.
 - No letter or reply is erased, and a reply keeps what it said before. Each is logged under its author's account, and changed only by them or an officer. That doesn't cover the names that are shown on it, since people and institutions can be renamed. A person's change of name isn't recorded.
 - Only an officer enters or strikes out a request, an outcome or a handover, and it's recorded under their account, with the time. None is edited, erased or restored. Their dates follow the rule for letters, and none is before its request's.
@@ -56,13 +60,14 @@ For every route, including any that's added later (src/state.stet, where each is
 Who gets in, and the cultural notes
 - The sign-up call always refuses. That an invitation comes only from an officer, and lets in only its addressee, is left to Stet and to tests.
 - Outside src/state.stet, code can't read, count or look for a note unless it's running for an officer. The compiler checks that, so it covers a new query or mutation too.
-- Today's ten queries and nine writes to the book that are open to a researcher give the same answers and refusals, and save the same, whatever the notes are (src/privacy.stet). That list is kept by hand.
+- Whatever the notes are, a researcher who reads or writes the book gets the same answers and refusals, and the same is saved. That's proved for each of today's ten queries and nine writes, and a new one has to be added to src/privacy.stet by hand.
 - Only src/notes.stet can open a note, and its three mutations change nothing but notes. It hands their words to src/search.stet for an officer's search. An officer's other calls may count the notes, as removing a collection does.
 
 ## What's only tested
 - Everything that's drawn on the page or read from its forms, including the drawing, the drafted letters and the figures in the sum beside a form.
 - The order of a search's results, and so which are the first 50, and their marks, names and dates. src/search.tests compares the order with a plain model's.
 - When an institution is due another letter.
+- The three figures on a collection's card, beyond their adding up to its count.
 - Each institution's totals over all the collections, and the rest of what's sent for display, such as letters, signatures, a reply's history, requests and their progress, and the former names and renamings on the Institutions screen.
 - What's saved when a collection is corrected, or an institution or a note is edited.
 - Which names read the same, and telling apart two such institutions in an older book.
