@@ -31,3 +31,40 @@ All of it was on the built server with Chromium, apart from the outages, which w
 - **People:** inviting an address that's taken, deleting someone who has joined, invisible names, and an ADMIN_EMAIL that's a researcher's.
 
 Not tried: guessing at a note from the sizes of an officer's search results, which README.md warns of.
+
+## 9 January 2027, a second review, at b7e5873
+Two small bugs were found, both in a reply's form. No wrong total, lost saved entry or note on a researcher's screen was seen. The code is as it was for the review above, and its findings aren't repeated.
+
+### The bugs
+Both start from the Baskets book in TICKET.md, in Chromium.
+
+**1. After Back or a reload, a half-typed reply has lost whom its items were passed to.**
+- Input: on Baskets, press Kell College's "Log reply". Type the date 1 June 2026, "Two lots went out." and 1 held. Press "Add items passed elsewhere", and type Orrin Gallery, 4 and 1950. Press it again, and type Pell Library, 5 and 1955. Then reload, or follow the link to Institutions and go Back.
+- Right answer: all of it is put back or quoted. NOTES.md says that the browser holds the typed text, "and puts it back or quotes it after Back or a reload".
+- What it did: the form was empty but for From, and the notice quoted "2026-06-01, Two lots went out., 1, 4, 1950, Pell Library, 5, 1955", one to a line. Orrin Gallery was nowhere on the page, and nothing said that the quotation was incomplete.
+- With three transfers, the first two names were lost. Removing a row lost the other rows' names too, and adding a row to a correction lost the name just typed. Every name was quoted if the rows were all added before any was typed in.
+
+**2. An open reply doesn't follow a renaming while its figures are switched off, and then adds the old name as a second institution.**
+- Input: Ben opens a new reply from Harlow, of 1 June 2026, with 25 held and 5 passed to Kell College. He unticks "It gives figures". Someone renames Kell College to Kell University. Ben ticks the box again, and logs the reply.
+- Right answer: the 5 go to Kell University. NOTES.md says that "an open form follows the new name", and it does if the box stays ticked.
+- What it did: the row still said Kell College, now with the hint "This will be added as a new institution." The book then had Kell University with 10 and a new Kell College with 5, which can't be removed.
+
+### For the owner to decide
+Each of these was seen, and each is as NOTES.md or README.md describes it, or isn't ruled out.
+1. **Disabling an officer leaves their invitations working.** Zoe invites a second address as an officer, and is then disabled. That link still sets a password, and the new account reads the cultural notes. People shows the invitation, but not who sent it.
+2. **A guess at a note can be confirmed from the size of an officer's search results,** as README.md warns. A note says "The rattle was buried at Willow Creek in 1880", and the officer leaves a search for "rattle" open. Ben corrects his own reply to "The rattle was buried at" and a guess, and her page fetches the results again by itself. They were 614 bytes for Willow Creek, and 623 and 624 for two wrong guesses of the same length. He would have to watch her network traffic.
+3. **A researcher can sign with what looks like the officer's present name.** Ben became "Preservаtion Officer", with a Cyrillic а, and his letter was signed so.
+4. **A reload loses a half-typed cultural note without a word.** Keeping it off the device is deliberate, but the page neither asks first nor says so afterward.
+5. **A printout of Correspondence leaves out the words of a letter** that hasn't been unfolded.
+6. **A reply with many transfers is slow to type in a large book.** With 30 transfers and about 800 institutions, 40 keys took 5 s. It's worth timing again when the first review's bug is mended.
+
+### What was tried
+All of it was on the built server, with Chromium for the page.
+- **Forms:** transfer rows, requests, handovers and notes through Back and reload, jumping through the history between two collections, and changing a reply whose answer was lost. Also two people correcting one reply or old record, deleting a note that's being edited, double clicks at three speeds, control characters, years such as 2 and 275760, and odd addresses of screens.
+- **Names:** renamings under an open correction, including one institution's taking another's old name, and 18 pairs of near spellings, on which the form and the server agreed.
+- **Printing:** PDFs of a letter, in dark mode too, of a trail, and of both lists with up to 510 rows. A notice that quoted a note was left out of the printed letter, and went when the session ended.
+- **Size and layout:** trails of up to 300 institutions and 792 transfers, which opened within 3 s, and 200 collections with 2,754 rows in Write next. Every row of three long lists could be scrolled to on a phone, a tablet and a desk. Also long names, four locales and four time zones.
+- **Accounts:** invitations that were withdrawn, repeated or disabled, a reset link after a change of password, two officers removing each other at once, and calls from another site.
+- **Outages and the disk:** searching while offline or with the server down, two servers on one folder, and each data file cut short, altered or missing after a crash. A journal that was cut short opened without its last entries, and the log said so.
+
+Not tried: `out/backup`, a real mail relay, and any browser but Chromium.
