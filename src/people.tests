@@ -16,7 +16,7 @@ pub fn invited(name: Str, role: Role = :researcher) -> (TestClient, Text) {
   (signed_in(name), id_of(officer, name))
 }
 
-fn id_of(officer: TestClient, name: Str) -> Text {
+pub fn id_of(officer: TestClient, name: Str) -> Text {
   everyone = officer.send(Server.people.list())
   copy (everyone.first_where(it => it.email == "{name}@example.com") else panic("not listed")).id
 }
