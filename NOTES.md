@@ -1,7 +1,7 @@
 # Notes
 
 ## Open questions about the spec
-None.
+- Should upgrading withdraw an older book's invitations? Their senders aren't known, so one may be from an officer who was disabled or made a researcher before the upgrade. For now it works until its week is up or another officer is, and README.md says to check People when upgrading.
 
 ## Rules that always hold
 The numbers
@@ -21,6 +21,7 @@ The numbers
 
 Who may see and do what
 - A visitor sees nothing but the sign-in form. Nobody joins without an officer's invitation.
+- Nobody joins by an invitation whose sender has since been disabled or made a researcher. That step also withdraws each unaccepted invitation that they were the last to send, and restoring them brings none back. People who have joined stay.
 - A researcher sees every collection, trail, letter, reply, request, outcome and handover. They log letters and replies, and keep the list of institutions.
 - Only an officer enters, corrects or removes a collection, and manages people.
 - Only an officer enters or strikes out a request, an outcome or a handover, and does so in their own name.
@@ -71,6 +72,7 @@ Searching
 - A collection's Correspondence lists the renamings, oldest first, of every institution that its old record, letters or replies mention. That includes what's struck out, and what a reply said before it was corrected.
 - A renaming is kept under its maker's account, and is shown with their present name, as a reply is.
 - Two names read the same if they differ only in capitals, spacing, invisible characters or a curly apostrophe. Any that an older book already has are kept.
+- An older invitation, whose sender isn't known, is withdrawn when any officer is disabled or made a researcher. Someone who is only invited to be one doesn't count, since they can't have sent it.
 - An officer who is added by ADMIN_EMAIL is called Preservation Officer, with a number if that's taken.
 - A collection can be removed only while it has no letters, replies or notes.
 - A count is at most 99,999,999, and a year is 1492 or later, or blank. A year that's too late is refused at its own field.

@@ -74,11 +74,12 @@ Who gets in, and the cultural notes
 - That a book can still be read when it's larger than one request's memory (test/large_book.mjs).
 - That an officer can always strike out an outcome or a handover.
 - Which reply, handover or year a refusal names, and the figures that it gives.
-- That books from before the search, from before requests, and from before renamings and years were checked, still open (src/older_book.tests).
+- That disabling or demoting an officer withdraws their invitations, and any whose sender isn't known, and no others (src/invitations.tests).
+- That books from before invitations had senders, from before the search, from before requests, and from before renamings and years were checked, still open (src/older_book.tests).
 - That visitors and people who have left are refused, and that only an officer manages people.
 - Several people acting at once, lost answers and crashes, and that a form from a screen that's out of date is refused.
 
-Two rules are checked at every change, and tested: nothing refers to a collection or an institution that isn't in the book, and no person or institution is given a name that reads the same as another's. A name that's only close to another, as with a full stop or a Cyrillic а, is allowed.
+Three rules are checked at every change, and tested: an open invitation's last sender, if that's known, is still an officer and isn't disabled; nothing refers to a collection or an institution that isn't in the book; and no person or institution is given a name that reads the same as another's. A name that's only close to another, as with a full stop or a Cyrillic а, is allowed.
 
 There's no limit on what one person adds, since everyone is invited and an officer can shut them out. A flood of entries can leave a collection too large to change, and only a backup undoes it. The same goes for a flood of renamings, which the Institutions screen, the letter form and each collection that mentions that institution have to load.
 
@@ -95,6 +96,7 @@ For a hosting service, run `stet release --verify --target x86_64-linux-gnu` and
 - STET_BEHIND_PROXY=https says that a proxy in front of it handles TLS. With no proxy, as on a local network, set it to `none`. Passwords and cookies then travel unencrypted.
 - DATA is the folder that it saves in, which has to be on a disk that lasts. After the first start, set DATA_THERE=1, so that it won't start empty if that disk is missing. Back it up with `out/backup --from FOLDER --to NEW_FOLDER`, and never with cp.
 - The server won't start on a book whose counted replies break the three rules, and its log gives the collection's number. A release from before the second rule could save one. Correct or set aside the reply in that release, and then upgrade. Don't skip the check as the log offers, since the lists would then fail for everyone. Nor will it start on a book with a repeated reply or a transfer to oneself, though every release has refused those.
-- Once a renaming has been recorded, a release from before that record won't start on the book. A release from before requests refuses what this one has saved, and one from before the search refuses its cultural notes, so back up before you upgrade.
-- ADMIN_EMAIL and ADMIN_PASSWORD add the first officer. Use an address that only the officer reads, since its mail can reset the password. If no officer can sign in, a new address adds another. Officers can demote or disable each other.
+- Once a renaming has been recorded, a release from before that record won't start on the book. A release from before requests refuses what this one has saved, one from before the search refuses its cultural notes, and one from before invitations had senders refuses those, so back up before you upgrade.
+- An earlier release didn't record who sent an invitation, and upgrading withdraws none. If an officer was disabled or made a researcher in the week before you upgrade, delete the open invitations at People, and send again those that you want.
+- ADMIN_EMAIL and ADMIN_PASSWORD add the first officer. Use an address that only the officer reads, since its mail can reset the password. If no officer can sign in, a new address adds another. Officers can demote or disable each other, which withdraws the invitations that the other was the last to send.
 - SMTP is the mail relay's HOST:PORT, and SMTP_LOGIN is user:password@HOST if it needs a login. MAIL_FROM is the sender's address, and SITE_URL is where a mail's links lead.

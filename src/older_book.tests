@@ -3,15 +3,17 @@
 // March 2026 holds 30, and passed 10 in 2904 to "Kell Colege", which was then renamed Kell College.
 import calls { Edit }
 import test_tabs { css }
-import server/scenarios { TestClient, kill, start }
+import server/scenarios { TestClient, kill, move_clock, start }
 import ../share/book { Origin }
 import ./account { signed_in }
 import ./collections { balance, baskets }
 import ./holdings { to_bring_home }
 import ./institutions { rename }
+import ./invitations { Leaving, accepts, invite, leave, listed }
 import ./main { play_on }
 import ./notes
 import ./office { kell }
+import ./people { id_of }
 import ./replies { log_reply, reply_from, totals }
 import ./requests { asking_for, figures, hand_over }
 
@@ -110,5 +112,34 @@ test "a note from before the search is found, and keeps its place when it's edit
 
     expect officer.send(Server.notes.find("winter")).hits.map(it => it.place)
       == [:letter(1), :note(1)]
+  })
+}
+
+// The last build that didn't record an invitation's sender wrote this one, on 9 January 2027. Zoe
+// is a second officer, and Ben is a researcher. Zoe has invited Pat, and the first officer Lee.
+const book_before_senders = embed "book_before_senders/"
+
+const pats_link = "80d9b704982547452e5d99fa5e594b8n"
+
+test "an older invitation works until any officer is disabled or made a researcher" {
+  (how, leaver) = (each(Leaving.disabled, :demoted), each("zoe", "officer", "ben"))
+  play_saved(book_before_senders, _ => {
+    move_clock(-(24h * 50))  // A link lasts a week.
+    officer = signed_in("successor")
+    officer.send(Server.people.set_role(id_of(officer, "zoe"), :officer))
+    officer.send(Server.people.set_disabled(id_of(officer, "zoe"), false))
+    lees_link = invite(officer, "lee")
+    officer.send(leave(how, id_of(officer, leaver)))
+    expect listed(officer).has("pat") == (leaver == "ben")
+    expect accepts(pats_link) == (leaver == "ben")
+    expect accepts(lees_link)
+  })
+}
+
+test "an older invitation outlasts a change to an officer who hasn't joined" {
+  how = each(Leaving.disabled, :demoted)
+  play_saved(book_before_senders, officer => {
+    officer.send(leave(how, id_of(officer, "pat")))
+    expect listed(officer) == ["officer", "zoe", "ben", "pat", "lee", "successor"]
   })
 }

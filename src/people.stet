@@ -77,6 +77,7 @@ Invitation is backend.Change {
     member = password_reset.invite(edit tx, @email, members.as_staff(staff), database)
     members.set_role(edit tx, member.id, @role.rank(), members.as_staff(staff), database)
     account.set_name(edit db, member.id, @name)
+    db.invited_by.put(member.id, staff.id)
   }
 }
 
@@ -84,23 +85,38 @@ Invitation is backend.Change {
 export mutation withdraw(staff: Staff, edit db: State, edit tx: Tx, id: Text) {
   members.withdraw_invitation(edit tx, id, members.as_staff(staff), database)
   db.names.remove(id)
+  db.invited_by.remove(id)
 }
 
-export mutation set_role(staff: Staff, edit _db: State, edit tx: Tx, id: Text, role: Role) {
+export mutation set_role(staff: Staff, edit db: State, edit tx: Tx, id: Text, role: Role) {
+  if role is not :officer { withdraw_sent_by(staff, edit db, edit tx, id) }
   members.set_role(edit tx, id, role.rank(), members.as_staff(staff), database)
 }
 
 // For someone who has left. They're signed out and can't sign in, and their rows stay.
 export mutation set_disabled(
   staff: Staff,
-  edit _db: State,
+  edit db: State,
   edit tx: Tx,
   id: Text,
   is_disabled: Bool,
 ) {
   if is_disabled {
+    withdraw_sent_by(staff, edit db, edit tx, id)
     members.disable(edit tx, id, members.as_staff(staff), database)
   } else {
     members.enable(edit tx, id, members.as_staff(staff), database)
+  }
+}
+
+// If this is an officer who has joined, withdraws the invitations that they were the last to send.
+// Any whose sender isn't known may be theirs, so those go too.
+fn withdraw_sent_by(staff: Staff, edit db: State, edit tx: Tx, id: Str) {
+  leaver = tx.members.get(id) else return
+  if roles.with_rank(leaver.role) is not :officer or leaver.invited { return }
+  for member in tx.members.list().items {
+    if member.invited and (db.invited_by.get(member.id) else id) == id {
+      withdraw(staff, edit db, edit tx, member.id)
+    }
   }
 }

@@ -36,6 +36,8 @@ pub type Notes = store.Table<(Int, Int), Private<Note>>  // by collection and nu
 pub type State {
   // By user id. Show these to others, and not email addresses.
   pub names: store.Table<Text, UserName> = store.Table(),
+  // Who last invited each person, by user id. An older book's invitations aren't here.
+  pub invited_by: store.Table<Text, Text> = store.Table(),
   pub institutions: Institutions = store.Table(),
   // By institution and number. The numbers run through the whole book, so they give the order.
   pub renamings: store.Table<(Int, Int), Renaming> = store.Table(),
@@ -101,8 +103,17 @@ pub State is saved_state.Stored {
   // This runs after every change, whichever mutation, job or sign-up made it. If a rule is broken,
   // nothing is saved.
   fn rules(before: State, after: State, edit tx: saved_state.Tx) {
-    State { names, institutions, renamings, collections, last_collection: _, letters, notes } =
-      after
+    State {
+      names,
+      invited_by,
+      institutions,
+      renamings,
+      collections,
+      last_collection: _,
+      letters,
+      notes,
+    } = after
+
     is_officer = tx.role >= officer_rank
 
     only_own_name = names.all_changes(before.names, (member_id, _, _) => member_id == tx.user_id)
@@ -118,6 +129,14 @@ pub State is saved_state.Stored {
     )
 
     tx.guard_rule("nobody is given a name that reads like someone else's", none_shared)
+
+    // The accounts aren't in the State, so this can't go by which rows have changed.
+    all_backed = invited_by.all().to_list().all(((id, sender)) => {
+      tx.members.get(id)?.invited != true
+        or (tx.members.get(sender) is some(it) and it.role >= officer_rank and not it.disabled)
+    })
+
+    tx.guard_rule("an open invitation's last sender is still an officer", all_backed)
 
     none_removed = institutions.all_changes(before.institutions, (_, _, now) => now is not none)
     kept_institutions = tx.keeps_rule("an institution is never removed", none_removed)

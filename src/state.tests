@@ -71,6 +71,24 @@ test "nobody is given a name that reads like someone else's" {
   expect is_allowed(user, before: before, db => db.names.put("ann", name)) == (name == "Marie")
 }
 
+test "an open invitation's last sender is still an officer" {
+  var tx = saved_state.fake_tx("officer", Moment.epoch(), officer_rank)
+  (role, is_disabled) = (each(0, officer_rank), each(false, true))
+  [sender, invitee] = ["zoe", "pat"].map(name => {
+    members.add_account(edit tx, "{name}@example.com", members.no_password(), database).id
+  }) else never
+
+  members.set_role(edit tx, sender, role, members.allowed_by_app(), database)
+  if is_disabled {
+    members.disable(edit tx, sender, members.allowed_by_app(), database)
+  }
+
+  var book = sample_state()
+  book.invited_by.put(invitee, sender)
+  saved_state.run_rules(book, book, edit tx)
+  expect (tx.broken_rule is none) == (role == officer_rank and not is_disabled)
+}
+
 fn anns_renaming(from: Str, to: Str) -> Renaming {
   Renaming { from, to, made: Stamp { by: "ann", at: Moment.epoch() } }
 }

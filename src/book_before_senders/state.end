@@ -1,0 +1,2 @@
+
+1249293760 13697 22 2 5519
