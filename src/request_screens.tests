@@ -178,6 +178,30 @@ test "a handover's count and date are refused at their own fields" with test_tab
   })
 }
 
+test "a handover that a reply has reported waits for its date, and then counts once"
+    with test_tabs {
+  play(() => {
+    (officer, ben) = office_with_note()
+    _ = officer.send(asking_for(20))
+    log_reply(ben, 1, reply_from(harlow, held: 18, returned: 12, dated: "2026-10-01"))
+    tab = officer.open_tab("/collections/1")
+    tab.click(record_handover)
+    tab.type("Items handed over", "12")
+    tab.click("Record it")
+    expect figures(ben) == "18 / 12 / 10"
+    expect ben.send(Server.collections.open(1)).handovers.is_empty()
+    expect tab.value("Date") == "" and tab.is_focused("Date")
+    expect tab.is_visible("The day the items were handed over.")
+
+    tab.type("Date", "2026-09-01")
+    tab.click("Record it")
+    expect figures(ben) == "18 / 12 / 10"
+    expect ben.send(Server.collections.open(1)).handovers.map(it => "{it.dated}") == ["2026-09-01"]
+    tab.click("Record outcome of request no. 1 about Baskets")
+    expect tab.value("Date") == ""
+  })
+}
+
 type Mishap = double_click | lost_answer | long_outage
 
 test "a handover that's sent twice counts once" with test_tabs {
