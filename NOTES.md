@@ -17,6 +17,7 @@ The numbers
 - An institution is on the list to write to exactly when it has items to explain.
 - It's in Bring home exactly when it has items held or outstanding.
 - A request is for no more than the institution then holds, less what's outstanding there. Its handovers never come to more than it asked for.
+- A handover is saved only with a date that the officer gave it.
 - Requests and their outcomes change no figure, block no reply, and don't affect when a letter is due.
 
 Who may see and do what
@@ -47,7 +48,7 @@ Searching
 
 ## Other rules that a user would notice
 - A reply gives all that's held now, but only the returns and transfers that are new.
-- A new reply's date starts blank, and is required. The sum beside the form waits for it.
+- The date of a new reply, an outcome or a handover starts blank, and is required. The sum beside a reply's form waits for it. A handover's form asks for the day the items were handed over.
 - Items that were lost or destroyed stay unexplained, so the institution stays on the list to write to.
 - A reply that claims too much, or doesn't fit with a handover, is refused, unless it's set aside. It's then kept and flagged, and counts for nothing until someone counts it.
 - A reply may have no figures, and may come from an institution that isn't on the trail.

@@ -166,6 +166,7 @@ test "a handover's count and date are refused at their own fields" with test_tab
     tab = after_handover().0.open_tab("/collections/1")
     tab.click(record_handover)
     tab.type("Items handed over", "9")
+    tab.type("Date", "2026-10-01")
     tab.click("Record it")
     expect tab.texts(css(".field-error")) == ["That's more than the 8 outstanding."]
     tab.type("Items handed over", "8")
@@ -209,6 +210,7 @@ test "a handover that's sent twice counts once" with test_tabs {
     (officer, ben) = after_handover()
     tab = officer.open_tab("/collections/1/requests/1/handover")
     tab.type("Items handed over", "4")
+    tab.type("Date", "2027-01-08")
     mishap = each(Mishap.double_click, :lost_answer, :long_outage)
     if mishap is :double_click {
       tab.double_click("Record it")
@@ -236,6 +238,7 @@ test "an officer is stopped once if another handover was recorded while they typ
     (officer, ben) = after_handover()
     tab = invited("cy", :officer).0.open_tab("/collections/1/requests/1/handover")
     tab.type("Items handed over", "4")
+    tab.type("Date", "2027-01-08")
     hand_over(officer, 4, dated: "2027-01-08")
     wait(10s)
     tab.click("Record it")

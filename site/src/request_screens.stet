@@ -145,7 +145,6 @@ view RecordEvent(
 
 view EventForm(id: Int, request: LoggedRequest, what: Entered) {
   live decision = calls.deciding_on(request.version())
-  var opened_on = today()
 
   if request.status.stage is not :open {
     <p class="alert form-card">"This request is no longer open."</p>
@@ -177,7 +176,14 @@ view EventForm(id: Int, request: LoggedRequest, what: Entered) {
           </label>
         </div>
       }
-      <Field label="Date" name="dated" type="date" value={@opened_on} required/>
+      // Today is no safe default: dated after the reply that reported it, a handover counts twice.
+      <div>
+        <label>
+          "Date"
+          <input name="dated" type="date" aria-label="Date" required/>
+          if what is :handover { <small>"The day the items were handed over."</small> }
+        </label>
+      </div>
     </div>
     <LongField label="Words, if any" hint="Every researcher can read this." name="words" rows="3"/>
     <footer>
