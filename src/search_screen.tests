@@ -5,7 +5,7 @@ import server/scenarios { anonymous, becomes_true, wait }
 import ../share/request { RequestVersion }
 import ./collections { balance }
 import ./main { play }
-import ./office { kell }
+import ./office { kell, new_office }
 import ./people { invited }
 import ./record_keeping { making }
 import ./replies { day }
@@ -61,6 +61,46 @@ test "the screen says when nothing matches, and a blank search shows the cards" 
 
     tab.type(box, each("", "  ", "\u{3000}"))
     expect cards(tab) == ["Baskets", "Masks"] and not tab.is_visible("Nothing in the book matches.")
+  })
+}
+
+test "a pasted letter is found by its words as they're typed, and shown as it was written"
+    with test_tabs {
+  play(() => {
+    (_, _, ben) = new_office()
+    pasted = "Whitcomb’s “cata\u{ad}logue” has accession\nnumber 88–12,  lot\u{a0}1904.99."
+    write_letter(ben, 1, kell, "2026-05-01", pasted)
+    tab = ben.open_tab("/")
+    for typed in [
+      "\"catalogue\"", "accession number", "88-12, lot 1904.99", "has   accession", "Whitcomb's",
+    ] {
+      tab.type(box, typed)
+      expect headings(tab) == ["Baskets: Letter to Kell College"]
+      excerpt = ben.send(Server.search.find(typed)).hits[0].excerpt
+      expect excerpt.before + excerpt.matched + excerpt.after == pasted
+    }
+
+    expect tab.texts(css("mark")) == ["Whitcomb’s"]
+    for typed in ["accessionnumber", "88.12"] {
+      tab.type(box, typed)
+      expect tab.is_visible("Nothing in the book matches.")
+    }
+  })
+}
+
+test "a pasted phrase finds typed words, but accents have to match" with test_tabs {
+  play(() => {
+    (_, _, ben) = new_office()
+    write_letter(ben, 1, kell, "2026-05-01", "The curator's Völkerkunde list")
+    tab = ben.open_tab("/")
+    tab.type(box, "curator’s")
+    expect tab.texts(css("mark")) == ["curator's"]
+    tab.type(box, "volkerkunde")
+    expect tab.is_visible("Nothing in the book matches.")
+    for blank in ["\u{200b}", "\u{ad}", " \u{ad}\u{a0}\u{200b}"] {
+      tab.type(box, blank)
+      expect cards(tab) == ["Baskets"] and not tab.is_visible("Nothing in the book matches.")
+    }
   })
 }
 
@@ -152,6 +192,17 @@ test "an officer finds a note, and a researcher is sent nothing of it" with test
     expect results(hers)[1] == "Baskets: Cultural note {secret}"
     hers.click("Baskets: Cultural note")
     expect open_part(hers) == ["Cultural notes"] and hers.is_visible(secret)
+  })
+}
+
+test "only an officer finds a note's words across a line break" with test_tabs {
+  play(() => {
+    (officer, _, ben) = new_office()
+    officer.send(Server.notes.add(1, "winter\ndance"))
+    (hers, his) = (officer.open_tab("/"), ben.open_tab("/", browser: "ben's"))
+    for tab in [hers, his] { tab.type(box, "winter dance") }
+    expect headings(hers) == ["Baskets: Cultural note"]
+    expect his.is_visible("Nothing in the book matches.")
   })
 }
 
