@@ -42,7 +42,7 @@ The record
 - No two institutions have the same name, whatever its capitals, and none is given a name that reads the same as another's.
 
 Searching
-- Every result contains what was typed, and no entry is listed or counted twice.
+- A search finds each entry that reads as containing the phrase, and no other. None is listed or counted twice.
 - Searching changes nothing in the book.
 - Only an officer's search looks through the cultural notes. A researcher's neither lists nor counts them.
 
@@ -82,7 +82,8 @@ Searching
 - A half-typed reply isn't saved as a draft, since the office's computers are shared. The browser does hold the typed text until its writer signs out, and puts it back or quotes it after Back or a reload.
 - A note that's being typed isn't kept on the device, and notes are left out of printouts.
 - The search on Collections looks through each old record's title and source, which are one entry, and the words of each letter, reply, request, outcome, handover and cultural note. It doesn't look at names, dates, figures or renamings, or at what an entry said before it was corrected.
-- An entry matches if its text contains the phrase, whatever the capitals, so STRASSE finds Straße. Spaces at the phrase's ends are ignored. Accents, punctuation and the spacing inside it have to match, and it can't run from a title into its source.
+- An entry matches if its text contains the phrase, whatever the capitals, so STRASSE finds Straße. Spaces at the phrase's ends are ignored. It can't run from a title into its source.
+- In both the phrase and the text, a run of white space reads as one space, ‘ ’ “ ” read as straight marks, and an en dash or a no-break or typeset hyphen (U+2010) reads as a hyphen. Soft hyphens and zero-width spaces (U+200B, U+2060 and U+FEFF) are ignored, and a phrase with nothing else but white space is blank. Accents and other punctuation have to match. A result shows the words as they were written.
 - What's set aside or struck out is found, and marked so. So is an outcome whose request is struck out.
 - A search says how many entries match, and lists the first 50, each with the words around its first match and a link to its tab. A blank one shows the cards.
 - Results go by collection, in the order entered. Within one, the old record is first, and then the most recently added, whatever their dates. Correcting an entry doesn't move it. A note from before there was a search counts as added when it had last been written.

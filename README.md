@@ -4,7 +4,7 @@ A tribal preservation office's book for tracing a scattered collection. The offi
 
 Bring home lists the institutions that hold items. From there an officer asks for them back, and records each request's outcome and handovers. A handover counts as returned at once. When the institution later writes that it returned items, those first confirm its handovers, and only the rest are new. The book has counts and not items, so **a separate return may be taken for a confirmation.** The items that it leaves out then show as unexplained, until a reply reports the handover too.
 
-The box on Collections finds a phrase in any old record or correspondence, and for an officer in the cultural notes too.
+The box on Collections finds a phrase in any old record or correspondence, and for an officer in the cultural notes too. It sees through capitals, spacing, line breaks, curly quotation marks, en dashes and soft hyphens. **Accents and other punctuation have to match,** so "volkerkunde" doesn't find "Völkerkunde", nor "88.12" "88-12".
 
     ADMIN_EMAIL=you@example.com ADMIN_PASSWORD=a-long-password stet run
 
@@ -65,7 +65,7 @@ Who gets in, and the cultural notes
 
 ## What's only tested
 - Everything that's drawn on the page or read from its forms, including the drawing, the drafted letters and the figures in the sum beside a form. So is that a reply, an outcome or a handover is saved only with a date that was typed for it.
-- The order of a search's results, and so which are the first 50, and their marks, names and dates. src/search.tests compares the order with a plain model's.
+- The order of a search's results, and so which are the first 50, and their marks, names and dates. src/search.tests compares the order with a plain model's, and src/phrases.tests does so for where a phrase is found.
 - When an institution is due another letter.
 - The three figures on a collection's card, beyond their adding up to its count.
 - Each institution's totals over all the collections, and the rest of what's sent for display, such as letters, signatures, a reply's history, requests and their progress, and the former names and renamings on the Institutions screen.

@@ -1,13 +1,14 @@
-// Finding a typed phrase in a text. Only capitals are ignored, so this doesn't use text_search,
-// which ignores accents too.
+// Finding a typed phrase in a text. Accents have to match, so this doesn't use text_search, which
+// ignores them.
 import unicode
+import ../share/plain_text { as_written, plain }
 
 pub data Phrase { folded: Text }
 
-pub fn Phrase.new(typed: Str) -> Phrase { Phrase { folded: folded(unicode.trim(typed)) } }
+pub fn Phrase.new(typed: Str) -> Phrase { Phrase { folded: unicode.trim(folded(typed)) } }
 
 // Pasted text may have a letter and its accent as two characters, where a keyboard gives one.
-fn folded(text: Str) -> Text { unicode.fold_full(unicode.nfc(text)) }
+fn folded(text: Str) -> Text { unicode.fold_full(unicode.nfc(plain(text))) }
 
 // A blank phrase is in nothing.
 pub fn Phrase.is_in(self, text: Str) -> Bool {
@@ -22,21 +23,28 @@ pub fn Phrase.excerpt(self, text: Str) -> Excerpt? {
   if not @is_in(text) { return none }
   from = try folded(text).find_bytes(@folded)
 
-  // Folding changes some letters' sizes, so this counts along both spellings.
   composed = unicode.nfc(text)
-  var start = 0, end = 0, folded_end = 0
-  for letter in unicode.graphemes(composed) {
-    if folded_end >= from + @folded.size { break }
-    end += letter.size
-    folded_end += unicode.fold_full(letter).size
-    if folded_end <= from { start = end }
-  }
-
+  (plain_start, plain_end) = unfolded(plain(composed), from, from + @folded.size)
+  (start, end) = as_written(composed, plain_start, plain_end)
   Excerpt {
     before: last_words(composed[..start]),
     matched: composed[start..end],
     after: first_words(composed[end..]),
   }
+}
+
+// Where the bytes `from..to` of a plain text's folding are in that text. Folding changes some
+// letters' sizes, so this counts along both spellings.
+fn unfolded(text: Str, from: Int, to: Int) -> (Int, Int) {
+  var start = 0, end = 0, folded_end = 0
+  for letter in unicode.graphemes(text) {
+    if folded_end >= to { break }
+    end += letter.size
+    folded_end += folded(letter).size
+    if folded_end <= from { start = end }
+  }
+
+  (start, end)
 }
 
 const bytes_around = 80

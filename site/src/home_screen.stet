@@ -1,5 +1,6 @@
 // The first screen, which shows how far each collection has been traced.
 import icons { Icon }
+import ../../share/plain_text { plain }
 import ../../share/trail { Totals }
 import ../../src/account
 import ../../src/collections { Summary }
@@ -35,7 +36,6 @@ view HomeScreen() at "/" in Shell {
     }
   </header>
 
-  // With spellcheck off, a phone doesn't curl an apostrophe, which would then not match.
   <input
     type="search"
     class="book-search screen-only"
@@ -46,7 +46,7 @@ view HomeScreen() at "/" in Shell {
     data-never-store=""
     value={edit @typed}
   />
-  if not @typed.is_blank() {
+  if not plain(@typed).is_blank() {
     <SearchResults typed={@typed} is_officer={@me.is_officer}/>
   } else if @summaries.is_empty() {
     <p class="empty">
