@@ -2,26 +2,9 @@
 // A request may use 256 MiB. This grows the book past that, with no large collection in it, and
 // checks that it can still be read. A scene can't show this, since it has no memory limit.
 import assert from "node:assert/strict";
-import { spawn } from "node:child_process";
-import { randomUUID } from "node:crypto";
+import { call, with_server } from "./built_server.mjs";
 
-const { PROGRAM, URL: site } = process.env;
-const officer = { email: "officer@example.com", password: "a-long-password" };
 const collections = 120, changes = 2, transfers = 60_000;
-let cookie = "";
-
-async function call(name, args = {}) {
-  const reply = await fetch(`${site}/_calls/${name}`, {
-    method: "POST",
-    headers: { "content-type": "application/json", "idempotency-key": randomUUID(), cookie },
-    body: JSON.stringify(args),
-  });
-
-  cookie ||= reply.headers.getSetCookie().map(line => line.split(";")[0]).join("; ");
-  const text = await reply.text();
-  assert.ok(reply.ok, `${name} got ${reply.status}: ${text.slice(0, 200)}`);
-  return JSON.parse(text);
-}
 
 // The reply ends up counted, so its trail is large too. Each change keeps what it said before.
 async function add_collection() {
@@ -58,25 +41,11 @@ const reads = [
   ["search/find", { typed: "long list" }, found => found.count === collections],
 ];
 
-const server = spawn(PROGRAM, {
-  env: { ...process.env, ADMIN_EMAIL: officer.email, ADMIN_PASSWORD: officer.password },
-  stdio: ["ignore", "pipe", "ignore"],
-  timeout: 300_000,
-});
-
-try {
-  await new Promise((resolve, reject) => {
-    server.stdout.once("data", resolve);  // It prints a line when it's ready.
-    server.once("exit", () => reject(new Error("the server didn't start")));
-  });
-
-  await call("account/sign_in", officer);
+await with_server(async () => {
   for (let i = 0; i < collections; i++) await add_collection();
   await bring_two_home(1);
 
   const answers = await Promise.allSettled(reads.map(([name, args]) => call(name, args)));
   assert.deepEqual(answers.flatMap(answer => answer.reason?.message ?? []), []);
   reads.forEach(([name, , is_right], i) => assert.ok(is_right(answers[i].value), name));
-} finally {
-  server.kill();
-}
+});
