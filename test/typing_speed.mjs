@@ -16,13 +16,20 @@ async function fill_book() {
   await add("Kell College", "4 Mill Road");
   for (let id = 3; id <= institutions; id++) await add(town(id), "");
 
-  const figures = { held: 30, returned: 0, transfers: [{ to: "Kell College", count: 10 }] };
-  const reply = { from: "Harlow Museum", dated: "2026-03-01", gist: "Ten went.", figures };
+  const last_towns = Array.from({ length: 29 }, (_, i) => ({ to: town(institutions - i), count: 1 }));
+  const transfers = [{ to: "Kell College", count: 10 }, ...last_towns];
+  const figures = { held: 1, returned: 0, transfers };
+  const reply = { from: "Harlow Museum", dated: "2026-03-01", gist: "Most went.", figures };
   await call("replies/log", { id: 1, reply, is_set_aside: false });
 }
 
-const field = label => `[...document.querySelectorAll("label")]
-  .find(it => it.textContent.startsWith(${JSON.stringify(label)}))?.control`;
+// The fields on a screen that take words, by their labels. Of several with one label, it's the last.
+const fields = `Object.fromEntries(
+  [...document.querySelectorAll("main :is(textarea, input:not([inputmode]))")]
+    .filter(it => ["textarea", "text", "search"].includes(it.type))
+    .map(it => [it.ariaLabel ?? it.labels[0].textContent.trim(), it]))`;
+
+const field = label => `${fields}[${JSON.stringify(label)}]`;
 
 // Replaces what's in a field, a key at a time.
 async function type(tab, label, keys) {
@@ -40,9 +47,16 @@ async function type(tab, label, keys) {
   console.log(`  ${label}: ${seconds.toFixed(2)} s`);
 }
 
+// Each screen that's sent the institutions, and has a field.
 const screens = [
-  [`/collections/1/letter?to=${institutions}`, ["Letter"]],
-  ["/collections/1/letter", ["To", "Letter"]],
+  `/collections/1/letter?to=${institutions}`,
+  "/collections/1/letter",
+  `/collections/1/reply?from=${institutions}`,
+  "/collections/1/replies/1",
+  "/collections/1/ask/1",
+  "/collections/1/edit",
+  "/collections/new",
+  "/institutions",
 ];
 
 await with_server(async () => {
@@ -53,9 +67,11 @@ await with_server(async () => {
     assert.match(await tab.evaluate("document.querySelector('aside').textContent"), /4 Mill Road/);
     assert.match(await tab.evaluate(`${field("Letter")}.value`), /10 items from Harlow Museum/);
 
-    for (const [address, labels] of screens) {
+    for (const address of screens) {
       console.log(address);
       await tab.visit(address);
+      const labels = await tab.evaluate(`Object.keys(${fields})`);
+      assert.ok(labels.length > 0, "the screen has no field");
       for (const label of labels) await type(tab, label, forty_keys);
     }
   });
