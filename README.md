@@ -72,6 +72,7 @@ Who gets in, and the cultural notes
 - What's saved when a collection is corrected, or an institution or a note is edited.
 - Which names read the same, and telling apart two such institutions in an older book.
 - That a book can still be read when it's larger than one request's memory (test/large_book.mjs).
+- That typing keeps up in each form, in a book with 800 institutions (test/typing_speed.mjs).
 - That an officer can always strike out an outcome or a handover.
 - Which reply, handover or year a refusal names, and the figures that it gives.
 - That disabling or demoting an officer withdraws their invitations, and any whose sender isn't known, and no others (src/invitations.tests).

@@ -17,9 +17,20 @@ pub fn Names.of(self, id: Int) -> InstitutionName {
   @by_id.get(id) else panic("an institution is never removed")
 }
 
+// Making one of these reads every name, so a view keeps it in a live value of its own.
+pub type NameIndex { by_spelling: Map<Text, Int> = Map(), by_reading: Map<Text, Int> = Map() }
+
+pub fn NameIndex.new(names: Names) -> NameIndex {
+  var index = NameIndex {}
+  for id, name in names.by_id {
+    index.by_spelling[unicode.name_key(name)] = id
+    _ = index.by_reading.get_or_insert(reading_of(name), id)
+  }
+
+  index
+}
+
 // Finds an institution as the server would, by a name that someone has typed.
-pub fn Names.find(self, typed: Str) -> Int? {
-  (spelling, reading) = (unicode.name_key(typed), reading_of(typed))
-  alike = @by_id.keys().filter(id => reading_of(@of(id)) == reading)
-  alike.first_where(id => unicode.name_key(@of(id)) == spelling) else alike.first()
+pub fn NameIndex.find(self, typed: Str) -> Int? {
+  @by_spelling.get(unicode.name_key(typed)) else @by_reading.get(reading_of(typed))
 }

@@ -1,6 +1,7 @@
 import test_tabs { BrowserTab, css }
 import server/scenarios { TestClient, wait }
 import ../share/book { Origin }
+import ../share/directory { NameIndex }
 import ./account { joined, signed_in }
 import ./collections { add_baskets, baskets }
 import ./letters { log_letter }
@@ -90,7 +91,7 @@ test "wherever it's typed, a name that reads like one in the book means that ins
     expect officer.send(Server.institutions.add(twin)) fails e and e.field == "name"
     expect officer.send(Server.institutions.update(1, renaming)) fails e and e.field == "name"
     listed = officer.send(Server.institutions.names())
-    expect listed.by_id.values() == ["Harlow Museum", kell] and listed.find(typed) == 2
+    expect listed.by_id.values() == ["Harlow Museum", kell] and NameIndex(listed).find(typed) == 2
   })
 }
 
@@ -103,7 +104,7 @@ test "in an older book with names that read the same, each still means its own i
   }
 
   (typed, id) = each(("KELL College", 1), ("KELL  College", 2), ("Kell\u{a0}College", 1))
-  expect find_or_add(edit known, typed) == id and Names { by_id }.find(typed) == id
+  expect find_or_add(edit known, typed) == id and NameIndex(Names { by_id }).find(typed) == id
   expect checked(known, 2, Institution { name: spellings[1], place: "Kell" }).place == "Kell"
 }
 

@@ -2,6 +2,7 @@
 import random { Rng }
 import test_tabs { BrowserTab, css }
 import server/scenarios { TestClient }
+import ../share/directory { NameIndex }
 import ../share/reply { ReplyForm }
 import ./account { joined, signed_in }
 import ./collections { add_baskets }
@@ -146,7 +147,7 @@ test "the sum warns just when saving is refused, and otherwise is what's saved" 
       warnings.push(warns)
       if warns { continue }
       book = ann.send(Server.collections.open(1))
-      saved = book.trail().account(book.names.find(reply.from) else never)
+      saved = book.trail().account(NameIndex(book.names).find(reply.from) else never)
       expect sum == [saved.received, saved.held, saved.returned, saved.passed].map(it => "{it}")
     }
 

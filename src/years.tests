@@ -3,6 +3,7 @@ import calls { Edit }
 import test_tabs { css }
 import server/scenarios { move_clock }
 import ../share/book { Origin }
+import ../share/directory { NameIndex }
 import ../share/reply { ReplyForm }
 import ./account { signed_in }
 import ./collections { baskets }
@@ -29,7 +30,7 @@ test "a collection isn't entered or corrected with a year that hasn't come" {
     beads = Origin { title: "Beads", count: 5, first_institution: pell, year: 2028 }
     expect officer.send(Server.collections.add(beads)) fails e
       and e.message == "The year 2028 hasn't come yet."
-    expect officer.send(Server.institutions.names()).find(pell) is none
+    expect NameIndex(officer.send(Server.institutions.names())).find(pell) is none
     expect officer.send(Server.collections.add(Origin { ..beads, year })) == 2
 
     mistyped = Edit.of(baskets, Origin { ..baskets, year: 2904 })
@@ -45,7 +46,7 @@ test "a transfer's year can't be later than its reply's, even if that's set asid
     undated = reply_from(kell, passed: [(pell, 4)], dated: "2026-12-01")
     too_late = Server.replies.log(1, passing_in(2027, undated), is_set_aside: each(false, true))
     expect ann.send(too_late) fails e and e.message == "2027 is later than the reply's year, 2026."
-    expect ann.send(Server.institutions.names()).find(pell) is none
+    expect NameIndex(ann.send(Server.institutions.names())).find(pell) is none
 
     reply = passing_in(2026, undated)
     expect ann.send(Server.replies.log(1, reply)) == 2

@@ -8,22 +8,22 @@ import { with_tab } from "./chromium.mjs";
 const institutions = 800, most_seconds = 2;
 const forty_keys = "Please also check lot 1904.17 for us now";
 const town = id => `Town${id} County Historical Society`;
+const add = (name, address) => call("institutions/add", { details: { name, place: "", address } });
 
 async function fill_book() {
   const origin = { title: "Baskets", count: 40, first_institution: "Harlow Museum", source: "" };
   await call("collections/add", { origin });
-  const add = (name, address) => call("institutions/add", { details: { name, place: "", address } });
   await add("Kell College", "4 Mill Road");
   for (let id = 3; id <= institutions; id++) await add(town(id), "");
 
-  const last_towns = Array.from({ length: 29 }, (_, i) => ({ to: town(institutions - i), count: 1 }));
-  const transfers = [{ to: "Kell College", count: 10 }, ...last_towns];
+  const towns = Array.from({ length: 29 }, (_, i) => ({ to: town(institutions - i), count: 1 }));
+  const transfers = [{ to: "Kell College", count: 10 }, ...towns];
   const figures = { held: 1, returned: 0, transfers };
   const reply = { from: "Harlow Museum", dated: "2026-03-01", gist: "Most went.", figures };
   await call("replies/log", { id: 1, reply, is_set_aside: false });
 }
 
-// The fields on a screen that take words, by their labels. Of several with one label, it's the last.
+// A screen's fields that take words, by their labels. Of several with one label, it's the last.
 const fields = `Object.fromEntries(
   [...document.querySelectorAll("main :is(textarea, input:not([inputmode]))")]
     .filter(it => ["textarea", "text", "search"].includes(it.type))

@@ -2,22 +2,23 @@
 import editing { Draft }
 import text_search
 import widgets/combobox { Combobox }
-import ../../share/directory { InstitutionName, Names }
+import ../../share/directory { InstitutionName, NameIndex, Names }
 
 const most_suggestions = 8
 
 pub view InstitutionField(label: Str, names: Names, edit name: Draft<InstitutionName>) {
   live typed = Text(@name.text())
   live matches = names.by_id.values().filter(it => text_search.contains(it, @typed)).sorted()
-  var earlier_names = names
+  live index = NameIndex(names)
+  var earlier_index = @index
 
   // An institution's old name would otherwise be saved as a new institution.
   task follow_renaming {
     restart on names
 
-    meant = @earlier_names.find(@typed)
-    @earlier_names = names
-    if meant is some(id) and names.find(@typed) != id { @name.set(names.of(id)) }
+    meant = @earlier_index.find(@typed)
+    @earlier_index = @index
+    if meant is some(id) and @index.find(@typed) != id { @name.set(names.of(id)) }
   }
 
   <div>
@@ -33,7 +34,7 @@ pub view InstitutionField(label: Str, names: Names, edit name: Draft<Institution
       >
         view row(suggestion) { {suggestion} }
       </Combobox>
-      if not @typed.is_blank() and names.find(@typed) is none {
+      if not @typed.is_blank() and @index.find(@typed) is none {
         <small>"This will be added as a new institution."</small>
       }
     </label>

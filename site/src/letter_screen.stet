@@ -6,6 +6,7 @@ import router
 import time
 import widgets/toasts
 import ../../share/book { LetterText }
+import ../../share/directory { NameIndex }
 import ../../src/account
 import ../../src/collections
 import ../../src/institutions { ListedInstitution }
@@ -31,7 +32,9 @@ view WriteLetter(id: Int, to: Int? = none) at "/collections/{id}/letter" in Shel
     new.text.set(LetterText.of(draft_letter(@book_at_start, to, @signer)) else return)
   })
 
-  live recipient = @listed.first_where(it => it.id == @book.names.find(@draft.to.text()))
+  live index = NameIndex(@book.names)
+  live recipient_id = @index.find(@draft.to.text())
+  live recipient = @listed.first_where(it => it.id == @recipient_id)
 
   task follow_recipient {
     restart on @recipient?.id

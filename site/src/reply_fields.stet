@@ -3,7 +3,7 @@ import editing { Draft }
 import icons { Icon }
 import locale
 import ../../share/book { Book }
-import ../../share/directory { Names }
+import ../../share/directory { NameIndex, Names }
 import ../../share/reply {
   ReplyForm, TransferForm, about_handovers, self_transfer_refusal, why_not,
 }
@@ -79,16 +79,16 @@ const unknown_writer = 0
 const unknown_receiver = -1
 
 // Reads what has been typed so far as reply `number`, taking a blank figure for 0.
-pub fn typed_statement(draft: Draft<ReplyForm>, number: Int, names: Names) -> Statement? {
+pub fn typed_statement(draft: Draft<ReplyForm>, number: Int, index: NameIndex) -> Statement? {
   if not draft.figures.is_on() { return none }
   transfers = draft.figures.transfers.filter_map(it => Transfer {
-    to: names.find(it.to.text()) else unknown_receiver,
+    to: index.find(it.to.text()) else unknown_receiver,
     count: try it.count.value(),
   })
 
   Statement {
     reply: number,
-    institution: names.find(try draft.from.value()) else unknown_writer,
+    institution: index.find(try draft.from.value()) else unknown_writer,
     dated: try draft.dated.value(),
     figures: Figures {
       held: draft.figures.held.value() else 0,
@@ -101,7 +101,8 @@ pub fn typed_statement(draft: Draft<ReplyForm>, number: Int, names: Names) -> St
 // Shows the writer's account as the draft of reply `number` would leave it, and whether the whole
 // collection would then add up.
 pub view Tally(book: Book, number: Int, draft: Draft<ReplyForm>, is_set_aside: Bool = false) {
-  live statement = typed_statement(draft, number, book.names)
+  live index = NameIndex(book.names)
+  live statement = typed_statement(draft, number, @index)
   live refusal = book.refusal_with(number, @statement)
 
   <aside class="card stack tally" aria-label="Does it add up?">

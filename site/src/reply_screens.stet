@@ -3,6 +3,7 @@ import editing { Draft }
 import router
 import widgets/toasts
 import ../../share/book { Book, LoggedReply }
+import ../../share/directory { NameIndex }
 import ../../share/reply { ReplyForm }
 import ../../src/collections
 import ../../src/replies
@@ -17,7 +18,8 @@ view LogReply(id: Int, from: Int? = none) at "/collections/{id}/reply" in Shell 
   })
 
   live next_number = @book.replies.size + 1
-  live typed = typed_statement(@draft, @next_number, @book.names)
+  live index = NameIndex(@book.names)
+  live typed = typed_statement(@draft, @next_number, @index)
   live is_too_many = @book.refusal_with(@next_number, @typed) is not none
 
   <title>"Log a reply"</title>
