@@ -1,0 +1,72 @@
+// What becomes of a reply's typed text when its screen is left, or reloaded.
+import test_tabs { BrowserTab, css }
+import server/scenarios { wait }
+import ./main { play }
+import ./office { new_office }
+
+with scenarios
+
+// A transfer's name, count or year.
+fn part(row: Int, column: Int) -> Text {
+  css("[aria-label='Transfer {row}'] > :nth-child({column}) input")
+}
+
+fn add_transfer(tab: BrowserTab, parts: [Text]) {
+  tab.click("Add items passed elsewhere")
+  row = tab.count(css(".transfer"))
+  for i, text in parts { tab.type(part(row, i + 1), text) }
+}
+
+// A press on what has just taken another button's place would be dropped, so this waits.
+fn remove_transfer(tab: BrowserTab, row: Int) {
+  tab.click("Remove transfer {row}")
+  wait(1s)
+}
+
+fn in_form(tab: BrowserTab) -> List<Text> {
+  var texts: List<Text> = [tab.value("From")]
+  for row in 1..=tab.count(css(".transfer")) {
+    for column in 1..=3 { texts.push(tab.value(part(row, column))) }
+  }
+
+  texts.filter(it => not it.is_empty())
+}
+
+type Leaving = reload | back
+
+// Leaves and comes back, and returns what was in the form but is now neither put back nor quoted.
+fn lost_by(how: Leaving, tab: BrowserTab) -> List<Text> {
+  before = in_form(tab)
+  if how is :reload {
+    tab.reload()
+  } else {
+    tab.click("Institutions")
+    tab.back()
+  }
+
+  (after, screen) = (in_form(tab), tab.screen())
+  quoted = screen.cut_text("You had typed").1 else ""
+  before.filter(text => {
+    times_quoted = quoted.split_text(text).list().size - 1
+    after.count(it => it == text) + times_quoted < before.count(it => it == text)
+  })
+}
+
+test "a half-typed reply keeps whom its items were passed to" with test_tabs {
+  (how, has_removed) = (each(Leaving.all), each(false, true))
+  play(() => {
+    tab = new_office().2.open_tab("/collections/1/reply?from=2")
+    tab.type("Date on the reply", "2026-06-01")
+    tab.type("What it says", "Two lots went out.")
+    tab.type("Held there now", "1")
+    add_transfer(tab, ["Orrin Gallery", "4", "1950"])
+    add_transfer(tab, ["Pell Library", "5", "1955"])
+    if has_removed {
+      add_transfer(tab, [])
+      remove_transfer(tab, 3)
+    }
+
+    expect in_form(tab).size == 7
+    expect lost_by(how, tab) == []
+  })
+}
