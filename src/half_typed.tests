@@ -1,8 +1,9 @@
 // What becomes of a reply's typed text when its screen is left, or reloaded.
+import random
 import test_tabs { BrowserTab, css }
 import server/scenarios { wait }
 import ./main { play }
-import ./office { new_office }
+import ./office { kell, new_office }
 
 with scenarios
 
@@ -68,5 +69,39 @@ test "a half-typed reply keeps whom its items were passed to" with test_tabs {
 
     expect in_form(tab).size == 7
     expect lost_by(how, tab) == []
+  })
+}
+
+// `step` keeps what's typed different from all that was typed before.
+fn change_anything(tab: BrowserTab, edit rng: random.Rng, step: Int) {
+  (rows, parts) =
+    (tab.count(css(".transfer")), ["Gallery {10 + step}", "9{10 + step}", "17{10 + step}"])
+  (row, column) = (1 + rng.below(max(rows, 1)), 1 + rng.below(3))
+  match rng.below(if rows == 0 { 3 } else { 7 }) {
+    0 | 1 => add_transfer(tab, parts[..rng.below(4)])
+    2 => {
+      for _ in 0..2 {
+        tab.click("It gives figures")
+        wait(1s)
+      }
+    }
+    3 | 4 => remove_transfer(tab, row)
+    5 => tab.type(part(row, column), parts[column - 1])
+    else => {
+      tab.type(part(row, 1), "kel")
+      tab.click(css("[role=option]", text: kell))
+    }
+  }
+}
+
+test "all that's in a reply's transfers is put back or quoted, however it got there"
+    with test_tabs {
+  set_time_limit(4m)
+  (address, seed) = (each("/collections/1/reply?from=1", "/collections/1/replies/1"), each(0..12))
+  play(() => {
+    tab = new_office().2.open_tab(address)
+    var rng = random.new(seed)
+    for step in 0..4 + seed { change_anything(tab, edit rng, step) }
+    expect lost_by(Leaving.all[seed % 2], tab) == []
   })
 }
