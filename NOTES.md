@@ -67,7 +67,7 @@ Searching
 - Striking out a handover, or the outcome that closed a request, opens the request again unless something else closes it. That's allowed even if more is then outstanding than held, which is flagged.
 - Any officer may strike out another's entry. Striking it out again changes nothing. A struck request's outcomes stay visible, and count for nothing.
 - An outcome or a handover is refused if its request has changed since the screen showed it, and can then be sent again. Two handovers may have the same date and count.
-- Typing a name that's new adds that institution. Anyone can rename an institution, but none is removed, and an open form follows the new name.
+- Typing a name that's new adds that institution. Anyone can rename an institution, but none is removed, and an open form follows the new name. A reply's transfers wait to do so while its figures are switched off.
 - Any change to the saved name is a renaming, even of capitals alone, or back to an earlier name. A former name is free to be used again. Renamings from before they were recorded aren't known.
 - Institutions shows each former name once, unless it's the present one, and its search finds them. An institution's dialog lists its renamings, oldest first. The drawing, the lists to write to and drafted letters use only the present name.
 - A collection's Correspondence lists the renamings, oldest first, of every institution that its old record, letters or replies mention. That includes what's struck out, and what a reply said before it was corrected.
@@ -79,7 +79,7 @@ Searching
 - A count is at most 99,999,999, and a year is 1492 or later, or blank. A year that's too late is refused at its own field.
 - A year that's too late in an older book stays until it's corrected, and a drafted letter quotes it. Its reply can be counted, set aside or struck out, and its collection takes new replies. Any correction of that reply or old record has to mend it.
 - There's no limit on what one person adds.
-- A half-typed reply isn't saved as a draft, since the office's computers are shared. The browser does hold the typed text until its writer signs out, and puts it back or quotes it after Back or a reload.
+- A half-typed reply isn't saved as a draft, since the office's computers are shared. The browser does hold the typed text until its writer signs out, and puts it back or quotes it after Back or a reload. That includes every name in the form, typed or picked, however its rows were added or removed, and in a correction too. A text that was in several fields is quoted once.
 - A note that's being typed isn't kept on the device, and notes are left out of printouts.
 - The search on Collections looks through each old record's title and source, which are one entry, and the words of each letter, reply, request, outcome, handover and cultural note. It doesn't look at names, dates, figures or renamings, or at what an entry said before it was corrected.
 - An entry matches if its text contains the phrase, whatever the capitals, so STRASSE finds Straße. Spaces at the phrase's ends are ignored. It can't run from a title into its source.

@@ -72,6 +72,7 @@ Who gets in, and the cultural notes
 - What's saved when a collection is corrected, or an institution or a note is edited.
 - Which names read the same, and telling apart two such institutions in an older book.
 - That a book can still be read when it's larger than one request's memory (test/large_book.mjs).
+- That a half-typed reply is put back or quoted after Back or a reload (src/half_typed.tests).
 - That typing keeps up in each form, in a book with 800 institutions (test/typing_speed.mjs).
 - That an officer can always strike out an outcome or a handover.
 - Which reply, handover or year a refusal names, and the figures that it gives.
@@ -87,7 +88,7 @@ There's no limit on what one person adds, since everyone is invited and an offic
 Nothing checks timing. Open pages refresh after a change, so a researcher who watched the network might tell that something was saved, though not what. An officer's search results are compressed, and may have a note's words beside a researcher's, so one who watched their sizes over many changes might guess at the note. Notes aren't encrypted, so whoever can read the server's disk or its backups can read them. A deleted note can stay on that disk for a day.
 
 ## Stet's parts
-The page uses the starter's look, extra/data_table, extra/zoomable, icons, and the dialog, toasts, tabs and combobox widgets. It leaves extra/tree_view, because a trail isn't a tree: items reach an institution from several others, and sometimes go back. On a phone the drawing scrolls in place of extra/zoomable, which would start it too small to read. It leaves menus, since no reply or request has more than three buttons. The search leaves combobox and extra/data_table, since its results are passages to read in a fixed order, and not choices or columns.
+The page uses the starter's look, extra/data_table, extra/zoomable, icons, and the dialog, toasts, tabs and combobox widgets. An institution's field has combobox's list under an input of its own, since a Combobox with a name loses a pick after Back. It leaves extra/tree_view, because a trail isn't a tree: items reach an institution from several others, and sometimes go back. On a phone the drawing scrolls in place of extra/zoomable, which would start it too small to read. It leaves menus, since no reply or request has more than three buttons. The search leaves combobox and extra/data_table, since its results are passages to read in a fixed order, and not choices or columns.
 
 ## Putting it online
 Stet's pages are experimental, and `stet doc KNOWN.pages` lists their known bugs.

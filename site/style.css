@@ -191,6 +191,8 @@ dialog .renamings { margin-top: 1.25rem; padding-top: 1rem; border-top: 1px soli
   .with-aside > aside { position: sticky; top: 5rem }
 }
 
+.figures:not([hidden]) { display: contents }
+
 .transfer {
   display: grid;
   grid-template-columns: minmax(0, 1fr) 6.5rem 6.5rem auto;

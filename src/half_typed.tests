@@ -36,6 +36,7 @@ fn in_form(tab: BrowserTab) -> List<Text> {
 type Leaving = reload | back
 
 // Leaves and comes back, and returns what was in the form but is now neither put back nor quoted.
+// The notice quotes a text once, however many fields had it.
 fn lost_by(how: Leaving, tab: BrowserTab) -> List<Text> {
   before = in_form(tab)
   if how is :reload {
@@ -48,8 +49,7 @@ fn lost_by(how: Leaving, tab: BrowserTab) -> List<Text> {
   (after, screen) = (in_form(tab), tab.screen())
   quoted = screen.cut_text("You had typed").1 else ""
   before.filter(text => {
-    times_quoted = quoted.split_text(text).list().size - 1
-    after.count(it => it == text) + times_quoted < before.count(it => it == text)
+    not quoted.contains(text) and after.count(it => it == text) < before.count(it => it == text)
   })
 }
 
@@ -72,10 +72,40 @@ test "a half-typed reply keeps whom its items were passed to" with test_tabs {
   })
 }
 
-// `step` keeps what's typed different from all that was typed before.
+test "a writer that's typed over the link's comes back with the reply's words" with test_tabs {
+  how = each(Leaving.all)
+  play(() => {
+    tab = new_office().2.open_tab("/collections/1/reply?from=2")
+    tab.type("From", "Orrin")
+    tab.type("What it says", "Two lots went out.")
+    expect lost_by(how, tab) == []
+    expect tab.value("From") == "Orrin" and tab.value("What it says") == "Two lots went out."
+  })
+}
+
+test "figures that were switched off don't come back on" with test_tabs {
+  (how, address) =
+    (each(Leaving.all), each("/collections/1/reply?from=2", "/collections/1/replies/1"))
+  play(() => {
+    tab = new_office().2.open_tab(address)
+    tab.type("What it says", "They're still looking.")
+    tab.type("Held there now", "1")
+    tab.click("It gives figures")
+    expect lost_by(how, tab) == []
+    expect not tab.is_checked("It gives figures")
+    expect tab.value("What it says") == "They're still looking."
+  })
+}
+
+// What's typed is either new at this step, or the same as the saved reply's transfer.
 fn change_anything(tab: BrowserTab, edit rng: random.Rng, step: Int) {
-  (rows, parts) =
-    (tab.count(css(".transfer")), ["Gallery {10 + step}", "9{10 + step}", "17{10 + step}"])
+  rows = tab.count(css(".transfer"))
+  parts: List<Text> = if rng.below(4) == 0 {
+    [kell, "10", ""]
+  } else {
+    ["Gallery {20 + step}", "9{20 + step}", "17{20 + step}"]
+  }
+
   (row, column) = (1 + rng.below(max(rows, 1)), 1 + rng.below(3))
   match rng.below(if rows == 0 { 3 } else { 7 }) {
     0 | 1 => add_transfer(tab, parts[..rng.below(4)])

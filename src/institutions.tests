@@ -124,6 +124,27 @@ test "a transfer follows its receiver, if that's renamed while the reply is bein
   })
 }
 
+test "a renaming leaves a reply's figures switched off, and is followed once they're on"
+    with test_tabs {
+  play(() => {
+    (officer, ann) = busy_office()
+    tab = ann.open_tab("/collections/3")
+    begin_reply(tab, orrin, "60")
+    tab.click("Add items passed elsewhere")
+    tab.click("Add items passed elsewhere")
+    tab.click("Remove transfer 1")
+    tab.type("Passed to", kell)
+    tab.type("How many", "3")
+    tab.click("It gives figures")
+    rename(officer, 2, kell, "Kell University")
+    wait(15s)
+    expect not tab.is_checked("It gives figures") and not tab.is_visible("Held there now")
+    tab.click("It gives figures")
+    tab.click("Log the reply")
+    expect rows(tab)[1] == "Kell University | 3 | 0 | 0 | 0 | 3"
+  })
+}
+
 // Fills in a form that names Kell College, and returns the label of the button that saves it.
 fn begin_form(tab: BrowserTab, form: Str) -> Text {
   match form {

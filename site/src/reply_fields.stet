@@ -5,7 +5,7 @@ import locale
 import ../../share/book { Book }
 import ../../share/directory { NameIndex, Names }
 import ../../share/reply {
-  ReplyForm, TransferForm, about_handovers, self_transfer_refusal, why_not,
+  FiguresForm, ReplyForm, TransferForm, about_handovers, self_transfer_refusal, why_not,
 }
 import ../../share/trail { Account, DoesNotAddUp, Figures, Statement, Transfer }
 import ./institution_field { InstitutionField }
@@ -23,7 +23,27 @@ pub view ReplyFields(edit draft: Draft<ReplyForm>, names: Names) {
     required
   />
   <label><input type="checkbox" checked={edit @draft.figures}/> "It gives figures"</label>
-  if @draft.figures.is_on() {
+  <FiguresFields figures={edit @draft.figures} names={names}/>
+}
+
+// The page forgets what was typed in a field once that's no longer drawn. So these are hidden while
+// they're switched off, and a row keeps its key when others come and go.
+view FiguresFields(edit figures: Draft<FiguresForm?>, names: Names) {
+  var removed_keys = List<Int>()
+  live row_keys = List
+    .filled_by(@figures.transfers.size + @removed_keys.size, i => i)
+    .filter(it => not @removed_keys.has(it))
+
+  // A field that followed a renaming would switch the figures on, so that waits until they are.
+  var shown_names = names
+
+  task follow_names {
+    restart on (names, @figures.is_on())
+
+    if @figures.is_on() { @shown_names = names }
+  }
+
+  <fieldset class="figures" hidden={not @figures.is_on()} disabled={not @figures.is_on()}>
     <p class="muted">
       "Give all that's held there now, but leave out any returns and transfers that an earlier reply reported."
     </p>
@@ -32,37 +52,56 @@ pub view ReplyFields(edit draft: Draft<ReplyForm>, names: Names) {
       "its writer's handovers of that day or earlier that aren't confirmed yet, and only the rest count as new."
     </p>
     <div class="pair">
-      <Field label="Held there now" inputmode="numeric" value={edit @draft.figures.held} required/>
-      <Field
-        label="Returned to the tribe"
-        inputmode="numeric"
-        value={edit @draft.figures.returned}
-      />
+      <Field label="Held there now" inputmode="numeric" value={edit @figures.held} required/>
+      <Field label="Returned to the tribe" inputmode="numeric" value={edit @figures.returned}/>
     </div>
-    // With the size in its key, a row that moves up has a new Remove, which a double click skips.
-    for i, _ in @draft.figures.transfers key (i, @draft.figures.transfers.size) {
+    for i, _ in @figures.transfers key @row_keys[i] {
       // allow(old-index): a field follows a renaming with no wait, so its row can't move first.
       <TransferFields
         number={i + 1}
-        transfer={edit @draft.figures.transfers[i]}
-        names={names}
-        on.remove={_ = @draft.figures.transfers.remove(i)}
+        row={@row_keys[i]}
+        transfer={edit @figures.transfers[i]}
+        names={@shown_names}
+        on.remove={
+          @removed_keys.push(@row_keys[i])
+          _ = @figures.transfers.remove(i)
+        }
       />
     }
     <div>
-      <button type="button" on.click={_ = @draft.figures.transfers.add()}>
+      <button type="button" on.click={_ = @figures.transfers.add()}>
         <Icon name={icons.plus}/>
         "Add items passed elsewhere"
       </button>
     </div>
-  }
+  </fieldset>
 }
 
-view TransferFields(number: Int, edit transfer: Draft<TransferForm>, names: Names, on.remove) {
+// The page doesn't quote a text that a field of the same name shows, so each row has its own names.
+view TransferFields(
+  number: Int,
+  row: Int,
+  edit transfer: Draft<TransferForm>,
+  names: Names,
+  on.remove,
+) {
   <div class="transfer" role="group" aria-label="Transfer {number}">
-    <InstitutionField label="Passed to" names={names} name={edit @transfer.to}/>
-    <Field label="How many" inputmode="numeric" value={edit @transfer.count} required/>
-    <Field label="Year" inputmode="numeric" value={edit @transfer.year}/>
+    <InstitutionField label="Passed to" field="to-{row}" names={names} name={edit @transfer.to}/>
+    <Field
+      label="How many"
+      name="count-{row}"
+      inputmode="numeric"
+      autocomplete="off"
+      value={edit @transfer.count}
+      required
+    />
+    <Field
+      label="Year"
+      name="year-{row}"
+      inputmode="numeric"
+      autocomplete="off"
+      value={edit @transfer.year}
+    />
     <button
       type="button"
       class="ghost icon"
