@@ -12,6 +12,15 @@ Open the address that it prints, and sign in as that first officer. Set your nam
 
 NOTES.md has the rules and the open questions. To read the code, start with share/adding_up.stet for what it means to add up, share/trail.stet and share/handovers.stet for the arithmetic, src/state.stet for what's saved and its rules, and src/access.stet for who may do what. The screens are in site/src/.
 
+## What can still leave the book wrong
+- A separate return may be taken for a confirmation, as above. A handover that's given a date after the reply that reported it counts twice, with no warning.
+- Items that come back count as received again, so after a loan a figure can be larger than the whole collection.
+- A name that's only close to an institution's adds a second one, which can't be removed. So does an old name that Back or a reload puts back after a renaming. The form says when a name is new.
+- An entry shows its author's present name, and a change of name isn't recorded. A researcher can take a name that an officer has given up, or one that only looks like theirs.
+- A reload loses a half-typed cultural note, with no warning.
+- One person can fill a collection until it's too large to change, and only a backup undoes that.
+- If the data folder's journal is cut short, the book opens without its last entries, and only the server's log says so.
+
 ## What's proved
 `stet prove` shows these for every input, taking Stet's store, sign-in and JSON on trust. A proof covers the calls that return, so it doesn't rule out a panic, or the store's refusing a change when it's full. Forms name institutions, and which spellings count as the same name is only tested.
 
