@@ -73,8 +73,9 @@ Who gets in, and the cultural notes
 - Only src/notes.stet can open a note, and its three mutations change nothing but notes. It hands their words to src/search.stet for an officer's search. An officer's other calls may count the notes, as removing a collection does.
 
 ## What's only tested
-- Everything that's drawn on the page or read from its forms, including the drawing, the drafted letters and the figures in the sum beside a form. So is that a reply, an outcome or a handover is saved only with a date that was typed for it.
-- The order of a search's results, and so which are the first 50, and their marks, names and dates. src/search.tests compares the order with a plain model's, and src/phrases.tests does so for where a phrase is found.
+- Everything that's drawn on the page or read from its forms, including the drawing, the drafted letters and the figures in the sum beside a form.
+- That a reply, an outcome or a handover is saved only with a date that was typed for it (src/given_dates.tests).
+- The order of a search's results, and so which are the first 50, and their marks, names and dates. src/search.tests compares the order with a plain model's, and src/phrases.tests does the same for where a phrase is found.
 - When an institution is due another letter.
 - The three figures on a collection's card, beyond their adding up to its count.
 - Each institution's totals over all the collections, and the rest of what's sent for display, such as letters, signatures, a reply's history, requests and their progress, and the former names and renamings on the Institutions screen.
