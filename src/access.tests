@@ -3,14 +3,14 @@ import server/access_test { Customer }
 import server/scenarios { anonymous }
 import server/two_worlds
 import ../share/book { Origin }
-import ./account { joined, signed_in }
 import ./collections { baskets }
+import ./helpers/accounts { id_of, joined, signed_in }
 import ./main { play }
+import ./notes
 import ./office { busy_office }
-import ./people { invited }
+import ./people
 import ./replies { log_reply, reply_from }
 import ./requests { asking_for }
-import ./notes
 import ./search
 
 // This finds each export by itself, and fails if a researcher can use one that isn't listed for
@@ -26,7 +26,7 @@ test "each route refuses those who may not use it" with scenarios {
 test "only an officer can tell what someone's email address is" with scenarios {
   set_time_limit(5m)
   two_worlds.run(play, worlds => {
-    (officer, (bo, _)) = (signed_in("officer"), invited("bo"))
+    (officer, bo) = (signed_in("officer"), joined("bo"))
     _ = worlds.secretly_either(
       owner: officer,
       outsiders: [bo, anonymous()],
@@ -67,8 +67,8 @@ const open_to_researchers = """
 fn set_up_users(name: Str) -> Customer {
   (researcher, signed_out, officer) = (joined(name), joined("old-{name}"), signed_in("officer"))
   expect signed_out.post("/_calls/sign_out", "").status() == 204
-  (leaver, leaver_id) = invited("left-{name}", :officer)
-  officer.send(Server.people.set_disabled(leaver_id, true))
+  leaver = joined("left-{name}", :officer)
+  officer.send(Server.people.set_disabled(id_of(officer, "left-{name}"), true))
   origin = Origin { ..baskets, year: 1904 }
   id = officer.send(Server.collections.add(origin))
   _ = officer.send(Server.collections.correct(id, Edit.of(origin, Origin { ..origin, year: 1905 })))

@@ -1,11 +1,11 @@
 import test_tabs { BrowserTab, css }
 import server/scenarios { TestClient, anonymous }
-import ./account { joined, signed_in }
+import ./helpers/accounts { joined, signed_in }
 import ./letters { log_letter }
 import ./main { play }
+import ./notes
 import ./office { busy_office }
 import ./replies { log_reply, reply_from }
-import ./notes
 
 with scenarios
 

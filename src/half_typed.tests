@@ -33,11 +33,11 @@ fn in_form(tab: BrowserTab) -> List<Text> {
   texts.filter(it => not it.is_empty())
 }
 
-type Leaving = reload | back
+type Interruption = reload | back
 
 // Leaves and comes back, and returns what was in the form but is now neither put back nor quoted.
 // The notice quotes a text once, however many fields had it.
-fn lost_by(how: Leaving, tab: BrowserTab) -> List<Text> {
+fn lost_by(how: Interruption, tab: BrowserTab) -> List<Text> {
   before = in_form(tab)
   if how is :reload {
     tab.reload()
@@ -54,7 +54,7 @@ fn lost_by(how: Leaving, tab: BrowserTab) -> List<Text> {
 }
 
 test "a half-typed reply keeps whom its items were passed to" with test_tabs {
-  (how, has_removed) = (each(Leaving.all), each(false, true))
+  (how, has_removed) = (each(Interruption.all), each(false, true))
   play(() => {
     tab = new_office().2.open_tab("/collections/1/reply?from=2")
     tab.type("Date on the reply", "2026-06-01")
@@ -73,7 +73,7 @@ test "a half-typed reply keeps whom its items were passed to" with test_tabs {
 }
 
 test "a writer that's typed over the link's comes back with the reply's words" with test_tabs {
-  how = each(Leaving.all)
+  how = each(Interruption.all)
   play(() => {
     tab = new_office().2.open_tab("/collections/1/reply?from=2")
     tab.type("From", "Orrin")
@@ -85,7 +85,7 @@ test "a writer that's typed over the link's comes back with the reply's words" w
 
 test "figures that were switched off don't come back on" with test_tabs {
   (how, address) =
-    (each(Leaving.all), each("/collections/1/reply?from=2", "/collections/1/replies/1"))
+    (each(Interruption.all), each("/collections/1/reply?from=2", "/collections/1/replies/1"))
   play(() => {
     tab = new_office().2.open_tab(address)
     tab.type("What it says", "They're still looking.")
@@ -132,6 +132,6 @@ test "all that's in a reply's transfers is put back or quoted, however it got th
     tab = new_office().2.open_tab(address)
     var rng = random.new(seed)
     for step in 0..4 + seed { change_anything(tab, edit rng, step) }
-    expect lost_by(Leaving.all[seed % 2], tab) == []
+    expect lost_by(Interruption.all[seed % 2], tab) == []
   })
 }

@@ -2,13 +2,13 @@ import test_tabs { BrowserTab, css }
 import server/scenarios { TestClient, wait }
 import ../share/book { Origin }
 import ../share/directory { NameIndex }
-import ./account { joined, signed_in }
 import ./collections { add_baskets, baskets }
+import ./helpers/accounts { joined, signed_in }
+import ./leads
 import ./letters { log_letter }
 import ./main { play }
 import ./office { busy_office, kell, orrin }
 import ./replies { begin_reply, log_reply, reply_from, rows }
-import ./leads
 
 with scenarios
 

@@ -2,42 +2,16 @@
 import calls { ExportCall }
 import random
 import tasks
-import server/scenarios { TestClient, anonymous, checkpoint, kill, start, wait }
-import ./account { mailed_code, signed_in }
+import server/scenarios { kill, start, wait }
+import ./account
+import ./helpers/accounts {
+  Leaving, accepts, id_of, invite, joined, leave, people_listed, signed_in,
+}
 import ./main { play }
-import ./people { id_of, invited }
-import ./reset
+import ./people
 import ./roles { Role }
 
 with scenarios
-
-// Returns the code in the link that they're mailed.
-pub fn invite(sender: TestClient, name: Str, role: Role = :researcher) -> Text {
-  since = checkpoint()
-  sender.send(Server.people.invite(name, "{name}@example.com", role))
-  mailed_code(name, since)
-}
-
-// Uses a link, and returns whether it set a password.
-pub fn accepts(code: Str) -> Bool {
-  anonymous().send(Server.reset.set_password(code, "a-password")) catch e {
-    expect e.kind is :invalid
-    return false
-  }
-
-  true
-}
-
-pub fn listed(officer: TestClient) -> List<Text> {
-  officer.send(Server.people.list()).map(it => it.email.trim_suffix("@example.com"))
-}
-
-pub type Leaving = disabled | demoted
-
-pub table leave(how: Leaving, id: Str) -> ExportCall<()> {
-  :disabled | _ => Server.people.set_disabled(id, true)
-  :demoted  | _ => Server.people.set_role(id, :researcher)
-}
 
 table restore(how: Leaving, id: Str) -> ExportCall<()> {
   :disabled | _ => Server.people.set_disabled(id, false)
@@ -47,13 +21,14 @@ table restore(how: Leaving, id: Str) -> ExportCall<()> {
 test "an officer's invitations end when she leaves, and don't come back with her" {
   how = each(Leaving.disabled, :demoted)
   play(() => {
-    (marie, (zoe, zoe_id)) = (signed_in("officer"), invited("zoe", :officer))
+    (marie, zoe) = (signed_in("officer"), joined("zoe", :officer))
+    zoe_id = id_of(marie, "zoe")
     (pat, sam, lee) = (invite(zoe, "pat", :officer), invite(zoe, "sam"), invite(marie, "lee"))
     kill()
     start([])
     marie.send(leave(how, zoe_id))
     expect not accepts(pat) and not accepts(sam)
-    expect listed(marie) == ["officer", "zoe", "lee"]
+    expect people_listed(marie) == ["officer", "zoe", "lee"]
 
     marie.send(restore(how, zoe_id))
     expect not accepts(pat) and not accepts(sam) and accepts(lee)
@@ -65,7 +40,8 @@ test "an officer's invitations end when she leaves, and don't come back with her
 test "those who have joined stay, and so does an invitation that another officer has sent again" {
   (how, role) = (each(Leaving.disabled, :demoted), each(Role.researcher, :officer))
   play(() => {
-    (marie, (zoe, zoe_id)) = (signed_in("officer"), invited("zoe", :officer))
+    (marie, zoe) = (signed_in("officer"), joined("zoe", :officer))
+    zoe_id = id_of(marie, "zoe")
     expect accepts(invite(zoe, "pat", role))
     (from_zoe, from_marie) = (invite(zoe, "sam", role), invite(marie, "sam", role))
     marie.send(leave(how, zoe_id))
@@ -77,14 +53,15 @@ test "those who have joined stay, and so does an invitation that another officer
 test "an invitation that's sent just as its sender leaves doesn't outlast her" {
   how = each(Leaving.disabled, :demoted)
   play(() => {
-    (marie, (zoe, zoe_id)) = (signed_in("officer"), invited("zoe", :officer))
+    (marie, zoe) = (signed_in("officer"), joined("zoe", :officer))
+    zoe_id = id_of(marie, "zoe")
     simulate(only: [], () => {
       _ = tasks.map_index(2, i => match i {
         0 => zoe.post_call(Server.people.invite("pat", "pat@example.com", :officer))
         else => marie.post_call(leave(how, zoe_id))
       })
 
-      expect listed(marie) == ["officer", "zoe"]
+      expect people_listed(marie) == ["officer", "zoe"]
     })
   })
 }
@@ -146,7 +123,7 @@ test "an invitation lasts just as long as its last sender serves as an officer w
       change_anyone(edit rng, edit accounts, edit links)
       serving = accounts.filter(it => it.serves()).map(it => it.name)
       accounts.retain(it => serving.has(it.sender else "officer"))
-      expect listed(signed_in("officer")) == accounts.map(it => it.name)
+      expect people_listed(signed_in("officer")) == accounts.map(it => it.name)
       wait(5m)  // This keeps within the limits on signing in and on trying links.
     }
 

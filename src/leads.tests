@@ -3,8 +3,8 @@ import test_tabs { BrowserTab, css }
 import server/scenarios { TestClient, wait }
 import ../share/book { ReplyVersion }
 import ../share/reply { ReplyForm }
-import ./account { joined, signed_in }
 import ./collections { add_baskets }
+import ./helpers/accounts { joined, signed_in }
 import ./letters { log_letter }
 import ./main { play }
 import ./office { bremer, busy_office }

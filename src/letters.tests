@@ -3,8 +3,9 @@ import test_tabs { css }
 import server/scenarios { TestClient, wait }
 import ../share/book { Origin }
 import ../share/directory { Institution }
-import ./account { joined, signed_in }
+import ./account
 import ./collections { add_baskets, baskets }
+import ./helpers/accounts { joined, signed_in }
 import ./institutions { rename }
 import ./loans { log_loan }
 import ./main { play }

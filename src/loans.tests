@@ -5,13 +5,12 @@ import test_tabs { BrowserTab, css }
 import server/scenarios { TestClient, kill, start, wait }
 import ../share/book { Origin, ReplyVersion }
 import ../share/reply { ReplyForm, Standing }
-import ./account { joined, signed_in }
 import ./collections { add_baskets, balance, baskets }
+import ./helpers/accounts { joined, signed_in }
+import ./leads
 import ./main { play }
-import ./people { invited }
 import ./record_keeping { correcting, making }
 import ./replies { log_reply, reply_from, rows, totals }
-import ./leads
 
 with scenarios
 
@@ -209,7 +208,7 @@ test "two people count a loan while a third strikes half of it out, and one of t
   play(() => {
     (ann, officer) = (joined("ann"), signed_in("officer"))
     set_loan_aside(ann, ann)
-    deputy = invited("di", :officer).0
+    deputy = joined("di", :officer)
     simulate(only: [], () => {
       answers = tasks.map_index(3, i => match i {
         0 => ann.post_call(making_all(:stands, [1, 2]))

@@ -1,10 +1,10 @@
 import test_tabs { css }
 import server/scenarios { becomes_true }
-import ./account { joined, signed_in }
 import ./collections { add_baskets }
+import ./helpers/accounts { id_of, joined, signed_in }
 import ./main { play }
 import ./office { busy_office }
-import ./people { invited }
+import ./people
 
 with scenarios
 
@@ -76,11 +76,11 @@ test "a researcher who calls the server directly can't read or change a note" {
 test "an officer who is made a researcher loses the notes, even from an open screen"
     with test_tabs {
   play(() => {
-    (officer, (deputy, deputy_id)) = (signed_in("officer"), invited("deputy", :officer))
+    (officer, deputy) = (signed_in("officer"), joined("deputy", :officer))
     officer.send(Server.notes.add(add_baskets(officer), secret))
     tab = deputy.open_tab("/collections/1?tab=notes")
     expect tab.is_visible(secret)
-    officer.send(Server.people.set_role(deputy_id, :researcher))
+    officer.send(Server.people.set_role(id_of(officer, "deputy"), :researcher))
     expect becomes_true(30s, () => not tab.is_visible(secret))
     expect deputy.send(Server.notes.list(1)) fails e and e.kind is :forbidden
   })

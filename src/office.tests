@@ -4,10 +4,11 @@ import calls { Edit }
 import server/scenarios { TestClient, move_clock }
 import ../share/book { Origin }
 import ../share/reply { ReplyForm }
-import ./account { joined, signed_in }
+import ./account
+import ./collections { add_baskets }
+import ./helpers/accounts { joined, signed_in }
 import ./letters { log_letter }
 import ./replies { log_reply, reply_from }
-import ./collections { add_baskets }
 
 pub const harlow = "Harlow Museum of Natural History"
 pub const kell = "Kell College"

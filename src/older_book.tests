@@ -5,15 +5,14 @@ import calls { Edit }
 import test_tabs { css }
 import server/scenarios { TestClient, kill, move_clock, start }
 import ../share/book { Origin }
-import ./account { signed_in }
 import ./collections { balance, baskets }
+import ./helpers/accounts { Leaving, accepts, id_of, invite, leave, people_listed, signed_in }
 import ./holdings { to_bring_home }
 import ./institutions { rename }
-import ./invitations { Leaving, accepts, invite, leave, listed }
 import ./main { play_on }
 import ./notes
 import ./office { kell }
-import ./people { id_of }
+import ./people
 import ./replies { log_reply, reply_from, totals }
 import ./requests { asking_for, figures, hand_over }
 
@@ -130,7 +129,7 @@ test "an older invitation works until any officer is disabled or made a research
     officer.send(Server.people.set_disabled(id_of(officer, "zoe"), false))
     lees_link = invite(officer, "lee")
     officer.send(leave(how, id_of(officer, leaver)))
-    expect listed(officer).has("pat") == (leaver == "ben")
+    expect people_listed(officer).has("pat") == (leaver == "ben")
     expect accepts(pats_link) == (leaver == "ben")
     expect accepts(lees_link)
   })
@@ -140,6 +139,6 @@ test "an older invitation outlasts a change to an officer who hasn't joined" {
   how = each(Leaving.disabled, :demoted)
   play_saved(book_before_senders, officer => {
     officer.send(leave(how, id_of(officer, "pat")))
-    expect listed(officer) == ["officer", "zoe", "ben", "pat", "lee", "successor"]
+    expect people_listed(officer) == ["officer", "zoe", "ben", "pat", "lee", "successor"]
   })
 }

@@ -4,8 +4,9 @@ import test_tabs { css }
 import server/scenarios { wait }
 import ../share/book { ReplyVersion }
 import ../share/reply { ReplyForm, Standing }
-import ./account { joined, signed_in }
+import ./account
 import ./collections { add_baskets, balance }
+import ./helpers/accounts { joined, signed_in }
 import ./main { play }
 import ./office { busy_office }
 import ./replies { log_reply, reply_from, rows, totals }

@@ -5,8 +5,8 @@ import test_tabs { css }
 import server/scenarios { TestClient, kill, move_clock, start, wait }
 import ../share/book { Origin }
 import ../share/directory { Institution }
-import ./account { signed_in }
 import ./collections { add_baskets, balance, baskets }
+import ./helpers/accounts { signed_in }
 import ./institutions { rename }
 import ./letters { log_letter }
 import ./main { play }

@@ -5,8 +5,8 @@ import time
 import server/scenarios { TestClient, becomes_true, kill, start, wait }
 import ../share/book { Origin }
 import ../share/reply { FiguresForm, TransferForm }
-import ./account { joined, signed_in }
 import ./collections { add_baskets, balance, baskets }
+import ./helpers/accounts { joined, signed_in }
 import ./letters { log_letter }
 import ./main { play }
 import ./office { new_office }

@@ -2,9 +2,9 @@
 import test_tabs { BrowserTab, css }
 import server/scenarios { wait }
 import ./collections { balance }
+import ./helpers/accounts { joined }
 import ./holdings { to_bring_home }
 import ./main { play }
-import ./people { invited }
 import ./replies { log_reply, reply_from, rows }
 import ./requests {
   after_handover, answer, asking_for, figures, hand_over, harlow, office_with_note,
@@ -52,7 +52,7 @@ test "an officer strikes out a handover and then its request, and both stay in v
     with test_tabs {
   play(() => {
     _ = after_handover()
-    tab = invited("cy", :officer).0.open_tab("/collections/1?tab=correspondence")
+    tab = joined("cy", :officer).open_tab("/collections/1?tab=correspondence")
     expect not tab.is_visible("Strike out request no. 1")
     tab.click("Strike out the handover of 12 items on Sep 1, 2026 (request no. 1)")
     tab.click("Strike it out")
@@ -236,7 +236,7 @@ test "a handover that's sent twice counts once" with test_tabs {
 test "an officer is stopped once if another handover was recorded while they typed" with test_tabs {
   play(() => {
     (officer, ben) = after_handover()
-    tab = invited("cy", :officer).0.open_tab("/collections/1/requests/1/handover")
+    tab = joined("cy", :officer).open_tab("/collections/1/requests/1/handover")
     tab.type("Items handed over", "4")
     tab.type("Date", "2027-01-08")
     hand_over(officer, 4, dated: "2027-01-08")

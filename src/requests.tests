@@ -6,12 +6,12 @@ import ../share/book { Origin }
 import ../share/reply { Standing }
 import ../share/request { Stage }
 import ./collections { baskets }
+import ./helpers/accounts { joined }
 import ./institutions
 import ./leads
 import ./main { play }
 import ./notes
 import ./office { kell, new_office }
-import ./people { invited }
 import ./record_keeping { correcting, making }
 import ./replies { day, log_reply, reply_from, totals }
 import ./requests
@@ -81,7 +81,7 @@ test "only an officer asks, and for no more than is held and not yet asked for" 
 
 test "of two officers who ask for the same items at once, one does" {
   play(() => {
-    officers = [office_with_note().0, invited("cy", :officer).0]
+    officers = [office_with_note().0, joined("cy", :officer)]
     simulate(only: [], () => {
       answers = tasks.map_index(2, i => officers[i].post_call(asking_for(20)))
       expect answers.map(it => it.status()).sorted() == [200, 400]
@@ -245,7 +245,7 @@ test "an old record can't be corrected to fewer items than a handover needs" {
 
 test "of two officers who record one handover at once, one does, even if two would fit" {
   play(() => {
-    officers = [office_with_note().0, invited("cy", :officer).0]
+    officers = [office_with_note().0, joined("cy", :officer)]
     _ = officers[0].send(asking_for(20))
     (count, expected) = each((12, "18 / 12 / 10"), (4, "26 / 4 / 10"))
     recording =
@@ -319,7 +319,7 @@ test "striking out a refusal opens the request again, even if its items were ask
 
 test "what's struck out twice keeps who struck it first, and what isn't there can't be" {
   play(() => {
-    ((officer, ben), (cy, _)) = (after_handover(), invited("cy", :officer))
+    ((officer, ben), cy) = (after_handover(), joined("cy", :officer))
     for striker in [cy, officer] {
       striker.send(Server.requests.strike_event(1, 1, 1))
       striker.send(Server.requests.strike(1, 1))

@@ -4,8 +4,8 @@ import server/scenarios { TestClient, anonymous, kill, move_clock, start }
 import ../share/book { Origin }
 import ../share/reply { ReplyForm }
 import ../share/request { Asking, RequestVersion }
-import ./account { joined, signed_in }
 import ./collections { baskets }
+import ./helpers/accounts { joined, signed_in }
 import ./institutions { rename }
 import ./letters { LetterForm }
 import ./main { play }

@@ -4,15 +4,16 @@ import test_tabs { BrowserTab, css }
 import server/scenarios { anonymous, becomes_true, wait }
 import ../share/request { RequestVersion }
 import ./collections { balance }
+import ./helpers/accounts { id_of, joined }
+import ./letters
 import ./main { play }
+import ./notes
 import ./office { kell, new_office }
-import ./people { invited }
+import ./people
 import ./record_keeping { making }
 import ./replies { day }
-import ./search { baskets_and_masks, correct_kells_reply, secret, write_letter }
-import ./notes
 import ./requests
-import ./letters
+import ./search { baskets_and_masks, correct_kells_reply, secret, write_letter }
 
 with scenarios
 
@@ -225,12 +226,12 @@ test "a search for a note's words isn't printed, put in the address or left on t
 
 test "an officer who is made a researcher loses the notes from an open search" with test_tabs {
   play(() => {
-    ((officer, _), (deputy, deputy_id)) = (baskets_and_masks(), invited("deputy", :officer))
+    (officer, deputy) = (baskets_and_masks().0, joined("deputy", :officer))
     officer.send(Server.notes.add(1, secret))
     tab = deputy.open_tab("/")
     tab.type(box, "1904.17")
     expect tab.screen().contains("winter")
-    officer.send(Server.people.set_role(deputy_id, :researcher))
+    officer.send(Server.people.set_role(id_of(officer, "deputy"), :researcher))
     expect becomes_true(30s, () => tab.is_visible("4 entries match."))
     expect not tab.screen().contains("winter")
   })

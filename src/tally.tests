@@ -4,8 +4,8 @@ import test_tabs { BrowserTab, css }
 import server/scenarios { TestClient }
 import ../share/directory { NameIndex }
 import ../share/reply { ReplyForm }
-import ./account { joined, signed_in }
 import ./collections { add_baskets }
+import ./helpers/accounts { joined, signed_in }
 import ./loans { log_loan }
 import ./main { play }
 import ./record_keeping { correcting }

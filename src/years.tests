@@ -5,14 +5,14 @@ import server/scenarios { move_clock }
 import ../share/book { Origin }
 import ../share/directory { NameIndex }
 import ../share/reply { ReplyForm }
-import ./account { signed_in }
 import ./collections { baskets }
+import ./helpers/accounts { signed_in }
+import ./institutions
+import ./leads
 import ./main { play }
 import ./office { kell, new_office }
 import ./record_keeping { correcting }
 import ./replies { begin_reply, day, reply_from }
-import ./institutions
-import ./leads
 
 with scenarios
 
