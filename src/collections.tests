@@ -1,6 +1,7 @@
-import test_tabs { BrowserTab, css }
+import test_tabs { css }
 import server/scenarios { TestClient, anonymous }
 import ./helpers/accounts { joined, signed_in }
+import ./helpers/screens { balance }
 import ./letters { log_letter }
 import ./main { play }
 import ./notes
@@ -13,9 +14,6 @@ pub const baskets = Origin { title: "Baskets", count: 40, first_institution: "Ha
 
 // Enters a collection of 40 items, and returns its id.
 pub fn add_baskets(officer: TestClient) -> Int { officer.send(Server.collections.add(baskets)) }
-
-// What's returned, held and unexplained, and their total.
-pub fn balance(tab: BrowserTab) -> List<Text> { tab.texts(css(".balance dd")) }
 
 test "an officer enters a collection, and all of it starts out unexplained" with test_tabs {
   play(() => {

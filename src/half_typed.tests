@@ -2,21 +2,11 @@
 import random
 import test_tabs { BrowserTab, css }
 import server/scenarios { wait }
+import ./helpers/screens { TransferField, add_transfer, transfer_field }
 import ./main { play }
 import ./office { kell, new_office }
 
 with scenarios
-
-// A transfer's name, count or year.
-fn part(row: Int, column: Int) -> Text {
-  css("[aria-label='Transfer {row}'] > :nth-child({column}) input")
-}
-
-fn add_transfer(tab: BrowserTab, parts: [Text]) {
-  tab.click("Add items passed elsewhere")
-  row = tab.count(css(".transfer"))
-  for i, text in parts { tab.type(part(row, i + 1), text) }
-}
 
 // A press on what has just taken another button's place would be dropped, so this waits.
 fn remove_transfer(tab: BrowserTab, row: Int) {
@@ -27,7 +17,7 @@ fn remove_transfer(tab: BrowserTab, row: Int) {
 fn in_form(tab: BrowserTab) -> List<Text> {
   var texts: List<Text> = [tab.value("From")]
   for row in 1..=tab.count(css(".transfer")) {
-    for column in 1..=3 { texts.push(tab.value(part(row, column))) }
+    for field in TransferField.all { texts.push(tab.value(transfer_field(row, field))) }
   }
 
   texts.filter(it => not it.is_empty())
@@ -106,7 +96,7 @@ fn change_anything(tab: BrowserTab, edit rng: random.Rng, step: Int) {
     ["Gallery {20 + step}", "9{20 + step}", "17{20 + step}"]
   }
 
-  (row, column) = (1 + rng.below(max(rows, 1)), 1 + rng.below(3))
+  (row, column) = (1 + rng.below(max(rows, 1)), rng.below(3))
   match rng.below(if rows == 0 { 3 } else { 7 }) {
     0 | 1 => add_transfer(tab, parts[..rng.below(4)])
     2 => {
@@ -116,9 +106,9 @@ fn change_anything(tab: BrowserTab, edit rng: random.Rng, step: Int) {
       }
     }
     3 | 4 => remove_transfer(tab, row)
-    5 => tab.type(part(row, column), parts[column - 1])
+    5 => tab.type(transfer_field(row, TransferField.all[column]), parts[column])
     else => {
-      tab.type(part(row, 1), "kel")
+      tab.type(transfer_field(row, :to), "kel")
       tab.click(css("[role=option]", text: kell))
     }
   }

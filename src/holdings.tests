@@ -1,11 +1,12 @@
 // Each scene starts on 8 January 2027. Harlow holds 30 of the 40 Baskets, and passed 10 to Kell.
 import test_tabs { BrowserTab, css }
 import server/scenarios { TestClient, kill, start }
+import ./helpers/screens { rows }
 import ./holdings
 import ./leads
 import ./main { play }
 import ./office { busy_office, kell }
-import ./replies { log_reply, reply_from, rows }
+import ./replies { log_reply, reply_from }
 import ./requests {
   after_handover, answer, asking_for, correct_held, figures, hand_over, harlow, kell_id,
   office_with_note,

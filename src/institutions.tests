@@ -4,11 +4,12 @@ import ../share/book { Origin }
 import ../share/directory { NameIndex }
 import ./collections { add_baskets, baskets }
 import ./helpers/accounts { joined, signed_in }
+import ./helpers/screens { add_transfer, begin_reply, rows }
 import ./leads
 import ./letters { log_letter }
 import ./main { play }
 import ./office { busy_office, kell, orrin }
-import ./replies { begin_reply, log_reply, reply_from, rows }
+import ./replies { log_reply, reply_from }
 
 with scenarios
 
@@ -161,9 +162,7 @@ fn begin_form(tab: BrowserTab, form: Str) -> Text {
     "correction" => {
       tab.visit("/collections/1/replies/3")
       tab.type("How many", "25")
-      tab.click("Add items passed elsewhere")
-      tab.type(css("[aria-label='Transfer 2'] [role=combobox]"), kell)
-      tab.type(css("[aria-label='Transfer 2'] > :nth-child(2) input"), "1")
+      add_transfer(tab, [kell, "1"])
       "Save"
     }
     "letter" => {

@@ -5,10 +5,12 @@ import ../share/book { ReplyVersion }
 import ../share/reply { ReplyForm }
 import ./collections { add_baskets }
 import ./helpers/accounts { joined, signed_in }
+import ./helpers/calendar { day }
+import ./helpers/screens { rows }
 import ./letters { log_letter }
 import ./main { play }
 import ./office { bremer, busy_office }
-import ./replies { day, log_reply, reply_from, rows }
+import ./replies { log_reply, reply_from }
 
 with scenarios
 

@@ -6,12 +6,13 @@ import ../share/directory { Institution }
 import ./account
 import ./collections { add_baskets, baskets }
 import ./helpers/accounts { joined, signed_in }
+import ./helpers/calendar { day }
 import ./institutions { rename }
 import ./loans { log_loan }
 import ./main { play }
 import ./office { bremer, busy_office, harlow, orrin }
 import ./record_keeping { making }
-import ./replies { day, log_reply, reply_from }
+import ./replies { log_reply, reply_from }
 
 with scenarios
 

@@ -5,12 +5,13 @@ import test_tabs { BrowserTab, css }
 import server/scenarios { TestClient, kill, start, wait }
 import ../share/book { Origin, ReplyVersion }
 import ../share/reply { ReplyForm, Standing }
-import ./collections { add_baskets, balance, baskets }
+import ./collections { add_baskets, baskets }
 import ./helpers/accounts { joined, signed_in }
+import ./helpers/screens { balance, rows }
 import ./leads
 import ./main { play }
 import ./record_keeping { correcting, making }
-import ./replies { log_reply, reply_from, rows, totals }
+import ./replies { log_reply, reply_from, totals }
 
 with scenarios
 

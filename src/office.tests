@@ -1,12 +1,13 @@
 // An office partway through its work, for tests of whole screens and for screenshots. Every name in
 // it is made up.
 import calls { Edit }
-import server/scenarios { TestClient, move_clock }
+import server/scenarios { TestClient }
 import ../share/book { Origin }
 import ../share/reply { ReplyForm }
 import ./account
 import ./collections { add_baskets }
 import ./helpers/accounts { joined, signed_in }
+import ./helpers/calendar { set_date }
 import ./letters { log_letter }
 import ./replies { log_reply, reply_from }
 
@@ -89,7 +90,7 @@ fn trace_whitcomb(officer: TestClient, ann: TestClient) {
 // An office on 8 January 2027, with one collection: Baskets. Ben has logged that Harlow Museum
 // holds 30 of the 40, and passed 10 to Kell College. Returns the officer, Ann and Ben.
 pub fn new_office() -> (TestClient, TestClient, TestClient) {
-  move_clock(-(24h * 52))
+  set_date("2027-01-08")
   (officer, ann, ben) = (signed_in("officer"), joined("ann"), joined("ben"))
   reply = reply_from("Harlow Museum", held: 30, passed: [(kell, 10)], dated: "2026-03-01")
   log_reply(ben, add_baskets(officer), reply)

@@ -3,10 +3,12 @@
 // March 2026 holds 30, and passed 10 in 2904 to "Kell Colege", which was then renamed Kell College.
 import calls { Edit }
 import test_tabs { css }
-import server/scenarios { TestClient, kill, move_clock, start }
+import server/scenarios { TestClient, kill, start }
 import ../share/book { Origin }
-import ./collections { balance, baskets }
+import ./collections { baskets }
 import ./helpers/accounts { Leaving, accepts, id_of, invite, leave, people_listed, signed_in }
+import ./helpers/calendar { set_date }
+import ./helpers/screens { balance }
 import ./holdings { to_bring_home }
 import ./institutions { rename }
 import ./main { play_on }
@@ -123,7 +125,7 @@ const pats_link = "80d9b704982547452e5d99fa5e594b8n"
 test "an older invitation works until any officer is disabled or made a researcher" {
   (how, leaver) = (each(Leaving.disabled, :demoted), each("zoe", "officer", "ben"))
   play_saved(book_before_senders, _ => {
-    move_clock(-(24h * 50))  // A link lasts a week.
+    set_date("2027-01-10")  // A link lasts a week.
     officer = signed_in("successor")
     officer.send(Server.people.set_role(id_of(officer, "zoe"), :officer))
     officer.send(Server.people.set_disabled(id_of(officer, "zoe"), false))

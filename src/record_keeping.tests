@@ -5,11 +5,12 @@ import server/scenarios { wait }
 import ../share/book { ReplyVersion }
 import ../share/reply { ReplyForm, Standing }
 import ./account
-import ./collections { add_baskets, balance }
+import ./collections { add_baskets }
 import ./helpers/accounts { joined, signed_in }
+import ./helpers/screens { balance, rows }
 import ./main { play }
 import ./office { busy_office }
-import ./replies { log_reply, reply_from, rows, totals }
+import ./replies { log_reply, reply_from, totals }
 
 with scenarios
 

@@ -5,14 +5,15 @@ import test_tabs { css }
 import server/scenarios { TestClient, kill, move_clock, start, wait }
 import ../share/book { Origin }
 import ../share/directory { Institution }
-import ./collections { add_baskets, balance, baskets }
+import ./collections { add_baskets, baskets }
 import ./helpers/accounts { signed_in }
+import ./helpers/screens { balance, rows }
 import ./institutions { rename }
 import ./letters { log_letter }
 import ./main { play }
 import ./office { kell, new_office }
 import ./record_keeping { correcting, making }
-import ./replies { log_reply, reply_from, rows }
+import ./replies { log_reply, reply_from }
 
 with scenarios
 

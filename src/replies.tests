@@ -1,20 +1,19 @@
 import calls { Edit }
 import tasks
-import test_tabs { BrowserTab, css }
-import time
+import test_tabs { css }
 import server/scenarios { TestClient, becomes_true, kill, start, wait }
 import ../share/book { Origin }
 import ../share/reply { FiguresForm, TransferForm }
-import ./collections { add_baskets, balance, baskets }
+import ./collections { add_baskets, baskets }
 import ./helpers/accounts { joined, signed_in }
+import ./helpers/calendar { day }
+import ./helpers/screens { balance, begin_reply, rows }
 import ./letters { log_letter }
 import ./main { play }
 import ./office { new_office }
 import ./record_keeping { correcting }
 
 with scenarios
-
-pub fn day(text: Str) -> time.Date { time.Date.parse(text) else panic("not a date") }
 
 pub fn reply_from(
   from: Str,
@@ -191,20 +190,6 @@ test "a reply is saved once, even if the server crashes or its disk fails" {
 }
 
 // ## Through the page
-
-// Each row of a table, as one text.
-pub fn rows(tab: BrowserTab, table: Str = ".accounts") -> List<Text> {
-  columns = tab.count(css("{table} thead th"))
-  tab.texts(css("{table} tbody td")).chunks(columns).map(cells => cells.join(" | "))
-}
-
-pub fn begin_reply(tab: BrowserTab, from: Str, held: Str) {
-  tab.click("Log a reply")
-  tab.type("From", from)
-  tab.type("Date on the reply", "2027-03-01")
-  tab.type("What it says", "They checked the ledger.")
-  tab.type("Held there now", held)
-}
 
 test "the sum follows a reply as it's typed, and the book shows it afterward" with test_tabs {
   play(() => {

@@ -1,11 +1,12 @@
 // Requests and handovers, as people see and enter them.
 import test_tabs { BrowserTab, css }
 import server/scenarios { wait }
-import ./collections { balance }
+import ./collections
 import ./helpers/accounts { joined }
+import ./helpers/screens { balance, rows }
 import ./holdings { to_bring_home }
 import ./main { play }
-import ./replies { log_reply, reply_from, rows }
+import ./replies { log_reply, reply_from }
 import ./requests {
   after_handover, answer, asking_for, figures, hand_over, harlow, office_with_note,
 }

@@ -7,13 +7,14 @@ import ../share/reply { Standing }
 import ../share/request { Stage }
 import ./collections { baskets }
 import ./helpers/accounts { joined }
+import ./helpers/calendar { day }
 import ./institutions
 import ./leads
 import ./main { play }
 import ./notes
 import ./office { kell, new_office }
 import ./record_keeping { correcting, making }
-import ./replies { day, log_reply, reply_from, totals }
+import ./replies { log_reply, reply_from, totals }
 import ./requests
 
 with scenarios

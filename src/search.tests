@@ -1,18 +1,19 @@
 import calls { Edit, Seen }
 import random
-import server/scenarios { TestClient, anonymous, kill, move_clock, start }
+import server/scenarios { TestClient, anonymous, kill, start }
 import ../share/book { Origin }
 import ../share/reply { ReplyForm }
 import ../share/request { Asking, RequestVersion }
 import ./collections { baskets }
 import ./helpers/accounts { joined, signed_in }
+import ./helpers/calendar { day, set_date }
 import ./institutions { rename }
 import ./letters { LetterForm }
 import ./main { play }
 import ./notes
 import ./office { kell }
 import ./phrases { marked }
-import ./replies { day, log_reply, reply_from }
+import ./replies { log_reply, reply_from }
 import ./requests { as_it_is, harlow, harlow_id }
 import ./search
 
@@ -30,7 +31,7 @@ const on_the_shelf = "Our Völkerkunde shelf has a tag marked 1904.17."
 
 // A book with Baskets and Masks, on 9 January 2027. Returns the officer and Ben.
 pub fn baskets_and_masks() -> (TestClient, TestClient) {
-  move_clock(-(24h * 51))
+  set_date("2027-01-09")
   (officer, ben) = (signed_in("officer"), joined("ben"))
   for origin in [
     Origin { ..baskets, source: "Whitcomb's ledger, lot 1904.17" },

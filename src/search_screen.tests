@@ -3,15 +3,15 @@ import calls { Seen }
 import test_tabs { BrowserTab, css }
 import server/scenarios { anonymous, becomes_true, wait }
 import ../share/request { RequestVersion }
-import ./collections { balance }
 import ./helpers/accounts { id_of, joined }
+import ./helpers/calendar { day }
+import ./helpers/screens { balance }
 import ./letters
 import ./main { play }
 import ./notes
 import ./office { kell, new_office }
 import ./people
 import ./record_keeping { making }
-import ./replies { day }
 import ./requests
 import ./search { baskets_and_masks, correct_kells_reply, secret, write_letter }
 

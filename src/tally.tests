@@ -6,10 +6,11 @@ import ../share/directory { NameIndex }
 import ../share/reply { ReplyForm }
 import ./collections { add_baskets }
 import ./helpers/accounts { joined, signed_in }
+import ./helpers/screens { begin_reply }
 import ./loans { log_loan }
 import ./main { play }
 import ./record_keeping { correcting }
-import ./replies { begin_reply, log_reply, reply_from, totals }
+import ./replies { log_reply, reply_from, totals }
 import ./requests { after_handover, figures, the_handover }
 
 with scenarios

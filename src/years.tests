@@ -7,12 +7,14 @@ import ../share/directory { NameIndex }
 import ../share/reply { ReplyForm }
 import ./collections { baskets }
 import ./helpers/accounts { signed_in }
+import ./helpers/calendar { day, set_date }
+import ./helpers/screens { add_transfer, begin_reply, transfer_field }
 import ./institutions
 import ./leads
 import ./main { play }
 import ./office { kell, new_office }
 import ./record_keeping { correcting }
-import ./replies { begin_reply, day, reply_from }
+import ./replies { reply_from }
 
 with scenarios
 
@@ -61,9 +63,7 @@ test "a transfer's year can't be later than its reply's, even if that's set asid
 
 test "a collection may have a year as soon as that has begun anywhere" {
   play(() => {
-    // From about 09:00 UTC on 1 March 2027 to then on 31 December 2026. The new year begins at
-    // 10:00.
-    move_clock(-(24h * 60))
+    set_date("2026-12-31")  // It's about 09:00 UTC, and the new year begins at 10:00.
     (officer, adding) =
       (signed_in("officer"), Server.collections.add(Origin { ..baskets, year: 2027 }))
     expect officer.send(adding) fails e and e.field == "year"
@@ -92,16 +92,10 @@ test "a reply's form says which transfer's year is wrong, and keeps what was typ
     tab = new_office().1.open_tab("/collections/1")
     begin_reply(tab, kell, "0")
     tab.type("Date on the reply", "2026-12-01")
-    years: List<Text> = ["1931", "2027"]
-    for i, year in years {
-      tab.click("Add items passed elsewhere")
-      tab.type(css("[aria-label='Transfer {i + 1}'] [role=combobox]"), pell)
-      tab.type(css("[aria-label='Transfer {i + 1}'] > :nth-child(2) input"), "2")
-      tab.type(css("[aria-label='Transfer {i + 1}'] > :nth-child(3) input"), year)
-    }
-
+    add_transfer(tab, [pell, "2", "1931"])
+    add_transfer(tab, [pell, "2", "2027"])
     tab.click("Log the reply")
-    second_year = css("[aria-label='Transfer 2'] > :nth-child(3) input")
+    second_year = transfer_field(2, :year)
     expect tab.texts(css("[aria-label='Transfer 2'] .field-error"))
       == ["2027 is later than the reply's year, 2026."]
     expect tab.value(second_year) == "2027" and tab.is_focused(second_year)
