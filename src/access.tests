@@ -3,14 +3,13 @@ import server/access_test { Customer }
 import server/scenarios { anonymous }
 import server/two_worlds
 import ../share/book { Origin }
-import ./collections { baskets }
+import ./collections
 import ./helpers/accounts { id_of, joined, signed_in }
+import ./helpers/entries { asking_for, baskets, log_reply, reply_from }
 import ./main { play }
 import ./notes
 import ./office { busy_office }
 import ./people
-import ./replies { log_reply, reply_from }
-import ./requests { asking_for }
 import ./search
 
 // This finds each export by itself, and fails if a researcher can use one that isn't listed for

@@ -1,19 +1,13 @@
 import test_tabs { css }
-import server/scenarios { TestClient, anonymous }
+import server/scenarios { anonymous }
 import ./helpers/accounts { joined, signed_in }
+import ./helpers/entries { add_baskets, baskets, log_letter, log_reply, reply_from }
 import ./helpers/screens { balance }
-import ./letters { log_letter }
 import ./main { play }
 import ./notes
 import ./office { busy_office }
-import ./replies { log_reply, reply_from }
 
 with scenarios
-
-pub const baskets = Origin { title: "Baskets", count: 40, first_institution: "Harlow Museum" }
-
-// Enters a collection of 40 items, and returns its id.
-pub fn add_baskets(officer: TestClient) -> Int { officer.send(Server.collections.add(baskets)) }
 
 test "an officer enters a collection, and all of it starts out unexplained" with test_tabs {
   play(() => {

@@ -2,9 +2,10 @@
 import random
 import test_tabs { BrowserTab, css }
 import server/scenarios { wait }
+import ./helpers/entries { kell }
 import ./helpers/screens { TransferField, add_transfer, transfer_field }
 import ./main { play }
-import ./office { kell, new_office }
+import ./office { new_office }
 
 with scenarios
 

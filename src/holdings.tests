@@ -1,28 +1,18 @@
 // Each scene starts on 8 January 2027. Harlow holds 30 of the 40 Baskets, and passed 10 to Kell.
 import test_tabs { BrowserTab, css }
-import server/scenarios { TestClient, kill, start }
+import server/scenarios { kill, start }
+import ./helpers/entries {
+  answer, asking_for, hand_over, harlow, kell, kell_id, log_reply, reply_from, to_bring_home,
+  totals,
+}
 import ./helpers/screens { rows }
 import ./holdings
 import ./leads
 import ./main { play }
-import ./office { busy_office, kell }
-import ./replies { log_reply, reply_from }
-import ./requests {
-  after_handover, answer, asking_for, correct_held, figures, hand_over, harlow, kell_id,
-  office_with_note,
-}
+import ./office { busy_office }
+import ./requests { after_handover, correct_held, office_with_note }
 
 with scenarios
-
-// Each row's counts are those held, outstanding and not yet asked for.
-pub fn to_bring_home(reader: TestClient) -> List<Text> {
-  found = reader.send(Server.holdings.in_all())
-  expect reader.send(Server.holdings.in_collection(1)) == found.filter(it => it.collection == 1)
-  found.map(it => {
-    overdue = if it.requests.any(request => request.is_overdue) { ", overdue" } else { "" }
-    "{it.name}: {it.held}, {it.outstanding}, {it.not_asked_for}{overdue}"
-  })
-}
 
 fn badges(tab: BrowserTab) -> List<Text> { tab.texts(css(".collections .badge")) }
 
@@ -82,7 +72,7 @@ test "an overdue request comes first, and the card follows until every item is h
     _ = officer.send(asking_for(30, dated: "2026-12-21"))
     hand_over(officer, 10, dated: "2026-12-30")
     hand_over(officer, 30, dated: "2026-12-30", number: 3)
-    expect figures(ben) == "0 / 40 / 0"
+    expect totals(ben) == (40, 0, 0)
     expect to_bring_home(ben).is_empty() and ben.send(Server.leads.in_all()).is_empty()
     tab.reload()
     expect badges(tab) == ["Every item accounted for", "Every item home"]

@@ -1,22 +1,16 @@
 import test_tabs { BrowserTab, css }
-import server/scenarios { TestClient, wait }
+import server/scenarios { wait }
 import ../share/book { Origin }
 import ../share/directory { NameIndex }
-import ./collections { add_baskets, baskets }
+import ./collections
 import ./helpers/accounts { joined, signed_in }
+import ./helpers/entries { add_baskets, baskets, kell, log_letter, log_reply, rename, reply_from }
 import ./helpers/screens { add_transfer, begin_reply, rows }
 import ./leads
-import ./letters { log_letter }
 import ./main { play }
-import ./office { busy_office, kell, orrin }
-import ./replies { log_reply, reply_from }
+import ./office { busy_office, orrin }
 
 with scenarios
-
-pub fn rename(researcher: TestClient, id: Int, was: Str, now: Str) {
-  renaming = Edit.of(Institution { name: was }, Institution { name: now })
-  _ = researcher.send(Server.institutions.update(id, renaming))
-}
 
 test "two institutions can't share a name, however it's typed" {
   play(() => {

@@ -3,18 +3,16 @@ import test_tabs { BrowserTab, css }
 import server/scenarios { TestClient, wait }
 import ../share/book { ReplyVersion }
 import ../share/reply { ReplyForm }
-import ./collections { add_baskets }
 import ./helpers/accounts { joined, signed_in }
 import ./helpers/calendar { day }
+import ./helpers/entries { add_baskets, harlow, log_letter, log_reply, reply_from }
 import ./helpers/screens { rows }
-import ./letters { log_letter }
+import ./letters
 import ./main { play }
 import ./office { bremer, busy_office }
-import ./replies { log_reply, reply_from }
+import ./replies
 
 with scenarios
-
-const harlow = "Harlow Museum"
 
 fn progress(reader: TestClient) -> List<Progress> {
   reader.send(Server.leads.in_collection(1)).map(lead => lead.progress)

@@ -1,25 +1,17 @@
 import calls { Edit }
 import test_tabs { css }
-import server/scenarios { TestClient, wait }
+import server/scenarios { wait }
 import ../share/book { Origin }
 import ../share/directory { Institution }
 import ./account
-import ./collections { add_baskets, baskets }
+import ./collections
 import ./helpers/accounts { joined, signed_in }
-import ./helpers/calendar { day }
-import ./institutions { rename }
+import ./helpers/entries { add_baskets, baskets, log_letter, log_reply, making, rename, reply_from }
 import ./loans { log_loan }
 import ./main { play }
-import ./office { bremer, busy_office, harlow, orrin }
-import ./record_keeping { making }
-import ./replies { log_reply, reply_from }
+import ./office { bremer, busy_office, natural_history, orrin }
 
 with scenarios
-
-pub fn log_letter(researcher: TestClient, id: Int, to: Str, dated: Str) {
-  letter = LetterForm { to, dated: day(dated), text: "Dear colleagues, please check your records." }
-  researcher.send(Server.letters.log(id, letter))
-}
 
 test "a letter is drafted from the trail, and logged as it was edited" with test_tabs {
   play(() => {
@@ -147,7 +139,7 @@ test "a letter credits each sender with just what it sent" with test_tabs {
 test "a letter to a name that's typed says what that institution has to explain" with test_tabs {
   play(() => {
     tab = busy_office().1.open_tab("/collections/1/letter")
-    tab.type("To", harlow)
+    tab.type("To", natural_history)
     expect tab.value("Letter").contains("which leaves 12 items to account for")
   })
 }
@@ -177,7 +169,7 @@ test "a letter is drafted for whoever it's to, until its words are edited" with 
     }
 
     typed.type("Letter", "Have you looked in the attic?")
-    typed.type("To", harlow)
+    typed.type("To", natural_history)
     expect typed.value("Letter") == "Have you looked in the attic?"
   })
 }
@@ -194,7 +186,7 @@ test "nothing that's saved elsewhere changes the words of an open letter" with t
     match change {
       "reply" => log_reply(officer, 1, reply_from(orrin, held: 20, dated: "2027-02-20"))
       "strike" => officer.send(making(:struck, 5))
-      "sender" => rename(officer, 1, harlow, "Harlow Gallery")
+      "sender" => rename(officer, 1, natural_history, "Harlow Gallery")
       "addressee" => rename(officer, 4, orrin, "Orrin Museum")
       else => _ = ann.send(Server.account.rename(Edit.of("Ann Redfern", "Ann Tallis")))
     }

@@ -5,17 +5,17 @@ import test_tabs { BrowserTab, css }
 import server/scenarios { TestClient, kill, start, wait }
 import ../share/book { Origin, ReplyVersion }
 import ../share/reply { ReplyForm, Standing }
-import ./collections { add_baskets, baskets }
+import ./collections
 import ./helpers/accounts { joined, signed_in }
+import ./helpers/entries {
+  add_baskets, baskets, correcting, harlow, log_reply, making, reply_from, totals,
+}
 import ./helpers/screens { balance, rows }
 import ./leads
 import ./main { play }
-import ./record_keeping { correcting, making }
-import ./replies { log_reply, reply_from, totals }
+import ./replies
 
 with scenarios
-
-const harlow = "Harlow Museum"
 
 // Harlow holds 30 and lent 10 to Kell, which sent them back. Returns whoever logged that.
 pub fn log_loan() -> TestClient {
@@ -144,7 +144,7 @@ test "a loan and its return are counted together, and set aside together" {
     ann.send(making_all(:stands, each([1, 2], [2, 1])))
     kill()
     start([])
-    expect totals(ann, 1) == (0, 40, 0)
+    expect totals(ann) == (0, 40, 0)
     for number in 1..=2 {
       expect ann.send(making(:set_aside, number, revision: 1)) fails e
         and e.message.starts_with("Reply no. {3 - number} would no longer add up.")
@@ -289,7 +289,7 @@ test "a colleague's change to a selected reply stops the next press" with test_t
     if has_arrived { wait(15s) }
     if not is_selected_first { select_loan(tab) }
     tab.click("Count selected")
-    expect totals(ann, 1) == (0, 0, 40)
+    expect totals(ann) == (0, 0, 40)
     tab.click("Count selected")
     expect balance(tab) == ["0", "4", "36", "40"]
   })

@@ -1,7 +1,7 @@
 import test_tabs { css }
 import server/scenarios { becomes_true }
-import ./collections { add_baskets }
 import ./helpers/accounts { id_of, joined, signed_in }
+import ./helpers/entries { add_baskets }
 import ./main { play }
 import ./office { busy_office }
 import ./people

@@ -5,14 +5,12 @@ import server/scenarios { TestClient }
 import ../share/book { Origin }
 import ../share/reply { ReplyForm }
 import ./account
-import ./collections { add_baskets }
+import ./collections
 import ./helpers/accounts { joined, signed_in }
 import ./helpers/calendar { set_date }
-import ./letters { log_letter }
-import ./replies { log_reply, reply_from }
+import ./helpers/entries { add_baskets, harlow, kell, log_letter, log_reply, reply_from }
 
-pub const harlow = "Harlow Museum of Natural History"
-pub const kell = "Kell College"
+pub const natural_history = "Harlow Museum of Natural History"
 pub const orrin = "Orrin County Historical Society"
 pub const bremer = "Bremer Völkerkundemuseum"
 pub const tate = "Ashby & Tate, dealers"
@@ -48,7 +46,7 @@ fn trace_whitcomb(officer: TestClient, ann: TestClient) {
   id = officer.send(Server.collections.add(Origin {
     title: "The Whitcomb expedition",
     count: 214,
-    first_institution: harlow,
+    first_institution: natural_history,
     year: 1904,
     source: "Field ledger of E. Whitcomb, pages 31 to 48: baskets, tools and clothing, shipped in nine crates.",
   }))
@@ -57,7 +55,7 @@ fn trace_whitcomb(officer: TestClient, ann: TestClient) {
     (
       "Accession 1904.17 is in storage. Their exchange register shows three lots sent out between the wars.",
       reply_from(
-        harlow,
+        natural_history,
         held: 62,
         returned: 20,
         passed: [(kell, 70), (bremer, 30), (orrin, 20)],
@@ -92,7 +90,7 @@ fn trace_whitcomb(officer: TestClient, ann: TestClient) {
 pub fn new_office() -> (TestClient, TestClient, TestClient) {
   set_date("2027-01-08")
   (officer, ann, ben) = (signed_in("officer"), joined("ann"), joined("ben"))
-  reply = reply_from("Harlow Museum", held: 30, passed: [(kell, 10)], dated: "2026-03-01")
+  reply = reply_from(harlow, held: 30, passed: [(kell, 10)], dated: "2026-03-01")
   log_reply(ben, add_baskets(officer), reply)
   (officer, ann, ben)
 }

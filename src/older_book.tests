@@ -5,18 +5,17 @@ import calls { Edit }
 import test_tabs { css }
 import server/scenarios { TestClient, kill, start }
 import ../share/book { Origin }
-import ./collections { baskets }
+import ./collections
 import ./helpers/accounts { Leaving, accepts, id_of, invite, leave, people_listed, signed_in }
 import ./helpers/calendar { set_date }
+import ./helpers/entries {
+  asking_for, baskets, hand_over, kell, log_reply, rename, reply_from, to_bring_home, totals,
+}
 import ./helpers/screens { balance }
-import ./holdings { to_bring_home }
-import ./institutions { rename }
+import ./institutions
 import ./main { play_on }
 import ./notes
-import ./office { kell }
 import ./people
-import ./replies { log_reply, reply_from, totals }
-import ./requests { asking_for, figures, hand_over }
 
 with scenarios
 
@@ -39,7 +38,7 @@ fn play_saved(folder: [(Str, [u8])], scene: fn(TestClient)) {
 
 test "an older book opens with the same figures and no renamings, and records the next" {
   play_older(officer => {
-    expect totals(officer, 1) == (0, 30, 10)
+    expect totals(officer) == (0, 30, 10)
     expect officer.send(Server.collections.open(1)).renamings.is_empty()
     rename(officer, 2, kell, "Kell University")
     expect officer.send(Server.institutions.list()).map(it => it.former_names) == [[], [kell]]
@@ -86,7 +85,7 @@ const book_before_requests = embed "book_before_requests/"
 
 test "a book from before requests opens with the same figures, and nothing yet asked for" {
   play_saved(book_before_requests, officer => {
-    expect figures(officer) == "29 / 6 / 5"
+    expect totals(officer) == (6, 29, 5)
     expect officer.send(Server.collections.open(1)).requests.is_empty()
     expect to_bring_home(officer) == ["Harlow Museum: 22, 0, 22", "Kell College: 7, 0, 7"]
 
@@ -94,7 +93,7 @@ test "a book from before requests opens with the same figures, and nothing yet a
     hand_over(officer, 12)
     kill()
     start([])
-    expect figures(officer) == "17 / 18 / 5"
+    expect totals(officer) == (18, 17, 5)
   })
 }
 

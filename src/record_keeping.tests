@@ -1,28 +1,18 @@
 // Putting mistakes right, as people do it.
-import calls { Edit, ExportCall, Seen }
+import calls { Edit }
 import test_tabs { css }
 import server/scenarios { wait }
-import ../share/book { ReplyVersion }
-import ../share/reply { ReplyForm, Standing }
+import ../share/reply { Standing }
 import ./account
-import ./collections { add_baskets }
+import ./collections
 import ./helpers/accounts { joined, signed_in }
+import ./helpers/entries { add_baskets, correcting, harlow, log_reply, making, reply_from, totals }
 import ./helpers/screens { balance, rows }
 import ./main { play }
 import ./office { busy_office }
-import ./replies { log_reply, reply_from, totals }
+import ./replies
 
 with scenarios
-
-const harlow = "Harlow Museum"
-
-pub fn making(standing: Standing, number: Int, revision: Int = 0) -> ExportCall<()> {
-  Server.replies.set_standing(1, Seen.of(ReplyVersion { number, revision }), standing)
-}
-
-pub fn correcting(number: Int, was: ReplyForm, now: ReplyForm) -> ExportCall<ReplyForm> {
-  Server.replies.correct(1, number, Edit.of(was, now))
-}
 
 test "a transfer can't be taken back while a later reply depends on it" {
   play(() => {
@@ -51,7 +41,7 @@ test "only its author or the officer can change a reply" with test_tabs {
     expect bo.send(correcting(1, reply, reply_from(harlow))) fails e and e.kind is :forbidden
     expect officer.send(making(:struck, 2)) fails e and e.kind is :not_found
     officer.send(making(:struck, 1))
-    expect totals(ann, 1) == (0, 0, 40)
+    expect totals(ann) == (0, 0, 40)
   })
 }
 
@@ -63,7 +53,7 @@ test "a reply can't be changed from a screen that's out of date" {
     expect officer.send(making(:struck, 1)) fails e and e.code == "changed_elsewhere"
     expect officer.send(correcting(1, reply, reply_from(harlow, held: 6))) fails e
       and e.code == "changed_elsewhere"
-    expect totals(ann, 1) == (0, 15, 25)
+    expect totals(ann) == (0, 15, 25)
   })
 }
 

@@ -5,19 +5,17 @@ import test_tabs { css }
 import server/scenarios { TestClient, kill, move_clock, start, wait }
 import ../share/book { Origin }
 import ../share/directory { Institution }
-import ./collections { add_baskets, baskets }
 import ./helpers/accounts { signed_in }
+import ./helpers/entries {
+  add_baskets, baskets, correcting, harlow, kell, log_letter, log_reply, making, rename, reply_from,
+}
 import ./helpers/screens { balance, rows }
-import ./institutions { rename }
-import ./letters { log_letter }
+import ./institutions
+import ./letters
 import ./main { play }
-import ./office { kell, new_office }
-import ./record_keeping { correcting, making }
-import ./replies { log_reply, reply_from }
+import ./office { new_office }
 
 with scenarios
-
-const harlow = "Harlow Museum"
 
 // The renamings that a collection's Correspondence lists.
 fn listed_in(reader: TestClient, id: Int) -> List<Text> {

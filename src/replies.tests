@@ -1,42 +1,19 @@
 import calls { Edit }
 import tasks
 import test_tabs { css }
-import server/scenarios { TestClient, becomes_true, kill, start, wait }
+import server/scenarios { becomes_true, kill, start, wait }
 import ../share/book { Origin }
 import ../share/reply { FiguresForm, TransferForm }
-import ./collections { add_baskets, baskets }
 import ./helpers/accounts { joined, signed_in }
 import ./helpers/calendar { day }
+import ./helpers/entries {
+  add_baskets, baskets, correcting, log_letter, log_reply, reply_from, totals,
+}
 import ./helpers/screens { balance, begin_reply, rows }
-import ./letters { log_letter }
 import ./main { play }
 import ./office { new_office }
-import ./record_keeping { correcting }
 
 with scenarios
-
-pub fn reply_from(
-  from: Str,
-  held: Int = 0,
-  returned: Int = 0,
-  passed: [(Text, Int)] = [],
-  dated: Str = "2027-02-01",
-) -> ReplyForm {
-  transfers = passed.map(((to, count)) => TransferForm { to, count })
-  figures = FiguresForm { held, returned, transfers }
-  ReplyForm { from, dated: day(dated), gist: "They checked their records.", figures }
-}
-
-pub fn log_reply(researcher: TestClient, id: Int, reply: ReplyForm) {
-  _ = researcher.send(Server.replies.log(id, reply))
-}
-
-// What's returned, held and unexplained. The list and the book each work that out.
-pub fn totals(reader: TestClient, id: Int) -> (Int, Int, Int) {
-  listed = reader.send(Server.collections.list()).first_where(it => it.id == id) else never
-  expect listed.totals == reader.send(Server.collections.open(id)).trail().totals()
-  (listed.totals.returned, listed.totals.held, listed.totals.unexplained)
-}
 
 test "replies explain a collection's items, one institution after another" {
   play(() => {

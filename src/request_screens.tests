@@ -3,13 +3,12 @@ import test_tabs { BrowserTab, css }
 import server/scenarios { wait }
 import ./collections
 import ./helpers/accounts { joined }
-import ./helpers/screens { balance, rows }
-import ./holdings { to_bring_home }
-import ./main { play }
-import ./replies { log_reply, reply_from }
-import ./requests {
-  after_handover, answer, asking_for, figures, hand_over, harlow, office_with_note,
+import ./helpers/entries {
+  answer, asking_for, hand_over, harlow, log_reply, reply_from, to_bring_home, totals,
 }
+import ./helpers/screens { balance, rows }
+import ./main { play }
+import ./requests { after_handover, office_with_note }
 
 with scenarios
 
@@ -190,14 +189,14 @@ test "a handover that a reply has reported waits for its date, and then counts o
     tab.click(record_handover)
     tab.type("Items handed over", "12")
     tab.click("Record it")
-    expect figures(ben) == "18 / 12 / 10"
+    expect totals(ben) == (12, 18, 10)
     expect ben.send(Server.collections.open(1)).handovers.is_empty()
     expect tab.value("Date") == "" and tab.is_focused("Date")
     expect tab.is_visible("The day the items were handed over.")
 
     tab.type("Date", "2026-09-01")
     tab.click("Record it")
-    expect figures(ben) == "18 / 12 / 10"
+    expect totals(ben) == (12, 18, 10)
     expect ben.send(Server.collections.open(1)).handovers.map(it => "{it.dated}") == ["2026-09-01"]
     tab.click("Record outcome of request no. 1 about Baskets")
     expect tab.value("Date") == ""
@@ -230,7 +229,7 @@ test "a handover that's sent twice counts once" with test_tabs {
       expect tab.address() == "/collections/1"
     }
 
-    expect figures(ben) == "14 / 16 / 10"
+    expect totals(ben) == (16, 14, 10)
   })
 }
 
@@ -243,9 +242,9 @@ test "an officer is stopped once if another handover was recorded while they typ
     hand_over(officer, 4, dated: "2027-01-08")
     wait(10s)
     tab.click("Record it")
-    expect figures(ben) == "14 / 16 / 10" and tab.has_text(css("hgroup"), "4 outstanding.")
+    expect totals(ben) == (16, 14, 10) and tab.has_text(css("hgroup"), "4 outstanding.")
     wait(2s)
     tab.click("Record it")
-    expect figures(ben) == "10 / 20 / 10"
+    expect totals(ben) == (20, 10, 10)
   })
 }

@@ -1,27 +1,25 @@
 // Each scene starts on 8 January 2027. Harlow holds 30 of the 40 Baskets, and passed 10 to Kell.
-import calls { Edit, ExportCall }
+import calls { Edit }
 import tasks
 import server/scenarios { TestClient, kill, start }
 import ../share/book { Origin }
 import ../share/reply { Standing }
 import ../share/request { Stage }
-import ./collections { baskets }
 import ./helpers/accounts { joined }
 import ./helpers/calendar { day }
+import ./helpers/entries {
+  answer, as_it_is, asking_for, baskets, correcting, hand_over, harlow, kell, kell_id, log_reply,
+  making, reply_from, totals,
+}
 import ./institutions
 import ./leads
 import ./main { play }
 import ./notes
-import ./office { kell, new_office }
-import ./record_keeping { correcting, making }
-import ./replies { log_reply, reply_from, totals }
+import ./office { new_office }
+import ./replies
 import ./requests
 
 with scenarios
-
-pub const harlow = "Harlow Museum"
-pub const harlow_id = 1
-pub const kell_id = 2
 
 // Returns the officer and Ben.
 pub fn office_with_note() -> (TestClient, TestClient) {
@@ -30,32 +28,12 @@ pub fn office_with_note() -> (TestClient, TestClient) {
   (officer, ben)
 }
 
-pub fn asking_for(
-  count: Int,
-  from: Int = harlow_id,
-  dated: Str = "2026-06-01",
-  id: Int = 1,
-) -> ExportCall<Int> {
-  Server.requests.make(id, Asking {
-    institution: from,
-    count,
-    dated: day(dated),
-    text: "Please send them home.",
-  })
-}
-
-// What's held, returned and unexplained.
-pub fn figures(reader: TestClient, id: Int = 1) -> Text {
-  (returned, held, unexplained) = totals(reader, id)
-  "{held} / {returned} / {unexplained}"
-}
-
 test "a request is saved for everyone to read, and changes no figure and no lead" {
   play(() => {
     (officer, ben) = office_with_note()
     to_write = ben.send(Server.leads.in_all())
     expect officer.send(asking_for(20)) == 1
-    expect figures(ben) == "30 / 0 / 10" and ben.send(Server.leads.in_all()) == to_write
+    expect totals(ben) == (0, 30, 10) and ben.send(Server.leads.in_all()) == to_write
     expect ben.send(Server.collections.open(1)).requests
         .map(it => (it.asking.count, it.logged.name))
       == [(20, "Preservation Officer")]
@@ -92,28 +70,6 @@ test "of two officers who ask for the same items at once, one does" {
 
 // ## Outcomes and handovers
 
-pub fn as_it_is(reader: TestClient, id: Int, number: Int) -> Seen<RequestVersion> {
-  Seen.of(reader.send(Server.collections.open(id)).requests[number - 1].version())
-}
-
-pub fn hand_over(
-  sender: TestClient,
-  count: Int,
-  dated: Str = "2026-09-01",
-  number: Int = 1,
-  id: Int = 1,
-) {
-  sender.send(
-    Server.requests.record_handover(id, as_it_is(sender, id, number), count, day(dated), "")
-  )
-}
-
-pub fn answer(sender: TestClient, outcome: Outcome, dated: Str, number: Int = 1) {
-  sender.send(
-    Server.requests.record_outcome(1, as_it_is(sender, 1, number), outcome, day(dated), "")
-  )
-}
-
 // Harlow was asked for 20 on 1 June, and handed over 12 on 1 September. Returns the officer and
 // Ben.
 pub fn after_handover() -> (TestClient, TestClient) {
@@ -134,7 +90,7 @@ test "handovers count as returned, up to what was asked for, and last through a 
     (officer, ben) = after_handover()
     kill()
     start([])
-    expect figures(ben) == "18 / 12 / 10" and stages(ben) == [(:open, 8)]
+    expect totals(ben) == (12, 18, 10) and stages(ben) == [(:open, 8)]
     expect hand_over(officer, 9) fails e and e.message == "That's more than the 8 outstanding."
     for dated in ["2026-05-31", "2027-01-09"] {
       expect hand_over(officer, 1, dated: dated) fails e and e.field == "dated"
@@ -146,7 +102,7 @@ test "handovers count as returned, up to what was asked for, and last through a 
     hand_over(officer, 8, dated: each("2026-10-01", "2026-06-01"))
     kill()
     start([])
-    expect figures(ben) == "10 / 20 / 10" and stages(ben) == [(:handed_over, 0)]
+    expect totals(ben) == (20, 10, 10) and stages(ben) == [(:handed_over, 0)]
     expect answer(officer, :declined, "2026-11-01") fails e
       and e.message == "That request is no longer open."
   })
@@ -159,7 +115,7 @@ test "a request that's declined or withdrawn keeps its handovers, and takes noth
     answer(officer, :agreed, "2026-07-01")
     expect stages(ben) == [(:open, 8)]
     answer(officer, outcome, "2026-10-01")
-    expect figures(ben) == "18 / 12 / 10" and stages(ben) == [(stage, 0)]
+    expect totals(ben) == (12, 18, 10) and stages(ben) == [(stage, 0)]
     expect hand_over(officer, 1) fails e and e.message == "That request is no longer open."
     expect officer.send(asking_for(18)) == 2
   })
@@ -179,7 +135,7 @@ test "a later reply confirms a handover, whichever is entered first" {
       hand_over(officer, 12)
     }
 
-    expect figures(ben) == "18 / 12 / 10" and stages(ben) == [(:open, 8)]
+    expect totals(ben) == (12, 18, 10) and stages(ben) == [(:open, 8)]
   })
 }
 
@@ -187,7 +143,7 @@ test "a reply's further returns are new, and leave the request as it is" {
   play(() => {
     (_, ben) = after_handover()
     log_reply(ben, 1, reply_from(harlow, held: 15, returned: 15, dated: "2026-09-15"))
-    expect figures(ben) == "15 / 15 / 10" and stages(ben) == [(:open, 8)]
+    expect totals(ben) == (15, 15, 10) and stages(ben) == [(:open, 8)]
   })
 }
 
@@ -204,11 +160,11 @@ test "of a handover and a reply that ignores it, the one entered second is refus
       hand_over(officer, 12)
       expect log_reply(ben, 1, reply) fails e and e.message == refusal
       expect ben.send(Server.replies.log(1, reply, is_set_aside: true)) == 2
-      expect figures(ben) == "18 / 12 / 10"
+      expect totals(ben) == (12, 18, 10)
     } else {
       log_reply(ben, 1, reply)
       expect hand_over(officer, 12) fails e and e.message == refusal
-      expect figures(ben) == "30 / 0 / 10"
+      expect totals(ben) == (0, 30, 10)
     }
   })
 }
@@ -221,14 +177,14 @@ test "replies confirm a handover bit by bit, but not one that was written before
     log_reply(ben, id, reply_from(harlow, held: 20, dated: "2026-03-01"))
     _ = officer.send(asking_for(20, id: id))
     hand_over(officer, 12, id: id)
-    expect figures(ben, id: id) == "8 / 12 / 20"
+    expect totals(ben, id) == (12, 8, 20)
     for (returned, dated) in [(5, "2026-09-15"), (7, "2026-10-01")] {
       log_reply(ben, id, reply_from(harlow, held: 8, returned: returned, dated: dated))
-      expect figures(ben, id: id) == "8 / 12 / 20"
+      expect totals(ben, id) == (12, 8, 20)
     }
 
     log_reply(ben, id, reply_from(harlow, held: 20, returned: 3, dated: "2026-08-01"))
-    expect figures(ben, id: id) == "8 / 15 / 17" and figures(ben) == "30 / 0 / 10"
+    expect totals(ben, id) == (15, 8, 17) and totals(ben) == (0, 30, 10)
     expect ben.send(Server.institutions.list()).map(it => (it.held, it.returned))
       == [(38, 15), (0, 0)]
   })
@@ -248,12 +204,12 @@ test "of two officers who record one handover at once, one does, even if two wou
   play(() => {
     officers = [office_with_note().0, joined("cy", :officer)]
     _ = officers[0].send(asking_for(20))
-    (count, expected) = each((12, "18 / 12 / 10"), (4, "26 / 4 / 10"))
+    (count, expected) = each((12, (12, 18, 10)), (4, (4, 26, 10)))
     recording =
       Server.requests.record_handover(1, as_it_is(officers[0], 1, 1), count, day("2026-09-01"), "")
     simulate(only: [], () => {
       answers = tasks.map_index(2, i => officers[i].post_call(recording))
-      expect answers.count(it => it.status() == 200) == 1 and figures(officers[0]) == expected
+      expect answers.count(it => it.status() == 200) == 1 and totals(officers[0]) == expected
     })
   })
 }
@@ -268,7 +224,7 @@ test "a handover is saved once, even if the server crashes or its disk fails" {
     same_call.send(recording)
     kill()
     start([])
-    expect figures(ben) == "14 / 16 / 10"
+    expect totals(ben) == (16, 14, 10)
   })
 }
 
@@ -291,12 +247,12 @@ test "a reply that a handover rests on stays, until the handover is struck out" 
 
     expect correct_held(ben, 11) fails e and e.message.contains(the_handover)
     correct_held(ben, 12)
-    expect figures(ben) == "0 / 12 / 28" and stages(ben) == [(:open, 8)]
+    expect totals(ben) == (12, 0, 28) and stages(ben) == [(:open, 8)]
     expect officer.send(Server.requests.strike(1, 1)) fails e
       and e.message == "That request has a handover that stands. Strike that out first."
     expect ben.send(Server.requests.strike_event(1, 1, 1)) fails e and e.kind is :forbidden
     officer.send(Server.requests.strike_event(1, 1, 1))
-    expect figures(ben) == "12 / 0 / 28" and stages(ben) == [(:open, 20)]
+    expect totals(ben) == (0, 12, 28) and stages(ben) == [(:open, 20)]
     expect ben.send(Server.requests.strike(1, 1)) fails e and e.kind is :forbidden
     officer.send(Server.requests.strike(1, 1))
     expect stages(ben) == [(:struck, 0)]

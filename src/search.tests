@@ -4,24 +4,21 @@ import server/scenarios { TestClient, anonymous, kill, start }
 import ../share/book { Origin }
 import ../share/reply { ReplyForm }
 import ../share/request { Asking, RequestVersion }
-import ./collections { baskets }
+import ./collections
 import ./helpers/accounts { joined, signed_in }
 import ./helpers/calendar { day, set_date }
-import ./institutions { rename }
-import ./letters { LetterForm }
+import ./helpers/entries {
+  as_it_is, baskets, harlow, harlow_id, kell, log_letter, log_reply, rename, reply_from,
+}
 import ./main { play }
 import ./notes
-import ./office { kell }
 import ./phrases { marked }
-import ./replies { log_reply, reply_from }
-import ./requests { as_it_is, harlow, harlow_id }
+import ./replies
+import ./requests
 import ./search
+import ./letters
 
 with scenarios
-
-pub fn write_letter(writer: TestClient, id: Int, to: Str, dated: Str, text: Str) {
-  writer.send(Server.letters.log(id, LetterForm { to, dated: day(dated), text }))
-}
 
 fn kells_reply(gist: Str) -> ReplyForm {
   ReplyForm { from: kell, dated: day("2026-04-01"), gist, figures: none }
@@ -40,7 +37,7 @@ pub fn baskets_and_masks() -> (TestClient, TestClient) {
     _ = officer.send(Server.collections.add(origin))
   }
 
-  write_letter(ben, 1, harlow, "2026-02-01", "Do you hold lot 1904.17?")
+  log_letter(ben, 1, harlow, "2026-02-01", text: "Do you hold lot 1904.17?")
   log_reply(ben, 1, ReplyForm {
     ..reply_from(harlow, held: 30, passed: [(kell, 10)], dated: "2026-03-01"),
     gist: "Lot 1904.17 is in storage. Ten of 1904.17 went in exchange.",
@@ -118,7 +115,7 @@ test "all the matches are counted, and the first 50 are listed" {
   play(() => {
     (_, ben) = baskets_and_masks()
     for number in 1..=60 {
-      write_letter(ben, 2, kell, "2026-05-01", "Reminder {number}")
+      log_letter(ben, 2, kell, "2026-05-01", text: "Reminder {number}")
     }
 
     found = ben.send(Server.search.find("reminder"))
@@ -126,7 +123,7 @@ test "all the matches are counted, and the first 50 are listed" {
     expect found.hits.map(it => marked(it.excerpt))
       == List.filled_by(50, i => "[Reminder] {60 - i}")
 
-    write_letter(ben, 1, kell, "2026-05-01", "Last reminder")
+    log_letter(ben, 1, kell, "2026-05-01", text: "Last reminder")
     both = ben.send(Server.search.find("reminder"))
     expect both.count == 61 and both.hits[0].collection == 1 and both.hits[1..] == found.hits[..49]
   })
@@ -161,7 +158,7 @@ test "an edited note keeps its place and is found by its present words, and a de
   play(() => {
     (officer, ben) = baskets_and_masks()
     officer.send(Server.notes.add(1, secret))
-    write_letter(ben, 1, harlow, "2026-01-01", "May we visit this spring?")
+    log_letter(ben, 1, harlow, "2026-01-01", text: "May we visit this spring?")
     _ = officer.send(Server.notes.update(1, 1, Edit.of(secret, "Not in spring.")))
     _ = officer.send(Server.notes.update(1, 1, Edit.of("Not in spring.", "Never in spring.")))
     expect officer.send(Server.notes.find("winter")).count == 0
@@ -188,7 +185,7 @@ fn add_any(
   requests_made = earlier.count(it => it is :request(_))
   match rng.below(if requests_made == 0 { 4 } else { 6 }) {
     0 => {
-      write_letter(officer, id, harlow, "{dated}", text)
+      log_letter(officer, id, harlow, "{dated}", text: text)
       :letter(earlier.count(it => it is :letter(_)) + 1)
     }
     1 => {

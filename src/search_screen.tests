@@ -5,15 +5,15 @@ import server/scenarios { anonymous, becomes_true, wait }
 import ../share/request { RequestVersion }
 import ./helpers/accounts { id_of, joined }
 import ./helpers/calendar { day }
+import ./helpers/entries { kell, log_letter, making }
 import ./helpers/screens { balance }
 import ./letters
 import ./main { play }
 import ./notes
-import ./office { kell, new_office }
+import ./office { new_office }
 import ./people
-import ./record_keeping { making }
 import ./requests
-import ./search { baskets_and_masks, correct_kells_reply, secret, write_letter }
+import ./search { baskets_and_masks, correct_kells_reply, secret }
 
 with scenarios
 
@@ -70,7 +70,7 @@ test "a pasted letter is found by its words as they're typed, and shown as it wa
   play(() => {
     (_, _, ben) = new_office()
     pasted = "Whitcomb’s “cata\u{ad}logue” has accession\nnumber 88–12,  lot\u{a0}1904.99."
-    write_letter(ben, 1, kell, "2026-05-01", pasted)
+    log_letter(ben, 1, kell, "2026-05-01", text: pasted)
     tab = ben.open_tab("/")
     for typed in [
       "\"catalogue\"", "accession number", "88-12, lot 1904.99", "has   accession", "Whitcomb's",
@@ -92,7 +92,7 @@ test "a pasted letter is found by its words as they're typed, and shown as it wa
 test "a pasted phrase finds typed words, but accents have to match" with test_tabs {
   play(() => {
     (_, _, ben) = new_office()
-    write_letter(ben, 1, kell, "2026-05-01", "The curator's Völkerkunde list")
+    log_letter(ben, 1, kell, "2026-05-01", text: "The curator's Völkerkunde list")
     tab = ben.open_tab("/")
     tab.type(box, "curator’s")
     expect tab.texts(css("mark")) == ["curator's"]
@@ -130,7 +130,7 @@ test "of 60 results, the first 50 are listed" with test_tabs {
   play(() => {
     (_, ben) = baskets_and_masks()
     for number in 1..=60 {
-      write_letter(ben, 2, kell, "2026-05-01", "Reminder {number}")
+      log_letter(ben, 2, kell, "2026-05-01", text: "Reminder {number}")
     }
 
     tab = ben.open_tab("/")

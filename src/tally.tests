@@ -4,18 +4,16 @@ import test_tabs { BrowserTab, css }
 import server/scenarios { TestClient }
 import ../share/directory { NameIndex }
 import ../share/reply { ReplyForm }
-import ./collections { add_baskets }
+import ./collections
 import ./helpers/accounts { joined, signed_in }
+import ./helpers/entries { add_baskets, correcting, harlow, log_reply, reply_from, totals }
 import ./helpers/screens { begin_reply }
 import ./loans { log_loan }
 import ./main { play }
-import ./record_keeping { correcting }
-import ./replies { log_reply, reply_from, totals }
-import ./requests { after_handover, figures, the_handover }
+import ./replies
+import ./requests { after_handover, the_handover }
 
 with scenarios
-
-const harlow = "Harlow Museum"
 
 fn verdict(tab: BrowserTab) -> Text { tab.texts(css(".tally .alert")).join(" / ") }
 
@@ -85,7 +83,7 @@ test "the sum counts a handover once, and warns of a reply that doesn't fit with
     tab.click("Set it aside")
     tab.click("Log the reply")
     expect tab.has_text(css(".danger .set-aside"), the_handover)
-    expect figures(ben) == "18 / 12 / 10"
+    expect totals(ben) == (12, 18, 10)
   })
 }
 

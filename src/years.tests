@@ -5,16 +5,16 @@ import server/scenarios { move_clock }
 import ../share/book { Origin }
 import ../share/directory { NameIndex }
 import ../share/reply { ReplyForm }
-import ./collections { baskets }
+import ./collections
 import ./helpers/accounts { signed_in }
 import ./helpers/calendar { day, set_date }
+import ./helpers/entries { baskets, correcting, kell, reply_from }
 import ./helpers/screens { add_transfer, begin_reply, transfer_field }
 import ./institutions
 import ./leads
 import ./main { play }
-import ./office { kell, new_office }
-import ./record_keeping { correcting }
-import ./replies { reply_from }
+import ./office { new_office }
+import ./replies
 
 with scenarios
 
