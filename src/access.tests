@@ -5,10 +5,11 @@ import server/two_worlds
 import ../share/book { Origin }
 import ./collections
 import ./helpers/accounts { id_of, joined, signed_in }
+import ./helpers/busy_office { busy_office }
 import ./helpers/entries { asking_for, baskets, log_reply, reply_from }
+import ./helpers/small_books { winter_note }
 import ./main { play }
 import ./notes
-import ./office { busy_office }
 import ./people
 import ./search
 
@@ -43,7 +44,7 @@ test "nothing that a researcher reads or does tells them that there's a cultural
   two_worlds.run(play, worlds => {
     (officer, ann) = busy_office()
     _ = worlds.secretly(owner: officer, outsiders: [ann, anonymous()], () => {
-      officer.post_call(Server.notes.add(1, "These are only handled in winter."))
+      officer.post_call(Server.notes.add(1, winter_note))
     })
 
     _ = ann.post_call(Server.search.find("winter"))

@@ -1,11 +1,11 @@
 import test_tabs { css }
 import server/scenarios { anonymous }
 import ./helpers/accounts { joined, signed_in }
+import ./helpers/busy_office { busy_office }
 import ./helpers/entries { add_baskets, baskets, log_letter, log_reply, reply_from }
 import ./helpers/screens { balance }
 import ./main { play }
 import ./notes
-import ./office { busy_office }
 
 with scenarios
 

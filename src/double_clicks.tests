@@ -1,8 +1,8 @@
 // A button that takes a row away or changes it leaves another button under the pointer.
 import test_tabs { BrowserTab }
 import server/scenarios
+import ./helpers/busy_office { busy_office }
 import ./main { play }
-import ./office { busy_office }
 import ./people
 
 with scenarios

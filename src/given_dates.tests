@@ -2,9 +2,9 @@
 // So its form mustn't supply one. A letter or a request is different, since it's written there.
 import test_tabs { BrowserTab }
 import server/scenarios { TestClient }
-import ./main { play }
-import ./requests { after_handover }
 import ./collections
+import ./helpers/small_books { after_handover }
+import ./main { play }
 
 with scenarios
 

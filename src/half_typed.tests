@@ -4,8 +4,8 @@ import test_tabs { BrowserTab, css }
 import server/scenarios { wait }
 import ./helpers/entries { kell }
 import ./helpers/screens { TransferField, add_transfer, transfer_field }
+import ./helpers/small_books { new_office }
 import ./main { play }
-import ./office { new_office }
 
 with scenarios
 

@@ -1,16 +1,17 @@
 // Each scene starts on 8 January 2027. Harlow holds 30 of the 40 Baskets, and passed 10 to Kell.
 import test_tabs { BrowserTab, css }
 import server/scenarios { kill, start }
+import ./helpers/busy_office { busy_office }
 import ./helpers/entries {
   answer, asking_for, hand_over, harlow, kell, kell_id, log_reply, reply_from, to_bring_home,
   totals,
 }
 import ./helpers/screens { rows }
+import ./helpers/small_books { after_handover, correct_held, office_with_note }
 import ./holdings
 import ./leads
 import ./main { play }
-import ./office { busy_office }
-import ./requests { after_handover, correct_held, office_with_note }
+import ./requests
 
 with scenarios
 

@@ -4,11 +4,11 @@ import ../share/book { Origin }
 import ../share/directory { NameIndex }
 import ./collections
 import ./helpers/accounts { joined, signed_in }
+import ./helpers/busy_office { busy_office, orrin }
 import ./helpers/entries { add_baskets, baskets, kell, log_letter, log_reply, rename, reply_from }
 import ./helpers/screens { add_transfer, begin_reply, rows }
 import ./leads
 import ./main { play }
-import ./office { busy_office, orrin }
 
 with scenarios
 

@@ -4,12 +4,12 @@ import server/scenarios { TestClient, wait }
 import ../share/book { ReplyVersion }
 import ../share/reply { ReplyForm }
 import ./helpers/accounts { joined, signed_in }
+import ./helpers/busy_office { bremer, busy_office }
 import ./helpers/calendar { day }
 import ./helpers/entries { add_baskets, harlow, log_letter, log_reply, reply_from }
 import ./helpers/screens { rows }
 import ./letters
 import ./main { play }
-import ./office { bremer, busy_office }
 import ./replies
 
 with scenarios

@@ -6,10 +6,10 @@ import ../share/directory { Institution }
 import ./account
 import ./collections
 import ./helpers/accounts { joined, signed_in }
+import ./helpers/busy_office { bremer, busy_office, natural_history, orrin }
 import ./helpers/entries { add_baskets, baskets, log_letter, log_reply, making, rename, reply_from }
-import ./loans { log_loan }
+import ./helpers/small_books { log_loan }
 import ./main { play }
-import ./office { bremer, busy_office, natural_history, orrin }
 
 with scenarios
 

@@ -11,19 +11,12 @@ import ./helpers/entries {
   add_baskets, baskets, correcting, harlow, log_reply, making, reply_from, totals,
 }
 import ./helpers/screens { balance, rows }
+import ./helpers/small_books { log_loan }
 import ./leads
 import ./main { play }
 import ./replies
 
 with scenarios
-
-// Harlow holds 30 and lent 10 to Kell, which sent them back. Returns whoever logged that.
-pub fn log_loan() -> TestClient {
-  (ann, id) = (joined("ann"), add_baskets(signed_in("officer")))
-  log_reply(ann, id, reply_from(harlow, held: 30, passed: [("Kell", 10)]))
-  log_reply(ann, id, reply_from("Kell", passed: [(harlow, 10)]))
-  ann
-}
 
 fn correct_loan(ann: TestClient, held: Int, passed: [(Text, Int)] = [("Kell", 10)]) {
   was = reply_from(harlow, held: 30, passed: [("Kell", 10)])

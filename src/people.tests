@@ -2,7 +2,9 @@ import calls { Edit }
 import tasks
 import test_tabs { open_tab }
 import server/scenarios { checkpoint, kill, start }
+import ./collections
 import ./helpers/accounts { accepts, id_of, joined, mailed_code, signed_in }
+import ./helpers/busy_office { busy_office }
 import ./main { play }
 import ./people
 
@@ -59,6 +61,14 @@ test "a name that's taken is refused, unless it's one's own" with scenarios {
     officer.send(Server.people.invite("Bo", "bo@example.com", :officer))
     expect officer.send(Server.people.list()).map(it => it.name)
       == ["Preservation Officer", "Ann", "Bo"]
+  })
+}
+
+test "a researcher can't have the book say that the officer logged their replies" with scenarios {
+  play(() => {
+    (officer, ann) = busy_office()
+    _ = ann.post_call(Server.account.rename(Edit.of("Ann Redfern", "Marie Tallis")))
+    expect officer.send(Server.collections.open(1)).replies[0].logged.name == "Ann Redfern"
   })
 }
 

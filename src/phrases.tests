@@ -1,7 +1,5 @@
 import random
-
-// Puts the match in brackets.
-pub fn marked(it: Excerpt) -> Text { "{it.before}[{it.matched}]{it.after}" }
+import ./helpers/entries { marked }
 
 fn found(typed: Str, text: Str) -> Text? { Phrase(typed).excerpt(text).map(marked) }
 

@@ -10,10 +10,10 @@ import ./helpers/entries {
   add_baskets, baskets, correcting, harlow, kell, log_letter, log_reply, making, rename, reply_from,
 }
 import ./helpers/screens { balance, rows }
+import ./helpers/small_books { new_office }
 import ./institutions
 import ./letters
 import ./main { play }
-import ./office { new_office }
 
 with scenarios
 

@@ -10,8 +10,8 @@ import ./helpers/entries {
   add_baskets, baskets, correcting, log_letter, log_reply, reply_from, totals,
 }
 import ./helpers/screens { balance, begin_reply, rows }
+import ./helpers/small_books { new_office }
 import ./main { play }
-import ./office { new_office }
 
 with scenarios
 

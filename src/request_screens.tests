@@ -7,8 +7,8 @@ import ./helpers/entries {
   answer, asking_for, hand_over, harlow, log_reply, reply_from, to_bring_home, totals,
 }
 import ./helpers/screens { balance, rows }
+import ./helpers/small_books { after_handover, office_with_note }
 import ./main { play }
-import ./requests { after_handover, office_with_note }
 
 with scenarios
 

@@ -8,25 +8,17 @@ import ../share/request { Stage }
 import ./helpers/accounts { joined }
 import ./helpers/calendar { day }
 import ./helpers/entries {
-  answer, as_it_is, asking_for, baskets, correcting, hand_over, harlow, kell, kell_id, log_reply,
-  making, reply_from, totals,
+  answer, as_it_is, asking_for, baskets, hand_over, harlow, kell_id, log_reply, making, reply_from,
+  totals,
 }
+import ./helpers/small_books { after_handover, correct_held, office_with_note, the_handover }
 import ./institutions
 import ./leads
 import ./main { play }
-import ./notes
-import ./office { new_office }
 import ./replies
 import ./requests
 
 with scenarios
-
-// Returns the officer and Ben.
-pub fn office_with_note() -> (TestClient, TestClient) {
-  (officer, _, ben) = new_office()
-  officer.send(Server.notes.add(1, "These are only handled in winter."))
-  (officer, ben)
-}
 
 test "a request is saved for everyone to read, and changes no figure and no lead" {
   play(() => {
@@ -69,15 +61,6 @@ test "of two officers who ask for the same items at once, one does" {
 }
 
 // ## Outcomes and handovers
-
-// Harlow was asked for 20 on 1 June, and handed over 12 on 1 September. Returns the officer and
-// Ben.
-pub fn after_handover() -> (TestClient, TestClient) {
-  (officer, ben) = office_with_note()
-  _ = officer.send(asking_for(20))
-  hand_over(officer, 12)
-  (officer, ben)
-}
 
 // Each request's stage, and what's outstanding on it.
 fn stages(reader: TestClient) -> List<(Stage, Int)> {
@@ -146,8 +129,6 @@ test "a reply's further returns are new, and leave the request as it is" {
     expect totals(ben) == (15, 15, 10) and stages(ben) == [(:open, 8)]
   })
 }
-
-pub const the_handover = "the handover of 12 on 2026-09-01 (request no. 1)"
 
 test "of a handover and a reply that ignores it, the one entered second is refused" {
   play(() => {
@@ -229,14 +210,6 @@ test "a handover is saved once, even if the server crashes or its disk fails" {
 }
 
 // ## Mistakes
-
-// Ben corrects how many reply no. 1 says are held.
-pub fn correct_held(ben: TestClient, held: Int) {
-  [was, now] = [30, held].map(
-    it => reply_from(harlow, held: it, passed: [(kell, 10)], dated: "2026-03-01")
-  ) else never
-  _ = ben.send(correcting(1, was, now))
-}
 
 test "a reply that a handover rests on stays, until the handover is struck out" {
   play(() => {

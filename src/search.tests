@@ -3,60 +3,22 @@ import random
 import server/scenarios { TestClient, anonymous, kill, start }
 import ../share/book { Origin }
 import ../share/reply { ReplyForm }
-import ../share/request { Asking, RequestVersion }
+import ../share/request { Asking }
 import ./collections
 import ./helpers/accounts { joined, signed_in }
-import ./helpers/calendar { day, set_date }
+import ./helpers/calendar { day }
 import ./helpers/entries {
-  as_it_is, baskets, harlow, harlow_id, kell, log_letter, log_reply, rename, reply_from,
+  as_it_is, baskets, harlow, harlow_id, kell, log_letter, log_reply, marked, rename, reply_from,
 }
+import ./helpers/small_books { baskets_and_masks, correct_kells_reply, lot_note }
+import ./letters
 import ./main { play }
 import ./notes
-import ./phrases { marked }
 import ./replies
 import ./requests
 import ./search
-import ./letters
 
 with scenarios
-
-fn kells_reply(gist: Str) -> ReplyForm {
-  ReplyForm { from: kell, dated: day("2026-04-01"), gist, figures: none }
-}
-
-const on_the_shelf = "Our Völkerkunde shelf has a tag marked 1904.17."
-
-// A book with Baskets and Masks, on 9 January 2027. Returns the officer and Ben.
-pub fn baskets_and_masks() -> (TestClient, TestClient) {
-  set_date("2027-01-09")
-  (officer, ben) = (signed_in("officer"), joined("ben"))
-  for origin in [
-    Origin { ..baskets, source: "Whitcomb's ledger, lot 1904.17" },
-    Origin { title: "Masks", count: 10, first_institution: kell },
-  ] {
-    _ = officer.send(Server.collections.add(origin))
-  }
-
-  log_letter(ben, 1, harlow, "2026-02-01", text: "Do you hold lot 1904.17?")
-  log_reply(ben, 1, ReplyForm {
-    ..reply_from(harlow, held: 30, passed: [(kell, 10)], dated: "2026-03-01"),
-    gist: "Lot 1904.17 is in storage. Ten of 1904.17 went in exchange.",
-  })
-
-  text = "Please send twenty baskets home."
-  asking = Asking { institution: harlow_id, count: 20, dated: day("2026-06-01"), text }
-  seen =
-    Seen.of(RequestVersion { number: officer.send(Server.requests.make(1, asking)), revision: 0 })
-  officer.send(
-    Server.requests.record_handover(1, seen, 12, day("2026-09-01"), "Two crates, by courier.")
-  )
-  log_reply(ben, 2, kells_reply(on_the_shelf))
-  (officer, ben)
-}
-
-pub fn correct_kells_reply(ben: TestClient, gist: Str) {
-  _ = ben.send(Server.replies.correct(2, 1, Edit.of(kells_reply(on_the_shelf), kells_reply(gist))))
-}
 
 fn hits(reader: TestClient, typed: Str) -> List<Hit> {
   found = reader.send(Server.search.find(typed))
@@ -138,13 +100,11 @@ test "a visitor's search is refused" {
 
 // ## Cultural notes
 
-pub const secret = "Lot 1904.17 is only handled in winter."
-
 test "only an officer's search lists or counts a note" {
   play(() => {
     (officer, ben) = baskets_and_masks()
     without = ["1904.17", "winter"].map(typed => ben.send(Server.search.find(typed)))
-    officer.send(Server.notes.add(1, secret))
+    officer.send(Server.notes.add(1, lot_note))
     expect ["1904.17", "winter"].map(typed => ben.send(Server.search.find(typed))) == without
     expect ben.send(Server.notes.find("winter")) fails e and e.kind is :forbidden
     expect anonymous().send(Server.notes.find("winter")) fails e and e.kind is :signed_out
@@ -157,9 +117,9 @@ test "only an officer's search lists or counts a note" {
 test "an edited note keeps its place and is found by its present words, and a deleted one isn't" {
   play(() => {
     (officer, ben) = baskets_and_masks()
-    officer.send(Server.notes.add(1, secret))
+    officer.send(Server.notes.add(1, lot_note))
     log_letter(ben, 1, harlow, "2026-01-01", text: "May we visit this spring?")
-    _ = officer.send(Server.notes.update(1, 1, Edit.of(secret, "Not in spring.")))
+    _ = officer.send(Server.notes.update(1, 1, Edit.of(lot_note, "Not in spring.")))
     _ = officer.send(Server.notes.update(1, 1, Edit.of("Not in spring.", "Never in spring.")))
     expect officer.send(Server.notes.find("winter")).count == 0
     expect officer.send(Server.notes.find("spring")).hits.map(it => it.place)

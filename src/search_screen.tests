@@ -7,13 +7,13 @@ import ./helpers/accounts { id_of, joined }
 import ./helpers/calendar { day }
 import ./helpers/entries { kell, log_letter, making }
 import ./helpers/screens { balance }
+import ./helpers/small_books { baskets_and_masks, correct_kells_reply, lot_note, new_office }
 import ./letters
 import ./main { play }
 import ./notes
-import ./office { new_office }
 import ./people
 import ./requests
-import ./search { baskets_and_masks, correct_kells_reply, secret }
+import ./search
 
 with scenarios
 
@@ -184,15 +184,15 @@ test "in an outage, an earlier phrase's results aren't shown for a new one" with
 test "an officer finds a note, and a researcher is sent nothing of it" with test_tabs {
   play(() => {
     (officer, ben) = baskets_and_masks()
-    officer.send(Server.notes.add(1, secret))
+    officer.send(Server.notes.add(1, lot_note))
     (hers, his) = (officer.open_tab("/"), ben.open_tab("/", browser: "ben's"))
     his.type(box, "1904.17")
     expect his.is_visible("4 entries match.") and not his.received_text().contains("winter")
     hers.type(box, "1904.17")
     expect hers.is_visible("5 entries match.")
-    expect results(hers)[1] == "Baskets: Cultural note {secret}"
+    expect results(hers)[1] == "Baskets: Cultural note {lot_note}"
     hers.click("Baskets: Cultural note")
-    expect open_part(hers) == ["Cultural notes"] and hers.is_visible(secret)
+    expect open_part(hers) == ["Cultural notes"] and hers.is_visible(lot_note)
   })
 }
 
@@ -211,7 +211,7 @@ test "a search for a note's words isn't printed, put in the address or left on t
     with test_tabs {
   play(() => {
     (officer, _) = baskets_and_masks()
-    officer.send(Server.notes.add(1, secret))
+    officer.send(Server.notes.add(1, lot_note))
     tab = officer.open_tab("/")
     tab.type(box, "1904.17 is")
     tab.set_printing(true)
@@ -227,7 +227,7 @@ test "a search for a note's words isn't printed, put in the address or left on t
 test "an officer who is made a researcher loses the notes from an open search" with test_tabs {
   play(() => {
     (officer, deputy) = (baskets_and_masks().0, joined("deputy", :officer))
-    officer.send(Server.notes.add(1, secret))
+    officer.send(Server.notes.add(1, lot_note))
     tab = deputy.open_tab("/")
     tab.type(box, "1904.17")
     expect tab.screen().contains("winter")

@@ -8,10 +8,9 @@ import ./collections
 import ./helpers/accounts { joined, signed_in }
 import ./helpers/entries { add_baskets, correcting, harlow, log_reply, reply_from, totals }
 import ./helpers/screens { begin_reply }
-import ./loans { log_loan }
+import ./helpers/small_books { after_handover, log_loan, the_handover }
 import ./main { play }
 import ./replies
-import ./requests { after_handover, the_handover }
 
 with scenarios
 

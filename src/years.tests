@@ -10,10 +10,10 @@ import ./helpers/accounts { signed_in }
 import ./helpers/calendar { day, set_date }
 import ./helpers/entries { baskets, correcting, kell, reply_from }
 import ./helpers/screens { add_transfer, begin_reply, transfer_field }
+import ./helpers/small_books { new_office }
 import ./institutions
 import ./leads
 import ./main { play }
-import ./office { new_office }
 import ./replies
 
 with scenarios

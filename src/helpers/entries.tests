@@ -10,6 +10,7 @@ import ../collections
 import ../holdings
 import ../institutions
 import ../letters { LetterForm }
+import ../phrases { Excerpt }
 import ../replies
 import ../requests
 import ./calendar { day }
@@ -126,3 +127,8 @@ pub fn to_bring_home(reader: TestClient) -> List<Text> {
     "{it.name}: {it.held}, {it.outstanding}, {it.not_asked_for}{overdue}"
   })
 }
+
+// ## Searches
+
+// Puts the match in brackets.
+pub fn marked(it: Excerpt) -> Text { "{it.before}[{it.matched}]{it.after}" }

@@ -2,13 +2,12 @@
 // it is made up.
 import calls { Edit }
 import server/scenarios { TestClient }
-import ../share/book { Origin }
-import ../share/reply { ReplyForm }
-import ./account
-import ./collections
-import ./helpers/accounts { joined, signed_in }
-import ./helpers/calendar { set_date }
-import ./helpers/entries { add_baskets, harlow, kell, log_letter, log_reply, reply_from }
+import ../../share/book { Origin }
+import ../../share/reply { ReplyForm }
+import ../account
+import ../collections
+import ./accounts { joined, signed_in }
+import ./entries { kell, log_letter, log_reply, reply_from }
 
 pub const natural_history = "Harlow Museum of Natural History"
 pub const orrin = "Orrin County Historical Society"
@@ -83,14 +82,4 @@ fn trace_whitcomb(officer: TestClient, ann: TestClient) {
   for (gist, reply) in replies { log_reply(ann, id, ReplyForm { ..reply, gist }) }
   log_letter(ann, id, bremer, "2026-10-01")
   log_letter(ann, id, tate, "2027-02-15")
-}
-
-// An office on 8 January 2027, with one collection: Baskets. Ben has logged that Harlow Museum
-// holds 30 of the 40, and passed 10 to Kell College. Returns the officer, Ann and Ben.
-pub fn new_office() -> (TestClient, TestClient, TestClient) {
-  set_date("2027-01-08")
-  (officer, ann, ben) = (signed_in("officer"), joined("ann"), joined("ben"))
-  reply = reply_from(harlow, held: 30, passed: [(kell, 10)], dated: "2026-03-01")
-  log_reply(ben, add_baskets(officer), reply)
-  (officer, ann, ben)
 }

@@ -1,15 +1,11 @@
-// Putting mistakes right, as people do it.
-import calls { Edit }
+// Correcting a reply, setting it aside and striking it out, as people do it.
 import test_tabs { css }
 import server/scenarios { wait }
 import ../share/reply { Standing }
-import ./account
-import ./collections
 import ./helpers/accounts { joined, signed_in }
 import ./helpers/entries { add_baskets, correcting, harlow, log_reply, making, reply_from, totals }
 import ./helpers/screens { balance, rows }
 import ./main { play }
-import ./office { busy_office }
 import ./replies
 
 with scenarios
@@ -138,14 +134,6 @@ test "a reply that's set aside stays uncounted when it's corrected, even if it w
     expect totals(ann, id) == (0, 0, 40)
     ann.send(making(:stands, 1, revision: 1))
     expect totals(ann, id) == (0, 5, 35)
-  })
-}
-
-test "a researcher can't have the book say that the officer logged their replies" {
-  play(() => {
-    (officer, ann) = busy_office()
-    _ = ann.post_call(Server.account.rename(Edit.of("Ann Redfern", "Marie Tallis")))
-    expect officer.send(Server.collections.open(1)).replies[0].logged.name == "Ann Redfern"
   })
 }
 
