@@ -1,7 +1,9 @@
-import test_tabs { open_tab }
-import server/scenarios { Reply, anonymous, checkpoint }
-import ./helpers/accounts { joined, mailed_code, sign_in_by_form, signed_in }
+import test_tabs { css, open_tab }
+import server/scenarios { Reply, anonymous, becomes_true, checkpoint, wait }
+import ./helpers/accounts { id_of, joined, mailed_code, sign_in_by_form, signed_in }
+import ./helpers/small_books { new_office }
 import ./main { play }
+import ./people
 
 fn post_join(name: Str, code: Text?) -> Reply {
   anonymous().post_call(Server.account.join(name, "{name}@example.com", "a-password", code))
@@ -38,5 +40,40 @@ test "someone changes the name that the book shows for them" with scenarios, tes
     tab.type("Your name", "Marie Tallis")
     tab.click("Change name")
     expect tab.is_visible("Marie Tallis")
+  })
+}
+
+test "a visitor can only sign in, and a sign-up is refused without any mail"
+    with scenarios, test_tabs {
+  code = each(none, some("k7qm-2x9d-ht4b"))
+  play(() => {
+    _ = new_office()
+    expect open_tab("/").texts(css("button")) == ["Sign in"]
+
+    since = checkpoint()
+    joining = Server.account.join("Cy", "cy@example.com", "a-password", code)
+    expect anonymous().send(joining) fails e
+      and e.kind is :forbidden
+      and e.message == "You need an invitation to join."
+    wait(1m)
+    expect since.outgoing_calls("MAIL cy@example.com").is_empty()
+    expect anonymous().send(Server.account.sign_in("cy@example.com", "a-password")) fails _
+  })
+}
+
+test "someone whose session ends signs in over their form, and has their words back"
+    with scenarios, test_tabs {
+  play(() => {
+    (officer, _, ben) = new_office()
+    tab = ben.open_tab("/collections/1/reply?from=2")
+    tab.type("What it says", "All ten are here.")
+    officer.send(Server.people.set_disabled(id_of(officer, "ben"), true))
+    expect becomes_true(30s, () => tab.is_visible("Your session has ended."))
+    expect not tab.is_visible("What it says")
+
+    officer.send(Server.people.set_disabled(id_of(officer, "ben"), false))
+    sign_in_by_form(tab, "ben", "a-password")
+    expect not tab.is_visible("Your session has ended.") and tab.is_visible("What it says")
+    expect tab.value("What it says") == "All ten are here."
   })
 }

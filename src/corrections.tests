@@ -1,10 +1,14 @@
 // Correcting a reply, setting it aside and striking it out, as people do it.
 import test_tabs { css }
 import server/scenarios { wait }
-import ../share/reply { Standing }
+import ../share/reply { ReplyForm, Standing }
+import ./collections
 import ./helpers/accounts { joined, signed_in }
-import ./helpers/entries { add_baskets, correcting, harlow, log_reply, making, reply_from, totals }
+import ./helpers/entries {
+  add_baskets, correcting, harlow, kell, log_reply, making, reply_from, totals,
+}
 import ./helpers/screens { balance, rows }
+import ./helpers/small_books { new_office }
 import ./main { play }
 import ./replies
 
@@ -146,5 +150,31 @@ test "a double click on a transfer's Remove takes just that transfer" with test_
     tab.click("Save")
     expect tab.texts(css(".correspondence > li > .legend > .passed"))
       == ["Passed 6 to Orrin", "Passed 7 to Tate"]
+  })
+}
+
+test "a reply that's corrected to have no figures stands, and a struck one can't be corrected" {
+  play(() => {
+    (_, _, ben) = new_office()
+    doubted = reply_from(kell, held: 11, dated: "2026-06-01")
+    _ = ben.send(Server.replies.log(1, doubted, is_set_aside: true))
+    no_figures = ReplyForm { ..doubted, figures: none }
+    _ = ben.send(correcting(2, doubted, no_figures))
+    expect ben.send(Server.collections.open(1)).replies[1].standing is :stands
+    expect ben.send(making(:set_aside, 2, revision: 1)) fails e
+      and e.message == "That reply has no figures to set aside."
+
+    ben.send(making(:struck, 2, revision: 1))
+    expect ben.send(correcting(2, no_figures, doubted)) fails e
+      and e.message == "That reply is struck out. Restore it first."
+  })
+}
+
+test "a correction's address says if the reply is someone else's, or isn't there" with test_tabs {
+  play(() => {
+    tab = new_office().1.open_tab("/collections/1/replies/1")
+    expect tab.is_visible("Only ben or the officer can correct this.")
+    tab.visit("/collections/1/replies/9")
+    expect tab.is_visible("That reply isn't in the book.")
   })
 }

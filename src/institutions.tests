@@ -7,6 +7,7 @@ import ./helpers/accounts { joined, signed_in }
 import ./helpers/busy_office { busy_office, orrin }
 import ./helpers/entries { add_baskets, baskets, kell, log_letter, log_reply, rename, reply_from }
 import ./helpers/screens { add_transfer, begin_reply, rows }
+import ./helpers/small_books { new_office }
 import ./leads
 import ./main { play }
 
@@ -101,6 +102,23 @@ test "in an older book with names that read the same, each still means its own i
   (typed, id) = each(("KELL College", 1), ("KELL  College", 2), ("Kell\u{a0}College", 1))
   expect find_or_add(edit known, typed) == id and NameIndex(Names { by_id }).find(typed) == id
   expect checked(known, 2, Institution { name: spellings[1], place: "Kell" }).place == "Kell"
+}
+
+test "a name's field suggests the first eight that match, and one that's picked isn't new"
+    with test_tabs {
+  play(() => {
+    (_, _, ben) = new_office()
+    for number in reverse 1..=9 {
+      _ = ben.send(Server.institutions.add(Institution { name: "Town{number} Museum" }))
+    }
+
+    tab = ben.open_tab("/collections/1/reply")
+    tab.type("From", "town")
+    expect tab.texts(css("[role=option]")) == List.filled_by(8, i => "Town{i + 1} Museum")
+    tab.click(css("[role=option]", text: "Town3 Museum"))
+    expect tab.value("From") == "Town3 Museum"
+    expect not tab.is_visible("This will be added as a new institution.")
+  })
 }
 
 test "a transfer follows its receiver, if that's renamed while the reply is being typed"

@@ -7,8 +7,10 @@ import ./account
 import ./collections
 import ./helpers/accounts { joined, signed_in }
 import ./helpers/busy_office { bremer, busy_office, natural_history, orrin }
-import ./helpers/entries { add_baskets, baskets, log_letter, log_reply, making, rename, reply_from }
-import ./helpers/small_books { log_loan }
+import ./helpers/entries {
+  add_baskets, baskets, kell, kell_id, log_letter, log_reply, making, rename, reply_from,
+}
+import ./helpers/small_books { log_loan, new_office }
 import ./main { play }
 
 with scenarios
@@ -36,6 +38,20 @@ test "a letter is drafted from the trail, and logged as it was edited" with test
     ]
     expect signed_in("officer").send(Server.collections.open(1)).letters.last()?.text
       == "Have you looked in the attic?"
+  })
+}
+
+test "a letter's printout has just its date, its addressee and its words" with test_tabs {
+  play(() => {
+    (_, _, ben) = new_office()
+    moved = Edit.of(Institution { name: kell }, Institution { name: kell, address: "4 Mill Road" })
+    _ = ben.send(Server.institutions.update(kell_id, moved))
+    tab = ben.open_tab("/collections/1/letter?to=2")
+    tab.type("Date on the letter", "2026-12-01")
+    tab.type("Letter", "Have you found the ten?")
+    tab.set_printing(true)
+    printed = tab.screen().lines()[1..]  // The first line is the tab's address.
+    expect printed == ["December 1, 2026", "Kell College 4 Mill Road", "Have you found the ten?"]
   })
 }
 

@@ -1,10 +1,11 @@
 import calls { Edit }
 import tasks
-import test_tabs { open_tab }
+import test_tabs { css, open_tab }
 import server/scenarios { checkpoint, kill, start }
 import ./collections
 import ./helpers/accounts { accepts, id_of, joined, mailed_code, signed_in }
 import ./helpers/busy_office { busy_office }
+import ./helpers/small_books { new_office }
 import ./main { play }
 import ./people
 
@@ -24,6 +25,20 @@ test "an officer invites another, demotes them, and disables them" with scenario
     expect ann.send(Server.people.list()) fails e and e.kind is :forbidden
     office.click("Disable ann@example.com")
     expect ann.send(Server.people.list()) fails e and e.kind is :signed_out
+  })
+}
+
+test "an officer is warned before making another, and can think better of it"
+    with scenarios, test_tabs {
+  play(() => {
+    (officer, _, ben) = new_office()
+    tab = officer.open_tab("/people")
+    for (button, is_officer) in [("Cancel", false), ("Appoint", true)] {
+      tab.click("Make ben@example.com officer")
+      expect tab.has_text(css("dialog"), "An officer reads every cultural note")
+      tab.click(button)
+      expect ben.send(Server.account.me()).is_officer == is_officer
+    }
   })
 }
 

@@ -7,7 +7,7 @@ import ./helpers/entries {
   answer, asking_for, hand_over, harlow, log_reply, reply_from, to_bring_home, totals,
 }
 import ./helpers/screens { balance, rows }
-import ./helpers/small_books { after_handover, office_with_note }
+import ./helpers/small_books { after_handover, new_office, office_with_note }
 import ./main { play }
 
 with scenarios
@@ -200,6 +200,18 @@ test "a handover that a reply has reported waits for its date, and then counts o
     expect ben.send(Server.collections.open(1)).handovers.map(it => "{it.dated}") == ["2026-09-01"]
     tab.click("Record outcome of request no. 1 about Baskets")
     expect tab.value("Date") == ""
+  })
+}
+
+test "a handover's form says if its request is closed, or isn't there" with test_tabs {
+  play(() => {
+    (officer, _, _) = new_office()
+    _ = officer.send(asking_for(20))
+    answer(officer, :declined, "2026-07-01")
+    tab = officer.open_tab("/collections/1/requests/1/handover")
+    expect tab.is_visible("This request is no longer open.")
+    tab.visit("/collections/1/requests/9/handover")
+    expect tab.is_visible("That request isn't in the book.")
   })
 }
 

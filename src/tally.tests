@@ -6,9 +6,9 @@ import ../share/directory { NameIndex }
 import ../share/reply { ReplyForm }
 import ./collections
 import ./helpers/accounts { joined, signed_in }
-import ./helpers/entries { add_baskets, correcting, harlow, log_reply, reply_from, totals }
-import ./helpers/screens { begin_reply }
-import ./helpers/small_books { after_handover, log_loan, the_handover }
+import ./helpers/entries { add_baskets, correcting, harlow, kell, log_reply, reply_from, totals }
+import ./helpers/screens { add_transfer, begin_reply }
+import ./helpers/small_books { after_handover, log_loan, new_office, the_handover }
 import ./main { play }
 import ./replies
 
@@ -83,6 +83,29 @@ test "the sum counts a handover once, and warns of a reply that doesn't fit with
     tab.click("Log the reply")
     expect tab.has_text(css(".danger .set-aside"), the_handover)
     expect totals(ben) == (12, 18, 10)
+  })
+}
+
+test "switching off a stranger's figures takes away the sum, and the offer to set it aside"
+    with test_tabs {
+  play(() => {
+    (_, _, ben) = new_office()
+    tab = ben.open_tab("/collections/1/reply")
+    tab.type("From", "Orrin Gallery")
+    tab.type("Date on the reply", "2026-06-01")
+    tab.type("What it says", "Two went on.")
+    tab.type("Held there now", "0")
+    add_transfer(tab, ["Pell Library", "2"])
+    expect tab.texts(css(".tally dd")) == ["0", "0", "0", "2"]
+    expect verdict(tab) == "That's 2 items more than it's known to have received."
+    expect tab.is_visible("Set it aside")
+
+    tab.click("It gives figures")
+    expect tab.texts(css(".tally dd")).is_empty() and not tab.is_visible("Set it aside")
+    tab.click("Log the reply")
+    book = ben.send(Server.collections.open(1))
+    expect book.replies[1].entry.figures is none
+    expect book.names.by_id.values() == [harlow, kell, "Orrin Gallery"]
   })
 }
 
