@@ -1,4 +1,4 @@
-// How the book's rows may change, for `State.rules`. These don't call the code that makes the
+// How the book's rows may change, for rules.stet. These don't call the code that makes the
 // changes, so that a slip there is caught here. They do share `find_repeated`, which is proved.
 import time
 import ../share/reply { Entry }

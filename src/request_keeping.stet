@@ -1,4 +1,4 @@
-// How a collection's requests may change, for `State.rules`. As in record_keeping.stet, these don't
+// How a collection's requests may change, for rules.stet. As in record_keeping.stet, these don't
 // call the code that makes the changes.
 import ./record_keeping { is_possible_date }
 import ./records { Request, SavedEvent, Stamp }

@@ -1,11 +1,11 @@
-// These tests break each rule in `State.rules` on purpose. The mutations never do, so nothing else
-// would notice if a rule were weakened or removed.
+// These tests break each rule in state.stet and rules.stet on purpose. The mutations never do, so
+// nothing else would notice if a rule were weakened or removed.
 import time
 import ../share/directory { Institution }
 import ../share/reply { Entry, Standing }
 import ../share/request { Asking, Event, EventKind }
 import ../share/trail { Figures, Transfer }
-import ./records { Record, Reply, Request, SavedEvent }
+import ./records { Record, Reply, Request, SavedEvent, Stamp }
 
 // Returns whether the rules let `user_id` make this edit. Only "officer" is one.
 fn is_allowed(
