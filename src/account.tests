@@ -1,13 +1,9 @@
 import test_tabs { css, open_tab }
-import server/scenarios { Reply, anonymous, becomes_true, checkpoint, wait }
-import ./helpers/accounts { id_of, joined, mailed_code, sign_in_by_form, signed_in }
+import server/scenarios { anonymous, becomes_true, checkpoint, wait }
+import ./helpers/accounts { id_of, joined, sign_in_by_form, signed_in }
 import ./helpers/small_books { new_office }
 import ./main { play }
 import ./people
-
-fn post_join(name: Str, code: Text?) -> Reply {
-  anonymous().post_call(Server.account.join(name, "{name}@example.com", "a-password", code))
-}
 
 test "signing in takes the right password, which its owner can change" with scenarios, test_tabs {
   play(() => {
@@ -20,17 +16,6 @@ test "signing in takes the right password, which its owner can change" with scen
     tab.type("New password", "another-password")
     tab.click("Change password")
     expect tab.is_visible("Your password has been changed.")
-  })
-}
-
-test "nobody joins without the code that was mailed to their address" with scenarios {
-  play(() => {
-    since = checkpoint()
-    _ = post_join("ann", none)
-    code = if anyone_may_join { mailed_code("ann", since) } else { "" }
-    refusal = if anyone_may_join { "That code is wrong" } else { "You need an invitation" }
-    expect post_join("bo", code).contains(refusal)
-    expect anonymous().send(Server.account.sign_in("bo@example.com", "a-password")) fails _
   })
 }
 
@@ -55,6 +40,8 @@ test "a visitor can only sign in, and a sign-up is refused without any mail"
     expect anonymous().send(joining) fails e
       and e.kind is :forbidden
       and e.message == "You need an invitation to join."
+    by_hand = `{"name": "Cy", "email": "cy@example.com", "password": "a-password"}`
+    expect anonymous().post("/_calls/account/join", by_hand).contains("You need an invitation")
     wait(1m)
     expect since.outgoing_calls("MAIL cy@example.com").is_empty()
     expect anonymous().send(Server.account.sign_in("cy@example.com", "a-password")) fails _
