@@ -1,16 +1,10 @@
-// The fields of a reply, and the sum that's worked out beside them as they're typed.
+// The fields of a reply, for logging one and for correcting one.
 import editing { Draft }
 import icons { Icon }
-import locale
-import ../../share/book { Book }
-import ../../share/directory { NameIndex, Names }
-import ../../share/reply {
-  FiguresForm, ReplyForm, TransferForm, about_handovers, self_transfer_refusal, why_not,
-}
-import ../../share/trail { Account, DoesNotAddUp, Figures, Statement, Transfer }
+import ../../share/directory { Names }
+import ../../share/reply { FiguresForm, ReplyForm, TransferForm }
 import ./institution_field { InstitutionField }
 import ./layout { Field, LongField }
-import ./wording { items, passed_to }
 
 pub view ReplyFields(edit draft: Draft<ReplyForm>, names: Names) {
   <InstitutionField label="From" names={names} name={edit @draft.from}/>
@@ -110,132 +104,5 @@ view TransferFields(
     >
       <Icon name={icons.x}/>
     </button>
-  </div>
-}
-
-// Stands for any institution that isn't in the book yet, since ids start at 1.
-const unknown_writer = 0
-const unknown_receiver = -1
-
-// Reads what has been typed so far as reply `number`, taking a blank figure for 0.
-pub fn typed_statement(draft: Draft<ReplyForm>, number: Int, index: NameIndex) -> Statement? {
-  if not draft.figures.is_on() { return none }
-  transfers = draft.figures.transfers.filter_map(it => Transfer {
-    to: index.find(it.to.text()) else unknown_receiver,
-    count: try it.count.value(),
-  })
-
-  Statement {
-    reply: number,
-    institution: index.find(try draft.from.value()) else unknown_writer,
-    dated: try draft.dated.value(),
-    figures: Figures {
-      held: draft.figures.held.value() else 0,
-      returned: draft.figures.returned.value() else 0,
-      transfers,
-    },
-  }
-}
-
-// Shows the writer's account as the draft of reply `number` would leave it, and whether the whole
-// collection would then add up.
-pub view Tally(book: Book, number: Int, draft: Draft<ReplyForm>, is_set_aside: Bool = false) {
-  live index = NameIndex(book.names)
-  live statement = typed_statement(draft, number, @index)
-  live refusal = book.refusal_with(number, @statement)
-
-  <aside class="card stack tally" aria-label="Does it add up?">
-    <h2>"Does it add up?"</h2>
-    if @statement?.passes_to_itself() == true {
-      <p class="alert danger" role="status">{self_transfer_refusal}</p>
-    } else if @statement is some(typed) {
-      after = book.account_with(typed)
-      <Sum account={after}/>
-      <Verdict left={after.unexplained()} refusal={@refusal} number={number} names={book.names}/>
-      if is_set_aside {
-        <p class="muted">
-          "That's if it were counted. It's saved either way, and stays set aside."
-        </p>
-      }
-      <AlreadyCounted book={book} typed={typed}/>
-      <HandedOver book={book} typed={typed}/>
-      if after.has_later_word(typed.dated) {
-        <p class="muted">
-          "A reply with a later date says what's held there now, so that figure stands."
-        </p>
-      }
-    } else if not draft.figures.is_on() and @refusal is some(found) {
-      <p class="alert danger" role="status">{why_not(found, [number], book.names)}</p>
-    } else {
-      <p class="muted">"Once there's an institution, a date and figures, the sum is shown here."</p>
-    }
-  </aside>
-}
-
-// A second letter often repeats the first, so this shows what mustn't be entered again.
-view AlreadyCounted(book: Book, typed: Statement) {
-  live others =
-    book.statements().filter(it => it.institution == typed.institution and it.reply != typed.reply)
-  live returned = @others.sum(it => it.figures.returned)
-  live transfers = @others.flat_map(it => it.figures.transfers)
-
-  if @returned > 0 or not @transfers.is_empty() {
-    <h3>"Counted from other replies"</h3>
-    <p class="legend">
-      if @returned > 0 {
-        <span class="returned">"Returned {@returned.with_commas()}"</span>
-      }
-      for i, transfer in @transfers key i {
-        <span class="passed">{passed_to(transfer, book.names)}</span>
-      }
-    </p>
-  }
-}
-
-view HandedOver(book: Book, typed: Statement) {
-  live own =
-    book.handovers.filter(it => it.institution == typed.institution).sorted_by(it => it.dated)
-
-  if not @own.is_empty() {
-    <h3>"Counted from handovers"</h3>
-    <p class="legend">
-      for i, it in @own key i {
-        <span class="returned">
-          "Handed over {it.count.with_commas()} on {locale.date(it.dated)}"
-        </span>
-      }
-    </p>
-    if @own.any(it => it.is_after(typed.dated)) {
-      <p class="muted">
-        "Any that are dated after the latest reply are taken from what it says is held."
-      </p>
-    }
-  }
-}
-
-view Sum(account: Account) {
-  <dl>
-    <div><dt>"Received"</dt><dd>{account.received.with_commas()}</dd></div>
-    <div><dt>"Held"</dt><dd>{account.held.with_commas()}</dd></div>
-    <div><dt>"Returned, in all"</dt><dd>{account.returned.with_commas()}</dd></div>
-    <div><dt>"Passed on, in all"</dt><dd>{account.passed.with_commas()}</dd></div>
-  </dl>
-}
-
-view Verdict(left: Int, refusal: DoesNotAddUp?, number: Int, names: Names) {
-  <div role="status">
-    // A writer that isn't in `names` yet has received nothing, so any fault of its own ends here.
-    if left < 0 {
-      <p class="alert danger">
-        "That's {items(-left)} more than it's known to have received."
-        if refusal is some(found) { {about_handovers(found, names)} }
-      </p>
-    } else if refusal is some(found) {
-      <p class="alert danger">{why_not(found, [number], names)}</p>
-    } else if left > 0 {
-      <p class="alert warning">"That leaves {items(left)} to explain."</p>
-    } else {
-      <p class="alert success">"That leaves nothing to explain."</p>
-    }
   </div>
 }

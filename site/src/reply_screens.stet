@@ -3,12 +3,13 @@ import editing { Draft }
 import router
 import widgets/toasts
 import ../../share/book { Book, LoggedReply }
-import ../../share/directory { NameIndex }
 import ../../share/reply { ReplyForm }
 import ../../src/collections
 import ../../src/replies
 import ./layout { BackToCollection, Shell }
-import ./reply_fields { ReplyFields, Tally, typed_statement }
+import ./reply_draft { reply_trial }
+import ./reply_fields { ReplyFields }
+import ./tally { Tally }
 
 view LogReply(id: Int, from: Int? = none) at "/collections/{id}/reply" in Shell {
   live book = await Server.collections.open(id)
@@ -18,9 +19,7 @@ view LogReply(id: Int, from: Int? = none) at "/collections/{id}/reply" in Shell 
   })
 
   live next_number = @book.replies.size + 1
-  live index = NameIndex(@book.names)
-  live typed = typed_statement(@draft, @next_number, @index)
-  live is_too_many = @book.refusal_with(@next_number, @typed) is not none
+  live trial = reply_trial(@book, @next_number, @draft)
 
   <title>"Log a reply"</title>
   <hgroup><BackToCollection book={@book}/><h1>"Log a reply"</h1></hgroup>
@@ -36,7 +35,7 @@ view LogReply(id: Int, from: Int? = none) at "/collections/{id}/reply" in Shell 
       }
     >
       <ReplyFields draft={edit @draft} names={@book.names}/>
-      if @is_too_many {
+      if @trial.refusal is not none {
         <label>
           <input type="checkbox" name="is_set_aside" aria-label="Set it aside"/>
           "Set it aside"
@@ -50,7 +49,7 @@ view LogReply(id: Int, from: Int? = none) at "/collections/{id}/reply" in Shell 
         <button type="button" on.click={router.push("/collections/{id}")}>"Cancel"</button>
       </footer>
     </form>
-    <Tally book={@book} number={@next_number} draft={@draft}/>
+    <Tally book={@book} number={@next_number} trial={@trial}/>
   </div>
 }
 
@@ -74,6 +73,7 @@ view CorrectReply(id: Int, number: Int) at "/collections/{id}/replies/{number}" 
 
 view CorrectionForm(book: Book, reply: LoggedReply) {
   var draft = Draft.of(ReplyForm.of(reply.entry, book.names))
+  live trial = reply_trial(book, reply.number, @draft)
 
   fn go_back() { router.push("/collections/{book.id}?tab=correspondence") }
 
@@ -96,7 +96,7 @@ view CorrectionForm(book: Book, reply: LoggedReply) {
     <Tally
       book={book}
       number={reply.number}
-      draft={@draft}
+      trial={@trial}
       is_set_aside={reply.standing is :set_aside}
     />
   </div>
