@@ -1,19 +1,16 @@
 // The screen where a researcher drafts a letter, and logs it once it's sent.
 import editing { Draft }
-import icons { Icon }
-import locale
 import router
-import time
 import widgets/toasts
 import ../../share/book { LetterText }
 import ../../share/directory { NameIndex }
 import ../../src/account
 import ../../src/collections
-import ../../src/institutions { ListedInstitution }
+import ../../src/institutions
 import ../../src/letters { LetterForm }
 import ./institution_field { InstitutionField }
-import ./institutions_screen { InstitutionEditor }
-import ./layout { BackToCollection, Field, LongField, Shell, today }
+import ./layout { BackToCollection, Field, Shell, today }
+import ./letter_parts { AddressCard, LetterAndButtons, PrintedLetter }
 import ./letter_text { draft_letter, is_a_draft }
 
 view WriteLetter(id: Int, to: Int? = none) at "/collections/{id}/letter" in Shell {
@@ -76,18 +73,7 @@ view WriteLetter(id: Int, to: Int? = none) at "/collections/{id}/letter" in Shel
         <InstitutionField label="To" names={@book.names} name={edit @draft.to}/>
       }
       <Field label="Date on the letter" type="date" value={edit @draft.dated} required/>
-      <LongField
-        label="Letter"
-        hint="Every researcher can read this once it's logged."
-        class="letter"
-        value={edit @draft.text}
-        rows="12"
-        required
-      />
-      <footer>
-        <CopyAndPrint text={@draft.text.text()}/>
-        <button class="primary">"Log it as sent"</button>
-      </footer>
+      <LetterAndButtons text={edit @draft.text}/>
     </form>
     if @recipient is some(known) { <AddressCard institution={known}/> }
   </div>
@@ -97,47 +83,4 @@ view WriteLetter(id: Int, to: Int? = none) at "/collections/{id}/letter" in Shel
     address={@recipient?.details.address else ""}
     text={@draft.text.text()}
   />
-}
-
-pub view PrintedLetter(dated: time.Date?, to: Str, address: Str, text: Str) {
-  <div class="printed-letter prose">
-    if dated is some(day) { <p>{locale.date(day, :long)}</p> }
-    <p>"{to}\n{address}"</p>
-    <p>{text}</p>
-  </div>
-}
-
-pub view CopyAndPrint(text: Str) {
-  <button type="button" on.click={await copy_letter(text)}>
-    <Icon name={icons.clipboard}/>"Copy"
-  </button>
-  <button type="button" on.click={Window.print()}><Icon name={icons.printer}/>"Print"</button>
-}
-
-fn copy_letter(text: Str) {
-  if await Clipboard.write(text) {
-    toasts.show("The letter has been copied.", kind: :success)
-  } else {
-    toasts.show(
-      "This browser wouldn't copy it. Select the text and copy it yourself.",
-      kind: :error,
-    )
-  }
-}
-
-pub view AddressCard(institution: ListedInstitution) {
-  var is_editing = false
-
-  <aside class="card stack" aria-label="Address">
-    <h2>"Address"</h2>
-    if institution.details.address.is_blank() {
-      <p class="muted">"The book has no address for them yet."</p>
-    } else {
-      <p class="prose">{institution.details.address}</p>
-    }
-    <div><button class="small" on.click={@is_editing = true}>"Edit the address"</button></div>
-  </aside>
-  if @is_editing {
-    <InstitutionEditor saved={institution} on.close={@is_editing = false}/>
-  }
 }

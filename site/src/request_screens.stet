@@ -13,7 +13,7 @@ import ../../src/holdings
 import ../../src/institutions { ListedInstitution }
 import ../../src/requests
 import ./layout { BackToCollection, Field, LongField, OfficersOnly, today }
-import ./letter_screen { AddressCard, CopyAndPrint, PrintedLetter }
+import ./letter_parts { AddressCard, LetterAndButtons, PrintedLetter }
 import ./letter_text { draft_request }
 import ./wording { items, progress_so_far }
 
@@ -89,18 +89,7 @@ view RequestForm(book: Book, to: ListedInstitution, suggested: PositiveCount, si
           "You've edited the letter, so check that it asks for {items(count)}."
         </p>
       }
-      <LongField
-        label="Letter"
-        hint="Every researcher can read this once it's logged."
-        class="letter"
-        value={edit @draft.text}
-        rows="12"
-        required
-      />
-      <footer>
-        <CopyAndPrint text={@draft.text.text()}/>
-        <button class="primary">"Log it as sent"</button>
-      </footer>
+      <LetterAndButtons text={edit @draft.text}/>
     </form>
     <AddressCard institution={to}/>
   </div>
