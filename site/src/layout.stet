@@ -91,10 +91,18 @@ pub fn today() -> time.Date {
 }
 
 // An input and its label. If what's typed is refused, Stet puts the reason after the label, inside
-// the div.
-pub view Field(label: Str, ...input) {<div><label>{label} <input .../></label></div>}
+// the div. The aria-label keeps a hint from being read as part of the input's name.
+pub view Field(label: Str, hint: Str = "", ...input) {
+  <div>
+    <label>
+      {label}
+      <input aria-label={if not hint.is_empty() { label }} .../>
+      if not hint.is_empty() { <small>{hint}</small> }
+    </label>
+  </div>
+}
 
-// The same for a longer text, with a hint below it.
+// The same for a longer text, which always has a hint.
 pub view LongField(label: Str, hint: Str, ...textarea) {
   <div>
     <label>{label} <textarea aria-label={label} ...></textarea> <small>{hint}</small></label>

@@ -166,13 +166,13 @@ view EventForm(id: Int, request: LoggedRequest, what: Entered) {
         </div>
       }
       // Today is no safe default: dated after the reply that reported it, a handover counts twice.
-      <div>
-        <label>
-          "Date"
-          <input name="dated" type="date" aria-label="Date" required/>
-          if what is :handover { <small>"The day the items were handed over."</small> }
-        </label>
-      </div>
+      <Field
+        label="Date"
+        hint={if what is :handover { "The day the items were handed over." } else { "" }}
+        name="dated"
+        type="date"
+        required
+      />
     </div>
     <LongField label="Words, if any" hint="Every researcher can read this." name="words" rows="3"/>
     <footer>
