@@ -6,10 +6,10 @@ import ./layout { Layout }
 import ./account_screen
 import ./collection_forms
 import ./collection_screen
-import ./holdings_table
+import ./holdings_screen
 import ./home_screen
 import ./institutions_screen
-import ./leads_table
+import ./leads_screen
 import ./letter_screen
 import ./people_screen
 import ./reply_screens

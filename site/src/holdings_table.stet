@@ -1,25 +1,9 @@
 // The list of items to bring home, for one collection or for all of them.
 import locale
 import extra/data_table
-import ../../src/account
 import ../../src/holdings { Holding, OpenRequest }
-import ./layout { Shell }
 import ./request_items { RecordLinks }
 import ./wording { items, progress_so_far }
-
-view HoldingsScreen() at "/bring-home" in Shell {
-  live me = await Server.account.me()
-  live found = await Server.holdings.in_all()
-
-  <title>"Bring home"</title>
-  <hgroup>
-    <h1>"Bring home"</h1>
-    <p>
-      "Every institution with items held or outstanding. Those with an overdue request come first."
-    </p>
-  </hgroup>
-  <HoldingsTable found={@found} is_officer={@me.is_officer} shows_collections/>
-}
 
 pub view HoldingsTable(found: List<Holding>, is_officer: Bool, shows_collections: Bool = false) {
   live columns = [

@@ -3,18 +3,6 @@ import fields
 import locale
 import extra/data_table
 import ../../src/leads { Lead, Progress }
-import ./layout { Shell }
-
-view LeadsScreen() at "/next" in Shell {
-  live found = await Server.leads.in_all()
-
-  <title>"Write next"</title>
-  <hgroup>
-    <h1>"Write next"</h1>
-    <p>"Every institution that has items to explain. Those that are due a letter come first."</p>
-  </hgroup>
-  <LeadsTable found={@found} shows_collections/>
-}
 
 // A table can't sort by a variant that holds dates, so the progress is here as its words.
 data Row {
