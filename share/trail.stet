@@ -3,10 +3,10 @@
 // accept or refuse a change, and the page uses it for every figure that it shows.
 import time
 import ./adding_up {
-  add_up, fewest_returned, handed_after, handovers_lose_nothing, held_by, is_trail_of, latest_from,
-  moved_from, moved_to, moves_in, moves_of, returned_by, said_held_by, said_returned_by,
+  add_up, is_trail_of, latest_from, moved_from, moved_to, moves_in, moves_of, said_held_by,
+  said_returned_by,
 }
-import ./handovers { Handover, bringing_last, returned_in_all }
+import ./handovers { Handover, add_handovers }
 import ./supply { Supply }
 
 // The upper limit is far beyond any real collection, and keeps sums from overflowing.
@@ -62,18 +62,6 @@ fn Account.with_figures(self, dated: time.Date, figures: Figures) -> Account {
     returned: @returned + figures.returned,
     passed: @passed + figures.passed(),
     held_as_of: if is_outdated { @held_as_of } else { dated },
-  }
-}
-
-// The account of an institution's own statements, as it is with its own handovers too.
-fn Account.with_handovers(self, statements: [Statement], handovers: [Handover]) -> Account {
-  claim if @held_as_of is some(day) { result.held == @held - handed_after(handovers, day) }
-  claim if @held_as_of is none { result.held == @held - handovers.sum(it => it.count) }
-
-  Account {
-    ..self,
-    held: @held - handovers.sum(it => if it.is_after(@held_as_of) { it.count } else { 0 }),
-    returned: returned_in_all(statements, handovers),
   }
 }
 
@@ -216,7 +204,9 @@ pub fn claimed_account(
   account_in(accounts, institution)
 }
 
-fn account_in(accounts: Map<Int, Account>, id: Int) -> Account { accounts.get(id) else Account {} }
+pub fn account_in(accounts: Map<Int, Account>, id: Int) -> Account {
+  accounts.get(id) else Account {}
+}
 
 // Adds each statement to its writer's account. Also returns those that left an account overdrawn,
 // unless the later ones put that right.
@@ -269,132 +259,4 @@ spec fn has_figures(
     and accounts.values().sum(it => it.received - it.passed)
       == receipts.values().sum(it => it.received)
         - moves_in(statements).sum(it => it.transfer.count)
-}
-
-// Adds the handovers to accounts that have the statements' figures, and says which don't fit.
-fn add_handovers(
-  as_said: Map<Int, Account>,
-  statements: [Statement],
-  handovers: [Handover],
-) -> (Map<Int, Account>, List<Misfit>) {
-  proved require every id: Int { is_as_said(account_in(as_said, id), statements, id) }
-  claim every id: Int {
-    has_handovers(account_in(result.0, id), account_in(as_said, id), statements, handovers, id)
-  }
-
-  claim result.1.is_empty() == every id: Int {
-    still_fits(account_in(result.0, id), account_in(as_said, id))
-  }
-
-  claim result.0.values().sum(it => it.received - it.passed)
-    == as_said.values().sum(it => it.received - it.passed)
-  claim if handovers.is_empty() { identical(result.0, as_said) }
-
-  prove every id: Int {
-    (said, held, returned) = (
-      account_in(as_said, id),
-      held_by(statements, handovers, id),
-      returned_by(statements, handovers, id),
-    )
-    returned >= said.returned
-      and held + returned >= said.held + said.returned
-      and (if handovers.all(it => it.institution != id) {
-        held == said.held and returned == said.returned
-      })
-  } by {
-    handovers_lose_nothing(statements, handovers, id)
-  }
-
-  var accounts = as_said, misfits = List<Misfit>()
-  givers = Set.of(handovers.map(it => it.institution)).keys()
-  for done, id in givers {
-    invariant every other: Int {
-      if givers[done..].has(other) {
-        account_in(accounts, other) == account_in(as_said, other)
-      } else {
-        has_handovers(
-          account_in(accounts, other),
-          account_in(as_said, other),
-          statements,
-          handovers,
-          other,
-        )
-      }
-    }
-
-    invariant misfits.is_empty() == every other: Int {
-      still_fits(account_in(accounts, other), account_in(as_said, other))
-    }
-
-    invariant accounts.values().sum(it => it.received - it.passed)
-      == as_said.values().sum(it => it.received - it.passed)
-
-    (said, own) = (account_in(as_said, id), handovers.filter(it => it.institution == id))
-    account = said.with_handovers(statements.filter(it => it.institution == id), own)
-    prove has_handovers(account, said, statements, handovers, id)
-    if handover_misfit(id, said, account, own) is some(misfit) { misfits.push(misfit) }
-    accounts[id] = account
-  }
-
-  (accounts, misfits)
-}
-
-spec fn is_as_said(account: Account, statements: [Statement], id: Int) -> Bool {
-  account.held == said_held_by(statements, id)
-    and account.held_as_of == latest_from(statements, id)?.dated
-    and account.returned == said_returned_by(statements, id)
-}
-
-// Handovers never take away a return, or leave more to explain.
-spec fn has_handovers(
-  account: Account,
-  said: Account,
-  statements: [Statement],
-  handovers: [Handover],
-  id: Int,
-) -> Bool {
-  account.received == said.received
-    and account.passed == said.passed
-    and account.held == held_by(statements, handovers, id)
-    and account.returned == returned_by(statements, handovers, id)
-    and account.returned >= said.returned
-    and account.held + account.returned >= said.held + said.returned
-}
-
-spec fn still_fits(account: Account, said: Account) -> Bool {
-  claimed = account.held + account.returned
-  account.held >= 0
-    and (claimed + account.passed <= account.received or claimed == said.held + said.returned)
-}
-
-// What's wrong, if anything, now that these handovers have turned the account `said` into
-// `account`.
-fn handover_misfit(
-  institution: Int,
-  said: Account,
-  account: Account,
-  handovers: [Handover],
-) -> Misfit? {
-  claim if account.received == said.received and account.passed == said.passed {
-    (result is none) == still_fits(account, said)
-  }
-
-  if account.held < 0 {
-    handed_over = said.held - account.held
-    return Misfit {
-      cause: :handovers(bringing_last(handed_over, handovers)),
-      institution,
-      fault: :hands_over_too_many(handed_over, said.held),
-    }
-  }
-
-  // Those after the latest reply only move items from held to returned, so they aren't among these.
-  unconfirmed = said.unexplained() - account.unexplained()
-  if account.unexplained() >= 0 or unconfirmed == 0 { return none }
-  earlier = handovers.filter(it => not it.is_after(said.held_as_of))
-  Misfit {
-    cause: :handovers(bringing_last(unconfirmed, earlier)),
-    institution,
-    fault: :claims_too_many(account),
-  }
 }
