@@ -6,7 +6,7 @@ import ../share/book {
   Book, EarlierVersion, LoggedEvent, LoggedLetter, LoggedReply, LoggedRequest, Origin, Signature,
 }
 import ../share/directory { Names }
-import ../share/reply { why_not }
+import ../share/refusals { why_not }
 import ../share/trail { Totals }
 import ./access
 import ./account

@@ -1,7 +1,8 @@
 // Correcting a reply, setting it aside and striking it out, as people do it.
 import test_tabs { css }
 import server/scenarios { wait }
-import ../share/reply { ReplyForm, Standing }
+import ../share/reply { Standing }
+import ../share/reply_form { ReplyForm }
 import ./collections
 import ./helpers/accounts { joined, signed_in }
 import ./helpers/entries {

@@ -1,7 +1,7 @@
 // The dates and years that people put on letters, replies and old records.
 import calls
 import time
-import ../share/reply { ReplyForm }
+import ../share/reply_form { ReplyForm }
 
 // The server doesn't know the office's time zone, so it allows any date that has begun somewhere.
 fn latest_date(now: Moment) -> time.Date { time.date(now + 14h) }

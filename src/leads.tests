@@ -2,7 +2,7 @@ import calls { Seen }
 import test_tabs { BrowserTab, css }
 import server/scenarios { TestClient, wait }
 import ../share/book { ReplyVersion }
-import ../share/reply { ReplyForm }
+import ../share/reply_form { ReplyForm }
 import ./helpers/accounts { joined, signed_in }
 import ./helpers/busy_office { bremer, busy_office }
 import ./helpers/calendar { day }

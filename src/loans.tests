@@ -4,7 +4,8 @@ import tasks
 import test_tabs { BrowserTab, css }
 import server/scenarios { TestClient, kill, start, wait }
 import ../share/book { Origin, ReplyVersion }
-import ../share/reply { ReplyForm, Standing }
+import ../share/reply { Standing }
+import ../share/reply_form { ReplyForm }
 import ./collections
 import ./helpers/accounts { joined, signed_in }
 import ./helpers/entries {

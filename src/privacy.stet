@@ -4,7 +4,8 @@ import calls { Edit, Seen }
 import server/backend { Now, Tx, User }
 import ../share/book { ReplyVersion }
 import ../share/directory { Institution }
-import ../share/reply { ReplyForm, Standing }
+import ../share/reply { Standing }
+import ../share/reply_form { ReplyForm }
 import ./account
 import ./collections
 import ./holdings

@@ -3,7 +3,9 @@ import calls { Edit, Seen }
 import server/backend { Tx, User }
 import ../share/book { ReplyVersion }
 import ../share/counting { Said, is_place_in, with_reply }
-import ../share/reply { Entry, ReplyForm, Standing, self_transfer_refusal }
+import ../share/refusals { self_transfer_refusal }
+import ../share/reply { Entry, Standing }
+import ../share/reply_form { ReplyForm }
 import ../share/trail { Figures, Transfer }
 import ./access
 import ./collections

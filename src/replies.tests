@@ -3,7 +3,7 @@ import tasks
 import test_tabs { css }
 import server/scenarios { becomes_true, kill, start, wait }
 import ../share/book { Origin }
-import ../share/reply { FiguresForm, TransferForm }
+import ../share/reply_form { FiguresForm, TransferForm }
 import ./helpers/accounts { joined, signed_in }
 import ./helpers/calendar { day }
 import ./helpers/entries {

@@ -5,7 +5,8 @@ import server/backend { Tx, User }
 import ../share/adding_up { add_up }
 import ../share/book { ReplyVersion }
 import ../share/counting { Said, counted, is_place_in, with_reply }
-import ../share/reply { Entry, ReplyForm, Standing, TransferForm }
+import ../share/reply { Entry, Standing }
+import ../share/reply_form { ReplyForm, TransferForm }
 import ../share/trail { Transfer }
 import ./institutions { can_be_name, is_named, key_of }
 import ./record_keeping { is_by, is_possible_date }

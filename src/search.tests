@@ -2,7 +2,7 @@ import calls { Edit, Seen }
 import random
 import server/scenarios { TestClient, anonymous, kill, start }
 import ../share/book { Origin }
-import ../share/reply { ReplyForm }
+import ../share/reply_form { ReplyForm }
 import ../share/request { Asking }
 import ./collections
 import ./helpers/accounts { joined, signed_in }

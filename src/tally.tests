@@ -3,7 +3,7 @@ import random { Rng }
 import test_tabs { BrowserTab, css }
 import server/scenarios { TestClient }
 import ../share/directory { NameIndex }
-import ../share/reply { ReplyForm }
+import ../share/reply_form { ReplyForm }
 import ./collections
 import ./helpers/accounts { joined, signed_in }
 import ./helpers/entries { add_baskets, correcting, harlow, kell, log_reply, reply_from, totals }

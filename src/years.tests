@@ -4,7 +4,7 @@ import test_tabs { css }
 import server/scenarios { move_clock }
 import ../share/book { Origin }
 import ../share/directory { NameIndex }
-import ../share/reply { ReplyForm }
+import ../share/reply_form { ReplyForm }
 import ./collections
 import ./helpers/accounts { signed_in }
 import ./helpers/calendar { day, set_date }

@@ -2,7 +2,7 @@
 import icons { Icon }
 import widgets/tabs
 import ../../share/book { Book }
-import ../../share/reply { what_is_wrong }
+import ../../share/refusals { what_is_wrong }
 import ../../share/trail { Trail }
 import ../../src/account
 import ../../src/collections

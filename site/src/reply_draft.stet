@@ -2,7 +2,7 @@
 import editing { Draft }
 import ../../share/book { Book }
 import ../../share/directory { NameIndex }
-import ../../share/reply { ReplyForm }
+import ../../share/reply_form { ReplyForm }
 import ../../share/trail { Figures, Statement, Transfer }
 
 // What the draft would say as reply `number`, and why the collection wouldn't then add up.

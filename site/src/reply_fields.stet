@@ -2,7 +2,7 @@
 import editing { Draft }
 import icons { Icon }
 import ../../share/directory { Names }
-import ../../share/reply { FiguresForm, ReplyForm, TransferForm }
+import ../../share/reply_form { FiguresForm, ReplyForm, TransferForm }
 import ./institution_field { InstitutionField }
 import ./layout { Field, LongField }
 

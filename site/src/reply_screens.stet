@@ -3,7 +3,7 @@ import editing { Draft }
 import router
 import widgets/toasts
 import ../../share/book { Book, LoggedReply }
-import ../../share/reply { ReplyForm }
+import ../../share/reply_form { ReplyForm }
 import ../../src/collections
 import ../../src/replies
 import ./layout { BackToCollection, Shell }

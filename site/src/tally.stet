@@ -2,7 +2,7 @@
 import locale
 import ../../share/book { Book }
 import ../../share/directory { Names }
-import ../../share/reply { about_handovers, self_transfer_refusal, why_not }
+import ../../share/refusals { about_handovers, self_transfer_refusal, why_not }
 import ../../share/trail { Account, DoesNotAddUp, Statement }
 import ./reply_draft { reply_trial }
 import ./wording { items, passed_to }

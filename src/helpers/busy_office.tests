@@ -3,7 +3,7 @@
 import calls { Edit }
 import server/scenarios { TestClient }
 import ../../share/book { Origin }
-import ../../share/reply { ReplyForm }
+import ../../share/reply_form { ReplyForm }
 import ../account
 import ../collections
 import ./accounts { joined, signed_in }

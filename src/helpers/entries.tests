@@ -4,7 +4,8 @@ import calls { Edit, ExportCall, Seen }
 import server/scenarios { TestClient }
 import ../../share/book { Origin, ReplyVersion }
 import ../../share/directory { Institution }
-import ../../share/reply { FiguresForm, ReplyForm, Standing, TransferForm }
+import ../../share/reply { Standing }
+import ../../share/reply_form { FiguresForm, ReplyForm, TransferForm }
 import ../../share/request { Asking, Outcome, RequestVersion }
 import ../collections
 import ../holdings

@@ -2,7 +2,7 @@
 import calls { Edit, Seen }
 import server/scenarios { TestClient }
 import ../../share/book { Origin }
-import ../../share/reply { ReplyForm }
+import ../../share/reply_form { ReplyForm }
 import ../../share/request { Asking, RequestVersion }
 import ../collections
 import ../notes
