@@ -6,7 +6,6 @@ import server/private_rows { Private }
 import ../share/directory { Institution }
 import ./records { Collection, Letter, Note, Renaming, Reply, Request, SavedInstitution, Stamp }
 import ./roles { officer_rank }
-import ./search_promises { is_by_number, letters_in }
 import ./state { State }
 
 pub fn is_officer(user: User) -> Bool { user.role >= officer_rank }
@@ -61,6 +60,17 @@ pub fn letters(db: State, _user: User, id: Int) -> List<(Int, Letter)> {
     (a, b) => a.0 < b.0,
   )
   rows.map(((key, letter)) => (key.1, letter))
+}
+
+pub spec fn letters_in(db: State, id: Int) -> [(Int, Letter)] {
+  db.letters.entries().filter(it => it.0.0 == id).map(it => (it.0.1, it.1))
+}
+
+// The numbers rise, so none comes twice.
+pub spec fn is_by_number<T>(rows: [(Int, T)]) -> Bool {
+  every i, row in rows {
+    every earlier in rows[..i] { earlier.0 < row.0 }
+  }
 }
 
 // The page is sent this answer too, so it offers only what the server would allow.

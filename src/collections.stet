@@ -142,7 +142,7 @@ export mutation add(officer: Staff, edit db: State, edit tx: Tx, origin: Origin)
   id = db.last_collection
   if db.collections.has(id) { panic("no id is given out twice") }
   collection = Collection { record: record_from(edit db, origin, tx.now) }
-  prove collection.keeps_the_rules()
+  prove collection.figures_add_up()
   save(edit db, User.of_staff(officer), id, collection)
   id
 }

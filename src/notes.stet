@@ -4,12 +4,12 @@
 import calls { Edit, Seen }
 import server/backend { Staff, Tx, User }
 import ../share/book { Signature }
-import ./access
+import ./access { is_by_number }
 import ./collections { signature }
 import ./phrases { Phrase }
 import ./records { Note, Stamp }
 import ./search { Found, Place }
-import ./search_promises { has_phrase, is_by_number, matching, times_listed }
+import ./search_promises { has_phrase, matching, times_listed }
 import ./state { State }
 
 pub type NoteText = records.NoteText

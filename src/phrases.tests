@@ -10,10 +10,13 @@ test "capitals, and spaces at either end, are ignored" {
   expect found("ΜΑΣΚΕΣ", "δύο μασκες") == "δύο [μασκες]"
 }
 
+test "extra spaces and a curly apostrophe don't stop a match" {
+  expect found(each("lot  1904", "Kell’s"), "Kell's Völkerkunde  shelf, lot 1904.17") is not none
+}
+
 test "accents, other punctuation and the order of the words all have to match" {
   typed = each("1904.*", "1904_17", "1904%", "lot1904", "17 lot", "Volker", "Kell`s", "", "  ")
   expect found(typed, "Kell's Völkerkunde  shelf, lot 1904.17") is none
-  expect found(each("lot  1904", "Kell’s"), "Kell's Völkerkunde  shelf, lot 1904.17") is not none
   expect found(".*", "See 1904.* (all)") == "See 1904[.*] (all)"
 }
 

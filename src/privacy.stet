@@ -16,9 +16,9 @@ import ./replies
 import ./search
 import ./state { Notes, State, UserName }
 
-type Outcome<T, E> = replied(T) | refused(E)
+type Answer<T, E> = replied(T) | refused(E)
 
-fn outcome<T, E>(query: fn() -> T fails E) -> Outcome<T, E> {
+fn answer_to<T, E>(query: fn() -> T fails E) -> Answer<T, E> {
   :replied(query() catch refusal { return :refused(refusal) })
 }
 
@@ -28,9 +28,9 @@ fn ignores_notes<T: Owned, E: Owned>(
   take other: Notes,
   query: fn(State) -> T fails E,
 ) -> ProofOnly<Bool> {
-  before = outcome(() => query(db))
+  before = answer_to(() => query(db))
   db.replace_notes(other)
-  after = outcome(() => query(db))
+  after = answer_to(() => query(db))
   proof_only(identical(before, after))
 }
 
@@ -144,18 +144,18 @@ fn write_ignores_notes<T: Owned, E: Owned>(
   )
 }
 
-data DryRun<T, E> { answer: Outcome<T, E>, db: State, tx: Tx }
+data DryRun<T, E> { answer: Answer<T, E>, db: State, tx: Tx }
 
 fn dry_run<T: Owned, E: Owned>(
   take db: State,
   take tx: Tx,
   mutation: fn(edit State, edit Tx) -> T fails E,
 ) -> DryRun<T, E> {
-  answer = outcome(() => mutation(edit db, edit tx))
+  answer = answer_to(() => mutation(edit db, edit tx))
   DryRun { answer, db, tx }
 }
 
-pub fn renaming_ignores_notes(
+pub fn changing_own_name_ignores_notes(
   db: State,
   tx: Tx,
   take other: Notes,

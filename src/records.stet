@@ -132,7 +132,7 @@ pub spec fn said_in(replies: [Reply]) -> [Said] {
   replies.map(it => Said { entry: it.entry, standing: it.standing })
 }
 
-pub spec fn Collection.keeps_the_rules(self) -> Bool {
+pub spec fn Collection.figures_add_up(self) -> Bool {
   add_up(@record.count, @record.first, counted(@said()), handovers_in(@requests))
 }
 
@@ -171,7 +171,7 @@ pub fn Collection.handovers(self) -> List<Handover> {
 
 // Fails if the replies and handovers that are counted don't add up.
 pub fn Collection.trace(self) -> Trail {
-  claim succeeds == @keeps_the_rules()
+  claim succeeds == @figures_add_up()
   claim if succeeds {
     is_trail_of(result, @record.count, @record.first, counted(@said()), handovers_in(@requests))
   }
@@ -180,7 +180,7 @@ pub fn Collection.trace(self) -> Trail {
 }
 
 pub fn Collection.adds_up(self) -> Bool {
-  claim result == @keeps_the_rules()
+  claim result == @figures_add_up()
 
   _ = @trace() catch _ { return false }
   true
@@ -188,7 +188,7 @@ pub fn Collection.adds_up(self) -> Bool {
 
 // The trail of a collection that has been saved.
 pub fn Collection.trail(self) -> Trail {
-  claim @keeps_the_rules()
+  claim @figures_add_up()
   claim is_trail_of(result, @record.count, @record.first, counted(@said()), handovers_in(@requests))
 
   @trace() catch _ { panic("what's saved adds up") }
@@ -211,8 +211,9 @@ pub fn Collection.outstanding_at(self, institution: Int) -> Int {
   @requests.sum(it => if it.asking.institution == institution { it.outstanding() } else { 0 })
 }
 
-// The ids of those that it mentions.
-pub fn Collection.institutions(self) -> List<Int> {
+// Each institution that's in its old record, its replies or its requests. This leaves out its
+// letters, and what a reply said before it was corrected.
+pub fn Collection.institution_ids(self) -> List<Int> {
   var ids: List<Int> = [@record.first]
   for reply in @replies {
     ids.push(reply.entry.institution)

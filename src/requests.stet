@@ -104,7 +104,7 @@ fn record(
       and (old db).collections.row(id) is some(was)
       and may_record(was, seen.value, event, tx.now) {
     any now: Collection {
-      is_recorded(was, now, seen.value.number, event, stamp) and not now.keeps_the_rules()
+      is_recorded(was, now, seen.value.number, event, stamp) and not now.figures_add_up()
     }
   }
 
@@ -140,7 +140,7 @@ fn check_follows(request: Request, event: Event, now: Moment) {
 // Nothing is edited or restored, so an old screen can't strike out anything but what it showed.
 export mutation strike(officer: Staff, edit db: State, edit tx: Tx, id: Int, number: Int) {
   claim db.only_changes_collection(old db, id)
-  claim if (old db).collections.row(id) is some(was) and was.keeps_the_rules() {
+  claim if (old db).collections.row(id) is some(was) and was.figures_add_up() {
     succeeds
       == (was.requests.get(number - 1) is some(it)
         and (it.struck is not none or handed_over_on(it) == 0))

@@ -92,7 +92,7 @@ pub fn institution_invariants(before: State, after: State, edit checks: Checks) 
   checks.guard_rule(
     "every institution that's mentioned is in the book",
     collections.all_changes(before.collections, (_, _, now) => {
-      (now?.institutions() else []).all(id => institutions.has(id))
+      (now?.institution_ids() else []).all(id => institutions.has(id))
     }) and letters.all_new_values(before.letters, it => it.institution, id => institutions.has(id)),
   )
 }

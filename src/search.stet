@@ -4,12 +4,12 @@ import time
 import server/backend { User }
 import ../share/reply { Standing }
 import ../share/request { EventKind }
-import ./access
+import ./access { is_by_number }
 import ./phrases { Excerpt, Phrase }
 import ./records { Collection, Letter, Note, Record, Reply, Request }
 import ./search_promises {
-  has_phrase, is_by_number, is_in_event, is_in_letter, is_in_note, is_in_reply, is_in_request,
-  matching, matching_in_request, matching_in_row, row_has_phrase, times_listed,
+  has_phrase, is_in_event, is_in_letter, is_in_note, is_in_reply, is_in_request, matching,
+  matching_in_request, matching_in_row, row_has_phrase, times_listed,
 }
 import ./state { State }
 

@@ -1,4 +1,5 @@
 // What's promised of a search, in the words of NOTES.md. Only claims use this, and it's never run.
+import ./access { letters_in }
 import ./phrases { Phrase }
 import ./records { Collection, Letter, Note, Reply, Request, SavedEvent }
 import ./search { Found, Place }
@@ -57,21 +58,10 @@ pub spec fn is_in_note(notes: [(Int, Note)], place: Place, phrase: Phrase) -> Bo
   place is :note(number) and notes.any(it => it.0 == number and phrase.is_in(it.1.text))
 }
 
-// So no number comes twice.
-pub spec fn is_by_number<T>(rows: [(Int, T)]) -> Bool {
-  every i, row in rows {
-    every earlier in rows[..i] { earlier.0 < row.0 }
-  }
-}
-
 // How many of a collection's entries have the phrase, apart from its notes.
 pub spec fn matching(db: State, id: Int, phrase: Phrase) -> Int {
   collection = db.collections.row(id) else return 0
   matching_in_row(collection, phrase) + letters_in(db, id).count(it => phrase.is_in(it.1.text))
-}
-
-pub spec fn letters_in(db: State, id: Int) -> [(Int, Letter)] {
-  db.letters.entries().filter(it => it.0.0 == id).map(it => (it.0.1, it.1))
 }
 
 pub spec fn matching_in_row(collection: Collection, phrase: Phrase) -> Int {

@@ -24,7 +24,7 @@ view PeopleScreen() at "/people" in Shell {
   <data_table.Table table={@table} label="People">
     view cell(person, field) {
       match field {
-        "role" => <Standing person={person}/>
+        "role" => <RoleAndBadges person={person}/>
         "actions" => if person.may_change { <PersonButtons person={person}/> }
         else => "{@table.cell_text(person, field)}"
       }
@@ -33,7 +33,7 @@ view PeopleScreen() at "/people" in Shell {
   <InvitationForm/>
 }
 
-view Standing(person: Person) {
+view RoleAndBadges(person: Person) {
   <span class="row">
     {person.role.name}
     if person.is_invited { <span class="badge">"Invited"</span> }
