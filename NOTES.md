@@ -21,9 +21,9 @@ Who may see and do what
 - A visitor sees nothing but the sign-in form. Nobody joins without an officer's invitation.
 - Nobody joins by an invitation whose last sender has since been disabled or made a researcher. That step withdraws it, and restoring them doesn't bring it back.
 - A researcher sees every collection, trail, letter, reply, request, outcome and handover. They log letters and replies, and keep the list of institutions.
-- Only an officer manages people, enters, corrects or removes a collection, and enters or strikes out a request, an outcome or a handover.
+- Only an officer manages people, enters, corrects or removes a collection, and enters or strikes out a request, an outcome or a handover. Those three are in the officer's own name.
 - There may be several officers. Each reads every cultural note, and nobody else reads or writes one. Nothing that a researcher is shown depends on a note, not even a search's count.
-- Only the person who logged a letter or a reply, or an officer, can change it. Nobody enters or changes anything in someone else's name.
+- Only the person who logged a letter or a reply, or an officer, can change it. Nobody logs one in someone else's name.
 - No person is given a name that reads the same as another person's, and no institution one that reads the same as another institution's. No two institutions have the same name, whatever its capitals.
 
 The record
@@ -32,7 +32,7 @@ The record
 - No reply passes items to its own writer, even if it's set aside or struck out.
 - No two replies in a collection have the same writer, date and figures, unless one is struck out. The order and years of their transfers don't tell them apart.
 - A request, an outcome or a handover that's struck out stays so, and counts for nothing. A request isn't struck out while it has a handover that stands.
-- A reply, an outcome or a handover is saved only with a date that someone gave it, so its form starts with the date blank.
+- A reply, an outcome or a handover is saved only with a date that someone gave it, so the form for a new one starts with the date blank.
 - Nothing is entered or corrected with a date or a year that's before 1492, or hasn't begun anywhere in the world. No outcome or handover is dated before its request, and no reply is logged or corrected with a transfer in a later year than its own, even if it's set aside.
 - No institution's name changes, by any route, without a record of the name before, the name after, who did it and when. Nobody can change or remove that record.
 - A search finds each entry that reads as containing the phrase, once, and no other. It changes nothing in the book.
@@ -52,7 +52,7 @@ Collections and replies
 
 Letters and requests
 - After a letter, or a reply with no figures, an institution has 60 days before it's due another letter. One whose figures leave items unexplained is due at once.
-- An open request is overdue 90 days after its letter, or after its latest agreement or handover. A collection's card gives the number of those, and Bring home and Correspondence mark each. Both periods are counted to today's date in UTC.
+- An open request is overdue once more than 90 days have passed since its letter, and since its latest agreement or handover. A collection's card gives the number of those, and Bring home and Correspondence mark each. The 60 days and the 90 are both counted to today's date in UTC.
 - A letter is drafted from the book as it was when its screen opened. Until its words have been edited, it's redrafted for the name that's typed, and a request's letter for the count.
 - A request starts from its row in Bring home, with all that's not yet asked for. It may be agreed more than once, and declining or withdrawing it leaves its handovers counted.
 - A handover's date is the day the items were handed over. Two handovers may have the same date and count.
@@ -63,8 +63,8 @@ Letters and requests
 Names and people
 - Two names read the same if they differ only in capitals, spacing, invisible characters or a curly apostrophe. An older book may have two that do.
 - Typing a name that's new adds that institution. An open form follows a renaming, though a reply's transfers wait to do so while its figures are switched off.
-- Any change to an institution's saved name is a renaming, even of capitals alone, or back to an earlier name. A former name is free to be used again.
-- Institutions shows each former name once, unless it's the present one, and its search finds them. An institution's dialog lists its renamings, oldest first. So does a collection's Correspondence, for every institution that its old record, letters or replies mention, even in what's struck out or has been corrected. Everywhere else has only the present name.
+- Any change to an institution's saved name is a renaming, even of capitals alone, or back to an earlier name. A former name is free to be used again, and no drawing, list to write to or drafted letter shows it.
+- Institutions shows each former name once, unless it's the present one, and its search finds them. An institution's dialog lists its renamings, oldest first. So does a collection's Correspondence, for every institution that its old record, letters or replies mention, even in what's struck out or has been corrected.
 - An invitation from before senders were recorded is withdrawn when any officer who has joined is disabled or made a researcher.
 - An officer who is added by ADMIN_EMAIL is called Preservation Officer, with a number if that's taken.
 
