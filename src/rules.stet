@@ -175,7 +175,7 @@ pub fn for_letters(before: State, after: State, edit tx: Tx) {
 
 // ## The dates and years on old records, letters and replies
 
-// None of these is an invariant, since an older book that breaks them has to open.
+// The two rules about years aren't invariants, since an older book that breaks them has to open.
 pub fn for_dates(before: State, after: State, edit tx: Tx) {
   at = tx.now
   kept_dates = tx.keeps_rule(

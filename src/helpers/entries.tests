@@ -1,5 +1,5 @@
-// Writes in the book, and reads it back, by the calls that the page would make. A helper whose name
-// ends in "ing" only makes the call, so that a scene can send it in any way.
+// Writes in the book, and reads it back, by the calls that the page would make. A helper that
+// returns an ExportCall leaves it to the scene to send.
 import calls { Edit, ExportCall, Seen }
 import server/scenarios { TestClient }
 import ../../share/book { Origin, ReplyVersion }
